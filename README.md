@@ -1,0 +1,2 @@
+# lottrace
+Traces hundreds of suspect ingredient lots through a factory's batch history at once.
