@@ -1,0 +1,61 @@
+// Works out what one piece of equipment may have carried from lot to lot.
+
+// A lot was in the equipment from `start` to `end`, including both.
+pub data Use { lot: u32, start: Moment, end: Moment } where start <= end
+
+// Residue may have passed between the uses at these two positions in a log.
+pub data Carryover { source: Size, target: Size }
+
+pub data EquipmentLog { uses: List<Use> = [], cleanings: List<Moment> = [] }
+
+pub fn EquipmentLog.sort(edit self) {
+  claim @is_sorted()
+
+  @uses.sort_by_int(use => use.start.micros())
+  @cleanings.sort()
+}
+
+pub fn EquipmentLog.is_sorted(self) -> Bool {
+  @cleanings.is_sorted() and every at in 1..@uses.size { @uses[at - 1].start <= @uses[at].start }
+}
+
+// Nothing is carried past a cleaning, or to a lot that had already left.
+spec fn EquipmentLog.may_carry(self, source: Int, target: Int) -> Bool {
+  0 <= source < @uses.size
+    and 0 <= target < @uses.size
+    and @uses[source].start <= @uses[target].end
+    and every time in @cleanings { not (@uses[source].end < time < @uses[target].start) }
+}
+
+// Links each use to just one earlier use, the one that ended last. The others since the last
+// cleaning reach it through that one, so a long campaign doesn't need a link for every pair.
+pub fn EquipmentLog.carryovers(self) -> List<Carryover> {
+  require @is_sorted()
+  claim every link in result { @may_carry(link.source, link.target) }
+
+  var links = List<Carryover>(), last_out: Size = 0
+  for next in 1..@uses.size {
+    invariant last_out < next
+    invariant every link in links { @may_carry(link.source, link.target) }
+
+    earlier = @uses[last_out]
+    use = @uses[next]
+    if not is_cleaned_between(@cleanings, earlier.end, use.start) {
+      links.push(Carryover { source: last_out, target: next })
+    }
+
+    if use.start <= earlier.end { links.push(Carryover { source: next, target: last_out }) }
+    if use.end > earlier.end { last_out = next }
+  }
+
+  links
+}
+
+// A cleaning with the same time as either use doesn't count, since it may have been on the other
+// side of that use.
+fn is_cleaned_between(cleanings: [Moment], end: Moment, start: Moment) -> Bool {
+  proved require cleanings.is_sorted()
+  claim result == any time in cleanings { end < time < start }
+
+  cleanings.get(cleanings.partition_point(time => time <= end)) is some(next) and next < start
+}
