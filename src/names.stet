@@ -98,9 +98,11 @@ pub type Mentions {
 
 pub fn Mentions.new() -> Mentions { Mentions {} }
 
+pub fn Mentions.count(self) -> u32 { u32(@ids.size + @waiting.count()) }
+
 // Returns the position that this name's number will have in the list from `finish`.
 pub fn Mentions.add(edit self, name: Str) -> ignorable u32 {
-  position = u32(@ids.size + @waiting.count())
+  position = @count()
   @waiting.push(name)
   if @waiting.count() == lookups_at_once { @look_up_waiting() }
   position

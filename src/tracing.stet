@@ -1,0 +1,23 @@
+// Follows suspect lots forward, to all that they may be in.
+
+import ./history { History, UnknownLots }
+import ./masks { Masks }
+
+// It borrows its history. Bit n of the masks stands for `suspects[n]`.
+pub type Trace { history: read History, suspects: List<u32>, masks: Masks }
+
+pub fn Trace.of(history: History, suspects: [Str]) -> Trace fails UnknownLots {
+  from history
+
+  lots = history.find_all(suspects)
+  masks = Masks.spread(history.levels, lots)
+  Trace { history, suspects: lots, masks }
+}
+
+// The suspects that lead to a lot, in the order that they were given. A suspect leads to itself.
+pub fn Trace.suspects_in(self, lot: Str) -> List<Str> {
+  from self
+
+  id = @history.lots.find(lot) else return []
+  @masks.bits(@history.levels.row_of[id]).map(bit => @history.lots.name(@suspects[bit]))
+}
