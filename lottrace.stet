@@ -4,6 +4,7 @@
 
 pub module
 
+import ./src/chains
 import ./src/history
 import ./src/records
 import ./src/tracing
@@ -15,3 +16,7 @@ pub type History = history.History
 pub type UnknownLots = history.UnknownLots
 
 pub type Trace = tracing.Trace
+
+pub type Chains = chains.Chains
+pub type Step = chains.Step
+pub type Via = chains.Via

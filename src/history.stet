@@ -23,7 +23,7 @@ UnknownLots is Shown {
 pub fn History.of(take records: Records) -> History {
   Records { mentions, finished, transfers, equipment, .. } = take records
   (lots, lot_of) = mentions.finish()
-  links = Links.of(lots.count(), lot_of, transfers, equipment.values())
+  links = Links.of(lots.count(), lot_of, transfers, equipment.into_list())
   levels = Levels.of(links.outputs.graph.reversed())
   History { lots, finished: distinct_lots(finished, lot_of), links, levels }
 }

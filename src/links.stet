@@ -9,14 +9,14 @@ import ./records { Transfer, TransferKind }
 internal type Cause = transfer(TransferKind) | carryover(u32)
 
 // `outputs` has an edge from each lot to each that it fed, and `causes` has each edge's cause.
-internal data Links { outputs: Network, causes: List<Cause> }
+internal data Links { outputs: Network, causes: List<Cause>, equipment_names: List<Text> }
 
 // `lot_of` has the number of the lot in each mention.
 internal fn Links.of(
   lot_count: Size,
   lot_of: [u32],
   transfers: [Transfer],
-  take logs: List<EquipmentLog>,
+  take logs: List<(Text, EquipmentLog)>,
 ) -> Links {
   var edges = List<(Int, Int)>(), causes = List<Cause>()
   for transfer in transfers {
@@ -26,15 +26,15 @@ internal fn Links.of(
     }
   }
 
-  logs.parallel_each((_, edit log) => log.sort())
-  for equipment, carryovers in parallel.map(logs, log => log.carryovers()) {
-    uses = logs[equipment].uses
+  logs.parallel_each((_, edit entry) => entry.1.sort())
+  for equipment, carryovers in parallel.map(logs, ((_, log)) => log.carryovers()) {
+    (_, log) = logs[equipment]
     for link in carryovers {
-      edges.push((lot_of[uses[link.source].lot], lot_of[uses[link.target].lot]))
+      edges.push((lot_of[log.uses[link.source].lot], lot_of[log.uses[link.target].lot]))
       causes.push(:carryover(u32(equipment)))
     }
   }
 
   outputs = Network.from_edges(lot_count, edges) else panic("a history has over 2^30 lots or links")
-  Links { outputs, causes }
+  Links { outputs, causes, equipment_names: logs.map(((name, _)) => name) }
 }

@@ -1,4 +1,4 @@
-import lottrace { EndsBeforeStart, History, Records, Trace, UnknownLots }
+import lottrace { Chains, EndsBeforeStart, History, Records, Step, Trace, UnknownLots }
 
 fn hour(n: Int) -> Moment { Moment.epoch() + 1h * n }
 
@@ -65,4 +65,33 @@ test "mistyped suspects are refused, and all are named" {
 test "a suspect that's given twice counts once" {
   history = History.of(tablets())
   expect Trace.of(history, ["dye", "dye"]).suspects_in("coated") == ["dye"]
+}
+
+fn sentences(chain: [Step]) -> List<Text> { chain.map(step => "{step}") }
+
+test "a chain names the record behind each step" {
+  var records = tablets()
+  records.use_equipment("dryer", "drug", hour(1), hour(2))
+  records.use_equipment("press", "recoated", hour(1), hour(2))
+  records.use_equipment("press", "other", hour(3), hour(4))
+  history = History.of(records)
+  expect sentences(try Trace.of(history, ["starch"]).chain_to("other")) == [
+    "starch was mixed into blend",
+    "blend was split into left",
+    "left was mixed into coated",
+    "coated was reworked into recoated",
+    "recoated shared press with other",
+  ]
+}
+
+test "a trace's chain is from the nearest suspect, and Chains has the others" {
+  history = History.of(tablets())
+  found = Trace.of(history, ["starch", "dye"])
+  expect sentences(try found.chain_to("coated")) == ["dye was mixed into coated"]
+  expect (try found.chain_to("dye")).is_empty()
+  expect found.chain_to("drug") is none and found.chain_to("nothing") is none
+
+  chain = try Chains.of(history, "starch").to("coated")
+  expect chain.map(step => step.source) == ["starch", "blend", "left"]
+  expect Chains.of(history, "nothing") fails UnknownLots { names: ["nothing"] }
 }

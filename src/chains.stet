@@ -1,0 +1,51 @@
+// Explains how one lot leads to another, in the records' own terms.
+
+import ./history { History, UnknownLots }
+import ./links { Cause }
+import ./routes { Routes }
+
+pub type Via = mixing | splitting | rework | equipment(Text)
+
+// One step of a chain, in which something of `source` went into `target`.
+pub data Step { source: Text, target: Text, via: Via }
+
+Step is Shown {
+  fn text(self) -> Text {
+    match @via {
+      :mixing => "{@source} was mixed into {@target}"
+      :splitting => "{@source} was split into {@target}"
+      :rework => "{@source} was reworked into {@target}"
+      :equipment(name) => "{@source} shared {name} with {@target}"
+    }
+  }
+}
+
+// The chains from one lot to all that it leads to. It borrows its history.
+pub type Chains { history: read History, routes: Routes }
+
+pub fn Chains.of(history: History, source: Str) -> Chains fails UnknownLots {
+  from history
+
+  Chains { history, routes: Routes.search(history.links.outputs, history.find_all([source])) }
+}
+
+// A shortest chain to a lot, or none if there's no chain. The source's own chain has no steps.
+pub fn Chains.to(self, lot: Str) -> List<Step>? { chain_along(@history, @routes, lot) }
+
+internal fn chain_along(history: History, routes: Routes, lot: Str) -> List<Step>? {
+  path = try routes.path_to(try history.lots.find(lot))
+  path.map(((hop, target)) => Step {
+    source: history.lots.name(hop.source),
+    target: history.lots.name(target),
+    via: via_of(history, history.links.causes[hop.edge]),
+  })
+}
+
+fn via_of(history: History, cause: Cause) -> Via {
+  match cause {
+    :transfer(:mix) => :mixing
+    :transfer(:split) => :splitting
+    :transfer(:rework_as) | :transfer(:rework_into) => :rework
+    :carryover(equipment) => :equipment(history.links.equipment_names[equipment])
+  }
+}
