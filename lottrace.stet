@@ -6,6 +6,7 @@ pub module
 
 import ./src/chains
 import ./src/history
+import ./src/origins
 import ./src/records
 import ./src/tracing
 
@@ -14,6 +15,8 @@ pub type EndsBeforeStart = records.EndsBeforeStart
 
 pub type History = history.History
 pub type UnknownLots = history.UnknownLots
+pub type Gap = history.Gap
+pub type GapReason = origins.GapReason
 
 pub type Trace = tracing.Trace
 

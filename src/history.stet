@@ -1,15 +1,27 @@
 // A factory's records, arranged once so that they can be traced many times.
 
+import ./chains { Step, chain_along }
 import ./levels { Levels }
 import ./links { Links }
 import ./names { Names }
+import ./origins { GapReason, find_gaps }
 import ./records { Records }
+import ./routes { Routes }
 
 pub type History {
   internal lots: Names,
   internal finished: List<u32>,  // Sorted, with no repeats.
   internal links: Links,
   internal levels: Levels,
+  internal gap_lots: List<(u32, GapReason)>,
+  internal from_gaps: Routes,
+}
+
+// A missing source record. Anything might be in this lot.
+pub data Gap { lot: Text, reason: GapReason }
+
+Gap is Shown {
+  fn text(self) -> Text { "{@lot} {@reason.description}" }
 }
 
 // A question named lots that no record mentions. It's refused, because a mistyped suspect would
@@ -21,11 +33,13 @@ UnknownLots is Shown {
 }
 
 pub fn History.of(take records: Records) -> History {
-  Records { mentions, finished, transfers, equipment, .. } = take records
+  Records { mentions, received, finished, transfers, equipment } = take records
   (lots, lot_of) = mentions.finish()
   links = Links.of(lots.count(), lot_of, transfers, equipment.into_list())
   levels = Levels.of(links.outputs.graph.reversed())
-  History { lots, finished: distinct_lots(finished, lot_of), links, levels }
+  gap_lots = find_gaps(lots.count(), lot_of, distinct_lots(received, lot_of), transfers)
+  from_gaps = Routes.search(links.outputs, gap_lots.map(((lot, _)) => lot))
+  History { lots, finished: distinct_lots(finished, lot_of), links, levels, gap_lots, from_gaps }
 }
 
 fn distinct_lots(mentions: [u32], lot_of: [u32]) -> List<u32> {
@@ -41,6 +55,14 @@ pub fn History.has(self, lot: Str) -> Bool { @lots.find(lot) is not none }
 pub fn History.lot_count(self) -> Size { @lots.count() }
 
 pub fn History.level_count(self) -> Size { @levels.count() }
+
+// Every missing source record, in the order that the lots were first mentioned.
+pub fn History.gaps(self) -> List<Gap> {
+  @gap_lots.map(((lot, reason)) => Gap { lot: @lots.name(lot), reason })
+}
+
+// A shortest chain to a lot from any gap, or none if there's no chain. A gap's own has no steps.
+pub fn History.chain_from_gap(self, lot: Str) -> List<Step>? { chain_along(self, @from_gaps, lot) }
 
 // The numbers of these lots, in the order given and with no repeats.
 internal fn History.find_all(self, names: [Str]) -> List<u32> fails UnknownLots {

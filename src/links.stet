@@ -5,6 +5,9 @@ import parallel
 import ./equipment { EquipmentLog }
 import ./records { Transfer, TransferKind }
 
+// That's the limit of the graph package.
+internal const too_large = "a history has over 2^30 lots or links"
+
 // Why one lot leads to another. A carryover has the number of its equipment.
 internal type Cause = transfer(TransferKind) | carryover(u32)
 
@@ -35,6 +38,6 @@ internal fn Links.of(
     }
   }
 
-  outputs = Network.from_edges(lot_count, edges) else panic("a history has over 2^30 lots or links")
+  outputs = Network.from_edges(lot_count, edges) else panic(too_large)
   Links { outputs, causes, equipment_names: logs.map(((name, _)) => name) }
 }

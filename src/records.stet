@@ -3,7 +3,13 @@
 import ./equipment { EquipmentLog, Use }
 import ./names { Mentions }
 
-internal type TransferKind = mix | split | rework_as | rework_into
+// `is_origin` says whether such a record tells how its lot came to exist.
+internal table TransferKind | is_origin: Bool {
+  mix                       | true
+  split                     | true
+  rework_as                 | true
+  rework_into               | false
+}
 
 // A record that material went into `lot`, from the lots in `first_input..inputs_end`.
 internal data Transfer { kind: TransferKind, lot: u32, first_input: u32, inputs_end: u32 }
