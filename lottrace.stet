@@ -19,6 +19,7 @@ pub type Gap = history.Gap
 pub type GapReason = origins.GapReason
 
 pub type Trace = tracing.Trace
+pub type Verdict = tracing.Verdict
 
 pub type Chains = chains.Chains
 pub type Step = chains.Step

@@ -5,6 +5,10 @@ import ./history { History, UnknownLots }
 import ./masks { Masks }
 import ./routes { Routes }
 
+// A lot is `flagged` if a recorded chain leads to it from a suspect. Otherwise it's `unverified` if
+// a chain leads to it from a missing source record, or if no record mentions it.
+pub type Verdict = flagged | unverified | clear
+
 // It borrows its history. Bit n of the masks stands for `suspects[n]`.
 pub type Trace { history: read History, suspects: List<u32>, masks: Masks, routes: Routes }
 
@@ -14,6 +18,36 @@ pub fn Trace.of(history: History, suspects: [Str]) -> Trace fails UnknownLots {
   lots = history.find_all(suspects)
   masks = Masks.spread(history.levels, lots)
   Trace { history, suspects: lots, masks, routes: Routes.search(history.links.outputs, lots) }
+}
+
+pub fn Trace.verdict(self, lot: Str) -> Verdict {
+  // Only a lot that's on record, and that no gap was found to reach, can be clear.
+  claim if result is :clear {
+    @history.lots.find(lot) is some(known) and not @history.from_gaps.reaches(known)
+  }
+
+  id = @history.lots.find(lot) else return :unverified
+  @verdict_of(id)
+}
+
+fn Trace.verdict_of(self, lot: Int) -> Verdict {
+  if @masks.has_any(@history.levels.row_of[lot]) { return :flagged }
+  if @history.from_gaps.reaches(lot) { :unverified } else { :clear }
+}
+
+// The finished batches that have this verdict, in the order that they were first mentioned.
+pub fn Trace.finished_batches(self, verdict: Verdict) -> List<Str> {
+  @history.finished.filter(lot => @verdict_of(lot) == verdict).map(lot => @history.lots.name(lot))
+}
+
+// Like `finished_batches`, but with ingredients and intermediates too.
+pub fn Trace.lots(self, verdict: Verdict) -> List<Str> {
+  var names = List<Str>()
+  for lot in 0..@history.lot_count() {
+    if @verdict_of(lot) == verdict { names.push(@history.lots.name(lot)) }
+  }
+
+  names
 }
 
 // The suspects that lead to a lot, in the order that they were given. A suspect leads to itself.

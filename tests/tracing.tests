@@ -95,3 +95,34 @@ test "a trace's chain is from the nearest suspect, and Chains has the others" {
   expect chain.map(step => step.source) == ["starch", "blend", "left"]
   expect Chains.of(history, "nothing") fails UnknownLots { names: ["nothing"] }
 }
+
+test "each finished batch is flagged, unverified or clear" {
+  var records = tablets()
+  records.mix(["right", "mystery"], "doubtful")
+  records.mix(["dye", "mystery"], "both")
+  for batch in ["both", "doubtful", "right", "recoated", "right"] { records.finish(batch) }
+  history = History.of(records)
+  found = Trace.of(history, ["dye"])
+  expect found.finished_batches(:flagged) == ["recoated", "both"]
+  expect found.finished_batches(:unverified) == ["doubtful"]
+  expect found.finished_batches(:clear) == ["right"]
+  expect found.lots(:flagged) == ["dye", "coated", "recoated", "both"]
+  expect found.verdict("never mentioned") == :unverified
+}
+
+test "doubt passes through equipment until a cleaning, even with no suspects" {
+  var records = tablets()
+  for n, lot in ["mystery", "right", "left"] {
+    records.use_equipment("press", lot, hour(3 * n), hour(3 * n + 1))
+  }
+
+  records.clean("press", hour(5))
+  history = History.of(records)
+  expect Trace.of(history, []).lots(:unverified) == ["right", "mystery"]
+}
+
+test "an empty history clears nothing" {
+  history = History.of(Records.new())
+  found = Trace.of(history, [])
+  expect found.verdict("") == :unverified and found.lots(:clear).is_empty()
+}
