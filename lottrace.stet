@@ -1,9 +1,11 @@
 // Traces hundreds of suspect ingredient lots through a factory's batch history at once.
 //
-// Fill a Records, arrange it with `History.of`, and then ask about it with `Trace.of`.
+// Fill a Records, arrange it with `History.of`, and then ask about it with `Trace.of`,
+// `Chains.of` or `Ancestry.of`.
 
 pub module
 
+import ./src/ancestry
 import ./src/chains
 import ./src/history
 import ./src/origins
@@ -24,3 +26,6 @@ pub type Verdict = tracing.Verdict
 pub type Chains = chains.Chains
 pub type Step = chains.Step
 pub type Via = chains.Via
+
+pub type Ancestry = ancestry.Ancestry
+pub type Ingredient = ancestry.Ingredient

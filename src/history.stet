@@ -10,7 +10,8 @@ import ./routes { Routes }
 
 pub type History {
   internal lots: Names,
-  internal finished: List<u32>,  // Sorted, with no repeats.
+  internal received: List<u32>,  // Sorted, with no repeats, as is `finished`.
+  internal finished: List<u32>,
   internal links: Links,
   internal levels: Levels,
   internal gap_lots: List<(u32, GapReason)>,
@@ -37,9 +38,18 @@ pub fn History.of(take records: Records) -> History {
   (lots, lot_of) = mentions.finish()
   links = Links.of(lots.count(), lot_of, transfers, equipment.into_list())
   levels = Levels.of(links.outputs.graph.reversed())
-  gap_lots = find_gaps(lots.count(), lot_of, distinct_lots(received, lot_of), transfers)
+  received_lots = distinct_lots(received, lot_of)
+  gap_lots = find_gaps(lots.count(), lot_of, received_lots, transfers)
   from_gaps = Routes.search(links.outputs, gap_lots.map(((lot, _)) => lot))
-  History { lots, finished: distinct_lots(finished, lot_of), links, levels, gap_lots, from_gaps }
+  History {
+    lots,
+    received: received_lots,
+    finished: distinct_lots(finished, lot_of),
+    links,
+    levels,
+    gap_lots,
+    from_gaps,
+  }
 }
 
 fn distinct_lots(mentions: [u32], lot_of: [u32]) -> List<u32> {
@@ -57,8 +67,11 @@ pub fn History.lot_count(self) -> Size { @lots.count() }
 pub fn History.level_count(self) -> Size { @levels.count() }
 
 // Every missing source record, in the order that the lots were first mentioned.
-pub fn History.gaps(self) -> List<Gap> {
-  @gap_lots.map(((lot, reason)) => Gap { lot: @lots.name(lot), reason })
+pub fn History.gaps(self) -> List<Gap> { @gaps_where(_ => true) }
+
+internal fn History.gaps_where(self, is_wanted: fn(u32) -> Bool) -> List<Gap> {
+  wanted = @gap_lots.filter(((lot, _)) => is_wanted(lot))
+  wanted.map(((lot, reason)) => Gap { lot: @lots.name(lot), reason })
 }
 
 // A shortest chain to a lot from any gap, or none if there's no chain. A gap's own has no steps.

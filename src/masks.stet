@@ -53,6 +53,8 @@ fn Masks.mask(self, row: Int) -> [u64] { @words[row * @width..(row + 1) * @width
 
 pub fn Masks.has_any(self, row: Int) -> Bool { @mask(row).any(word => word != 0) }
 
+pub fn Masks.count(self, row: Int) -> Int { @mask(row).sum(word => Int(word.count_ones())) }
+
 // The bits that a row has, from the lowest.
 pub fn Masks.bits(self, row: Int) -> List<Int> {
   var bits = List<Int>()

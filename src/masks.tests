@@ -9,7 +9,7 @@ fn expect_same_as_searches(inputs: Graph, starts: [u32]) {
   all_bits = List.filled_by(starts.size, bit => bit)
   for node, row in levels.row_of {
     expected = all_bits.filter(bit => reached[bit][node])
-    expect masks.bits(row) == expected
+    expect masks.bits(row) == expected and masks.count(row) == expected.size
     expect masks.has_any(row) == not expected.is_empty()
   }
 }
