@@ -6,7 +6,8 @@ import ./routes { Routes }
 
 pub type Via = mixing | splitting | rework | equipment(Text)
 
-// One step of a chain, in which something of `source` went into `target`.
+// One step of a chain, in which something of `source` went into `target`. A chain crosses equipment
+// a use at a time, so it also names lots that were there in between.
 pub data Step { source: Text, target: Text, via: Via }
 
 Step is Shown {
@@ -29,7 +30,7 @@ pub fn Chains.of(history: History, source: Str) -> Chains fails UnknownLots {
   Chains { history, routes: Routes.search(history.links.outputs, history.find_all([source])) }
 }
 
-// A shortest chain to a lot, or none if there's no chain. The source's own chain has no steps.
+// A chain to a lot, or none if there's no chain. The source's own chain has no steps.
 pub fn Chains.to(self, lot: Str) -> List<Step>? { chain_along(@history, @routes, lot) }
 
 internal fn chain_along(history: History, routes: Routes, lot: Str) -> List<Step>? {

@@ -74,7 +74,7 @@ internal fn History.gaps_where(self, is_wanted: fn(u32) -> Bool) -> List<Gap> {
   wanted.map(((lot, reason)) => Gap { lot: @lots.name(lot), reason })
 }
 
-// A shortest chain to a lot from any gap, or none if there's no chain. A gap's own has no steps.
+// A chain to a lot from the nearest gap, or none if there isn't one. A gap's own has no steps.
 pub fn History.chain_from_gap(self, lot: Str) -> List<Step>? { chain_along(self, @from_gaps, lot) }
 
 // The numbers of these lots, in the order given and with no repeats.

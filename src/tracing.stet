@@ -58,6 +58,6 @@ pub fn Trace.suspects_in(self, lot: Str) -> List<Str> {
   @masks.bits(@history.levels.row_of[id]).map(bit => @history.lots.name(@suspects[bit]))
 }
 
-// A shortest chain to a lot from any suspect, or none if the lot isn't flagged. A suspect's own
+// A chain to a lot from the nearest suspect, or none if the lot isn't flagged. A suspect's own
 // chain has no steps. For the chain from a suspect of your choice, use Chains.
 pub fn Trace.chain_to(self, lot: Str) -> List<Step>? { chain_along(@history, @routes, lot) }

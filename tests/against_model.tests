@@ -1,0 +1,150 @@
+import lottrace { Ancestry, Chains, History, Records, Step, Trace, Verdict }
+import random
+import ./model { Entry, Link, Model, Stay }
+
+fn history_of(entries: [Entry]) -> History {
+  var records = Records.new()
+  for entry in entries {
+    match entry {
+      :receive(lot) => records.receive(lot)
+      :mix(inputs, batch) => records.mix(inputs, batch)
+      :split(source, portions) => records.split(source, portions)
+      :rework_as(source, lot) => records.rework_as(source, lot)
+      :rework_into(source, batch) => records.rework_into(source, batch)
+      :use(stay) => {
+        (start, end) = (Moment.from_seconds(stay.start), Moment.from_seconds(stay.end))
+        records.use_equipment(stay.equipment, stay.lot, start, end)
+      }
+      :clean(equipment, time) => records.clean(equipment, Moment.from_seconds(time))
+      :finish(batch) => records.finish(batch)
+    }
+  }
+
+  History.of(records)
+}
+
+fn owned(names: [Str]) -> List<Text> { names.map(name => copy name) }
+
+// There's a chain exactly if the model reaches the lot. It has to begin at one of the starts, and
+// follow the records.
+fn expect_chain(model: Model, distances: Map<Text, Int>, lot: Str, chain: List<Step>?) {
+  expect (chain is not none) == distances.has(lot)
+  steps = chain else return
+
+  // The model crosses a whole campaign on some equipment in one step, where a chain takes a step
+  // for each use. Without equipment, they have to be equally short.
+  if model.links.all(link => link.via is "mixing" | "splitting" | "rework") {
+    expect steps.size == distances[lot]
+  }
+
+  var at: Text = lot
+  for step in reverse steps {
+    via = if step.via is :equipment(name) { copy name } else { "{step.via}" }
+    expect step.target == at and model.links.has(Link { source: step.source, target: at, via })
+    at = step.source
+  }
+
+  expect distances.get(at) == 0
+}
+
+fn expect_same_trace(model: Model, history: History, suspects: [Text]) {
+  gaps = model.gaps()
+  expect history.gaps().map(gap => (gap.lot, "{gap.reason}")) == gaps
+
+  found = Trace.of(history, suspects)
+  from_gaps = model.distances(gaps.map(((lot, _)) => lot))
+  from_suspects = model.distances(suspects)
+  for lot in model.lots {
+    expect (found.verdict(lot) is :flagged) == from_suspects.has(lot)
+    expect (found.verdict(lot) is :clear) == not (from_suspects.has(lot) or from_gaps.has(lot))
+    expect_chain(model, from_suspects, lot, found.chain_to(lot))
+    expect_chain(model, from_gaps, lot, history.chain_from_gap(lot))
+  }
+
+  for verdict in Verdict.all {
+    lots = model.lots.keys().filter(lot => found.verdict(lot) == verdict)
+    expect owned(found.lots(verdict)) == lots
+    expect owned(found.finished_batches(verdict)) == lots.filter(lot => model.finished.has(lot))
+  }
+
+  from_each = Map.of(suspects, suspect => (suspect, model.distances([suspect])))
+  for lot in model.lots {
+    expected = from_each.keys().filter(suspect => from_each[suspect].has(lot))
+    expect owned(found.suspects_in(lot)) == expected
+  }
+
+  for suspect, distances in from_each {
+    chains = Chains.of(history, suspect)
+    for lot in model.lots { expect_chain(model, distances, lot, chains.to(lot)) }
+  }
+}
+
+fn expect_same_ancestry(model: Model, history: History, failures: [Text]) {
+  gaps = model.gaps().map(((lot, _)) => lot)
+  var failures_of = Map<Text, List<Text>>()
+  for lot in model.lots {
+    if not model.received.has(lot) and not gaps.has(lot) { continue }
+    reached = model.distances([lot])
+    failures_of[lot] = Set.of(failures).keys().filter(failure => reached.has(failure))
+  }
+
+  ancestry = Ancestry.of(history, failures)
+  expect ancestry.gaps().map(gap => gap.lot) == gaps.filter(lot => failures_of[lot].size > 0)
+  for at_least in 1..=3 {
+    expected = failures_of.keys().filter(lot => failures_of[lot].size >= at_least)
+    ranked = expected.sorted_by(lot => -failures_of[lot].size)
+    ingredients = ancestry.common_ingredients(at_least)
+    expect owned(ingredients.map(ingredient => ingredient.lot)) == ranked
+    for ingredient in ingredients {
+      expect owned(ingredient.failures) == failures_of[ingredient.lot]
+    }
+  }
+}
+
+// `picks` choose the lots to ask about, first as suspects and then as failures.
+fn expect_same_answers(entries: [Entry], picks: [u8]) {
+  model = Model.of(entries)
+  history = history_of(entries)
+  lots = model.lots.keys()
+  picked = if lots.is_empty() {
+    List<Text>()
+  } else {
+    picks.map(pick => lots[Int(pick) % lots.size])
+  }
+
+  expect_same_trace(model, history, picked)
+  expect_same_ancestry(model, history, picked)
+}
+
+fn random_entry(edit rng: random.Rng, lot_count: Int) -> Entry {
+  lots = List.filled_by(2 + rng.below(4), _ => "lot{rng.below(lot_count)}")
+  equipment = "press{rng.below(2)}"
+  time = rng.below(2 * lot_count)
+  match rng.below(14) {
+    0..=2 => :receive(lots[0])
+    3..=4 => :mix(lots[2..], lots[0])
+    5 => :split(lots[0], lots[2..])
+    6 => :rework_as(lots[0], lots[1])
+    7 => :rework_into(lots[0], lots[1])
+    8..=10 => :use(Stay { equipment, lot: lots[0], start: time, end: time + rng.below(4) })
+    11..=12 => :clean(equipment, time)
+    else => :finish(lots[0])
+  }
+}
+
+type EntryCount = Int where 0 <= it <= 30
+
+// With so few lots and times, these are full of loops, ties and repeats.
+test "small tangled histories agree with the model" (seed: u32, count: EntryCount, picks: [u8]) {
+  var rng = random.new(seed)
+  lot_count = rng.between(2, 10)
+  entries = List.filled_by(count, _ => random_entry(edit rng, lot_count))
+  expect_same_answers(entries, picks)
+  expect_same_answers(entries.filter(entry => entry is not :use(_)), picks)
+}
+
+test "a history with more than a word of suspects agrees with the model" {
+  var rng = random.new(each(1, 2))
+  entries = List.filled_by(250, _ => random_entry(edit rng, 150))
+  expect_same_answers(entries, List.filled_by(70, pick => u8(pick)))
+}

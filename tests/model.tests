@@ -1,0 +1,131 @@
+// A slow, plain reading of the spec, which calls nothing of the package's.
+
+pub type Entry =
+  | receive(Text)
+  | mix(List<Text>, Text)
+  | split(Text, List<Text>)
+  | rework_as(Text, Text)
+  | rework_into(Text, Text)
+  | use(Stay)
+  | clean(Text, Int)
+  | finish(Text)
+
+pub data Stay { equipment: Text, lot: Text, start: Int, end: Int }
+
+// `via` is "mixing", "splitting", "rework" or the name of some equipment.
+pub data Link { source: Text, target: Text, via: Text }
+
+pub data Model {
+  lots: Set<Text> = Set(),  // In the order that they're first mentioned.
+  received: Set<Text> = Set(),
+  finished: Set<Text> = Set(),
+  recipes: List<(List<Text>, Text)> = [],
+  links: List<Link> = [],
+}
+
+pub fn Model.of(entries: [Entry]) -> Model {
+  var model = Model {}
+  for entry in entries {
+    match entry {
+      :receive(lot) => {
+        model.lots.add(lot)
+        model.received.add(lot)
+      }
+      :mix(inputs, batch) => model.make(inputs, [batch], "mixing")
+      :split(source, portions) => model.make([source], portions, "splitting")
+      :rework_as(source, lot) => model.make([source], [lot], "rework")
+      :rework_into(source, target) => {
+        model.lots.extend([source, target])
+        model.links.push(Link { source, target, via: "rework" })
+      }
+      :use(stay) => {
+        model.lots.add(stay.lot)
+        for other in entries {
+          if other is :use(later) and leaves_residue(entries, stay, later) {
+            model.links.push(Link { source: stay.lot, target: later.lot, via: stay.equipment })
+          }
+        }
+      }
+      :clean(_, _) => {}
+      :finish(batch) => {
+        model.lots.add(batch)
+        model.finished.add(batch)
+      }
+    }
+  }
+
+  model
+}
+
+fn Model.make(edit self, inputs: [Text], outputs: [Text], via: Str) {
+  @lots.extend(inputs)
+  @lots.extend(outputs)
+  for target in outputs {
+    @recipes.push((inputs, target))
+    for source in inputs { @links.push(Link { source, target, via }) }
+  }
+}
+
+fn leaves_residue(entries: [Entry], first: Stay, second: Stay) -> Bool {
+  if first.equipment != second.equipment or second.end < first.start { return false }
+  not entries.any(entry => {
+    entry is :clean(equipment, time)
+      and equipment == first.equipment
+      and first.end < time < second.start
+  })
+}
+
+// The lots that the starts lead to, each with the fewest steps that it takes.
+pub fn Model.distances(self, starts: [Text]) -> Map<Text, Int> {
+  var found = Map.of(starts, start => (start, 0)), steps = 0
+  loop {
+    before = found.size
+    for link in @links {
+      if found.get(link.source) == steps and not found.has(link.target) {
+        found[link.target] = steps + 1
+      }
+    }
+
+    if found.size == before { return found }
+    steps += 1
+  }
+}
+
+// Each lot whose source is missing, with the name of the reason.
+pub fn Model.gaps(self) -> List<(Text, Text)> {
+  var exists = @lots.filter(lot => @received.has(lot) or not @has_recipe(lot))
+  for _ in 0..@lots.size {
+    for (inputs, lot) in @recipes {
+      if inputs.all(input => exists.has(input)) { exists.add(lot) }
+    }
+  }
+
+  var gaps = List<(Text, Text)>()
+  for lot in @lots {
+    if @recipes.has(([], lot)) {
+      gaps.push((lot, "no_inputs"))
+    } else if not @received.has(lot) and not @has_recipe(lot) {
+      gaps.push((lot, "no_record"))
+    } else if not exists.has(lot) and @waits_for(lot, exists).has(lot) {
+      gaps.push((lot, "circular"))
+    }
+  }
+
+  gaps
+}
+
+fn Model.has_recipe(self, lot: Str) -> Bool { @recipes.any(((_, made)) => made == lot) }
+
+// The lots that don't exist, and that `lot` needs directly or through others like them.
+fn Model.waits_for(self, lot: Str, exists: Set<Text>) -> Set<Text> {
+  var needed = Set<Text>()
+  for _ in 0..@lots.size {
+    for (inputs, made) in @recipes {
+      if made == lot or needed.has(made) {
+        needed.extend(inputs.filter(input => not exists.has(input)))
+      }
+    }
+  }
+
+  needed
+}
