@@ -2,7 +2,7 @@
 
 import ./history { History, UnknownLots }
 import ./links { Cause }
-import ./routes { Routes }
+import ./routes { Hop, Routes }
 
 pub type Via = mixing | splitting | rework | equipment(Text)
 
@@ -35,11 +35,15 @@ pub fn Chains.to(self, lot: Str) -> List<Step>? { chain_along(@history, @routes,
 
 internal fn chain_along(history: History, routes: Routes, lot: Str) -> List<Step>? {
   path = try routes.path_to(try history.lots.find(lot))
-  path.map(((hop, target)) => Step {
+  path.map(((hop, target)) => step_of(history, hop, target))
+}
+
+internal fn step_of(history: History, hop: Hop, target: u32) -> Step {
+  Step {
     source: history.lots.name(hop.source),
     target: history.lots.name(target),
     via: via_of(history, history.links.causes[hop.edge]),
-  })
+  }
 }
 
 fn via_of(history: History, cause: Cause) -> Via {

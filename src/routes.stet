@@ -34,13 +34,19 @@ pub fn Routes.search(network: Network, starts: [u32]) -> Routes {
 
 pub fn Routes.reaches(self, node: Int) -> Bool { @last_hop[node] != unreached }
 
+// Returns none for a start, and for a node that isn't reached.
+pub fn Routes.hop_to(self, node: Int) -> Hop? {
+  hop = @last_hop[node]
+  if hop == unreached or hop == at_start { none } else { hop }
+}
+
 // The hops from the nearest start to `node`, each with the node that it arrives at.
 pub fn Routes.path_to(self, node: u32) -> List<(Hop, u32)>? {
   if not @reaches(node) { return none }
   var path = List<(Hop, u32)>(), target = node
-  while @last_hop[target] != at_start {
-    path.push((@last_hop[target], target))
-    target = @last_hop[target].source
+  while @hop_to(target) is some(hop) {
+    path.push((hop, target))
+    target = hop.source
   }
 
   path.reverse()

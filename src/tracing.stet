@@ -1,6 +1,6 @@
 // Follows suspect lots forward, to all that they may be in.
 
-import ./chains { Step, chain_along }
+import ./chains { Step, chain_along, step_of }
 import ./history { History, UnknownLots }
 import ./masks { Masks }
 import ./routes { Routes }
@@ -61,3 +61,10 @@ pub fn Trace.suspects_in(self, lot: Str) -> List<Str> {
 // A chain to a lot from the nearest suspect, or none if the lot isn't flagged. A suspect's own
 // chain has no steps. For the chain from a suspect of your choice, use Chains.
 pub fn Trace.chain_to(self, lot: Str) -> List<Step>? { chain_along(@history, @routes, lot) }
+
+// The last step of a lot's chain, in constant time. The rest is the chain to that step's source, so
+// one step for each flagged lot holds all the chains, however long they are.
+pub fn Trace.last_step_to(self, lot: Str) -> Step? {
+  id = try @history.lots.find(lot)
+  step_of(@history, try @routes.hop_to(id), id)
+}

@@ -58,6 +58,7 @@ fn expect_same_trace(model: Model, history: History, suspects: [Text]) {
     expect (found.verdict(lot) is :flagged) == from_suspects.has(lot)
     expect (found.verdict(lot) is :clear) == not (from_suspects.has(lot) or from_gaps.has(lot))
     expect_chain(model, from_suspects, lot, found.chain_to(lot))
+    expect found.last_step_to(lot) == (found.chain_to(lot) else []).last()
     expect_chain(model, from_gaps, lot, history.chain_from_gap(lot))
   }
 
