@@ -1,0 +1,67 @@
+// Traces large histories of awkward shapes. Recursion would overflow the stack on these, and
+// quadratic work would never finish.
+
+import lottrace { Ancestry, History, Records, Trace }
+
+const size = 500_000
+
+data WrongAnswer { shape: Text, question: Text }
+
+fn lot(n: Int) -> Text { "lot-{n}" }
+
+fn main() {
+  check("deep, and recorded backward", (edit records) => {
+    for n in reverse 0..size { records.rework_as(lot(n), lot(n + 1)) }
+  })
+
+  check("one loop", (edit records) => {
+    for n in 0..size { records.rework_as(lot(n), lot(n + 1)) }
+    records.rework_into(lot(size), lot(1))
+  })
+
+  check("one split and one mix", (edit records) => {
+    portions = List.filled_by(size - 1, n => lot(n + 1))
+    records.split(lot(0), portions)
+    records.mix(portions, lot(size))
+  })
+
+  check("a press that's never cleaned", (edit records) => share_equipment(edit records, 30s))
+  check(
+    "a store where all lots overlap",
+    (edit records) => share_equipment(edit records, 1m * size),
+  )
+}
+
+fn share_equipment(edit records: Records, stay: Duration) {
+  for n in 0..=size {
+    start = Moment.epoch() + 1m * n
+    records.receive(lot(n))
+    records.use_equipment("shared", lot(n), start, start + stay)
+  }
+}
+
+// In every shape, lot 0 leads to all of the lots from 1 to `size`.
+fn check<E>(shape: Str, add_records: fn(edit Records) fails E) {
+  var records = Records.new()
+  records.receive("bystander")
+  records.receive(lot(0))
+  add_records(edit records)
+  history = History.of(records)
+  if not history.gaps().is_empty() { fail WrongAnswer { shape, question: "gaps" } }
+
+  (first, second, last) = (lot(0), lot(1), lot(size))
+  found = Trace.of(history, [first])
+  flagged = found.lots(:flagged)
+  if flagged.size != size + 1 or found.lots(:clear) != ["bystander"] {
+    fail WrongAnswer { shape, question: "verdicts" }
+  }
+
+  chain = found.chain_to(last) else fail WrongAnswer { shape, question: "chain" }
+  if chain[0].source != first or flagged.count(name => found.last_step_to(name) is none) != 1 {
+    fail WrongAnswer { shape, question: "steps" }
+  }
+
+  if Ancestry.of(history, [second, last]).common_ingredients()[0].lot != first {
+    fail WrongAnswer { shape, question: "ingredients" }
+  }
+}
