@@ -10,6 +10,7 @@ pub data EquipmentLog { uses: List<Use> = [], cleanings: List<Moment> = [] }
 
 pub fn EquipmentLog.sort(edit self) {
   claim @is_sorted()
+  claim is_permutation(@uses, old @uses) and is_permutation(@cleanings, old @cleanings)
 
   @uses.sort_by_int(use => use.start.micros())
   @cleanings.sort()
@@ -27,16 +28,41 @@ spec fn EquipmentLog.may_carry(self, source: Int, target: Int) -> Bool {
     and every time in @cleanings { not (@uses[source].end < time < @uses[target].start) }
 }
 
+// Whether suspicion has already spread along every one of these links.
+spec fn has_spread(suspects: Set<Int>, links: [Carryover]) -> Bool {
+  every link in links {
+    if suspects.has(link.source) { suspects.has(link.target) }
+  }
+}
+
+// Whether it has spread between every two of the first `count` uses that may carry it.
+spec fn EquipmentLog.misses_none(self, suspects: Set<Int>, count: Int) -> Bool {
+  every source in 0..count {
+    every target in 0..count {
+      if suspects.has(source) and @may_carry(source, target) { suspects.has(target) }
+    }
+  }
+}
+
 // Links each use to just one earlier use, the one that ended last. The others since the last
 // cleaning reach it through that one, so a long campaign doesn't need a link for every pair.
 pub fn EquipmentLog.carryovers(self) -> List<Carryover> {
   require @is_sorted()
   claim every link in result { @may_carry(link.source, link.target) }
 
+  // Following just these links finds every use that a suspect one may have carried to.
+  claim every suspects: Set<Int> {
+    if has_spread(suspects, result) { @misses_none(suspects, @uses.size) }
+  }
+
   var links = List<Carryover>(), last_out: Size = 0
   for next in 1..@uses.size {
     invariant last_out < next
     invariant every link in links { @may_carry(link.source, link.target) }
+    invariant every at in 0..min(next, @uses.size) { @uses[at].end <= @uses[last_out].end }
+    invariant every suspects: Set<Int> {
+      if has_spread(suspects, links) { @misses_none(suspects, next) }
+    }
 
     earlier = @uses[last_out]
     use = @uses[next]
