@@ -43,9 +43,37 @@ fn fill_level(finished: [u64], edit level: [u64], inputs: Graph, width: Size, sh
 
 // Adds the bits of some finished rows to a mask, a whole word at a time.
 fn combine(edit mask: [u64], finished: [u64], rows: [u32]) {
-  for row in rows {
-    input = finished.chunk(row, mask.size)
-    for at in 0..mask.size { mask[at] |= input[at] }
+  claim is_union(mask, old mask, finished, rows)
+
+  for done, row in rows {
+    invariant is_union(mask, old mask, finished, rows[..done])
+
+    add_words(edit mask, finished.chunk(row, mask.size))
+  }
+}
+
+fn add_words(edit mask: [u64], input: [u64]) {
+  require input.size == mask.size
+  claim every at in 0..mask.size {
+    every bit in 0..64 {
+      has_bit(mask[at], bit) == (has_bit((old mask)[at], bit) or has_bit(input[at], bit))
+    }
+  }
+
+  for at in 0..mask.size { mask[at] |= input[at] }
+}
+
+spec fn has_bit(word: u64, bit: Int) -> Bool { 0 <= bit < 64 and ((word >> bit) & 1) == 1 }
+
+// Whether `mask` has exactly the bits that are in `own` or in one of the rows.
+spec fn is_union(mask: [u64], own: [u64], finished: [u64], rows: [u32]) -> Bool {
+  mask.size == own.size and every at in 0..mask.size {
+    every bit in 0..64 {
+      has_bit(mask[at], bit)
+        == (has_bit(own[at], bit) or any row in rows {
+          finished.get(row * mask.size + at) is some(word) and has_bit(word, bit)
+        })
+    }
   }
 }
 
