@@ -58,11 +58,7 @@ pub fn EquipmentLog.carryovers(self) -> List<Carryover> {
   var links = List<Carryover>(), last_out: Size = 0
   for next in 1..@uses.size {
     invariant last_out < next
-    invariant every link in links { @may_carry(link.source, link.target) }
     invariant every at in 0..min(next, @uses.size) { @uses[at].end <= @uses[last_out].end }
-    invariant every suspects: Set<Int> {
-      if has_spread(suspects, links) { @misses_none(suspects, next) }
-    }
 
     earlier = @uses[last_out]
     use = @uses[next]

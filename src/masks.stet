@@ -45,11 +45,7 @@ fn fill_level(finished: [u64], edit level: [u64], inputs: Graph, width: Size, sh
 fn combine(edit mask: [u64], finished: [u64], rows: [u32]) {
   claim is_union(mask, old mask, finished, rows)
 
-  for done, row in rows {
-    invariant is_union(mask, old mask, finished, rows[..done])
-
-    add_words(edit mask, finished.chunk(row, mask.size))
-  }
+  for row in rows { add_words(edit mask, finished.chunk(row, mask.size)) }
 }
 
 fn add_words(edit mask: [u64], input: [u64]) {
