@@ -16,3 +16,14 @@ Where the spec is silent, the package takes the reading that can't release a bad
 6. I get the same answers on any number of threads.
 
 ## Other rules
+- Names are compared exactly, so `Lot-1`, `lot-1` and `lot-1 ` are three lots. The same goes for equipment.
+- A source record is a receipt, a mix, a split or a `rework_as`. If a lot has several, they all count, and losing just one of them can't be noticed.
+- A lot is a gap if it has no source record, or a mix with no inputs, or if it's on a circle of lots that could only have been made from each other.
+- Lots may feed each other in a loop, and what reaches one of them reaches them all.
+- Lots whose times in the same equipment overlap or touch reach each other, in both directions.
+- A cleaning during a use doesn't clear that use's residue.
+- Gaps and common ingredients follow the same chains as suspects do, including through equipment.
+- A suspect is itself flagged, with a chain of no steps. Any lot can be a suspect, and one that's given twice counts once, as does a failure.
+- A chain crosses equipment a use at a time, so it may name lots that were there in between.
+- A common ingredient is a received lot or a gap. Intermediates that have their records aren't listed.
+- Lists of lots are in the order that the records first mention them. Common ingredients are first ranked by how many failures they lead to.

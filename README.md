@@ -1,2 +1,90 @@
 # lottrace
-Traces hundreds of suspect ingredient lots through a factory's batch history at once.
+A Stet package that tells a factory's release team which finished batches contain anything from a suspect lot. It takes records of mixing, splitting, rework and shared equipment, and arranges them in levels by what fed what. Each suspect gets one bit, and threads pass whole words of bits from level to level, so hundreds of suspects are traced at once.
+
+## Using it
+Add it to your program with `stet add PATH_TO_THIS_FOLDER factory/lottrace`.
+
+```stet
+import factory/lottrace { History, Records, Trace }
+
+fn main() {
+  var records = Records.new()
+  records.receive("starch-1")
+  records.receive("aspirin-1")
+  records.mix(["starch-1", "aspirin-1"], "tablets-A")
+  records.mix(["starch-2", "aspirin-1"], "tablets-B")
+  records.finish("tablets-A")
+  records.finish("tablets-B")
+
+  history = History.of(records)
+  found = Trace.of(history, ["starch-1"])
+  Console.print("{found.finished_batches(:flagged)}")  // ["tablets-A"]
+  Console.print("{found.finished_batches(:unverified)}")  // ["tablets-B"]
+  Console.print("{found.finished_batches(:clear)}")  // []
+  for gap in history.gaps() { Console.print("{gap}") }  // starch-2 has no record of being …
+}
+```
+
+Release a batch only if it's `clear`:
+
+| Verdict | Meaning |
+|-|-|
+| `flagged` | A recorded chain leads to it from a suspect. |
+| `unverified` | It isn't flagged, but a chain leads to it from a *gap*, which is a lot whose source record is missing. Or no record mentions it at all. |
+| `clear` | Neither. |
+
+demo/main.stet also shows equipment, chains and common ingredients. Run it with `stet build demo/main.stet -o tmp/demo && tmp/demo`.
+
+### Records
+They may come in any order. NOTES.md has the finer rules, such as for times that tie.
+
+| Call | What happened |
+|-|-|
+| `receive(lot)` | An ingredient arrived. |
+| `mix(inputs, batch)` | A batch was made from other lots. |
+| `split(source, portions)` | A lot was divided. |
+| `rework_as(source, new_lot)` | A lot was processed again, under a new name. |
+| `rework_into(source, batch)` | Material was added to a batch that has its own source record. |
+| `use_equipment(equipment, lot, start, end)` | A lot was in some equipment. It fails if `end` is before `start`. |
+| `clean(equipment, time)` | The equipment was cleaned, so it stops carrying suspicion forward. |
+| `finish(batch)` | The batch is a finished product. |
+
+### Questions
+One History serves any number of them. `Trace.of`, `Chains.of` and `Ancestry.of` fail with `UnknownLots` if you name a lot that no record mentions, so filter a supplier's whole recall list with `history.has(lot)`.
+
+| Call | Answer |
+|-|-|
+| `found.verdict(lot)` | One lot's verdict. |
+| `found.finished_batches(verdict)`, `found.lots(verdict)` | The finished batches, or all lots, with that verdict. |
+| `found.suspects_in(lot)` | Every suspect that leads to the lot. |
+| `found.chain_to(lot)` | The steps from the nearest suspect. |
+| `found.last_step_to(lot)` | Just the last of those, for exporting many long chains. |
+| `Chains.of(history, source).to(lot)` | The steps from a lot of your choice. |
+| `history.gaps()`, `history.chain_from_gap(lot)` | The missing source records, and the steps from the nearest one. |
+| `Ancestry.of(history, failures)` | Its `common_ingredients(at_least: 2)` are those that lead to several failures, and its `gaps()` may hide more. |
+
+## Speed
+`stet build bench/main.stet -o tmp/bench && tmp/bench 5000000` makes up 5 million records about 3 million lots. On four cores, it takes 0.8 GB and about:
+
+| Stage | Seconds |
+|-|-:|
+| Making and adding the records | 1.0 |
+| Arranging them | 0.3 |
+| Tracing 500 suspects to 408,000 finished batches | 0.2 |
+| Writing out all their chains, which have 19 million steps | 2.7 |
+| Finding the ingredients common to 300 failures | 0.8 |
+
+With 41 million records, those add up to 35 seconds, in 6 GB. Threads pass the masks and do part of the arranging, and the rest runs on one. `STET_CORES` sets how many there are. A trace holds a bit for each suspect in each lot, and a history with over 2^30 lots or links panics.
+
+## What's proved, and what's tested
+Proved:
+- In one piece of equipment's log, no link crosses a cleaning or goes to a lot that had already left, and following the links reaches every use that a suspect one could have passed something to.
+- Combining a mask with its inputs' masks gives exactly the bits that one of them had.
+- A lot's verdict is never `clear` if looking up its name finds nothing, or if a gap was found to reach it. The lookup, finding the gaps and following them are only tested.
+
+The rest is only tested, including the rule as a whole that a batch is flagged exactly when a chain leads to it:
+- Verdicts, suspects, chains, gaps and common ingredients are compared with a plain model, on random histories full of loops and ties.
+- On 3 million records, every verdict is compared with what the generator put in that lot, and the answers have to match on 1, 2, 3 and 8 threads.
+- Very deep, wide and looping histories are traced with half a million lots each.
+
+Indexes and arithmetic that the compiler can't prove safe are checked at run time.
