@@ -51,6 +51,7 @@ pub fn Trace.lots(self, verdict: Verdict) -> List<Str> {
 }
 
 // The suspects that lead to a lot, in the order that they were given. A suspect leads to itself.
+// An empty list doesn't mean that the lot is clear, since it may be unverified.
 pub fn Trace.suspects_in(self, lot: Str) -> List<Str> {
   from self
 

@@ -126,3 +126,17 @@ test "an empty history clears nothing" {
   found = Trace.of(history, [])
   expect found.verdict("") == :unverified and found.lots(:clear).is_empty()
 }
+
+test "a lot that no record mentions has no suspects and no chain, and isn't clear" {
+  history = History.of(tablets())
+  found = Trace.of(history, ["dye"])
+  expect found.suspects_in("stranger").is_empty() and found.last_step_to("stranger") is none
+  expect found.verdict("stranger") == :unverified
+}
+
+test "a refusal says what to correct" {
+  unknown = UnknownLots { names: ["a", "b"] }
+  backward = EndsBeforeStart { equipment: "press", lot: "a" }
+  expect "{unknown}" == "no record mentions a, b"
+  expect "{backward}" == "the use of press for a ends before it starts"
+}
