@@ -1,6 +1,7 @@
 import lottrace { Ancestry, Chains, History, Records, Step, Trace, Verdict }
 import random
 import ./model { Entry, Link, Model, Stay }
+import ./plain { Plain }
 
 fn history_of(entries: [Entry]) -> History {
   var records = Records.new()
@@ -25,6 +26,11 @@ fn history_of(entries: [Entry]) -> History {
 
 fn owned(names: [Str]) -> List<Text> { names.map(name => copy name) }
 
+fn link_of(step: Step) -> Link {
+  via = if step.via is :equipment(name) { copy name } else { "{step.via}" }
+  Link { source: step.source, target: step.target, via }
+}
+
 // There's a chain exactly if the model reaches the lot. It has to begin at one of the starts, and
 // follow the records.
 fn expect_chain(model: Model, distances: Map<Text, Int>, lot: Str, chain: List<Step>?) {
@@ -39,8 +45,7 @@ fn expect_chain(model: Model, distances: Map<Text, Int>, lot: Str, chain: List<S
 
   var at: Text = lot
   for step in reverse steps {
-    via = if step.via is :equipment(name) { copy name } else { "{step.via}" }
-    expect step.target == at and model.links.has(Link { source: step.source, target: at, via })
+    expect step.target == at and model.links.has(link_of(step))
     at = step.source
   }
 
@@ -102,6 +107,18 @@ fn expect_same_ancestry(model: Model, history: History, failures: [Text]) {
   }
 }
 
+fn expect_same_choices(plain: Plain, history: History, lots: [Text], suspects: [Text]) {
+  expect history.level_count() == plain.level_count()
+
+  found = Trace.of(history, suspects)
+  from_suspects = plain.chains_from(suspects)
+  from_gaps = plain.chains_from(history.gaps().map(gap => gap.lot))
+  for lot in lots {
+    expect found.chain_to(lot).map(steps => steps.map(link_of)) == from_suspects.get(lot)
+    expect history.chain_from_gap(lot).map(steps => steps.map(link_of)) == from_gaps.get(lot)
+  }
+}
+
 // `picks` choose the lots to ask about, first as suspects and then as failures.
 fn expect_same_answers(entries: [Entry], picks: [u8]) {
   model = Model.of(entries)
@@ -115,6 +132,7 @@ fn expect_same_answers(entries: [Entry], picks: [u8]) {
 
   expect_same_trace(model, history, picked)
   expect_same_ancestry(model, history, picked)
+  expect_same_choices(Plain.of(entries), history, lots, picked)
 }
 
 fn random_entry(edit rng: random.Rng, lot_count: Int) -> Entry {
