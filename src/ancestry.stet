@@ -1,11 +1,13 @@
 // Follows failed batches backward, to the ingredients that they have in common.
 
+import ./bits { Placed }
 import ./history { Gap, History, UnknownLots }
-import ./levels { Levels }
 import ./masks { Masks }
+import ./reach { Reach }
+import ./rows { Rows }
 
 // It borrows its history. Bit n of the masks stands for `failures[n]`.
-pub type Ancestry { history: read History, failures: List<u32>, row_of: List<u32>, masks: Masks }
+pub type Ancestry { history: read History, failures: List<Str>, lots: Placed, masks: Masks }
 
 // An ingredient lot, and the failures that it leads to, in the order that they were given.
 pub data Ingredient { lot: Str, failures: List<Str> }
@@ -16,9 +18,11 @@ pub fn Ancestry.of(history: History, failures: [Str]) -> Ancestry fails UnknownL
   lots = history.find_all(failures)
 
   // Going backward, a lot gets its bits from the lots that it fed.
-  levels = Levels.of(history.links.outputs.graph)
-  masks = Masks.spread(levels, lots)
-  Ancestry { history, failures: lots, row_of: levels.row_of, masks }
+  reach = Reach.search(history.links.inputs, lots)
+  lot_in = reach.lots.bits.list()
+  rows = Rows.of(reach, place => -Int(history.levels.level_of[lot_in[place]]))
+  masks = Masks.spread(rows, reach.starts)
+  Ancestry { history, failures: lots.map(lot => history.lots.name(lot)), lots: reach.lots, masks }
 }
 
 // The ingredients that lead to at least this many of the failures. Those that lead to the most come
@@ -27,17 +31,19 @@ pub fn Ancestry.of(history: History, failures: [Str]) -> Ancestry fails UnknownL
 // An ingredient is a lot that was received, or one whose source record is missing, since that
 // record might have been a receipt.
 pub fn Ancestry.common_ingredients(self, at_least: Size = 2) -> List<Ingredient> {
-  var lots = @history.received + @history.gap_lots.map(((lot, _)) => lot)
-  lots.retain(lot => @failure_count(lot) >= at_least)
-  lots.sort_by(lot => (-@failure_count(lot), lot))
-  lots.dedup()
-  lots.map(lot => Ingredient {
-    lot: @history.lots.name(lot),
-    failures: @masks.bits(@row_of[lot]).map(bit => @history.lots.name(@failures[bit])),
-  })
+  var lots = if at_least == 0 { @history.ingredients.list() } else { @lots.bits.list() }
+  lots.retain(lot => @history.ingredients.has(lot))
+  var ranked = lots.map(lot => (lot, @failure_count(lot)))
+  ranked.retain(((_, count)) => count >= at_least)
+  ranked.sort_by_int(((_, count)) => -count)
+  ranked.map(((lot, _)) => Ingredient { lot: @history.lots.name(lot), failures: @failures_of(lot) })
 }
 
 // The missing source records that lead to any failure. Each may hide a common ingredient.
-pub fn Ancestry.gaps(self) -> List<Gap> { @history.gaps_where(lot => @failure_count(lot) > 0) }
+pub fn Ancestry.gaps(self) -> List<Gap> { @history.gaps_where(lot => @lots.bits.has(lot)) }
 
-fn Ancestry.failure_count(self, lot: u32) -> Int { @masks.count(@row_of[lot]) }
+fn Ancestry.failure_count(self, lot: u32) -> Int { @masks.count(@lots.find(lot) else return 0) }
+
+fn Ancestry.failures_of(self, lot: u32) -> List<Str> {
+  @masks.pick(@lots.find(lot) else return [], @failures)
+}

@@ -2,6 +2,7 @@
 
 import ./history { History, UnknownLots }
 import ./links { Cause }
+import ./reach { Reach }
 import ./routes { Hop, Routes }
 
 pub type Via = mixing | splitting | rework | equipment(Text)
@@ -27,21 +28,24 @@ pub type Chains { history: read History, routes: Routes }
 pub fn Chains.of(history: History, source: Str) -> Chains fails UnknownLots {
   from history
 
-  Chains { history, routes: Routes.search(history.links.outputs, history.find_all([source])) }
+  Chains {
+    history,
+    routes: Routes.of(Reach.search(history.links.outputs, history.find_all([source]))),
+  }
 }
 
 // A chain to a lot, or none if there's no chain. The source's own chain has no steps.
 pub fn Chains.to(self, lot: Str) -> List<Step>? { chain_along(@history, @routes, lot) }
 
 internal fn chain_along(history: History, routes: Routes, lot: Str) -> List<Step>? {
-  path = try routes.path_to(try history.lots.find(lot))
-  path.map(((hop, target)) => step_of(history, hop, target))
+  path = routes.path_to(try routes.lots.find(try history.lots.find(lot)))
+  path.map(((hop, target)) => step_of(history, routes, hop, target))
 }
 
-internal fn step_of(history: History, hop: Hop, target: u32) -> Step {
+internal fn step_of(history: History, routes: Routes, hop: Hop, target: u32) -> Step {
   Step {
-    source: history.lots.name(hop.source),
-    target: history.lots.name(target),
+    source: history.lots.name(routes.lot_in[hop.source]),
+    target: history.lots.name(routes.lot_in[target]),
     via: via_of(history, history.links.causes[hop.edge]),
   }
 }

@@ -1,17 +1,19 @@
 // A factory's records, arranged once so that they can be traced many times.
 
+import ./bits { Bits }
 import ./chains { Step, chain_along }
 import ./levels { Levels }
 import ./links { Links }
 import ./names { Names }
 import ./origins { GapReason, find_gaps }
+import ./reach { Reach }
 import ./records { Records }
 import ./routes { Routes }
 
 pub type History {
   internal lots: Names,
-  internal received: List<u32>,  // Sorted, with no repeats, as is `finished`.
-  internal finished: List<u32>,
+  internal ingredients: Bits,  // The lots that were received, and the gaps.
+  internal finished: Bits,
   internal links: Links,
   internal levels: Levels,
   internal gap_lots: List<(u32, GapReason)>,
@@ -37,14 +39,15 @@ pub fn History.of(take records: Records) -> History {
   Records { mentions, received, finished, transfers, equipment } = take records
   (lots, lot_of) = mentions.finish()
   links = Links.of(lots.count(), lot_of, transfers, equipment.into_list())
-  levels = Levels.of(links.outputs.graph.reversed())
-  received_lots = distinct_lots(received, lot_of)
-  gap_lots = find_gaps(lots.count(), lot_of, received_lots, transfers)
-  from_gaps = Routes.search(links.outputs, gap_lots.map(((lot, _)) => lot))
+  levels = Levels.of(links.inputs.graph)
+  var ingredients = lots_in(received, lot_of, lots.count())
+  gap_lots = find_gaps(lots.count(), lot_of, ingredients.list(), transfers)
+  for (lot, _) in gap_lots { ingredients.add(lot) }
+  from_gaps = Routes.of(Reach.search(links.outputs, gap_lots.map(((lot, _)) => lot)))
   History {
     lots,
-    received: received_lots,
-    finished: distinct_lots(finished, lot_of),
+    ingredients,
+    finished: lots_in(finished, lot_of, lots.count()),
     links,
     levels,
     gap_lots,
@@ -52,10 +55,9 @@ pub fn History.of(take records: Records) -> History {
   }
 }
 
-fn distinct_lots(mentions: [u32], lot_of: [u32]) -> List<u32> {
-  var lots = mentions.map(mention => lot_of[mention])
-  lots.sort_by_int(lot => lot)
-  lots.dedup()
+fn lots_in(mentions: [u32], lot_of: [u32], lot_count: Size) -> Bits {
+  var lots = Bits.with_room_for(lot_count)
+  for mention in mentions { lots.add(lot_of[mention]) }
   lots
 }
 
@@ -64,7 +66,7 @@ pub fn History.has(self, lot: Str) -> Bool { @lots.find(lot) is not none }
 
 pub fn History.lot_count(self) -> Size { @lots.count() }
 
-pub fn History.level_count(self) -> Size { @levels.count() }
+pub fn History.level_count(self) -> Size { @levels.count }
 
 // Every missing source record, in the order that the lots were first mentioned.
 pub fn History.gaps(self) -> List<Gap> { @gaps_where(_ => true) }

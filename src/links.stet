@@ -12,7 +12,12 @@ internal const too_large = "a history has over 2^30 lots or links"
 internal type Cause = transfer(TransferKind) | carryover(u32)
 
 // `outputs` has an edge from each lot to each that it fed, and `causes` has each edge's cause.
-internal data Links { outputs: Network, causes: List<Cause>, equipment_names: List<Text> }
+internal data Links {
+  outputs: Network,
+  inputs: Network,
+  causes: List<Cause>,
+  equipment_names: List<Text>,
+}
 
 // `lot_of` has the number of the lot in each mention.
 internal fn Links.of(
@@ -39,5 +44,10 @@ internal fn Links.of(
   }
 
   outputs = Network.from_edges(lot_count, edges) else panic(too_large)
-  Links { outputs, causes, equipment_names: logs.map(((name, _)) => name) }
+  Links {
+    inputs: outputs.reversed(),
+    outputs,
+    causes,
+    equipment_names: logs.map(((name, _)) => name),
+  }
 }

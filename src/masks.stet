@@ -1,35 +1,36 @@
-// Finds which of many starting nodes lead to each node of a graph, with one bit for each start.
+// Finds which of many starts lead to each reached lot, with one bit for each start.
 
 import graph { Graph }
-import ./levels { Levels }
+import ./bits { count_bits, each_bit }
+import ./rows { Rows }
 
 // A thread gets at least this much of a level, since a smaller share costs more to hand over than
 // to work out.
 const words_per_share = 4096
 
 // Each row's mask is `width` words in a row.
-pub type Masks { width: Size, words: List<u64> }
+pub type Masks { row_of: List<u32>, width: Size, words: List<u64> }
 
-// Gives bit n to the node `starts[n]`, and to all that it leads to.
-pub fn Masks.spread(levels: Levels, starts: [u32]) -> Masks {
-  if starts.is_empty() { return Masks { width: 0, words: [] } }
+// Gives bit n to the place `starts[n]`, and to all that it leads to.
+pub fn Masks.spread(take rows: Rows, starts: [u32]) -> Masks {
+  if starts.is_empty() { return Masks { row_of: [], width: 0, words: [] } }
 
   width = starts.size.ceil_div(64)
-  var words = List<u64>.filled(levels.inputs.node_count * width, 0)
-  for bit, node in starts {
-    words[Int(levels.row_of[node]) * width + bit / 64] |= u64(1) << (bit % 64)
+  var words = List<u64>.filled(rows.inputs.node_count * width, 0)
+  for bit, place in starts {
+    words[Int(rows.row_of[place]) * width + bit / 64] |= u64(1) << (bit % 64)
   }
 
   // A thread reads only finished levels and writes only its own rows, so the order in which threads
   // run can't change the result.
   share_size = words_per_share.round_up(width)
-  for level in 1..levels.count() {
-    start = levels.bounds[level] * width
-    end = levels.bounds[level + 1] * width
-    fill_level(words[..start], edit words[start..end], levels.inputs, width, share_size)
+  for level in 1..rows.level_count() {
+    start = rows.bounds[level] * width
+    end = rows.bounds[level + 1] * width
+    fill_level(words[..start], edit words[start..end], rows.inputs, width, share_size)
   }
 
-  Masks { width, words }
+  Masks { row_of: take rows.row_of, width, words }
 }
 
 fn fill_level(finished: [u64], edit level: [u64], inputs: Graph, width: Size, share_size: Int) {
@@ -73,22 +74,15 @@ spec fn is_union(mask: [u64], own: [u64], finished: [u64], rows: [u32]) -> Bool 
   }
 }
 
-fn Masks.mask(self, row: Int) -> [u64] { @words[row * @width..(row + 1) * @width] }
+fn Masks.mask(self, place: u32) -> [u64] { @words.chunk(@row_of[place], @width) }
 
-pub fn Masks.has_any(self, row: Int) -> Bool { @mask(row).any(word => word != 0) }
+pub fn Masks.count(self, place: u32) -> Int { count_bits(@mask(place)) }
 
-pub fn Masks.count(self, row: Int) -> Int { @mask(row).sum(word => Int(word.count_ones())) }
+// The names of the starts that lead to a place, in order. `names` has one for each start.
+pub fn Masks.pick(self, place: u32, names: [Str]) -> List<Str> {
+  from names
 
-// The bits that a row has, from the lowest.
-pub fn Masks.bits(self, row: Int) -> List<Int> {
-  var bits = List<Int>()
-  for at, word in @mask(row) {
-    var rest = word
-    while rest != 0 {
-      bits.push(at * 64 + rest.trailing_zeros())
-      rest &= rest - 1
-    }
-  }
-
-  bits
+  var picked = List<Str>()
+  each_bit(@mask(place), bit => picked.push(names[bit]))
+  picked
 }

@@ -1,16 +1,28 @@
+import graph { Network }
 import random
+import ./levels { Levels }
+import ./reach { Reach }
 
 // Compares the masks with a separate search from each start.
 fn expect_same_as_searches(inputs: Graph, starts: [u32]) {
-  levels = Levels.of(inputs)
-  masks = Masks.spread(levels, starts)
-  outputs = inputs.reversed()
-  reached = starts.map(start => outputs.reached([Int(start)]))
+  var edges = List<(Int, Int)>()
+  for node in 0..inputs.node_count {
+    for input in inputs.successors(node) { edges.push((input, node)) }
+  }
+
+  outputs = Network.from_edges(inputs.node_count, edges) else panic("the edges are a graph's")
+  reach = Reach.search(outputs, starts)
+  (level_of, node_in) = (Levels.of(inputs).level_of, reach.lots.bits.list())
+  masks = Masks.spread(Rows.of(reach, place => level_of[node_in[place]]), reach.starts)
+
+  reached = starts.map(start => outputs.graph.reached([Int(start)]))
   all_bits = List.filled_by(starts.size, bit => bit)
-  for node, row in levels.row_of {
-    expected = all_bits.filter(bit => reached[bit][node])
-    expect masks.bits(row) == expected and masks.count(row) == expected.size
-    expect masks.has_any(row) == not expected.is_empty()
+  names = all_bits.map(bit => "{bit}")
+  for node in 0..inputs.node_count {
+    expected = all_bits.filter(bit => reached[bit][node]).map(bit => names[bit][..])
+    expect reach.lots.bits.has(u32(node)) == not expected.is_empty()
+    place = reach.lots.find(u32(node)) else continue
+    expect masks.pick(place, names) == expected and masks.count(place) == expected.size
   }
 }
 
@@ -18,7 +30,7 @@ type Node = u8 where it < 8
 
 test "a node has the bits of the starts that lead to it" (edges: [(Node, Node)], starts: [Node]) {
   inputs = try Graph.from_edges(8, edges.map(((node, input)) => (Int(node), Int(input))))
-  expect_same_as_searches(inputs, starts.map(start => u32(start)))
+  expect_same_as_searches(inputs, Set.of(starts).keys().map(start => u32(start)))
 }
 
 test "no bit is lost at the end of a word" {
@@ -35,7 +47,8 @@ test "no row is lost where a level is divided among threads" {
   inputs = Graph.filled_by(3 * per_level, (edit graph, node) => {
     level = node / per_level
     if level == 0 { return }
-    for _ in 0..8 { graph.add((level - 1) * per_level + rng.below(per_level)) }
+    choices = if level == 1 { start_count } else { per_level }
+    for _ in 0..8 { graph.add((level - 1) * per_level + rng.below(choices)) }
   })
 
   expect_same_as_searches(inputs, List.filled_by(start_count, node => u32(node)))

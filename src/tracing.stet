@@ -3,26 +3,31 @@
 import ./chains { Step, chain_along, step_of }
 import ./history { History, UnknownLots }
 import ./masks { Masks }
+import ./reach { Reach }
 import ./routes { Routes }
+import ./rows { Rows }
 
 // A lot is `flagged` if a recorded chain leads to it from a suspect. Otherwise it's `unverified` if
 // a chain leads to it from a missing source record, or if no record mentions it.
 pub type Verdict = flagged | unverified | clear
 
 // It borrows its history. Bit n of the masks stands for `suspects[n]`.
-pub type Trace { history: read History, suspects: List<u32>, masks: Masks, routes: Routes }
+pub type Trace { history: read History, suspects: List<Str>, masks: Masks, routes: Routes }
 
 pub fn Trace.of(history: History, suspects: [Str]) -> Trace fails UnknownLots {
   from history
 
   lots = history.find_all(suspects)
-  masks = Masks.spread(history.levels, lots)
-  Trace { history, suspects: lots, masks, routes: Routes.search(history.links.outputs, lots) }
+  reach = Reach.search(history.links.outputs, lots)
+  routes = Routes.of(reach)
+  rows = Rows.of(reach, place => history.levels.level_of[routes.lot_in[place]])
+  masks = Masks.spread(rows, reach.starts)
+  Trace { history, suspects: lots.map(lot => history.lots.name(lot)), masks, routes }
 }
 
 pub fn Trace.verdict(self, lot: Str) -> Verdict {
   // Only a lot that's on record, and that no gap was found to reach, can be clear.
-  claim if result is :clear {
+  tested claim if result is :clear {
     @history.lots.find(lot) is some(known) and not @history.from_gaps.reaches(known)
   }
 
@@ -30,21 +35,23 @@ pub fn Trace.verdict(self, lot: Str) -> Verdict {
   @verdict_of(id)
 }
 
-fn Trace.verdict_of(self, lot: Int) -> Verdict {
-  if @masks.has_any(@history.levels.row_of[lot]) { return :flagged }
+fn Trace.verdict_of(self, lot: u32) -> Verdict {
+  if @routes.reaches(lot) { return :flagged }
   if @history.from_gaps.reaches(lot) { :unverified } else { :clear }
 }
 
 // The finished batches that have this verdict, in the order that they were first mentioned.
 pub fn Trace.finished_batches(self, verdict: Verdict) -> List<Str> {
-  @history.finished.filter(lot => @verdict_of(lot) == verdict).map(lot => @history.lots.name(lot))
+  @history.finished.list()
+    .filter(lot => @verdict_of(lot) == verdict)
+    .map(lot => @history.lots.name(lot))
 }
 
 // Like `finished_batches`, but with ingredients and intermediates too.
 pub fn Trace.lots(self, verdict: Verdict) -> List<Str> {
   var names = List<Str>()
   for lot in 0..@history.lot_count() {
-    if @verdict_of(lot) == verdict { names.push(@history.lots.name(lot)) }
+    if @verdict_of(u32(lot)) == verdict { names.push(@history.lots.name(lot)) }
   }
 
   names
@@ -55,8 +62,7 @@ pub fn Trace.lots(self, verdict: Verdict) -> List<Str> {
 pub fn Trace.suspects_in(self, lot: Str) -> List<Str> {
   from self
 
-  id = @history.lots.find(lot) else return []
-  @masks.bits(@history.levels.row_of[id]).map(bit => @history.lots.name(@suspects[bit]))
+  @masks.pick(@place_of(lot) else return [], @suspects)
 }
 
 // A chain to a lot from the nearest suspect, or none if the lot isn't flagged. A suspect's own
@@ -66,6 +72,8 @@ pub fn Trace.chain_to(self, lot: Str) -> List<Step>? { chain_along(@history, @ro
 // The last step of a lot's chain, in constant time. The rest is the chain to that step's source, so
 // one step for each flagged lot holds all the chains, however long they are.
 pub fn Trace.last_step_to(self, lot: Str) -> Step? {
-  id = try @history.lots.find(lot)
-  step_of(@history, try @routes.hop_to(id), id)
+  place = try @place_of(lot)
+  step_of(@history, @routes, try @routes.hop_to(place), place)
 }
+
+fn Trace.place_of(self, lot: Str) -> u32? { @routes.lots.find(try @history.lots.find(lot)) }

@@ -96,7 +96,7 @@ fn expect_same_ancestry(model: Model, history: History, failures: [Text]) {
 
   ancestry = Ancestry.of(history, failures)
   expect ancestry.gaps().map(gap => gap.lot) == gaps.filter(lot => failures_of[lot].size > 0)
-  for at_least in 1..=3 {
+  for at_least in 0..=3 {
     expected = failures_of.keys().filter(lot => failures_of[lot].size >= at_least)
     ranked = expected.sorted_by(lot => -failures_of[lot].size)
     ingredients = ancestry.common_ingredients(at_least)

@@ -1,0 +1,12 @@
+test "members are listed and placed in order" (numbers: [u8]) {
+  var bits = Bits.with_room_for(256)
+  for number in numbers { bits.add(number) }
+  members = Set.of(numbers.map(number => u32(number))).keys().sorted()
+  expect bits.list() == members
+
+  placed = Placed.of(bits)
+  expect placed.count == members.size
+  for number in 0..256 {
+    expect placed.find(u32(number)).map(place => Int(place)) == members.find(u32(number))
+  }
+}
