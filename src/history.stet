@@ -36,8 +36,9 @@ UnknownLots is Shown {
 }
 
 pub fn History.of(take records: Records) -> History {
-  Records { mentions, received, finished, transfers, equipment } = take records
-  (lots, lot_of) = mentions.finish()
+  records.mentions.look_up(edit records.lot_of)
+  Records { mentions, lot_of, received, finished, transfers, equipment } = take records
+  lots = mentions.into_names()
   links = Links.of(lots.count(), lot_of, transfers, equipment.into_list())
   levels = Levels.of(links.inputs.graph)
   var ingredients = lots_in(received, lot_of, lots.count())

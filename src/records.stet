@@ -1,7 +1,7 @@
 // Collects a factory's records, which may come in any order.
 
 import ./equipment { EquipmentLog, Use }
-import ./names { Mentions }
+import ./mentions { Mentions }
 
 // `is_origin` says whether such a record tells how its lot came to exist.
 internal table TransferKind | is_origin: Bool {
@@ -14,9 +14,10 @@ internal table TransferKind | is_origin: Bool {
 // A record that material went into `lot`, from the lots in `first_input..inputs_end`.
 internal data Transfer { kind: TransferKind, lot: u32, first_input: u32, inputs_end: u32 }
 
-// Lots don't have their numbers yet, so every lot in here is a position in `mentions`.
+// Lots don't have their numbers yet, so every lot in here is the position of a mention.
 pub type Records {
   internal mentions: Mentions = Mentions.new(),
+  internal lot_of: List<u32> = [],
   internal received: List<u32> = [],
   internal finished: List<u32> = [],
   internal transfers: List<Transfer> = [],
@@ -33,7 +34,7 @@ EndsBeforeStart is Shown {
 pub fn Records.new() -> Records { Records {} }
 
 // An ingredient lot arrived from outside the factory.
-pub fn Records.receive(edit self, lot: Str) { @received.push(@mentions.add(lot)) }
+pub fn Records.receive(edit self, lot: Str) { @received.push(@mention(lot)) }
 
 // `batch` was made from `inputs`. If a batch has several records, all their inputs count.
 pub fn Records.mix(edit self, inputs: [Str], batch: Str) { @transfer(:mix, inputs, [batch]) }
@@ -58,7 +59,7 @@ pub fn Records.rework_into(edit self, source: Str, batch: Str) {
 pub fn Records.use_equipment(edit self, equipment: Str, lot: Str, start: Moment, end: Moment)
     fails EndsBeforeStart {
   if end < start { fail EndsBeforeStart { equipment, lot } }
-  use = Use { lot: @mentions.add(lot), start, end }
+  use = Use { lot: @mention(lot), start, end }
   @equipment.get_or_insert(equipment, EquipmentLog {}).uses.push(use)
 }
 
@@ -69,14 +70,23 @@ pub fn Records.clean(edit self, equipment: Str, time: Moment) {
 }
 
 // `batch` is a finished product.
-pub fn Records.finish(edit self, batch: Str) { @finished.push(@mentions.add(batch)) }
+pub fn Records.finish(edit self, batch: Str) { @finished.push(@mention(batch)) }
+
+fn Records.mention_count(self) -> u32 { u32(@lot_of.size + @mentions.waiting_count()) }
+
+const mentions_at_once = 32_768
+
+inline fn Records.mention(edit self, lot: Str) -> ignorable u32 {
+  if @mentions.waiting_count() == mentions_at_once { @mentions.look_up(edit @lot_of) }
+  u32(@lot_of.size) + @mentions.add(lot)
+}
 
 fn Records.transfer(edit self, kind: TransferKind, inputs: [Str], outputs: [Str]) {
-  first_input = @mentions.count()
-  for input in inputs { @mentions.add(input) }
-  inputs_end = @mentions.count()
+  first_input = @mention_count()
+  for input in inputs { @mention(input) }
+  inputs_end = @mention_count()
   for output in outputs {
-    @transfers.push(Transfer { kind, lot: @mentions.add(output), first_input, inputs_end })
+    @transfers.push(Transfer { kind, lot: @mention(output), first_input, inputs_end })
   }
 }
 
