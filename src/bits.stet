@@ -12,6 +12,15 @@ pub fn Bits.has(self, number: u32) -> Bool { (@words[number / 64] & bit_of(numbe
 
 pub fn Bits.add(edit self, number: u32) { @words[number / 64] |= bit_of(number) }
 
+pub fn Bits.make_room_for(edit self, count: Size) { @words.grow_to(count.ceil_div(64), 0) }
+
+// The other numbers below `count`, which is what the set has room for.
+pub fn Bits.complement(self, count: Size) -> Bits {
+  var words = @words.map(word => ~word)
+  if count % 64 != 0 { words[count / 64] &= bit_of(u32(count)) - 1 }
+  Bits { words }
+}
+
 pub fn Bits.list(self) -> List<u32> {
   var numbers = List<u32>()
   numbers.reserve(count_bits(@words))

@@ -10,3 +10,10 @@ test "members are listed and placed in order" (numbers: [u8]) {
     expect placed.find(u32(number)).map(place => Int(place)) == members.find(u32(number))
   }
 }
+
+test "a complement stops at the count" {
+  count = each(1, 63, 64, 65)
+  var bits = Bits.with_room_for(count)
+  bits.add(0)
+  expect bits.complement(count).list() == List.filled_by(count - 1, at => u32(at + 1))
+}

@@ -8,10 +8,32 @@ pub data Carryover { source: Size, target: Size }
 
 pub data EquipmentLog { uses: List<Use> = [], cleanings: List<Moment> = [] }
 
-pub fn EquipmentLog.sort(edit self) {
-  claim @is_sorted()
-  claim is_permutation(@uses, old @uses) and is_permutation(@cleanings, old @cleanings)
+// Records come roughly in order of time, so moving each back a few places usually leaves nothing
+// to sort. An item never passes one with the same time.
+const most_places_moved = 16
 
+inline fn push_nearly_in_order<T: Plain>(edit items: List<T>, item: T, time_of: fn(T) -> Moment) {
+  var at = items.size
+  items.push(item)
+  while at > 0 and time_of(items[at - 1]) > time_of(item) and items.size - at <= most_places_moved {
+    items.swap(at - 1, at)
+    at -= 1
+  }
+}
+
+pub inline fn EquipmentLog.add_use(edit self, use: Use) {
+  push_nearly_in_order(edit @uses, use, other => other.start)
+}
+
+pub inline fn EquipmentLog.add_cleaning(edit self, time: Moment) {
+  push_nearly_in_order(edit @cleanings, time, other => other)
+}
+
+pub fn EquipmentLog.sort(edit self) {
+  tested claim @is_sorted()
+  tested claim is_permutation(@uses, old @uses) and is_permutation(@cleanings, old @cleanings)
+
+  if @is_sorted() { return }
   @uses.sort_by_int(use => use.start.micros())
   @cleanings.sort()
 }
@@ -48,21 +70,25 @@ spec fn EquipmentLog.misses_none(self, suspects: Set<Int>, count: Int) -> Bool {
 // cleaning reach it through that one, so a long campaign doesn't need a link for every pair.
 pub fn EquipmentLog.carryovers(self) -> List<Carryover> {
   require @is_sorted()
-  claim every link in result { @may_carry(link.source, link.target) }
+  tested claim every link in result { @may_carry(link.source, link.target) }
 
   // Following just these links finds every use that a suspect one may have carried to.
-  claim every suspects: Set<Int> {
+  tested claim every suspects: Set<Int> {
     if has_spread(suspects, result) { @misses_none(suspects, @uses.size) }
   }
 
-  var links = List<Carryover>(), last_out: Size = 0
+  var links = List<Carryover>(), last_out: Size = 0, passed: Size = 0
   for next in 1..@uses.size {
     invariant last_out < next
     invariant every at in 0..min(next, @uses.size) { @uses[at].end <= @uses[last_out].end }
 
     earlier = @uses[last_out]
     use = @uses[next]
-    if not is_cleaned_between(@cleanings, earlier.end, use.start) {
+
+    // A cleaning with the same time as either use doesn't count, since it may have been on the
+    // other side of that use.
+    while passed < @cleanings.size and @cleanings[passed] <= earlier.end { passed += 1 }
+    if passed == @cleanings.size or @cleanings[passed] >= use.start {
       links.push(Carryover { source: last_out, target: next })
     }
 
@@ -71,13 +97,4 @@ pub fn EquipmentLog.carryovers(self) -> List<Carryover> {
   }
 
   links
-}
-
-// A cleaning with the same time as either use doesn't count, since it may have been on the other
-// side of that use.
-fn is_cleaned_between(cleanings: [Moment], end: Moment, start: Moment) -> Bool {
-  proved require cleanings.is_sorted()
-  claim result == any time in cleanings { end < time < start }
-
-  cleanings.get(cleanings.partition_point(time => time <= end)) is some(next) and next < start
 }

@@ -12,6 +12,7 @@ import ./routes { Routes }
 
 pub type History {
   internal lots: Names,
+  internal equipment: Names,
   internal ingredients: Bits,  // The lots that were received, and the gaps.
   internal finished: Bits,
   internal links: Links,
@@ -36,30 +37,25 @@ UnknownLots is Shown {
 }
 
 pub fn History.of(take records: Records) -> History {
-  records.mentions.look_up(edit records.lot_of)
-  Records { mentions, lot_of, received, finished, transfers, equipment } = take records
-  lots = mentions.into_names()
-  links = Links.of(lots.count(), lot_of, transfers, equipment.into_list())
+  records.file()
+  (lots, equipment) = ((take records.lots).into_names(), (take records.equipment).into_names())
+  residues = (take records.logbook).residues(equipment.count())
+  links = Links.of(lots.count(), records.transfers, residues)
   levels = Levels.of(links.inputs.graph)
-  var ingredients = lots_in(received, lot_of, lots.count())
-  gap_lots = find_gaps(lots.count(), lot_of, ingredients.list(), transfers)
+  gap_lots = find_gaps(lots.count(), records.received, records.transfers)
+  var ingredients = take records.received
   for (lot, _) in gap_lots { ingredients.add(lot) }
   from_gaps = Routes.of(Reach.search(links.outputs, gap_lots.map(((lot, _)) => lot)))
   History {
     lots,
+    equipment,
     ingredients,
-    finished: lots_in(finished, lot_of, lots.count()),
+    finished: take records.finished,
     links,
     levels,
     gap_lots,
     from_gaps,
   }
-}
-
-fn lots_in(mentions: [u32], lot_of: [u32], lot_count: Size) -> Bits {
-  var lots = Bits.with_room_for(lot_count)
-  for mention in mentions { lots.add(lot_of[mention]) }
-  lots
 }
 
 // Whether any record mentions this lot.

@@ -1,9 +1,8 @@
 // The graph of what fed what.
 
 import graph { Network }
-import parallel
-import ./equipment { EquipmentLog }
-import ./records { Transfer, TransferKind }
+import ./logbook { Residue }
+import ./transfers { TransferKind, Transfers }
 
 // That's the limit of the graph package.
 internal const too_large = "a history has over 2^30 lots or links"
@@ -12,42 +11,25 @@ internal const too_large = "a history has over 2^30 lots or links"
 internal type Cause = transfer(TransferKind) | carryover(u32)
 
 // `outputs` has an edge from each lot to each that it fed, and `causes` has each edge's cause.
-internal data Links {
-  outputs: Network,
-  inputs: Network,
-  causes: List<Cause>,
-  equipment_names: List<Text>,
-}
+internal data Links { outputs: Network, inputs: Network, causes: List<Cause> }
 
-// `lot_of` has the number of the lot in each mention.
-internal fn Links.of(
-  lot_count: Size,
-  lot_of: [u32],
-  transfers: [Transfer],
-  take logs: List<(Text, EquipmentLog)>,
-) -> Links {
+internal fn Links.of(lot_count: Size, transfers: Transfers, residues: [Residue]) -> Links {
   var edges = List<(Int, Int)>(), causes = List<Cause>()
-  for transfer in transfers {
-    for input in transfer.inputs(lot_of) {
-      edges.push((input, lot_of[transfer.lot]))
-      causes.push(:transfer(transfer.kind))
+  for number in 0..transfers.count() {
+    transfer = transfers.at(number)
+    for output in transfer.outputs {
+      for input in transfer.inputs {
+        edges.push((input, output))
+        causes.push(:transfer(transfer.kind))
+      }
     }
   }
 
-  logs.parallel_each((_, edit entry) => entry.1.sort())
-  for equipment, carryovers in parallel.map(logs, ((_, log)) => log.carryovers()) {
-    (_, log) = logs[equipment]
-    for link in carryovers {
-      edges.push((lot_of[log.uses[link.source].lot], lot_of[log.uses[link.target].lot]))
-      causes.push(:carryover(u32(equipment)))
-    }
+  for residue in residues {
+    edges.push((residue.source, residue.target))
+    causes.push(:carryover(residue.equipment))
   }
 
   outputs = Network.from_edges(lot_count, edges) else panic(too_large)
-  Links {
-    inputs: outputs.reversed(),
-    outputs,
-    causes,
-    equipment_names: logs.map(((name, _)) => name),
-  }
+  Links { inputs: outputs.reversed(), outputs, causes }
 }

@@ -1,8 +1,9 @@
 // Finds the lots for which the records don't say where they came from.
 
 import graph { Graph }
+import ./bits { Bits, Placed }
 import ./links { too_large }
-import ./records { Transfer }
+import ./transfers { Transfers }
 
 pub table GapReason | description: Str {
   no_record         | "has no record of being received or made"
@@ -10,86 +11,99 @@ pub table GapReason | description: Str {
   circular          | "can't have been made first, as its records go in a circle"
 }
 
-// Returns them in the order of their numbers. `lot_of` has the number of the lot in each mention.
+// Returns them in the order of their numbers.
 internal fn find_gaps(
   lot_count: Size,
-  lot_of: [u32],
-  received: [u32],
-  transfers: [Transfer],
+  received: Bits,
+  transfers: Transfers,
 ) -> List<(u32, GapReason)> {
-  recipes = transfers.filter(transfer => transfer.kind.is_origin)
-  var reasons = List<GapReason?>.filled(lot_count, :no_record)
-  for lot in received { reasons[lot] = none }
-  for recipe in recipes { reasons[lot_of[recipe.lot]] = none }
+  var has_source = copy received, reasons = Map<u32, GapReason>()
+  for number in 0..transfers.count() {
+    recipe = transfers.at(number)
+    if not recipe.kind.is_origin { continue }
+    for lot in recipe.outputs { has_source.add(lot) }
+    if recipe.inputs.is_empty() { reasons[recipe.outputs[0]] = :no_inputs }
+  }
 
   // A lot with no record is already a gap, so what's made from it isn't another.
-  var is_start = reasons.map(reason => reason is not none)
-  for lot in received { is_start[lot] = true }
-  for lot in circular_lots(lot_of, recipes, makeable(lot_of, recipes, is_start)) {
-    reasons[lot] = :circular
+  var starts = copy received
+  for lot in has_source.complement(lot_count).list() {
+    reasons[lot] = :no_record
+    starts.add(lot)
   }
 
-  for recipe in recipes {
-    if recipe.inputs(lot_of).is_empty() { reasons[lot_of[recipe.lot]] = :no_inputs }
-  }
+  unmade = makeable(transfers, starts, lot_count).complement(lot_count)
+  for lot in circular_lots(transfers, Placed.of(unmade)) { reasons[lot] = :circular }
 
-  var gaps = List<(u32, GapReason)>()
-  for lot, reason in reasons {
-    if reason is some(why) { gaps.push((u32(lot), why)) }
-  }
-
+  var gaps = reasons.into_list()
+  gaps.sort_by_int(((lot, _)) => lot)
   gaps
 }
 
-// Marks each lot that some recipe can make from lots that are already marked, until there are no
-// more. Recipes come in any order, so one that isn't ready waits for its unmarked inputs.
-fn makeable(lot_of: [u32], recipes: [Transfer], take is_made: List<Bool>) -> List<Bool> {
-  var waits = List<(Int, Int)>(), inputs_left = List<u32>.filled(recipes.size, 0)
-  var newly_made = List<u32>()
-  for index, recipe in recipes {
-    for input in recipe.inputs(lot_of) {
-      if is_made[input] { continue }
-      waits.push((input, index))
-      inputs_left[index] += 1
-    }
+// A recipe whose first `ready` inputs have been made. `next` is another that waits for the same
+// lot.
+data Waiter { recipe: u32, ready: u32, next: u32? }
 
-    if inputs_left[index] == 0 { mark(lot_of[recipe.lot], edit is_made, edit newly_made) }
-  }
-
-  waiting_for = Graph.from_edges(max(is_made.size, recipes.size), waits) else panic(too_large)
-  while newly_made.pop() is some(lot) {
-    for index in waiting_for.successors(lot) {
-      inputs_left[index] -= 1
-      if inputs_left[index] == 0 {
-        mark(lot_of[recipes[index].lot], edit is_made, edit newly_made)
-      }
-    }
-  }
-
-  is_made
+type Making {
+  made: Bits,
+  awaited: Bits,
+  waiters: List<Waiter> = [],
+  last_waiter: Map<u32, u32> = Map(),  // For each lot that's awaited.
+  woken: List<u32> = [],
 }
 
-fn mark(lot: u32, edit is_made: [Bool], edit newly_made: List<u32>) {
-  if not replace(edit is_made[lot], true) { newly_made.push(lot) }
+// Marks each lot that some recipe can make from lots that are already marked, until there are no
+// more. Recipes come in any order, so one that isn't ready waits for its first unmarked input.
+fn makeable(transfers: Transfers, take starts: Bits, lot_count: Size) -> Bits {
+  var making = Making { made: starts, awaited: Bits.with_room_for(lot_count) }
+  for number in 0..transfers.count() {
+    if not transfers.kinds[number].is_origin { continue }
+    making.attempt(transfers, u32(number), 0)
+    while making.woken.pop() is some(at) {
+      waiter = making.waiters[at]
+      if waiter.next is some(next) { making.woken.push(next) }
+      making.attempt(transfers, waiter.recipe, waiter.ready)
+    }
+  }
+
+  take making.made
+}
+
+inline fn Making.attempt(edit self, transfers: Transfers, number: u32, ready: u32) {
+  recipe = transfers.at(number)
+  for at in Int(ready)..recipe.inputs.size {
+    input = recipe.inputs[at]
+    if @made.has(input) { continue }
+    @awaited.add(input)
+    next = @last_waiter.put(input, u32(@waiters.size))
+    @waiters.push(Waiter { recipe: number, ready: u32(at), next })
+    return
+  }
+
+  for lot in recipe.outputs {
+    @made.add(lot)
+    if @awaited.has(lot) and @last_waiter.swap_remove(lot) is some(waiter) { @woken.push(waiter) }
+  }
 }
 
 // A lot that can't be made always needs another such lot, so they all lead back to circles. This
 // returns the lots on those circles, since that's where a record is missing.
-fn circular_lots(lot_of: [u32], recipes: [Transfer], is_made: [Bool]) -> List<Int> {
+fn circular_lots(transfers: Transfers, unmade: Placed) -> List<u32> {
+  if unmade.count == 0 { return [] }
+
   var needs = List<(Int, Int)>()
-  for recipe in recipes {
-    lot = lot_of[recipe.lot]
-    if is_made[lot] { continue }
-    for input in recipe.inputs(lot_of) { needs.push((lot, input)) }
+  for number in 0..transfers.count() {
+    recipe = transfers.at(number)
+    if not recipe.kind.is_origin { continue }
+    for lot in recipe.outputs {
+      place = unmade.find(lot) else continue
+      for input in recipe.inputs {
+        if unmade.find(input) is some(needed) { needs.push((place, needed)) }
+      }
+    }
   }
 
-  if needs.is_empty() { return [] }
-  stuck = Graph.from_edges(is_made.size, needs) else panic(too_large)
+  stuck = Graph.from_edges(unmade.count, needs) else panic(too_large)
   components = stuck.strongly_connected_components()
-  var lots = List<Int>()
-  for lot in 0..is_made.size {
-    if stuck.is_on_cycle(components, lot) { lots.push(lot) }
-  }
-
-  lots
+  unmade.bits.list().filter(lot => stuck.is_on_cycle(components, unmade.place_of(lot)))
 }

@@ -1,27 +1,28 @@
 // Collects a factory's records, which may come in any order.
 
-import ./equipment { EquipmentLog, Use }
+import hint
+import ./bits { Bits }
+import ./logbook { Cleaning, Logbook, Stay }
 import ./mentions { Mentions }
+import ./transfers { TransferKind, Transfers }
 
-// `is_origin` says whether such a record tells how its lot came to exist.
-internal table TransferKind | is_origin: Bool {
-  mix                       | true
-  split                     | true
-  rework_as                 | true
-  rework_into               | false
+// Records whose names don't have numbers yet. Each lot and each piece of equipment in here is the
+// position of its mention. The mentions of lots that aren't in here are those of transfers.
+type Unfiled {
+  receipts: List<u32> = [],
+  finishes: List<u32> = [],
+  stays: List<Stay> = [],
+  cleanings: List<Cleaning> = [],
 }
 
-// A record that material went into `lot`, from the lots in `first_input..inputs_end`.
-internal data Transfer { kind: TransferKind, lot: u32, first_input: u32, inputs_end: u32 }
-
-// Lots don't have their numbers yet, so every lot in here is the position of a mention.
 pub type Records {
-  internal mentions: Mentions = Mentions.new(),
-  internal lot_of: List<u32> = [],
-  internal received: List<u32> = [],
-  internal finished: List<u32> = [],
-  internal transfers: List<Transfer> = [],
-  internal equipment: Map<Text, EquipmentLog> = Map(),
+  internal lots: Mentions = Mentions.new(),
+  internal equipment: Mentions = Mentions.new(),
+  internal received: Bits = Bits {},
+  internal finished: Bits = Bits {},
+  internal transfers: Transfers = Transfers {},
+  internal logbook: Logbook = Logbook.new(),
+  unfiled: Unfiled = Unfiled {},
 }
 
 // Guessing which of the two times is wrong could put the use on the wrong side of a cleaning.
@@ -34,7 +35,10 @@ EndsBeforeStart is Shown {
 pub fn Records.new() -> Records { Records {} }
 
 // An ingredient lot arrived from outside the factory.
-pub fn Records.receive(edit self, lot: Str) { @received.push(@mention(lot)) }
+pub fn Records.receive(edit self, lot: Str) {
+  @unfiled.receipts.push(@lots.add(lot))
+  @file_if_due()
+}
 
 // `batch` was made from `inputs`. If a batch has several records, all their inputs count.
 pub fn Records.mix(edit self, inputs: [Str], batch: Str) { @transfer(:mix, inputs, [batch]) }
@@ -59,36 +63,74 @@ pub fn Records.rework_into(edit self, source: Str, batch: Str) {
 pub fn Records.use_equipment(edit self, equipment: Str, lot: Str, start: Moment, end: Moment)
     fails EndsBeforeStart {
   if end < start { fail EndsBeforeStart { equipment, lot } }
-  use = Use { lot: @mention(lot), start, end }
-  @equipment.get_or_insert(equipment, EquipmentLog {}).uses.push(use)
+  @unfiled.stays.push(Stay {
+    equipment: @equipment.add(equipment),
+    lot: @lots.add(lot),
+    start,
+    end,
+  })
+
+  @file_if_due()
 }
 
 // `equipment` was cleaned. That separates the uses that end before `time` from those that start
 // after it.
 pub fn Records.clean(edit self, equipment: Str, time: Moment) {
-  @equipment.get_or_insert(equipment, EquipmentLog {}).cleanings.push(time)
+  @unfiled.cleanings.push(Cleaning { equipment: @equipment.add(equipment), time })
+  @file_if_due()
 }
 
 // `batch` is a finished product.
-pub fn Records.finish(edit self, batch: Str) { @finished.push(@mention(batch)) }
+pub fn Records.finish(edit self, batch: Str) {
+  @unfiled.finishes.push(@lots.add(batch))
+  @file_if_due()
+}
 
-fn Records.mention_count(self) -> u32 { u32(@lot_of.size + @mentions.waiting_count()) }
+inline fn Records.transfer(edit self, kind: TransferKind, inputs: [Str], outputs: [Str]) {
+  for input in inputs { @lots.add(input) }
+  for output in outputs { @lots.add(output) }
+  @transfers.announce(kind, inputs.size + outputs.size)
+  @file_if_due()
+}
 
 const mentions_at_once = 32_768
 
-inline fn Records.mention(edit self, lot: Str) -> ignorable u32 {
-  if @mentions.waiting_count() == mentions_at_once { @mentions.look_up(edit @lot_of) }
-  u32(@lot_of.size) + @mentions.add(lot)
+inline fn Records.file_if_due(edit self) {
+  if max(@lots.waiting_count(), @equipment.waiting_count()) >= mentions_at_once { @file() }
 }
 
-fn Records.transfer(edit self, kind: TransferKind, inputs: [Str], outputs: [Str]) {
-  first_input = @mention_count()
-  for input in inputs { @mention(input) }
-  inputs_end = @mention_count()
-  for output in outputs {
-    @transfers.push(Transfer { kind, lot: @mention(output), first_input, inputs_end })
+// Stands for a mention that has been filed, and isn't a transfer's.
+const filed: u32 = 0xffff_ffff
+
+// Numbers the names in the records that are waiting, and puts each record where it belongs.
+internal fn Records.file(edit self) {
+  hint.no_inline()
+
+  var lot_of = List<u32>(), equipment_of = List<u32>()
+  @lots.look_up(edit lot_of)
+  @equipment.look_up(edit equipment_of)
+
+  @received.make_room_for(@lots.name_count())
+  @finished.make_room_for(@lots.name_count())
+  for mention in @unfiled.receipts { @received.add(replace(edit lot_of[mention], filed)) }
+  for mention in @unfiled.finishes { @finished.add(replace(edit lot_of[mention], filed)) }
+  for edit stay in @unfiled.stays {
+    (stay.equipment, stay.lot) =
+      (equipment_of[stay.equipment], replace(edit lot_of[stay.lot], filed))
   }
-}
 
-// `lot_of` has the number of the lot in each mention.
-internal fn Transfer.inputs(self, lot_of: [u32]) -> [u32] { lot_of[@first_input..@inputs_end] }
+  for edit cleaning in @unfiled.cleanings { cleaning.equipment = equipment_of[cleaning.equipment] }
+  @logbook.add(@unfiled.stays, @unfiled.cleanings)
+
+  var kept = 0
+  for at in 0..lot_of.size {
+    lot_of[kept] = lot_of[at]
+    kept += Int(lot_of[at] != filed)
+  }
+
+  @transfers.lots.extend(lot_of[..kept])
+  @unfiled.receipts.clear()
+  @unfiled.finishes.clear()
+  @unfiled.stays.clear()
+  @unfiled.cleanings.clear()
+}

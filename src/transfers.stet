@@ -1,0 +1,31 @@
+// The records that move material from lot to lot.
+
+// `is_origin` says whether such a record tells how its lots came to exist.
+pub table TransferKind | is_origin: Bool {
+  mix                  | true
+  split                | true
+  rework_as            | true
+  rework_into          | false
+}
+
+// Material from each input went into each output.
+pub data Transfer { kind: TransferKind, inputs: [u32], outputs: [u32] }
+
+// Transfer n has the lots in `bounds[n]..bounds[n + 1]`, with its inputs first. A mix has one
+// output, and every other kind has one input.
+pub data Transfers { kinds: List<TransferKind> = [], bounds: List<u32> = [0], lots: List<u32> = [] }
+
+// Its lots are added to `lots` later, once they have numbers.
+pub inline fn Transfers.announce(edit self, kind: TransferKind, lot_count: Size) {
+  @bounds.push(u32(@bounds[@kinds.size] + lot_count))
+  @kinds.push(kind)
+}
+
+pub inline fn Transfers.count(self) -> Size { @kinds.size }
+
+pub inline fn Transfers.at(self, number: Int) -> Transfer {
+  kind = @kinds[number]
+  lots = @lots[@bounds[number]..@bounds[number + 1]]
+  input_count = if kind is :mix { lots.size - 1 } else { 1 }
+  Transfer { kind, inputs: lots[..input_count], outputs: lots[input_count..] }
+}
