@@ -55,6 +55,6 @@ fn via_of(history: History, cause: Cause) -> Via {
     :transfer(:mix) => :mixing
     :transfer(:split) => :splitting
     :transfer(:rework_as) | :transfer(:rework_into) => :rework
-    :carryover(equipment) => :equipment(history.equipment.name(equipment))
+    :carryover(equipment) => :equipment(history.equipment[equipment])
   }
 }

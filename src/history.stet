@@ -12,7 +12,7 @@ import ./routes { Routes }
 
 pub type History {
   internal lots: Names,
-  internal equipment: Names,
+  internal equipment: List<Text>,
   internal ingredients: Bits,  // The lots that were received, and the gaps.
   internal finished: Bits,
   internal links: Links,
@@ -39,7 +39,7 @@ UnknownLots is Shown {
 pub fn History.of(take records: Records) -> History {
   records.file()
   (lots, equipment) = ((take records.lots).into_names(), (take records.equipment).into_names())
-  residues = (take records.logbook).residues(equipment.count())
+  residues = (take records.logbook).residues(equipment.size)
   links = Links.of(lots.count(), records.transfers, residues)
   levels = Levels.of(links.inputs.graph)
   gap_lots = find_gaps(lots.count(), records.received, records.transfers)

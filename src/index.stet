@@ -91,56 +91,53 @@ pub inline fn Index.add(edit self, hash: u32, number: u32) {
   while not try_put(edit @buckets[at], slot) { at = @after(at) }
 }
 
-const part_count = 4
-const fewest_buckets_in_part = 1024
+const part_count = 3
+const fewest_for_threads = 1024
 
-// Number n has `hashes[n]`. Each thread fills one part of the table, and the few numbers that would
-// overflow a part are added afterward.
-pub fn Index.of(hashes: [u32], room: Size) -> Index {
-  require hashes.size <= room
+// Adds a number for each hash, counting from `first_number`. Each thread fills one part of the
+// table, and the few numbers that would overflow a part are added afterward.
+pub fn Index.add_all(edit self, hashes: [u32], first_number: Size) {
+  require first_number + hashes.size <= @room()
 
-  Index { buckets: empty, number_mask } = Index.with_room_for(room)
-  var buckets = empty
-  bucket_count = buckets.size
-  part_size = max(bucket_count / part_count, min(bucket_count, fewest_buckets_in_part))
-  bounds = List.filled_by(bucket_count / part_size + 1, number => number * part_size)
-  left_over = parallel.map_parts(edit buckets, bounds, (number, edit share) => {
-    fill_part(edit share, bounds[number], hashes, number_mask)
+  parts = if hashes.size < fewest_for_threads { 1 } else { part_count }
+  bounds = List.filled_by(parts + 1, number => number * @buckets.size / parts)
+  number_mask = @number_mask
+  left_over = parallel.map_parts(edit @buckets, bounds, (number, edit share) => {
+    fill_part(edit share, bounds[number], hashes, first_number, number_mask)
   })
 
-  var index = Index { buckets, number_mask }
-  for number in left_over.flatten() { index.add(hashes[number], number) }
-  index
+  for at in left_over.flatten() { @add(hashes[at], u32(first_number + at)) }
 }
 
-const hashes_at_once = 512
+const hashes_at_once = 4096
 
-// Returns the numbers that didn't fit.
+// Returns the positions of the hashes that didn't fit.
 simd fn fill_part(
   edit buckets: [Bucket],
-  first: Int,
+  first_bucket: Size,
   hashes: [u32],
+  first_number: Size,
   number_mask: u32,
-) -> List<u32> {
+) -> List<Int> {
   bucket_mask = Int(number_mask) / bucket_size
-  var left_over = List<u32>(), numbers = [u32(0); hashes_at_once]
+  var left_over = List<Int>(), mine = [u32(0); hashes_at_once]
   for start in 0..hashes.size by hashes_at_once {
     var count = 0
-    for number in start..min(start + hashes_at_once, hashes.size) {
-      at = (Int(hashes[number]) & bucket_mask) - first
-      numbers[count] = u32(number)
-      count += Int((at >= 0) & (at < buckets.size))
+    for position in start..min(start + hashes_at_once, hashes.size) {
+      home = (Int(hashes[position]) & bucket_mask) - first_bucket
+      mine[count] = u32(position)
+      count += Int((home >= 0) & (home < buckets.size))
     }
 
-    for number in numbers[..count] {
-      buckets.prefetch((Int(hashes[number]) & bucket_mask) - first)
-    }
+    for next, position in mine[..count] {
+      if next + 32 < count {
+        buckets.prefetch((Int(hashes[mine[next + 32]]) & bucket_mask) - first_bucket)
+      }
 
-    for number in numbers[..count] {
-      slot = slot_for(hashes[number], number, number_mask)
-      var at = (Int(hashes[number]) & bucket_mask) - first
+      slot = slot_for(hashes[position], u32(first_number + position), number_mask)
+      var at = (Int(hashes[position]) & bucket_mask) - first_bucket
       while at < buckets.size and not try_put(edit buckets[at], slot) { at += 1 }
-      if at == buckets.size { left_over.push(number) }
+      if at == buckets.size { left_over.push(position) }
     }
   }
 

@@ -1,36 +1,14 @@
-// Numbers names from 0, in the order that they're first mentioned.
+// Numbers the names of lots from 0, in the order that they're first mentioned.
 //
 // Mentions wait, and are looked up a batch at a time. Threads each take a piece of the batch, drop
-// its repeats and look up the rest. One thread then adds the names that weren't found, in order.
+// its repeats and look up the rest. One thread numbers the names that weren't found, in order, and
+// the others then store them.
 
 import parallel
 import ./index { Index }
 import ./names { Names, name_in }
 import ./offsets { Offsets }
-import ./spelling { Spelling, hash_of, is_same_name, longest_short }
-
-// A long name is kept in `long_names`, and its spelling's `first` says where.
-type Waiting { spellings: List<Spelling> = [], long_names: List<u8> = [] }
-
-inline fn Waiting.long_name(self, spelling: Spelling) -> [u8] {
-  @long_names[Int(spelling.first)..][..spelling.size]
-}
-
-inline fn Waiting.hash(self, spelling: Spelling) -> u32 {
-  if spelling.is_short() { spelling.short_hash() } else { hash_of(@long_name(spelling)) }
-}
-
-inline fn Waiting.is_name(self, spelling: Spelling, name: [u8]) -> Bool {
-  if spelling.is_short() {
-    spelling.matches(Spelling.of(name))
-  } else {
-    @long_name(spelling) == name
-  }
-}
-
-inline fn Waiting.is_same(self, a: Spelling, b: Spelling) -> Bool {
-  if a.is_short() { a.matches(b) } else { a.size == b.size and @long_name(a) == @long_name(b) }
-}
+import ./spelling { Spelling, hash_of, longest_short }
 
 // The names that have numbers so far.
 type Known {
@@ -41,54 +19,69 @@ type Known {
 
 inline fn Known.name(self, id: Int) -> [u8] { name_in(@bytes, @offsets, id) }
 
+// The names that a batch mentions for the first time, in order.
+type Newcomers {
+  hashes: List<u32> = [],
+  sources: List<Source> = [],
+  slots: List<u32> = [],  // A hash table of their positions plus 1.
+}
+
+// Where a newcomer is, among the names that the pieces didn't find.
+data Source { piece: u32, at: u32 }
+
 pub type Mentions {
   known: Known = Known {},
-  waiting: Waiting = Waiting {},
+  waiting: List<Spelling> = [],
+  long_names: List<u8> = [],
   pieces: List<Piece> = [],
+  newcomers: Newcomers = Newcomers {},
+  ids: List<u32> = [],
 }
 
 pub fn Mentions.new() -> Mentions { Mentions {} }
 
-pub inline fn Mentions.waiting_count(self) -> Size { @waiting.spellings.size }
-
-pub fn Mentions.name_count(self) -> Size { @known.offsets.span_count() }
+pub inline fn Mentions.waiting_count(self) -> Size { @waiting.size }
 
 // Returns the mention's position in its batch.
 pub inline fn Mentions.add(edit self, name: Str) -> ignorable u32 {
-  position = u32(@waiting_count())
-  if name.size <= longest_short {
-    @waiting.spellings.push(Spelling.of(name))
-  } else {
-    @waiting.add_long(name)
-  }
-
+  position = u32(@waiting.size)
+  if name.size <= longest_short { @waiting.push(Spelling.of_short(name)) } else { @add_long(name) }
   position
 }
 
-fn Waiting.add_long(edit self, name: Str) {
-  @spellings.push(Spelling { first: u64(@long_names.size), middle: 0, last: 0, size: name.size })
+fn Mentions.add_long(edit self, name: Str) {
+  @waiting.push(Spelling.of_long(@long_names.size, @long_names.size + name.size))
   @long_names.extend(name)
 }
 
-// Ends the batch, and appends the number of the name in each of its mentions to `ids`.
-pub fn Mentions.look_up(edit self, edit ids: List<u32>) {
-  piece_count = @waiting_count().ceil_div(piece_size)
+// Ends the batch. `use_ids` gets the number of the name in each mention, and how many names there
+// now are. It runs while other threads store the new names.
+pub inline fn Mentions.look_up(edit self, use_ids: nonblocking fn(edit [u32], Size)) {
+  piece_count = @waiting.size.ceil_div(piece_size)
   @pieces.grow_to(piece_count, Piece {})
   edit pieces = @pieces[..piece_count]
   pieces.parallel_each((number, edit piece) => {
-    piece.look_up(@waiting.spellings.chunk_up_to(number, piece_size), @waiting, @known)
+    piece.look_up(@waiting.chunk_up_to(number, piece_size), @long_names, @known)
   })
 
   first_new = @known.offsets.span_count()
-  @known.make_room(first_new + pieces.sum(piece => piece.missing.size))
-  for number, edit piece in pieces {
-    spellings = @waiting.spellings.chunk_up_to(number, piece_size)
-    @known.add_missing(edit piece, spellings, @waiting, first_new)
-    piece.append_ids(edit ids)
-  }
+  numbers = @newcomers.number(pieces, @long_names, first_new)
+  edit ids = @ids
+  ids.grow_to(@waiting.size, 0)
+  edit known = @known
+  _ = parallel.both_complete(
+    () => {
+      for number, piece in pieces {
+        piece.write_ids(numbers[number], edit ids.chunk_up_to(number, piece_size))
+      }
 
-  @waiting.spellings.clear()
-  @waiting.long_names.clear()
+      use_ids(edit ids[..@waiting.size], first_new + @newcomers.hashes.size)
+    },
+    () => known.add(@newcomers, pieces, @long_names),
+  )
+
+  @waiting.clear()
+  @long_names.clear()
 }
 
 pub fn Mentions.into_names(take self) -> Names {
@@ -98,131 +91,238 @@ pub fn Mentions.into_names(take self) -> Names {
   Names { text: bytes.into_text() else panic("each name was a Str"), offsets, index }
 }
 
-const piece_size = 4096
-const recent_size = 4 * piece_size
-
-// The first mention of a name in a piece, give or take a repeat that wasn't noticed.
-data Sighting { position: u32, hash: u32 }
-
-// One thread's work on a part of a batch. Its lists are used again for the next batch.
-type Piece {
-  first_of: List<u16> = [],  // For each mention, the position of the sighting that it repeats.
-  ids: List<u32> = [],       // By position, and only for sightings.
-  sightings: List<Sighting> = [],
-  likely: List<Sighting> = [],
-  missing: List<Sighting> = [],
+inline fn hash_with(spelling: Spelling, long_names: [u8]) -> u32 {
+  if spelling.is_short() { spelling.short_hash() } else { hash_of(spelling.long_name(long_names)) }
 }
 
-// A lookup misses the cache three times in a row: at its bucket, its offset and its bytes. Taking
-// each of those steps for many names at once lets the misses overlap. Whether a name is new can't
-// be predicted, so these loops sort names into lists by counting, and not by branching.
-simd fn Piece.look_up(edit self, spellings: [Spelling], waiting: Waiting, known: Known) {
-  count = spellings.size
-  none_yet = Sighting { position: 0, hash: 0 }
-  @first_of.grow_to(count, 0)
-  @first_of.truncate(count)
+inline fn is_name(spelling: Spelling, long_names: [u8], name: [u8]) -> Bool {
+  if spelling.is_short() {
+    spelling.is_short_name(name)
+  } else {
+    spelling.long_name(long_names) == name
+  }
+}
+
+inline fn are_same(a: Spelling, b: Spelling, long_names: [u8]) -> Bool {
+  if a.is_short() { return a.matches(b) }
+  not b.is_short() and a.long_name(long_names) == b.long_name(long_names)
+}
+
+const piece_size = 8192
+const recent_size = 2 * piece_size
+
+// Marks an id that's really a position in `missing`. There are at most 2^30 names.
+const is_missing: u32 = 1 << 31
+
+// One thread's work on a part of a batch. A sighting is the first mention of a name in the piece,
+// give or take a repeat that wasn't noticed. The lists are used again for the next batch.
+type Piece {
+  hashes: List<u32> = [],       // For each mention.
+  sighting_of: List<u16> = [],  // For each mention.
+  positions: List<u16> = [],    // For each sighting.
+  ids: List<u32> = [],          // For each sighting.
+  chosen: List<u16> = [],       // The sightings that the next step is about.
+  missing: List<Spelling> = [],
+  missing_hashes: List<u32> = [],
+}
+
+// Whether a name is new can't be predicted, so these steps choose by arithmetic and not by
+// branching.
+fn Piece.look_up(edit self, spellings: [Spelling], long_names: [u8], known: Known) {
+  @hashes.clear()
+  for spelling in spellings { @hashes.push(hash_with(spelling, long_names)) }
+
+  @sighting_of.grow_to(spellings.size, 0)
+  @sighting_of.truncate(spellings.size)
+  @positions.grow_to(spellings.size, 0)
+  count = find_sightings(spellings, long_names, @hashes, edit @sighting_of, edit @positions)
+  for at, position in @positions[..count] { @hashes[at] = @hashes[position] }
+
   @ids.grow_to(count, 0)
-  @sightings.grow_to(count, none_yet)
-  @likely.grow_to(count, none_yet)
-  @missing.grow_to(count, none_yet)
-  edit first_of = @first_of[..count]
-  edit ids = @ids[..count]
-  edit sightings = @sightings[..]
-  edit likely = @likely[..]
-  edit missing = @missing[..]
-
-  var recent = [u16(0); recent_size], sighting_count = 0
-  for position, spelling in spellings {
-    hash = waiting.hash(spelling)
-    edit latest = recent[hash % recent_size]
-    is_repeat = waiting.is_same(spelling, spellings[latest]) & (position > 0)
-    latest = if is_repeat { latest } else { u16(position) }
-    first_of[position] = latest
-    sightings[sighting_count] = Sighting { position: u32(position), hash }
-    sighting_count += Int(not is_repeat)
-  }
-
-  var likely_count = 0
-  for at, sighting in sightings[..sighting_count] {
-    if at + 32 < sighting_count { known.index.prefetch(sightings[at + 32].hash) }
-    (is_likely, id) = known.index.guess(sighting.hash)
-    ids[sighting.position] = if is_likely { id } else { unknown }
-    likely[likely_count] = sighting
-    likely_count += Int(is_likely)
-  }
-
-  for at, sighting in likely[..likely_count] {
-    if at + 32 < likely_count { known.offsets.prefetch(ids[likely[at + 32].position]) }
-    if at + 16 < likely_count {
-      known.bytes.prefetch(known.offsets.span(ids[likely[at + 16].position]).0)
-    }
-
-    spelling = spellings[sighting.position]
-    if waiting.is_name(spelling, known.name(ids[sighting.position])) { continue }
-    ids[sighting.position] =
-      known.index.find(sighting.hash, id => waiting.is_name(spelling, known.name(id))) else unknown
-  }
+  @ids.truncate(count)
+  @chosen.grow_to(count, 0)
+  likely = guess_ids(known.index, @hashes[..count], edit @ids, edit @chosen)
+  confirm_ids(known, spellings, long_names, @positions, @hashes, @chosen[..likely], edit @ids)
 
   var missing_count = 0
-  for sighting in sightings[..sighting_count] {
-    missing[missing_count] = sighting
-    missing_count += Int(ids[sighting.position] == unknown)
+  for sighting, id in @ids {
+    @chosen[missing_count] = u16(sighting)
+    missing_count += Int(id == is_missing)
   }
 
-  @missing.truncate(missing_count)
+  @missing.clear()
+  @missing_hashes.clear()
+  for at, sighting in @chosen[..missing_count] {
+    @ids[sighting] = is_missing | u32(at)
+    @missing.push(spellings[@positions[sighting]])
+    @missing_hashes.push(@hashes[sighting])
+  }
 }
 
-// There are at most 2^30 names.
-const unknown: u32 = 0xffff_ffff
-
-fn Piece.append_ids(self, edit ids: List<u32>) {
-  start = ids.size
-  ids.grow_by(@first_of.size, 0)
-  for at, edit id in ids[start..] { id = @ids[@first_of[at]] }
-}
-
-fn Known.make_room(edit self, count: Size) {
-  if count <= @index.room() { return }
-  @index = Index.with_room_for(0)
-  hashes = parallel.filled_by(@offsets.span_count(), id => hash_of(@name(id)))
-  @index = Index.of(hashes, count)
-}
-
-// The piece has already been compared with the names before `first_new`.
-simd fn Known.add_missing(
-  edit self,
-  edit piece: Piece,
+// Returns how many there are.
+fn find_sightings(
   spellings: [Spelling],
-  waiting: Waiting,
-  first_new: Int,
-) {
-  var end = @bytes.size
-  for at, sighting in piece.missing {
-    if at + 16 < piece.missing.size { @index.prefetch(piece.missing[at + 16].hash) }
-    spelling = spellings[sighting.position]
-    found =
-      @index.find(sighting.hash, id => id >= first_new and waiting.is_name(spelling, @name(id)))
-    if found is some(id) {
-      piece.ids[sighting.position] = id
-      continue
-    }
+  long_names: [u8],
+  hashes: [u32],
+  edit sighting_of: [u16],
+  edit positions: [u16],
+) -> Int {
+  require hashes.size == spellings.size, sighting_of.size == spellings.size
+  require spellings.size <= piece_size
 
-    if @bytes.size - end < spelling.size + longest_short {
-      @bytes.grow_by(spelling.size + longest_short * (piece.missing.size - at), 0)
-    }
-
-    if spelling.is_short() {
-      spelling.write(edit @bytes[end..])
-    } else {
-      @bytes[end..][..spelling.size].copy_from(waiting.long_name(spelling))
-    }
-
-    id = u32(@offsets.span_count())
-    end += spelling.size
-    @offsets.push(end)
-    @index.add(sighting.hash, id)
-    piece.ids[sighting.position] = id
+  // First, each mention gets the position of an earlier one of the same name, or else its own.
+  var recent = [u16(0); recent_size]
+  for position, hash in hashes {
+    sighting_of[position] = replace(edit recent[hash % recent_size], u16(position))
   }
 
-  @bytes.truncate(end)
+  for position, spelling in spellings {
+    earlier = Int(sighting_of[position])
+    is_repeat = Int(are_same(spelling, spellings[earlier], long_names))
+    sighting_of[position] = u16(position + (earlier - position) * is_repeat)
+  }
+
+  var count = 0
+  for position in 0..spellings.size {
+    earlier = replace(edit sighting_of[position], u16(count))
+    sighting_of[position] = sighting_of[earlier]
+    positions[count] = u16(position)
+    count += Int(Int(earlier) == position)
+  }
+
+  count
+}
+
+// A lookup misses the cache three times in a row: at its bucket, its offset and its bytes. Fetching
+// each of those for a name that's further on lets the misses overlap.
+const lookahead = 32
+
+// Lists the sightings that may be of known names in `likely`, and returns how many there are.
+simd fn guess_ids(index: Index, hashes: [u32], edit ids: [u32], edit likely: [u16]) -> Int {
+  require ids.size == hashes.size, hashes.size <= piece_size
+
+  var count = 0
+  for sighting, hash in hashes {
+    if sighting + lookahead < hashes.size { index.prefetch(hashes[sighting + lookahead]) }
+    (is_likely, id) = index.guess(hash)
+    ids[sighting] = is_missing ^ ((is_missing ^ id) * u32(Int(is_likely)))
+    likely[count] = u16(sighting)
+    count += Int(is_likely)
+  }
+
+  count
+}
+
+simd fn confirm_ids(
+  known: Known,
+  spellings: [Spelling],
+  long_names: [u8],
+  positions: [u16],
+  hashes: [u32],
+  likely: [u16],
+  edit ids: [u32],
+) {
+  for at, sighting in likely {
+    if at + lookahead < likely.size { known.offsets.prefetch(ids[likely[at + lookahead]]) }
+    if at + lookahead / 2 < likely.size {
+      (start, end) = known.offsets.span(ids[likely[at + lookahead / 2]])
+      known.bytes.prefetch(start)
+      known.bytes.prefetch(end - 1)
+    }
+
+    spelling = spellings[positions[sighting]]
+    if is_name(spelling, long_names, known.name(ids[sighting])) { continue }
+    found = known.index.find(hashes[sighting], id => is_name(spelling, long_names, known.name(id)))
+    ids[sighting] = found else is_missing
+  }
+}
+
+// `numbers` has the id of each name that the piece didn't find.
+fn Piece.write_ids(self, numbers: [u32], edit out: [u32]) {
+  var ids = copy @ids
+  for at, sighting in @chosen[..numbers.size] { ids[sighting] = numbers[at] }
+  for position, sighting in @sighting_of { out[position] = ids[sighting] }
+}
+
+// Several pieces may have missed the same name. Returns the ids of the names that each one missed.
+fn Newcomers.number(
+  edit self,
+  pieces: [Piece],
+  long_names: [u8],
+  first_id: Int,
+) -> List<List<u32>> {
+  @hashes.clear()
+  @sources.clear()
+  @slots.clear()
+  slot_count = 8 << u64(pieces.sum(piece => piece.missing.size)).bit_width()
+  @slots.grow_by(slot_count, 0)
+  List.filled_by(pieces.size, number => {
+    missing = pieces[number].missing
+    hashes = pieces[number].missing_hashes
+    List.filled_by(hashes.size, at => {
+      hash = hashes[at]
+      var slot = Int(hash) & (slot_count - 1)
+      while @slots[slot] != 0 {
+        other = @slots[slot] - 1
+        if @hashes[other] == hash {
+          source = @sources[other]
+          if are_same(missing[at], pieces[source.piece].missing[source.at], long_names) {
+            return u32(first_id + other)
+          }
+        }
+
+        slot = (slot + 1) & (slot_count - 1)
+      }
+
+      @hashes.push(hash)
+      @sources.push(Source { piece: u32(number), at: u32(at) })
+      @slots[slot] = u32(@hashes.size)
+      u32(first_id + @hashes.size - 1)
+    })
+  })
+}
+
+fn Known.add(edit self, newcomers: Newcomers, pieces: [Piece], long_names: [u8]) {
+  first_id = @offsets.span_count()
+  count = first_id + newcomers.hashes.size
+  if count > @index.room() {
+    @index = Index.with_room_for(0)
+    hashes = parallel.filled_by(first_id, id => hash_of(@name(id)))
+    @index = Index.with_room_for(count)
+    @index.add_all(hashes, 0)
+  }
+
+  edit index = @index
+  edit bytes = @bytes
+  edit offsets = @offsets
+  _ = parallel.both_complete(
+    () => append_names(newcomers.sources, pieces, long_names, edit bytes, edit offsets),
+    () => index.add_all(newcomers.hashes, first_id),
+  )
+}
+
+fn append_names(
+  sources: [Source],
+  pieces: [Piece],
+  long_names: [u8],
+  edit bytes: List<u8>,
+  edit offsets: Offsets,
+) {
+  var end = bytes.size
+  bytes.grow_by(sources.size * longest_short + long_names.size, 0)
+  edit out = bytes[..]
+  for source in sources {
+    spelling = pieces[source.piece].missing[source.at]
+    if spelling.is_short() {
+      end += spelling.write(edit out[end..])
+    } else {
+      name = spelling.long_name(long_names)
+      out[end..end + name.size].copy_from(name)
+      end += name.size
+    }
+
+    offsets.push(end)
+  }
+
+  bytes.truncate(end)
 }

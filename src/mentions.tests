@@ -2,7 +2,7 @@ fn expect_numbered_in_order(words: [Text], batch_size: Int) {
   var mentions = Mentions.new(), ids = List<u32>()
   for batch in words.chunks(batch_size) {
     for position, word in batch { expect Int(mentions.add(word)) == position }
-    mentions.look_up(edit ids)
+    mentions.look_up((edit numbers, _) => ids.extend(numbers))
   }
 
   names = mentions.into_names()
@@ -29,12 +29,12 @@ test "no mention is lost at the end of a piece" {
   count = 3 * piece_size + each(-1, 0, 1)
   padding = each("", "-with-a-name-that-is-not-short")
   expect_numbered_in_order(
-    List.filled_by(count, n => "lot-{n * n % 10_007}{padding}"),
+    List.filled_by(count, n => "lot-{n * n % 20_011}{padding}"),
     2 * piece_size,
   )
 }
 
 test "two names with the same hash stay apart" {
-  expect hash_of("lot-101557") == hash_of("lot-102500")
-  expect_numbered_in_order(["lot-101557", "lot-102500", "lot-101557", "lot-102500"], each(1, 2, 4))
+  expect hash_of("lot-19256") == hash_of("lot-75202")
+  expect_numbered_in_order(["lot-19256", "lot-75202", "lot-19256", "lot-75202"], each(1, 2, 4))
 }

@@ -4,6 +4,7 @@ import hint
 import ./bits { Bits }
 import ./logbook { Cleaning, Logbook, Stay }
 import ./mentions { Mentions }
+import ./roster { Roster }
 import ./transfers { TransferKind, Transfers }
 
 // Records whose names don't have numbers yet. Each lot and each piece of equipment in here is the
@@ -17,7 +18,7 @@ type Unfiled {
 
 pub type Records {
   internal lots: Mentions = Mentions.new(),
-  internal equipment: Mentions = Mentions.new(),
+  internal equipment: Roster = Roster.new(),
   internal received: Bits = Bits {},
   internal finished: Bits = Bits {},
   internal transfers: Transfers = Transfers {},
@@ -64,7 +65,7 @@ pub fn Records.use_equipment(edit self, equipment: Str, lot: Str, start: Moment,
     fails EndsBeforeStart {
   if end < start { fail EndsBeforeStart { equipment, lot } }
   @unfiled.stays.push(Stay {
-    equipment: @equipment.add(equipment),
+    equipment: @equipment.number_of(equipment),
     lot: @lots.add(lot),
     start,
     end,
@@ -76,7 +77,7 @@ pub fn Records.use_equipment(edit self, equipment: Str, lot: Str, start: Moment,
 // `equipment` was cleaned. That separates the uses that end before `time` from those that start
 // after it.
 pub fn Records.clean(edit self, equipment: Str, time: Moment) {
-  @unfiled.cleanings.push(Cleaning { equipment: @equipment.add(equipment), time })
+  @unfiled.cleanings.push(Cleaning { equipment: @equipment.number_of(equipment), time })
   @file_if_due()
 }
 
@@ -93,10 +94,10 @@ inline fn Records.transfer(edit self, kind: TransferKind, inputs: [Str], outputs
   @file_if_due()
 }
 
-const mentions_at_once = 32_768
+const mentions_at_once = 65_536 - 16
 
 inline fn Records.file_if_due(edit self) {
-  if max(@lots.waiting_count(), @equipment.waiting_count()) >= mentions_at_once { @file() }
+  if @lots.waiting_count() + @unfiled.cleanings.size >= mentions_at_once { @file() }
 }
 
 // Stands for a mention that has been filed, and isn't a transfer's.
@@ -106,29 +107,29 @@ const filed: u32 = 0xffff_ffff
 internal fn Records.file(edit self) {
   hint.no_inline()
 
-  var lot_of = List<u32>(), equipment_of = List<u32>()
-  @lots.look_up(edit lot_of)
-  @equipment.look_up(edit equipment_of)
+  edit received = @received
+  edit finished = @finished
+  edit unfiled = @unfiled
+  edit logbook = @logbook
+  edit transfers = @transfers
+  @lots.look_up((edit lot_of, lot_count) => {
+    received.make_room_for(lot_count)
+    finished.make_room_for(lot_count)
+    for mention in unfiled.receipts { received.add(replace(edit lot_of[mention], filed)) }
+    for mention in unfiled.finishes { finished.add(replace(edit lot_of[mention], filed)) }
+    for edit stay in unfiled.stays { stay.lot = replace(edit lot_of[stay.lot], filed) }
+    logbook.add(unfiled.stays, unfiled.cleanings)
 
-  @received.make_room_for(@lots.name_count())
-  @finished.make_room_for(@lots.name_count())
-  for mention in @unfiled.receipts { @received.add(replace(edit lot_of[mention], filed)) }
-  for mention in @unfiled.finishes { @finished.add(replace(edit lot_of[mention], filed)) }
-  for edit stay in @unfiled.stays {
-    (stay.equipment, stay.lot) =
-      (equipment_of[stay.equipment], replace(edit lot_of[stay.lot], filed))
-  }
+    var kept = 0
+    for at in 0..lot_of.size {
+      lot = lot_of[at]
+      lot_of[kept] = lot
+      kept += Int(lot != filed)
+    }
 
-  for edit cleaning in @unfiled.cleanings { cleaning.equipment = equipment_of[cleaning.equipment] }
-  @logbook.add(@unfiled.stays, @unfiled.cleanings)
+    transfers.lots.extend(lot_of[..kept])
+  })
 
-  var kept = 0
-  for at in 0..lot_of.size {
-    lot_of[kept] = lot_of[at]
-    kept += Int(lot_of[at] != filed)
-  }
-
-  @transfers.lots.extend(lot_of[..kept])
   @unfiled.receipts.clear()
   @unfiled.finishes.clear()
   @unfiled.stays.clear()

@@ -13,6 +13,6 @@ test "a change to any byte, or to the size, makes another name" {
 test "a short name is written as it was read" {
   name = name_of_size(each(0..=longest_short))
   var out = List<u8>.filled(longest_short, 0xff)
-  Spelling.of(name).write(edit out)
-  expect out[..name.size] == name
+  size = Spelling.of_short(name).write(edit out)
+  expect out[..size] == name
 }
