@@ -18,7 +18,7 @@ pub fn Ancestry.of(history: History, failures: [Str]) -> Ancestry fails UnknownL
   lots = history.find_all(failures)
 
   // Going backward, a lot gets its bits from the lots that it fed.
-  reach = Reach.search(history.links.inputs, lots)
+  reach = Reach.search(history.inputs, lots)
   lot_in = reach.lots.bits.list()
   rows = Rows.of(reach, place => -Int(history.levels.level_of[lot_in[place]]))
   masks = Masks.spread(rows, reach.starts)

@@ -1,7 +1,7 @@
 // Explains how one lot leads to another, in the records' own terms.
 
 import ./history { History, UnknownLots }
-import ./links { Cause }
+import ./links { Cause, by_equipment, by_mixing, by_rework, by_splitting }
 import ./reach { Reach }
 import ./routes { Hop, Routes }
 
@@ -28,10 +28,7 @@ pub type Chains { history: read History, routes: Routes }
 pub fn Chains.of(history: History, source: Str) -> Chains fails UnknownLots {
   from history
 
-  Chains {
-    history,
-    routes: Routes.of(Reach.search(history.links.outputs, history.find_all([source]))),
-  }
+  Chains { history, routes: Routes.of(Reach.search(history.outputs, history.find_all([source]))) }
 }
 
 // A chain to a lot, or none if there's no chain. The source's own chain has no steps.
@@ -46,15 +43,15 @@ internal fn step_of(history: History, routes: Routes, hop: Hop, target: u32) -> 
   Step {
     source: history.lots.name(routes.lot_in[hop.source]),
     target: history.lots.name(routes.lot_in[target]),
-    via: via_of(history, history.links.causes[hop.edge]),
+    via: via_of(history, hop.cause),
   }
 }
 
 fn via_of(history: History, cause: Cause) -> Via {
   match cause {
-    :transfer(:mix) => :mixing
-    :transfer(:split) => :splitting
-    :transfer(:rework_as) | :transfer(:rework_into) => :rework
-    :carryover(equipment) => :equipment(history.equipment[equipment])
+    links.by_mixing => :mixing
+    links.by_splitting => :splitting
+    links.by_rework => :rework
+    else => :equipment(history.equipment[cause - by_equipment])
   }
 }

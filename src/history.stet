@@ -1,9 +1,11 @@
 // A factory's records, arranged once so that they can be traced many times.
 
+import parallel
 import ./bits { Bits }
 import ./chains { Step, chain_along }
 import ./levels { Levels }
 import ./links { Links }
+import ./mentions { Mentions }
 import ./names { Names }
 import ./origins { GapReason, find_gaps }
 import ./reach { Reach }
@@ -15,7 +17,8 @@ pub type History {
   internal equipment: List<Text>,
   internal ingredients: Bits,  // The lots that were received, and the gaps.
   internal finished: Bits,
-  internal links: Links,
+  internal outputs: Links,
+  internal inputs: Links,
   internal levels: Levels,
   internal gap_lots: List<(u32, GapReason)>,
   internal from_gaps: Routes,
@@ -38,24 +41,32 @@ UnknownLots is Shown {
 
 pub fn History.of(take records: Records) -> History {
   records.file()
-  (lots, equipment) = ((take records.lots).into_names(), (take records.equipment).into_names())
+  lot_count = records.lots.name_count()
+  equipment = (take records.equipment).into_names()
   residues = (take records.logbook).residues(equipment.size)
-  links = Links.of(lots.count(), records.transfers, residues)
-  levels = Levels.of(links.inputs.graph)
-  gap_lots = find_gaps(lots.count(), records.received, records.transfers)
+  transfers = take records.transfers
+  var mentions = take records.lots
   var ingredients = take records.received
+
+  ((inputs, levels), (outputs, (gap_lots, lots))) = parallel.both_complete(
+    () => {
+      links = Links.to_inputs(lot_count, transfers, residues)
+      found = Levels.of(links)
+      (links, found)
+    },
+    () => parallel.both_complete(
+      () => Links.to_outputs(lot_count, transfers, residues),
+      () => parallel.both_complete(
+        () => find_gaps(lot_count, ingredients, transfers),
+        () => replace(edit mentions, Mentions.new()).into_names(),
+      ),
+    ),
+  )
+
   for (lot, _) in gap_lots { ingredients.add(lot) }
-  from_gaps = Routes.of(Reach.search(links.outputs, gap_lots.map(((lot, _)) => lot)))
-  History {
-    lots,
-    equipment,
-    ingredients,
-    finished: take records.finished,
-    links,
-    levels,
-    gap_lots,
-    from_gaps,
-  }
+  from_gaps = Routes.of(Reach.search(outputs, gap_lots.map(((lot, _)) => lot)))
+  finished = take records.finished
+  History { lots, equipment, ingredients, finished, outputs, inputs, levels, gap_lots, from_gaps }
 }
 
 // Whether any record mentions this lot.

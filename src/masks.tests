@@ -1,21 +1,16 @@
-import graph { Network }
 import random
+import ./graphs { links_of }
 import ./levels { Levels }
 import ./reach { Reach }
 
 // Compares the masks with a separate search from each start.
 fn expect_same_as_searches(inputs: Graph, starts: [u32]) {
-  var edges = List<(Int, Int)>()
-  for node in 0..inputs.node_count {
-    for input in inputs.successors(node) { edges.push((input, node)) }
-  }
-
-  outputs = Network.from_edges(inputs.node_count, edges) else panic("the edges are a graph's")
-  reach = Reach.search(outputs, starts)
-  (level_of, node_in) = (Levels.of(inputs).level_of, reach.lots.bits.list())
+  outputs = inputs.reversed()
+  reach = Reach.search(links_of(outputs), starts)
+  (level_of, node_in) = (Levels.of(links_of(inputs)).level_of, reach.lots.bits.list())
   masks = Masks.spread(Rows.of(reach, place => level_of[node_in[place]]), reach.starts)
 
-  reached = starts.map(start => outputs.graph.reached([Int(start)]))
+  reached = starts.map(start => outputs.reached([Int(start)]))
   all_bits = List.filled_by(starts.size, bit => bit)
   names = all_bits.map(bit => "{bit}")
   for node in 0..inputs.node_count {

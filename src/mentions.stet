@@ -42,6 +42,8 @@ pub fn Mentions.new() -> Mentions { Mentions {} }
 
 pub inline fn Mentions.waiting_count(self) -> Size { @waiting.size }
 
+pub fn Mentions.name_count(self) -> Size { @known.offsets.span_count() }
+
 // Returns the mention's position in its batch.
 pub inline fn Mentions.add(edit self, name: Str) -> ignorable u32 {
   position = u32(@waiting.size)

@@ -1,10 +1,10 @@
 // The part of a history that some starting lots lead to. A question only works on that part, and
 // knows each lot by its place in it.
 
-import graph { Network }
 import ./bits { Bits, Placed }
+import ./links { Cause, Links }
 
-pub data Arrival { source: u32, target: u32, edge: u32 }
+pub data Arrival { source: u32, target: u32, cause: Cause }
 
 pub data Meeting { source: u32, target: u32 }
 
@@ -13,8 +13,8 @@ pub data Meeting { source: u32, target: u32 }
 pub data Reach { lots: Placed, starts: List<u32>, arrivals: List<Arrival>, meetings: List<Meeting> }
 
 // A breadth-first search. Of two starts that are equally near a lot, the earlier one gets it.
-pub fn Reach.search(links: Network, starts: [u32]) -> Reach {
-  var reached = Bits.with_room_for(links.graph.node_count)
+pub fn Reach.search(links: Links, starts: [u32]) -> Reach {
+  var reached = Bits.with_room_for(links.lot_count())
   var arrivals = List<Arrival>(), meetings = List<Meeting>()
   for start in starts { reached.add(start) }
 
@@ -22,14 +22,21 @@ pub fn Reach.search(links: Network, starts: [u32]) -> Reach {
   while next < starts.size + arrivals.size {
     source = if next < starts.size { starts[next] } else { arrivals[next - starts.size].target }
     next += 1
-    for index, target in links.successors(source) {
+
+    // A lot's links are two cache misses away, so those of lots further on are fetched meanwhile.
+    if arrivals.get(next - starts.size + 24) is some(far) { links.bounds.prefetch(far.target) }
+    if arrivals.get(next - starts.size + 12) is some(near) {
+      links.words.prefetch(links.bounds[near.target])
+    }
+
+    links.each_from(source, (target, cause) => {
       if reached.has(target) {
         meetings.push(Meeting { source, target })
       } else {
         reached.add(target)
-        arrivals.push(Arrival { source, target, edge: links.out_edges(source)[index] })
+        arrivals.push(Arrival { source, target, cause })
       }
-    }
+    })
   }
 
   lots = Placed.of(reached)

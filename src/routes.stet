@@ -1,13 +1,14 @@
 // Shortest paths from a set of starts to every lot that they reach.
 
 import ./bits { Placed }
+import ./links { Cause }
 import ./reach { Reach }
 
-// A path's step from the lot in the place `source`, along the edge with this number.
-pub data Hop { source: u32, edge: u32 }
+// A path's step from the lot in the place `source`.
+pub data Hop { source: u32, cause: Cause }
 
 // A history has at most 2^30 lots, so this isn't a real hop.
-const at_start = Hop { source: 0xffff_ffff, edge: 0 }
+const at_start = Hop { source: 0xffff_ffff, cause: 0 }
 
 // Paths share their beginnings, so each place keeps just the hop that arrives at it. Written out,
 // they could take memory that grows as the square of the graph's size.
@@ -16,7 +17,7 @@ pub type Routes { pub readonly lots: Placed, pub readonly lot_in: List<u32>, las
 pub fn Routes.of(reach: Reach) -> Routes {
   var last_hop = List.filled(reach.lots.count, at_start)
   for link in reach.arrivals {
-    last_hop[link.target] = Hop { source: link.source, edge: link.edge }
+    last_hop[link.target] = Hop { source: link.source, cause: link.cause }
   }
 
   Routes { lots: reach.lots, lot_in: reach.lots.bits.list(), last_hop }

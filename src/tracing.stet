@@ -18,7 +18,7 @@ pub fn Trace.of(history: History, suspects: [Str]) -> Trace fails UnknownLots {
   from history
 
   lots = history.find_all(suspects)
-  reach = Reach.search(history.links.outputs, lots)
+  reach = Reach.search(history.outputs, lots)
   routes = Routes.of(reach)
   rows = Rows.of(reach, place => history.levels.level_of[routes.lot_in[place]])
   masks = Masks.spread(rows, reach.starts)
