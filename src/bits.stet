@@ -1,5 +1,7 @@
 // Sets of lots, with a bit for each. Millions of them fit in a core's own cache.
 
+import parallel
+
 pub data Bits { words: List<u64> = [] }
 
 pub fn Bits.with_room_for(count: Size) -> Bits {
@@ -21,10 +23,32 @@ pub fn Bits.complement(self, count: Size) -> Bits {
   Bits { words }
 }
 
+// A thread gets this much of a set at a time.
+const words_per_share = 1024
+
+// The members of share n have the places in `bounds[n]..bounds[n + 1]`.
+pub fn Bits.share_bounds(self) -> List<Int> {
+  var bounds: List<Int> = [0]
+  for at, share in @words.chunks(words_per_share) { bounds.push(bounds[at] + count_bits(share)) }
+  bounds
+}
+
+// Passes each member's place in its share, and the member.
+pub inline fn Bits.each_in_share(self, share: Int, visit: fn(Int, Int)) {
+  var place = 0
+  each_bit(@words.chunk_up_to(share, words_per_share), bit => {
+    visit(place, share * words_per_share * 64 + bit)
+    place += 1
+  })
+}
+
 pub fn Bits.list(self) -> List<u32> {
-  var numbers = List<u32>()
-  numbers.reserve(count_bits(@words))
-  each_bit(@words, number => numbers.push(u32(number)))
+  bounds = @share_bounds()
+  var numbers = List<u32>.filled(bounds[bounds.size - 1], 0)
+  parallel.parts(edit numbers, bounds, (share, edit out) => {
+    @each_in_share(share, (place, number) => { out[place] = u32(number) })
+  })
+
   numbers
 }
 

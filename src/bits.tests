@@ -17,3 +17,11 @@ test "a complement stops at the count" {
   bits.add(0)
   expect bits.complement(count).list() == List.filled_by(count - 1, at => u32(at + 1))
 }
+
+test "no member is lost where a set is divided among threads" {
+  end = u32(words_per_share * 64)
+  members: List<u32> = [0, end - 1, end, 3 * end - 1, 3 * end]
+  var bits = Bits.with_room_for(3 * end + 1)
+  for member in members { bits.add(member) }
+  expect bits.list() == members
+}

@@ -3,7 +3,7 @@
 import ./history { History, UnknownLots }
 import ./links { Cause, by_equipment, by_mixing, by_rework, by_splitting }
 import ./reach { Reach }
-import ./routes { Hop, Routes }
+import ./routes { Routes }
 
 pub type Via = mixing | splitting | rework | equipment(Text)
 
@@ -35,19 +35,25 @@ pub fn Chains.of(history: History, source: Str) -> Chains fails UnknownLots {
 pub fn Chains.to(self, lot: Str) -> List<Step>? { chain_along(@history, @routes, lot) }
 
 internal fn chain_along(history: History, routes: Routes, lot: Str) -> List<Step>? {
-  path = routes.path_to(try routes.lots.find(try history.lots.find(lot)))
-  path.map(((hop, target)) => step_of(history, routes, hop, target))
+  path = routes.path_back_from(try routes.lots.find(try history.lots.find(lot)))
+  steps_along(history, routes, path, place => history.lots.name(routes.lot_in[place]))
 }
 
-internal fn step_of(history: History, routes: Routes, hop: Hop, target: u32) -> Step {
-  Step {
-    source: history.lots.name(routes.lot_in[hop.source]),
-    target: history.lots.name(routes.lot_in[target]),
-    via: via_of(history, hop.cause),
-  }
+// `path` has the places of a chain's lots, beginning with the last.
+internal inline fn steps_along(
+  history: History,
+  routes: Routes,
+  path: [u32],
+  name_of: fn(u32) -> Text,
+) -> List<Step> {
+  List.filled_by(path.size - 1, number => {
+    target = path[path.size - 2 - number]
+    hop = routes.hop_to(target) else panic("only a path's first lot is a start")
+    Step { source: name_of(hop.source), target: name_of(target), via: via_of(history, hop.cause) }
+  })
 }
 
-fn via_of(history: History, cause: Cause) -> Via {
+inline fn via_of(history: History, cause: Cause) -> Via {
   match cause {
     links.by_mixing => :mixing
     links.by_splitting => :splitting

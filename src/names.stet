@@ -1,5 +1,7 @@
 // The names of lots or of equipment, numbered from 0.
 
+import parallel
+import ./bits { Bits }
 import ./index { Index }
 import ./offsets { Offsets }
 import ./spelling { hash_of, is_same_name }
@@ -12,6 +14,19 @@ pub fn Names.count(self) -> Size { @offsets.span_count() }
 pub inline fn Names.name(self, id: Int) -> Str {
   (start, end) = @offsets.span(id)
   @text[start..end]
+}
+
+// The names of a set of lots, in order.
+pub fn Names.of_members(self, lots: Bits) -> List<Str> {
+  from self
+
+  bounds = lots.share_bounds()
+  var names = List<Str>.filled(bounds[bounds.size - 1], "")
+  parallel.parts(edit names, bounds, (share, edit out) => {
+    lots.each_in_share(share, (place, lot) => { out[place] = @name(lot) })
+  })
+
+  names
 }
 
 pub simd fn Names.find(self, name: Str) -> u32? {

@@ -26,19 +26,17 @@ pub fn Routes.of(reach: Reach) -> Routes {
 pub fn Routes.reaches(self, lot: u32) -> Bool { @lots.bits.has(lot) }
 
 // Returns none for a start.
-pub fn Routes.hop_to(self, place: u32) -> Hop? {
+pub inline fn Routes.hop_to(self, place: u32) -> Hop? {
   hop = @last_hop[place]
   if hop.source == at_start.source { none } else { hop }
 }
 
-// The hops from the nearest start to `place`, each with the place that it arrives at.
-pub fn Routes.path_to(self, place: u32) -> List<(Hop, u32)> {
-  var path = List<(Hop, u32)>(), target = place
-  while @hop_to(target) is some(hop) {
-    path.push((hop, target))
-    target = hop.source
+// The places on the path from the nearest start to `place`, beginning with the last.
+pub inline fn Routes.path_back_from(self, place: u32) -> List<u32> {
+  var path = List<u32>(), at = place
+  path.reserve(32)
+  loop {
+    path.push(at)
+    at = (@hop_to(at) else return path).source
   }
-
-  path.reverse()
-  path
 }

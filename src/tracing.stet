@@ -1,7 +1,10 @@
 // Follows suspect lots forward, to all that they may be in.
 
-import ./chains { Step, chain_along, step_of }
+import parallel
+import ./bits { Bits }
+import ./chains { Step, steps_along }
 import ./history { History, UnknownLots }
+import ./labels { Labels }
 import ./masks { Masks }
 import ./reach { Reach }
 import ./routes { Routes }
@@ -12,7 +15,13 @@ import ./rows { Rows }
 pub type Verdict = flagged | unverified | clear
 
 // It borrows its history. Bit n of the masks stands for `suspects[n]`.
-pub type Trace { history: read History, suspects: List<Str>, masks: Masks, routes: Routes }
+pub type Trace {
+  history: read History,
+  suspects: List<Str>,
+  masks: Masks,
+  routes: Routes,
+  labels: Labels,
+}
 
 pub fn Trace.of(history: History, suspects: [Str]) -> Trace fails UnknownLots {
   from history
@@ -20,9 +29,15 @@ pub fn Trace.of(history: History, suspects: [Str]) -> Trace fails UnknownLots {
   lots = history.find_all(suspects)
   reach = Reach.search(history.outputs, lots)
   routes = Routes.of(reach)
-  rows = Rows.of(reach, place => history.levels.level_of[routes.lot_in[place]])
-  masks = Masks.spread(rows, reach.starts)
-  Trace { history, suspects: lots.map(lot => history.lots.name(lot)), masks, routes }
+  (labels, masks) = parallel.both_complete(
+    () => Labels.of(history.lots, routes.lot_in, history.finished),
+    () => Masks.spread(
+      Rows.of(reach, place => history.levels.level_of[routes.lot_in[place]]),
+      reach.starts,
+    ),
+  )
+
+  Trace { history, suspects: lots.map(lot => history.lots.name(lot)), masks, routes, labels }
 }
 
 pub fn Trace.verdict(self, lot: Str) -> Verdict {
@@ -32,29 +47,37 @@ pub fn Trace.verdict(self, lot: Str) -> Verdict {
   }
 
   id = @history.lots.find(lot) else return :unverified
-  @verdict_of(id)
-}
-
-fn Trace.verdict_of(self, lot: u32) -> Verdict {
-  if @routes.reaches(lot) { return :flagged }
-  if @history.from_gaps.reaches(lot) { :unverified } else { :clear }
+  if @routes.reaches(id) { return :flagged }
+  if @history.from_gaps.reaches(id) { :unverified } else { :clear }
 }
 
 // The finished batches that have this verdict, in the order that they were first mentioned.
 pub fn Trace.finished_batches(self, verdict: Verdict) -> List<Str> {
-  @history.finished.list()
-    .filter(lot => @verdict_of(lot) == verdict)
-    .map(lot => @history.lots.name(lot))
+  @names_among(@history.finished, verdict)
 }
 
 // Like `finished_batches`, but with ingredients and intermediates too.
 pub fn Trace.lots(self, verdict: Verdict) -> List<Str> {
-  var names = List<Str>()
-  for lot in 0..@history.lot_count() {
-    if @verdict_of(u32(lot)) == verdict { names.push(@history.lots.name(lot)) }
-  }
+  count = @history.lot_count()
+  @names_among(Bits.with_room_for(count).complement(count), verdict)
+}
 
-  names
+fn Trace.names_among(self, lots: Bits, verdict: Verdict) -> List<Str> {
+  from self
+
+  (flagged, doubted) = (@routes.lots.bits.words, @history.from_gaps.lots.bits.words)
+  words = List.filled_by(lots.words.size, at => {
+    lots.words[at] & lots_with(verdict, flagged[at], doubted[at])
+  })
+
+  @history.lots.of_members(Bits { words })
+}
+
+// Judges 64 lots at once, from the bits of those that a suspect reaches and those that a gap does.
+table lots_with(verdict: Verdict, flagged: u64, doubted: u64) -> u64 {
+  :flagged    | _ | _ => flagged
+  :unverified | _ | _ => ~flagged & doubted
+  :clear      | _ | _ => ~flagged & ~doubted
 }
 
 // The suspects that lead to a lot, in the order that they were given. A suspect leads to itself.
@@ -67,13 +90,25 @@ pub fn Trace.suspects_in(self, lot: Str) -> List<Str> {
 
 // A chain to a lot from the nearest suspect, or none if the lot isn't flagged. A suspect's own
 // chain has no steps. For the chain from a suspect of your choice, use Chains.
-pub fn Trace.chain_to(self, lot: Str) -> List<Step>? { chain_along(@history, @routes, lot) }
+pub fn Trace.chain_to(self, lot: Str) -> List<Step>? {
+  path = @routes.path_back_from(try @place_of(lot))
+  for place in path { @labels.prefetch(place) }
+  @steps_along(path)
+}
 
 // The last step of a lot's chain, in constant time. The rest is the chain to that step's source, so
 // one step for each flagged lot holds all the chains, however long they are.
 pub fn Trace.last_step_to(self, lot: Str) -> Step? {
   place = try @place_of(lot)
-  step_of(@history, @routes, try @routes.hop_to(place), place)
+  @steps_along([place, (try @routes.hop_to(place)).source]).pop()
 }
 
-fn Trace.place_of(self, lot: Str) -> u32? { @routes.lots.find(try @history.lots.find(lot)) }
+inline fn Trace.place_of(self, lot: Str) -> u32? {
+  @labels.find(lot, @history.lots) else @routes.lots.find(try @history.lots.find(lot))
+}
+
+fn Trace.steps_along(self, path: [u32]) -> List<Step> {
+  steps_along(@history, @routes, path, place => {
+    @labels.text(place, () => @history.lots.name(@routes.lot_in[place]))
+  })
+}

@@ -140,3 +140,20 @@ test "a refusal says what to correct" {
   expect "{unknown}" == "no record mentions a, b"
   expect "{backward}" == "the use of press for a ends before it starts"
 }
+
+test "a chain has the exact names, whatever their size or script" {
+  letter = each("a", "é")
+  names = List.filled_by(30, size => letter.repeat(size))
+  var records = Records.new()
+  for at in 1..names.size { records.rework_as(names[at - 1], names[at]) }
+  if each(false, true) {
+    for name in names { records.finish(name) }
+  }
+
+  history = History.of(records)
+  found = Trace.of(history, [names[0]])
+  for at, name in names {
+    expect (try found.chain_to(name)).map(step => step.target) == names[1..at + 1]
+    expect found.suspects_in(name) == [""] and found.suspects_in("{name} ").is_empty()
+  }
+}
