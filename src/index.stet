@@ -75,14 +75,20 @@ pub inline fn Index.find(self, hash: u32, is_wanted: fn(u32) -> Bool) -> u32? {
   }
 }
 
-// Takes a first look without a branch. If the flag is false, nothing has this hash. Otherwise the
-// number is the likeliest one.
-pub inline fn Index.guess(self, hash: u32) -> (Bool, u32) {
+// A first look at one bucket. `number` is only of use if it `has_match`. If the bucket has no match
+// and isn't full, nothing has that hash.
+pub data Guess { has_match: Bool, number: u32, is_full: Bool }
+
+// This has no branches.
+pub inline fn Index.guess(self, hash: u32) -> Guess {
   at = @home(hash)
   lanes = lanes_like(@buckets[at], hash, @number_mask)
   lane = (lanes | 1 << (bucket_size - 1)).trailing_zeros()
-  ((lanes != 0) | is_full(@buckets[at]), (@buckets[at][lane] & @number_mask) -% 1)
+  number = (@buckets[at][lane] & @number_mask) -% 1
+  Guess { has_match: lanes != 0, number, is_full: is_full(@buckets[at]) }
 }
+
+pub inline fn Index.prefetch_overflow(self, hash: u32) { @buckets.prefetch(@after(@home(hash))) }
 
 // `number` has to be less than the room.
 pub inline fn Index.add(edit self, hash: u32, number: u32) {

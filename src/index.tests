@@ -1,8 +1,10 @@
 fn expect_all_found(index: Index, hashes: [u32]) {
   for number, hash in hashes {
     expect index.find(hash, other => other == u32(number)) == u32(number)
-    (is_likely, guess) = index.guess(hash)
-    expect is_likely and guess < hashes.size and index.find(hash, _ => false) is none
+    expect index.find(hash, _ => false) is none
+
+    guess = index.guess(hash)
+    expect if guess.has_match { guess.number < hashes.size } else { guess.is_full }
   }
 }
 

@@ -206,8 +206,10 @@ simd fn guess_ids(index: Index, hashes: [u32], edit ids: [u32], edit likely: [u1
   var count = 0
   for sighting, hash in hashes {
     if sighting + lookahead < hashes.size { index.prefetch(hashes[sighting + lookahead]) }
-    (is_likely, id) = index.guess(hash)
-    ids[sighting] = is_missing ^ ((is_missing ^ id) * u32(Int(is_likely)))
+    guess = index.guess(hash)
+    is_likely = guess.has_match | guess.is_full
+    if guess.is_full & (not guess.has_match) { index.prefetch_overflow(hash) }
+    ids[sighting] = is_missing ^ ((is_missing ^ guess.number) * u32(Int(guess.has_match)))
     likely[count] = u16(sighting)
     count += Int(is_likely)
   }
@@ -226,14 +228,15 @@ simd fn confirm_ids(
 ) {
   for at, sighting in likely {
     if at + lookahead < likely.size { known.offsets.prefetch(ids[likely[at + lookahead]]) }
-    if at + lookahead / 2 < likely.size {
+    if at + lookahead / 2 < likely.size and ids[likely[at + lookahead / 2]] != is_missing {
       (start, end) = known.offsets.span(ids[likely[at + lookahead / 2]])
       known.bytes.prefetch(start)
       known.bytes.prefetch(end - 1)
     }
 
     spelling = spellings[positions[sighting]]
-    if is_name(spelling, long_names, known.name(ids[sighting])) { continue }
+    guess = ids[sighting]
+    if guess != is_missing and is_name(spelling, long_names, known.name(guess)) { continue }
     found = known.index.find(hashes[sighting], id => is_name(spelling, long_names, known.name(id)))
     ids[sighting] = found else is_missing
   }
@@ -256,13 +259,18 @@ fn Newcomers.number(
   @hashes.clear()
   @sources.clear()
   @slots.clear()
-  slot_count = 8 << u64(pieces.sum(piece => piece.missing.size)).bit_width()
+  slot_count = 4 << u64(pieces.sum(piece => piece.missing.size)).bit_width()
   @slots.grow_by(slot_count, 0)
   List.filled_by(pieces.size, number => {
     missing = pieces[number].missing
     hashes = pieces[number].missing_hashes
     List.filled_by(hashes.size, at => {
       hash = hashes[at]
+      if hashes.get(at + lookahead) is some(later) {
+        @slots.prefetch(Int(later) & (slot_count - 1))
+      }
+
+      missing.prefetch(at + lookahead)
       var slot = Int(hash) & (slot_count - 1)
       while @slots[slot] != 0 {
         other = @slots[slot] - 1

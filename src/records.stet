@@ -1,6 +1,7 @@
 // Collects a factory's records, which may come in any order.
 
 import hint
+import parallel
 import ./bits { Bits }
 import ./logbook { Cleaning, Logbook, Stay }
 import ./mentions { Mentions }
@@ -94,7 +95,7 @@ inline fn Records.transfer(edit self, kind: TransferKind, inputs: [Str], outputs
   @file_if_due()
 }
 
-const mentions_at_once = 65_536 - 16
+const mentions_at_once = 131_072
 
 inline fn Records.file_if_due(edit self) {
   if @lots.waiting_count() + @unfiled.cleanings.size >= mentions_at_once { @file() }
@@ -118,20 +119,25 @@ internal fn Records.file(edit self) {
     for mention in unfiled.receipts { received.add(replace(edit lot_of[mention], filed)) }
     for mention in unfiled.finishes { finished.add(replace(edit lot_of[mention], filed)) }
     for edit stay in unfiled.stays { stay.lot = replace(edit lot_of[stay.lot], filed) }
-    logbook.add(unfiled.stays, unfiled.cleanings)
-
-    var kept = 0
-    for at in 0..lot_of.size {
-      lot = lot_of[at]
-      lot_of[kept] = lot
-      kept += Int(lot != filed)
-    }
-
-    transfers.lots.extend(lot_of[..kept])
+    _ = parallel.both_complete(
+      () => logbook.add(unfiled.stays, unfiled.cleanings),
+      () => append_unfiled(edit transfers.lots, lot_of),
+    )
   })
 
   @unfiled.receipts.clear()
   @unfiled.finishes.clear()
   @unfiled.stays.clear()
   @unfiled.cleanings.clear()
+}
+
+fn append_unfiled(edit lots: List<u32>, lot_of: [u32]) {
+  var end = lots.size
+  lots.grow_by(lot_of.size, 0)
+  for lot in lot_of {
+    lots[end] = lot
+    end += Int(lot != filed)
+  }
+
+  lots.truncate(end)
 }

@@ -1,57 +1,60 @@
 // Numbers the names of equipment from 0, in the order that they're first mentioned. There are few
 // enough of them to stay in the cache, so each is looked up at once.
 
-import ./spelling { Spelling, hash_of, longest_short }
+import hint
+import ./spelling { Spelling, longest_short }
 
-// A slot is 0 if it's vacant, and otherwise a number plus 1. Their count is a power of two.
-pub type Roster {
-  pub readonly names: List<Text> = [],
-  spellings: List<Spelling> = [],
-  slots: List<u32> = [0],
-}
+data Slot { spelling: Spelling, number: u32 }
 
-// With so many vacant slots, the first one that's tried is nearly always the right one.
-const slots_per_name = 8
+// No short name has this spelling.
+const vacant = Slot { spelling: Spelling.of_long(0, 0), number: 0 }
+
+// The short names are in `slots` too, which is a faster hash table. Its size is a power of two.
+pub type Roster { names: Set<Text> = Set(), slots: List<Slot> = [vacant] }
+
+const slots_per_name = 4
 
 pub fn Roster.new() -> Roster { Roster {} }
 
 pub inline fn Roster.number_of(edit self, name: Str) -> u32 {
   if name.size <= longest_short {
-    spelling = Spelling.of_short(name)
-    slot = @slots[Int(spelling.short_hash()) & (@slots.size - 1)]
-    if slot != 0 and @spellings[slot - 1].matches(spelling) { return slot - 1 }
+    slot = @slots[@position(Spelling.of_short(name))]
+    if slot.spelling.is_short() { return slot.number }
   }
 
   @find_or_add(name)
 }
 
-pub fn Roster.into_names(take self) -> List<Text> { take @names }
+pub fn Roster.into_names(take self) -> List<Text> { (take @names).into_list() }
 
 fn Roster.find_or_add(edit self, name: Str) -> u32 {
-  slot = @slots[@position(name)]
-  if slot != 0 { return slot - 1 }
+  hint.no_inline()
+  if @names.position(name) is some(known) { return u32(known) }
 
-  @names.push(name)
-  @spellings.push(
-    if name.size <= longest_short { Spelling.of_short(name) } else { Spelling.of_long(0, 0) }
-  )
-  var placed = @names.size - 1
-  if @names.size * slots_per_name > @slots.size {
-    @slots = List.filled(max(slots_per_name, @slots.size * 2), 0)
-    placed = 0
+  number = u32(@names.size)
+  @names.add(name)
+  if name.size > longest_short { return number }
+  while @names.size * slots_per_name > @slots.size {
+    for slot in replace(edit @slots, List.filled(@slots.size * 2, vacant)) {
+      if slot.spelling.is_short() { @put(slot) }
+    }
   }
 
-  for number in placed..@names.size {
-    at = @position(@names[number])
-    @slots[at] = u32(number + 1)
-  }
+  @put(Slot { spelling: Spelling.of_short(name), number })
+  number
+}
 
-  u32(@names.size - 1)
+fn Roster.put(edit self, slot: Slot) {
+  at = @position(slot.spelling)
+  @slots[at] = slot
 }
 
 // Finds the slot that has the name, or else the vacant one where it belongs.
-fn Roster.position(self, name: Str) -> Int {
-  var at = Int(hash_of(name)) & (@slots.size - 1)
-  while @slots[at] != 0 and @names[@slots[at] - 1] != name { at = (at + 1) & (@slots.size - 1) }
+inline fn Roster.position(self, spelling: Spelling) -> Int {
+  var at = Int(spelling.short_hash()) & (@slots.size - 1)
+  while not @slots[at].spelling.matches(spelling) and @slots[at].spelling.is_short() {
+    at = (at + 1) & (@slots.size - 1)
+  }
+
   at
 }
