@@ -20,7 +20,7 @@ pub fn Ancestry.of(history: History, failures: [Str]) -> Ancestry fails UnknownL
   // Going backward, a lot gets its bits from the lots that it fed.
   reach = Reach.search(history.inputs, lots)
   lot_in = reach.lots.bits.list()
-  rows = Rows.of(reach, place => -Int(history.levels.level_of[lot_in[place]]))
+  rows = Rows.of(reach, place => -history.levels.level_of(lot_in[place]))
   masks = Masks.spread(rows, reach.starts)
   Ancestry { history, failures: lots.map(lot => history.lots.name(lot)), lots: reach.lots, masks }
 }

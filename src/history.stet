@@ -3,8 +3,9 @@
 import parallel
 import ./bits { Bits }
 import ./chains { Step, chain_along }
+import ./inputs { Inputs }
 import ./levels { Levels }
-import ./links { Links }
+import ./links { Outputs }
 import ./mentions { Mentions }
 import ./names { Names }
 import ./origins { GapReason, find_gaps }
@@ -17,8 +18,8 @@ pub type History {
   internal equipment: List<Text>,
   internal ingredients: Bits,  // The lots that were received, and the gaps.
   internal finished: Bits,
-  internal outputs: Links,
-  internal inputs: Links,
+  internal outputs: Outputs,
+  internal inputs: Inputs,
   internal levels: Levels,
   internal gap_lots: List<(u32, GapReason)>,
   internal from_gaps: Routes,
@@ -50,12 +51,12 @@ pub fn History.of(take records: Records) -> History {
 
   ((inputs, levels), (outputs, (gap_lots, lots))) = parallel.both_complete(
     () => {
-      links = Links.to_inputs(lot_count, transfers, residues)
+      links = Inputs.of(lot_count, transfers, residues)
       found = Levels.of(links)
       (links, found)
     },
     () => parallel.both_complete(
-      () => Links.to_outputs(lot_count, transfers, residues),
+      () => Outputs.of(lot_count, transfers, residues),
       () => parallel.both_complete(
         () => find_gaps(lot_count, ingredients, transfers),
         () => replace(edit mentions, Mentions.new()).into_names(),

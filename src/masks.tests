@@ -1,14 +1,14 @@
 import random
-import ./graphs { links_of }
+import ./graphs { inputs_of, outputs_of }
 import ./levels { Levels }
 import ./reach { Reach }
 
 // Compares the masks with a separate search from each start.
 fn expect_same_as_searches(inputs: Graph, starts: [u32]) {
   outputs = inputs.reversed()
-  reach = Reach.search(links_of(outputs), starts)
-  (level_of, node_in) = (Levels.of(links_of(inputs)).level_of, reach.lots.bits.list())
-  masks = Masks.spread(Rows.of(reach, place => level_of[node_in[place]]), reach.starts)
+  reach = Reach.search(outputs_of(inputs), starts)
+  (levels, node_in) = (Levels.of(inputs_of(inputs)), reach.lots.bits.list())
+  masks = Masks.spread(Rows.of(reach, place => levels.level_of(node_in[place])), reach.starts)
 
   reached = starts.map(start => outputs.reached([Int(start)]))
   all_bits = List.filled_by(starts.size, bit => bit)

@@ -2,7 +2,7 @@
 // knows each lot by its place in it.
 
 import ./bits { Bits, Placed }
-import ./links { Cause, Links }
+import ./links { Cause, Linked }
 
 pub data Arrival { source: u32, target: u32, cause: Cause }
 
@@ -13,7 +13,7 @@ pub data Meeting { source: u32, target: u32 }
 pub data Reach { lots: Placed, starts: List<u32>, arrivals: List<Arrival>, meetings: List<Meeting> }
 
 // A breadth-first search. Of two starts that are equally near a lot, the earlier one gets it.
-pub fn Reach.search(links: Links, starts: [u32]) -> Reach {
+pub fn Reach.search<L: Linked>(links: L, starts: [u32]) -> Reach {
   var reached = Bits.with_room_for(links.lot_count())
   var arrivals = List<Arrival>(), meetings = List<Meeting>()
   for start in starts { reached.add(start) }
@@ -24,10 +24,8 @@ pub fn Reach.search(links: Links, starts: [u32]) -> Reach {
     next += 1
 
     // A lot's links are two cache misses away, so those of lots further on are fetched meanwhile.
-    if arrivals.get(next - starts.size + 24) is some(far) { links.bounds.prefetch(far.target) }
-    if arrivals.get(next - starts.size + 12) is some(near) {
-      links.words.prefetch(links.bounds[near.target])
-    }
+    if arrivals.get(next - starts.size + 24) is some(far) { links.prefetch_start(far.target) }
+    if arrivals.get(next - starts.size + 12) is some(near) { links.prefetch_links(near.target) }
 
     links.each_from(source, (target, cause) => {
       if reached.has(target) {

@@ -32,7 +32,7 @@ pub fn Trace.of(history: History, suspects: [Str]) -> Trace fails UnknownLots {
   (labels, masks) = parallel.both_complete(
     () => Labels.of(history.lots, routes.lot_in, history.finished),
     () => Masks.spread(
-      Rows.of(reach, place => history.levels.level_of[routes.lot_in[place]]),
+      Rows.of(reach, place => history.levels.level_of(routes.lot_in[place])),
       reach.starts,
     ),
   )

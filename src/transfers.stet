@@ -29,3 +29,15 @@ pub inline fn Transfers.at(self, number: Int) -> Transfer {
   input_count = if kind is :mix { lots.size - 1 } else { 1 }
   Transfer { kind, inputs: lots[..input_count], outputs: lots[input_count..] }
 }
+
+const transfers_per_block = 32
+
+// Calls `visit` with the numbers of a few transfers at a time, and the lots of the few after those,
+// so that it can fetch what it will need for them.
+pub inline fn Transfers.each_block(self, visit: fn(Int, Int, [u32])) {
+  count = @count()
+  for start in 0..count by transfers_per_block {
+    end = min(start + transfers_per_block, count)
+    visit(start, end, @lots[@bounds[end]..@bounds[min(end + transfers_per_block, count)]])
+  }
+}
