@@ -1,6 +1,5 @@
 // A factory's records, arranged once so that they can be traced many times.
 
-import parallel
 import ./bits { Bits }
 import ./chains { Step, chain_along }
 import ./inputs { Inputs }
@@ -12,6 +11,7 @@ import ./origins { GapReason, find_gaps }
 import ./reach { Reach }
 import ./records { Records }
 import ./routes { Routes }
+import ./threads
 
 pub type History {
   internal lots: Names,
@@ -49,19 +49,22 @@ pub fn History.of(take records: Records) -> History {
   var mentions = take records.lots
   var ingredients = take records.received
 
-  ((inputs, levels), (outputs, (gap_lots, lots))) = parallel.both_complete(
+  (((lots, gap_lots), outputs), (inputs, levels)) = threads.both(
+    lot_count,
+    () => threads.both(
+      lot_count,
+      () => threads.both(
+        lot_count,
+        () => replace(edit mentions, Mentions.new()).into_names(),
+        () => find_gaps(lot_count, ingredients, transfers),
+      ),
+      () => Outputs.of(lot_count, transfers, residues),
+    ),
     () => {
       links = Inputs.of(lot_count, transfers, residues)
       found = Levels.of(links)
       (links, found)
     },
-    () => parallel.both_complete(
-      () => Outputs.of(lot_count, transfers, residues),
-      () => parallel.both_complete(
-        () => find_gaps(lot_count, ingredients, transfers),
-        () => replace(edit mentions, Mentions.new()).into_names(),
-      ),
-    ),
   )
 
   for (lot, _) in gap_lots { ingredients.add(lot) }

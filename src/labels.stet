@@ -3,11 +3,11 @@
 // A caller goes on to ask about each flagged batch by its name, and each step of a chain has two
 // more. In the history they're scattered among millions, so nearly every one would miss the cache.
 
-import parallel
 import ./bits { Bits }
 import ./index { Index }
 import ./names { Names }
 import ./spelling { hash_of, is_same_name, longest_short }
+import ./threads
 
 // A name that isn't short, or isn't ASCII, has the size `not_copied`.
 data Label { letters: [Ascii; longest_short], size: u8 }
@@ -35,7 +35,7 @@ const lookahead = 16
 
 // `lot_in` has the lot in each place.
 pub fn Labels.of(names: Names, lot_in: [u32], finished: Bits) -> Labels {
-  by_place = parallel.filled_by(lot_in.size, place => {
+  by_place = threads.filled_by(lot_in.size, lot_in.size, place => {
     if lot_in.get(place + 2 * lookahead) is some(far) { names.offsets.prefetch(far) }
     if lot_in.get(place + lookahead) is some(near) {
       names.text.bytes.prefetch(names.offsets.span(near).0)
@@ -57,7 +57,8 @@ fn batches_among(names: Names, labels: [Label], lot_in: [u32], finished: Bits) -
     count += Int(finished.has(lot) & (labels[place].size != not_copied))
   }
 
-  parallel.map(places[..count], place => {
+  threads.filled_by(count, count, at => {
+    place = places[at]
     Batch { place, hash: hash_of(labels[place].name()), start: names.offsets.span(lot_in[place]).0 }
   })
 }

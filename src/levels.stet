@@ -3,8 +3,8 @@
 // Rework and shared equipment can make lots feed each other in a loop. The lots of a loop share a
 // level, so a link stays on one level exactly if it's part of a loop.
 
-import parallel
 import ./inputs { Inputs, is_last }
+import ./threads
 
 // Levels count from 1. Few histories are deep enough to need the `wide` list, and the other is then
 // empty.
@@ -33,7 +33,8 @@ pub fn Levels.of(inputs: Inputs) -> Levels {
 
   deepest = level_of.max() else 0
   if deepest > u32(u16.max_value()) { return Levels { narrow: [], wide: level_of, count: deepest } }
-  Levels { narrow: parallel.map(level_of, level => u16(level)), wide: [], count: deepest }
+  narrow = threads.filled_by(level_of.size, level_of.size, lot => u16(level_of[lot]))
+  Levels { narrow, wide: [], count: deepest }
 }
 
 // Returns 0 for a lot with no inputs, and none if an input doesn't have its level yet.

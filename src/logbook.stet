@@ -3,8 +3,8 @@
 // A list for each piece of equipment would scatter the writes, and leave each list partly empty. So
 // they share one, in which each batch of records is sorted into a few groups of equipment.
 
-import parallel
 import ./equipment { EquipmentLog, Use }
+import ./threads
 
 pub data Stay { equipment: u32, lot: u32, start: Moment, end: Moment }
 
@@ -58,7 +58,7 @@ pub fn Logbook.add(edit self, stays: [Stay], cleanings: [Cleaning]) {
 
 // They're in order of equipment, and then of time.
 pub fn Logbook.residues(self, equipment_count: Size) -> List<Residue> {
-  groups = parallel.filled_by(min(group_count, equipment_count), group => {
+  groups = threads.filled_by(@stays.items.size, min(group_count, equipment_count), group => {
     var logs = List.filled((equipment_count - group).ceil_div(group_count), EquipmentLog {})
     @stays.each_in(group, stay => {
       logs[stay.equipment / group_count].add_use(Use {

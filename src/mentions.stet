@@ -4,11 +4,11 @@
 // its repeats and look up the rest. One thread numbers the names that weren't found, in order, and
 // the others then store them.
 
-import parallel
 import ./index { Index }
 import ./names { Names, name_in }
 import ./offsets { Offsets }
 import ./spelling { Spelling, hash_of, longest_short }
+import ./threads
 
 // The names that have numbers so far.
 type Known {
@@ -71,7 +71,8 @@ pub inline fn Mentions.look_up(edit self, use_ids: nonblocking fn(edit [u32], Si
   edit ids = @ids
   ids.grow_to(@waiting.size, 0)
   edit known = @known
-  _ = parallel.both_complete(
+  threads.both_editing(
+    @waiting.size,
     () => {
       for number, piece in pieces {
         piece.write_ids(numbers[number], edit ids.chunk_up_to(number, piece_size))
@@ -79,7 +80,8 @@ pub inline fn Mentions.look_up(edit self, use_ids: nonblocking fn(edit [u32], Si
 
       use_ids(edit ids[..@waiting.size], first_new + @newcomers.hashes.size)
     },
-    () => known.add(@newcomers, pieces, @long_names),
+    edit known,
+    (edit names) => names.add(@newcomers, pieces, @long_names),
   )
 
   @waiting.clear()
@@ -297,7 +299,7 @@ fn Known.add(edit self, newcomers: Newcomers, pieces: [Piece], long_names: [u8])
   count = first_id + newcomers.hashes.size
   if count > @index.room() {
     @index = Index.with_room_for(0)
-    hashes = parallel.filled_by(first_id, id => hash_of(@name(id)))
+    hashes = threads.filled_by(first_id, first_id, id => hash_of(@name(id)))
     @index = Index.with_room_for(count)
     @index.add_all(hashes, 0)
   }
@@ -305,9 +307,11 @@ fn Known.add(edit self, newcomers: Newcomers, pieces: [Piece], long_names: [u8])
   edit index = @index
   edit bytes = @bytes
   edit offsets = @offsets
-  _ = parallel.both_complete(
+  threads.both_editing(
+    newcomers.hashes.size,
     () => append_names(newcomers.sources, pieces, long_names, edit bytes, edit offsets),
-    () => index.add_all(newcomers.hashes, first_id),
+    edit index,
+    (edit table) => table.add_all(newcomers.hashes, first_id),
   )
 }
 

@@ -1,11 +1,11 @@
 // Collects a factory's records, which may come in any order.
 
 import hint
-import parallel
 import ./bits { Bits }
 import ./logbook { Cleaning, Logbook, Stay }
 import ./mentions { Mentions }
 import ./roster { Roster }
+import ./threads
 import ./transfers { TransferKind, Transfers }
 
 // Records whose names don't have numbers yet. Each lot and each piece of equipment in here is the
@@ -119,9 +119,11 @@ internal fn Records.file(edit self) {
     for mention in unfiled.receipts { received.add(replace(edit lot_of[mention], filed)) }
     for mention in unfiled.finishes { finished.add(replace(edit lot_of[mention], filed)) }
     for edit stay in unfiled.stays { stay.lot = replace(edit lot_of[stay.lot], filed) }
-    _ = parallel.both_complete(
+    threads.both_editing(
+      lot_of.size,
       () => logbook.add(unfiled.stays, unfiled.cleanings),
-      () => append_unfiled(edit transfers.lots, lot_of),
+      edit transfers.lots,
+      (edit lots) => append_unfiled(edit lots, lot_of),
     )
   })
 

@@ -1,6 +1,5 @@
 // Follows suspect lots forward, to all that they may be in.
 
-import parallel
 import ./bits { Bits }
 import ./chains { Step, steps_along }
 import ./history { History, UnknownLots }
@@ -9,6 +8,7 @@ import ./masks { Masks }
 import ./reach { Reach }
 import ./routes { Routes }
 import ./rows { Rows }
+import ./threads
 
 // A lot is `flagged` if a recorded chain leads to it from a suspect. Otherwise it's `unverified` if
 // a chain leads to it from a missing source record, or if no record mentions it.
@@ -29,7 +29,8 @@ pub fn Trace.of(history: History, suspects: [Str]) -> Trace fails UnknownLots {
   lots = history.find_all(suspects)
   reach = Reach.search(history.outputs, lots)
   routes = Routes.of(reach)
-  (labels, masks) = parallel.both_complete(
+  (labels, masks) = threads.both(
+    reach.lots.count,
     () => Labels.of(history.lots, routes.lot_in, history.finished),
     () => Masks.spread(
       Rows.of(reach, place => history.levels.level_of(routes.lot_in[place])),
