@@ -1,4 +1,4 @@
-// The graph of what fed what.
+// Each lot's links to the lots that it fed.
 
 import ./logbook { Residue }
 import ./transfers { Transfer, TransferKind, Transfers }
@@ -37,8 +37,9 @@ pub type Outputs { bounds: List<u32>, words: List<u32> }
 
 inline fn word_for(lot: u32, kind: Cause) -> u32 { lot | kind << lot_bits }
 
-// Each lot's links to the lots that it fed. Those of material come first, as they were recorded,
-// and the order decides between chains that are equally short.
+// Links of material come first, as they were recorded, and the order decides between chains that
+// are equally short. Lot n's are counted in `next[n + 2]`, and `next[n + 1]` is then where the next
+// one goes, which leaves `next` as the bounds.
 pub fn Outputs.of(lot_count: Size, transfers: Transfers, residues: [Residue]) -> Outputs {
   var next = List<u32>.filled(lot_count + 2, 0)
   transfers.each_block((start, end, lots_ahead) => {

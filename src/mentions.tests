@@ -1,3 +1,5 @@
+import ./spelling { hash_of }
+
 fn expect_numbered_in_order(words: [Text], batch_size: Int) {
   var mentions = Mentions.new(), ids = List<u32>()
   for batch in words.chunks(batch_size) {

@@ -1,10 +1,11 @@
-// The names of lots or of equipment, numbered from 0.
+// The names of lots, numbered from 0.
 
 import parallel
 import ./bits { Bits }
 import ./index { Index }
 import ./offsets { Offsets }
 import ./spelling { hash_of, is_same_name }
+import ./threads
 
 // A history has millions of names, so they share one buffer and don't each own a Text.
 pub data Names { text: Text, offsets: Offsets, index: Index }
@@ -33,9 +34,28 @@ pub simd fn Names.find(self, name: Str) -> u32? {
   @index.find(hash_of(name), id => is_same_name(name, name_in(@text, @offsets, id)))
 }
 
-pub inline fn name_in(bytes: [u8], offsets: Offsets, id: Int) -> [u8] {
+inline fn name_in(bytes: [u8], offsets: Offsets, id: Int) -> [u8] {
   from bytes
 
   (start, end) = offsets.span(id)
   bytes[start..end]
+}
+
+// The names so far, while records are still coming.
+pub data Known {
+  bytes: List<u8> = [],
+  offsets: Offsets = Offsets.new(),
+  index: Index = Index.with_room_for(0),
+}
+
+pub fn Known.count(self) -> Size { @offsets.span_count() }
+
+pub inline fn Known.name(self, id: Int) -> [u8] { name_in(@bytes, @offsets, id) }
+
+// A slot has too little of its hash to be moved to a larger table, so the names are hashed again.
+pub fn Known.make_room_for(edit self, count: Size) {
+  if count <= @index.room() { return }
+  @index = Index.with_room_for(count)
+  hashes = threads.filled_by(@count(), @count(), id => hash_of(@name(id)))
+  @index.add_all(hashes, 0)
 }

@@ -8,8 +8,8 @@ import ./roster { Roster }
 import ./threads
 import ./transfers { TransferKind, Transfers }
 
-// Records whose names don't have numbers yet. Each lot and each piece of equipment in here is the
-// position of its mention. The mentions of lots that aren't in here are those of transfers.
+// Records whose lots don't have numbers yet. Each lot in here is the position of its mention. The
+// mentions that aren't in here are those of transfers.
 type Unfiled {
   receipts: List<u32> = [],
   finishes: List<u32> = [],

@@ -75,3 +75,17 @@ pub inline fn hash_of(name: [u8]) -> u32 {
 pub inline fn is_same_name(a: [u8], b: [u8]) -> Bool {
   if a.size <= longest_short { Spelling.of_short(a).is_short_name(b) } else { a == b }
 }
+
+// These three take any spelling, with the buffer that has the long names.
+pub inline fn Spelling.hash(self, long_names: [u8]) -> u32 {
+  if @is_short() { @short_hash() } else { hash_of(@long_name(long_names)) }
+}
+
+pub inline fn Spelling.is_name(self, name: [u8], long_names: [u8]) -> Bool {
+  if @is_short() { @is_short_name(name) } else { @long_name(long_names) == name }
+}
+
+pub inline fn Spelling.is_same(self, other: Spelling, long_names: [u8]) -> Bool {
+  if @is_short() { return @matches(other) }
+  not other.is_short() and @long_name(long_names) == other.long_name(long_names)
+}

@@ -1,0 +1,146 @@
+// Looks up one thread's part of a batch of mentions, among the names that already have numbers.
+
+import ./index { Index }
+import ./names { Known }
+import ./spelling { Spelling }
+
+pub const piece_size = 8192
+const recent_size = 2 * piece_size
+
+// The id of a name that wasn't found. There are at most 2^30 names.
+const not_found: u32 = 1 << 31
+
+// One thread's work on a part of a batch. A sighting is the first mention of a name in the piece,
+// give or take a repeat that wasn't noticed. The lists are used again for the next batch.
+pub type Piece {
+  hashes: List<u32> = [],       // For each mention, and later for each sighting.
+  sighting_of: List<u16> = [],  // For each mention.
+  positions: List<u16> = [],    // For each sighting.
+  ids: List<u32> = [],          // For each sighting.
+  chosen: List<u16> = [],       // The sightings that the next step is about. Last, the missing.
+  pub readonly missing: List<Spelling> = [],
+  pub readonly missing_hashes: List<u32> = [],
+}
+
+pub fn Piece.new() -> Piece { Piece {} }
+
+// Whether a name is new can't be predicted, so these steps choose by arithmetic and not by
+// branching.
+pub fn Piece.look_up(edit self, spellings: [Spelling], long_names: [u8], known: Known) {
+  @hashes.clear()
+  for spelling in spellings { @hashes.push(spelling.hash(long_names)) }
+
+  @sighting_of.grow_to(spellings.size, 0)
+  @sighting_of.truncate(spellings.size)
+  @positions.grow_to(spellings.size, 0)
+  count = find_sightings(spellings, long_names, @hashes, edit @sighting_of, edit @positions)
+  for at, position in @positions[..count] { @hashes[at] = @hashes[position] }
+
+  @ids.grow_to(count, 0)
+  @ids.truncate(count)
+  @chosen.grow_to(count, 0)
+  likely = guess_ids(known.index, @hashes[..count], edit @ids, edit @chosen)
+  confirm_ids(known, spellings, long_names, @positions, @hashes, @chosen[..likely], edit @ids)
+
+  var missing_count = 0
+  for sighting, id in @ids {
+    @chosen[missing_count] = u16(sighting)
+    missing_count += Int(id == not_found)
+  }
+
+  @missing.clear()
+  @missing_hashes.clear()
+  for sighting in @chosen[..missing_count] {
+    @missing.push(spellings[@positions[sighting]])
+    @missing_hashes.push(@hashes[sighting])
+  }
+}
+
+// Returns how many there are.
+fn find_sightings(
+  spellings: [Spelling],
+  long_names: [u8],
+  hashes: [u32],
+  edit sighting_of: [u16],
+  edit positions: [u16],
+) -> Int {
+  require hashes.size == spellings.size, sighting_of.size == spellings.size
+  require spellings.size <= piece_size
+
+  // First, each mention gets the position of an earlier one of the same name, or else its own.
+  var recent = [u16(0); recent_size]
+  for position, hash in hashes {
+    sighting_of[position] = replace(edit recent[hash % recent_size], u16(position))
+  }
+
+  for position, spelling in spellings {
+    earlier = Int(sighting_of[position])
+    is_repeat = Int(spelling.is_same(spellings[earlier], long_names))
+    sighting_of[position] = u16(position + (earlier - position) * is_repeat)
+  }
+
+  // Then the sightings are counted off, and a repeat gets the count of the mention before it.
+  var count = 0
+  for position in 0..spellings.size {
+    earlier = replace(edit sighting_of[position], u16(count))
+    sighting_of[position] = sighting_of[earlier]
+    positions[count] = u16(position)
+    count += Int(Int(earlier) == position)
+  }
+
+  count
+}
+
+// A lookup misses the cache three times in a row: at its bucket, its offset and its bytes. Fetching
+// each of those for a name that's further on lets the misses overlap.
+pub const lookahead = 32
+
+// Lists the sightings that may be of known names in `likely`, and returns how many there are.
+simd fn guess_ids(index: Index, hashes: [u32], edit ids: [u32], edit likely: [u16]) -> Int {
+  require ids.size == hashes.size, hashes.size <= piece_size
+
+  var count = 0
+  for sighting, hash in hashes {
+    if sighting + lookahead < hashes.size { index.prefetch(hashes[sighting + lookahead]) }
+    guess = index.guess(hash)
+    is_likely = guess.has_match | guess.is_full
+    if guess.is_full & (not guess.has_match) { index.prefetch_overflow(hash) }
+    ids[sighting] = not_found ^ ((not_found ^ guess.number) * u32(Int(guess.has_match)))
+    likely[count] = u16(sighting)
+    count += Int(is_likely)
+  }
+
+  count
+}
+
+simd fn confirm_ids(
+  known: Known,
+  spellings: [Spelling],
+  long_names: [u8],
+  positions: [u16],
+  hashes: [u32],
+  likely: [u16],
+  edit ids: [u32],
+) {
+  for at, sighting in likely {
+    if at + lookahead < likely.size { known.offsets.prefetch(ids[likely[at + lookahead]]) }
+    if at + lookahead / 2 < likely.size and ids[likely[at + lookahead / 2]] != not_found {
+      (start, end) = known.offsets.span(ids[likely[at + lookahead / 2]])
+      known.bytes.prefetch(start)
+      known.bytes.prefetch(end - 1)
+    }
+
+    spelling = spellings[positions[sighting]]
+    guess = ids[sighting]
+    if guess != not_found and spelling.is_name(known.name(guess), long_names) { continue }
+    found = known.index.find(hashes[sighting], id => spelling.is_name(known.name(id), long_names))
+    ids[sighting] = found else not_found
+  }
+}
+
+// `numbers` has the id of each name that the piece didn't find.
+pub fn Piece.write_ids(self, numbers: [u32], edit out: [u32]) {
+  var ids = copy @ids
+  for at, sighting in @chosen[..numbers.size] { ids[sighting] = numbers[at] }
+  for position, sighting in @sighting_of { out[position] = ids[sighting] }
+}
