@@ -30,8 +30,8 @@ pub inline fn EquipmentLog.add_cleaning(edit self, time: Moment) {
 }
 
 pub fn EquipmentLog.sort(edit self) {
-  tested claim @is_sorted()
-  tested claim is_permutation(@uses, old @uses) and is_permutation(@cleanings, old @cleanings)
+  claim @is_sorted()
+  claim is_permutation(@uses, old @uses) and is_permutation(@cleanings, old @cleanings)
 
   if @is_sorted() { return }
   @uses.sort_by_int(use => use.start.micros())
@@ -70,10 +70,10 @@ spec fn EquipmentLog.misses_none(self, suspects: Set<Int>, count: Int) -> Bool {
 // cleaning reach it through that one, so a long campaign doesn't need a link for every pair.
 pub fn EquipmentLog.carryovers(self) -> List<Carryover> {
   require @is_sorted()
-  tested claim every link in result { @may_carry(link.source, link.target) }
+  claim every link in result { @may_carry(link.source, link.target) }
 
   // Following just these links finds every use that a suspect one may have carried to.
-  tested claim every suspects: Set<Int> {
+  claim every suspects: Set<Int> {
     if has_spread(suspects, result) { @misses_none(suspects, @uses.size) }
   }
 
@@ -81,14 +81,20 @@ pub fn EquipmentLog.carryovers(self) -> List<Carryover> {
   for next in 1..@uses.size {
     invariant last_out < next
     invariant every at in 0..min(next, @uses.size) { @uses[at].end <= @uses[last_out].end }
+    invariant passed <= @cleanings.size
+    invariant every at in 0..passed { @cleanings[at] <= @uses[last_out].end }
 
     earlier = @uses[last_out]
     use = @uses[next]
 
-    // A cleaning with the same time as either use doesn't count, since it may have been on the
-    // other side of that use.
-    while passed < @cleanings.size and @cleanings[passed] <= earlier.end { passed += 1 }
-    if passed == @cleanings.size or @cleanings[passed] >= use.start {
+    while passed < @cleanings.size and @cleanings[passed] <= earlier.end {
+      invariant passed <= @cleanings.size
+      invariant every at in 0..passed { @cleanings[at] <= earlier.end }
+
+      passed += 1
+    }
+
+    if not is_cleaned_between(@cleanings, passed, earlier.end, use.start) {
       links.push(Carryover { source: last_out, target: next })
     }
 
@@ -97,4 +103,15 @@ pub fn EquipmentLog.carryovers(self) -> List<Carryover> {
   }
 
   links
+}
+
+// A cleaning with the same time as either use doesn't count, since it may have been on the other
+// side of that use. `passed` is how many cleanings aren't after `end`.
+fn is_cleaned_between(cleanings: [Moment], passed: Size, end: Moment, start: Moment) -> Bool {
+  proved require cleanings.is_sorted(), passed <= cleanings.size
+  proved require every at in 0..passed { cleanings[at] <= end }
+  proved require passed == cleanings.size or end < cleanings[passed]
+  claim result == any time in cleanings { end < time < start }
+
+  cleanings.get(passed) is some(next) and next < start
 }

@@ -43,7 +43,7 @@ pub fn Trace.of(history: History, suspects: [Str]) -> Trace fails UnknownLots {
 
 pub fn Trace.verdict(self, lot: Str) -> Verdict {
   // Only a lot that's on record, and that no gap was found to reach, can be clear.
-  tested claim if result is :clear {
+  claim if result is :clear {
     @history.lots.find(lot) is some(known) and not @history.from_gaps.reaches(known)
   }
 
@@ -79,6 +79,11 @@ table lots_with(verdict: Verdict, flagged: u64, doubted: u64) -> u64 {
   :flagged    | _ | _ => flagged
   :unverified | _ | _ => ~flagged & doubted
   :clear      | _ | _ => ~flagged & ~doubted
+}
+
+// A list of clear lots never has one that a suspect or a gap was found to reach.
+claim every flagged: u64, doubted: u64 {
+  (lots_with(:clear, flagged, doubted) & (flagged | doubted)) == 0
 }
 
 // The suspects that lead to a lot, in the order that they were given. A suspect leads to itself.
