@@ -81,18 +81,12 @@ pub fn EquipmentLog.carryovers(self) -> List<Carryover> {
   for next in 1..@uses.size {
     invariant last_out < next
     invariant every at in 0..min(next, @uses.size) { @uses[at].end <= @uses[last_out].end }
-    invariant passed <= @cleanings.size
     invariant every at in 0..passed { @cleanings[at] <= @uses[last_out].end }
 
     earlier = @uses[last_out]
     use = @uses[next]
 
-    while passed < @cleanings.size and @cleanings[passed] <= earlier.end {
-      invariant passed <= @cleanings.size
-      invariant every at in 0..passed { @cleanings[at] <= earlier.end }
-
-      passed += 1
-    }
+    while passed < @cleanings.size and @cleanings[passed] <= earlier.end { passed += 1 }
 
     if not is_cleaned_between(@cleanings, passed, earlier.end, use.start) {
       links.push(Carryover { source: last_out, target: next })
