@@ -25,5 +25,6 @@ Where the spec is silent, the package takes the reading that can't release a bad
 - Gaps and common ingredients follow the same chains as suspects do, including through equipment.
 - A suspect is itself flagged, with a chain of no steps. Any lot can be a suspect, and one that's given twice counts once, as does a failure.
 - A chain crosses equipment a use at a time, so it may name lots that were there in between.
+- Of several equally short chains, a lot gets the one from the suspect that was given first. After that, material comes before equipment, and an earlier record of material before a later one.
 - A common ingredient is a received lot or a gap. Intermediates that have their records aren't listed.
 - Lists of lots are in the order that the records first mention them. Common ingredients are first ranked by how many failures they lead to.

@@ -64,26 +64,35 @@ One History serves any number of them. `Trace.of`, `Chains.of` and `Ancestry.of`
 | `Ancestry.of(history, failures)` | Its `common_ingredients(at_least: 2)` are those that lead to several failures, and its `gaps()` may hide more. |
 
 ## Speed
-`stet build bench/main.stet -o tmp/bench && tmp/bench 5000000` makes up 5 million records about 3 million lots. On four cores, it takes 0.8 GB and about:
+`stet build bench/recalls.stet -o tmp/recalls && tmp/recalls 10000000` makes up 10 million records about 5 million lots, and runs five recalls of 500 suspects, which flag 40,000 to 280,000 finished batches each. On four cores, it takes 360 MB and about:
 
-| Stage | Seconds |
+| Stage | Milliseconds |
 |-|-:|
-| Making and adding the records | 1.0 |
-| Arranging them | 0.3 |
-| Tracing 500 suspects to 408,000 finished batches | 0.2 |
-| Writing out all their chains, which have 19 million steps | 2.7 |
-| Finding the ingredients common to 300 failures | 0.8 |
+| Adding the records | 510 |
+| Arranging them, and listing the gaps | 110 |
+| Five traces | 50 |
+| Listing their finished batches under each verdict | 30 |
+| The suspects and chain of each flagged batch, with 7 million steps in all | 190 |
+| Finding the ingredients common to 300 failures, five times | 15 |
 
-With 41 million records, those add up to 35 seconds, in 6 GB. Threads pass the masks and do part of the arranging, and the rest runs on one. `STET_CORES` sets how many there are. A trace holds a bit for each suspect in each lot, and a history with over 2^30 lots or links panics.
+That's 0.9 seconds, or 1.5 on one core. With 40 million records it's 3.4 seconds, in 1.3 GB. bench/main.stet times a deeper history, with longer chains.
+
+- Threads look up names, arrange the history, pass the masks and fill the lists. `STET_CORES` sets how many there are.
+- Records are filed about 70,000 at a time, so now and then a call that adds one takes a few milliseconds, or longer if the table of names has to grow.
+- A question only visits the lots that it reaches, apart from a bit for each lot in the history. A trace takes about 50 bytes for each, and a bit for each suspect wherever several links meet.
+- Names of up to 23 bytes are quickest, as is asking about flagged batches in the order that they're listed.
+- A history with over 2^30 lots or links panics.
 
 ## What's proved, and what's tested
 Proved:
-- In one piece of equipment's log, no link crosses a cleaning or goes to a lot that had already left, and following the links reaches every use that a suspect one could have passed something to.
-- Combining a mask with its inputs' masks gives exactly the bits that one of them had.
+- In one piece of equipment's log, no link crosses a cleaning or goes to a lot that had already left, and following the links reaches every use that a suspect one could have passed something to. Gathering each log from the records is only tested.
+- Combining a mask with its inputs' masks gives exactly the bits that one of them had. Choosing which lots share a mask, and which masks are its inputs, is only tested.
 - A lot's verdict is never `clear` if looking up its name finds nothing, or if a gap was found to reach it. The lookup, finding the gaps and following them are only tested.
+- The rule that picks lots for a `clear` list leaves out all that a suspect or a gap was found to reach. Finding those, and turning the picks into names, are only tested.
 
 The rest is only tested, including the rule as a whole that a batch is flagged exactly when a chain leads to it:
-- Verdicts, suspects, chains, gaps and common ingredients are compared with a plain model, on random histories full of loops and ties.
+- Verdicts, suspects, chains, gaps and common ingredients are compared with a plain model, on random histories full of loops and ties. A plain version also checks which of several equally short chains is given.
+- On 10 million records, a digest of the answers has to match that of the package's first version.
 - On 3 million records, every verdict is compared with what the generator put in that lot, and the answers have to match on 1, 2, 3 and 8 threads.
 - Very deep, wide and looping histories are traced with half a million lots each.
 
