@@ -1,7 +1,5 @@
 // Where each name starts in a text, in four bytes each, however long the text is.
 
-import hint
-
 // `lows` has the low 32 bits of each offset. `carries` has a position in `lows` for each time that
 // the offsets pass a multiple of 2^32, so it's empty until there are 4 GB of names.
 pub type Offsets { lows: List<u32> = [0], carries: List<Int> = [] }
@@ -24,6 +22,5 @@ pub inline fn Offsets.span(self, number: Int) -> (Int, Int) {
 pub inline fn Offsets.prefetch(self, number: Int) { @lows.prefetch(number) }
 
 fn Offsets.far_offset(self, at: Int) -> Int {
-  hint.no_inline()
   (@carries.partition_point(carry => carry <= at) << 32) + @lows[at]
 }

@@ -1,6 +1,5 @@
 // Collects a factory's records, which may come in any order.
 
-import hint
 import ./bits { Bits }
 import ./logbook { Cleaning, Logbook, Stay }
 import ./mentions { Mentions }
@@ -106,8 +105,6 @@ const filed: u32 = 0xffff_ffff
 
 // Numbers the names in the records that are waiting, and puts each record where it belongs.
 internal fn Records.file(edit self) {
-  hint.no_inline()
-
   edit received = @received
   edit finished = @finished
   edit unfiled = @unfiled

@@ -1,7 +1,6 @@
 // Numbers the names of equipment from 0, in the order that they're first mentioned. There are few
 // enough of them to stay in the cache, so each is looked up at once.
 
-import hint
 import ./spelling { Spelling, longest_short }
 
 data Slot { spelling: Spelling, number: u32 }
@@ -28,7 +27,6 @@ pub inline fn Roster.number_of(edit self, name: Str) -> u32 {
 pub fn Roster.into_names(take self) -> List<Text> { (take @names).into_list() }
 
 fn Roster.find_or_add(edit self, name: Str) -> u32 {
-  hint.no_inline()
   if @names.position(name) is some(known) { return u32(known) }
 
   number = u32(@names.size)
