@@ -1,4 +1,4 @@
-import ./spelling { hash_of }
+import ./twins { twins }
 
 fn expect_numbered_in_order(words: [Text], batch_size: Int) {
   var mentions = Mentions.new(), ids = List<u32>()
@@ -37,6 +37,7 @@ test "no mention is lost at the end of a piece" {
 }
 
 test "two names with the same hash stay apart" {
-  expect hash_of("lot-19256") == hash_of("lot-75202")
-  expect_numbered_in_order(["lot-19256", "lot-75202", "lot-19256", "lot-75202"], each(1, 2, 4))
+  pair = twins.chunk(each(0..twins.size / 2), 2)
+  words = if each(false, true) { pair.reversed() } else { copy pair }
+  expect_numbered_in_order(words + words, each(1, 2, 4))
 }

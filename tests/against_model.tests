@@ -1,5 +1,6 @@
 import lottrace { Ancestry, Chains, History, Records, Step, Trace, Verdict }
 import random
+import ../src/twins { twins }
 import ./model { Entry, Link, Model, Stay }
 import ./plain { Plain }
 
@@ -136,9 +137,13 @@ fn expect_same_answers(entries: [Entry], picks: [u8]) {
 }
 
 fn random_entry(edit rng: random.Rng, lot_count: Int) -> Entry {
-  lots = List.filled_by(2 + rng.below(4), _ => "lot{rng.below(lot_count)}")
-  equipment = "press{rng.below(2)}"
-  time = rng.below(2 * lot_count)
+  entry_among(edit rng, List.filled_by(lot_count, lot => "lot{lot}"), ["press0", "press1"])
+}
+
+fn entry_among(edit rng: random.Rng, names: [Text], machines: [Text]) -> Entry {
+  lots = List.filled_by(2 + rng.below(4), _ => names[rng.below(names.size)])
+  equipment = machines[rng.below(machines.size)]
+  time = rng.below(2 * names.size)
   match rng.below(14) {
     0..=2 => :receive(lots[0])
     3..=4 => :mix(lots[2..], lots[0])
@@ -166,4 +171,23 @@ test "a history with more than a word of suspects agrees with the model" {
   var rng = random.new(each(1, 2))
   entries = List.filled_by(250, _ => random_entry(edit rng, 150))
   expect_same_answers(entries, List.filled_by(70, pick => u8(pick)))
+}
+
+test "lots and equipment with the same hash are traced apart" (seed: u32, picks: [u8; 2]) {
+  var rng = random.new(seed)
+  machines = twins.chunk(rng.below(twins.size / 2), 2)
+  var entries = List.filled_by(10, _ => entry_among(edit rng, twins, machines))
+
+  // A trace has a second table of names, for the finished batches that it flags.
+  for lot in twins {
+    if rng.chance(0.5) { entries.push(:finish(lot)) }
+  }
+
+  expect_same_answers(entries, picks)
+
+  (mentioned, history) = (Model.of(entries).lots.keys(), history_of(entries))
+  found = Trace.of(history, mentioned)
+  for lot in twins.filter(lot => not mentioned.has(lot)) {
+    expect found.verdict(lot) == :unverified and found.chain_to(lot) is none
+  }
 }
