@@ -1,0 +1,113 @@
+// A plain reading of the spec that's fast enough for large histories. It calls nothing of the
+// package's.
+
+import graph { Graph }
+import ./plant { Entry }
+
+// `via` is "mixing", "splitting", "rework" or the name of some equipment.
+pub data Link { source: Int, target: Int, via: Text }
+
+data Stay { lot: Int, start: Moment, end: Moment }
+
+data Recipe { inputs: List<Int>, lot: Int }
+
+// A lot's number is its position in `lots`.
+pub type Reference {
+  pub readonly lots: Set<Text> = Set(),
+  pub readonly received: Set<Int> = Set(),
+  pub readonly finished: Set<Int> = Set(),
+  pub readonly links: Set<Link> = Set(),
+  recipes: List<Recipe> = [],
+}
+
+pub fn Reference.of(entries: [Entry]) -> Reference {
+  var reference = Reference {}
+  var stays = Map<Text, List<Stay>>(), cleanings = Map<Text, List<Moment>>()
+  for entry in entries {
+    match entry {
+      :receive(lot) => reference.received.add(reference.number(lot))
+      :finish(batch) => reference.finished.add(reference.number(batch))
+      :mix(inputs, batch) => reference.transfer(inputs, [batch], "mixing")
+      :split(source, portions) => reference.transfer([source], portions, "splitting")
+      :rework_as(source, lot) => reference.transfer([source], [lot], "rework")
+      :rework_into(source, lot) => reference.transfer([source], [lot], "rework", is_origin: false)
+      :use(machine, lot, start, end) => {
+        stays.get_or_insert(machine, []).push(Stay { lot: reference.number(lot), start, end })
+      }
+      :clean(machine, time) => cleanings.get_or_insert(machine, []).push(time)
+    }
+  }
+
+  for machine, log in stays {
+    reference.share(machine, log, cleanings.get_or_insert(machine, []))
+  }
+
+  reference
+}
+
+fn Reference.number(edit self, name: Str) -> Int {
+  @lots.add(name)
+  @lots.position(name) else panic("it was just added")
+}
+
+fn Reference.transfer(
+  edit self,
+  sources: [Text],
+  targets: [Text],
+  via: Str,
+  is_origin: Bool = true,
+) {
+  inputs = sources.map(name => @number(name))
+  for name in targets {
+    target = @number(name)
+    if is_origin { @recipes.push(Recipe { inputs, lot: target }) }
+    for source in inputs { @links.add(Link { source, target, via }) }
+  }
+}
+
+fn Reference.share(edit self, machine: Str, stays: [Stay], cleanings: [Moment]) {
+  for first in stays {
+    for second in stays {
+      if second.end < first.start or cleanings.any(time => first.end < time < second.start) {
+        continue
+      }
+
+      @links.add(Link { source: first.lot, target: second.lot, via: machine })
+    }
+  }
+}
+
+// Has an edge from each lot to each one that it fed.
+pub fn Reference.graph(self) -> Graph {
+  edges = @links.keys().map(link => (link.source, link.target))
+  Graph.from_edges(@lots.size, edges) else panic("every link is between known lots")
+}
+
+// Each lot whose source is missing, with the name of the reason.
+pub fn Reference.gaps(self) -> Map<Int, Text> {
+  var recipes_of = List.filled(@lots.size, List<List<Int>>())
+  for recipe in @recipes { recipes_of[recipe.lot].push(recipe.inputs) }
+
+  var exists = List.filled_by(@lots.size, lot => @received.has(lot) or recipes_of[lot].is_empty())
+  loop {
+    ready =
+      @recipes.filter(each => not exists[each.lot] and each.inputs.all(input => exists[input]))
+    if ready.is_empty() { break }
+    for recipe in ready { exists[recipe.lot] = true }
+  }
+
+  waits_for = recipes_of.map(recipes => recipes.flatten().filter(input => not exists[input]))
+  var gaps = Map<Int, Text>()
+  for lot, recipes in recipes_of {
+    if recipes.any(inputs => inputs.is_empty()) {
+      gaps[lot] = "no_inputs"
+    } else if recipes.is_empty() and not @received.has(lot) {
+      gaps[lot] = "no_record"
+    } else if not exists[lot]
+        and graph.reachable(waits_for[lot], other => waits_for[other]).has(lot) {
+      gaps[lot] = "circular"
+    }
+  }
+
+  gaps
+}
