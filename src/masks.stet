@@ -83,6 +83,6 @@ pub fn Masks.pick(self, place: u32, names: [Str]) -> List<Str> {
   from names
 
   var picked = List<Str>()
-  each_bit(@mask(place), bit => picked.push(names[bit]))
+  each_bit(@mask(place), 0, @width, (_, bit) => picked.push(names[bit]))
   picked
 }

@@ -20,11 +20,19 @@ pub inline fn Names.name(self, id: Int) -> Str {
 // The names of a set of lots, in order.
 pub fn Names.of_members(self, lots: Bits) -> List<Str> {
   from self
+  claim result.size == lots.count()
+  claim every place, name in result { name == @name(lots.member(place)) }
 
   bounds = lots.share_bounds()
   var names = List<Str>.filled(bounds[bounds.size - 1], "")
   parallel.parts(edit names, bounds, (share, edit out) => {
-    lots.each_in_share(share, (place, lot) => { out[place] = @name(lot) })
+    invariant every place in 0..bounds[share] { names[place] == @name(lots.member(place)) }
+
+    lots.each_in_share(share, (place, lot) => {
+      invariant every at in 0..place { out[at] == @name(lots.member(bounds[share] + at)) }
+
+      out[place] = @name(lot)
+    })
   })
 
   names
