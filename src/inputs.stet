@@ -1,6 +1,7 @@
 // Each lot's links to the lots that fed it.
 
-import ./links { Cause, Linked, by_mixing }
+import ./leading { Link, gathered }
+import ./links { Cause, Cursor, Linked, by_mixing }
 import ./logbook { Residue }
 import ./transfers { Transfers }
 
@@ -66,15 +67,38 @@ pub Inputs is Linked {
 
   inline fn prefetch_links(self, lot: u32) { @words.prefetch(@first[lot]) }
 
-  // The causes aren't kept, since no chain is followed backward.
-  inline fn each_from(self, lot: u32, visit: fn(u32, Cause)) {
-    var at = Int(@first[lot])
-    if at == 0 { return }
-    loop {
-      word = @words[at]
-      visit(word & ~is_last, by_mixing)
-      if word >= is_last { return }
-      at += 1
-    }
+  spec fn links(self) -> [Link] {
+    opaque
+
+    claim every link: Link { result.has(link) == @links_from(link.source).has(link) }
+
+    gathered(@first.size, lot => @links_from(lot))
   }
+
+  spec fn links_ahead(self, cursor: Cursor) -> [Link] { decoded(@words, cursor.at, cursor.source) }
+
+  // A list marks its own end, after which `at` is 0.
+  inline fn cursor_at(self, lot: u32) -> Cursor { Cursor { source: lot, at: @first[lot], end: 0 } }
+
+  // The causes aren't kept, since no chain is followed backward.
+  inline fn next_link(self, edit cursor: Cursor) -> (u32, Cause)? {
+    if cursor.at == 0 { return none }
+    word = @words[cursor.at]
+    cursor.at = if word >= is_last { 0 } else { cursor.at + 1 }
+    (word & ~is_last, by_mixing)
+  }
+}
+
+pub spec fn Inputs.links_from(self, lot: Int) -> [Link] {
+  decoded(@words, @first.get(lot) else 0, lot)
+}
+
+// The links in the list that begins at `words[at]`.
+pub spec fn decoded(words: [u32], at: Int, source: Int) -> [Link] {
+  decreases words.size - at
+  claim every link in result { link.source == source and link.cause == by_mixing }
+
+  if not 0 < at < words.size { return [] }
+  link = Link { source, target: words[at] & ~is_last, cause: by_mixing }
+  if words[at] >= is_last { [link] } else { [link] + decoded(words, at + 1, source) }
 }

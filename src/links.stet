@@ -1,10 +1,12 @@
 // Each lot's links to the lots that it fed.
 
+import ./leading { Link, gathered }
 import ./logbook { Residue }
 import ./transfers { Transfer, TransferKind, Transfers }
 
 // A link's word has two bits for its kind, and the rest for a lot.
 const lot_bits = 30
+pub const most_lots = 1 << lot_bits
 
 internal const too_large = "a history has over 2^30 lots or links"
 
@@ -23,12 +25,32 @@ table cause_of(kind: TransferKind) -> Cause {
   :rework_as or :rework_into => by_rework
 }
 
+// How far a search has got through one lot's links.
+pub data Cursor { source: u32, at: Size, end: Size }
+
 // Links that a search can follow, in one direction.
 pub trait Linked {
+  spec links(self) -> [Link]
+  spec links_ahead(self, cursor: Cursor) -> [Link]
+
   lot_count(self) -> Size
   prefetch_start(self, lot: u32)
   prefetch_links(self, lot: u32)
-  each_from(self, lot: u32, visit: fn(u32, Cause))
+
+  cursor_at(self, lot: u32) -> Cursor
+    claim result.source == lot
+    claim every link: Link {
+      @links_ahead(result).has(link) == (link.source == lot and @links().has(link))
+    }
+
+  // Returns the lot at the link's other end, and its cause.
+  next_link(self, edit cursor: Cursor) -> (u32, Cause)?
+    claim cursor.source == old cursor.source
+    claim @links_ahead(old cursor) == match result {
+      some((target, cause)) =>
+        [Link { source: cursor.source, target, cause }] + @links_ahead(cursor)
+      none => []
+    }
 }
 
 // Lot n's links are in `words[bounds[n]..bounds[n + 1]]`. Each is a word with its kind and the lot
@@ -52,7 +74,7 @@ pub fn Outputs.of(lot_count: Size, transfers: Transfers, residues: [Residue]) ->
 
   for residue in residues { next[residue.source + 2] += 2 }
   word_count = add_up(edit next)
-  if max(lot_count, word_count - residues.size) > 1 << lot_bits { panic(too_large) }
+  if max(lot_count, word_count - residues.size) > most_lots { panic(too_large) }
 
   var words = List<u32>.filled(word_count, 0)
   transfers.each_block((start, end, lots_ahead) => {
@@ -108,19 +130,50 @@ pub Outputs is Linked {
 
   inline fn prefetch_links(self, lot: u32) { @words.prefetch(@bounds[lot]) }
 
-  inline fn each_from(self, lot: u32, visit: fn(u32, Cause)) {
-    words = @words[@bounds[lot]..@bounds[lot + 1]]
-    var at = 0
-    while at < words.size {
-      word = words[at]
-      var cause = word >> lot_bits
-      at += 1
-      if cause == by_equipment {
-        cause += words[at]
-        at += 1
-      }
+  spec fn links(self) -> [Link] {
+    opaque
 
-      visit(word & ((1 << lot_bits) - 1), cause)
-    }
+    claim every link: Link { result.has(link) == @links_from(link.source).has(link) }
+
+    gathered(@bounds.size, lot => @links_from(lot))
   }
+
+  spec fn links_ahead(self, cursor: Cursor) -> [Link] {
+    decoded(@words.slice(cursor.at, cursor.end) else [], cursor.source)
+  }
+
+  inline fn cursor_at(self, lot: u32) -> Cursor {
+    Cursor { source: lot, at: @bounds[lot], end: @bounds[lot + 1] }
+  }
+
+  inline fn next_link(self, edit cursor: Cursor) -> (u32, Cause)? {
+    words = @words[cursor.at..cursor.end]
+    word = try words.first()
+    var cause = word >> lot_bits
+    cursor.at += 1
+    if cause == by_equipment {
+      cause += words[1]
+      cursor.at += 1
+    }
+
+    (word % most_lots, cause)
+  }
+}
+
+spec fn Outputs.links_from(self, lot: Int) -> [Link] {
+  if not 0 <= lot < @bounds.size - 1 { return [] }
+  decoded(@words.slice(@bounds[lot], @bounds[lot + 1]) else [], lot)
+}
+
+spec fn decoded(words: [u32], source: Int) -> [Link] {
+  claim every link in result { link.source == source }
+
+  word = words.first() else return []
+  (target, cause) = (word % most_lots, word >> lot_bits)
+  if cause != by_equipment {
+    return [Link { source, target, cause }] + decoded(words[1..], source)
+  }
+
+  equipment = words.get(1) else return []
+  [Link { source, target, cause: cause + equipment }] + decoded(words[2..], source)
 }

@@ -1,0 +1,65 @@
+part of leading
+
+proof fn chain_leads(links: [Link], chain: Chain, source: Int, target: Int) {
+  claim if is_chain(links, chain.steps, source, target) { leads(links, source, target) }
+
+  unfold leads(links, source, target)
+}
+
+pub proof fn leads_to_itself(links: [Link], lot: Int) {
+  claim leads(links, lot, lot)
+
+  chain_leads(links, Chain { steps: [] }, lot, lot)
+}
+
+pub proof fn leads_on(links: [Link], source: Int, link: Link) {
+  claim if links.has(link) and leads(links, source, link.source) {
+    leads(links, source, link.target)
+  }
+
+  prove every chain: Chain {
+    if links.has(link) and is_chain(links, chain.steps, source, link.source) {
+      leads(links, source, link.target)
+    }
+  } by {
+    chain_leads(links, Chain { steps: chain.steps + [link] }, source, link.target)
+  }
+
+  unfold leads(links, source, link.source)
+}
+
+proof fn chain_stays_inside(
+  links: [Link],
+  is_inside: fn(Int) -> Bool,
+  steps: [Link],
+  source: Int,
+  target: Int,
+) {
+  require every link in links {
+    if is_inside(link.source) { is_inside(link.target) }
+  }
+
+  require is_inside(source), is_chain(links, steps, source, target)
+  claim is_inside(target)
+
+  if steps.last() is some(last) {
+    chain_stays_inside(links, is_inside, steps[..steps.size - 1], source, last.source)
+  }
+}
+
+// If no link leaves a set of lots, no chain does.
+pub proof fn stays_inside(links: [Link], is_inside: fn(Int) -> Bool, source: Int, target: Int) {
+  require every link in links {
+    if is_inside(link.source) { is_inside(link.target) }
+  }
+
+  claim if is_inside(source) and leads(links, source, target) { is_inside(target) }
+
+  prove every chain: Chain {
+    if is_inside(source) and is_chain(links, chain.steps, source, target) { is_inside(target) }
+  } by {
+    chain_stays_inside(links, is_inside, chain.steps, source, target)
+  }
+
+  unfold leads(links, source, target)
+}
