@@ -1,5 +1,7 @@
 // Each lot's links to the lots that it fed.
 
+part proofs/links
+
 import ./leading { Link, gathered }
 import ./logbook { Residue }
 import ./transfers { Transfer, TransferKind, Transfers }
@@ -57,65 +59,207 @@ pub trait Linked {
 // at its other end. One that's marked `by_equipment` is followed by the equipment's number.
 pub type Outputs { bounds: List<u32>, words: List<u32> }
 
-inline fn word_for(lot: u32, kind: Cause) -> u32 { lot | kind << lot_bits }
+// Each transfer links every one of its inputs to every one of its outputs, and each residue is a
+// link.
+pub spec fn is_recorded(transfers: Transfers, residues: [Residue], link: Link) -> Bool {
+  (any number, kind in transfers.kinds {
+    link.cause == cause_of(kind)
+      and (any input in transfers.inputs_of(number) { input == link.source })
+      and any output in transfers.outputs_of(number) { output == link.target }
+  }) or any residue in residues { link == link_of(residue) }
+}
+
+pub spec fn link_of(residue: Residue) -> Link {
+  Link { source: residue.source, target: residue.target, cause: by_equipment + residue.equipment }
+}
+
+inline fn word_for(lot: u32, kind: Cause) -> u32 {
+  require lot < most_lots, kind <= by_equipment
+  claim result == lot + kind * most_lots
+
+  lot | kind << lot_bits
+}
 
 // Links of material come first, as they were recorded, and the order decides between chains that
-// are equally short. Lot n's are counted in `next[n + 2]`, and `next[n + 1]` is then where the next
-// one goes, which leaves `next` as the bounds.
+// are equally short. `next[n + 1]` is where lot n's next word goes, which leaves `next` as the
+// bounds.
 pub fn Outputs.of(lot_count: Size, transfers: Transfers, residues: [Residue]) -> Outputs {
-  var next = List<u32>.filled(lot_count + 2, 0)
-  transfers.each_block((start, end, lots_ahead) => {
-    for lot in lots_ahead { next.prefetch(lot + 2) }
-    for number in start..end {
-      transfer = transfers.at(number)
-      for input in transfer.inputs { next[input + 2] += u32(transfer.outputs.size) }
-    }
-  })
+  claim every link: Link {
+    result.links().has(link) == is_recorded(transfers, residues, link)
+  }
 
-  for residue in residues { next[residue.source + 2] += 2 }
+  spec material = transfer_links(transfers, transfers.kinds.size)
+  spec all = with_residues(material, residues, residues.size)
+  var next = count_words(lot_count, transfers, residues)
   word_count = add_up(edit next)
   if max(lot_count, word_count - residues.size) > most_lots { panic(too_large) }
 
-  var words = List<u32>.filled(word_count, 0)
-  transfers.each_block((start, end, lots_ahead) => {
-    for lot in lots_ahead { next.prefetch(lot + 1) }
-    for lot in transfers.lots[transfers.bounds[start]..transfers.bounds[end]] {
-      words.prefetch(next[lot + 1])
-    }
-
-    for number in start..end { put_links(transfers.at(number), edit words, edit next) }
-  })
-
-  for residue in residues {
-    put(edit words, edit next[residue.source + 1], word_for(residue.target, by_equipment))
-    put(edit words, edit next[residue.source + 1], residue.equipment)
+  var layout = Layout {
+    words: List.filled(word_count, 0),
+    starts: proof_only(next),
+    next,
+    done: proof_only([]),
   }
 
-  next.pop()
-  Outputs { bounds: next, words }
+  spec starts = layout.starts
+  layout.put_transfers(transfers)
+  for at, residue in residues {
+    invariant layout.is_right() and layout.starts == starts
+    invariant layout.done == with_residues(material, residues, at)
+
+    layout.put_residue(residue)
+  }
+
+  spec full = layout
+  layout.next.pop()
+  outputs = Outputs { bounds: take layout.next, words: take layout.words }
+  proof reads_back(full, outputs)
+  proof all_are_recorded(transfers, residues)
+  outputs
 }
 
-inline fn put_links(transfer: Transfer, edit words: [u32], edit next: [u32]) {
-  kind = cause_of(transfer.kind)
-  if transfer.outputs is [output] {
-    for input in transfer.inputs {
-      put(edit words, edit next[input + 1], word_for(output, kind))
+// Lot n's count is at `n + 2`.
+fn count_words(lot_count: Size, transfers: Transfers, residues: [Residue]) -> List<u32> {
+  spec material = transfer_links(transfers, transfers.kinds.size)
+  claim are_counts(result, with_residues(material, residues, residues.size))
+
+  var counts = List<u32>.filled(lot_count + 2, 0)
+  transfers.each_block((start, end, lots_ahead) => {
+    invariant are_counts(counts, transfer_links(transfers, start))
+
+    for lot in lots_ahead { counts.prefetch(lot + 2) }
+    for number in start..end {
+      invariant are_counts(counts, transfer_links(transfers, number))
+
+      count_transfer(edit counts, transfers, number)
     }
-  } else {
-    edit at = next[transfer.inputs[0] + 1]
-    for output in transfer.outputs { put(edit words, edit at, word_for(output, kind)) }
+  })
+
+  for at, residue in residues {
+    invariant are_counts(counts, with_residues(material, residues, at))
+
+    counts[residue.source + 2] += 2
+    proof one_more(with_residues(material, residues, at), link_of(residue))
+  }
+
+  counts
+}
+
+inline fn count_transfer(edit counts: [u32], transfers: Transfers, number: Int) {
+  spec done = transfer_links(transfers, number)
+  proved require are_counts(counts, done)
+  claim are_counts(counts, transfer_links(transfers, number + 1))
+
+  transfer = transfers.at(number)
+  spec cause = cause_of(transfer.kind)
+  for at, input in transfer.inputs {
+    spec so_far = with_pairs(done, transfer.inputs, at, transfer.outputs, cause)
+
+    invariant are_counts(counts, so_far)
+
+    counts[input + 2] += u32(transfer.outputs.size)
+    proof size_of_fan(so_far, input, transfer.outputs, transfer.outputs.size, cause)
   }
 }
 
 // Turns counts into running totals, and returns the last.
 fn add_up(edit counts: [u32]) -> Int {
+  claim every at in 1..counts.size { counts[at] == counts[at - 1] + (old counts)[at] }
+
   var total: u32 = 0
-  for edit count in counts {
-    total += count
-    count = total
+  for at in 0..counts.size {
+    invariant at == 0 or total == counts[at - 1]
+    invariant every done in 1..at { counts[done] == counts[done - 1] + (old counts)[done] }
+    invariant every later in at..counts.size { counts[later] == (old counts)[later] }
+
+    total += counts[at]
+    counts[at] = total
   }
 
   total
+}
+
+// `starts` is `next` as it was at first, and `done` has the links that have been put in.
+type Layout {
+  words: List<u32>,
+  next: List<u32>,
+  starts: ProofOnly<List<u32>>,
+  done: ProofOnly<List<Link>>,
+}
+
+inline fn Layout.put_transfers(edit self, transfers: Transfers) {
+  proved require @is_right() and @done.is_empty()
+  claim @is_right() and @starts == old @starts
+  claim @done == transfer_links(transfers, transfers.kinds.size)
+
+  spec starts = @starts
+  transfers.each_block((start, end, lots_ahead) => {
+    invariant @is_right() and @starts == starts and @done == transfer_links(transfers, start)
+
+    for lot in lots_ahead { @next.prefetch(lot + 1) }
+    for lot in transfers.lots[transfers.bounds[start]..transfers.bounds[end]] {
+      @words.prefetch(@next[lot + 1])
+    }
+
+    for number in start..end {
+      invariant @is_right() and @starts == starts and @done == transfer_links(transfers, number)
+
+      @put_transfer(transfers.at(number))
+    }
+  })
+}
+
+inline fn Layout.put_transfer(edit self, transfer: Transfer) {
+  proved require @is_right() and (transfer.inputs.size == 1 or transfer.outputs.size == 1)
+  claim @is_right() and @starts == old @starts
+  claim @done == with_pairs(
+    old @done,
+    transfer.inputs,
+    transfer.inputs.size,
+    transfer.outputs,
+    cause_of(transfer.kind),
+  )
+
+  cause = cause_of(transfer.kind)
+  if transfer.outputs is [output] {
+    for at, input in transfer.inputs {
+      invariant @is_right() and @starts == old @starts
+      invariant @done == with_pairs(old @done, transfer.inputs, at, transfer.outputs, cause)
+
+      proof unfold with_fan(@done, input, transfer.outputs, 1, cause) 2
+      @put_link(input, output, cause)
+    }
+  } else {
+    input = transfer.inputs[0]
+    for at, output in transfer.outputs {
+      invariant @is_right() and @starts == old @starts
+      invariant @done == with_fan(old @done, input, transfer.outputs, at, cause)
+
+      @put_link(input, output, cause)
+    }
+
+    proof unfold with_pairs(old @done, transfer.inputs, 1, transfer.outputs, cause) 2
+  }
+}
+
+inline fn Layout.put_link(edit self, source: u32, target: u32, cause: Cause) {
+  spec link = Link { source, target, cause }
+  proved require @is_right() and cause < by_equipment
+  claim @is_right() and @starts == old @starts and @done == old @done + [link]
+
+  put(edit @words, edit @next[source + 1], word_for(target, cause))
+  @done = proof_only(@done + [link])
+  proof stays_right(old self, self, link)
+}
+
+inline fn Layout.put_residue(edit self, residue: Residue) {
+  proved require @is_right()
+  claim @is_right() and @starts == old @starts and @done == old @done + [link_of(residue)]
+
+  put(edit @words, edit @next[residue.source + 1], word_for(residue.target, by_equipment))
+  put(edit @words, edit @next[residue.source + 1], residue.equipment)
+  @done = proof_only(@done + [link_of(residue)])
+  proof stays_right(old self, self, link_of(residue))
 }
 
 inline fn put(edit words: [u32], edit at: u32, word: u32) {

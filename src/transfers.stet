@@ -23,7 +23,31 @@ pub inline fn Transfers.announce(edit self, kind: TransferKind, lot_count: Size)
 
 pub inline fn Transfers.count(self) -> Size { @kinds.size }
 
+spec fn Transfers.lots_of(self, number: Int) -> [u32] {
+  @lots.slice(@bounds.get(number) else 0, @bounds.get(number + 1) else 0) else []
+}
+
+pub spec fn Transfers.kind_of(self, number: Int) -> TransferKind { @kinds.get(number) else :mix }
+
+pub spec fn Transfers.inputs_of(self, number: Int) -> [u32] {
+  opaque
+
+  lots = @lots_of(number)
+  lots.slice(0, if @kind_of(number) is :mix { lots.size - 1 } else { 1 }) else []
+}
+
+pub spec fn Transfers.outputs_of(self, number: Int) -> [u32] {
+  opaque
+
+  lots = @lots_of(number)
+  lots.slice(if @kind_of(number) is :mix { lots.size - 1 } else { 1 }, lots.size) else []
+}
+
 pub inline fn Transfers.at(self, number: Int) -> Transfer {
+  claim 0 <= number < @kinds.size and result.kind == @kind_of(number)
+  claim result.inputs == @inputs_of(number) and result.outputs == @outputs_of(number)
+  claim result.inputs.size == 1 or result.outputs.size == 1
+
   kind = @kinds[number]
   lots = @lots[@bounds[number]..@bounds[number + 1]]
   input_count = if kind is :mix { lots.size - 1 } else { 1 }
@@ -36,8 +60,10 @@ const transfers_per_block = 32
 // so that it can fetch what it will need for them.
 pub inline fn Transfers.each_block(self, visit: fn(Int, Int, [u32])) {
   count = @count()
-  for start in 0..count by transfers_per_block {
+  var start = 0
+  while start < count {
     end = min(start + transfers_per_block, count)
     visit(start, end, @lots[@bounds[end]..@bounds[min(end + transfers_per_block, count)]])
+    start = end
   }
 }
