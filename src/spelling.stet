@@ -10,12 +10,62 @@ pub data Spelling { first: u64, middle: u64, last: u64 }
 
 const long_mark: u64 = 0xff << 56
 
+spec fn byte_of(word: u64, at: Int) -> u8 {
+  if 0 <= at < 8 { u8.wrap(word >> (8 * at)) } else { 0 }
+}
+
+spec fn Spelling.letter(self, at: Int) -> u8 {
+  size = @last >> 56
+  middle_start = min(8, size - 8)
+  if at < 8 { return byte_of(@first, at) }
+  if at < middle_start + 8 {
+    byte_of(@middle, at - middle_start)
+  } else {
+    byte_of(@last, at + 7 - size)
+  }
+}
+
+pub spec fn Spelling.short_name(self) -> [u8] {
+  opaque
+
+  claim result.size == @last >> 56 and every at, letter in result { letter == @letter(at) }
+
+  range_list(0, @last >> 56).map(at => @letter(at))
+}
+
+// The name that it stands for, given the buffer that has the long names.
+pub spec fn Spelling.name(self, long_names: [u8]) -> [u8] {
+  opaque
+
+  if @is_short() { @short_name() } else { long_names.slice(@first, @middle) else [] }
+}
+
+// Whether it's the spelling that its name would be given.
+pub spec fn Spelling.is_valid(self, long_names: [u8]) -> Bool {
+  opaque
+
+  name = @name(long_names)
+  if name.size <= longest_short { self == Spelling.of_short(name) } else { not @is_short() }
+}
+
+proof fn loads_bytes(bytes: [u8], start: Int) {
+  require 0 <= start, start + 8 <= bytes.size
+  claim every at in 0..8 { byte_of(bytes.load_le64(start), at) == bytes[start + at] }
+}
+
 pub inline fn Spelling.of_short(name: [u8]) -> Spelling {
   require name.size <= longest_short
+  claim result.is_short() and result.short_name() == name
 
   size = name.size
   if size < 8 {
     return Spelling { first: name.load_le64_padded(), middle: 0, last: u64(size) << 56 }
+  }
+
+  proof {
+    loads_bytes(name, 0)
+    loads_bytes(name, min(8, size - 8))
+    loads_bytes(name, size - 8)
   }
 
   Spelling {
@@ -36,6 +86,8 @@ pub inline fn Spelling.long_name(self, buffer: [u8]) -> [u8] { buffer[Int(@first
 
 // This has no branches, where `==` has one for each field.
 pub inline fn Spelling.matches(self, other: Spelling) -> Bool {
+  claim result == (self == other)
+
   ((@first ^ other.first) | (@middle ^ other.middle) | (@last ^ other.last)) == 0
 }
 
@@ -46,6 +98,9 @@ pub inline fn Spelling.is_short_name(self, name: [u8]) -> Bool {
 // Writes a short name at the start of `out`, and returns its size. What follows the name there may
 // be overwritten.
 pub inline fn Spelling.write(self, edit out: [u8]) -> Int {
+  claim if result <= longest_short { out.slice(0, result) == @short_name() }
+  claim result == @short_name().size
+
   size = Int(@last >> 56)
   if size >= 8 {
     out.store_le64(size - 8, @last <<% 8)
@@ -73,19 +128,29 @@ pub inline fn hash_of(name: [u8]) -> u32 {
 }
 
 pub inline fn is_same_name(a: [u8], b: [u8]) -> Bool {
+  claim result == (a == b)
+
   if a.size <= longest_short { Spelling.of_short(a).is_short_name(b) } else { a == b }
 }
 
 // These three take any spelling, with the buffer that has the long names.
 pub inline fn Spelling.hash(self, long_names: [u8]) -> u32 {
+  claim if @is_valid(long_names) { result == hash_of(@name(long_names)) }
+
   if @is_short() { @short_hash() } else { hash_of(@long_name(long_names)) }
 }
 
 pub inline fn Spelling.is_name(self, name: [u8], long_names: [u8]) -> Bool {
+  claim if @is_valid(long_names) { result == (@name(long_names) == name) }
+
   if @is_short() { @is_short_name(name) } else { @long_name(long_names) == name }
 }
 
 pub inline fn Spelling.is_same(self, other: Spelling, long_names: [u8]) -> Bool {
+  claim if @is_valid(long_names) and other.is_valid(long_names) {
+    result == (@name(long_names) == other.name(long_names))
+  }
+
   if @is_short() { return @matches(other) }
   not other.is_short() and @long_name(long_names) == other.long_name(long_names)
 }
