@@ -22,6 +22,10 @@ pub spec fn Index.has(self, hash: u32, number: Int) -> Bool {
   is_filed(@buckets, @number_mask, hash, number)
 }
 
+pub spec fn Index.lacks(self, hash: u32) -> Bool {
+  every number: u32 { not @has(hash, number) }
+}
+
 pub fn Index.with_room_for(count: Size) -> Index {
   claim result.room() >= count
 
@@ -161,9 +165,7 @@ pub data Guess { has_match: Bool, number: u32, is_full: Bool }
 
 // This has no branches.
 pub inline fn Index.guess(self, hash: u32) -> Guess {
-  claim if not result.has_match and not result.is_full {
-    every number: u32 { not @has(hash, number) }
-  }
+  claim if not result.has_match and not result.is_full { @lacks(hash) }
 
   at = @home(hash)
   proof goes_on(self, hash, at)

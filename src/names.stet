@@ -3,16 +3,57 @@
 import parallel
 import ./bits { Bits }
 import ./index { Index }
+import ./links { most_lots }
 import ./offsets { Offsets }
-import ./spelling { hash_of, is_same_name }
+import ./spelling { hash_for, hash_of, is_same_name }
 import ./threads
 
-// A history has millions of names, so they share one buffer and don't each own a Text.
-pub data Names { text: Text, offsets: Offsets, index: Index }
+pub type Name = List<u8>
 
-pub fn Names.count(self) -> Size { @offsets.span_count() }
+// A name's position in a list, or -1 if it isn't there.
+pub spec fn number_in(names: [Name], name: [u8]) -> Int {
+  opaque
+
+  claim if names.has(name) { names.get(result) == name } else { result == -1 }
+
+  names.find_where(other => other == name) else -1
+}
+
+pub spec fn are_distinct(names: [Name]) -> Bool {
+  every later in 0..names.size {
+    every earlier in 0..later { names[earlier] != names[later] }
+  }
+}
+
+pub spec fn names_in(bytes: [u8], offsets: Offsets) -> [Name] {
+  opaque
+
+  claim result.size == offsets.all().size - 1
+
+  ends = offsets.all()
+  range_list(0, ends.size - 1).map(id => bytes.slice(ends[id], ends[id + 1]) else [])
+}
+
+pub spec fn are_indexed(names: [Name], index: Index) -> Bool {
+  every id, name in names { index.has(hash_for(name), id) }
+}
+
+// A history has millions of names, so they share one buffer and don't each own a Text.
+pub type Names { pub readonly text: Text, pub readonly offsets: Offsets, index: Index }
+  claim are_distinct(names_in(@text, @offsets)) and names_in(@text, @offsets).size <= most_lots
+  claim are_indexed(names_in(@text, @offsets), @index) and ends_with_buffer(@offsets, @text.size)
+
+pub spec fn Names.all(self) -> [Name] { names_in(@text, @offsets) }
+
+pub fn Names.count(self) -> Size {
+  claim result == @all().size
+
+  @offsets.span_count()
+}
 
 pub inline fn Names.name(self, id: Int) -> Str {
+  claim 0 <= id < @all().size and result == @all()[id]
+
   (start, end) = @offsets.span(id)
   @text[start..end]
 }
@@ -21,15 +62,15 @@ pub inline fn Names.name(self, id: Int) -> Str {
 pub fn Names.of_members(self, lots: Bits) -> List<Str> {
   from self
   claim result.size == lots.count()
-  claim every place, name in result { name == @name(lots.member(place)) }
+  claim every place, name in result { @all().get(lots.member(place)) == name }
 
   bounds = lots.share_bounds()
   var names = List<Str>.filled(bounds[bounds.size - 1], "")
   parallel.parts(edit names, bounds, (share, edit out) => {
-    invariant every place in 0..bounds[share] { names[place] == @name(lots.member(place)) }
+    invariant every place in 0..bounds[share] { @all().get(lots.member(place)) == names[place] }
 
     lots.each_in_share(share, (place, lot) => {
-      invariant every at in 0..place { out[at] == @name(lots.member(bounds[share] + at)) }
+      invariant every at in 0..place { @all().get(lots.member(bounds[share] + at)) == out[at] }
 
       out[place] = @name(lot)
     })
@@ -39,14 +80,29 @@ pub fn Names.of_members(self, lots: Bits) -> List<Str> {
 }
 
 pub simd fn Names.find(self, name: Str) -> u32? {
-  @index.find(hash_of(name), id => is_same_name(name, name_in(@text, @offsets, id)))
+  claim (result is not none) == @all().has(name)
+  claim if result is some(id) { id == number_in(@all(), name) }
+
+  found = @index.find(
+    hash_of(name),
+    id => name_in(@text, @offsets, id) is some(other) and is_same_name(name, other),
+  )
+  spec id = number_in(@all(), name)
+  prove id < 0 or @index.has(hash_of(name), u32(id))
+  found
 }
 
-inline fn name_in(bytes: [u8], offsets: Offsets, id: Int) -> [u8] {
+// A proof about a search has to ask it of any number, so it mustn't panic.
+inline fn name_in(bytes: [u8], offsets: Offsets, id: u32) -> [u8]? {
   from bytes
+  claim if result is some(name) { names_in(bytes, offsets).get(id) == name }
+  claim if ends_with_buffer(offsets, bytes.size) and id < offsets.span_count() {
+    result is not none
+  }
 
+  if id >= offsets.span_count() { return none }
   (start, end) = offsets.span(id)
-  bytes[start..end]
+  bytes.slice(start, end)
 }
 
 // The names so far, while records are still coming.
@@ -56,14 +112,48 @@ pub data Known {
   index: Index = Index.with_room_for(0),
 }
 
-pub fn Known.count(self) -> Size { @offsets.span_count() }
+pub spec fn Known.all(self) -> [Name] { names_in(@bytes, @offsets) }
 
-pub inline fn Known.name(self, id: Int) -> [u8] { name_in(@bytes, @offsets, id) }
+pub spec fn ends_with_buffer(offsets: Offsets, size: Int) -> Bool {
+  offsets.all().last() == size
+    and offsets.all().is_sorted()
+    and every offset in offsets.all() { 0 <= offset <= size }
+}
+
+pub spec fn Known.is_valid(self) -> Bool {
+  ends_with_buffer(@offsets, @bytes.size)
+    and @all().size <= most_lots
+    and are_distinct(@all())
+    and are_indexed(@all(), @index)
+}
+
+pub fn Known.count(self) -> Size {
+  claim result == @all().size
+
+  @offsets.span_count()
+}
+
+pub inline fn Known.name(self, id: u32) -> [u8]? { name_in(@bytes, @offsets, id) }
 
 // A slot has too little of its hash to be moved to a larger table, so the names are hashed again.
 pub fn Known.make_room_for(edit self, count: Size) {
+  claim @bytes == old @bytes and identical(@offsets, old @offsets)
+  claim if are_indexed(@all(), old @index) { are_indexed(@all(), @index) }
+
   if count <= @index.room() { return }
   @index = Index.with_room_for(count)
-  hashes = threads.filled_by(@count(), @count(), id => hash_of(@name(id)))
+  hashes = threads.filled_by(
+    @count(),
+    @count(),
+    id => hash_of(@name(u32(id)) else panic("each number has a name")),
+  )
   @index.add_all(hashes, 0)
+}
+
+pub fn Known.into_names(take self) -> Names {
+  proved require @is_valid()
+  claim result.all() == @all()
+
+  Known { bytes, offsets, index } = take self
+  Names { text: bytes.into_text() else panic("each name was a Str"), offsets, index }
 }

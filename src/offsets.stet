@@ -4,6 +4,7 @@
 // the offsets pass a multiple of 2^32, so it's empty until there are 4 GB of names.
 pub type Offsets { lows: List<u32> = [0], carries: List<Int> = [] }
   claim @lows.size > 0 and @carries.is_sorted() and every carry in @carries { carry < @lows.size }
+  claim @carries.size <= 1 << 24
 
 // Span n is from `all()[n]` to `all()[n + 1]`.
 pub spec fn Offsets.all(self) -> [Int] {

@@ -1,8 +1,8 @@
 // Looks up one thread's part of a batch of mentions, among the names that already have numbers.
 
 import ./index { Index }
-import ./names { Known }
-import ./spelling { Spelling }
+import ./names { Known, Name, number_in }
+import ./spelling { Spelling, hash_for }
 
 pub const piece_size = 8192
 const recent_size = 2 * piece_size
@@ -24,36 +24,164 @@ pub type Piece {
 
 pub fn Piece.new() -> Piece { Piece {} }
 
+// Whether `id` is the name's number, or rightly says that it has none.
+spec fn is_id(known: [Name], name: [u8], id: u32) -> Bool {
+  if id == not_found { not known.has(name) } else { known.get(id) == name }
+}
+
+// Whether the piece has the right id for each of `mentioned`, or else has it among the missing.
+pub spec fn Piece.has_looked_up(self, mentioned: [Name], long_names: [u8], known: [Name]) -> Bool {
+  opaque
+
+  @sighting_of.size == mentioned.size
+    and @missing.size <= @chosen.size
+    and (every position, sighting in @sighting_of {
+      sighting < @ids.size
+        and (known.get(@ids[sighting]) == mentioned[position]
+          or any at in 0..@missing.size { @chosen[at] == sighting })
+    })
+    and every position, sighting in @sighting_of {
+      every at, spelling in @missing {
+        if @chosen[at] == sighting { spelling.name(long_names) == mentioned[position] }
+      }
+    }
+}
+
+// Whether all that it's missing really are new names, from among `mentioned`.
+pub spec fn Piece.misses_only_new(
+  self,
+  mentioned: [Name],
+  long_names: [u8],
+  known: [Name],
+) -> Bool {
+  @missing_hashes.size == @missing.size and every at, spelling in @missing {
+    spelling.is_valid(long_names)
+      and @missing_hashes[at] == hash_for(spelling.name(long_names))
+      and mentioned.has(spelling.name(long_names))
+      and not known.has(spelling.name(long_names))
+  }
+}
+
+pub spec fn names_of(spellings: [Spelling], long_names: [u8]) -> [Name] {
+  opaque
+
+  claim result.size == spellings.size
+  claim every at, name in result { name == spellings[at].name(long_names) }
+
+  spellings.map(spelling => spelling.name(long_names))
+}
+
+pub spec fn are_valid(spellings: [Spelling], long_names: [u8]) -> Bool {
+  every spelling in spellings { spelling.is_valid(long_names) }
+}
+
 // Whether a name is new can't be predicted, so these steps choose by arithmetic and not by
 // branching.
 pub fn Piece.look_up(edit self, spellings: [Spelling], long_names: [u8], known: Known) {
-  @hashes.clear()
-  for spelling in spellings { @hashes.push(spelling.hash(long_names)) }
+  spec mentioned = names_of(spellings, long_names)
+  proved require are_valid(spellings, long_names) and known.is_valid()
+  claim @has_looked_up(mentioned, long_names, known.all())
+  claim @misses_only_new(mentioned, long_names, known.all())
 
-  @sighting_of.grow_to(spellings.size, 0)
-  @sighting_of.truncate(spellings.size)
-  @positions.grow_to(spellings.size, 0)
-  count = find_sightings(spellings, long_names, @hashes, edit @sighting_of, edit @positions)
-  for at, position in @positions[..count] { @hashes[at] = @hashes[position] }
-
+  count = @sight(spellings, long_names)
   @ids.grow_to(count, 0)
   @ids.truncate(count)
   @chosen.grow_to(count, 0)
   likely = guess_ids(known.index, @hashes[..count], edit @ids, edit @chosen)
   confirm_ids(known, spellings, long_names, @positions, @hashes, @chosen[..likely], edit @ids)
+  prove every sighting, id in @ids { is_id(known.all(), mentioned[@positions[sighting]], id) } by {
+    number = number_in(known.all(), mentioned[@positions[sighting]])
+    prove number < 0 or known.index.has(@hashes[sighting], u32(number))
+  }
 
-  var missing_count = 0
+  @list_missing(spellings)
+  proof unfold @has_looked_up(mentioned, long_names, known.all())
+}
+
+// Finds the sightings and their hashes, and returns how many there are.
+inline fn Piece.sight(edit self, spellings: [Spelling], long_names: [u8]) -> Int {
+  spec mentioned = names_of(spellings, long_names)
+  proved require are_valid(spellings, long_names)
+  claim are_sightings(mentioned, @sighting_of, @positions, result) and result <= @hashes.size
+  claim every at in 0..result { @hashes[at] == hash_for(mentioned[@positions[at]]) }
+
+  @hashes.clear()
+  for at, spelling in spellings {
+    invariant @hashes.size == at
+      and every done, hash in @hashes { hash == hash_for(mentioned[done]) }
+
+    @hashes.push(spelling.hash(long_names))
+  }
+
+  @sighting_of.grow_to(spellings.size, 0)
+  @sighting_of.truncate(spellings.size)
+  @positions.grow_to(spellings.size, 0)
+  count = find_sightings(spellings, long_names, @hashes, edit @sighting_of, edit @positions)
+  for at, position in @positions[..count] {
+    invariant @hashes.size == spellings.size
+    invariant every done in 0..at { @hashes[done] == hash_for(mentioned[@positions[done]]) }
+    invariant every later in at..@hashes.size { @hashes[later] == hash_for(mentioned[later]) }
+
+    @hashes[at] = @hashes[position]
+  }
+
+  count
+}
+
+inline fn Piece.list_missing(edit self, spellings: [Spelling]) {
+  claim identical(self, Piece {
+    ..old self,
+    chosen: @chosen,
+    missing: @missing,
+    missing_hashes: @missing_hashes,
+  })
+
+  claim @missing_hashes.size == @missing.size and @missing.size <= @chosen.size
+  claim every sighting, id in @ids {
+    id != not_found or any at in 0..@missing.size { @chosen[at] == sighting }
+  }
+
+  claim every at, spelling in @missing {
+    @ids.get(@chosen[at]) == not_found
+      and @hashes.get(@chosen[at]) == @missing_hashes[at]
+      and @positions.get(@chosen[at]) is some(position)
+      and spellings.get(position) == spelling
+  }
+
+  var count = 0
   for sighting, id in @ids {
-    @chosen[missing_count] = u16(sighting)
-    missing_count += Int(id == not_found)
+    invariant 0 <= count <= @chosen.size
+    invariant every at in 0..count { @ids.get(@chosen[at]) == not_found }
+    invariant every done in 0..sighting {
+      @ids[done] != not_found or any at in 0..count { @chosen[at] == done }
+    }
+
+    @chosen[count] = u16(sighting)
+    count += Int(id == not_found)
   }
 
   @missing.clear()
   @missing_hashes.clear()
-  for sighting in @chosen[..missing_count] {
+  for next, sighting in @chosen[..count] {
+    invariant @missing.size == next and @missing_hashes.size == next
+    invariant every at, spelling in @missing {
+      @hashes.get(@chosen[at]) == @missing_hashes[at]
+        and @positions.get(@chosen[at]) is some(position)
+        and spellings.get(position) == spelling
+    }
+
     @missing.push(spellings[@positions[sighting]])
     @missing_hashes.push(@hashes[sighting])
   }
+}
+
+spec fn are_sightings(mentioned: [Name], sighting_of: [u16], positions: [u16], count: Int) -> Bool {
+  sighting_of.size == mentioned.size
+    and 0 <= count <= min(positions.size, mentioned.size)
+    and (every at in 0..count { at <= positions[at] < mentioned.size })
+    and every position, sighting in sighting_of {
+      sighting < count and mentioned[positions[sighting]] == mentioned[position]
+    }
 }
 
 // Returns how many there are.
@@ -64,24 +192,41 @@ fn find_sightings(
   edit sighting_of: [u16],
   edit positions: [u16],
 ) -> Int {
+  spec mentioned = names_of(spellings, long_names)
   require hashes.size == spellings.size, sighting_of.size == spellings.size
   require spellings.size <= piece_size
+  proved require are_valid(spellings, long_names)
+  claim are_sightings(mentioned, sighting_of, positions, result)
 
   // First, each mention gets the position of an earlier one of the same name, or else its own.
   var recent = [u16(0); recent_size]
   for position, hash in hashes {
+    invariant every earlier in recent { earlier <= position }
+    invariant every at in 0..position { sighting_of[at] <= at }
+
     sighting_of[position] = replace(edit recent[hash % recent_size], u16(position))
   }
 
   for position, spelling in spellings {
+    invariant every at, earlier in sighting_of { earlier <= at }
+    invariant every at in 0..position { mentioned[sighting_of[at]] == mentioned[at] }
+
     earlier = Int(sighting_of[position])
     is_repeat = Int(spelling.is_same(spellings[earlier], long_names))
     sighting_of[position] = u16(position + (earlier - position) * is_repeat)
   }
 
   // Then the sightings are counted off, and a repeat gets the count of the mention before it.
+  spec earlier_of = sighting_of
   var count = 0
   for position in 0..spellings.size {
+    invariant 0 <= count <= min(position, positions.size)
+    invariant every at in 0..count { at <= positions[at] < position }
+    invariant every at in position..spellings.size { sighting_of[at] == earlier_of[at] }
+    invariant every at in 0..position {
+      sighting_of[at] < count and mentioned[positions[sighting_of[at]]] == mentioned[at]
+    }
+
     earlier = replace(edit sighting_of[position], u16(count))
     sighting_of[position] = sighting_of[earlier]
     positions[count] = u16(position)
@@ -98,9 +243,20 @@ pub const lookahead = 32
 // Lists the sightings that may be of known names in `likely`, and returns how many there are.
 simd fn guess_ids(index: Index, hashes: [u32], edit ids: [u32], edit likely: [u16]) -> Int {
   require ids.size == hashes.size, hashes.size <= piece_size
+  claim 0 <= result <= likely.size and every at in 0..result { likely[at] < hashes.size }
+  claim every sighting, hash in hashes {
+    (ids[sighting] == not_found and index.lacks(hash))
+      or any at in 0..result { likely[at] == sighting }
+  }
 
   var count = 0
   for sighting, hash in hashes {
+    invariant 0 <= count <= likely.size and every at in 0..count { likely[at] < hashes.size }
+    invariant every done in 0..sighting {
+      (ids[done] == not_found and index.lacks(hashes[done]))
+        or any at in 0..count { likely[at] == done }
+    }
+
     if sighting + lookahead < hashes.size { index.prefetch(hashes[sighting + lookahead]) }
     guess = index.guess(hash)
     is_likely = guess.has_match | guess.is_full
@@ -122,7 +278,31 @@ simd fn confirm_ids(
   likely: [u16],
   edit ids: [u32],
 ) {
+  spec mentioned = names_of(spellings, long_names)
+  proved require are_valid(spellings, long_names) and known.is_valid()
+  proved require every sighting in likely {
+    sighting < min(positions.size, ids.size)
+      and positions[sighting] < spellings.size
+      and hashes.get(sighting) == hash_for(mentioned[positions[sighting]])
+  }
+
+  claim every sighting in likely {
+    is_id(known.all(), mentioned[positions[sighting]], ids[sighting])
+  }
+
+  claim every sighting, id in ids {
+    id == (old ids)[sighting] or any other in likely { other == sighting }
+  }
+
   for at, sighting in likely {
+    invariant every done in 0..at {
+      is_id(known.all(), mentioned[positions[likely[done]]], ids[likely[done]])
+    }
+
+    invariant every changed, id in ids {
+      id == (old ids)[changed] or any other in likely { other == changed }
+    }
+
     if at + lookahead < likely.size { known.offsets.prefetch(ids[likely[at + lookahead]]) }
     if at + lookahead / 2 < likely.size and ids[likely[at + lookahead / 2]] != not_found {
       (start, end) = known.offsets.span(ids[likely[at + lookahead / 2]])
@@ -132,15 +312,81 @@ simd fn confirm_ids(
 
     spelling = spellings[positions[sighting]]
     guess = ids[sighting]
-    if guess != not_found and spelling.is_name(known.name(guess), long_names) { continue }
-    found = known.index.find(hashes[sighting], id => spelling.is_name(known.name(id), long_names))
-    ids[sighting] = found else not_found
+    if is_spelled(known, guess, spelling, long_names) { continue }
+    ids[sighting] = search(known, spelling, long_names, hashes[sighting])
   }
+}
+
+inline fn is_spelled(known: Known, id: u32, spelling: Spelling, long_names: [u8]) -> Bool {
+  known.name(id) is some(name) and spelling.is_name(name, long_names)
+}
+
+inline fn search(known: Known, spelling: Spelling, long_names: [u8], hash: u32) -> u32 {
+  spec name = spelling.name(long_names)
+  proved require known.is_valid() and spelling.is_valid(long_names) and hash == hash_for(name)
+  claim is_id(known.all(), name, result)
+
+  spec number = number_in(known.all(), name)
+  prove number < 0 or known.index.has(hash, u32(number))
+  known.index.find(hash, id => is_spelled(known, id, spelling, long_names)) else not_found
 }
 
 // `numbers` has the id of each name that the piece didn't find.
 pub fn Piece.write_ids(self, numbers: [u32], edit out: [u32]) {
+  claim @are_its_ids(numbers, out)
+
   var ids = copy @ids
-  for at, sighting in @chosen[..numbers.size] { ids[sighting] = numbers[at] }
-  for position, sighting in @sighting_of { out[position] = ids[sighting] }
+  for at, sighting in @chosen[..numbers.size] {
+    invariant ids.size == @ids.size
+      and every other, id in ids { @is_its_id(numbers, at, other, id) }
+
+    ids[sighting] = numbers[at]
+  }
+
+  for position, sighting in @sighting_of {
+    invariant position <= out.size
+    invariant every done in 0..position {
+      @is_its_id(numbers, numbers.size, @sighting_of[done], out[done])
+    }
+
+    out[position] = ids[sighting]
+  }
+}
+
+// Whether `id` is the sighting's, once the first `count` of the missing have their numbers.
+spec fn Piece.is_its_id(self, numbers: [u32], count: Int, sighting: Int, id: u32) -> Bool {
+  count <= min(numbers.size, @chosen.size)
+    and ((any at in 0..count { @chosen[at] == sighting and numbers[at] == id })
+      or @ids.get(sighting) == id and every at in 0..count { @chosen[at] != sighting })
+}
+
+pub spec fn Piece.are_its_ids(self, numbers: [u32], ids: [u32]) -> Bool {
+  opaque
+
+  @sighting_of.size <= ids.size and every position, sighting in @sighting_of {
+    @is_its_id(numbers, numbers.size, sighting, ids[position])
+  }
+}
+
+// Whether `ids` are the numbers that these names have among `all`.
+pub spec fn are_ids(all: [Name], names: [Name], ids: [u32]) -> Bool {
+  ids.size == names.size and every at, id in ids { all.get(id) == names[at] }
+}
+
+pub proof fn ids_are_right(
+  piece: Piece,
+  mentioned: [Name],
+  long_names: [u8],
+  known: [Name],
+  new: [Name],
+  numbers: [u32],
+  ids: [u32],
+) {
+  require piece.has_looked_up(mentioned, long_names, known), piece.are_its_ids(numbers, ids)
+  require are_ids(known + new, names_of(piece.missing, long_names), numbers),
+    ids.size == mentioned.size
+  claim are_ids(known + new, mentioned, ids)
+
+  unfold piece.has_looked_up(mentioned, long_names, known)
+  unfold piece.are_its_ids(numbers, ids)
 }

@@ -127,6 +127,13 @@ pub inline fn hash_of(name: [u8]) -> u32 {
   }
 }
 
+// A proof's lists can be longer than any that code holds.
+pub spec fn hash_for(name: [u8]) -> u32 {
+  opaque
+
+  if name.size <= 1 << 48 { hash_of(name) } else { 0 }
+}
+
 pub inline fn is_same_name(a: [u8], b: [u8]) -> Bool {
   claim result == (a == b)
 
@@ -135,7 +142,7 @@ pub inline fn is_same_name(a: [u8], b: [u8]) -> Bool {
 
 // These three take any spelling, with the buffer that has the long names.
 pub inline fn Spelling.hash(self, long_names: [u8]) -> u32 {
-  claim if @is_valid(long_names) { result == hash_of(@name(long_names)) }
+  claim if @is_valid(long_names) { result == hash_for(@name(long_names)) }
 
   if @is_short() { @short_hash() } else { hash_of(@long_name(long_names)) }
 }
