@@ -13,19 +13,29 @@ pub data EquipmentLog { uses: List<Use> = [], cleanings: List<Moment> = [] }
 const most_places_moved = 16
 
 inline fn push_nearly_in_order<T: Plain>(edit items: List<T>, item: T, time_of: fn(T) -> Moment) {
+  claim is_permutation(items, old items + [item])
+
   var at = items.size
   items.push(item)
   while at > 0 and time_of(items[at - 1]) > time_of(item) and items.size - at <= most_places_moved {
+    invariant is_permutation(items, old items + [item])
+
     items.swap(at - 1, at)
     at -= 1
   }
 }
 
 pub inline fn EquipmentLog.add_use(edit self, use: Use) {
+  claim every other: Use { @uses.has(other) == (other == use or (old @uses).has(other)) }
+
   push_nearly_in_order(edit @uses, use, other => other.start)
 }
 
 pub inline fn EquipmentLog.add_cleaning(edit self, time: Moment) {
+  claim every other: Moment {
+    @cleanings.has(other) == (other == time or (old @cleanings).has(other))
+  }
+
   push_nearly_in_order(edit @cleanings, time, other => other)
 }
 
@@ -43,7 +53,7 @@ pub fn EquipmentLog.is_sorted(self) -> Bool {
 }
 
 // Nothing is carried past a cleaning, or to a lot that had already left.
-spec fn EquipmentLog.may_carry(self, source: Int, target: Int) -> Bool {
+pub spec fn EquipmentLog.may_carry(self, source: Int, target: Int) -> Bool {
   0 <= source < @uses.size
     and 0 <= target < @uses.size
     and @uses[source].start <= @uses[target].end
@@ -51,14 +61,14 @@ spec fn EquipmentLog.may_carry(self, source: Int, target: Int) -> Bool {
 }
 
 // Whether suspicion has already spread along every one of these links.
-spec fn has_spread(suspects: Set<Int>, links: [Carryover]) -> Bool {
+pub spec fn has_spread(suspects: SpecSet<Int>, links: [Carryover]) -> Bool {
   every link in links {
     if suspects.has(link.source) { suspects.has(link.target) }
   }
 }
 
 // Whether it has spread between every two of the first `count` uses that may carry it.
-spec fn EquipmentLog.misses_none(self, suspects: Set<Int>, count: Int) -> Bool {
+pub spec fn EquipmentLog.misses_none(self, suspects: SpecSet<Int>, count: Int) -> Bool {
   every source in 0..count {
     every target in 0..count {
       if suspects.has(source) and @may_carry(source, target) { suspects.has(target) }
@@ -73,7 +83,7 @@ pub fn EquipmentLog.carryovers(self) -> List<Carryover> {
   claim every link in result { @may_carry(link.source, link.target) }
 
   // Following just these links finds every use that a suspect one may have carried to.
-  claim every suspects: Set<Int> {
+  claim every suspects: SpecSet<Int> {
     if has_spread(suspects, result) { @misses_none(suspects, @uses.size) }
   }
 

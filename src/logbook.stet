@@ -3,91 +3,194 @@
 // A list for each piece of equipment would scatter the writes, and leave each list partly empty. So
 // they share one, in which each batch of records is sorted into a few groups of equipment.
 
-import ./equipment { EquipmentLog, Use }
+part proofs/logbook
+
+import ./equipment { Carryover, EquipmentLog, Use, has_spread }
+import ./leading { leads, leads_on, leads_to_itself, still_leads }
+import ./links { link_of }
+import ./runs { Group, Grouped, Runs, group_count }
 import ./threads
 
 pub data Stay { equipment: u32, lot: u32, start: Moment, end: Moment }
 
 pub data Cleaning { equipment: u32, time: Moment }
 
+Stay is Grouped {
+  inline fn group(self) -> Group { @equipment % group_count }
+}
+
+Cleaning is Grouped {
+  inline fn group(self) -> Group { @equipment % group_count }
+}
+
 // Residue may have passed from the lot `source` to the lot `target`.
 pub data Residue { equipment: u32, source: u32, target: u32 }
 
-const group_count = 64
-
-// Run n is `items[bounds[n]..bounds[n + 1]]`, and belongs to the group `n % group_count`.
-type Runs<T: Plain> { items: List<T> = [], bounds: List<Int> = [0] }
-
-inline fn Runs.add(edit self, batch: [T], equipment_of: fn(T) -> u32) {
-  filler = batch.first() else return
-  var next = [0; group_count], end = 0
-  for item in batch { next[equipment_of(item) % group_count] += 1 }
-  for edit count in next {
-    end += replace(edit count, end)
-    @bounds.push(@items.size + end)
-  }
-
-  @items.grow_by(batch.size, filler)
-  edit added = @items.last_items(batch.size)
-  for item in batch {
-    edit at = next[equipment_of(item) % group_count]
-    added[at] = item
-    at += 1
-  }
+// Equipment carries nothing past a cleaning, or to a lot that had already left.
+pub spec fn may_carry(cleanings: [Cleaning], first: Stay, second: Stay) -> Bool {
+  first.equipment == second.equipment
+    and first.start <= second.end
+    and every cleaning in cleanings {
+      not (cleaning.equipment == first.equipment and first.end < cleaning.time < second.start)
+    }
 }
 
-// Visits a group's items in the order that they were added.
-inline fn Runs.each_in(self, group: Int, visit: fn(T)) {
-  for run in group..@bounds.size - 1 by group_count {
-    ahead = @bounds.get(run + group_count) else 0
-    for at in @bounds[run]..@bounds[run + 1] {
-      @items.prefetch(ahead + at - @bounds[run])
-      visit(@items[at])
+pub type Logbook { stays: Runs<Stay> = Runs.new(), cleanings: Runs<Cleaning> = Runs.new() }
+
+pub spec fn Logbook.all_stays(self) -> [Stay] { @stays.added }
+
+pub spec fn Logbook.all_cleanings(self) -> [Cleaning] { @cleanings.added }
+
+// Whether two stays account for a residue.
+pub spec fn Logbook.explains(self, residue: Residue) -> Bool {
+  any first in @all_stays() {
+    any second in @all_stays() {
+      may_carry(@all_cleanings(), first, second)
+        and residue == Residue { equipment: first.equipment, source: first.lot, target: second.lot }
     }
   }
 }
 
-pub type Logbook { stays: Runs<Stay> = Runs {}, cleanings: Runs<Cleaning> = Runs {} }
+// Whether the residues lead wherever this equipment may have carried something.
+pub spec fn Logbook.is_covered(self, equipment: Int, residues: [Residue]) -> Bool {
+  every first in @all_stays() {
+    every second in @all_stays() {
+      if first.equipment == equipment and may_carry(@all_cleanings(), first, second) {
+        leads(residues.map(residue => link_of(residue)), first.lot, second.lot)
+      }
+    }
+  }
+}
 
-pub fn Logbook.new() -> Logbook { Logbook {} }
+pub fn Logbook.new() -> Logbook {
+  claim result.all_stays().is_empty() and result.all_cleanings().is_empty()
+
+  Logbook {}
+}
 
 pub fn Logbook.add(edit self, stays: [Stay], cleanings: [Cleaning]) {
-  @stays.add(stays, stay => stay.equipment)
-  @cleanings.add(cleanings, cleaning => cleaning.equipment)
+  claim @all_stays() == (old self).all_stays() + stays
+  claim @all_cleanings() == (old self).all_cleanings() + cleanings
+
+  @stays.add(stays)
+  @cleanings.add(cleanings)
 }
 
 // They're in order of equipment, and then of time.
 pub fn Logbook.residues(self, equipment_count: Size) -> List<Residue> {
-  groups = threads.filled_by(@stays.items.size, min(group_count, equipment_count), group => {
-    var logs = List.filled((equipment_count - group).ceil_div(group_count), EquipmentLog {})
-    @stays.each_in(group, stay => {
-      logs[stay.equipment / group_count].add_use(Use {
-        lot: stay.lot,
-        start: stay.start,
-        end: stay.end,
-      })
-    })
+  claim every residue in result { @explains(residue) }
+  claim every equipment in 0..equipment_count { @is_covered(equipment, result) }
 
-    @cleanings.each_in(group, cleaning => {
-      logs[cleaning.equipment / group_count].add_cleaning(cleaning.time)
-    })
-
-    List.filled_by(logs.size, at => residues_in(edit logs[at], u32(at * group_count + group)))
+  groups = threads.filled_by(@stays.count(), min(group_count, equipment_count), group => {
+    @residues_of_group(group, (equipment_count - group).ceil_div(group_count))
   })
 
+  prove every group, lists in groups { @are_residues_of_group(group, lists) }
   var all = List<Residue>()
   for equipment in 0..equipment_count {
-    all.extend(groups[equipment % group_count][equipment / group_count])
+    invariant every residue in all { @explains(residue) }
+    invariant every done in 0..equipment { @is_covered(done, all) }
+
+    more = groups[equipment % group_count][equipment / group_count][..]
+    prove @are_residues_of(equipment, more)
+    proof join_residues(self, equipment, all, more)
+    all.extend(more)
   }
 
   all
 }
 
+// Returns a list for each of the group's `count` pieces of equipment.
+fn Logbook.residues_of_group(self, group: Group, count: Size) -> List<List<Residue>> {
+  claim @are_residues_of_group(group, result)
+
+  var logs = List.filled(count, EquipmentLog {}), lists = List<List<Residue>>()
+  gather_uses(@stays, group, edit logs)
+  gather_cleanings(@cleanings, group, edit logs)
+  for at in 0..count {
+    invariant lists.size == at and @are_residues_of_group(group, lists) and logs.size == count
+    invariant every later in at..count { @has_log(later * group_count + group, logs[later]) }
+
+    equipment = u32(at * group_count + group)
+    spec unsorted = logs[at]
+    residues = residues_in(edit logs[at], equipment)
+    proof residues_are_right(self, equipment, unsorted, logs[at], residues)
+    lists.push(residues)
+  }
+
+  lists
+}
+
+fn gather_uses(stays: Runs<Stay>, group: Group, edit logs: [EquipmentLog]) {
+  proved require every log in logs { log.uses.is_empty() }
+  claim every at, log in logs { log.cleanings == (old logs)[at].cleanings }
+  claim every at, log in logs { has_uses(stays.added, at * group_count + group, log) }
+
+  for batch in 0..stays.batch_count() {
+    invariant every at, log in logs { log.cleanings == (old logs)[at].cleanings }
+    invariant every at, log in logs { has_only_uses(stays.added, at * group_count + group, log) }
+    invariant every stay in stays.added {
+      if stays.is_before(stay, group, batch) { has_stay(logs, stay) }
+    }
+
+    run = stays.run(batch, group)
+    for next, stay in run {
+      invariant every at, log in logs { log.cleanings == (old logs)[at].cleanings }
+      invariant every at, log in logs { has_only_uses(stays.added, at * group_count + group, log) }
+      invariant every other in stays.added {
+        if stays.is_before(other, group, batch) { has_stay(logs, other) }
+      }
+
+      invariant every done in 0..next { has_stay(logs, run[done]) }
+
+      stays.prefetch(batch + 1, group, next)
+      use = Use { lot: stay.lot, start: stay.start, end: stay.end }
+      logs[stay.equipment / group_count].add_use(use)
+    }
+  }
+}
+
+fn gather_cleanings(cleanings: Runs<Cleaning>, group: Group, edit logs: [EquipmentLog]) {
+  spec all = cleanings.added
+  proved require every log in logs { log.cleanings.is_empty() }
+  claim every at, log in logs { log.uses == (old logs)[at].uses }
+  claim every at, log in logs { has_cleanings(all, at * group_count + group, log) }
+
+  for batch in 0..cleanings.batch_count() {
+    invariant every at, log in logs { log.uses == (old logs)[at].uses }
+    invariant every at, log in logs { has_only_cleanings(all, at * group_count + group, log) }
+    invariant every other in all {
+      if cleanings.is_before(other, group, batch) { has_cleaning(logs, other) }
+    }
+
+    run = cleanings.run(batch, group)
+    for next, cleaning in run {
+      invariant every at, log in logs { log.uses == (old logs)[at].uses }
+      invariant every at, log in logs { has_only_cleanings(all, at * group_count + group, log) }
+      invariant every other in all {
+        if cleanings.is_before(other, group, batch) { has_cleaning(logs, other) }
+      }
+
+      invariant every done in 0..next { has_cleaning(logs, run[done]) }
+
+      cleanings.prefetch(batch + 1, group, next)
+      logs[cleaning.equipment / group_count].add_cleaning(cleaning.time)
+    }
+  }
+}
+
 fn residues_in(edit log: EquipmentLog, equipment: u32) -> List<Residue> {
+  claim is_permutation(log.uses, old log.uses) and is_permutation(log.cleanings, old log.cleanings)
+  claim are_residues_in(log, equipment, result)
+
   log.sort()
-  log.carryovers().map(link => Residue {
+  carryovers = log.carryovers()
+  residues = carryovers.map(link => Residue {
     equipment,
     source: log.uses[link.source].lot,
     target: log.uses[link.target].lot,
   })
+
+  proof carryovers_lead(log, equipment, carryovers, residues)
+  residues
 }

@@ -10,12 +10,22 @@ const vacant = Slot { spelling: Spelling.of_long(0, 0), number: 0 }
 
 // The short names are in `slots` too, which is a faster hash table. Its size is a power of two.
 pub type Roster { names: Set<Text> = Set(), slots: List<Slot> = [vacant] }
+  claim every slot in @slots { slot.is_right(@names.keys()) }
+
+spec fn Slot.is_right(self, names: [Text]) -> Bool {
+  not @spelling.is_short()
+    or names.get(@number) is some(name) and name.bytes == @spelling.short_name()
+}
+
+pub spec fn Roster.all(self) -> [Text] { @names.keys() }
 
 const slots_per_name = 4
 
 pub fn Roster.new() -> Roster { Roster {} }
 
 pub inline fn Roster.number_of(edit self, name: Str) -> u32 {
+  claim @all().get(result) == name and (old self).all().is_prefix_of(@all())
+
   if name.size <= longest_short {
     slot = @slots[@position(Spelling.of_short(name))]
     if slot.spelling.is_short() { return slot.number }
@@ -24,9 +34,18 @@ pub inline fn Roster.number_of(edit self, name: Str) -> u32 {
   @find_or_add(name)
 }
 
-pub fn Roster.into_names(take self) -> List<Text> { (take @names).into_list() }
+pub fn Roster.into_names(take self) -> List<Text> {
+  claim result == @all()
+  claim every later in 0..result.size {
+    every earlier in 0..later { result[earlier] != result[later] }
+  }
+
+  (take @names).into_list()
+}
 
 fn Roster.find_or_add(edit self, name: Str) -> u32 {
+  claim @all().get(result) == name and (old self).all().is_prefix_of(@all())
+
   if @names.position(name) is some(known) { return u32(known) }
 
   number = u32(@names.size)
@@ -43,6 +62,8 @@ fn Roster.find_or_add(edit self, name: Str) -> u32 {
 }
 
 fn Roster.put(edit self, slot: Slot) {
+  proved require slot.is_right(@all())
+
   at = @position(slot.spelling)
   @slots[at] = slot
 }

@@ -63,3 +63,38 @@ pub proof fn stays_inside(links: [Link], is_inside: fn(Int) -> Bool, source: Int
 
   unfold leads(links, source, target)
 }
+
+pub proof fn leads_through(links: [Link], source: Int, middle: Int, target: Int) {
+  claim if leads(links, source, middle) and leads(links, middle, target) {
+    leads(links, source, target)
+  }
+
+  prove every link in links {
+    if leads(links, source, link.source) { leads(links, source, link.target) }
+  } by {
+    leads_on(links, source, link)
+  }
+
+  stays_inside(links, lot => leads(links, source, lot), middle, target)
+}
+
+pub proof fn link_leads(links: [Link], link: Link) {
+  claim if links.has(link) { leads(links, link.source, link.target) }
+
+  leads_to_itself(links, link.source)
+  leads_on(links, link.source, link)
+}
+
+pub proof fn still_leads(fewer: [Link], more: [Link], source: Int, target: Int) {
+  require every link in fewer { more.has(link) }
+  claim if leads(fewer, source, target) { leads(more, source, target) }
+
+  prove every link in fewer {
+    if leads(more, source, link.source) { leads(more, source, link.target) }
+  } by {
+    leads_on(more, source, link)
+  }
+
+  leads_to_itself(more, source)
+  stays_inside(fewer, lot => leads(more, source, lot), source, target)
+}

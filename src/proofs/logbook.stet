@@ -1,0 +1,176 @@
+part of logbook
+
+spec fn is_use_of(stay: Stay, equipment: Int, use: Use) -> Bool {
+  stay.equipment == equipment
+    and stay.lot == use.lot
+    and stay.start == use.start
+    and stay.end == use.end
+}
+
+spec fn has_only_uses(stays: [Stay], equipment: Int, log: EquipmentLog) -> Bool {
+  every use in log.uses {
+    any stay in stays { is_use_of(stay, equipment, use) }
+  }
+}
+
+spec fn has_stay(logs: [EquipmentLog], stay: Stay) -> Bool {
+  logs.get(stay.equipment / group_count) is some(log)
+    and any use in log.uses { is_use_of(stay, stay.equipment, use) }
+}
+
+spec fn has_uses(stays: [Stay], equipment: Int, log: EquipmentLog) -> Bool {
+  has_only_uses(stays, equipment, log) and every stay in stays {
+    stay.equipment != equipment or any use in log.uses { is_use_of(stay, equipment, use) }
+  }
+}
+
+spec fn has_only_cleanings(cleanings: [Cleaning], equipment: Int, log: EquipmentLog) -> Bool {
+  every time in log.cleanings {
+    any cleaning in cleanings { cleaning.equipment == equipment and cleaning.time == time }
+  }
+}
+
+spec fn has_cleaning(logs: [EquipmentLog], cleaning: Cleaning) -> Bool {
+  logs.get(cleaning.equipment / group_count) is some(log) and log.cleanings.has(cleaning.time)
+}
+
+spec fn has_cleanings(cleanings: [Cleaning], equipment: Int, log: EquipmentLog) -> Bool {
+  has_only_cleanings(cleanings, equipment, log) and every cleaning in cleanings {
+    cleaning.equipment != equipment or log.cleanings.has(cleaning.time)
+  }
+}
+
+// Whether the log has exactly this equipment's records.
+spec fn Logbook.has_log(self, equipment: Int, log: EquipmentLog) -> Bool {
+  opaque
+
+  has_uses(@all_stays(), equipment, log) and has_cleanings(@all_cleanings(), equipment, log)
+}
+
+spec fn Logbook.are_residues_of(self, equipment: Int, residues: [Residue]) -> Bool {
+  opaque
+
+  @is_covered(equipment, residues) and every residue in residues { @explains(residue) }
+}
+
+spec fn Logbook.are_residues_of_group(self, group: Int, lists: [List<Residue>]) -> Bool {
+  every at, residues in lists { @are_residues_of(at * group_count + group, residues) }
+}
+
+spec fn are_residues_in(log: EquipmentLog, equipment: u32, residues: [Residue]) -> Bool {
+  opaque
+
+  (every residue in residues {
+    any source, first in log.uses {
+      any target, second in log.uses {
+        log.may_carry(source, target)
+          and residue == Residue { equipment, source: first.lot, target: second.lot }
+      }
+    }
+  })
+    and every source, first in log.uses {
+      every target, second in log.uses {
+        if log.may_carry(source, target) {
+          leads(residues.map(residue => link_of(residue)), first.lot, second.lot)
+        }
+      }
+    }
+}
+
+proof fn carryovers_lead(
+  log: EquipmentLog,
+  equipment: u32,
+  carryovers: [Carryover],
+  residues: [Residue],
+) {
+  require every link in carryovers { log.may_carry(link.source, link.target) }
+  require every suspects: SpecSet<Int> {
+    if has_spread(suspects, carryovers) { log.misses_none(suspects, log.uses.size) }
+  }
+
+  require residues.size == carryovers.size and every at, link in carryovers {
+    residues[at]
+      == Residue { equipment, source: log.uses[link.source].lot, target: log.uses[link.target].lot }
+  }
+
+  claim are_residues_in(log, equipment, residues)
+
+  all = residues.map(residue => link_of(residue))
+  prove every source, first in log.uses {
+    every target, second in log.uses {
+      if log.may_carry(source, target) { leads(all, first.lot, second.lot) }
+    }
+  } by {
+    suspects = uses_reached(log.uses, residues, first.lot)
+    leads_to_itself(all, first.lot)
+    prove every at, link in carryovers {
+      if suspects.has(link.source) { suspects.has(link.target) }
+    } by {
+      leads_on(all, first.lot, all[at])
+    }
+
+    prove has_spread(suspects, carryovers) and suspects.has(source)
+    prove suspects.has(target)
+  }
+
+  unfold are_residues_in(log, equipment, residues)
+}
+
+spec fn uses_reached(uses: [Use], residues: [Residue], lot: u32) -> SpecSet<Int> {
+  claim every at: Int {
+    result.has(at)
+      == (0 <= at < uses.size
+        and leads(residues.map(residue => link_of(residue)), lot, uses[at].lot))
+  }
+
+  last = uses.last() else return SpecSet<Int>()
+  earlier = uses_reached(uses[..uses.size - 1], residues, lot)
+  is_reached = leads(residues.map(residue => link_of(residue)), lot, last.lot)
+  if is_reached { earlier.with_key(uses.size - 1) } else { earlier }
+}
+
+proof fn residues_are_right(
+  book: Logbook,
+  equipment: u32,
+  unsorted: EquipmentLog,
+  log: EquipmentLog,
+  residues: [Residue],
+) {
+  require book.has_log(equipment, unsorted), are_residues_in(log, equipment, residues)
+  require is_permutation(log.uses, unsorted.uses), is_permutation(log.cleanings, unsorted.cleanings)
+  claim book.are_residues_of(equipment, residues)
+
+  prove has_uses(book.all_stays(), equipment, log)
+      and has_cleanings(book.all_cleanings(), equipment, log) by {
+    unfold book.has_log(equipment, unsorted)
+  }
+
+  unfold are_residues_in(log, equipment, residues)
+  prove every residue in residues { book.explains(residue) }
+  prove book.is_covered(equipment, residues)
+  unfold book.are_residues_of(equipment, residues)
+}
+
+proof fn stays_covered(book: Logbook, equipment: Int, fewer: [Residue], more: [Residue]) {
+  require book.is_covered(equipment, fewer), every residue in fewer { more.has(residue) }
+  claim book.is_covered(equipment, more)
+
+  (before, after) = (fewer.map(residue => link_of(residue)), more.map(residue => link_of(residue)))
+  prove every source: u32, target: u32 {
+    if leads(before, source, target) { leads(after, source, target) }
+  } by {
+    still_leads(before, after, source, target)
+  }
+}
+
+proof fn join_residues(book: Logbook, equipment: Int, all: [Residue], more: [Residue]) {
+  require book.are_residues_of(equipment, more),
+    every done in 0..equipment { book.is_covered(done, all) }
+  claim every residue in more { book.explains(residue) }
+  claim every done in 0..equipment + 1 { book.is_covered(done, all + more) }
+
+  unfold book.are_residues_of(equipment, more)
+  prove every done in 0..equipment + 1 { book.is_covered(done, all + more) } by {
+    stays_covered(book, done, if done == equipment { more } else { all }, all + more)
+  }
+}
