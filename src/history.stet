@@ -9,7 +9,7 @@ import ./mentions { Mentions }
 import ./names { Names }
 import ./origins { GapReason, find_gaps }
 import ./reach { Reach }
-import ./records { Records }
+import ./records { Filed, Records }
 import ./routes { Routes }
 import ./threads
 
@@ -41,13 +41,11 @@ UnknownLots is Shown {
 }
 
 pub fn History.of(take records: Records) -> History {
-  records.file()
-  lot_count = records.lots.name_count()
-  equipment = (take records.equipment).into_names()
-  residues = (take records.logbook).residues(equipment.size)
-  transfers = take records.transfers
-  var mentions = take records.lots
-  var ingredients = take records.received
+  (unnumbered, equipment, filed) = records.into_filed()
+  Filed { received, finished, transfers, logbook } = take filed
+  var mentions = unnumbered, ingredients = received
+  lot_count = mentions.name_count()
+  residues = (take logbook).residues(equipment.size)
 
   (((lots, gap_lots), outputs), (inputs, levels)) = threads.both(
     lot_count,
@@ -69,7 +67,6 @@ pub fn History.of(take records: Records) -> History {
 
   for (lot, _) in gap_lots { ingredients.add(lot) }
   from_gaps = Routes.of(Reach.search(outputs, gap_lots.map(((lot, _)) => lot)))
-  finished = take records.finished
   History { lots, equipment, ingredients, finished, outputs, inputs, levels, gap_lots, from_gaps }
 }
 

@@ -10,6 +10,8 @@ import ./threads
 
 pub type Name = List<u8>
 
+pub spec fn as_names(names: [Name]) -> [Name] { names }
+
 // A name's position in a list, or -1 if it isn't there.
 pub spec fn number_in(names: [Name], name: [u8]) -> Int {
   opaque

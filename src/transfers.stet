@@ -23,7 +23,7 @@ pub inline fn Transfers.announce(edit self, kind: TransferKind, lot_count: Size)
 
 pub inline fn Transfers.count(self) -> Size { @kinds.size }
 
-spec fn Transfers.lots_of(self, number: Int) -> [u32] {
+pub spec fn Transfers.lots_of(self, number: Int) -> [u32] {
   @lots.slice(@bounds.get(number) else 0, @bounds.get(number + 1) else 0) else []
 }
 
