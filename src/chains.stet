@@ -53,6 +53,13 @@ internal inline fn steps_along(
   })
 }
 
+internal spec fn via_for(equipment: [Text], cause: Int) -> Via? {
+  if cause == by_mixing { return :mixing }
+  if cause == by_splitting { return :splitting }
+  if cause == by_rework { return :rework }
+  :equipment(try equipment.get(cause - by_equipment))
+}
+
 inline fn via_of(history: History, cause: Cause) -> Via {
   match cause {
     links.by_mixing => :mixing

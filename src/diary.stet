@@ -1,6 +1,7 @@
 // What a caller has recorded, in the caller's own names, and what the spec makes of that. The
 // package's claims use these words, and none of it runs.
 
+import ./chains { Via }
 import ./names { Name }
 import ./transfers { TransferKind }
 
@@ -32,4 +33,68 @@ pub spec fn Diary.mentions(self, lot: [u8]) -> Bool {
     or @finishes.has(lot)
     or (any entry in @transfers { entry.inputs.has(lot) or entry.outputs.has(lot) })
     or any use in @uses { use.lot == lot }
+}
+
+// Equipment carries nothing past a cleaning, or to a lot that had already left.
+pub spec fn Diary.carries(self, first: UseEntry, second: UseEntry) -> Bool {
+  first.equipment == second.equipment
+    and first.start <= second.end
+    and every cleaning in @cleanings {
+      not (cleaning.equipment == first.equipment and first.end < cleaning.time < second.start)
+    }
+}
+
+// Whether the records have a step from one lot to the other.
+pub spec fn Diary.feeds(self, source: [u8], target: [u8]) -> Bool {
+  opaque
+
+  (any entry in @transfers { entry.inputs.has(source) and entry.outputs.has(target) })
+    or any first in @uses {
+      any second in @uses {
+        first.lot == source and second.lot == target and @carries(first, second)
+      }
+    }
+}
+
+pub spec data Route { lots: List<Name> }
+
+pub spec fn Diary.is_route(self, lots: [Name], source: [u8], target: [u8]) -> Bool {
+  lots.first() == source
+    and lots.last() == target
+    and every at in 1..lots.size { @feeds(lots[at - 1], lots[at]) }
+}
+
+// Whether a recorded chain leads from one lot to the other. A lot leads to itself.
+pub spec fn Diary.leads(self, source: [u8], target: [u8]) -> Bool {
+  opaque
+
+  any route: Route { @is_route(route.lots, source, target) }
+}
+
+spec fn is_via(kind: TransferKind, via: Via) -> Bool {
+  match kind {
+    :mix => via is :mixing
+    :split => via is :splitting
+    :rework_as | :rework_into => via is :rework
+  }
+}
+
+// Whether the records have a step of this kind from one lot to the other.
+pub spec fn Diary.shows(self, source: [u8], target: [u8], via: Via) -> Bool {
+  opaque
+
+  if via is :equipment(name) {
+    any first in @uses {
+      any second in @uses {
+        first.lot == source
+          and second.lot == target
+          and first.equipment == name.bytes
+          and @carries(first, second)
+      }
+    }
+  } else {
+    any entry in @transfers {
+      is_via(entry.kind, via) and entry.inputs.has(source) and entry.outputs.has(target)
+    }
+  }
 }

@@ -21,7 +21,7 @@ pub const by_splitting: Cause = 1
 pub const by_rework: Cause = 2
 pub const by_equipment: Cause = 3
 
-table cause_of(kind: TransferKind) -> Cause {
+pub table cause_of(kind: TransferKind) -> Cause {
   :mix                       => by_mixing
   :split                     => by_splitting
   :rework_as or :rework_into => by_rework

@@ -17,8 +17,16 @@ internal fn find_gaps(
   received: Bits,
   transfers: Transfers,
 ) -> List<(u32, GapReason)> {
+  proved require every number in 0..transfers.kinds.size {
+    every lot in transfers.outputs_of(number) { lot < lot_count }
+  }
+
+  claim every gap in result { gap.0 < lot_count }
+
   var has_source = copy received, reasons = Map<u32, GapReason>()
   for number in 0..transfers.count() {
+    invariant every lot, _ in reasons { lot < lot_count }
+
     recipe = transfers.at(number)
     if not recipe.kind.is_origin { continue }
     for lot in recipe.outputs { has_source.add(lot) }
@@ -28,12 +36,18 @@ internal fn find_gaps(
   // A lot with no record is already a gap, so what's made from it isn't another.
   var starts = copy received
   for lot in has_source.complement(lot_count).list() {
+    invariant every gap, _ in reasons { gap < lot_count }
+
     reasons[lot] = :no_record
     starts.add(lot)
   }
 
   unmade = makeable(transfers, starts, lot_count).complement(lot_count)
-  for lot in circular_lots(transfers, Placed.of(unmade)) { reasons[lot] = :circular }
+  for lot in circular_lots(transfers, Placed.of(unmade)) {
+    invariant every gap, _ in reasons { gap < lot_count }
+
+    reasons[lot] = :circular
+  }
 
   var gaps = reasons.into_list()
   gaps.sort_by_int(((lot, _)) => lot)
@@ -89,6 +103,8 @@ inline fn Making.attempt(edit self, transfers: Transfers, number: u32, ready: u3
 // A lot that can't be made always needs another such lot, so they all lead back to circles. This
 // returns the lots on those circles, since that's where a record is missing.
 fn circular_lots(transfers: Transfers, unmade: Placed) -> List<u32> {
+  claim every lot in result { unmade.holds(lot) }
+
   if unmade.count == 0 { return [] }
 
   var needs = List<(Int, Int)>()

@@ -1,10 +1,14 @@
 // Follows suspect lots forward, to all that they may be in.
 
-import ./bits { Bits }
+part proofs/tracing
+
+import ./bits { Bits, nth_of_rank }
 import ./chains { Step, steps_along }
-import ./history { History, UnknownLots }
+import ./history { History, UnknownLots, reaches_by_name }
 import ./labels { Labels }
 import ./masks { Masks }
+import ./names { number_in }
+import ./pieces { are_ids }
 import ./reach { Reach }
 import ./routes { Routes }
 import ./rows { Rows }
@@ -22,9 +26,24 @@ pub type Trace {
   routes: Routes,
   labels: Labels,
 }
+  claim @routes.links == @history.outputs.links()
+  claim are_ids(@history.lots.all(), @suspects, @routes.starts)
+
+// The spec's rule.
+spec fn Trace.right_verdict(self, lot: [u8]) -> Verdict {
+  opaque
+
+  if any suspect in @suspects { @history.diary.leads(suspect, lot) } { return :flagged }
+  if @history.diary.mentions(lot) and not @history.doubts(lot) { :clear } else { :unverified }
+}
 
 pub fn Trace.of(history: History, suspects: [Str]) -> Trace fails UnknownLots {
   from history
+  claim fails == any suspect in suspects { not history.diary.mentions(suspect) }
+  claim if succeeds { identical(result.history, history) }
+  claim if succeeds {
+    every name: Str { result.suspects.has(name) == suspects.has(name) }
+  }
 
   lots = history.find_all(suspects)
   reach = Reach.search(history.outputs, lots)
@@ -42,11 +61,14 @@ pub fn Trace.of(history: History, suspects: [Str]) -> Trace fails UnknownLots {
 }
 
 pub fn Trace.verdict(self, lot: Str) -> Verdict {
+  claim result == @right_verdict(lot)
+
   // Only a lot that's on record, and that no gap was found to reach, can be clear.
   claim if result is :clear {
     @history.lots.find(lot) is some(known) and not @history.from_gaps.reaches(known)
   }
 
+  proof verdict_by_number(self, lot)
   id = @history.lots.find(lot) else return :unverified
   if @routes.reaches(id) { return :flagged }
   if @history.from_gaps.reaches(id) { :unverified } else { :clear }
@@ -54,24 +76,54 @@ pub fn Trace.verdict(self, lot: Str) -> Verdict {
 
 // The finished batches that have this verdict, in the order that they were first mentioned.
 pub fn Trace.finished_batches(self, verdict: Verdict) -> List<Str> {
+  claim every batch: Str {
+    result.has(batch) == (@history.diary.finishes.has(batch) and @right_verdict(batch) == verdict)
+  }
+
   @names_among(@history.finished, verdict)
 }
 
 // Like `finished_batches`, but with ingredients and intermediates too.
 pub fn Trace.lots(self, verdict: Verdict) -> List<Str> {
+  claim every lot: Str {
+    result.has(lot) == (@history.diary.mentions(lot) and @right_verdict(lot) == verdict)
+  }
+
   count = @history.lot_count()
   @names_among(Bits.with_room_for(count).complement(count), verdict)
 }
 
 fn Trace.names_among(self, lots: Bits, verdict: Verdict) -> List<Str> {
   from self
+  claim every name: Str {
+    result.has(name)
+      == (lots.holds(number_in(@history.lots.all(), name)) and @right_verdict(name) == verdict)
+  }
+
+  chosen = @lots_among(lots, verdict)
+  names = @history.lots.of_members(chosen)
+  prove every name: Str {
+    names.has(name)
+      == (lots.holds(number_in(@history.lots.all(), name)) and @right_verdict(name) == verdict)
+  } by {
+    verdict_by_number(self, name)
+    lists_members(@history, chosen, names, name)
+  }
+
+  names
+}
+
+fn Trace.lots_among(self, lots: Bits, verdict: Verdict) -> Bits {
+  claim every lot: Int {
+    result.holds(lot) == (lots.holds(lot) and @found_verdict(lot) == verdict)
+  }
 
   (flagged, doubted) = (@routes.lots.bits.words, @history.from_gaps.lots.bits.words)
   words = List.filled_by(lots.words.size, at => {
     lots.words[at] & lots_with(verdict, flagged[at], doubted[at])
   })
 
-  @history.lots.of_members(Bits { words })
+  Bits { words }
 }
 
 // Judges 64 lots at once, from the bits of those that a suspect reaches and those that a gap does.

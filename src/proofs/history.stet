@@ -1,0 +1,289 @@
+part of history
+
+spec fn are_its_lots(diary: Diary, lots: [Name]) -> Bool {
+  are_mentioned(diary, lots)
+    and (every name in diary.receipts { lots.has(name) })
+    and (every name in diary.finishes { lots.has(name) })
+    and (every use in diary.uses { lots.has(use.lot) })
+    and every entry in diary.transfers {
+      (every name in entry.inputs { lots.has(name) })
+        and every name in entry.outputs { lots.has(name) }
+    }
+}
+
+internal spec fn is_shown(diary: Diary, lots: [Name], equipment: [Text], link: Link) -> Bool {
+  lots.get(link.source) is some(source)
+    and lots.get(link.target) is some(target)
+    and via_for(equipment, link.cause) is some(via)
+    and diary.shows(source, target, via)
+}
+
+// Each link is a step in the records. A step across equipment may take several links.
+spec fn are_its_links(diary: Diary, lots: [Name], equipment: [Text], all: [Link]) -> Bool {
+  opaque
+
+  (every link in all { is_shown(diary, lots, equipment, link) }) and every source, from in lots {
+    every target, to in lots {
+      if diary.feeds(from, to) { leads(all, source, target) }
+    }
+  }
+}
+
+spec fn is_numbered(diary: Diary, lots: [Name], equipment: [Text], filed: Filed) -> Bool {
+  filed.matches(lots, equipment, diary)
+    and are_distinct(lots)
+    and every later in 0..equipment.size {
+      every earlier in 0..later { equipment[earlier] != equipment[later] }
+    }
+}
+
+proof fn carries_by_number(diary: Diary, lots: [Name], equipment: [Text], filed: Filed) {
+  spec stays = filed.logbook.all_stays()
+
+  require is_numbered(diary, lots, equipment, filed)
+
+  claim every first in 0..stays.size {
+    every second in 0..stays.size {
+      may_carry(filed.logbook.all_cleanings(), stays[first], stays[second])
+        == diary.carries(diary.uses[first], diary.uses[second])
+    }
+  }
+}
+
+proof fn residue_is_shown(
+  diary: Diary,
+  lots: [Name],
+  equipment: [Text],
+  filed: Filed,
+  residue: Residue,
+) {
+  require is_numbered(diary, lots, equipment, filed), filed.logbook.explains(residue)
+  claim is_shown(diary, lots, equipment, link_of(residue))
+
+  carries_by_number(diary, lots, equipment, filed)
+  prove residue.source < lots.size
+    and residue.target < lots.size
+    and residue.equipment < equipment.size
+  unfold diary.shows(
+    lots[residue.source],
+    lots[residue.target],
+    :equipment(equipment[residue.equipment]),
+  )
+}
+
+proof fn transfer_is_shown(
+  diary: Diary,
+  lots: [Name],
+  equipment: [Text],
+  filed: Filed,
+  link: Link,
+) {
+  require is_numbered(diary, lots, equipment, filed), is_recorded(filed.transfers, [], link)
+  claim is_shown(diary, lots, equipment, link)
+
+  prove 0 <= link.source < lots.size and 0 <= link.target < lots.size
+
+  if via_for(equipment, link.cause) is some(via) {
+    unfold diary.shows(lots[link.source], lots[link.target], via)
+  }
+}
+
+spec fn are_links_of(filed: Filed, equipment_count: Int, residues: [Residue], all: [Link]) -> Bool {
+  (every link: Link {
+    all.has(link) == is_recorded(filed.transfers, residues, link)
+  })
+    and (every residue in residues { filed.logbook.explains(residue) })
+    and every equipment in 0..equipment_count { filed.logbook.is_covered(equipment, residues) }
+}
+
+proof fn step_is_linked(
+  diary: Diary,
+  lots: [Name],
+  equipment: [Text],
+  filed: Filed,
+  residues: [Residue],
+  all: [Link],
+  source: Int,
+  target: Int,
+) {
+  require is_numbered(diary, lots, equipment, filed),
+    are_links_of(filed, equipment.size, residues, all)
+  require 0 <= source < lots.size, 0 <= target < lots.size, diary.feeds(lots[source], lots[target])
+  claim leads(all, source, target)
+
+  prove every number, entry in diary.transfers {
+    if entry.inputs.has(lots[source]) and entry.outputs.has(lots[target]) {
+      leads(all, source, target)
+    }
+  } by {
+    link = Link { source, target, cause: cause_of(entry.kind) }
+    prove any input in filed.transfers.inputs_of(number) { input == source }
+    prove any output in filed.transfers.outputs_of(number) { output == target }
+    prove is_recorded(filed.transfers, residues, link)
+    link_leads(all, link)
+  }
+
+  carried = residues.map(residue => link_of(residue))
+  prove every link in carried { all.has(link) }
+  still_leads(carried, all, source, target)
+  prove every first, earlier in diary.uses {
+    every second, later in diary.uses {
+      if earlier.lot == lots[source]
+          and later.lot == lots[target]
+          and diary.carries(earlier, later) {
+        leads(carried, source, target)
+      }
+    }
+  } by {
+    carries_by_number(diary, lots, equipment, filed)
+    stays = filed.logbook.all_stays()
+    prove stays[first].lot == source and stays[second].lot == target
+    prove filed.logbook.is_covered(stays[first].equipment, residues)
+  }
+
+  unfold diary.feeds(lots[source], lots[target])
+}
+
+proof fn links_are_right(
+  diary: Diary,
+  lots: [Name],
+  equipment: [Text],
+  filed: Filed,
+  residues: [Residue],
+  all: [Link],
+) {
+  require is_numbered(diary, lots, equipment, filed),
+    are_links_of(filed, equipment.size, residues, all)
+  claim are_its_lots(diary, lots)
+  claim are_its_links(diary, lots, equipment, all)
+
+  prove every residue in residues { is_shown(diary, lots, equipment, link_of(residue)) } by {
+    residue_is_shown(diary, lots, equipment, filed, residue)
+  }
+
+  prove every link in all { is_shown(diary, lots, equipment, link) } by {
+    if is_recorded(filed.transfers, [], link) {
+      transfer_is_shown(diary, lots, equipment, filed, link)
+    }
+  }
+
+  prove every source, from in lots {
+    every target, to in lots {
+      if diary.feeds(from, to) { leads(all, source, target) }
+    }
+  } by {
+    step_is_linked(diary, lots, equipment, filed, residues, all, source, target)
+  }
+
+  unfold are_its_links(diary, lots, equipment, all)
+}
+
+proof fn route_leads(diary: Diary, route: Route, source: [u8], target: [u8]) {
+  require diary.is_route(route.lots, source, target)
+  claim diary.leads(source, target)
+
+  unfold diary.leads(source, target)
+}
+
+proof fn route_goes_on(diary: Diary, source: [u8], middle: [u8], target: [u8], via: Via) {
+  require diary.leads(source, middle), diary.shows(middle, target, via)
+  claim diary.leads(source, target)
+
+  prove diary.feeds(middle, target) by {
+    unfold diary.shows(middle, target, via)
+    unfold diary.feeds(middle, target)
+  }
+
+  prove every route: Route {
+    if diary.is_route(route.lots, source, middle) { diary.leads(source, target) }
+  } by {
+    route_leads(diary, Route { lots: route.lots + [target] }, source, target)
+  }
+
+  unfold diary.leads(source, middle)
+}
+
+internal proof fn links_are_shown(history: History) {
+  claim every link in history.outputs.links() {
+    is_shown(history.diary, history.lots.all(), history.equipment, link)
+  }
+
+  unfold are_its_links(
+    history.diary,
+    history.lots.all(),
+    history.equipment,
+    history.outputs.links(),
+  )
+}
+
+proof fn route_is_linked(history: History, route: [Name], source: Int, target: [u8]) {
+  spec lots = history.lots.all()
+
+  require 0 <= source < lots.size, history.diary.is_route(route, lots[source], target)
+
+  claim lots.has(target) and leads(history.outputs.links(), source, number_in(lots, target))
+
+  all = history.outputs.links()
+  leads_to_itself(all, source)
+  if route.size > 1 {
+    middle = route[route.size - 2]
+    route_is_linked(history, route[..route.size - 1], source, middle)
+    prove history.diary.feeds(middle, target)
+    prove lots.has(target) by { unfold history.diary.feeds(middle, target) }
+    unfold are_its_links(history.diary, lots, history.equipment, all)
+    leads_through(all, source, number_in(lots, middle), number_in(lots, target))
+  }
+}
+
+// The links lead exactly where the records do.
+internal proof fn leads_by_name(history: History, source: Int, target: [u8]) {
+  spec lots = history.lots.all()
+
+  require 0 <= source < lots.size
+
+  claim history.diary.leads(lots[source], target)
+    == leads(history.outputs.links(), source, number_in(lots, target))
+
+  (diary, all) = (history.diary, history.outputs.links())
+  prove if diary.leads(lots[source], target) { leads(all, source, number_in(lots, target)) } by {
+    prove every route: Route {
+      if diary.is_route(route.lots, lots[source], target) {
+        leads(all, source, number_in(lots, target))
+      }
+    } by {
+      route_is_linked(history, route.lots, source, target)
+    }
+
+    unfold diary.leads(lots[source], target)
+  }
+
+  links_are_shown(history)
+  route_leads(diary, Route { lots: [lots[source]] }, lots[source], lots[source])
+  prove every link in all {
+    if history.reaches(source, link.source) { history.reaches(source, link.target) }
+  } by {
+    if via_for(history.equipment, link.cause) is some(via) {
+      route_goes_on(diary, lots[source], lots[link.source], lots[link.target], via)
+    }
+  }
+
+  stays_inside(all, lot => history.reaches(source, lot), source, number_in(lots, target))
+}
+
+spec fn History.reaches(self, source: Int, target: Int) -> Bool {
+  0 <= target < @lots.all().size and @diary.leads(@name_of(source), @name_of(target))
+}
+
+internal proof fn reaches_by_name(history: History, routes: Routes, name: [u8]) {
+  require routes.links == history.outputs.links()
+  require every start in routes.starts { start < history.lots.all().size }
+  claim routes.lots.holds(number_in(history.lots.all(), name))
+    == any start in routes.starts { history.diary.leads(history.name_of(start), name) }
+
+  lot = number_in(history.lots.all(), name)
+  prove every start in routes.starts {
+    history.diary.leads(history.name_of(start), name) == leads(routes.links, start, lot)
+  } by {
+    leads_by_name(history, start, name)
+  }
+}

@@ -1,0 +1,22 @@
+part of tracing
+
+spec fn Trace.found_verdict(self, lot: Int) -> Verdict {
+  if @routes.lots.holds(lot) { return :flagged }
+  if lot < 0 or @history.from_gaps.lots.holds(lot) { :unverified } else { :clear }
+}
+
+proof fn verdict_by_number(found: Trace, name: [u8]) {
+  claim found.right_verdict(name) == found.found_verdict(number_in(found.history.lots.all(), name))
+
+  reaches_by_name(found.history, found.routes, name)
+  reaches_by_name(found.history, found.history.from_gaps, name)
+  unfold found.right_verdict(name)
+}
+
+proof fn lists_members(history: History, lots: Bits, names: [Str], name: Str) {
+  require names.size == lots.count()
+  require every place, other in names { history.lots.all().get(lots.member(place)) == other }
+  claim names.has(name) == lots.holds(number_in(history.lots.all(), name))
+
+  nth_of_rank(lots.words, number_in(history.lots.all(), name))
+}
