@@ -40,7 +40,9 @@ pub fn Ancestry.common_ingredients(self, at_least: Size = 2) -> List<Ingredient>
 }
 
 // The missing source records that lead to any failure. Each may hide a common ingredient.
-pub fn Ancestry.gaps(self) -> List<Gap> { @history.gaps_where(lot => @lots.bits.has(lot)) }
+pub fn Ancestry.gaps(self) -> List<Gap> {
+  @history.name_gaps(@history.gap_lots.filter(gap => @lots.bits.has(gap.0)))
+}
 
 fn Ancestry.failure_count(self, lot: u32) -> Int { @masks.count(@lots.find(lot) else return 0) }
 

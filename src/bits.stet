@@ -60,6 +60,31 @@ pub fn Bits.add(edit self, number: u32) {
   @words[number / 64] |= bit_of(number)
 }
 
+pub inline fn Bits.add_all(edit self, numbers: [u32]) {
+  claim @words.size == old @words.size
+  claim every other: Int {
+    @holds(other) == ((old self).holds(other) or any number in numbers { number == other })
+  }
+
+  for at, number in numbers {
+    invariant @words.size == old @words.size
+    invariant every other: Int {
+      @holds(other) == ((old self).holds(other) or any done in 0..at { numbers[done] == other })
+    }
+
+    @add(number)
+  }
+}
+
+pub fn Bits.union(self, other: Bits) -> Bits {
+  require other.words.size == @words.size
+  claim every number: Int {
+    result.holds(number) == (@holds(number) or other.holds(number))
+  }
+
+  Bits { words: List.filled_by(@words.size, at => @words[at] | other.words[at]) }
+}
+
 pub fn Bits.make_room_for(edit self, count: Size) {
   claim @words.size == max(old @words.size, (count + 63) / 64)
   claim every number: Int { @holds(number) == (old self).holds(number) }
@@ -114,6 +139,9 @@ pub inline fn Bits.each_in_share(self, share: Int, visit: fn(Int, Int)) {
 pub fn Bits.list(self) -> List<u32> {
   claim result.size == @count()
   claim every place, number in result { number == @member(place) }
+  claim every number: u32 { result.has(number) == @holds(number) } by {
+    nth_of_rank(@words, number)
+  }
 
   bounds = @share_bounds()
   var numbers = List<u32>.filled(bounds[bounds.size - 1], 0)

@@ -98,3 +98,33 @@ pub spec fn Diary.shows(self, source: [u8], target: [u8], via: Via) -> Bool {
     }
   }
 }
+
+pub spec fn TransferEntry.makes(self, lot: [u8]) -> Bool { @kind.is_origin and @outputs.has(lot) }
+
+pub spec fn Diary.has_source(self, lot: [u8]) -> Bool {
+  @receipts.has(lot) or any entry in @transfers { entry.makes(lot) }
+}
+
+pub spec fn Diary.has_empty_mix(self, lot: [u8]) -> Bool {
+  any entry in @transfers { entry.makes(lot) and entry.inputs.is_empty() }
+}
+
+pub spec data Depth { steps: Int }
+
+pub spec fn Diary.accounts_within(self, lot: [u8], steps: Int) -> Bool {
+  decreases max(steps, 0)
+
+  @receipts.has(lot)
+    or steps > 0 and any entry in @transfers {
+      entry.makes(lot)
+        and not entry.inputs.is_empty()
+        and every input in entry.inputs { @accounts_within(input, steps - 1) }
+    }
+}
+
+// Whether the lot was received, or has a source record whose inputs all go back to receipts too.
+pub spec fn Diary.accounts_for(self, lot: [u8]) -> Bool {
+  opaque
+
+  any depth: Depth { @accounts_within(lot, depth.steps) }
+}

@@ -1,25 +1,25 @@
 // A factory's records, arranged once so that they can be traced many times.
 
-part proofs/history
+part proofs/gaps, proofs/history
 
 import ./bits { Bits }
 import ./chains { Step, Via, chain_along, via_for }
-import ./diary { Diary, Route }
+import ./diary { Depth, Diary, Route }
 import ./inputs { Inputs }
 import ./leading {
-  Chain, Link, any_leads, leads, leads_through, leads_to_itself, link_leads, stays_inside,
-  still_leads,
+  Link, any_leads_on, leads, leads_through, leads_to_itself, link_leads, stays_inside, still_leads,
 }
 import ./levels { Levels }
 import ./links { Outputs, cause_of, is_recorded, link_of }
 import ./logbook { Residue, may_carry }
 import ./mentions { Mentions }
 import ./names { Name, Names, are_distinct, number_in }
-import ./origins { GapReason, find_gaps }
+import ./origins { GapReason, Origins, can_make, find_gaps, is_empty_mix, is_output, makes }
 import ./reach { Reach }
-import ./records { Filed, Records, are_mentioned, is_set_of }
+import ./records { Filed, Records, are_mentioned, are_transfers, is_set_of }
 import ./routes { Routes }
 import ./threads
+import ./transfers { Transfers }
 
 pub type History {
   internal readonly lots: Names,
@@ -37,6 +37,8 @@ pub type History {
   claim are_its_links(@diary, @lots.all(), @equipment, @outputs.links())
   claim @from_gaps.links == @outputs.links() and @from_gaps.starts == @gap_lots.map(gap => gap.0)
   claim every gap in @gap_lots { gap.0 < @lots.all().size }
+  claim are_its_gaps(@diary, @lots.all(), @gap_lots)
+  claim every lot, name in @lots.all() { @from_gaps.lots.holds(lot) or @diary.accounts_for(name) }
 
 internal spec fn History.name_of(self, lot: Int) -> [u8] { @lots.all().get(lot) else [] }
 
@@ -71,7 +73,7 @@ pub fn History.of(take records: Records) -> History {
   lot_count = mentions.name_count()
   residues = (take logbook).residues(equipment.size)
 
-  (((lots, gap_lots), outputs), (inputs, levels)) = threads.both(
+  (((lots, origins), outputs), (inputs, levels)) = threads.both(
     lot_count,
     () => threads.both(
       lot_count,
@@ -89,9 +91,18 @@ pub fn History.of(take records: Records) -> History {
     },
   )
 
-  for (lot, _) in gap_lots { ingredients.add(lot) }
-  from_gaps = Routes.of(Reach.search(outputs, gap_lots.map(gap => gap.0)))
+  gap_lots = origins.gaps.map(gap => gap.0)
+  ingredients.add_all(gap_lots)
+  from_gaps = Routes.of(Reach.search(outputs, gap_lots))
+
+  // The search for circles isn't proved, and a lot that it missed could be called clear.
+  if from_gaps.lots.bits.union(origins.unmade) != from_gaps.lots.bits {
+    panic("a lot that can't have been made always follows a gap")
+  }
+
   proof links_are_right(diary, lots.all(), equipment, whole, residues, outputs.links())
+  proof gaps_are_right(diary, lots.all(), whole, origins)
+  proof rest_are_accounted_for(diary, lots.all(), whole, residues, origins, from_gaps)
   History {
     lots,
     equipment,
@@ -100,7 +111,7 @@ pub fn History.of(take records: Records) -> History {
     outputs,
     inputs,
     levels,
-    gap_lots,
+    gap_lots: origins.gaps,
     from_gaps,
     diary,
   }
@@ -118,11 +129,35 @@ pub fn History.lot_count(self) -> Size { @lots.count() }
 pub fn History.level_count(self) -> Size { @levels.count }
 
 // Every missing source record, in the order that the lots were first mentioned.
-pub fn History.gaps(self) -> List<Gap> { @gaps_where(_ => true) }
+pub fn History.gaps(self) -> List<Gap> {
+  claim every lot: Text {
+    result.has(Gap { lot, reason: :no_record })
+      == (@diary.mentions(lot) and not @diary.has_source(lot))
+  }
 
-internal fn History.gaps_where(self, is_wanted: fn(u32) -> Bool) -> List<Gap> {
-  wanted = @gap_lots.filter(((lot, _)) => is_wanted(lot))
-  wanted.map(((lot, reason)) => Gap { lot: @lots.name(lot), reason })
+  claim every lot: Text {
+    if @diary.has_empty_mix(lot) {
+      any gap in result { gap.lot == lot }
+    }
+  }
+
+  claim every gap in result {
+    if gap.reason is :no_inputs { @diary.has_empty_mix(gap.lot) }
+  }
+
+  claim every lot: Text {
+    @doubts(lot) == any gap in result { @diary.leads(gap.lot, lot) }
+  }
+
+  gaps = @name_gaps(@gap_lots)
+  proof gaps_by_name(self, gaps)
+  gaps
+}
+
+internal fn History.name_gaps(self, gaps: [(u32, GapReason)]) -> List<Gap> {
+  claim @are_named(gaps, result)
+
+  gaps.map(((lot, reason)) => Gap { lot: @lots.name(lot), reason })
 }
 
 // A chain to a lot from the nearest gap, or none if there isn't one. A gap's own has no steps.

@@ -1,7 +1,10 @@
 // Finds the lots for which the records don't say where they came from.
 
+part proofs/origins
+
 import graph { Graph }
 import ./bits { Bits, Placed }
+import ./diary { Depth }
 import ./links { too_large }
 import ./transfers { Transfers }
 
@@ -11,43 +14,75 @@ pub table GapReason | description: Str {
   circular          | "can't have been made first, as its records go in a circle"
 }
 
-// Returns them in the order of their numbers.
-internal fn find_gaps(
-  lot_count: Size,
-  received: Bits,
-  transfers: Transfers,
-) -> List<(u32, GapReason)> {
+// `gaps` is in the order of the lots' numbers. `unmade` has the lots that can't have been made,
+// even given those that have no record. Each is on a circle, or was made from one that is.
+internal data Origins {
+  gaps: List<(u32, GapReason)>,
+  unmade: Bits,
+  starts: ProofOnly<Bits>,
+  depth: ProofOnly<Depth>,
+}
+
+internal fn find_gaps(lot_count: Size, received: Bits, transfers: Transfers) -> Origins {
   proved require every number in 0..transfers.kinds.size {
     every lot in transfers.outputs_of(number) { lot < lot_count }
   }
 
-  claim every gap in result { gap.0 < lot_count }
+  claim result.are_right(lot_count, received, transfers)
 
-  var has_source = copy received, reasons = Map<u32, GapReason>()
+  var reasons = Map<u32, GapReason>()
+  unsourced = read_sources(received, transfers, edit reasons).complement(lot_count)
+  blame(edit reasons, unsourced.list(), :no_record)
+
+  // A lot with no record is already a gap, so what's made from it isn't another.
+  making = Making.run(transfers, received.union(unsourced), lot_count)
+  unmade = Placed.of(making.made.complement(lot_count))
+  blame(edit reasons, circular_lots(transfers, unmade), :circular)
+
+  gaps = in_order(reasons)
+  Origins { gaps, unmade: unmade.bits, starts: making.starts, depth: making.depth }
+}
+
+// Returns the lots that have a source record, and notes each mix with no inputs.
+fn read_sources(received: Bits, transfers: Transfers, edit reasons: Map<u32, GapReason>) -> Bits {
+  spec count = transfers.kinds.size
+  proved require reasons.is_empty()
+  claim every lot: Int {
+    result.holds(lot) == (received.holds(lot) or is_output(transfers, count, lot))
+  }
+
+  claim every lot: u32 { reasons.has(lot) == is_empty_mix(transfers, count, lot) }
+  claim every _, reason in reasons { reason is :no_inputs }
+
+  var has_source = copy received
   for number in 0..transfers.count() {
-    invariant every lot, _ in reasons { lot < lot_count }
+    invariant every lot: Int {
+      has_source.holds(lot) == (received.holds(lot) or is_output(transfers, number, lot))
+    }
+
+    invariant every lot: u32 { reasons.has(lot) == is_empty_mix(transfers, number, lot) }
+    invariant every _, reason in reasons { reason is :no_inputs }
 
     recipe = transfers.at(number)
     if not recipe.kind.is_origin { continue }
-    for lot in recipe.outputs { has_source.add(lot) }
+    has_source.add_all(recipe.outputs)
     if recipe.inputs.is_empty() { reasons[recipe.outputs[0]] = :no_inputs }
   }
 
-  // A lot with no record is already a gap, so what's made from it isn't another.
-  var starts = copy received
-  for lot in has_source.complement(lot_count).list() {
-    invariant every gap, _ in reasons { gap < lot_count }
+  has_source
+}
 
-    reasons[lot] = :no_record
-    starts.add(lot)
+fn blame(edit reasons: Map<u32, GapReason>, lots: [u32], reason: GapReason) {
+  claim every lot: u32 {
+    reasons.get(lot) == if lots.has(lot) { some(reason) } else { (old reasons).get(lot) }
   }
 
-  unmade = makeable(transfers, starts, lot_count).complement(lot_count)
-  for lot in circular_lots(transfers, Placed.of(unmade)) {
-    invariant every gap, _ in reasons { gap < lot_count }
+  for lot in lots { reasons[lot] = reason }
+}
 
-    reasons[lot] = :circular
-  }
+fn in_order(take reasons: Map<u32, GapReason>) -> List<(u32, GapReason)> {
+  claim every gap: (u32, GapReason) { result.has(gap) == (reasons.get(gap.0) == gap.1) }
+  claim every lot, reason in reasons { result.has((lot, reason)) }
 
   var gaps = reasons.into_list()
   gaps.sort_by_int(((lot, _)) => lot)
@@ -64,28 +99,47 @@ type Making {
   waiters: List<Waiter> = [],
   last_waiter: Map<u32, u32> = Map(),  // For each lot that's awaited.
   woken: List<u32> = [],
+  starts: ProofOnly<Bits>,
+  depth: ProofOnly<Depth> = proof_only(Depth { steps: 0 }),
 }
 
 // Marks each lot that some recipe can make from lots that are already marked, until there are no
 // more. Recipes come in any order, so one that isn't ready waits for its first unmarked input.
-fn makeable(transfers: Transfers, take starts: Bits, lot_count: Size) -> Bits {
-  var making = Making { made: starts, awaited: Bits.with_room_for(lot_count) }
+fn Making.run(transfers: Transfers, take starts: Bits, lot_count: Size) -> Making {
+  claim result.starts == starts and result.is_sound(transfers)
+
+  spec given = starts
+  var making = Making {
+    made: starts,
+    awaited: Bits.with_room_for(lot_count),
+    starts: proof_only(given),
+  }
+
   for number in 0..transfers.count() {
+    invariant making.starts == given and making.is_sound(transfers)
+
     if not transfers.kinds[number].is_origin { continue }
     making.attempt(transfers, u32(number), 0)
     while making.woken.pop() is some(at) {
+      invariant making.starts == given and making.is_sound(transfers)
+
       waiter = making.waiters[at]
       if waiter.next is some(next) { making.woken.push(next) }
       making.attempt(transfers, waiter.recipe, waiter.ready)
     }
   }
 
-  take making.made
+  making
 }
 
 inline fn Making.attempt(edit self, transfers: Transfers, number: u32, ready: u32) {
+  proved require @is_sound(transfers) and is_ready(transfers, @made, number, ready)
+  claim @is_sound(transfers) and @starts == old @starts
+
   recipe = transfers.at(number)
   for at in Int(ready)..recipe.inputs.size {
+    invariant identical(self, old self) and is_ready(transfers, @made, number, at)
+
     input = recipe.inputs[at]
     if @made.has(input) { continue }
     @awaited.add(input)
@@ -94,8 +148,10 @@ inline fn Making.attempt(edit self, transfers: Transfers, number: u32, ready: u3
     return
   }
 
+  proof one_step_deeper(transfers, @starts, @made, number, @depth.steps)
+  @depth = proof_only(Depth { steps: @depth.steps + 1 })
+  @made.add_all(recipe.outputs)
   for lot in recipe.outputs {
-    @made.add(lot)
     if @awaited.has(lot) and @last_waiter.swap_remove(lot) is some(waiter) { @woken.push(waiter) }
   }
 }

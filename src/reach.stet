@@ -4,7 +4,7 @@
 part proofs/reach
 
 import ./bits { Bits, Placed, nth_of_rank }
-import ./leading { Link, any_leads, leads, leads_on, leads_to_itself, stays_inside }
+import ./leading { Link, any_leads, any_leads_on, leads, leads_to_itself, stays_inside }
 import ./links { Cause, Linked, most_lots }
 
 pub data Arrival { source: u32, target: u32, cause: Cause }
@@ -74,15 +74,7 @@ fn Search.at_starts(lot_count: Size, starts: [u32], links: ProofOnly<List<Link>>
   claim result.is_sound(links, starts) and result.arrivals.is_empty()
 
   var reached = Bits.with_room_for(lot_count)
-  for at, start in starts {
-    invariant reached.room() <= most_lots
-    invariant every lot: Int {
-      reached.holds(lot) == any done in 0..at { starts[done] == lot }
-    }
-
-    reached.add(start)
-  }
-
+  reached.add_all(starts)
   prove every start in starts { any_leads(links, starts, start) } by {
     leads_to_itself(links, start)
   }

@@ -4,7 +4,7 @@ part proofs/tracing
 
 import ./bits { Bits, nth_of_rank }
 import ./chains { Step, steps_along }
-import ./history { History, UnknownLots, reaches_by_name }
+import ./history { History, UnknownLots, clear_is_accounted_for, reaches_by_name }
 import ./labels { Labels }
 import ./masks { Masks }
 import ./names { number_in }
@@ -63,11 +63,16 @@ pub fn Trace.of(history: History, suspects: [Str]) -> Trace fails UnknownLots {
 pub fn Trace.verdict(self, lot: Str) -> Verdict {
   claim result == @right_verdict(lot)
 
-  // Only a lot that's on record, and that no gap was found to reach, can be clear.
+  // Whatever counts as a gap, nothing of unknown origin is ever in a lot that's clear.
   claim if result is :clear {
-    @history.lots.find(lot) is some(known) and not @history.from_gaps.reaches(known)
+    @history.diary.accounts_for(lot) and every source: Str {
+      if @history.diary.mentions(source) and @history.diary.leads(source, lot) {
+        @history.diary.accounts_for(source)
+      }
+    }
   }
 
+  proof clear_is_accounted_for(@history, lot)
   proof verdict_by_number(self, lot)
   id = @history.lots.find(lot) else return :unverified
   if @routes.reaches(id) { return :flagged }

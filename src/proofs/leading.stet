@@ -98,3 +98,14 @@ pub proof fn still_leads(fewer: [Link], more: [Link], source: Int, target: Int) 
   leads_to_itself(more, source)
   stays_inside(fewer, lot => leads(more, source, lot), source, target)
 }
+
+pub proof fn any_leads_on(links: [Link], sources: [u32], link: Link) {
+  require links.has(link), any_leads(links, sources, link.source)
+  claim any_leads(links, sources, link.target)
+
+  prove every source in sources {
+    if leads(links, source, link.source) { leads(links, source, link.target) }
+  } by {
+    leads_on(links, source, link)
+  }
+}

@@ -105,17 +105,6 @@ spec fn first_turns(starts: Bits) -> [Int] {
   range_list(0, starts.room()).map(lot => if starts.holds(lot) { is_start } else { unreached })
 }
 
-proof fn any_leads_on(links: [Link], starts: [u32], link: Link) {
-  require links.has(link), any_leads(links, starts, link.source)
-  claim any_leads(links, starts, link.target)
-
-  prove every start in starts {
-    if leads(links, start, link.source) { leads(links, start, link.target) }
-  } by {
-    leads_on(links, start, link)
-  }
-}
-
 proof fn search_is_exact(search: Search, links: [Link], starts: [u32]) {
   require search.is_sound(links, starts), search.is_done(links)
   claim every lot: Int { search.reached.holds(lot) == any_leads(links, starts, lot) }
