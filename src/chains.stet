@@ -1,7 +1,9 @@
 // Explains how one lot leads to another, in the records' own terms.
 
-import ./history { History, UnknownLots }
+import ./bits { nth_of_rank }
+import ./history { History, UnknownLots, links_are_shown, reaches_by_name }
 import ./links { Cause, by_equipment, by_mixing, by_rework, by_splitting }
+import ./names { Name, number_in }
 import ./reach { Reach }
 import ./routes { Routes }
 
@@ -23,20 +25,55 @@ Step is Shown {
 }
 
 // The chains from one lot to all that it leads to. It borrows its history.
-pub type Chains { history: read History, routes: Routes }
+pub type Chains { history: read History, routes: Routes, source: ProofOnly<Name> }
+  claim @routes.links == @history.outputs.links() and not @routes.starts.is_empty()
+  claim every start in @routes.starts { @history.lots.all().get(start) == @source }
 
 pub fn Chains.of(history: History, source: Str) -> Chains fails UnknownLots {
   from history
+  claim fails == not history.diary.mentions(source)
+  claim if succeeds {
+    identical(result.history, history) and result.source == source.bytes
+  }
 
-  Chains { history, routes: Routes.of(Reach.search(history.outputs, history.find_all([source]))) }
+  routes = Routes.of(Reach.search(history.outputs, history.find_all([source])))
+  Chains { history, routes, source: proof_only(source.bytes) }
 }
 
 // A chain to a lot, or none if there's no chain. The source's own chain has no steps.
-pub fn Chains.to(self, lot: Str) -> List<Step>? { chain_along(@history, @routes, lot) }
+pub fn Chains.to(self, lot: Str) -> List<Step>? {
+  claim (result is not none) == @history.diary.leads(@source, lot)
+  claim if result is some(steps) { @history.diary.is_chain(steps, @source, lot) }
+
+  chain_along(@history, @routes, lot)
+}
 
 internal fn chain_along(history: History, routes: Routes, lot: Str) -> List<Step>? {
-  path = routes.path_back_from(try routes.lots.find(try history.lots.find(lot)))
-  steps_along(history, routes, path, place => history.lots.name(routes.lot_in[place]))
+  proved require routes.links == history.outputs.links()
+  proved require every start in routes.starts { start < history.lots.all().size }
+  claim (result is not none)
+    == any start in routes.starts { history.diary.leads(history.name_of(start), lot) }
+  claim if result is some(steps) {
+    any start in routes.starts { history.diary.is_chain(steps, history.name_of(start), lot) }
+  }
+
+  proof reaches_by_name(history, routes, lot)
+  path = routes.path_back_from(try place_of(history, routes, lot))
+  steps = steps_along(history, routes, path, place => history.lots.name(routes.lot_in[place]))
+  proof steps_are_a_chain(history, routes, path, steps)
+  steps
+}
+
+internal inline fn place_of(history: History, routes: Routes, lot: Str) -> u32? {
+  claim (result is not none) == routes.lots.holds(number_in(history.lots.all(), lot))
+  claim if result is some(place) { is_place_of(history, routes, place, lot) }
+
+  proof nth_of_rank(routes.lots.bits.words, number_in(history.lots.all(), lot))
+  routes.lots.find(try history.lots.find(lot))
+}
+
+internal spec fn is_place_of(history: History, routes: Routes, place: u32, name: [u8]) -> Bool {
+  routes.lot_in.get(place) is some(lot) and history.lots.all().get(lot) == name
 }
 
 // `path` has the places of a chain's lots, beginning with the last.
@@ -53,6 +90,38 @@ internal inline fn steps_along(
   })
 }
 
+spec fn is_step_to(history: History, routes: Routes, target: u32, step: Step) -> Bool {
+  hop = routes.hop_at(target)
+  routes.has_hop(hop, target)
+    and is_place_of(history, routes, hop.source, step.source)
+    and is_place_of(history, routes, target, step.target)
+    and via_for(history.equipment, hop.cause) == step.via
+}
+
+internal spec fn are_steps_along(
+  history: History,
+  routes: Routes,
+  path: [u32],
+  steps: [Step],
+) -> Bool {
+  steps.size == path.size - 1 and every number, step in steps {
+    is_step_to(history, routes, path[path.size - 2 - number], step)
+  }
+}
+
+internal proof fn steps_are_a_chain(history: History, routes: Routes, path: [u32], steps: [Step]) {
+  require routes.links == history.outputs.links(), routes.goes_back(path)
+  require are_steps_along(history, routes, path, steps)
+
+  spec source = history.name_of(routes.lot_in.get(path[path.size - 1]) else 0)
+  spec target = history.name_of(routes.lot_in.get(path[0]) else 0)
+  claim every step in steps { history.diary.shows(step.source, step.target, step.via) }
+  claim history.diary.is_chain(steps, source, target)
+
+  links_are_shown(history)
+  unfold history.diary.is_chain(steps, source, target)
+}
+
 internal spec fn via_for(equipment: [Text], cause: Int) -> Via? {
   if cause == by_mixing { return :mixing }
   if cause == by_splitting { return :splitting }
@@ -61,6 +130,8 @@ internal spec fn via_for(equipment: [Text], cause: Int) -> Via? {
 }
 
 inline fn via_of(history: History, cause: Cause) -> Via {
+  claim via_for(history.equipment, cause) == result
+
   match cause {
     links.by_mixing => :mixing
     links.by_splitting => :splitting

@@ -1,7 +1,7 @@
 // What a caller has recorded, in the caller's own names, and what the spec makes of that. The
 // package's claims use these words, and none of it runs.
 
-import ./chains { Via }
+import ./chains { Step, Via }
 import ./names { Name }
 import ./transfers { TransferKind }
 
@@ -97,6 +97,17 @@ pub spec fn Diary.shows(self, source: [u8], target: [u8], via: Via) -> Bool {
       is_via(entry.kind, via) and entry.inputs.has(source) and entry.outputs.has(target)
     }
   }
+}
+
+// Whether the steps go from one lot to the other without a break, and are all in the records.
+pub spec fn Diary.is_chain(self, steps: [Step], source: [u8], target: [u8]) -> Bool {
+  opaque
+
+  if steps.is_empty() { return source == target }
+  steps[0].source.bytes == source
+    and steps[steps.size - 1].target.bytes == target
+    and (every at in 1..steps.size { steps[at - 1].target == steps[at].source })
+    and every step in steps { @shows(step.source, step.target, step.via) }
 }
 
 pub spec fn TransferEntry.makes(self, lot: [u8]) -> Bool { @kind.is_origin and @outputs.has(lot) }

@@ -161,7 +161,14 @@ internal fn History.name_gaps(self, gaps: [(u32, GapReason)]) -> List<Gap> {
 }
 
 // A chain to a lot from the nearest gap, or none if there isn't one. A gap's own has no steps.
-pub fn History.chain_from_gap(self, lot: Str) -> List<Step>? { chain_along(self, @from_gaps, lot) }
+pub fn History.chain_from_gap(self, lot: Str) -> List<Step>? {
+  claim (result is not none) == @doubts(lot)
+  claim if result is some(steps) {
+    any gap in @gap_lots { @diary.is_chain(steps, @name_of(gap.0), lot) }
+  }
+
+  chain_along(self, @from_gaps, lot)
+}
 
 // The numbers of these lots, in the order given and with no repeats.
 internal fn History.find_all(self, names: [Str]) -> List<u32> fails UnknownLots {

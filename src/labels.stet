@@ -5,7 +5,7 @@
 
 import ./bits { Bits }
 import ./index { Index }
-import ./names { Names }
+import ./names { Name, Names }
 import ./spelling { hash_of, is_same_name, longest_short }
 import ./threads
 
@@ -14,7 +14,16 @@ data Label { letters: [Ascii; longest_short], size: u8 }
 
 const not_copied: u8 = 0xff
 
+spec fn Label.is_for(self, name: [u8]) -> Bool {
+  @size == not_copied
+    or @size == name.size
+      and @size <= longest_short
+      and every at, letter in name { @letters[at] == letter }
+}
+
 inline fn Label.of(name: [u8]) -> Label {
+  claim result.is_for(name)
+
   var label = Label { letters: [' '; longest_short], size: not_copied }
   if name.size <= longest_short and name.ascii() is some(letters) {
     label.letters[..letters.size].copy_from(letters)
@@ -31,10 +40,22 @@ data Batch { place: u32, hash: u32, start: Int }
 // `batches`.
 pub type Labels { by_place: List<Label>, batches: List<Batch>, index: Index }
 
+pub spec fn Labels.are_for(self, names: [Name], lot_in: [u32]) -> Bool {
+  @by_place.size == lot_in.size and every place, label in @by_place {
+    names.get(lot_in[place]) is some(name) and label.is_for(name)
+  }
+}
+
+pub spec fn Labels.spell(self, place: u32, name: [u8]) -> Bool {
+  @by_place.get(place) is some(label) and label.size != not_copied and label.is_for(name)
+}
+
 const lookahead = 16
 
 // `lot_in` has the lot in each place.
 pub fn Labels.of(names: Names, lot_in: [u32], finished: Bits) -> Labels {
+  claim result.are_for(names.all(), lot_in)
+
   by_place = threads.filled_by(lot_in.size, lot_in.size, place => {
     if lot_in.get(place + 2 * lookahead) is some(far) { names.offsets.prefetch(far) }
     if lot_in.get(place + lookahead) is some(near) {
@@ -75,8 +96,13 @@ simd fn index_of(batches: [Batch]) -> Index {
 
 // If this returns none, the lot may still have been reached.
 pub simd fn Labels.find(self, name: Str, names: Names) -> u32? {
+  claim if result is some(place) { @spell(place, name) }
+
   number = try @index.find(hash_of(name), other => {
-    is_same_name(name, @by_place[@batches[other].place].name())
+    @batches.get(other) is some(batch)
+      and @by_place.get(batch.place) is some(label)
+      and label.size <= longest_short
+      and is_same_name(name, label.name())
   })
 
   // Callers mostly go through the batches in order.
@@ -92,10 +118,13 @@ pub simd fn Labels.find(self, name: Str, names: Names) -> u32? {
 
 pub inline fn Labels.prefetch(self, place: u32) { @by_place.prefetch(place) }
 
-// Copying all of the letters and then dropping some takes no branch on the size.
-pub inline fn Labels.text(self, place: u32, otherwise: fn() -> Text) -> Text {
+// Returns none if the name wasn't copied. Copying all of the letters and then dropping some takes
+// no branch on the size.
+pub inline fn Labels.text(self, place: u32) -> Text? {
+  claim if result is some(name) { @spell(place, name) }
+
   size = @by_place[place].size
-  if size == not_copied { return otherwise() }
+  if size > longest_short { return none }
   var text = copy @by_place[place].letters[..].as_str()
   text.truncate(size)
   text

@@ -3,7 +3,7 @@
 part proofs/tracing
 
 import ./bits { Bits, nth_of_rank }
-import ./chains { Step, steps_along }
+import ./chains { Step, are_steps_along, is_place_of, place_of, steps_along, steps_are_a_chain }
 import ./history { History, UnknownLots, clear_is_accounted_for, reaches_by_name }
 import ./labels { Labels }
 import ./masks { Masks }
@@ -28,6 +28,7 @@ pub type Trace {
 }
   claim @routes.links == @history.outputs.links()
   claim are_ids(@history.lots.all(), @suspects, @routes.starts)
+  claim @labels.are_for(@history.lots.all(), @routes.lot_in)
 
 // The spec's rule.
 spec fn Trace.right_verdict(self, lot: [u8]) -> Verdict {
@@ -154,24 +155,54 @@ pub fn Trace.suspects_in(self, lot: Str) -> List<Str> {
 // A chain to a lot from the nearest suspect, or none if the lot isn't flagged. A suspect's own
 // chain has no steps. For the chain from a suspect of your choice, use Chains.
 pub fn Trace.chain_to(self, lot: Str) -> List<Step>? {
+  claim (result is not none) == (@right_verdict(lot) is :flagged)
+  claim if result is some(steps) {
+    any suspect in @suspects { @history.diary.is_chain(steps, suspect, lot) }
+  }
+
   path = @routes.path_back_from(try @place_of(lot))
   for place in path { @labels.prefetch(place) }
-  @steps_along(path)
+  steps = @steps_along(path)
+  proof steps_are_a_chain(@history, @routes, path, steps)
+  steps
 }
 
 // The last step of a lot's chain, in constant time. The rest is the chain to that step's source, so
 // one step for each flagged lot holds all the chains, however long they are.
 pub fn Trace.last_step_to(self, lot: Str) -> Step? {
+  claim (result is not none) == (@right_verdict(lot) is :flagged and not @suspects.has(lot))
+  claim if result is some(step) {
+    step.target == lot
+      and @history.diary.shows(step.source, lot, step.via)
+      and @right_verdict(step.source) is :flagged
+  }
+
   place = try @place_of(lot)
-  @steps_along([place, (try @routes.hop_to(place)).source]).pop()
+  path = [place, (try @routes.hop_to(place)).source]
+  var steps = @steps_along(path)
+  proof steps_are_a_chain(@history, @routes, path, steps)
+  proof placed_is_flagged(self, path[1], steps[0].source)
+  steps.pop()
 }
 
 inline fn Trace.place_of(self, lot: Str) -> u32? {
-  @labels.find(lot, @history.lots) else @routes.lots.find(try @history.lots.find(lot))
+  claim (result is not none) == (@right_verdict(lot) is :flagged)
+  claim if result is some(place) { is_place_of(@history, @routes, place, lot) }
+
+  proof verdict_by_number(self, lot)
+  place = @labels.find(lot, @history.lots) else return place_of(@history, @routes, lot)
+  proof placed_is_flagged(self, place, lot)
+  place
 }
 
 fn Trace.steps_along(self, path: [u32]) -> List<Step> {
-  steps_along(@history, @routes, path, place => {
-    @labels.text(place, () => @history.lots.name(@routes.lot_in[place]))
-  })
+  claim are_steps_along(@history, @routes, path, result)
+
+  steps_along(@history, @routes, path, place => @name_at(place))
+}
+
+inline fn Trace.name_at(self, place: u32) -> Text {
+  claim is_place_of(@history, @routes, place, result)
+
+  @labels.text(place) else copy @history.lots.name(@routes.lot_in[place])
 }

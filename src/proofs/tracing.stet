@@ -20,3 +20,11 @@ proof fn lists_members(history: History, lots: Bits, names: [Str], name: Str) {
 
   nth_of_rank(lots.words, number_in(history.lots.all(), name))
 }
+
+proof fn placed_is_flagged(found: Trace, place: u32, name: [u8]) {
+  require is_place_of(found.history, found.routes, place, name)
+  claim found.right_verdict(name) is :flagged
+  claim number_in(found.history.lots.all(), name) == found.routes.lot_in[place]
+
+  verdict_by_number(found, name)
+}
