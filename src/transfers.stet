@@ -46,6 +46,7 @@ pub spec fn Transfers.outputs_of(self, number: Int) -> [u32] {
 pub inline fn Transfers.at(self, number: Int) -> Transfer {
   claim 0 <= number < @kinds.size and result.kind == @kind_of(number)
   claim result.inputs == @inputs_of(number) and result.outputs == @outputs_of(number)
+  claim result.inputs.is_prefix_of(@lots[@bounds[number]..])
   claim result.inputs.size == 1 or result.outputs.size == 1
 
   kind = @kinds[number]
