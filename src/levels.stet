@@ -3,14 +3,36 @@
 // Rework and shared equipment can make lots feed each other in a loop. The lots of a loop share a
 // level, so a link stays on one level exactly if it's part of a loop.
 
-import ./inputs { Inputs, is_last }
+part proofs/levels
+
+import ./inputs { Inputs, is_last, lists }
+import ./leading { Link, leads, leads_through, leads_to_itself, link_leads, stays_inside }
+import ./links { by_mixing, most_lots }
 import ./threads
 
 // Levels count from 1. Few histories are deep enough to need the `wide` list, and the other is then
 // empty.
 pub type Levels { narrow: List<u16>, wide: List<u32>, pub readonly count: Int }
 
+pub spec fn Levels.level(self, lot: Int) -> Int {
+  if @wide.is_empty() { @narrow.get(lot) else 0 } else { @wide.get(lot) else 0 }
+}
+
+// Whether each input is in an earlier level, or else is in the same one and on the same loop.
+pub spec fn Levels.are_for(self, inputs: Inputs) -> Bool {
+  opaque
+
+  inputs.first.size <= most_lots and every lot: u32, input: u32 {
+    if inputs.has(lot, input) {
+      @level(input) < @level(lot)
+        or @level(input) == @level(lot) and leads(inputs.links(), input, lot)
+    }
+  }
+}
+
 pub fn Levels.level_of(self, lot: u32) -> Int {
+  claim result == @level(lot)
+
   if @wide.is_empty() { @narrow[lot] } else { @wide[lot] }
 }
 
@@ -21,15 +43,27 @@ const is_open: u32 = 1 << 31
 // Lots are numbered roughly in order of time, so most come after all their inputs, and need no
 // search.
 pub fn Levels.of(inputs: Inputs) -> Levels {
+  require inputs.first.size <= most_lots
+  claim result.are_for(inputs)
+
   var level_of = List.filled(inputs.first.size, unseen), search = Search {}
   for lot in 0..level_of.size {
+    invariant level_of.size == inputs.first.size and search.is_idle(level_of)
+    invariant are_settled(inputs, level_of) and every done in 0..lot { level_of[done] != unseen }
+
     if level_of[lot] != unseen { continue }
     if highest_input(inputs, lot, level_of) is some(highest) {
-      level_of[lot] = highest + 1
+      level_of[lot] = level_after(highest)
     } else {
       search.run(inputs, u32(lot), edit level_of)
     }
   }
+
+  Levels.packed(level_of)
+}
+
+fn Levels.packed(take level_of: List<u32>) -> Levels {
+  claim every lot: u32 { result.level(lot) == (level_of.get(lot) else 0) }
 
   deepest = level_of.max() else 0
   if deepest > u32(u16.max_value()) { return Levels { narrow: [], wide: level_of, count: deepest } }
@@ -37,11 +71,29 @@ pub fn Levels.of(inputs: Inputs) -> Levels {
   Levels { narrow, wide: [], count: deepest }
 }
 
+inline fn level_after(level: u32) -> u32 {
+  require level < is_open - 1
+
+  level + 1
+}
+
 // Returns 0 for a lot with no inputs, and none if an input doesn't have its level yet.
 inline fn highest_input(inputs: Inputs, lot: Int, level_of: [u32]) -> u32? {
+  claim if result is some(highest) {
+    every input: u32 {
+      if inputs.has(lot, input) { unseen < state_of(level_of, input) <= highest }
+    }
+  }
+
   var at = Int(inputs.first[lot]), highest: u32 = 0
   if at == 0 { return highest }
   loop {
+    invariant at > 0 and every input: u32 {
+      if inputs.has(lot, input) {
+        lists(inputs.words, at, input) or unseen < state_of(level_of, input) <= highest
+      }
+    }
+
     // The words further on are mostly those of the lots that come next.
     if inputs.words.get(at + 48) is some(later) { level_of.prefetch(later & ~is_last) }
     word = inputs.words[at]
@@ -65,41 +117,91 @@ type Search { path: List<Frame> = [], open: List<u32> = [], groups: List<Group> 
 
 // Gives a level to `start`, and to everything that leads to it.
 fn Search.run(edit self, inputs: Inputs, start: u32, edit level_of: [u32]) {
+  proved require @is_idle(level_of) and are_settled(inputs, level_of)
+  proved require state_of(level_of, start) == unseen
+  claim @is_idle(level_of) and are_settled(inputs, level_of)
+  claim stay_seen(old level_of, level_of) and state_of(level_of, start) != unseen
+
+  proof idle_is_right(self, inputs, level_of)
   @enter(inputs, start, edit level_of)
   while @path.last() is some(frame) {
+    invariant @is_right(inputs, level_of) and are_settled(inputs, level_of)
+    invariant stay_seen(old level_of, level_of) and state_of(level_of, start) != unseen
+
     if frame.next == 0 {
-      @leave(frame.lot, edit level_of)
+      @leave(proof_only(inputs), edit level_of)
       continue
     }
 
     word = inputs.words[frame.next]
     input = word & ~is_last
     state = level_of[input]
+    proof all_lead_to(self, inputs, level_of, input)
     if state == unseen {
       @enter(inputs, input, edit level_of)
       continue
     }
 
+    spec before = self
+    if state < is_open {
+      @raise(state)
+      proof raising_is_right(before, self, inputs, level_of, input)
+    } else {
+      @join_back_to(input, proof_only(inputs), level_of)
+    }
+
+    spec joined = self
     @path[@path.size - 1].next = if word >= is_last { 0 } else { frame.next + 1 }
-    if state < is_open { @raise(state) } else { @join_back_to(state - is_open) }
+    proof passing_is_right(joined, self, inputs, level_of, input)
   }
+
+  proof idle_is_right(self, inputs, level_of)
 }
 
 inline fn Search.enter(edit self, inputs: Inputs, lot: u32, edit level_of: [u32]) {
+  proved require @is_right(inputs, level_of) and are_settled(inputs, level_of)
+  proved require state_of(level_of, lot) == unseen and @lead_to(inputs, lot)
+  claim @is_right(inputs, level_of) and are_settled(inputs, level_of)
+  claim stay_seen(old level_of, level_of) and state_of(level_of, lot) != unseen
+
   position = u32(@open.size)
   level_of[lot] = is_open + position
   @open.push(lot)
   @groups.push(Group { first: position, highest: 0 })
   @path.push(Frame { lot, next: inputs.first[lot] })
+  proof entering_is_right(old self, self, inputs, old level_of, level_of, lot)
 }
 
-inline fn Search.leave(edit self, lot: u32, edit level_of: [u32]) {
-  @path.pop()
+inline fn Search.leave(edit self, inputs: ProofOnly<Inputs>, edit level_of: [u32]) {
+  proved require @is_right(inputs, level_of) and are_settled(inputs, level_of)
+  proved require @path.last() is some(top) and top.next == 0
+  claim @is_right(inputs, level_of) and are_settled(inputs, level_of)
+  claim stay_seen(old level_of, level_of)
+
+  lot = @path.remove(@path.size - 1).lot
   group = @groups[@groups.size - 1]
-  if @open[group.first] != lot { return }
-  for member in @open[group.first..] { level_of[member] = group.highest + 1 }
+  if @open[group.first] != lot {
+    proof backing_is_right(old self, self, inputs, level_of)
+    return
+  }
+
+  level = level_after(group.highest)
+  for at in Int(group.first)..@open.size {
+    invariant every other, state in level_of {
+      state
+        == if any done in group.first..at { @open[done] == other } {
+          level
+        } else {
+          (old level_of)[other]
+        }
+    }
+
+    level_of[@open[at]] = level
+  }
+
   @open.truncate(group.first)
   @groups.pop()
+  proof closing_is_right(old self, self, inputs, old level_of, level_of)
 }
 
 inline fn Search.raise(edit self, level: u32) {
@@ -107,9 +209,17 @@ inline fn Search.raise(edit self, level: u32) {
   highest = max(highest, level)
 }
 
-// A link has closed a loop through the open lot at `position`.
-fn Search.join_back_to(edit self, position: u32) {
+// A link has closed a loop through this open lot.
+fn Search.join_back_to(edit self, lot: u32, inputs: ProofOnly<Inputs>, level_of: [u32]) {
+  proved require @is_right(inputs, level_of) and @lead_to(inputs, lot)
+  claim @is_right(inputs, level_of) and @path == old @path and @has_counted(level_of, lot)
+
+  position = level_of[lot] - is_open
   while @groups[@groups.size - 1].first > position {
+    invariant @is_right(inputs, level_of) and @open == old @open and @path == old @path
+
+    spec before = self
     @raise(@groups.remove(@groups.size - 1).highest)
+    proof joining_is_right(before, self, inputs, level_of, lot)
   }
 }
