@@ -1,7 +1,7 @@
 // Follows failed batches backward, to the ingredients that they have in common.
 
 import ./bits { Placed }
-import ./history { Gap, History, UnknownLots }
+import ./history { Gap, History, UnknownLots, levels_only_join_loops }
 import ./masks { Masks }
 import ./reach { Reach }
 import ./rows { Rows }
@@ -16,11 +16,9 @@ pub fn Ancestry.of(history: History, failures: [Str]) -> Ancestry fails UnknownL
   from history
 
   lots = history.find_all(failures)
-
-  // Going backward, a lot gets its bits from the lots that it fed.
   reach = Reach.search(history.inputs, lots)
-  lot_in = reach.lots.bits.list()
-  rows = Rows.of(reach, place => -history.levels.level_of(lot_in[place]))
+  proof levels_only_join_loops(history)
+  rows = Rows.of(reach, reach.lots.bits.list(), history.levels, :backward)
   masks = Masks.spread(rows, reach.starts)
   Ancestry { history, failures: lots.map(lot => history.lots.name(lot)), lots: reach.lots, masks }
 }

@@ -5,12 +5,13 @@ part proofs/gaps, proofs/history
 import ./bits { Bits }
 import ./chains { Step, Via, chain_along, via_for }
 import ./diary { Depth, Diary, Route }
-import ./inputs { Inputs }
+import ./inputs { Inputs, is_moved }
 import ./leading {
-  Link, any_leads_on, leads, leads_through, leads_to_itself, link_leads, stays_inside, still_leads,
+  Link, any_leads_on, are_mirrored, leads, leads_back, leads_through, leads_to_itself, link_leads,
+  stays_inside, still_leads,
 }
-import ./levels { Levels }
-import ./links { Outputs, cause_of, is_recorded, link_of }
+import ./levels { Levels, level_chain_loops }
+import ./links { Outputs, by_mixing, cause_of, is_recorded, link_of }
 import ./logbook { Residue, may_carry }
 import ./mentions { Mentions }
 import ./names { Name, Names, are_distinct, number_in }
@@ -39,6 +40,9 @@ pub type History {
   claim every gap in @gap_lots { gap.0 < @lots.all().size }
   claim are_its_gaps(@diary, @lots.all(), @gap_lots)
   claim every lot, name in @lots.all() { @from_gaps.lots.holds(lot) or @diary.accounts_for(name) }
+  claim are_mirrored(@outputs.links(), @inputs.links())
+    and are_mirrored(@inputs.links(), @outputs.links())
+  claim @levels.are_for(@inputs)
 
 internal spec fn History.name_of(self, lot: Int) -> [u8] { @lots.all().get(lot) else [] }
 
@@ -101,6 +105,7 @@ pub fn History.of(take records: Records) -> History {
   }
 
   proof links_are_right(diary, lots.all(), equipment, whole, residues, outputs.links())
+  proof inputs_mirror_outputs(transfers, residues, inputs, outputs.links())
   proof gaps_are_right(diary, lots.all(), whole, origins)
   proof rest_are_accounted_for(diary, lots.all(), whole, residues, origins, from_gaps)
   History {

@@ -34,3 +34,12 @@ pub spec fn gathered(count: Int, links_of: fn(Int) -> List<Link>) -> [Link] {
 
   if count <= 0 { [] } else { gathered(count - 1, links_of) + links_of(count - 1) }
 }
+
+// Whether each of `links` has one in `others` that goes the opposite way.
+pub spec fn are_mirrored(links: [Link], others: [Link]) -> Bool {
+  opaque
+
+  every link in links {
+    any other in others { other.source == link.target and other.target == link.source }
+  }
+}

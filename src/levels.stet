@@ -30,6 +30,17 @@ pub spec fn Levels.are_for(self, inputs: Inputs) -> Bool {
   }
 }
 
+// Whether every chain between two lots of one level is part of a loop.
+pub spec fn Levels.only_join_loops(self, all: [Link]) -> Bool {
+  opaque
+
+  every link: Link {
+    if leads(all, link.source, link.target) and @level(link.source) == @level(link.target) {
+      leads(all, link.target, link.source)
+    }
+  }
+}
+
 pub fn Levels.level_of(self, lot: u32) -> Int {
   claim result == @level(lot)
 

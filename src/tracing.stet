@@ -4,7 +4,9 @@ part proofs/tracing
 
 import ./bits { Bits, nth_of_rank }
 import ./chains { Step, are_steps_along, is_place_of, place_of, steps_along, steps_are_a_chain }
-import ./history { History, UnknownLots, clear_is_accounted_for, reaches_by_name }
+import ./history {
+  History, UnknownLots, clear_is_accounted_for, levels_only_join_loops, reaches_by_name,
+}
 import ./labels { Labels }
 import ./masks { Masks }
 import ./names { number_in }
@@ -49,13 +51,11 @@ pub fn Trace.of(history: History, suspects: [Str]) -> Trace fails UnknownLots {
   lots = history.find_all(suspects)
   reach = Reach.search(history.outputs, lots)
   routes = Routes.of(reach)
+  proof levels_only_join_loops(history)
   (labels, masks) = threads.both(
     reach.lots.count,
     () => Labels.of(history.lots, routes.lot_in, history.finished),
-    () => Masks.spread(
-      Rows.of(reach, place => history.levels.level_of(routes.lot_in[place])),
-      reach.starts,
-    ),
+    () => Masks.spread(Rows.of(reach, routes.lot_in, history.levels, :forward), reach.starts),
   )
 
   Trace { history, suspects: lots.map(lot => history.lots.name(lot)), masks, routes, labels }

@@ -287,3 +287,64 @@ internal proof fn reaches_by_name(history: History, routes: Routes, name: [u8]) 
     leads_by_name(history, start, name)
   }
 }
+
+proof fn inputs_mirror_outputs(
+  transfers: Transfers,
+  residues: [Residue],
+  inputs: Inputs,
+  all: [Link],
+) {
+  require every link: Link { all.has(link) == is_recorded(transfers, residues, link) }
+  require inputs.first.size <= u32.max_value()
+  require every lot: u32, input: u32 {
+    inputs.has(lot, input)
+      == (is_moved(transfers, transfers.kinds.size, input, lot)
+        or any residue in residues { residue.source == input and residue.target == lot })
+  }
+
+  claim are_mirrored(all, inputs.links()) and are_mirrored(inputs.links(), all)
+
+  prove every link in all {
+    inputs.links().has(Link { source: link.target, target: link.source, cause: by_mixing })
+  } by {
+    prove inputs.has(u32(link.target), u32(link.source))
+  }
+
+  prove every link in inputs.links() {
+    any other in all { other.source == link.target and other.target == link.source }
+  } by {
+    (lot, input) = (u32(link.source), u32(link.target))
+    prove inputs.has(lot, input)
+    prove every residue in residues { all.has(link_of(residue)) }
+    prove every number, kind in transfers.kinds {
+      if transfers.inputs_of(number).has(input) and transfers.outputs_of(number).has(lot) {
+        all.has(Link { source: input, target: lot, cause: cause_of(kind) })
+      }
+    }
+  }
+
+  unfold are_mirrored(all, inputs.links())
+  unfold are_mirrored(inputs.links(), all)
+}
+
+internal proof fn levels_only_join_loops(history: History) {
+  claim history.levels.only_join_loops(history.inputs.links())
+  claim history.levels.only_join_loops(history.outputs.links())
+
+  (levels, forward, backward) = (history.levels, history.outputs.links(), history.inputs.links())
+  prove every link: Link {
+    if levels.level(link.source) == levels.level(link.target) {
+      (not leads(backward, link.source, link.target) or leads(backward, link.target, link.source))
+        and (not leads(forward, link.source, link.target)
+          or leads(forward, link.target, link.source))
+    }
+  } by {
+    level_chain_loops(levels, history.inputs, link.source, link.target)
+    level_chain_loops(levels, history.inputs, link.target, link.source)
+    leads_back(forward, backward, link.source, link.target)
+    leads_back(backward, forward, link.source, link.target)
+  }
+
+  unfold levels.only_join_loops(forward)
+  unfold levels.only_join_loops(backward)
+}

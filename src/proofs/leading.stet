@@ -109,3 +109,19 @@ pub proof fn any_leads_on(links: [Link], sources: [u32], link: Link) {
     leads_on(links, source, link)
   }
 }
+
+pub proof fn leads_back(links: [Link], others: [Link], source: Int, target: Int) {
+  require are_mirrored(links, others)
+  claim if leads(links, source, target) { leads(others, target, source) }
+
+  prove every other in others {
+    if leads(others, other.target, source) { leads(others, other.source, source) }
+  } by {
+    link_leads(others, other)
+    leads_through(others, other.source, other.target, source)
+  }
+
+  unfold are_mirrored(links, others)
+  leads_to_itself(others, source)
+  stays_inside(links, lot => leads(others, lot, source), source, target)
+}
