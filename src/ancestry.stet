@@ -19,7 +19,7 @@ pub fn Ancestry.of(history: History, failures: [Str]) -> Ancestry fails UnknownL
   reach = Reach.search(history.inputs, lots)
   proof levels_only_join_loops(history)
   rows = Rows.of(reach, reach.lots.bits.list(), history.levels, :backward)
-  masks = Masks.spread(rows, reach.starts)
+  masks = Masks.spread(rows, reach)
   Ancestry { history, failures: lots.map(lot => history.lots.name(lot)), lots: reach.lots, masks }
 }
 

@@ -158,6 +158,14 @@ pub fn Bits.list(self) -> List<u32> {
   numbers
 }
 
+pub fn set_bit(edit words: [u64], number: Size) {
+  claim every other: Int {
+    is_set(words, other) == (other == number or is_set(old words, other))
+  }
+
+  words[number / 64] |= u64(1) << (number % 64)
+}
+
 pub simd fn count_bits(words: [u64]) -> Int {
   claim result == rank(words, 64 * words.size)
 

@@ -8,7 +8,7 @@ fn expect_same_as_searches(inputs: Graph, starts: [u32]) {
   outputs = inputs.reversed()
   reach = Reach.search(outputs_of(inputs), starts)
   (levels, node_in) = (Levels.of(inputs_of(inputs)), reach.lots.bits.list())
-  masks = Masks.spread(Rows.of(reach, node_in, levels, :forward), reach.starts)
+  masks = Masks.spread(Rows.of(reach, node_in, levels, :forward), reach)
 
   reached = starts.map(start => outputs.reached([Int(start)]))
   all_bits = List.filled_by(starts.size, bit => bit)

@@ -2,13 +2,14 @@
 
 part proofs/tracing
 
-import ./bits { Bits, nth_of_rank }
+import ./bits { Bits, is_set, nth_of_rank }
 import ./chains { Step, are_steps_along, is_place_of, place_of, steps_along, steps_are_a_chain }
 import ./history {
-  History, UnknownLots, clear_is_accounted_for, levels_only_join_loops, reaches_by_name,
+  History, UnknownLots, clear_is_accounted_for, leads_by_name, levels_only_join_loops,
+  reaches_by_name,
 }
 import ./labels { Labels }
-import ./masks { Masks }
+import ./masks { Masks, picks_by_rule }
 import ./names { number_in }
 import ./pieces { are_ids }
 import ./reach { Reach }
@@ -31,6 +32,7 @@ pub type Trace {
   claim @routes.links == @history.outputs.links()
   claim are_ids(@history.lots.all(), @suspects, @routes.starts)
   claim @labels.are_for(@history.lots.all(), @routes.lot_in)
+  claim @masks.are_for(@routes.lots, @routes.links, @routes.starts)
 
 // The spec's rule.
 spec fn Trace.right_verdict(self, lot: [u8]) -> Verdict {
@@ -55,7 +57,7 @@ pub fn Trace.of(history: History, suspects: [Str]) -> Trace fails UnknownLots {
   (labels, masks) = threads.both(
     reach.lots.count,
     () => Labels.of(history.lots, routes.lot_in, history.finished),
-    () => Masks.spread(Rows.of(reach, routes.lot_in, history.levels, :forward), reach.starts),
+    () => Masks.spread(Rows.of(reach, routes.lot_in, history.levels, :forward), reach),
   )
 
   Trace { history, suspects: lots.map(lot => history.lots.name(lot)), masks, routes, labels }
@@ -148,8 +150,18 @@ claim every flagged: u64, doubted: u64 {
 // An empty list doesn't mean that the lot is clear, since it may be unverified.
 pub fn Trace.suspects_in(self, lot: Str) -> List<Str> {
   from self
+  claim result == @suspects.filter(suspect => @history.diary.leads(suspect, lot))
 
-  @masks.pick(@place_of(lot) else return [], @suspects)
+  place = @place_of(lot) else return []
+  picked = @masks.pick(place, @suspects)
+  proof mask_by_name(self, place, lot)
+  proof picks_by_rule(
+    @masks.mask_at(place),
+    @suspects,
+    suspect => @history.diary.leads(suspect, lot),
+    picked,
+  )
+  picked
 }
 
 // A chain to a lot from the nearest suspect, or none if the lot isn't flagged. A suspect's own

@@ -13,7 +13,7 @@ pub proof fn rank_rises(words: [u64], low: Int, high: Int) {
   if high > 0 { rank_rises(words, low, high - 1) }
 }
 
-proof fn rank_is_level(words: [u64], low: Int, high: Int) {
+pub proof fn rank_is_level(words: [u64], low: Int, high: Int) {
   require 0 <= low <= high, every number in low..high { not is_set(words, number) }
   claim rank(words, high) == rank(words, low)
 }

@@ -28,3 +28,18 @@ proof fn placed_is_flagged(found: Trace, place: u32, name: [u8]) {
 
   verdict_by_number(found, name)
 }
+
+proof fn mask_by_name(found: Trace, place: u32, name: [u8]) {
+  require is_place_of(found.history, found.routes, place, name)
+  claim every bit: Int {
+    is_set(found.masks.mask_at(place), bit)
+      == (0 <= bit < found.suspects.size and found.history.diary.leads(found.suspects[bit], name))
+  } by {
+    if 0 <= bit < found.suspects.size {
+      leads_by_name(found.history, found.routes.starts[bit], name)
+    }
+  }
+
+  placed_is_flagged(found, place, name)
+  unfold found.masks.are_for(found.routes.lots, found.routes.links, found.routes.starts)
+}
