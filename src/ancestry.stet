@@ -1,26 +1,62 @@
 // Follows failed batches backward, to the ingredients that they have in common.
 
-import ./bits { Placed }
-import ./history { Gap, History, UnknownLots, levels_only_join_loops }
-import ./masks { Masks }
+part proofs/ancestry
+
+import ./bits { Placed, is_set, nth_of_rank }
+import ./history { Gap, History, UnknownLots, leads_by_name, levels_only_join_loops }
+import ./leading { any_leads, leads, leads_back }
+import ./masks { Masks, picks_by_rule }
+import ./names { are_distinct, number_in }
+import ./pieces { are_ids }
 import ./reach { Reach }
 import ./rows { Rows }
 
 // It borrows its history. Bit n of the masks stands for `failures[n]`.
-pub type Ancestry { history: read History, failures: List<Str>, lots: Placed, masks: Masks }
+pub type Ancestry {
+  history: read History,
+  failures: List<Str>,
+  lots: Placed,
+  masks: Masks,
+  starts: ProofOnly<List<u32>>,
+}
+  claim are_ids(@history.lots.all(), @failures, @starts)
+  claim every lot: Int {
+    @lots.holds(lot) == any_leads(@history.inputs.links(), @starts, lot)
+  }
+  claim @masks.are_for(@lots, @history.inputs.links(), @starts)
 
 // An ingredient lot, and the failures that it leads to, in the order that they were given.
 pub data Ingredient { lot: Str, failures: List<Str> }
 
+// The failures that a recorded chain leads to from a lot.
+spec fn Ancestry.led_to(self, lot: [u8]) -> [Str] {
+  opaque
+
+  @failures.filter(failure => @history.diary.leads(lot, failure))
+}
+
 pub fn Ancestry.of(history: History, failures: [Str]) -> Ancestry fails UnknownLots {
   from history
+  claim fails == any failure in failures { not history.diary.mentions(failure) }
+  claim if succeeds {
+    identical(result.history, history) and are_distinct(result.failures)
+  }
+
+  claim if succeeds {
+    every name: Str { result.failures.has(name) == failures.has(name) }
+  }
 
   lots = history.find_all(failures)
   reach = Reach.search(history.inputs, lots)
   proof levels_only_join_loops(history)
   rows = Rows.of(reach, reach.lots.bits.list(), history.levels, :backward)
-  masks = Masks.spread(rows, reach)
-  Ancestry { history, failures: lots.map(lot => history.lots.name(lot)), lots: reach.lots, masks }
+  Ancestry {
+    history,
+    failures: lots.map(lot => history.lots.name(lot)),
+    masks: Masks.spread(rows, reach),
+    lots: reach.lots,
+    starts: proof_only(lots),
+  }
 }
 
 // The ingredients that lead to at least this many of the failures. Those that lead to the most come
@@ -29,12 +65,17 @@ pub fn Ancestry.of(history: History, failures: [Str]) -> Ancestry fails UnknownL
 // An ingredient is a lot that was received, or one whose source record is missing, since that
 // record might have been a receipt.
 pub fn Ancestry.common_ingredients(self, at_least: Size = 2) -> List<Ingredient> {
-  var lots = if at_least == 0 { @history.ingredients.list() } else { @lots.bits.list() }
-  lots.retain(lot => @history.ingredients.has(lot))
-  var ranked = lots.map(lot => (lot, @failure_count(lot)))
-  ranked.retain(((_, count)) => count >= at_least)
-  ranked.sort_by_int(((_, count)) => -count)
-  ranked.map(((lot, _)) => Ingredient { lot: @history.lots.name(lot), failures: @failures_of(lot) })
+  claim every ingredient in result { ingredient.failures == @led_to(ingredient.lot) }
+  claim every lot: Str {
+    (any ingredient in result { ingredient.lot == lot })
+      == (@history.is_ingredient(lot) and @led_to(lot).size >= at_least)
+  }
+
+  lots = @common_lots(at_least)
+  ingredients =
+    lots.map(lot => Ingredient { lot: @history.lots.name(lot), failures: @failures_of(lot) })
+  proof ingredients_by_name(self, at_least, lots, ingredients)
+  ingredients
 }
 
 // The missing source records that lead to any failure. Each may hide a common ingredient.
@@ -42,8 +83,72 @@ pub fn Ancestry.gaps(self) -> List<Gap> {
   @history.name_gaps(@history.gap_lots.filter(gap => @lots.bits.has(gap.0)))
 }
 
-fn Ancestry.failure_count(self, lot: u32) -> Int { @masks.count(@lots.find(lot) else return 0) }
+fn Ancestry.common_lots(self, at_least: Size) -> List<u32> {
+  claim every lot: u32 { result.has(lot) == @is_common(lot, at_least) }
+
+  candidates = if at_least == 0 { @history.ingredients.list() } else { @lots.bits.list() }
+  var ranked = List<(u32, Int)>()
+  for at, lot in candidates {
+    invariant every entry in ranked { @is_common(entry.0, at_least) }
+    invariant every done in 0..at {
+      not @is_common(candidates[done], at_least)
+        or any entry in ranked { entry.0 == candidates[done] }
+    }
+
+    if not @history.ingredients.has(lot) { continue }
+    count = @failure_count(lot)
+    if count >= at_least { ranked.push((lot, count)) }
+  }
+
+  prove every lot: u32 {
+    if @is_common(lot, at_least) { candidates.has(lot) }
+  } by {
+    failures_by_name(self, lot)
+  }
+
+  most_first(ranked)
+}
+
+fn most_first(take counts: List<(u32, Int)>) -> List<u32> {
+  claim every lot: u32 {
+    result.has(lot) == any entry in counts { entry.0 == lot }
+  }
+
+  counts.sort_by_int(((_, count)) => -count)
+  counts.map(entry => entry.0)
+}
+
+fn Ancestry.failure_count(self, lot: u32) -> Int {
+  spec name = @history.name_of(lot)
+  proved require lot < @history.lots.all().size
+  claim result == @led_to(name).size
+
+  proof failures_by_name(self, lot)
+  place = @lots.find(lot) else return 0
+  proof mask_by_name(self, lot, place)
+  proof picks_by_rule(
+    @masks.mask_at(place),
+    @failures,
+    failure => @history.diary.leads(name, failure),
+    [],
+  )
+  @masks.count(place)
+}
 
 fn Ancestry.failures_of(self, lot: u32) -> List<Str> {
-  @masks.pick(@lots.find(lot) else return [], @failures)
+  spec name = @history.name_of(lot)
+  proved require lot < @history.lots.all().size
+  claim result == @led_to(name)
+
+  proof failures_by_name(self, lot)
+  place = @lots.find(lot) else return []
+  picked = @masks.pick(place, @failures)
+  proof mask_by_name(self, lot, place)
+  proof picks_by_rule(
+    @masks.mask_at(place),
+    @failures,
+    failure => @history.diary.leads(name, failure),
+    picked,
+  )
+  picked
 }

@@ -43,12 +43,21 @@ pub type History {
   claim are_mirrored(@outputs.links(), @inputs.links())
     and are_mirrored(@inputs.links(), @outputs.links())
   claim @levels.are_for(@inputs)
+  claim every lot: Int {
+    @ingredients.holds(lot)
+      == ((any gap in @gap_lots { gap.0 == lot })
+        or @lots.all().get(lot) is some(name) and @diary.receipts.has(name))
+  }
 
 internal spec fn History.name_of(self, lot: Int) -> [u8] { @lots.all().get(lot) else [] }
 
 // Whether a recorded chain leads to the lot from one of the gaps that `gaps` reports.
 internal spec fn History.doubts(self, lot: [u8]) -> Bool {
   any gap in @gap_lots { @diary.leads(@name_of(gap.0), lot) }
+}
+
+internal spec fn History.is_ingredient(self, lot: [u8]) -> Bool {
+  @diary.receipts.has(lot) or any gap in @gap_lots { @name_of(gap.0) == lot }
 }
 
 // A missing source record. Anything might be in this lot.
@@ -179,6 +188,11 @@ pub fn History.chain_from_gap(self, lot: Str) -> List<Step>? {
 internal fn History.find_all(self, names: [Str]) -> List<u32> fails UnknownLots {
   claim fails == any name in names { not @diary.mentions(name) }
   claim if succeeds { @are_numbers_of(names, result) }
+  claim if succeeds {
+    every later, lot in result {
+      every earlier in 0..later { result[earlier] != lot }
+    }
+  }
 
   var found = Set<u32>(), unknown = Set<Text>()
   for at, name in names {

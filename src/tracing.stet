@@ -10,7 +10,7 @@ import ./history {
 }
 import ./labels { Labels }
 import ./masks { Masks, picks_by_rule }
-import ./names { number_in }
+import ./names { are_distinct, number_in }
 import ./pieces { are_ids }
 import ./reach { Reach }
 import ./routes { Routes }
@@ -45,7 +45,10 @@ spec fn Trace.right_verdict(self, lot: [u8]) -> Verdict {
 pub fn Trace.of(history: History, suspects: [Str]) -> Trace fails UnknownLots {
   from history
   claim fails == any suspect in suspects { not history.diary.mentions(suspect) }
-  claim if succeeds { identical(result.history, history) }
+  claim if succeeds {
+    identical(result.history, history) and are_distinct(result.suspects)
+  }
+
   claim if succeeds {
     every name: Str { result.suspects.has(name) == suspects.has(name) }
   }
