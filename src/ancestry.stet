@@ -6,8 +6,7 @@ import ./bits { Placed, is_set, nth_of_rank }
 import ./history { Gap, History, UnknownLots, leads_by_name, levels_only_join_loops }
 import ./leading { any_leads, leads, leads_back }
 import ./masks { Masks, picks_by_rule }
-import ./names { are_distinct, number_in }
-import ./pieces { are_ids }
+import ./names { are_distinct, are_ids, number_in }
 import ./reach { Reach }
 import ./rows { Rows }
 

@@ -85,6 +85,8 @@ pub fn Bits.union(self, other: Bits) -> Bits {
   Bits { words: List.filled_by(@words.size, at => @words[at] | other.words[at]) }
 }
 
+pub fn Bits.has_all(self, other: Bits) -> Bool { @union(other) == self }
+
 pub fn Bits.make_room_for(edit self, count: Size) {
   claim @words.size == max(old @words.size, (count + 63) / 64)
   claim every number: Int { @holds(number) == (old self).holds(number) }

@@ -1,5 +1,7 @@
 // Explains how one lot leads to another, in the records' own terms.
 
+part proofs/chains
+
 import ./bits { nth_of_rank }
 import ./history { History, UnknownLots, links_are_shown, reaches_by_name }
 import ./links { Cause, by_equipment, by_mixing, by_rework, by_splitting }
@@ -72,10 +74,6 @@ internal inline fn place_of(history: History, routes: Routes, lot: Str) -> u32? 
   routes.lots.find(try history.lots.find(lot))
 }
 
-internal spec fn is_place_of(history: History, routes: Routes, place: u32, name: [u8]) -> Bool {
-  routes.lot_in.get(place) is some(lot) and history.lots.all().get(lot) == name
-}
-
 // `path` has the places of a chain's lots, beginning with the last.
 internal inline fn steps_along(
   history: History,
@@ -88,45 +86,6 @@ internal inline fn steps_along(
     hop = routes.hop_to(target) else panic("only a path's first lot is a start")
     Step { source: name_of(hop.source), target: name_of(target), via: via_of(history, hop.cause) }
   })
-}
-
-spec fn is_step_to(history: History, routes: Routes, target: u32, step: Step) -> Bool {
-  hop = routes.hop_at(target)
-  routes.has_hop(hop, target)
-    and is_place_of(history, routes, hop.source, step.source)
-    and is_place_of(history, routes, target, step.target)
-    and via_for(history.equipment, hop.cause) == step.via
-}
-
-internal spec fn are_steps_along(
-  history: History,
-  routes: Routes,
-  path: [u32],
-  steps: [Step],
-) -> Bool {
-  steps.size == path.size - 1 and every number, step in steps {
-    is_step_to(history, routes, path[path.size - 2 - number], step)
-  }
-}
-
-internal proof fn steps_are_a_chain(history: History, routes: Routes, path: [u32], steps: [Step]) {
-  require routes.links == history.outputs.links(), routes.goes_back(path)
-  require are_steps_along(history, routes, path, steps)
-
-  spec source = history.name_of(routes.lot_in.get(path[path.size - 1]) else 0)
-  spec target = history.name_of(routes.lot_in.get(path[0]) else 0)
-  claim every step in steps { history.diary.shows(step.source, step.target, step.via) }
-  claim history.diary.is_chain(steps, source, target)
-
-  links_are_shown(history)
-  unfold history.diary.is_chain(steps, source, target)
-}
-
-internal spec fn via_for(equipment: [Text], cause: Int) -> Via? {
-  if cause == by_mixing { return :mixing }
-  if cause == by_splitting { return :splitting }
-  if cause == by_rework { return :rework }
-  :equipment(try equipment.get(cause - by_equipment))
 }
 
 inline fn via_of(history: History, cause: Cause) -> Via {

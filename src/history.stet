@@ -79,10 +79,10 @@ pub fn History.of(take records: Records) -> History {
   claim result.diary == records.diary
 
   diary = copy records.diary
-  (unnumbered, equipment, filed) = records.into_filed()
+  (numbered, equipment, filed) = records.into_filed()
   spec whole = filed
   Filed { received, finished, transfers, logbook } = take filed
-  var mentions = unnumbered, ingredients = received
+  var mentions = numbered, ingredients = received
   lot_count = mentions.name_count()
   residues = (take logbook).residues(equipment.size)
 
@@ -109,7 +109,7 @@ pub fn History.of(take records: Records) -> History {
   from_gaps = Routes.of(Reach.search(outputs, gap_lots))
 
   // The search for circles isn't proved, and a lot that it missed could be called clear.
-  if from_gaps.lots.bits.union(origins.unmade) != from_gaps.lots.bits {
+  if not from_gaps.lots.bits.has_all(origins.unmade) {
     panic("a lot that can't have been made always follows a gap")
   }
 

@@ -8,9 +8,9 @@ part proofs/mentions
 
 import ./index { is_passed, still_has }
 import ./links { most_lots, too_large }
-import ./names { Known, Name, Names, are_distinct, ends_with_buffer, names_in }
+import ./names { Known, Name, Names, are_distinct, are_ids, ends_with_buffer, names_in }
 import ./offsets { Offsets }
-import ./pieces { Piece, are_ids, are_valid, ids_are_right, lookahead, names_of, piece_size }
+import ./pieces { Piece, are_valid, ids_are_right, lookahead, names_of, piece_size }
 import ./spelling { Spelling, hash_for, longest_short }
 import ./threads
 

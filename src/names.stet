@@ -10,6 +10,7 @@ import ./threads
 
 pub type Name = List<u8>
 
+// Lets a claim read a list of Strs as lists of bytes.
 pub spec fn as_names(names: [Name]) -> [Name] { names }
 
 // A name's position in a list, or -1 if it isn't there.
@@ -19,6 +20,11 @@ pub spec fn number_in(names: [Name], name: [u8]) -> Int {
   claim if names.has(name) { names.get(result) == name } else { result == -1 }
 
   names.find_where(other => other == name) else -1
+}
+
+// Whether `ids` are the numbers that these names have among `all`.
+pub spec fn are_ids(all: [Name], names: [Name], ids: [u32]) -> Bool {
+  ids.size == names.size and every at, id in ids { all.get(id) == names[at] }
 }
 
 pub spec fn are_distinct(names: [Name]) -> Bool {

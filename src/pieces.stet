@@ -1,7 +1,9 @@
 // Looks up one thread's part of a batch of mentions, among the names that already have numbers.
 
+part proofs/pieces
+
 import ./index { Index }
-import ./names { Known, Name, number_in }
+import ./names { Known, Name, are_ids, number_in }
 import ./spelling { Spelling, hash_for }
 
 pub const piece_size = 8192
@@ -23,57 +25,6 @@ pub type Piece {
 }
 
 pub fn Piece.new() -> Piece { Piece {} }
-
-// Whether `id` is the name's number, or rightly says that it has none.
-spec fn is_id(known: [Name], name: [u8], id: u32) -> Bool {
-  if id == not_found { not known.has(name) } else { known.get(id) == name }
-}
-
-// Whether the piece has the right id for each of `mentioned`, or else has it among the missing.
-pub spec fn Piece.has_looked_up(self, mentioned: [Name], long_names: [u8], known: [Name]) -> Bool {
-  opaque
-
-  @sighting_of.size == mentioned.size
-    and @missing.size <= @chosen.size
-    and (every position, sighting in @sighting_of {
-      sighting < @ids.size
-        and (known.get(@ids[sighting]) == mentioned[position]
-          or any at in 0..@missing.size { @chosen[at] == sighting })
-    })
-    and every position, sighting in @sighting_of {
-      every at, spelling in @missing {
-        if @chosen[at] == sighting { spelling.name(long_names) == mentioned[position] }
-      }
-    }
-}
-
-// Whether all that it's missing really are new names, from among `mentioned`.
-pub spec fn Piece.misses_only_new(
-  self,
-  mentioned: [Name],
-  long_names: [u8],
-  known: [Name],
-) -> Bool {
-  @missing_hashes.size == @missing.size and every at, spelling in @missing {
-    spelling.is_valid(long_names)
-      and @missing_hashes[at] == hash_for(spelling.name(long_names))
-      and mentioned.has(spelling.name(long_names))
-      and not known.has(spelling.name(long_names))
-  }
-}
-
-pub spec fn names_of(spellings: [Spelling], long_names: [u8]) -> [Name] {
-  opaque
-
-  claim result.size == spellings.size
-  claim every at, name in result { name == spellings[at].name(long_names) }
-
-  spellings.map(spelling => spelling.name(long_names))
-}
-
-pub spec fn are_valid(spellings: [Spelling], long_names: [u8]) -> Bool {
-  every spelling in spellings { spelling.is_valid(long_names) }
-}
 
 // Whether a name is new can't be predicted, so these steps choose by arithmetic and not by
 // branching.
@@ -173,15 +124,6 @@ inline fn Piece.list_missing(edit self, spellings: [Spelling]) {
     @missing.push(spellings[@positions[sighting]])
     @missing_hashes.push(@hashes[sighting])
   }
-}
-
-spec fn are_sightings(mentioned: [Name], sighting_of: [u16], positions: [u16], count: Int) -> Bool {
-  sighting_of.size == mentioned.size
-    and 0 <= count <= min(positions.size, mentioned.size)
-    and (every at in 0..count { at <= positions[at] < mentioned.size })
-    and every position, sighting in sighting_of {
-      sighting < count and mentioned[positions[sighting]] == mentioned[position]
-    }
 }
 
 // Returns how many there are.
@@ -351,42 +293,4 @@ pub fn Piece.write_ids(self, numbers: [u32], edit out: [u32]) {
 
     out[position] = ids[sighting]
   }
-}
-
-// Whether `id` is the sighting's, once the first `count` of the missing have their numbers.
-spec fn Piece.is_its_id(self, numbers: [u32], count: Int, sighting: Int, id: u32) -> Bool {
-  count <= min(numbers.size, @chosen.size)
-    and ((any at in 0..count { @chosen[at] == sighting and numbers[at] == id })
-      or @ids.get(sighting) == id and every at in 0..count { @chosen[at] != sighting })
-}
-
-pub spec fn Piece.are_its_ids(self, numbers: [u32], ids: [u32]) -> Bool {
-  opaque
-
-  @sighting_of.size <= ids.size and every position, sighting in @sighting_of {
-    @is_its_id(numbers, numbers.size, sighting, ids[position])
-  }
-}
-
-// Whether `ids` are the numbers that these names have among `all`.
-pub spec fn are_ids(all: [Name], names: [Name], ids: [u32]) -> Bool {
-  ids.size == names.size and every at, id in ids { all.get(id) == names[at] }
-}
-
-pub proof fn ids_are_right(
-  piece: Piece,
-  mentioned: [Name],
-  long_names: [u8],
-  known: [Name],
-  new: [Name],
-  numbers: [u32],
-  ids: [u32],
-) {
-  require piece.has_looked_up(mentioned, long_names, known), piece.are_its_ids(numbers, ids)
-  require are_ids(known + new, names_of(piece.missing, long_names), numbers),
-    ids.size == mentioned.size
-  claim are_ids(known + new, mentioned, ids)
-
-  unfold piece.has_looked_up(mentioned, long_names, known)
-  unfold piece.are_its_ids(numbers, ids)
 }

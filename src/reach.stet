@@ -12,7 +12,7 @@ pub data Arrival { source: u32, target: u32, cause: Cause }
 pub data Meeting { source: u32, target: u32 }
 
 // Every link out of a reached lot is either an arrival, which was the first to reach its target, or
-// a meeting. A lot's arrival comes before those that leave it.
+// a meeting. A lot's arrival comes before those that leave it, and `turns` says where each is.
 pub type Reach {
   pub readonly lots: Placed,
   pub readonly starts: List<u32>,

@@ -6,8 +6,7 @@ import ./bits { Bits }
 import ./diary { CleaningEntry, Diary, TransferEntry, UseEntry }
 import ./logbook { Cleaning, Logbook, Stay }
 import ./mentions { Mentions }
-import ./names { Name, as_names }
-import ./pieces { are_ids }
+import ./names { Name, are_ids, as_names }
 import ./roster { Roster }
 import ./threads
 import ./transfers { TransferKind, Transfers }

@@ -10,8 +10,7 @@ import ./history {
 }
 import ./labels { Labels }
 import ./masks { Masks, picks_by_rule }
-import ./names { are_distinct, number_in }
-import ./pieces { are_ids }
+import ./names { are_distinct, are_ids, number_in }
 import ./reach { Reach }
 import ./routes { Routes }
 import ./rows { Rows }

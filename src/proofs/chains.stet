@@ -1,0 +1,44 @@
+part of chains
+
+internal spec fn is_place_of(history: History, routes: Routes, place: u32, name: [u8]) -> Bool {
+  routes.lot_in.get(place) is some(lot) and history.lots.all().get(lot) == name
+}
+
+spec fn is_step_to(history: History, routes: Routes, target: u32, step: Step) -> Bool {
+  hop = routes.hop_at(target)
+  routes.has_hop(hop, target)
+    and is_place_of(history, routes, hop.source, step.source)
+    and is_place_of(history, routes, target, step.target)
+    and via_for(history.equipment, hop.cause) == step.via
+}
+
+internal spec fn are_steps_along(
+  history: History,
+  routes: Routes,
+  path: [u32],
+  steps: [Step],
+) -> Bool {
+  steps.size == path.size - 1 and every number, step in steps {
+    is_step_to(history, routes, path[path.size - 2 - number], step)
+  }
+}
+
+internal proof fn steps_are_a_chain(history: History, routes: Routes, path: [u32], steps: [Step]) {
+  require routes.links == history.outputs.links(), routes.goes_back(path)
+  require are_steps_along(history, routes, path, steps)
+
+  spec source = history.name_of(routes.lot_in.get(path[path.size - 1]) else 0)
+  spec target = history.name_of(routes.lot_in.get(path[0]) else 0)
+  claim every step in steps { history.diary.shows(step.source, step.target, step.via) }
+  claim history.diary.is_chain(steps, source, target)
+
+  links_are_shown(history)
+  unfold history.diary.is_chain(steps, source, target)
+}
+
+internal spec fn via_for(equipment: [Text], cause: Int) -> Via? {
+  if cause == by_mixing { return :mixing }
+  if cause == by_splitting { return :splitting }
+  if cause == by_rework { return :rework }
+  :equipment(try equipment.get(cause - by_equipment))
+}
