@@ -110,7 +110,10 @@ pub spec fn Diary.is_chain(self, steps: [Step], source: [u8], target: [u8]) -> B
     and every step in steps { @shows(step.source, step.target, step.via) }
 }
 
-pub spec fn TransferEntry.makes(self, lot: [u8]) -> Bool { @kind.is_origin and @outputs.has(lot) }
+// This doesn't ask `is_origin`, so that a slip in that table breaks a proof.
+pub spec fn TransferEntry.makes(self, lot: [u8]) -> Bool {
+  @kind is not :rework_into and @outputs.has(lot)
+}
 
 pub spec fn Diary.has_source(self, lot: [u8]) -> Bool {
   @receipts.has(lot) or any entry in @transfers { entry.makes(lot) }
