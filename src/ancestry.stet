@@ -79,6 +79,18 @@ pub fn Ancestry.common_ingredients(self, at_least: Size = 2) -> List<Ingredient>
 
 // The missing source records that lead to any failure. Each may hide a common ingredient.
 pub fn Ancestry.gaps(self) -> List<Gap> {
+  claim every lot: Text {
+    (any gap in result { gap.lot == lot })
+      == (not @led_to(lot).is_empty()
+        and any gap in @history.gap_lots { @history.name_of(gap.0) == lot.bytes })
+  }
+
+  prove every gap in @history.gap_lots {
+    @lots.holds(gap.0) == not @led_to(@history.name_of(gap.0)).is_empty()
+  } by {
+    failures_by_name(self, gap.0)
+  }
+
   @history.name_gaps(@history.gap_lots.filter(gap => @lots.bits.has(gap.0)))
 }
 

@@ -19,7 +19,7 @@ proof fn failures_by_name(found: Ancestry, lot: u32) {
     leads_back(backward, found.history.outputs.links(), found.starts[at], lot)
   }
 
-  claim found.lots.holds(lot) or found.led_to(name).is_empty()
+  claim found.lots.holds(lot) == not found.led_to(name).is_empty()
 }
 
 proof fn mask_by_name(found: Ancestry, lot: u32, place: u32) {
