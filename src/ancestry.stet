@@ -2,7 +2,7 @@
 
 part proofs/ancestry
 
-import ./bits { Placed, is_set, nth_of_rank }
+import ./bits { Placed }
 import ./history { Gap, History, UnknownLots, leads_by_name, levels_only_join_loops }
 import ./leading { any_leads, leads, leads_back }
 import ./masks { Masks, picks_by_rule }
@@ -136,7 +136,6 @@ fn Ancestry.failure_count(self, lot: u32) -> Int {
 
   proof failures_by_name(self, lot)
   place = @lots.find(lot) else return 0
-  proof mask_by_name(self, lot, place)
   proof picks_by_rule(
     @masks.mask_at(place),
     @failures,
@@ -154,7 +153,6 @@ fn Ancestry.failures_of(self, lot: u32) -> List<Str> {
   proof failures_by_name(self, lot)
   place = @lots.find(lot) else return []
   picked = @masks.pick(place, @failures)
-  proof mask_by_name(self, lot, place)
   proof picks_by_rule(
     @masks.mask_at(place),
     @failures,

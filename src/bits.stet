@@ -121,13 +121,11 @@ pub fn Bits.share_bounds(self) -> List<Int> {
 
   var bounds: List<Int> = [0]
   for share in 0..@words.size.ceil_div(words_per_share) {
-    invariant bounds.size == share + 1
     invariant every at, bound in bounds { bound == @before_share(at) }
 
     (start, end) = (share * words_per_share, min((share + 1) * words_per_share, @words.size))
     bounds.push(bounds[share] + count_bits(@words[start..end]))
     proof rank_in_part(@words, start, end, 64 * (end - start))
-    proof rank_stops(@words, (share + 1) * words_per_share * 64)
   }
 
   bounds
@@ -148,8 +146,6 @@ pub fn Bits.list(self) -> List<u32> {
   bounds = @share_bounds()
   var numbers = List<u32>.filled(bounds[bounds.size - 1], 0)
   parallel.parts(edit numbers, bounds, (share, edit out) => {
-    invariant every place in 0..bounds[share] { numbers[place] == @member(place) }
-
     @each_in_share(share, (place, number) => {
       invariant every at in 0..place { out[at] == @member(bounds[share] + at) }
 
@@ -173,8 +169,6 @@ pub simd fn count_bits(words: [u64]) -> Int {
 
   var count = 0
   for at, word in words {
-    invariant count == rank(words, 64 * at)
-
     proof rank_in_word(words, at, 64)
     count += word.count_ones()
   }
@@ -192,7 +186,6 @@ pub inline fn each_bit(words: [u64], start: Size, end: Size, visit: fn(Int, Int)
     var rest = words[at]
     spec var next = 64 * at
     while rest != 0 {
-      invariant is_rest(words, at, next, rest)
       invariant place == rank(words, next) - rank(words, 64 * start)
 
       proof lowest_bit(words, at, next, rest)

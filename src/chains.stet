@@ -2,8 +2,7 @@
 
 part proofs/chains
 
-import ./bits { nth_of_rank }
-import ./history { History, UnknownLots, links_are_shown, reaches_by_name }
+import ./history { History, UnknownLots, reaches_by_name }
 import ./links { Cause, by_equipment, by_mixing, by_rework, by_splitting }
 import ./names { Name, number_in }
 import ./reach { Reach }
@@ -70,7 +69,6 @@ internal inline fn place_of(history: History, routes: Routes, lot: Str) -> u32? 
   claim (result is not none) == routes.lots.holds(number_in(history.lots.all(), lot))
   claim if result is some(place) { is_place_of(history, routes, place, lot) }
 
-  proof nth_of_rank(routes.lots.bits.words, number_in(history.lots.all(), lot))
   routes.lots.find(try history.lots.find(lot))
 }
 

@@ -18,8 +18,6 @@ inline fn push_nearly_in_order<T: Plain>(edit items: List<T>, item: T, time_of: 
   var at = items.size
   items.push(item)
   while at > 0 and time_of(items[at - 1]) > time_of(item) and items.size - at <= most_places_moved {
-    invariant is_permutation(items, old items + [item])
-
     items.swap(at - 1, at)
     at -= 1
   }

@@ -4,7 +4,7 @@ part proofs/gaps, proofs/history
 
 import ./bits { Bits }
 import ./chains { Step, Via, chain_along, via_for }
-import ./diary { Depth, Diary, Route }
+import ./diary { Diary, Route }
 import ./inputs { Inputs, is_moved }
 import ./leading {
   Link, any_leads_on, are_mirrored, leads, leads_back, leads_through, leads_to_itself, link_leads,
@@ -15,7 +15,7 @@ import ./links { Outputs, by_mixing, cause_of, is_recorded, link_of }
 import ./logbook { Residue, may_carry }
 import ./mentions { Mentions }
 import ./names { Name, Names, are_distinct, number_in }
-import ./origins { GapReason, Origins, can_make, find_gaps, is_empty_mix, is_output, makes }
+import ./origins { GapReason, Origins, can_make, find_gaps, is_empty_mix, makes }
 import ./reach { Reach }
 import ./records { Filed, Records, are_mentioned, are_transfers, is_set_of }
 import ./routes { Routes }

@@ -30,11 +30,7 @@ pub fn Index.with_room_for(count: Size) -> Index {
   claim result.room() >= count
 
   var slot_count = bucket_size
-  while room_in(slot_count) < count {
-    invariant slot_count > 0 and slot_count % bucket_size == 0 and is_mask(u32.wrap(slot_count - 1))
-
-    slot_count *= 2
-  }
+  while room_in(slot_count) < count { slot_count *= 2 }
 
   Index {
     buckets: List.filled(slot_count / bucket_size, [u32(0); bucket_size]),
@@ -76,10 +72,6 @@ inline fn lanes_like(bucket: Bucket, hash: u32, number_mask: u32) -> u32 {
 
   var lanes: u32 = 0
   for lane in 0..bucket_size {
-    invariant every bit in 0..32 {
-      has_bit32(lanes, bit) == (bit < lane and is_like(bucket[bit], hash, number_mask))
-    }
-
     lanes |= if is_like(bucket[lane], hash, number_mask) { u32(1) << lane } else { 0 }
   }
 
@@ -101,7 +93,6 @@ inline fn try_put(edit bucket: Bucket, slot: u32) -> Bool {
   }
 
   if vacant == 0 { return false }
-  proof lowest_lane(vacant)
   bucket[vacant.trailing_zeros()] = slot
   true
 }
@@ -185,15 +176,12 @@ pub inline fn Index.add(edit self, hash: u32, number: u32) {
   var at = @home(hash)
   spec home = at
   while not try_put(edit @buckets[at], slot) {
-    invariant 0 <= at < @buckets.size and @extends(old self)
     invariant every passed, bucket in @buckets {
       if is_passed(home, passed, at) { is_full(bucket) }
     }
 
     at = @after(at)
   }
-
-  prove is_filed_at(@buckets, home, at, slot)
 }
 
 const part_count = 3
@@ -208,18 +196,14 @@ pub fn Index.add_all(edit self, hashes: [u32], first_number: Size) {
   left_over = fill_parts(edit @buckets, hashes, first_number, @number_mask)
   spec filled = self
   for done, at in left_over {
-    invariant @extends(filled)
     invariant every earlier in 0..done {
       hashes.get(left_over[earlier]) is some(hash) and @has(hash, first_number + left_over[earlier])
     }
 
-    spec before = self
     @add(hashes[at], u32(first_number + at))
-    proof still_has(before, self)
   }
 
   proof still_has(filled, self)
-  prove every at, hash in hashes { left_over.has(at) or filled.has(hash, first_number + at) }
 }
 
 // Returns the positions of the hashes that didn't fit.
@@ -288,24 +272,15 @@ simd fn fill_part(
 
   var left_over = List<Int>(), mine = [u32(0); hashes_at_once], start = 0
   while start < hashes.size {
-    invariant keeps_all(old buckets, buckets)
-    invariant every at in 0..start { left_over.has(at) or part.is_done(buckets, at) }
-
     end = min(start + hashes_at_once, hashes.size)
     var count = 0
     for position in start..end {
-      invariant 0 <= count <= position - start
-      invariant every at in start..position {
-        part.is_done(buckets, at) or any next in 0..count { mine[next] == at }
-      }
-
       home = home_of(hashes[position], number_mask) - first_bucket
       mine[count] = u32(position)
       count += Int((home >= 0) & (home < buckets.size))
     }
 
     for next, position in mine[..count] {
-      invariant keeps_all(old buckets, buckets)
       invariant every at in 0..end {
         left_over.has(at)
           or part.is_done(buckets, at)
@@ -320,7 +295,6 @@ simd fn fill_part(
       slot = slot_for(hashes[position], u32(first_number + position), number_mask)
       home = home_of(hashes[position], number_mask) - first_bucket
       if not try_put_from(edit buckets, home, slot) { left_over.push(position) }
-      prove left_over.has(position) or part.is_done(buckets, position)
       proof stays_done(part, before, buckets)
     }
 
@@ -338,15 +312,11 @@ inline fn try_put_from(edit buckets: [Bucket], home: Int, slot: u32) -> Bool {
   }
 
   for at in home..buckets.size {
-    invariant keeps_all(old buckets, buckets)
     invariant every passed, bucket in buckets {
       if home <= passed < at { is_full(bucket) }
     }
 
-    if try_put(edit buckets[at], slot) {
-      prove is_filed_at(buckets, home, at, slot)
-      return true
-    }
+    if try_put(edit buckets[at], slot) { return true }
   }
 
   false

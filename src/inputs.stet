@@ -44,7 +44,6 @@ pub fn Inputs.of(lot_count: Size, transfers: Transfers, residues: [Residue]) -> 
 
   spec carried = draft.extras
   for number in 0..transfers.count() {
-    invariant draft.is_valid()
     invariant every lot: u32, input: u32 {
       draft.has(lot, input)
         == (is_moved(transfers, number, input, lot) or carried.has((lot, input)))
@@ -79,8 +78,6 @@ inline fn Draft.add_list(edit self, inputs: [u32], rest: [u32]) -> u32 {
 
   @end += count
   @words[@end - 1] = inputs[count - 1] | is_last
-  prove every at, input in inputs { (@used()[start + at] & ~is_last) == input }
-  prove every at in start..@end { (@used()[at] & ~is_last) == inputs[at - start] }
   proof one_more_list((old self).used(), @used())
   u32(start)
 }
@@ -93,14 +90,7 @@ inline fn Draft.give_list(edit self, start: u32, transfer: Transfer) {
       == ((old self).has(lot, input) or transfer.outputs.has(lot) and transfer.inputs.has(input))
   }
 
-  for at, output in transfer.outputs {
-    invariant @is_valid() and @used() == (old self).used()
-    invariant every lot: u32, input: u32 {
-      @has(lot, input)
-        == ((old self).has(lot, input)
-          or transfer.outputs[..at].has(lot) and transfer.inputs.has(input))
-    }
-
+  for output in transfer.outputs {
     if @first[output] == 0 {
       @first[output] = start
     } else {
@@ -121,20 +111,11 @@ fn Draft.finish(take self) -> Inputs {
   proved require @is_valid()
   claim every lot: u32, input: u32 { result.has(lot, input) == @has(lot, input) }
 
-  spec draft = self
   @words.truncate(@end)
   @extras.sort_by_int(((lot, _)) => lot)
   var inputs = Inputs { first: take @first, words: take @words }, start = 0
   extras = take @extras
-  while start < extras.size {
-    invariant 0 <= start <= extras.size and are_closed(inputs.first, inputs.words)
-    invariant every lot: u32, input: u32 {
-      draft.has(lot, input)
-        == (inputs.has(lot, input) or any at in start..extras.size { extras[at] == (lot, input) })
-    }
-
-    start = inputs.lengthen(extras, start)
-  }
+  while start < extras.size { start = inputs.lengthen(extras, start) }
 
   inputs
 }
@@ -154,8 +135,6 @@ inline fn Inputs.lengthen(edit self, extras: [(u32, u32)], start: Size) -> Size 
 
   var end = start
   while end < extras.size and extras[end].0 == lot {
-    invariant start <= end <= extras.size and every at in start..end { extras[at].0 == lot }
-    invariant is_open_after(old @words, @words) and @words.size >= old @words.size + end - start
     invariant every input: u32 {
       has_after(old @words, @words, input)
         == (lists(old @words, old_list, input) or any at in start..end { extras[at].1 == input })
@@ -182,7 +161,6 @@ inline fn copy_list(edit words: List<u32>, start: u32) {
 
   var at = Int(start)
   while at != 0 {
-    invariant 0 <= at < old words.size and is_open_after(old words, words)
     invariant every input: u32 {
       lists(old words, start, input)
         == (has_after(old words, words, input) or lists(old words, at, input))

@@ -59,7 +59,6 @@ pub fn Levels.of(inputs: Inputs) -> Levels {
 
   var level_of = List.filled(inputs.first.size, unseen), search = Search {}
   for lot in 0..level_of.size {
-    invariant level_of.size == inputs.first.size and search.is_idle(level_of)
     invariant are_settled(inputs, level_of) and every done in 0..lot { level_of[done] != unseen }
 
     if level_of[lot] != unseen { continue }
@@ -133,7 +132,6 @@ fn Search.run(edit self, inputs: Inputs, start: u32, edit level_of: [u32]) {
   claim @is_idle(level_of) and are_settled(inputs, level_of)
   claim stay_seen(old level_of, level_of) and state_of(level_of, start) != unseen
 
-  proof idle_is_right(self, inputs, level_of)
   @enter(inputs, start, edit level_of)
   while @path.last() is some(frame) {
     invariant @is_right(inputs, level_of) and are_settled(inputs, level_of)
@@ -153,20 +151,12 @@ fn Search.run(edit self, inputs: Inputs, start: u32, edit level_of: [u32]) {
       continue
     }
 
-    spec before = self
-    if state < is_open {
-      @raise(state)
-      proof raising_is_right(before, self, inputs, level_of, input)
-    } else {
-      @join_back_to(input, proof_only(inputs), level_of)
-    }
+    if state < is_open { @raise(state) } else { @join_back_to(input, proof_only(inputs), level_of) }
 
     spec joined = self
     @path[@path.size - 1].next = if word >= is_last { 0 } else { frame.next + 1 }
     proof passing_is_right(joined, self, inputs, level_of, input)
   }
-
-  proof idle_is_right(self, inputs, level_of)
 }
 
 inline fn Search.enter(edit self, inputs: Inputs, lot: u32, edit level_of: [u32]) {
@@ -197,18 +187,7 @@ inline fn Search.leave(edit self, inputs: ProofOnly<Inputs>, edit level_of: [u32
   }
 
   level = level_after(group.highest)
-  for at in Int(group.first)..@open.size {
-    invariant every other, state in level_of {
-      state
-        == if any done in group.first..at { @open[done] == other } {
-          level
-        } else {
-          (old level_of)[other]
-        }
-    }
-
-    level_of[@open[at]] = level
-  }
+  for at in Int(group.first)..@open.size { level_of[@open[at]] = level }
 
   @open.truncate(group.first)
   @groups.pop()
@@ -227,8 +206,6 @@ fn Search.join_back_to(edit self, lot: u32, inputs: ProofOnly<Inputs>, level_of:
 
   position = level_of[lot] - is_open
   while @groups[@groups.size - 1].first > position {
-    invariant @is_right(inputs, level_of) and @open == old @open and @path == old @path
-
     spec before = self
     @raise(@groups.remove(@groups.size - 1).highest)
     proof joining_is_right(before, self, inputs, level_of, lot)

@@ -101,10 +101,8 @@ pub fn Outputs.of(lot_count: Size, transfers: Transfers, residues: [Residue]) ->
     done: proof_only([]),
   }
 
-  spec starts = layout.starts
   layout.put_transfers(transfers)
   for at, residue in residues {
-    invariant layout.is_right() and layout.starts == starts
     invariant layout.done == with_residues(material, residues, at)
 
     layout.put_residue(residue)
@@ -125,21 +123,14 @@ fn count_words(lot_count: Size, transfers: Transfers, residues: [Residue]) -> Li
 
   var counts = List<u32>.filled(lot_count + 2, 0)
   transfers.each_block((start, end, lots_ahead) => {
-    invariant are_counts(counts, transfer_links(transfers, start))
-
     for lot in lots_ahead { counts.prefetch(lot + 2) }
-    for number in start..end {
-      invariant are_counts(counts, transfer_links(transfers, number))
-
-      count_transfer(edit counts, transfers, number)
-    }
+    for number in start..end { count_transfer(edit counts, transfers, number) }
   })
 
   for at, residue in residues {
     invariant are_counts(counts, with_residues(material, residues, at))
 
     counts[residue.source + 2] += 2
-    proof one_more(with_residues(material, residues, at), link_of(residue))
   }
 
   counts
@@ -168,10 +159,6 @@ fn add_up(edit counts: [u32]) -> Int {
 
   var total: u32 = 0
   for at in 0..counts.size {
-    invariant at == 0 or total == counts[at - 1]
-    invariant every done in 1..at { counts[done] == counts[done - 1] + (old counts)[done] }
-    invariant every later in at..counts.size { counts[later] == (old counts)[later] }
-
     total += counts[at]
     counts[at] = total
   }
@@ -194,8 +181,6 @@ inline fn Layout.put_transfers(edit self, transfers: Transfers) {
 
   spec starts = @starts
   transfers.each_block((start, end, lots_ahead) => {
-    invariant @is_right() and @starts == starts and @done == transfer_links(transfers, start)
-
     for lot in lots_ahead { @next.prefetch(lot + 1) }
     for lot in transfers.lots[transfers.bounds[start]..transfers.bounds[end]] {
       @words.prefetch(@next[lot + 1])
@@ -222,23 +207,14 @@ inline fn Layout.put_transfer(edit self, transfer: Transfer) {
 
   cause = cause_of(transfer.kind)
   if transfer.outputs is [output] {
-    for at, input in transfer.inputs {
-      invariant @is_right() and @starts == old @starts
-      invariant @done == with_pairs(old @done, transfer.inputs, at, transfer.outputs, cause)
-
-      proof unfold with_fan(@done, input, transfer.outputs, 1, cause) 2
-      @put_link(input, output, cause)
-    }
+    for input in transfer.inputs { @put_link(input, output, cause) }
   } else {
     input = transfer.inputs[0]
     for at, output in transfer.outputs {
-      invariant @is_right() and @starts == old @starts
       invariant @done == with_fan(old @done, input, transfer.outputs, at, cause)
 
       @put_link(input, output, cause)
     }
-
-    proof unfold with_pairs(old @done, transfer.inputs, 1, transfer.outputs, cause) 2
   }
 }
 

@@ -85,14 +85,9 @@ pub fn Logbook.residues(self, equipment_count: Size) -> List<Residue> {
     @residues_of_group(group, (equipment_count - group).ceil_div(group_count))
   })
 
-  prove every group, lists in groups { @are_residues_of_group(group, lists) }
   var all = List<Residue>()
   for equipment in 0..equipment_count {
-    invariant every residue in all { @explains(residue) }
-    invariant every done in 0..equipment { @is_covered(done, all) }
-
     more = groups[equipment % group_count][equipment / group_count][..]
-    prove @are_residues_of(equipment, more)
     proof join_residues(self, equipment, all, more)
     all.extend(more)
   }
@@ -109,7 +104,6 @@ fn Logbook.residues_of_group(self, group: Group, count: Size) -> List<List<Resid
   gather_cleanings(@cleanings, group, edit logs)
   for at in 0..count {
     invariant lists.size == at and @are_residues_of_group(group, lists) and logs.size == count
-    invariant every later in at..count { @has_log(later * group_count + group, logs[later]) }
 
     equipment = u32(at * group_count + group)
     spec unsorted = logs[at]
@@ -157,15 +151,10 @@ fn gather_cleanings(cleanings: Runs<Cleaning>, group: Group, edit logs: [Equipme
   claim every at, log in logs { has_cleanings(all, at * group_count + group, log) }
 
   for batch in 0..cleanings.batch_count() {
-    invariant every at, log in logs { log.uses == (old logs)[at].uses }
     invariant every at, log in logs { has_only_cleanings(all, at * group_count + group, log) }
-    invariant every other in all {
-      if cleanings.is_before(other, group, batch) { has_cleaning(logs, other) }
-    }
 
     run = cleanings.run(batch, group)
     for next, cleaning in run {
-      invariant every at, log in logs { log.uses == (old logs)[at].uses }
       invariant every at, log in logs { has_only_cleanings(all, at * group_count + group, log) }
       invariant every other in all {
         if cleanings.is_before(other, group, batch) { has_cleaning(logs, other) }

@@ -3,7 +3,7 @@
 part proofs/masks
 
 import graph { Graph }
-import ./bits { Placed, count_bits, each_bit, is_set, nth_set, rank, rank_is_level, set_bit }
+import ./bits { Placed, count_bits, each_bit, is_set, nth_set, rank, set_bit }
 import ./leading { Link, leads, stays_inside }
 import ./reach { Reach }
 import ./rows { Rows, connects, connects_through }
@@ -36,10 +36,7 @@ pub fn Masks.spread(take rows: Rows, reach: Reach) -> Masks {
   proved require rows.are_for(reach)
   claim result.are_for(reach.lots, reach.links, reach.start_lots)
 
-  if reach.starts.is_empty() {
-    prove not reach.lots.holds(reach.lots.bits.member(0))
-    return Masks { row_of: [], width: 0, words: [] }
-  }
+  if reach.starts.is_empty() { return Masks { row_of: [], width: 0, words: [] } }
 
   width = reach.starts.size.ceil_div(64)
   var words = seeded(rows, reach.starts, width)
@@ -49,6 +46,7 @@ pub fn Masks.spread(take rows: Rows, reach: Reach) -> Masks {
   // run can't change the result. An input that wasn't in a finished level would panic.
   share_size = words_per_share.round_up(width)
   for level in 0..rows.level_count() {
+    // The earlier levels have all their bits, and the rest still have just the starts' own.
     invariant is_spread_up_to(words, seeds, rows.inputs, width, rows.bounds[level] * width)
 
     start = rows.bounds[level] * width
@@ -70,8 +68,6 @@ fn seeded(rows: Rows, starts: [u32], width: Size) -> List<u64> {
 
   var words = List<u64>.filled(rows.inputs.node_count * width, 0)
   for bit, place in starts {
-    invariant are_seeds(words, width, rows.row_of, starts, bit)
-
     spec before = words
     set_bit(edit words, 64 * (Int(rows.row_of[place]) * width) + bit)
     proof sets_one_bit(before, words, width, rows.row_of[place], bit)
@@ -108,11 +104,6 @@ inline fn fill_share(finished: [u64], edit share: [u64], start: Size, inputs: Gr
   var row = start / width, done = 0
   while done < share.size {
     invariant 0 <= done <= share.size and start + done == row * width
-    invariant every at in 0..done {
-      is_combined(share[at], (old share)[at], finished, inputs, width, start + at)
-    }
-
-    invariant every at in done..share.size { share[at] == (old share)[at] }
 
     fill_row(finished, edit share[done..done + width], row, inputs)
     row += 1
@@ -128,12 +119,6 @@ inline fn fill_row(finished: [u64], edit mask: [u64], row: Size, inputs: Graph) 
   }
 
   combine(edit mask, finished, inputs.successors(row))
-  prove every at, word in mask {
-    is_combined(word, (old mask)[at], finished, inputs, mask.size, start + at)
-  } by {
-    divides_back(row, mask.size, at)
-    unfold is_combined(word, (old mask)[at], finished, inputs, mask.size, start + at)
-  }
 }
 
 // Adds the bits of some finished rows to a mask, a whole word at a time.

@@ -10,7 +10,7 @@ import ./index { is_passed, still_has }
 import ./links { most_lots, too_large }
 import ./names { Known, Name, Names, are_distinct, are_ids, ends_with_buffer, names_in }
 import ./offsets { Offsets }
-import ./pieces { Piece, are_valid, ids_are_right, lookahead, names_of, piece_size }
+import ./pieces { Piece, are_valid, lookahead, names_of, piece_size }
 import ./spelling { Spelling, hash_for, longest_short }
 import ./threads
 
@@ -66,11 +66,6 @@ fn Mentions.add_long(edit self, name: Str) {
 
   @waiting.push(Spelling.of_long(@long_names.size, @long_names.size + name.size))
   @long_names.extend(name)
-  prove every spelling in old @waiting {
-    spelling.is_valid(@long_names) and spelling.name(@long_names) == spelling.name(old @long_names)
-  }
-
-  prove @waiting[@waiting.size - 1].name(@long_names) == name
 }
 
 // Ends the batch. `use_ids` gets the number of the name in each mention, and how many names there
@@ -140,10 +135,6 @@ inline fn look_up_piece(
   claim piece.misses_only_new(names_of(waiting, long_names), long_names, known.all())
 
   share = waiting.chunk_up_to(number, piece_size)
-  prove share == share_of(waiting, number)
-  prove every at, name in names_of(share, long_names) {
-    name == names_of(waiting, long_names)[number * piece_size + at]
-  }
 
   piece.look_up(share, long_names, known)
 }
@@ -163,19 +154,6 @@ fn write_ids(pieces: [Piece], numbers: [List<u32>], edit ids: [u32], batch: Proo
 
     (start, end) = (number * piece_size, min((number + 1) * piece_size, ids.size))
     piece.write_ids(numbers[number], edit ids[start..end])
-    spec share = names_of(share_of(batch.waiting, number), batch.long_names)
-    proof ids_are_right(
-      piece,
-      share,
-      batch.long_names,
-      batch.known,
-      batch.new,
-      numbers[number],
-      ids[start..end],
-    )
-    prove every at in start..end { all.get(ids[at]) == mentioned[at] } by {
-      prove all.get(ids[start..end][at - start]) == share[at - start]
-    }
   }
 }
 
@@ -199,8 +177,6 @@ fn Newcomers.number(
 
   var numbers = List<List<u32>>()
   for number in 0..pieces.size {
-    invariant @is_valid(pieces, long_names) and @are_all_found()
-    invariant are_new(@names, mentioned, known.all())
     invariant numbers.size == number
       and are_numbers(known.all() + @names, pieces, long_names, numbers)
 
@@ -229,12 +205,6 @@ inline fn Newcomers.number_piece(
   first_id = known.count()
   var ids = List<u32>.filled(hashes.size, 0)
   for at, hash in hashes {
-    invariant @is_valid(pieces, long_names) and @are_all_found()
-    invariant are_new(@names, mentioned, known.all()) and (old @names).is_prefix_of(@names)
-    invariant every done in 0..at {
-      @names.get(ids[done] - first_id) == missing[done].name(long_names)
-    }
-
     if hashes.get(at + lookahead) is some(later) { @slots.prefetch(@home(later)) }
     missing.prefetch(at + lookahead)
     source = Source { piece: u32(number), at: u32(at) }
@@ -275,12 +245,10 @@ inline fn Newcomers.find_or_add(
     slot = if slot + 1 < @slots.size { slot + 1 } else { 0 }
   }
 
-  proof is_absent(self, name, slot)
   @hashes.push(hash)
   @sources.push(source)
   @names = proof_only(@names + [name])
   @slots[slot] = u32(@hashes.size)
-  proof stay_found(old self, self, name, slot)
   @hashes.size - 1
 }
 
@@ -320,9 +288,7 @@ fn append_names(
   var end = bytes.size
   bytes.grow_by(newcomers.sources.size * longest_short + long_names.size, 0)
   edit out = bytes[..]
-  prove out[..end] == old bytes
   for at, source in newcomers.sources {
-    invariant 0 <= end <= out.size and ends_with_buffer(offsets, end)
     invariant names_in(out[..end], offsets) == before + newcomers.names[..at]
 
     end = append_name(source.spelling(pieces), long_names, edit out, end, edit offsets)
@@ -355,9 +321,7 @@ inline fn append_name(
     out[start..end].copy_from(letters)
   }
 
-  prove end == start + name.size and end <= out.size
   prove out[..end] == (old out)[..start] + name
   offsets.push(end)
-  proof one_more_name((old out)[..start], old offsets, name, offsets)
   end
 }

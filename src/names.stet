@@ -75,8 +75,6 @@ pub fn Names.of_members(self, lots: Bits) -> List<Str> {
   bounds = lots.share_bounds()
   var names = List<Str>.filled(bounds[bounds.size - 1], "")
   parallel.parts(edit names, bounds, (share, edit out) => {
-    invariant every place in 0..bounds[share] { @all().get(lots.member(place)) == names[place] }
-
     lots.each_in_share(share, (place, lot) => {
       invariant every at in 0..place { @all().get(lots.member(bounds[share] + at)) == out[at] }
 
@@ -95,8 +93,6 @@ pub simd fn Names.find(self, name: Str) -> u32? {
     hash_of(name),
     id => name_in(@text, @offsets, id) is some(other) and is_same_name(name, other),
   )
-  spec id = number_in(@all(), name)
-  prove id < 0 or @index.has(hash_of(name), u32(id))
   found
 }
 

@@ -34,7 +34,6 @@ pub inline fn Offsets.push(edit self, end: Size) {
 
   while end >> 32 > @carries.size {
     invariant @carries.is_sorted() and every carry in @carries { carry <= @lows.size }
-    invariant @carries.size <= max(end >> 32, old @carries.size)
     invariant every at in 0..@lows.size {
       @carries.count(carry => carry <= at) == (old @carries).count(carry => carry <= at)
     }
@@ -59,7 +58,5 @@ fn Offsets.far_offset(self, at: Int) -> Int {
 
   passed = @carries.partition_point(carry => carry <= at)
   prove @carries[..passed].count(carry => carry <= at) == passed
-  prove @carries[passed..].count(carry => carry <= at) == 0
-  prove @carries.count(carry => carry <= at) == passed
   (passed << 32) + @lows[at]
 }

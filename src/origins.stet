@@ -56,12 +56,7 @@ fn read_sources(received: Bits, transfers: Transfers, edit reasons: Map<u32, Gap
 
   var has_source = copy received
   for number in 0..transfers.count() {
-    invariant every lot: Int {
-      has_source.holds(lot) == (received.holds(lot) or is_output(transfers, number, lot))
-    }
-
     invariant every lot: u32 { reasons.has(lot) == is_empty_mix(transfers, number, lot) }
-    invariant every _, reason in reasons { reason is :no_inputs }
 
     recipe = transfers.at(number)
     if not recipe.kind.is_origin { continue }
@@ -121,8 +116,6 @@ fn Making.run(transfers: Transfers, take starts: Bits, lot_count: Size) -> Makin
     if not transfers.kinds[number].is_origin { continue }
     making.attempt(transfers, u32(number), 0)
     while making.woken.pop() is some(at) {
-      invariant making.starts == given and making.is_sound(transfers)
-
       waiter = making.waiters[at]
       if waiter.next is some(next) { making.woken.push(next) }
       making.attempt(transfers, waiter.recipe, waiter.ready)
@@ -138,8 +131,6 @@ inline fn Making.attempt(edit self, transfers: Transfers, number: u32, ready: u3
 
   recipe = transfers.at(number)
   for at in Int(ready)..recipe.inputs.size {
-    invariant identical(self, old self) and is_ready(transfers, @made, number, at)
-
     input = recipe.inputs[at]
     if @made.has(input) { continue }
     @awaited.add(input)

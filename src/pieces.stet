@@ -3,7 +3,7 @@
 part proofs/pieces
 
 import ./index { Index }
-import ./names { Known, Name, are_ids, number_in }
+import ./names { Known, Name }
 import ./spelling { Spelling, hash_for }
 
 pub const piece_size = 8192
@@ -40,13 +40,8 @@ pub fn Piece.look_up(edit self, spellings: [Spelling], long_names: [u8], known: 
   @chosen.grow_to(count, 0)
   likely = guess_ids(known.index, @hashes[..count], edit @ids, edit @chosen)
   confirm_ids(known, spellings, long_names, @positions, @hashes, @chosen[..likely], edit @ids)
-  prove every sighting, id in @ids { is_id(known.all(), mentioned[@positions[sighting]], id) } by {
-    number = number_in(known.all(), mentioned[@positions[sighting]])
-    prove number < 0 or known.index.has(@hashes[sighting], u32(number))
-  }
 
   @list_missing(spellings)
-  proof unfold @has_looked_up(mentioned, long_names, known.all())
 }
 
 // Finds the sightings and their hashes, and returns how many there are.
@@ -68,13 +63,7 @@ inline fn Piece.sight(edit self, spellings: [Spelling], long_names: [u8]) -> Int
   @sighting_of.truncate(spellings.size)
   @positions.grow_to(spellings.size, 0)
   count = find_sightings(spellings, long_names, @hashes, edit @sighting_of, edit @positions)
-  for at, position in @positions[..count] {
-    invariant @hashes.size == spellings.size
-    invariant every done in 0..at { @hashes[done] == hash_for(mentioned[@positions[done]]) }
-    invariant every later in at..@hashes.size { @hashes[later] == hash_for(mentioned[later]) }
-
-    @hashes[at] = @hashes[position]
-  }
+  for at, position in @positions[..count] { @hashes[at] = @hashes[position] }
 
   count
 }
@@ -101,26 +90,13 @@ inline fn Piece.list_missing(edit self, spellings: [Spelling]) {
 
   var count = 0
   for sighting, id in @ids {
-    invariant 0 <= count <= @chosen.size
-    invariant every at in 0..count { @ids.get(@chosen[at]) == not_found }
-    invariant every done in 0..sighting {
-      @ids[done] != not_found or any at in 0..count { @chosen[at] == done }
-    }
-
     @chosen[count] = u16(sighting)
     count += Int(id == not_found)
   }
 
   @missing.clear()
   @missing_hashes.clear()
-  for next, sighting in @chosen[..count] {
-    invariant @missing.size == next and @missing_hashes.size == next
-    invariant every at, spelling in @missing {
-      @hashes.get(@chosen[at]) == @missing_hashes[at]
-        and @positions.get(@chosen[at]) is some(position)
-        and spellings.get(position) == spelling
-    }
-
+  for sighting in @chosen[..count] {
     @missing.push(spellings[@positions[sighting]])
     @missing_hashes.push(@hashes[sighting])
   }
@@ -150,7 +126,6 @@ fn find_sightings(
   }
 
   for position, spelling in spellings {
-    invariant every at, earlier in sighting_of { earlier <= at }
     invariant every at in 0..position { mentioned[sighting_of[at]] == mentioned[at] }
 
     earlier = Int(sighting_of[position])
@@ -158,13 +133,9 @@ fn find_sightings(
     sighting_of[position] = u16(position + (earlier - position) * is_repeat)
   }
 
-  // Then the sightings are counted off, and a repeat gets the count of the mention before it.
-  spec earlier_of = sighting_of
   var count = 0
   for position in 0..spellings.size {
     invariant 0 <= count <= min(position, positions.size)
-    invariant every at in 0..count { at <= positions[at] < position }
-    invariant every at in position..spellings.size { sighting_of[at] == earlier_of[at] }
     invariant every at in 0..position {
       sighting_of[at] < count and mentioned[positions[sighting_of[at]]] == mentioned[at]
     }
@@ -193,12 +164,6 @@ simd fn guess_ids(index: Index, hashes: [u32], edit ids: [u32], edit likely: [u1
 
   var count = 0
   for sighting, hash in hashes {
-    invariant 0 <= count <= likely.size and every at in 0..count { likely[at] < hashes.size }
-    invariant every done in 0..sighting {
-      (ids[done] == not_found and index.lacks(hashes[done]))
-        or any at in 0..count { likely[at] == done }
-    }
-
     if sighting + lookahead < hashes.size { index.prefetch(hashes[sighting + lookahead]) }
     guess = index.guess(hash)
     is_likely = guess.has_match | guess.is_full
@@ -237,14 +202,6 @@ simd fn confirm_ids(
   }
 
   for at, sighting in likely {
-    invariant every done in 0..at {
-      is_id(known.all(), mentioned[positions[likely[done]]], ids[likely[done]])
-    }
-
-    invariant every changed, id in ids {
-      id == (old ids)[changed] or any other in likely { other == changed }
-    }
-
     if at + lookahead < likely.size { known.offsets.prefetch(ids[likely[at + lookahead]]) }
     if at + lookahead / 2 < likely.size and ids[likely[at + lookahead / 2]] != not_found {
       (start, end) = known.offsets.span(ids[likely[at + lookahead / 2]])
@@ -268,8 +225,6 @@ inline fn search(known: Known, spelling: Spelling, long_names: [u8], hash: u32) 
   proved require known.is_valid() and spelling.is_valid(long_names) and hash == hash_for(name)
   claim is_id(known.all(), name, result)
 
-  spec number = number_in(known.all(), name)
-  prove number < 0 or known.index.has(hash, u32(number))
   known.index.find(hash, id => is_spelled(known, id, spelling, long_names)) else not_found
 }
 
@@ -285,12 +240,5 @@ pub fn Piece.write_ids(self, numbers: [u32], edit out: [u32]) {
     ids[sighting] = numbers[at]
   }
 
-  for position, sighting in @sighting_of {
-    invariant position <= out.size
-    invariant every done in 0..position {
-      @is_its_id(numbers, numbers.size, @sighting_of[done], out[done])
-    }
-
-    out[position] = ids[sighting]
-  }
+  for position, sighting in @sighting_of { out[position] = ids[sighting] }
 }

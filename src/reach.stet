@@ -3,8 +3,8 @@
 
 part proofs/reach
 
-import ./bits { Bits, Placed, nth_of_rank }
-import ./leading { Link, any_leads, any_leads_on, leads, leads_to_itself, stays_inside }
+import ./bits { Bits, Placed }
+import ./leading { Link, any_leads, any_leads_on, leads, stays_inside }
 import ./links { Cause, Linked, most_lots }
 
 pub data Arrival { source: u32, target: u32, cause: Cause }
@@ -49,7 +49,7 @@ inline fn Search.run<L: Linked>(table: L, starts: [u32]) -> Search {
   var search = Search.at_starts(table.lot_count(), starts, proof_only(table.links()))
   var next = 0
   while next < starts.size + search.arrivals.size {
-    invariant 0 <= next <= starts.size + search.arrivals.size
+    // All that's been reached has a chain, and only the lots in the queue have links to follow.
     invariant search.is_sound(table.links(), starts)
     invariant every link in table.links() {
       if search.has_left(starts, next, link.source) { search.has_followed(link) }
@@ -75,9 +75,7 @@ fn Search.at_starts(lot_count: Size, starts: [u32], links: ProofOnly<List<Link>>
 
   var reached = Bits.with_room_for(lot_count)
   reached.add_all(starts)
-  prove every start in starts { any_leads(links, starts, start) } by {
-    leads_to_itself(links, start)
-  }
+  prove every start in starts { any_leads(links, starts, start) }
 
   Search { reached, turns: proof_only(first_turns(reached)) }
 }
@@ -91,8 +89,6 @@ inline fn Search.leave<L: Linked>(edit self, table: L, source: u32, starts: Proo
 
   var cursor = table.cursor_at(source)
   while table.next_link(edit cursor) is some((target, cause)) {
-    invariant cursor.source == source and @reached.holds(source)
-    invariant @is_sound(table.links(), starts) and @continues(old self)
     invariant every link: Link {
       if table.links_ahead(cursor).has(link) { table.links().has(link) }
     }

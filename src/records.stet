@@ -101,7 +101,6 @@ pub fn Records.new() -> Records {
 pub fn Records.receive(edit self, lot: Str) {
   claim @diary == Diary { ..old @diary, receipts: old @diary.receipts + [lot.bytes] }
 
-  proof picks_one_more(@lots.batch(), @unfiled.is_moved, lot, false)
   @unfiled.receipts.push(@lots.add(lot))
   @unfiled.is_moved = proof_only(@unfiled.is_moved + [false])
   @diary = proof_only(Diary { ..@diary, receipts: @diary.receipts + [lot.bytes] })
@@ -146,7 +145,6 @@ pub fn Records.use_equipment(edit self, equipment: Str, lot: Str, start: Moment,
     == if fails { old @diary } else { Diary { ..old @diary, uses: old @diary.uses + [use] } }
 
   if end < start { fail EndsBeforeStart { equipment, lot } }
-  proof picks_one_more(@lots.batch(), @unfiled.is_moved, lot, false)
   @unfiled.stays.push(Stay {
     equipment: @equipment.number_of(equipment),
     lot: @lots.add(lot),
@@ -174,7 +172,6 @@ pub fn Records.clean(edit self, equipment: Str, time: Moment) {
 pub fn Records.finish(edit self, batch: Str) {
   claim @diary == Diary { ..old @diary, finishes: old @diary.finishes + [batch.bytes] }
 
-  proof picks_one_more(@lots.batch(), @unfiled.is_moved, batch, false)
   @unfiled.finishes.push(@lots.add(batch))
   @unfiled.is_moved = proof_only(@unfiled.is_moved + [false])
   @diary = proof_only(Diary { ..@diary, finishes: @diary.finishes + [batch.bytes] })
@@ -190,7 +187,6 @@ inline fn Records.transfer(edit self, kind: TransferKind, inputs: [Str], outputs
   @filed.transfers.announce(kind, inputs.size + outputs.size)
   spec entry = TransferEntry { kind, inputs, outputs }
   proof announces_one_more(old @filed.transfers, @filed.transfers, @moved, @diary.transfers, entry)
-  proof still_mentioned(@diary, entry, @lots.numbered(), (old @lots).batch())
   @moved = proof_only(@moved + entry.inputs + entry.outputs)
   @diary = proof_only(@diary.with_transfer(kind, inputs, outputs))
   @file_if_due()
@@ -204,15 +200,7 @@ inline fn mention_moved(edit lots: Mentions, edit is_moved: ProofOnly<List<Bool>
   claim every at, flag in is_moved { flag == ((old is_moved).get(at) else true) }
   claim picked(lots.batch(), is_moved) == picked((old lots).batch(), old is_moved) + added
 
-  for done, name in names {
-    invariant lots.numbered() == (old lots).numbered()
-    invariant lots.batch() == (old lots).batch() + added[..done]
-      and is_moved.size == lots.batch().size
-    invariant every at, flag in is_moved { flag == ((old is_moved).get(at) else true) }
-    invariant picked(lots.batch(), is_moved)
-      == picked((old lots).batch(), old is_moved) + added[..done]
-
-    proof picks_one_more(lots.batch(), is_moved, name, true)
+  for name in names {
     lots.add(name)
     is_moved = proof_only(is_moved + [true])
   }
@@ -290,15 +278,7 @@ inline fn mark(edit lots: Bits, mentions: [u32], lot_of: [u32], lot_count: Size)
   claim has_marked(old lots, lots, mentions, lot_of)
 
   lots.make_room_for(lot_count)
-  for at, mention in mentions {
-    invariant every lot: Int {
-      lots.holds(lot)
-        == ((old lots).holds(lot)
-          or any done in 0..at { lot_of.get(mentions[done]) is some(id) and id == lot })
-    }
-
-    lots.add(lot_of[mention])
-  }
+  for mention in mentions { lots.add(lot_of[mention]) }
 }
 
 inline fn Unfiled.strike_out(self, edit lot_of: [u32]) {
@@ -316,18 +296,7 @@ inline fn strike_out<T>(edit lot_of: [u32], items: [T], mention_of: pure fn(T) -
     lot == if any item in items { mention_of(item) == at } { not_moved } else { (old lot_of)[at] }
   }
 
-  for next, item in items {
-    invariant every at, lot in lot_of {
-      lot
-        == if any done in 0..next { mention_of(items[done]) == at } {
-          not_moved
-        } else {
-          (old lot_of)[at]
-        }
-    }
-
-    lot_of[mention_of(item)] = not_moved
-  }
+  for item in items { lot_of[mention_of(item)] = not_moved }
 }
 
 fn append_moved(edit lots: List<u32>, lot_of: [u32]) {
@@ -335,10 +304,7 @@ fn append_moved(edit lots: List<u32>, lot_of: [u32]) {
 
   var end = lots.size
   lots.grow_by(lot_of.size, 0)
-  for at, lot in lot_of {
-    invariant 0 <= end <= lots.size
-    invariant lots[..end] == old lots + lot_of[..at].filter(other => other != not_moved)
-
+  for lot in lot_of {
     lots[end] = lot
     end += Int(lot != not_moved)
   }

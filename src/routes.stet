@@ -105,7 +105,6 @@ pub inline fn Routes.path_back_from(self, place: u32) -> List<u32> {
   loop {
     spec turn = @turns.get(at) else 0
 
-    invariant (path + [at]).first() == place and @goes_back(path + [at])
     decreases max(turn + 1, 0)
 
     path.push(at)

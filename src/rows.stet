@@ -7,7 +7,7 @@ part proofs/rows
 
 import graph { Graph, UnionFind }
 import ./bits { Bits }
-import ./leading { Link, leads, leads_through, leads_to_itself, link_leads }
+import ./leading { Link, leads, leads_through, link_leads }
 import ./levels { Levels }
 import ./reach { Reach }
 
@@ -133,7 +133,6 @@ fn Junctions.loops(self, level_of: [Int], reach: ProofOnly<Reach>) -> List<Size>
 
   claim @have_loops(reach, result)
 
-  proof all_connect_to_themselves(reach)
   var loops = UnionFind.new()
   for (source, target) in @feeds {
     invariant every junction in 0..@places.size {
@@ -163,11 +162,7 @@ fn Order.of(level_of: [Int], loop_of: [Size]) -> Order {
   claim result.is_for(loop_of)
 
   var sorted = List.filled_by(loop_of.size, junction => u32(junction))
-  spec unsorted = sorted
   sorted.sort_by_int(junction => level_of[junction])
-  prove every junction in 0..loop_of.size {
-    sorted.has(unsorted[junction]) and unsorted[junction] == junction
-  }
 
   var row_of_loop = List<u32?>.filled(loop_of.size, none)
   var order = Order {
@@ -199,9 +194,6 @@ fn Order.of(level_of: [Int], loop_of: [Size]) -> Order {
   }
 
   order.bounds.push(order.count)
-  prove every junction in 0..loop_of.size { order.has_row_for(loop_of, junction) } by {
-    prove order.has_row_for(loop_of, unsorted[junction])
-  }
 
   order
 }
@@ -211,10 +203,6 @@ fn Order.inputs(self, feeds: [(u32, u32)]) -> Graph {
 
   var edges = List<(Int, Int)>()
   for at, (source, target) in feeds {
-    invariant every edge in edges {
-      any feed in feeds { edge == @edge_for(feed) }
-    }
-
     invariant every done in 0..at {
       spec edge = @edge_for(feeds[done])
       edge.0 == edge.1 or edges.has(edge)
@@ -224,11 +212,6 @@ fn Order.inputs(self, feeds: [(u32, u32)]) -> Graph {
   }
 
   inputs = Graph.from_edges(@count, edges) else panic("there are no more rows than lots")
-  prove every row in 0..@count {
-    every input: u32 { inputs.successors(row).has(input) == edges.has((row, input)) }
-  } by {
-    prove inputs.successors(row).has(input) == inputs.has_edge(row, input)
-  }
 
   inputs
 }

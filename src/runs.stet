@@ -132,9 +132,7 @@ inline fn group_starts<T: Plain + Grouped>(batch: [T]) -> List<Int> {
   }
 
   for group, size in sizes {
-    invariant starts.size == group + 1 and starts.is_sorted() and starts[0] == 0
     invariant starts[group] == sizes[..group].sum()
-    invariant every done in 0..group { starts[done + 1] == starts[done] + sizes[done] }
 
     starts.push(starts[group] + size)
   }

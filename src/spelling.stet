@@ -63,7 +63,6 @@ pub inline fn Spelling.of_short(name: [u8]) -> Spelling {
   }
 
   proof {
-    loads_bytes(name, 0)
     loads_bytes(name, min(8, size - 8))
     loads_bytes(name, size - 8)
   }

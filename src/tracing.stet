@@ -194,7 +194,6 @@ pub fn Trace.last_step_to(self, lot: Str) -> Step? {
   place = try @place_of(lot)
   path = [place, (try @routes.hop_to(place)).source]
   var steps = @steps_along(path)
-  proof steps_are_a_chain(@history, @routes, path, steps)
   proof placed_is_flagged(self, path[1], steps[0].source)
   steps.pop()
 }

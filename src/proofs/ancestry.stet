@@ -14,25 +14,10 @@ proof fn failures_by_name(found: Ancestry, lot: u32) {
     found.history.diary.leads(name, failure) == leads(backward, found.starts[at], lot)
   } by {
     leads_by_name(found.history, lot, failure)
-    prove number_in(found.history.lots.all(), failure) == found.starts[at]
-    leads_back(found.history.outputs.links(), backward, lot, found.starts[at])
     leads_back(backward, found.history.outputs.links(), found.starts[at], lot)
   }
 
   claim found.lots.holds(lot) == not found.led_to(name).is_empty()
-}
-
-proof fn mask_by_name(found: Ancestry, lot: u32, place: u32) {
-  require lot < found.history.lots.all().size, found.lots.holds(lot), place == found.lots.place(lot)
-  claim every bit: Int {
-    is_set(found.masks.mask_at(place), bit)
-      == (0 <= bit < found.failures.size
-        and found.history.diary.leads(found.history.name_of(lot), found.failures[bit]))
-  }
-
-  failures_by_name(found, lot)
-  nth_of_rank(found.lots.bits.words, lot)
-  unfold found.masks.are_for(found.lots, found.history.inputs.links(), found.starts)
 }
 
 proof fn ingredients_by_name(

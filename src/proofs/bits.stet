@@ -21,8 +21,6 @@ pub proof fn rank_is_level(words: [u64], low: Int, high: Int) {
 pub proof fn rank_stops(words: [u64], number: Int) {
   about rank(words, number)
   claim if number >= 64 * words.size { rank(words, number) == rank(words, 64 * words.size) }
-
-  if number >= 64 * words.size { rank_is_level(words, 64 * words.size, number) }
 }
 
 proof fn rank_in_part(words: [u64], start: Int, end: Int, number: Int) {
@@ -82,9 +80,6 @@ proof fn lowest_bit(words: [u64], at: Int, next: Int, rest: u64) {
   }
 
   lowest_in_word(rest)
-  prove every number in next..found { not is_set(words, number) } by {
-    prove not has_bit(rest, number % 64)
-  }
 
   rank_is_level(words, next, found)
   nth_of_rank(words, found)

@@ -31,9 +31,6 @@ internal proof fn steps_are_a_chain(history: History, routes: Routes, path: [u32
   spec target = history.name_of(routes.lot_in.get(path[0]) else 0)
   claim every step in steps { history.diary.shows(step.source, step.target, step.via) }
   claim history.diary.is_chain(steps, source, target)
-
-  links_are_shown(history)
-  unfold history.diary.is_chain(steps, source, target)
 }
 
 internal spec fn via_for(equipment: [Text], cause: Int) -> Via? {

@@ -43,11 +43,7 @@ proof fn gaps_are_right(diary: Diary, lots: [Name], filed: Filed, found: Origins
       and diary.has_empty_mix(name) == is_empty_mix(filed.transfers, count, u32(lot))
   } by {
     sources_by_number(diary, lots, filed, lot)
-    prove diary.has_source(name)
-      == (filed.received.holds(lot) or is_output(filed.transfers, count, lot))
   }
-
-  unfold are_its_gaps(diary, lots, found.gaps)
 }
 
 proof fn gaps_by_name(history: History, gaps: [Gap]) {
@@ -97,8 +93,6 @@ proof fn made_is_accounted_for(
     }
   } by {
     sources_by_number(diary, lots, filed, lot)
-    prove not is_empty_mix(filed.transfers, diary.transfers.size, u32(lot))
-    prove not found.gaps.has((u32(lot), :no_record))
   }
 
   if steps > 0 {
@@ -140,20 +134,10 @@ proof fn rest_are_accounted_for(
     }
   } by {
     link = Link { source: input, target: output, cause: cause_of(kind) }
-    prove is_recorded(transfers, residues, link)
     any_leads_on(from_gaps.links, from_gaps.starts, link)
   }
 
   made_is_accounted_for(diary, lots, filed, found, doubted, found.depth.steps)
-  prove every lot, name in lots { doubted.holds(lot) or diary.accounts_for(name) } by {
-    depth_accounts(diary, name, found.depth)
-  }
-}
-
-proof fn depth_accounts(diary: Diary, lot: [u8], depth: Depth) {
-  claim if diary.accounts_within(lot, depth.steps) { diary.accounts_for(lot) }
-
-  unfold diary.accounts_for(lot)
 }
 
 internal proof fn clear_is_accounted_for(history: History, name: [u8]) {
@@ -171,7 +155,5 @@ internal proof fn clear_is_accounted_for(history: History, name: [u8]) {
     prove every start in routes.starts { not leads(routes.links, start, middle) } by {
       leads_through(routes.links, start, middle, lot)
     }
-
-    prove not routes.lots.holds(middle)
   }
 }

@@ -50,44 +50,6 @@ proof fn carries_by_number(diary: Diary, lots: [Name], equipment: [Text], filed:
   }
 }
 
-proof fn residue_is_shown(
-  diary: Diary,
-  lots: [Name],
-  equipment: [Text],
-  filed: Filed,
-  residue: Residue,
-) {
-  require is_numbered(diary, lots, equipment, filed), filed.logbook.explains(residue)
-  claim is_shown(diary, lots, equipment, link_of(residue))
-
-  carries_by_number(diary, lots, equipment, filed)
-  prove residue.source < lots.size
-    and residue.target < lots.size
-    and residue.equipment < equipment.size
-  unfold diary.shows(
-    lots[residue.source],
-    lots[residue.target],
-    :equipment(equipment[residue.equipment]),
-  )
-}
-
-proof fn transfer_is_shown(
-  diary: Diary,
-  lots: [Name],
-  equipment: [Text],
-  filed: Filed,
-  link: Link,
-) {
-  require is_numbered(diary, lots, equipment, filed), is_recorded(filed.transfers, [], link)
-  claim is_shown(diary, lots, equipment, link)
-
-  prove 0 <= link.source < lots.size and 0 <= link.target < lots.size
-
-  if via_for(equipment, link.cause) is some(via) {
-    unfold diary.shows(lots[link.source], lots[link.target], via)
-  }
-}
-
 spec fn are_links_of(filed: Filed, equipment_count: Int, residues: [Residue], all: [Link]) -> Bool {
   (every link: Link {
     all.has(link) == is_recorded(filed.transfers, residues, link)
@@ -118,13 +80,10 @@ proof fn step_is_linked(
   } by {
     link = Link { source, target, cause: cause_of(entry.kind) }
     prove any input in filed.transfers.inputs_of(number) { input == source }
-    prove any output in filed.transfers.outputs_of(number) { output == target }
-    prove is_recorded(filed.transfers, residues, link)
     link_leads(all, link)
   }
 
   carried = residues.map(residue => link_of(residue))
-  prove every link in carried { all.has(link) }
   still_leads(carried, all, source, target)
   prove every first, earlier in diary.uses {
     every second, later in diary.uses {
@@ -140,8 +99,6 @@ proof fn step_is_linked(
     prove stays[first].lot == source and stays[second].lot == target
     prove filed.logbook.is_covered(stays[first].equipment, residues)
   }
-
-  unfold diary.feeds(lots[source], lots[target])
 }
 
 proof fn links_are_right(
@@ -157,16 +114,6 @@ proof fn links_are_right(
   claim are_its_lots(diary, lots)
   claim are_its_links(diary, lots, equipment, all)
 
-  prove every residue in residues { is_shown(diary, lots, equipment, link_of(residue)) } by {
-    residue_is_shown(diary, lots, equipment, filed, residue)
-  }
-
-  prove every link in all { is_shown(diary, lots, equipment, link) } by {
-    if is_recorded(filed.transfers, [], link) {
-      transfer_is_shown(diary, lots, equipment, filed, link)
-    }
-  }
-
   prove every source, from in lots {
     every target, to in lots {
       if diary.feeds(from, to) { leads(all, source, target) }
@@ -174,15 +121,11 @@ proof fn links_are_right(
   } by {
     step_is_linked(diary, lots, equipment, filed, residues, all, source, target)
   }
-
-  unfold are_its_links(diary, lots, equipment, all)
 }
 
 proof fn route_leads(diary: Diary, route: Route, source: [u8], target: [u8]) {
   require diary.is_route(route.lots, source, target)
   claim diary.leads(source, target)
-
-  unfold diary.leads(source, target)
 }
 
 proof fn route_goes_on(diary: Diary, source: [u8], middle: [u8], target: [u8], via: Via) {
@@ -203,19 +146,6 @@ proof fn route_goes_on(diary: Diary, source: [u8], middle: [u8], target: [u8], v
   unfold diary.leads(source, middle)
 }
 
-internal proof fn links_are_shown(history: History) {
-  claim every link in history.outputs.links() {
-    is_shown(history.diary, history.lots.all(), history.equipment, link)
-  }
-
-  unfold are_its_links(
-    history.diary,
-    history.lots.all(),
-    history.equipment,
-    history.outputs.links(),
-  )
-}
-
 proof fn route_is_linked(history: History, route: [Name], source: Int, target: [u8]) {
   spec lots = history.lots.all()
 
@@ -229,8 +159,6 @@ proof fn route_is_linked(history: History, route: [Name], source: Int, target: [
     middle = route[route.size - 2]
     route_is_linked(history, route[..route.size - 1], source, middle)
     prove history.diary.feeds(middle, target)
-    prove lots.has(target) by { unfold history.diary.feeds(middle, target) }
-    unfold are_its_links(history.diary, lots, history.equipment, all)
     leads_through(all, source, number_in(lots, middle), number_in(lots, target))
   }
 }
@@ -253,11 +181,8 @@ internal proof fn leads_by_name(history: History, source: Int, target: [u8]) {
     } by {
       route_is_linked(history, route.lots, source, target)
     }
-
-    unfold diary.leads(lots[source], target)
   }
 
-  links_are_shown(history)
   route_leads(diary, Route { lots: [lots[source]] }, lots[source], lots[source])
   prove every link in all {
     if history.reaches(source, link.source) { history.reaches(source, link.target) }
@@ -306,8 +231,6 @@ proof fn inputs_mirror_outputs(
 
   prove every link in all {
     inputs.links().has(Link { source: link.target, target: link.source, cause: by_mixing })
-  } by {
-    prove inputs.has(u32(link.target), u32(link.source))
   }
 
   prove every link in inputs.links() {
@@ -322,9 +245,6 @@ proof fn inputs_mirror_outputs(
       }
     }
   }
-
-  unfold are_mirrored(all, inputs.links())
-  unfold are_mirrored(inputs.links(), all)
 }
 
 internal proof fn levels_only_join_loops(history: History) {
@@ -342,9 +262,5 @@ internal proof fn levels_only_join_loops(history: History) {
     level_chain_loops(levels, history.inputs, link.source, link.target)
     level_chain_loops(levels, history.inputs, link.target, link.source)
     leads_back(forward, backward, link.source, link.target)
-    leads_back(backward, forward, link.source, link.target)
   }
-
-  unfold levels.only_join_loops(forward)
-  unfold levels.only_join_loops(backward)
 }

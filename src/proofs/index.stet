@@ -91,7 +91,6 @@ proof fn goes_on(index: Index, hash: u32, at: Int) {
     }
   } by {
     slot_reads_back(hash, number, index.number_mask)
-    prove 0 <= home_of(hash, index.number_mask) < index.buckets.size
   }
 }
 
@@ -122,13 +121,4 @@ proof fn filed_by_part(part: Part, buckets: [Bucket], end: Int, at: Int) {
   require 0 <= part.first_bucket <= home_of(part.hashes[at], part.number_mask) < end <= buckets.size
   require part.is_done(buckets[part.first_bucket..end], at)
   claim is_filed(buckets, part.number_mask, part.hashes[at], part.first_number + at)
-
-  unfold part.is_done(buckets[part.first_bucket..end], at)
-  home = home_of(part.hashes[at], part.number_mask)
-  slot = slot_for(part.hashes[at], u32(part.first_number + at), part.number_mask)
-  prove every inside in home - part.first_bucket..end - part.first_bucket {
-    if is_filed_at(buckets[part.first_bucket..end], home - part.first_bucket, inside, slot) {
-      is_filed_at(buckets, home, part.first_bucket + inside, slot)
-    }
-  }
 }

@@ -54,15 +54,6 @@ proof fn list_stays(before: [u32], after: [u32], at: Int, input: u32) {
   if at + 1 < before.size { list_stays(before, after, at + 1, input) }
 }
 
-proof fn last_list(words: [u32], start: Int, input: u32) {
-  decreases words.size - start
-  require 0 < start <= words.size, every at in start..words.size - 1 { words[at] < is_last }
-  claim lists(words, start, input)
-    == any at in start..words.size { (words[at] & ~is_last) == input }
-
-  if start < words.size { last_list(words, start + 1, input) }
-}
-
 proof fn one_more_list(before: [u32], after: [u32]) {
   require is_closed(before), before.is_prefix_of(after)
   require every at in before.size..after.size - 1 { after[at] < is_last }
@@ -75,7 +66,5 @@ proof fn one_more_list(before: [u32], after: [u32]) {
   claim every input: u32 {
     lists(after, before.size, input)
       == any at in before.size..after.size { (after[at] & ~is_last) == input }
-  } by {
-    last_list(after, before.size, input)
   }
 }

@@ -2,15 +2,9 @@ part of leading
 
 proof fn chain_leads(links: [Link], chain: Chain, source: Int, target: Int) {
   claim if is_chain(links, chain.steps, source, target) { leads(links, source, target) }
-
-  unfold leads(links, source, target)
 }
 
-pub proof fn leads_to_itself(links: [Link], lot: Int) {
-  claim leads(links, lot, lot)
-
-  chain_leads(links, Chain { steps: [] }, lot, lot)
-}
+pub proof fn leads_to_itself(links: [Link], lot: Int) { claim leads(links, lot, lot) }
 
 pub proof fn leads_on(links: [Link], source: Int, link: Link) {
   claim if links.has(link) and leads(links, source, link.source) {
@@ -60,8 +54,6 @@ pub proof fn stays_inside(links: [Link], is_inside: fn(Int) -> Bool, source: Int
   } by {
     chain_stays_inside(links, is_inside, chain.steps, source, target)
   }
-
-  unfold leads(links, source, target)
 }
 
 pub proof fn leads_through(links: [Link], source: Int, middle: Int, target: Int) {
@@ -81,7 +73,6 @@ pub proof fn leads_through(links: [Link], source: Int, middle: Int, target: Int)
 pub proof fn link_leads(links: [Link], link: Link) {
   claim if links.has(link) { leads(links, link.source, link.target) }
 
-  leads_to_itself(links, link.source)
   leads_on(links, link.source, link)
 }
 
@@ -117,11 +108,9 @@ pub proof fn leads_back(links: [Link], others: [Link], source: Int, target: Int)
   prove every other in others {
     if leads(others, other.target, source) { leads(others, other.source, source) }
   } by {
-    link_leads(others, other)
     leads_through(others, other.source, other.target, source)
   }
 
-  unfold are_mirrored(links, others)
   leads_to_itself(others, source)
   stays_inside(links, lot => leads(others, lot, source), source, target)
 }

@@ -119,26 +119,17 @@ spec fn Search.lead_to(self, inputs: Inputs, target: u32) -> Bool {
   every lot in @open { leads(inputs.links(), lot, target) }
 }
 
-proof fn idle_is_right(search: Search, inputs: Inputs, level_of: [u32]) {
-  claim search.is_idle(level_of) == (search.is_right(inputs, level_of) and search.path.is_empty())
-
-  unfold search.is_right(inputs, level_of)
-}
-
 proof fn all_lead_to(search: Search, inputs: Inputs, level_of: [u32], input: u32) {
   require search.is_right(inputs, level_of)
   require search.path.last() is some(frame) and lists(inputs.words, frame.next, input)
   claim search.lead_to(inputs, input)
 
-  unfold search.is_right(inputs, level_of)
-  unfold search.is_connected(inputs)
   top = search.path[search.path.size - 1].lot
   first = search.open[search.groups[search.groups.size - 1].first]
   link_leads(inputs.links(), Link { source: top, target: input, cause: by_mixing })
   prove search.open[position_of(level_of, top)] == top and leads(inputs.links(), first, top)
   prove every lot in search.open { leads(inputs.links(), lot, input) } by {
     leads_through(inputs.links(), lot, first, top)
-    leads_through(inputs.links(), lot, top, input)
   }
 }
 
@@ -157,20 +148,9 @@ proof fn entering_is_right(
   require after.path == before.path + [Frame { lot, next: inputs.first.get(lot) else 0 }]
   claim after.is_right(inputs, now)
 
-  unfold before.is_right(inputs, was)
-  prove after.has_shape(now)
-  prove after.is_connected(inputs) by {
-    leads_to_itself(inputs.links(), lot)
-    unfold before.is_connected(inputs)
-    unfold after.is_connected(inputs)
-  }
+  prove after.is_connected(inputs)
 
-  prove after.misses_no_input(inputs, now) by {
-    unfold before.misses_no_input(inputs, was)
-    unfold after.misses_no_input(inputs, now)
-  }
-
-  unfold after.is_right(inputs, now)
+  prove after.misses_no_input(inputs, now)
 }
 
 // Whether this is `before` with only `count` groups, and the last of those raised to `level`.
@@ -183,32 +163,6 @@ spec fn Search.is_raised(self, before: Search, count: Int, level: u32) -> Bool {
       group.first == before.groups[at].first
         and group.highest == max(before.groups[at].highest, if at == count - 1 { level } else { 0 })
     }
-}
-
-proof fn raising_is_right(
-  before: Search,
-  after: Search,
-  inputs: Inputs,
-  level_of: [u32],
-  input: u32,
-) {
-  require before.is_right(inputs, level_of)
-  require after.is_raised(before, before.groups.size, state_of(level_of, input))
-  claim after.is_right(inputs, level_of)
-
-  unfold before.is_right(inputs, level_of)
-  prove after.has_shape(level_of)
-  prove after.is_connected(inputs) by {
-    unfold before.is_connected(inputs)
-    unfold after.is_connected(inputs)
-  }
-
-  prove after.misses_no_input(inputs, level_of) by {
-    unfold before.misses_no_input(inputs, level_of)
-    unfold after.misses_no_input(inputs, level_of)
-  }
-
-  unfold after.is_right(inputs, level_of)
 }
 
 proof fn joining_is_right(
@@ -224,26 +178,14 @@ proof fn joining_is_right(
     and after.is_raised(before, before.groups.size - 1, top.highest)
   claim after.is_right(inputs, level_of)
 
-  unfold before.is_right(inputs, level_of)
-  prove after.has_shape(level_of)
   prove after.is_connected(inputs) by {
-    unfold before.is_connected(inputs)
     first = before.open[before.groups[before.groups.size - 2].first]
-    prove before.open[position_of(level_of, input)] == input
-    prove leads(inputs.links(), input, first)
     prove every lot in before.open { leads(inputs.links(), lot, first) } by {
       leads_through(inputs.links(), lot, input, first)
     }
-
-    unfold after.is_connected(inputs)
   }
 
-  prove after.misses_no_input(inputs, level_of) by {
-    unfold before.misses_no_input(inputs, level_of)
-    unfold after.misses_no_input(inputs, level_of)
-  }
-
-  unfold after.is_right(inputs, level_of)
+  prove after.misses_no_input(inputs, level_of)
 }
 
 proof fn passing_is_right(
@@ -268,21 +210,12 @@ proof fn passing_is_right(
 
   unfold before.is_right(inputs, level_of)
   prove after.has_shape(level_of)
-  prove after.is_connected(inputs) by {
-    unfold before.is_connected(inputs)
-    unfold after.is_connected(inputs)
-  }
 
   prove after.misses_no_input(inputs, level_of) by {
     prove every group in before.groups {
       group.first <= position_of(level_of, before.path[top].lot)
     }
-
-    unfold before.misses_no_input(inputs, level_of)
-    unfold after.misses_no_input(inputs, level_of)
   }
-
-  unfold after.is_right(inputs, level_of)
 }
 
 proof fn backing_is_right(before: Search, after: Search, inputs: Inputs, level_of: [u32]) {
@@ -295,19 +228,10 @@ proof fn backing_is_right(before: Search, after: Search, inputs: Inputs, level_o
   claim after.is_right(inputs, level_of)
 
   unfold before.is_right(inputs, level_of)
-  prove every group in before.groups { group.first < position_of(level_of, before.path[top].lot) }
-  prove after.has_shape(level_of)
-  prove after.is_connected(inputs) by {
-    unfold before.is_connected(inputs)
-    unfold after.is_connected(inputs)
-  }
 
   prove after.misses_no_input(inputs, level_of) by {
     unfold before.misses_no_input(inputs, level_of)
-    unfold after.misses_no_input(inputs, level_of)
   }
-
-  unfold after.is_right(inputs, level_of)
 }
 
 proof fn closing_is_right(before: Search, after: Search, inputs: Inputs, was: [u32], now: [u32]) {
@@ -331,21 +255,11 @@ proof fn closing_is_right(before: Search, after: Search, inputs: Inputs, was: [u
   claim after.is_right(inputs, now)
   claim are_settled(inputs, now)
 
-  unfold before.is_right(inputs, was)
   prove every lot, state in now {
     state == if was[lot] >= is_open + last.first { last.highest + 1 } else { was[lot] }
   }
 
-  prove after.has_shape(now)
-  prove after.is_connected(inputs) by {
-    unfold before.is_connected(inputs)
-    unfold after.is_connected(inputs)
-  }
-
-  prove after.misses_no_input(inputs, now) by {
-    unfold before.misses_no_input(inputs, was)
-    unfold after.misses_no_input(inputs, now)
-  }
+  prove after.misses_no_input(inputs, now)
 
   prove every lot: u32, input: u32 {
     if inputs.has(lot, input) and position_of(was, lot) >= last.first {
@@ -353,14 +267,8 @@ proof fn closing_is_right(before: Search, after: Search, inputs: Inputs, was: [u
         and (position_of(was, input) < 0 or leads(inputs.links(), input, lot))
     }
   } by {
-    prove before.open[position_of(was, lot)] == lot
-    prove before.has_counted(was, input) by { unfold before.misses_no_input(inputs, was) }
-    prove before.open[position_of(was, input)] == input
-    unfold before.is_connected(inputs)
     leads_through(inputs.links(), input, before.open[last.first], lot)
   }
-
-  unfold after.is_right(inputs, now)
 }
 
 // A chain between two lots of one level is part of a loop.
@@ -375,8 +283,6 @@ pub proof fn level_chain_loops(levels: Levels, inputs: Inputs, source: Int, targ
       is_below(levels, inputs, source, link.target)
     }
   } by {
-    prove inputs.has(link.source, link.target)
-    unfold levels.are_for(inputs)
     leads_through(inputs.links(), link.target, link.source, source)
   }
 

@@ -88,13 +88,6 @@ spec fn encoded(all: [Link], lot: Int) -> [u32] {
   if last.source == lot { earlier + words_for(last) } else { earlier }
 }
 
-proof fn one_more(done: [Link], link: Link) {
-  claim encoded(done + [link], link.source) == encoded(done, link.source) + words_for(link)
-  claim every lot: Int {
-    lot == link.source or encoded(done + [link], lot) == encoded(done, lot)
-  }
-}
-
 proof fn size_of_fan(done: [Link], source: u32, targets: [u32], count: Int, cause: Int) {
   require 0 <= count <= targets.size, cause < by_equipment
   claim every lot: Int {
@@ -102,14 +95,7 @@ proof fn size_of_fan(done: [Link], source: u32, targets: [u32], count: Int, caus
       == encoded(done, lot).size + if lot == source { count } else { 0 }
   }
 
-  if count > 0 {
-    size_of_fan(done, source, targets, count - 1, cause)
-    one_more(with_fan(done, source, targets, count - 1, cause), Link {
-      source,
-      target: targets[count - 1],
-      cause,
-    })
-  }
+  if count > 0 { size_of_fan(done, source, targets, count - 1, cause) }
 }
 
 spec fn are_counts(counts: [u32], done: [Link]) -> Bool {
@@ -168,26 +154,12 @@ proof fn stays_right(before: Layout, after: Layout, link: Link) {
 
   claim after.is_right()
 
-  unfold before.is_right()
-  unfold after.is_right()
-  one_more(before.done, link)
-  prove every at in 1..after.next.size {
-    after.next[at] == after.starts[at] + encoded(after.done, at - 1).size
-  }
-
   if after.has_room() and after.next.last() == after.starts.last() {
-    prove before.has_room() and before.next.last() == before.starts.last()
     prove every lot in 0..after.next.size - 2 { after.has_words_of(lot) } by {
-      prove before.has_words_of(lot)
       if lot < link.source { lots_lie_apart(after, lot + 1, link.source + 1) }
       if lot > link.source { lots_lie_apart(after, link.source + 1, lot + 1) }
     }
   }
-}
-
-proof fn decodes_one(link: Link, rest: [u32]) {
-  require fits_words(link)
-  claim decoded(words_for(link) + rest, link.source) == [link] + decoded(rest, link.source)
 }
 
 proof fn decodes_all(all: [Link], rest: [u32], link: Link) {
@@ -198,7 +170,6 @@ proof fn decodes_all(all: [Link], rest: [u32], link: Link) {
   if all.last() is some(last) {
     if last.source == link.source {
       decodes_all(all[..all.size - 1], words_for(last) + rest, link)
-      decodes_one(last, rest)
     } else {
       decodes_all(all[..all.size - 1], rest, link)
     }
@@ -218,11 +189,9 @@ proof fn reads_back(layout: Layout, outputs: Outputs) {
   claim every link: Link { outputs.links().has(link) == layout.done.has(link) }
 
   unfold layout.is_right()
-  prove layout.has_room()
   prove every lot in 0..layout.next.size - 2 {
     outputs.links_from(lot) == decoded(encoded(layout.done, lot), lot)
   } by {
-    prove layout.has_words_of(lot)
     prove (outputs.words.slice(outputs.bounds[lot], outputs.bounds[lot + 1]) else [])
       == encoded(layout.done, lot)
   }

@@ -108,12 +108,7 @@ proof fn carryovers_lead(
     } by {
       leads_on(all, first.lot, all[at])
     }
-
-    prove has_spread(suspects, carryovers) and suspects.has(source)
-    prove suspects.has(target)
   }
-
-  unfold are_residues_in(log, equipment, residues)
 }
 
 spec fn uses_reached(uses: [Use], residues: [Residue], lot: u32) -> SpecSet<Int> {
@@ -141,14 +136,9 @@ proof fn residues_are_right(
   claim book.are_residues_of(equipment, residues)
 
   prove has_uses(book.all_stays(), equipment, log)
-      and has_cleanings(book.all_cleanings(), equipment, log) by {
-    unfold book.has_log(equipment, unsorted)
-  }
+    and has_cleanings(book.all_cleanings(), equipment, log)
 
-  unfold are_residues_in(log, equipment, residues)
   prove every residue in residues { book.explains(residue) }
-  prove book.is_covered(equipment, residues)
-  unfold book.are_residues_of(equipment, residues)
 }
 
 proof fn stays_covered(book: Logbook, equipment: Int, fewer: [Residue], more: [Residue]) {
@@ -169,7 +159,6 @@ proof fn join_residues(book: Logbook, equipment: Int, all: [Residue], more: [Res
   claim every residue in more { book.explains(residue) }
   claim every done in 0..equipment + 1 { book.is_covered(done, all + more) }
 
-  unfold book.are_residues_of(equipment, more)
   prove every done in 0..equipment + 1 { book.is_covered(done, all + more) } by {
     stays_covered(book, done, if done == equipment { more } else { all }, all + more)
   }

@@ -20,16 +20,6 @@ spec fn are_seeds(words: [u64], width: Int, row_of: [u32], starts: [u32], count:
   }
 }
 
-proof fn rows_lie_apart(low: Int, high: Int, width: Int) {
-  require width > 0
-  claim if low < high { low * width + width <= high * width }
-}
-
-proof fn divides_back(row: Int, width: Int, at: Int) {
-  require row >= 0, 0 <= at < width
-  claim (row * width + at) / width == row and (row * width + at) % width == at
-}
-
 proof fn sets_one_bit(before: [u64], after: [u64], width: Int, row: u32, bit: Int) {
   require 64 * (row * width) + bit < 64 * before.size
   require 0 <= bit < 64 * width, before.size <= 1 << 48, after.size == before.size
@@ -40,11 +30,6 @@ proof fn sets_one_bit(before: [u64], after: [u64], width: Int, row: u32, bit: In
   claim every other: u32, at: Int {
     row_has(after, width, other, at)
       == (other == row and at == bit or row_has(before, width, other, at))
-  } by {
-    rows_lie_apart(row, other, width)
-    rows_lie_apart(other, row, width)
-    unfold row_has(after, width, other, at)
-    unfold row_has(before, width, other, at)
   }
 }
 
@@ -100,14 +85,6 @@ proof fn one_more_level(
   }
 
   claim is_spread_up_to(after, seeds, inputs, width, end)
-
-  prove every index in 0..end {
-    is_combined(after[index], seeds[index], after[..end], inputs, width, index)
-  } by {
-    prove is_combined(after[index], seeds[index], before[..start], inputs, width, index)
-    unfold is_combined(after[index], seeds[index], before[..start], inputs, width, index)
-    unfold is_combined(after[index], seeds[index], after[..end], inputs, width, index)
-  }
 }
 
 spec fn Masks.are_spread(self, seeds: [u64], inputs: Graph) -> Bool {
@@ -128,24 +105,10 @@ proof fn row_is_a_union(masks: Masks, seeds: [u64], inputs: Graph, row: u32, bit
       or any input in inputs.successors(row) { masks.has(input, bit) })
   claim masks.has(row, bit) == is_set(row_in(masks.words, masks.width, row), bit)
 
-  unfold masks.are_spread(seeds, inputs)
   (words, width) = (masks.words, masks.width)
   at = if 0 <= bit < 64 * width { bit / 64 } else { 0 }
   index = row * width + at
-  rows_lie_apart(row, inputs.node_count, width)
-  divides_back(row, width, at)
   prove is_combined(words[index], seeds[index], words[..words.size], inputs, width, index)
-  unfold is_combined(words[index], seeds[index], words[..words.size], inputs, width, index)
-  prove every input in inputs.successors(row) {
-    masks.has(input, bit)
-      == (0 <= bit < 64 * width and has_bit(words[input * width + at], bit % 64))
-  } by {
-    unfold row_has(words, width, input, bit)
-  }
-
-  unfold row_has(words, width, row, bit)
-  unfold row_has(seeds, width, row, bit)
-  unfold row_in(words, width, row)
 }
 
 spec fn Masks.are_from(self, seeds: [u64], layout: Rows, reach: Reach) -> Bool {
@@ -166,8 +129,6 @@ proof fn bit_has_a_chain(
   decreases row
   require masks.are_from(seeds, layout, reach), row < layout.leaders.size, masks.has(row, bit)
   claim 0 <= bit < reach.starts.size and connects(reach, reach.starts[bit], layout.leaders[row])
-
-  prove 0 <= bit < 64 * masks.width
 
   row_is_a_union(masks, seeds, layout.inputs, row, bit)
   if layout.inputs.successors(row).first_where(other => masks.has(other, bit)) is some(input) {
@@ -227,15 +188,12 @@ proof fn masks_are_right(masks: Masks, seeds: [u64], layout: Rows, reach: Reach)
     if masks.has(row, bit) {
       bit_has_a_chain(masks, seeds, layout, reach, row, bit)
       connects_through(reach, reach.starts[bit], layout.leaders[row], place)
-      unfold connects(reach, reach.starts[bit], place)
     }
 
     if 0 <= bit < reach.starts.size {
       chain_has_a_bit(masks, seeds, layout, reach, reach.lots.bits.member(place), bit)
     }
   }
-
-  unfold masks.are_for(reach.lots, reach.links, reach.start_lots)
 }
 
 spec fn are_picked(mask: [u64], names: [Str], picked: [Str]) -> Bool {
@@ -263,5 +221,4 @@ pub proof fn picks_by_rule(mask: [u64], names: [Str], is_wanted: fn(Str) -> Bool
   claim if are_picked(mask, names, picked) { picked == names.filter(is_wanted) }
 
   filter_has_ranks(mask, names, is_wanted)
-  if names.size < 64 * mask.size { rank_is_level(mask, names.size, 64 * mask.size) }
 }

@@ -71,39 +71,3 @@ spec fn Newcomers.are_all_found(self) -> Bool {
     any slot in 0..@slots.size { is_found_at(@slots, @home(hash_for(name)), slot, position) }
   }
 }
-
-proof fn is_absent(table: Newcomers, name: [u8], slot: Int) {
-  require table.are_all_found(), table.slots.get(slot) == 0
-  require every passed, entry in table.slots {
-    if is_passed(table.home(hash_for(name)), passed, slot) { table.names.get(entry - 1) != name }
-  }
-
-  claim not table.names.has(name)
-
-  unfold table.are_all_found()
-}
-
-proof fn stay_found(before: Newcomers, after: Newcomers, name: [u8], slot: Int) {
-  require before.are_all_found(), before.slots.get(slot) == 0, after.names == before.names + [name]
-  require after.slots.size == before.slots.size
-  require every other, entry in before.slots { other == slot or after.slots[other] == entry }
-  require is_found_at(after.slots, before.home(hash_for(name)), slot, before.names.size)
-  claim after.are_all_found()
-
-  unfold before.are_all_found()
-  unfold after.are_all_found()
-}
-
-proof fn one_more_name(bytes: [u8], before: Offsets, name: [u8], after: Offsets) {
-  require ends_with_buffer(before, bytes.size),
-    after.all() == before.all() + [bytes.size + name.size]
-  claim names_in(bytes + name, after) == names_in(bytes, before) + [name]
-
-  unfold names_in(bytes + name, after)
-  unfold names_in(bytes, before)
-  prove every id, earlier in names_in(bytes, before) {
-    names_in(bytes + name, after)[id] == earlier
-  }
-
-  prove names_in(bytes + name, after)[before.all().size - 1] == name
-}

@@ -74,21 +74,3 @@ pub spec fn Piece.are_its_ids(self, numbers: [u32], ids: [u32]) -> Bool {
     @is_its_id(numbers, numbers.size, sighting, ids[position])
   }
 }
-
-pub proof fn ids_are_right(
-  piece: Piece,
-  mentioned: [Name],
-  long_names: [u8],
-  known: [Name],
-  new: [Name],
-  numbers: [u32],
-  ids: [u32],
-) {
-  require piece.has_looked_up(mentioned, long_names, known), piece.are_its_ids(numbers, ids)
-  require are_ids(known + new, names_of(piece.missing, long_names), numbers),
-    ids.size == mentioned.size
-  claim are_ids(known + new, mentioned, ids)
-
-  unfold piece.has_looked_up(mentioned, long_names, known)
-  unfold piece.are_its_ids(numbers, ids)
-}

@@ -161,8 +161,6 @@ proof fn turns_are_placed(
         and lots.bits.member(lots.place(lot)) == lot
         and turns[lots.place(lot)] == search.turns[lot]
     }
-  } by {
-    nth_of_rank(lots.bits.words, lot)
   }
 }
 
@@ -183,7 +181,5 @@ proof fn links_are_placed(
     if lots.holds(lot) {
       lots.place(lot) < lots.count and lots.bits.member(lots.place(lot)) == lot
     }
-  } by {
-    nth_of_rank(lots.bits.words, lot)
   }
 }

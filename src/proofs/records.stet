@@ -141,11 +141,6 @@ spec fn Filed.has_taken_in(self, before: Filed, unfiled: Unfiled, lot_of: [u32])
     and @transfers.lots == before.transfers.lots + picked(lot_of, unfiled.is_moved)
 }
 
-proof fn picks_one_more(names: [Name], is_picked: [Bool], name: [u8], flag: Bool) {
-  claim picked(names + [name], is_picked + [flag])
-    == if flag { picked(names, is_picked) + [name] } else { picked(names, is_picked) }
-}
-
 proof fn rest_are_picked(ids: [u32], is_moved: [Bool], struck: [u32]) {
   require is_moved.size == ids.size, struck.size == ids.size, every id in ids { id != not_moved }
   require every at, id in struck {
@@ -184,38 +179,6 @@ proof fn announces_one_more(
     and after.bounds[before.bounds.size] == start + entry.inputs.size + entry.outputs.size
 
   claim are_announced(after.kinds, after.bounds, longer, entries + [entry])
-
-  unfold are_announced(before.kinds, before.bounds, moved, entries)
-  unfold are_announced(after.kinds, after.bounds, longer, entries + [entry])
-}
-
-proof fn still_mentioned(diary: Diary, entry: TransferEntry, lots: [Name], batch: [Name]) {
-  spec longer = diary.with_transfer(entry.kind, entry.inputs, entry.outputs)
-
-  require are_mentioned(diary, lots), are_mentioned(diary, batch)
-
-  claim are_mentioned(longer, lots) and are_mentioned(longer, batch + entry.inputs + entry.outputs)
-
-  prove longer.transfers[diary.transfers.size] == entry
-}
-
-proof fn marks_are_filed(
-  lots: [Name],
-  more: [Name],
-  batch: [Name],
-  ids: [u32],
-  before: Bits,
-  after: Bits,
-  mentions: [u32],
-  names: [Name],
-) {
-  require lots.is_prefix_of(more), are_ids(more, batch, ids)
-  require is_marked(lots, before, batch, mentions, names), has_marked(before, after, mentions, ids)
-  claim is_marked(more, after, [], [], names)
-
-  prove every mention in mentions {
-    after.holds(ids[mention]) and more[ids[mention]] == batch[mention]
-  }
 }
 
 proof fn batch_is_filed(records: Records, lots: [Name], ids: [u32], filed: Filed) {
@@ -230,12 +193,6 @@ proof fn batch_is_filed(records: Records, lots: [Name], ids: [u32], filed: Filed
   claim are_moved(lots, filed.transfers.lots, [], records.moved)
 
   (before, unfiled) = (records.filed, records.unfiled)
-  marks_are_filed(
-    known, lots, batch, ids, before.received, filed.received, unfiled.receipts, diary.receipts,
-  )
-  marks_are_filed(
-    known, lots, batch, ids, before.finished, filed.finished, unfiled.finishes, diary.finishes,
-  )
   picked_ids(lots, batch, ids, unfiled.is_moved)
 }
 
@@ -248,16 +205,6 @@ proof fn transfers_are_filed(
   require are_announced(transfers.kinds, transfers.bounds, moved, entries)
   require are_moved(lots, transfers.lots, [], moved)
   claim are_transfers(lots, transfers, entries)
-
-  unfold are_announced(transfers.kinds, transfers.bounds, moved, entries)
-  prove every number, entry in entries {
-    are_ids(lots, entry.inputs, transfers.inputs_of(number))
-      and are_ids(lots, entry.outputs, transfers.outputs_of(number))
-  } by {
-    prove are_ids(lots, entry.inputs + entry.outputs, transfers.lots_of(number))
-    prove transfers.inputs_of(number) == transfers.lots_of(number)[..entry.inputs.size]
-    prove transfers.outputs_of(number) == transfers.lots_of(number)[entry.inputs.size..]
-  }
 }
 
 proof fn all_is_filed(records: Records) {

@@ -43,9 +43,7 @@ pub proof fn connects_through(reach: Reach, source: u32, middle: u32, target: u3
 }
 
 proof fn all_connect_to_themselves(reach: Reach) {
-  claim every place: u32 { connects(reach, place, place) } by {
-    leads_to_itself(reach.links, reach.lots.bits.member(place))
-  }
+  claim every place: u32 { connects(reach, place, place) }
 }
 
 proof fn arrival_connects(reach: Reach, at: Int, place: u32) {
@@ -149,7 +147,6 @@ proof fn looped_through(all: Junctions, reach: Reach, one: Int, middle: Int, oth
   claim all.are_looped(reach, one, other)
 
   connects_through(reach, all.places[one], all.places[middle], all.places[other])
-  connects_through(reach, all.places[other], all.places[middle], all.places[one])
 }
 
 proof fn loops_join(all: Junctions, reach: Reach, a: Int, b: Int, root_a: Int, root_b: Int) {
@@ -164,12 +161,7 @@ proof fn loops_join(all: Junctions, reach: Reach, a: Int, b: Int, root_a: Int, r
 
   claim every other in 0..all.places.size {
     if all.are_looped(reach, other, root_b) { all.are_looped(reach, other, root_a) }
-  } by {
-    looped_through(all, reach, other, root_b, root_a)
   }
-
-  looped_through(all, reach, root_a, a, b)
-  looped_through(all, reach, root_a, b, root_b)
 }
 
 spec fn Order.has_row_for(self, loop_of: [Size], junction: Int) -> Bool {
@@ -232,9 +224,5 @@ proof fn rows_are_right(
 
   prove every feed in junctions.feeds {
     connects(reach, leaders[order.row_of[feed.0]], leaders[order.row_of[feed.1]])
-  } by {
-    from = leaders[order.row_of[feed.0]]
-    connects_through(reach, from, places[feed.0], places[feed.1])
-    connects_through(reach, from, places[feed.1], leaders[order.row_of[feed.1]])
   }
 }

@@ -39,7 +39,4 @@ proof fn mask_by_name(found: Trace, place: u32, name: [u8]) {
       leads_by_name(found.history, found.routes.starts[bit], name)
     }
   }
-
-  placed_is_flagged(found, place, name)
-  unfold found.masks.are_for(found.routes.lots, found.routes.links, found.routes.starts)
 }
