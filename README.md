@@ -84,16 +84,34 @@ That's 0.9 seconds, or 1.5 on one core. With 40 million records it's 3.4 seconds
 - A history with over 2^30 lots or links panics.
 
 ## What's proved, and what's tested
-Proved:
-- In one piece of equipment's log, no link crosses a cleaning or goes to a lot that had already left, and following the links reaches every use that a suspect one could have passed something to. Gathering each log from the records is only tested.
-- Combining a mask with its inputs' masks gives exactly the bits that one of them had. Choosing which lots share a mask, and which masks are its inputs, is only tested.
-- A lot's verdict is never `clear` if looking up its name finds nothing, or if a gap was found to reach it. The lookup, finding the gaps and following them are only tested.
-- The rule that picks lots for a `clear` list leaves out all that a suspect or a gap was found to reach. Finding those, and turning the picks into names, are only tested.
+The claims start from the calls that you make on `Records`, with your own names, and end at the answers that you get. src/diary.stet says what they mean by a recorded chain and a source record, and `stet prove --list-claims` lists them.
 
-The rest is only tested, including the rule as a whole that a batch is flagged exactly when a chain leads to it:
-- Verdicts, suspects, chains, gaps and common ingredients are compared with a plain model, on random histories full of loops and ties. A plain version also checks which of several equally short chains is given.
+**Proved,** for any records:
+- A lot is `flagged` exactly when a recorded chain leads to it from a suspect, and `suspects_in` gives exactly those suspects. A step through equipment never crosses a cleaning, or goes to a lot that had already left.
+- A lot is `clear` exactly when a record mentions it, and no chain leads to it from a suspect or a reported gap. The lists have exactly the lots, or the finished batches, that have each verdict.
+- Every lot that has no source record, or has a mix with no inputs, is reported as a gap. No lot is wrongly given either of those reasons.
+- Every flagged lot has an unbroken chain from a suspect, and each of its steps is in the records. The same goes for the chains from a gap, and from a lot of your choice.
+- The common ingredients are exactly the received lots and gaps that lead to enough failures, and each is listed with exactly the failures that it leads to. An Ancestry lists exactly the gaps that lead to a failure.
+- Two lots, or two pieces of equipment, are taken for one exactly when their names are the same, whatever their hashes.
+- Each of a lot's inputs is in an earlier level, or else in the same level and on the same loop.
+- A question is refused exactly when it names a lot that no record mentions, and a use exactly when it ends before it starts.
+
+**Where the proofs stop.** They're about calls that return, so they don't rule out a panic or an endless loop. They take it from Stet that work on threads gives a plain loop's result, and rely on the claims of its libraries.
+
+**Checked at run time,** with a panic if it's false:
+- The search for circles of lots that were only made from each other isn't proved. So every `History.of` checks that each lot that it found no way to make follows a reported gap. Given that check, it's proved that a `clear` lot goes back to receipts through source records, and so does every lot that leads to it.
+- A mask only reads the masks of levels that are finished.
+- Indexes and arithmetic are in range, wherever the compiler can't prove that.
+
+**Only tested:**
+- Which lots are reported as `circular`, and that a mix with no inputs gets its own reason. The proofs would allow needless circular gaps, which would make good batches `unverified`.
+- The order of each list, and that lists of lots, gaps and ingredients have no repeats.
+- That a chain is from the nearest suspect or gap, which of several is chosen, and that `last_step_to` gives the end of that same one.
+- The count of levels, the reasons on an Ancestry's gaps, and the names in a refusal.
+
+The tests check the proved rules too:
+- All the answers are compared with a plain model, on small random histories full of loops, ties and names with the same hash. A plain version checks the choice among equally short chains.
+- Two histories of 100,000 lots, which are shuffled, tangled and oddly named, are compared with a reference on 1, 2, 3 and 8 threads.
 - On 10 million records, a digest of the answers has to match that of the package's first version.
 - On 3 million records, every verdict is compared with what the generator put in that lot, and the answers have to match on 1, 2, 3 and 8 threads.
 - Very deep, wide and looping histories are traced with half a million lots each.
-
-Indexes and arithmetic that the compiler can't prove safe are checked at run time.
