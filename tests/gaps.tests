@@ -1,4 +1,4 @@
-import lottrace { History, Records }
+import lottrace { Ancestry, History, Records, Trace }
 
 fn gaps_in(records: Records) -> Text {
   History.of(records).gaps().map(gap => "{gap.lot} {gap.reason.name}").join(", ")
@@ -57,4 +57,17 @@ test "a lot that's reworked under its own name isn't its own source" {
   var records = Records.new()
   records.rework_as("a", "a")
   expect gaps_in(records) == "a circular"
+}
+
+test "a rework loop that has its source record isn't a gap for being made from a circle" {
+  var records = Records.new()
+  records.rework_as("starch", "starch")
+  records.mix(["starch"], "blend")
+  records.split("blend", ["a", "b", "scrap"])
+  records.rework_as("scrap", "blend")
+  expect gaps_in(records) == "starch circular"
+
+  history = History.of(records)
+  expect Ancestry.of(history, ["a", "b"]).common_ingredients().map(each => each.lot) == ["starch"]
+  expect Trace.of(history, []).lots(:clear).is_empty()
 }
