@@ -104,10 +104,27 @@ pub fn Reference.gaps(self) -> Map<Int, Text> {
     } else if recipes.is_empty() and not @received.has(lot) {
       gaps[lot] = "no_record"
     } else if not exists[lot]
-        and graph.reachable(waits_for[lot], other => waits_for[other]).has(lot) {
+        and is_on_circle(
+          lot,
+          graph.reachable(waits_for[lot], other => waits_for[other]),
+          recipes_of,
+        ) {
       gaps[lot] = "circular"
     }
   }
 
   gaps
+}
+
+// Whether `lot` is on a circle of some of these lots, which could only be made from each other.
+fn is_on_circle(lot: Int, lots: Set<Int>, recipes_of: [List<List<Int>>]) -> Bool {
+  if not lots.has(lot) { return false }
+  on_loop = needs(lot, lots, recipes_of).filter(other => needs(other, lots, recipes_of).has(lot))
+  kept = on_loop.filter(other => recipes_of[other].all(inputs => on_loop.has_any(Set.of(inputs))))
+  kept == lots or is_on_circle(lot, kept, recipes_of)
+}
+
+// `lot`, and those of the lots that it needs, directly or through others of them.
+fn needs(lot: Int, lots: Set<Int>, recipes_of: [List<List<Int>>]) -> Set<Int> {
+  graph.reachable([lot], other => recipes_of[other].flatten().filter(input => lots.has(input)))
 }

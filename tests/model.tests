@@ -106,7 +106,7 @@ pub fn Model.gaps(self) -> List<(Text, Text)> {
       gaps.push((lot, "no_inputs"))
     } else if not @received.has(lot) and not @has_recipe(lot) {
       gaps.push((lot, "no_record"))
-    } else if not exists.has(lot) and @waits_for(lot, exists).has(lot) {
+    } else if not exists.has(lot) and @is_on_circle(lot, @lots.difference(exists)) {
       gaps.push((lot, "circular"))
     }
   }
@@ -116,14 +116,22 @@ pub fn Model.gaps(self) -> List<(Text, Text)> {
 
 fn Model.has_recipe(self, lot: Str) -> Bool { @recipes.any(((_, made)) => made == lot) }
 
-// The lots that don't exist, and that `lot` needs directly or through others like them.
-fn Model.waits_for(self, lot: Str, exists: Set<Text>) -> Set<Text> {
+// Whether `lot` is on a circle of some of these lots, which could only be made from each other.
+fn Model.is_on_circle(self, lot: Str, lots: Set<Text>) -> Bool {
+  on_loop = @needs(lot, lots).filter(other => @needs(other, lots).has(lot))
+  kept = on_loop.filter(other => {
+    @recipes.all(((inputs, made)) => made != other or on_loop.has_any(Set.of(inputs)))
+  })
+
+  kept.has(lot) and (kept == lots or @is_on_circle(lot, kept))
+}
+
+// Those of the lots that `lot` needs, directly or through others of them.
+fn Model.needs(self, lot: Str, lots: Set<Text>) -> Set<Text> {
   var needed = Set<Text>()
-  for _ in 0..@lots.size {
+  for _ in 0..lots.size {
     for (inputs, made) in @recipes {
-      if made == lot or needed.has(made) {
-        needed.extend(inputs.filter(input => not exists.has(input)))
-      }
+      if made == lot or needed.has(made) { needed.extend(inputs.filter(input => lots.has(input))) }
     }
   }
 
