@@ -18,7 +18,7 @@ Where the spec is silent, the package takes the reading that can't release a bad
 ## Other rules
 - Names are compared exactly, so `Lot-1`, `lot-1` and `lot-1 ` are three lots. The same goes for equipment.
 - A source record is a receipt, a mix, a split or a `rework_as`. If a lot has several, they all count, and losing just one of them can't be noticed.
-- A lot is a gap if it has no source record, or a mix with no inputs, or if it's on a circle of lots that could only have been made from each other.
+- A lot is a gap if it has no source record, or a mix with no inputs, or if it's on a circle of lots that could only have been made from each other. A loop that has a source record from outside isn't such a circle, even if that source is a gap. Only where 16 or more circles lie on one loop may the lots between them be reported too.
 - Lots may feed each other in a loop, and what reaches one of them reaches them all.
 - Lots whose times in the same equipment overlap or touch reach each other, in both directions.
 - A cleaning during a use doesn't clear that use's residue.

@@ -121,6 +121,8 @@ fn is_on_circle(lot: Int, lots: Set<Int>, recipes_of: [List<List<Int>>]) -> Bool
   if not lots.has(lot) { return false }
   on_loop = needs(lot, lots, recipes_of).filter(other => needs(other, lots, recipes_of).has(lot))
   kept = on_loop.filter(other => recipes_of[other].all(inputs => on_loop.has_any(Set.of(inputs))))
+
+  // allow(may-not-terminate): Each call gets fewer lots.
   kept == lots or is_on_circle(lot, kept, recipes_of)
 }
 

@@ -36,11 +36,11 @@ internal fn find_gaps(lot_count: Size, received: Bits, transfers: Transfers) -> 
 
   // A lot with no record is already a gap, so what's made from it isn't another.
   making = Making.run(transfers, received.union(unsourced), lot_count)
-  unmade = Placed.of(making.made.complement(lot_count))
-  blame(edit reasons, circular_lots(transfers, unmade), :circular)
+  unmade = making.made.complement(lot_count)
+  blame(edit reasons, circular_lots(transfers, unmade, lot_count), :circular)
 
   gaps = in_order(reasons)
-  Origins { gaps, unmade: unmade.bits, starts: making.starts, depth: making.depth }
+  Origins { gaps, unmade, starts: making.starts, depth: making.depth }
 }
 
 // Returns the lots that have a source record, and notes each mix with no inputs.
@@ -147,26 +147,72 @@ inline fn Making.attempt(edit self, transfers: Transfers, number: u32, ready: u3
   }
 }
 
+// A loop through several circles may take a pass for each, so without a limit, one through
+// thousands would take quadratic time.
+const most_passes = 16
+
 // A lot that can't be made always needs another such lot, so they all lead back to circles. This
-// returns the lots on those circles, since that's where a record is missing.
-fn circular_lots(transfers: Transfers, unmade: Placed) -> List<u32> {
+// returns the lots on those circles, since that's where a record is missing. If it runs out of
+// passes, it also returns some lots that lie between circles.
+fn circular_lots(transfers: Transfers, unmade: Bits, lot_count: Size) -> List<u32> {
   claim every lot in result { unmade.holds(lot) }
 
-  if unmade.count == 0 { return [] }
+  var stuck = Placed.of(unmade)
+  for _ in 0..most_passes {
+    invariant every lot: Int {
+      if stuck.holds(lot) { unmade.holds(lot) }
+    }
 
+    if stuck.count == 0 { break }
+
+    // A lot isn't on a circle if its loop could be started from outside. Dropping it may break the
+    // rest of that loop into smaller ones.
+    outside = stuck.bits.complement(lot_count)
+    made = Making.run(within_loops(transfers, stuck), outside, lot_count).made
+    if made == outside { break }
+    stuck = Placed.of(made.complement(lot_count))
+  }
+
+  stuck.bits.list()
+}
+
+// The source records of these lots, each with only the inputs that are on its own lot's loop.
+fn within_loops(transfers: Transfers, lots: Placed) -> Transfers {
+  loop_of = loops_among(transfers, lots)
+  var recipes = Transfers {}
+  each_recipe(transfers, lots, (lot, inputs) => {
+    (start, own_loop) = (recipes.lots.size, loop_of[lots.place_of(lot)])
+    for input in inputs {
+      if lots.find(input) is some(place) and loop_of[place] == own_loop { recipes.lots.push(input) }
+    }
+
+    recipes.lots.push(lot)
+    recipes.announce(:mix, recipes.lots.size - start)
+  })
+
+  recipes
+}
+
+// A number for each place, which two lots share if each needs the other, through just these lots.
+fn loops_among(transfers: Transfers, lots: Placed) -> List<u32> {
   var needs = List<(Int, Int)>()
+  each_recipe(transfers, lots, (lot, inputs) => {
+    for input in inputs {
+      if lots.find(input) is some(needed) { needs.push((lots.place_of(lot), needed)) }
+    }
+  })
+
+  needed_by = Graph.from_edges(lots.count, needs) else panic(too_large)
+  needed_by.strongly_connected_components().labels
+}
+
+// Passes each of the lots with the inputs of a source record, once for each such record.
+inline fn each_recipe(transfers: Transfers, lots: Placed, visit: fn(u32, [u32])) {
   for number in 0..transfers.count() {
     recipe = transfers.at(number)
     if not recipe.kind.is_origin { continue }
     for lot in recipe.outputs {
-      place = unmade.find(lot) else continue
-      for input in recipe.inputs {
-        if unmade.find(input) is some(needed) { needs.push((place, needed)) }
-      }
+      if lots.bits.has(lot) { visit(lot, recipe.inputs) }
     }
   }
-
-  stuck = Graph.from_edges(unmade.count, needs) else panic(too_large)
-  components = stuck.strongly_connected_components()
-  unmade.bits.list().filter(lot => stuck.is_on_cycle(components, unmade.place_of(lot)))
 }

@@ -30,6 +30,27 @@ fn main() {
     "a store where all lots overlap",
     (edit records) => share_equipment(edit records, 1m * size),
   )
+
+  check_nested_circles()
+}
+
+// Each even lot is a circle by itself. The odd lots join them all in one loop, which only comes
+// apart a circle at a time.
+fn check_nested_circles() {
+  shape = "a loop through many circles"
+  var records = Records.new()
+  records.receive(lot(-1))
+  for n in 0..size by 2 {
+    (before, circle, after) = (lot(n - 1), lot(n), lot(n + 1))
+    records.mix([before, circle], circle)
+    records.split(circle, [before, after])
+  }
+
+  gaps = Set.of(History.of(records).gaps().map(gap => gap.lot))
+  for n in 0..size by 2 {
+    if not gaps.has(lot(n)) { fail WrongAnswer { shape, question: "circles" } }
+    if n / 2 < 16 and gaps.has(lot(n + 1)) { fail WrongAnswer { shape, question: "lots between" } }
+  }
 }
 
 fn share_equipment(edit records: Records, stay: Duration) {
