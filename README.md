@@ -89,7 +89,7 @@ The claims start from the calls that you make on `Records`, with your own names,
 **Proved,** for any records:
 - A lot is `flagged` exactly when a recorded chain leads to it from a suspect, and `suspects_in` gives exactly those suspects. A step through equipment never crosses a cleaning, or goes to a lot that had already left.
 - A lot is `clear` exactly when a record mentions it, and no chain leads to it from a suspect or a reported gap. The lists have exactly the lots, or the finished batches, that have each verdict.
-- Every lot that has no source record, or has a mix with no inputs, is reported as a gap. No lot is wrongly given either of those reasons.
+- A lot is reported as `no_record` exactly when it has no source record, and as `no_inputs` exactly when it has a mix with no inputs. A lot that goes back to receipts is never reported as `circular`.
 - Every flagged lot has an unbroken chain from a suspect, and each of its steps is in the records. The same goes for the chains from a gap, and from a lot of your choice.
 - The common ingredients are exactly the received lots and gaps that lead to enough failures, and each is listed with exactly the failures that it leads to. An Ancestry lists exactly the gaps that lead to a failure.
 - Two lots, or two pieces of equipment, are taken for one exactly when their names are the same, whatever their hashes.
@@ -104,13 +104,14 @@ The claims start from the calls that you make on `Records`, with your own names,
 - Indexes and arithmetic are in range, wherever the compiler can't prove that.
 
 **Only tested:**
-- Which lots are reported as `circular`, and that a mix with no inputs gets its own reason. The proofs would allow needless circular gaps, which would make good batches `unverified`.
+- Which lots are reported as `circular`, among those that don't go back to receipts. None of them can be `clear` either way, but a slip would change the gaps and the common ingredients.
 - The order of each list, and that lists of lots, gaps and ingredients have no repeats.
 - That a chain is from the nearest suspect or gap, which of several is chosen, and that `last_step_to` gives the end of that same one.
 - The count of levels, the reasons on an Ancestry's gaps, and the names in a refusal.
 
 The tests check the proved rules too:
 - All the answers are compared with a plain model, on small random histories full of loops, ties and names with the same hash. A plain version checks the choice among equally short chains.
+- The circular gaps of a few lots are compared with a search of every group of them.
 - Two histories of 100,000 lots, which are shuffled, tangled and oddly named, are compared with a reference on 1, 2, 3 and 8 threads.
 - On 10 million records, a digest of the answers has to match that of the package's first version.
 - On 3 million records, every verdict is compared with what the generator put in that lot, and the answers have to match on 1, 2, 3 and 8 threads.

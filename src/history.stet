@@ -4,7 +4,7 @@ part proofs/gaps, proofs/history
 
 import ./bits { Bits }
 import ./chains { Step, Via, chain_along, via_for }
-import ./diary { Diary, Route }
+import ./diary { Depth, Diary, Route }
 import ./inputs { Inputs, is_moved }
 import ./leading {
   Link, any_leads_on, are_mirrored, leads, leads_back, leads_through, leads_to_itself, link_leads,
@@ -15,7 +15,7 @@ import ./links { Outputs, by_mixing, cause_of, is_recorded, link_of }
 import ./logbook { Residue, may_carry }
 import ./mentions { Mentions }
 import ./names { Name, Names, are_distinct, number_in }
-import ./origins { GapReason, Origins, can_make, find_gaps, is_empty_mix, makes }
+import ./origins { GapReason, Origins, are_stuck, can_make, find_gaps, is_empty_mix, makes }
 import ./reach { Reach }
 import ./records { Filed, Records, are_mentioned, are_transfers, is_set_of }
 import ./routes { Routes }
@@ -150,13 +150,11 @@ pub fn History.gaps(self) -> List<Gap> {
   }
 
   claim every lot: Text {
-    if @diary.has_empty_mix(lot) {
-      any gap in result { gap.lot == lot }
-    }
+    result.has(Gap { lot, reason: :no_inputs }) == @diary.has_empty_mix(lot)
   }
 
   claim every gap in result {
-    if gap.reason is :no_inputs { @diary.has_empty_mix(gap.lot) }
+    if gap.reason is :circular { not @diary.accounts_for(gap.lot) }
   }
 
   claim every lot: Text {

@@ -25,7 +25,8 @@ internal data Origins {
 
 internal fn find_gaps(lot_count: Size, received: Bits, transfers: Transfers) -> Origins {
   proved require every number in 0..transfers.kinds.size {
-    every lot in transfers.outputs_of(number) { lot < lot_count }
+    (every lot in transfers.inputs_of(number) { lot < lot_count })
+      and every lot in transfers.outputs_of(number) { lot < lot_count }
   }
 
   claim result.are_right(lot_count, received, transfers)
@@ -37,6 +38,7 @@ internal fn find_gaps(lot_count: Size, received: Bits, transfers: Transfers) -> 
   // A lot with no record is already a gap, so what's made from it isn't another.
   making = Making.run(transfers, received.union(unsourced), lot_count)
   unmade = making.made.complement(lot_count)
+  prove are_stuck(transfers, received, unmade)
   blame(edit reasons, circular_lots(transfers, unmade, lot_count), :circular)
 
   gaps = in_order(reasons)
@@ -102,6 +104,7 @@ type Making {
 // more. Recipes come in any order, so one that isn't ready waits for its first unmarked input.
 fn Making.run(transfers: Transfers, take starts: Bits, lot_count: Size) -> Making {
   claim result.starts == starts and result.is_sound(transfers)
+  claim is_closed(transfers, result.made)
 
   spec given = starts
   var making = Making {
@@ -112,12 +115,17 @@ fn Making.run(transfers: Transfers, take starts: Bits, lot_count: Size) -> Makin
 
   for number in 0..transfers.count() {
     invariant making.starts == given and making.is_sound(transfers)
+    invariant making.is_linked(transfers)
+    invariant every done in 0..number { making.has_seen_to(transfers, done) }
 
     if not transfers.kinds[number].is_origin { continue }
     making.attempt(transfers, u32(number), 0)
-    while making.woken.pop() is some(at) {
-      waiter = making.waiters[at]
-      if waiter.next is some(next) { making.woken.push(next) }
+    while not making.woken.is_empty() {
+      invariant making.starts == given and making.is_sound(transfers)
+      invariant making.is_linked(transfers)
+      invariant every done in 0..number + 1 { making.has_seen_to(transfers, done) }
+
+      waiter = making.take_woken(proof_only(transfers))
       making.attempt(transfers, waiter.recipe, waiter.ready)
     }
   }
@@ -125,9 +133,26 @@ fn Making.run(transfers: Transfers, take starts: Bits, lot_count: Size) -> Makin
   making
 }
 
+inline fn Making.take_woken(edit self, transfers: ProofOnly<Transfers>) -> Waiter {
+  proved require @is_linked(transfers)
+  claim @is_linked(transfers) and @waiters.has(result)
+  claim identical(self, Making { ..old self, woken: @woken })
+  claim every at, waiter in @waiters {
+    if (old self).is_pending(transfers, at) { waiter == result or @is_pending(transfers, at) }
+  }
+
+  waiter = @waiters[@woken.remove(@woken.size - 1)]
+  if waiter.next is some(next) { @woken.push(next) }
+  waiter
+}
+
 inline fn Making.attempt(edit self, transfers: Transfers, number: u32, ready: u32) {
   proved require @is_sound(transfers) and is_ready(transfers, @made, number, ready)
+  proved require @is_linked(transfers)
   claim @is_sound(transfers) and @starts == old @starts
+  claim @is_linked(transfers)
+    and @continues(old self, transfers)
+    and @has_seen_to(transfers, number)
 
   recipe = transfers.at(number)
   for at in Int(ready)..recipe.inputs.size {
@@ -141,8 +166,24 @@ inline fn Making.attempt(edit self, transfers: Transfers, number: u32, ready: u3
 
   proof one_step_deeper(transfers, @starts, @made, number, @depth.steps)
   @depth = proof_only(Depth { steps: @depth.steps + 1 })
-  @made.add_all(recipe.outputs)
-  for lot in recipe.outputs {
+  @make(recipe.outputs, proof_only(transfers))
+}
+
+inline fn Making.make(edit self, lots: [u32], transfers: ProofOnly<Transfers>) {
+  proved require @is_linked(transfers)
+  claim @is_linked(transfers) and @continues(old self, transfers)
+  claim @waiters == old @waiters and @starts == old @starts and @depth == old @depth
+  claim every lot: Int {
+    @made.holds(lot) == ((old @made).holds(lot) or any new in lots { new == lot })
+  }
+
+  for done, lot in lots {
+    invariant @is_linked(transfers) and @continues(old self, transfers)
+    invariant every other: Int {
+      @made.holds(other) == ((old @made).holds(other) or any at in 0..done { lots[at] == other })
+    }
+
+    @made.add(lot)
     if @awaited.has(lot) and @last_waiter.swap_remove(lot) is some(waiter) { @woken.push(waiter) }
   }
 }

@@ -5,9 +5,8 @@ spec fn are_its_gaps(diary: Diary, lots: [Name], gaps: [(u32, GapReason)]) -> Bo
 
   every lot, name in lots {
     (any gap in gaps { gap.0 == lot and gap.1 is :no_record }) == not diary.has_source(name)
-      and (not diary.has_empty_mix(name) or any gap in gaps { gap.0 == lot })
-      and (diary.has_empty_mix(name)
-        or not any gap in gaps { gap.0 == lot and gap.1 is :no_inputs })
+      and (any gap in gaps { gap.0 == lot and gap.1 is :no_inputs }) == diary.has_empty_mix(name)
+      and not (diary.accounts_for(name) and any gap in gaps { gap.0 == lot and gap.1 is :circular })
   }
 }
 
@@ -32,6 +31,26 @@ proof fn sources_by_number(diary: Diary, lots: [Name], filed: Filed, lot: Int) {
   }
 }
 
+proof fn stuck_is_unaccounted_for(
+  diary: Diary,
+  lots: [Name],
+  filed: Filed,
+  stuck: Bits,
+  steps: Int,
+) {
+  decreases max(steps, 0)
+  require has_sources(diary, lots, filed), are_stuck(filed.transfers, filed.received, stuck)
+  claim every lot, name in lots {
+    if stuck.holds(lot) { not diary.accounts_within(name, steps) }
+  } by {
+    sources_by_number(diary, lots, filed, lot)
+  }
+
+  if steps > 0 {
+    stuck_is_unaccounted_for(diary, lots, filed, stuck, steps - 1)
+  }
+}
+
 proof fn gaps_are_right(diary: Diary, lots: [Name], filed: Filed, found: Origins) {
   require has_sources(diary, lots, filed),
     found.are_right(lots.size, filed.received, filed.transfers)
@@ -44,6 +63,20 @@ proof fn gaps_are_right(diary: Diary, lots: [Name], filed: Filed, found: Origins
   } by {
     sources_by_number(diary, lots, filed, lot)
   }
+
+  prove every depth: Depth {
+    every lot, name in lots {
+      if found.unmade.holds(lot) { not diary.accounts_within(name, depth.steps) }
+    }
+  } by {
+    stuck_is_unaccounted_for(diary, lots, filed, found.unmade, depth.steps)
+  }
+
+  prove every lot, name in lots {
+    if found.unmade.holds(lot) { not diary.accounts_for(name) }
+  } by {
+    unfold diary.accounts_for(name)
+  }
 }
 
 proof fn gaps_by_name(history: History, gaps: [Gap]) {
@@ -53,13 +86,13 @@ proof fn gaps_by_name(history: History, gaps: [Gap]) {
 
   claim every lot: Text {
     gaps.has(Gap { lot, reason: :no_record }) == (diary.mentions(lot) and not diary.has_source(lot))
-      and (not diary.has_empty_mix(lot) or any gap in gaps { gap.lot == lot })
+      and gaps.has(Gap { lot, reason: :no_inputs }) == diary.has_empty_mix(lot)
   } by {
     prove diary.mentions(lot) == (number_in(history.lots.all(), lot) >= 0)
   }
 
   claim every gap in gaps {
-    if gap.reason is :no_inputs { diary.has_empty_mix(gap.lot) }
+    if gap.reason is :circular { not diary.accounts_for(gap.lot) }
   }
 
   unfold are_its_gaps(diary, history.lots.all(), history.gap_lots)

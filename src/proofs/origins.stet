@@ -28,6 +28,19 @@ internal spec fn can_make(transfers: Transfers, starts: Bits, lot: Int, steps: I
     }
 }
 
+// Whether none of these lots can have come before all the others.
+internal spec fn are_stuck(transfers: Transfers, received: Bits, lots: Bits) -> Bool {
+  every lot: Int {
+    if lots.holds(lot) {
+      not received.holds(lot) and every number in 0..transfers.kinds.size {
+        if makes(transfers, number, lot) {
+          any input in transfers.inputs_of(number) { lots.holds(input) }
+        }
+      }
+    }
+  }
+}
+
 internal spec fn Origins.are_right(
   self,
   lot_count: Int,
@@ -41,13 +54,12 @@ internal spec fn Origins.are_right(
         == (lot < lot_count and not received.holds(lot) and not is_output(transfers, count, lot))
     })
     and (every lot: u32 {
-      if is_empty_mix(transfers, count, lot) {
-        any gap in @gaps { gap.0 == lot }
-      }
+      @gaps.has((lot, :no_inputs)) == is_empty_mix(transfers, count, lot)
     })
     and (every gap in @gaps {
-      if gap.1 is :no_inputs { is_empty_mix(transfers, count, gap.0) }
+      if gap.1 is :circular { @unmade.holds(gap.0) }
     })
+    and are_stuck(transfers, received, @unmade)
     and (every lot: u32 {
       if @starts.holds(lot) { received.holds(lot) or @gaps.has((lot, :no_record)) }
     })
@@ -72,6 +84,73 @@ spec fn Making.is_sound(self, transfers: Transfers) -> Bool {
       if @made.holds(lot) { can_make(transfers, @starts, lot, @depth.steps) }
     })
     and every waiter in @waiters { is_ready(transfers, @made, waiter.recipe, waiter.ready) }
+}
+
+spec fn is_carried_out(transfers: Transfers, made: Bits, number: Int) -> Bool {
+  not transfers.kind_of(number).is_origin
+    or every output in transfers.outputs_of(number) { made.holds(output) }
+}
+
+// Whether no source record could make anything more.
+spec fn is_closed(transfers: Transfers, made: Bits) -> Bool {
+  every number in 0..transfers.kinds.size {
+    is_carried_out(transfers, made, number)
+      or any input in transfers.inputs_of(number) { not made.holds(input) }
+  }
+}
+
+// The lot that the waiter at this position waits for, or -1.
+spec fn awaited_by(transfers: Transfers, waiters: [Waiter], at: Int) -> Int {
+  waiter = waiters.get(at) else return -1
+  input = transfers.inputs_of(waiter.recipe).get(waiter.ready) else return -1
+  input
+}
+
+// Whether following `next` from the waiter at `first` comes to the one at `at`.
+spec fn comes_to(transfers: Transfers, waiters: [Waiter], first: Int, at: Int) -> Bool {
+  at <= first < waiters.size
+    and awaited_by(transfers, waiters, first) == awaited_by(transfers, waiters, at)
+}
+
+// Whether each lot's list has all the waiters for that lot.
+spec fn Making.is_linked(self, transfers: Transfers) -> Bool {
+  (every at in 0..@waiters.size { awaited_by(transfers, @waiters, at) >= 0 })
+    and (every at in 0..@waiters.size {
+      lot = awaited_by(transfers, @waiters, at)
+      @made.holds(lot)
+        or @awaited.holds(lot)
+          and @last_waiter.get(u32(lot)) is some(last)
+          and comes_to(transfers, @waiters, last, at)
+    })
+    and every later, waiter in @waiters {
+      every at in 0..later {
+        if comes_to(transfers, @waiters, later, at) {
+          waiter.next is some(next) and comes_to(transfers, @waiters, next, at)
+        }
+      }
+    }
+}
+
+// Whether the waiter at this position still lacks its lot, or is about to be attempted.
+spec fn Making.is_pending(self, transfers: Transfers, at: Int) -> Bool {
+  not @made.holds(awaited_by(transfers, @waiters, at))
+    or any first in @woken { comes_to(transfers, @waiters, first, at) }
+}
+
+spec fn Making.has_seen_to(self, transfers: Transfers, number: Int) -> Bool {
+  is_carried_out(transfers, @made, number)
+    or any at, waiter in @waiters { waiter.recipe == number and @is_pending(transfers, at) }
+}
+
+// Whether no lot has been unmade since `before`, and no waiter forgotten.
+spec fn Making.continues(self, before: Making, transfers: Transfers) -> Bool {
+  (every lot: Int {
+    if before.made.holds(lot) { @made.holds(lot) }
+  })
+    and every at, waiter in before.waiters {
+      @waiters.get(at) == waiter
+        and (not before.is_pending(transfers, at) or @is_pending(transfers, at))
+    }
 }
 
 proof fn can_still_make(transfers: Transfers, starts: Bits, steps: Int) {
