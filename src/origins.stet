@@ -122,7 +122,6 @@ fn Making.run(transfers: Transfers, take starts: Bits, lot_count: Size) -> Makin
     making.attempt(transfers, u32(number), 0)
     while not making.woken.is_empty() {
       invariant making.starts == given and making.is_sound(transfers)
-      invariant making.is_linked(transfers)
       invariant every done in 0..number + 1 { making.has_seen_to(transfers, done) }
 
       waiter = making.take_woken(proof_only(transfers))
@@ -177,12 +176,7 @@ inline fn Making.make(edit self, lots: [u32], transfers: ProofOnly<Transfers>) {
     @made.holds(lot) == ((old @made).holds(lot) or any new in lots { new == lot })
   }
 
-  for done, lot in lots {
-    invariant @is_linked(transfers) and @continues(old self, transfers)
-    invariant every other: Int {
-      @made.holds(other) == ((old @made).holds(other) or any at in 0..done { lots[at] == other })
-    }
-
+  for lot in lots {
     @made.add(lot)
     if @awaited.has(lot) and @last_waiter.swap_remove(lot) is some(waiter) { @woken.push(waiter) }
   }

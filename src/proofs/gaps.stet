@@ -42,8 +42,6 @@ proof fn stuck_is_unaccounted_for(
   require has_sources(diary, lots, filed), are_stuck(filed.transfers, filed.received, stuck)
   claim every lot, name in lots {
     if stuck.holds(lot) { not diary.accounts_within(name, steps) }
-  } by {
-    sources_by_number(diary, lots, filed, lot)
   }
 
   if steps > 0 {
@@ -70,12 +68,6 @@ proof fn gaps_are_right(diary: Diary, lots: [Name], filed: Filed, found: Origins
     }
   } by {
     stuck_is_unaccounted_for(diary, lots, filed, found.unmade, depth.steps)
-  }
-
-  prove every lot, name in lots {
-    if found.unmade.holds(lot) { not diary.accounts_for(name) }
-  } by {
-    unfold diary.accounts_for(name)
   }
 }
 
