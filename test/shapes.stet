@@ -1,7 +1,8 @@
 // Traces large histories of awkward shapes. Recursion would overflow the stack on these, and
 // quadratic work would never finish.
 
-import lottrace { Ancestry, History, Records, Trace }
+import lottrace { Ancestry, History, Records, Trace, UnknownLots }
+import parallel
 
 const size = 500_000
 
@@ -75,6 +76,14 @@ fn check<E>(shape: Str, add_records: fn(edit Records) fails E) {
   flagged = found.lots(:flagged)
   if flagged.size != size + 1 or found.lots(:clear) != ["bystander"] {
     fail WrongAnswer { shape, question: "verdicts" }
+  }
+
+  at_once = parallel.filled_by(4, _ => {
+    (Trace.of(history, [first]).lots(:flagged) == flagged) catch UnknownLots(_) { false }
+  })
+
+  if at_once.has(false) {
+    fail WrongAnswer { shape, question: "several traces at once" }
   }
 
   chain = found.chain_to(last) else fail WrongAnswer { shape, question: "chain" }

@@ -54,6 +54,8 @@ fn expect_chain(model: Model, distances: Map<Text, Int>, lot: Str, chain: List<S
 }
 
 fn expect_same_trace(model: Model, history: History, suspects: [Text]) {
+  expect history.lot_count() == model.lots.size
+
   gaps = model.gaps()
   expect history.gaps().map(gap => (gap.lot, "{gap.reason}")) == gaps
 
@@ -96,7 +98,9 @@ fn expect_same_ancestry(model: Model, history: History, failures: [Text]) {
   }
 
   ancestry = Ancestry.of(history, failures)
-  expect ancestry.gaps().map(gap => gap.lot) == gaps.filter(lot => failures_of[lot].size > 0)
+  expect ancestry.gaps().map(gap => (gap.lot, "{gap.reason}"))
+    == model.gaps().filter(((lot, _)) => failures_of[lot].size > 0)
+
   for at_least in 0..=3 {
     expected = failures_of.keys().filter(lot => failures_of[lot].size >= at_least)
     ranked = expected.sorted_by(lot => -failures_of[lot].size)
@@ -117,6 +121,13 @@ fn expect_same_choices(plain: Plain, history: History, lots: [Text], suspects: [
   for lot in lots {
     expect found.chain_to(lot).map(steps => steps.map(link_of)) == from_suspects.get(lot)
     expect history.chain_from_gap(lot).map(steps => steps.map(link_of)) == from_gaps.get(lot)
+  }
+
+  for source in suspects.first_items(2) {
+    (chains, expected) = (Chains.of(history, source), plain.chains_from([source]))
+    for lot in lots {
+      expect chains.to(lot).map(steps => steps.map(link_of)) == expected.get(lot)
+    }
   }
 }
 

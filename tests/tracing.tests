@@ -44,6 +44,19 @@ test "equipment carries a suspect forward until it's cleaned" {
   for lot in ["before", "after"] { expect found.suspects_in(lot).is_empty() }
 }
 
+// This is an open question in NOTES.md.
+test "a lot that meets a suspect later also flags what followed it earlier" {
+  var records = Records.new()
+  for n, lot in ["returning", "early", "bad", "returning"] {
+    records.use_equipment("press", lot, hour(3 * n), hour(3 * n + 1))
+  }
+
+  records.clean("press", hour(5))
+  history = History.of(records)
+  chain = try Trace.of(history, ["bad"]).chain_to("early")
+  expect chain.map(step => step.source) == ["bad", "returning"]
+}
+
 test "a use that ends before it starts is refused, and records nothing" {
   var records = Records.new()
   expect records.use_equipment("press", "a", hour(2), hour(1)) fails EndsBeforeStart {
