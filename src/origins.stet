@@ -230,15 +230,15 @@ fn within_loops(transfers: Transfers, lots: Placed) -> Transfers {
 
 // A number for each place, which two lots share if each needs the other, through just these lots.
 fn loops_among(transfers: Transfers, lots: Placed) -> List<u32> {
-  var needs = List<(Int, Int)>()
+  var edges = List<(Int, Int)>()
   each_recipe(transfers, lots, (lot, inputs) => {
     for input in inputs {
-      if lots.find(input) is some(needed) { needs.push((lots.place_of(lot), needed)) }
+      if lots.find(input) is some(needed) { edges.push((lots.place_of(lot), needed)) }
     }
   })
 
-  needed_by = Graph.from_edges(lots.count, needs) else panic(too_large)
-  needed_by.strongly_connected_components().labels
+  needs = Graph.from_edges(lots.count, edges) else panic(too_large)
+  needs.strongly_connected_components().labels
 }
 
 // Passes each of the lots with the inputs of a source record, once for each such record.
