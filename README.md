@@ -79,7 +79,8 @@ That's 0.9 seconds, or 1.5 on one core. With 40 million records it's 3.4 seconds
 
 - Threads look up names, arrange the history, pass the masks and fill the lists. `STET_CORES` sets how many there are.
 - Records are filed about 70,000 at a time, so now and then a call that adds one takes a few milliseconds, or longer if the table of names has to grow.
-- A question only visits the lots that it reaches, apart from a bit for each lot in the history. A trace takes about 50 bytes for each, and a bit for each suspect wherever several links meet.
+- A question only visits the lots that it reaches, apart from a bit for each lot in the history. A trace takes about 50 bytes for each, and a bit for each suspect at every suspect and wherever several links meet. So 100,000 suspects, or as many failures, take 1.2 GB.
+- A chain has a step for each use of equipment that it crosses. If 20,000 batches follow a suspect with no cleaning, their `chain_to` calls return 200 million steps, in 6 seconds. `last_step_to` gives the same chains in 20,000.
 - Names of up to 23 bytes are quickest, as is asking about flagged batches in the order that they're listed.
 - A history with over 2^30 lots or links panics.
 
@@ -107,7 +108,7 @@ The claims start from the calls that you make on `Records`, with your own names,
 - Which lots are reported as `circular`, among those that don't go back to receipts. None of them can be `clear` either way, but a slip would change the gaps and the common ingredients.
 - The order of each list, and that lists of lots, gaps and ingredients have no repeats.
 - That a chain is from the nearest suspect or gap, which of several is chosen, and that `last_step_to` gives the end of that same one.
-- The count of levels, the reasons on an Ancestry's gaps, and the names in a refusal.
+- The counts of lots and of levels, the reasons on an Ancestry's gaps, and the names in a refusal.
 
 The tests check the proved rules too:
 - All the answers are compared with a plain model, on small random histories full of loops, ties and names with the same hash. A plain version checks the choice among equally short chains.
@@ -115,4 +116,4 @@ The tests check the proved rules too:
 - Two histories of 100,000 lots, which are shuffled, tangled and oddly named, are compared with a reference on 1, 2, 3 and 8 threads.
 - On 10 million records, a digest of the answers has to match that of the package's first version.
 - On 3 million records, every verdict is compared with what the generator put in that lot, and the answers have to match on 1, 2, 3 and 8 threads.
-- Very deep, wide and looping histories are traced with half a million lots each.
+- Very deep, wide and looping histories are traced with half a million lots each, also by several threads at once.
