@@ -1,23 +1,24 @@
 # Notes
 
 ## Open questions
-Where the spec is silent, the package takes the reading that can't release a bad batch.
-
-- **Does a cleaning count if it has the same time as a use?** No. It has to be strictly after one use ends and strictly before the next starts, since a tie doesn't say which came first. A log that only has dates will therefore flag more than one that has times.
-- **Is a lot suspect before the moment that it was reached?** Yes. Only equipment records have times, so a lot is one thing for its whole life. If A leaves the mixer, B follows it, and A later meets a suspect in the dryer, B is flagged too. That's so even if A meets the suspect back in the same mixer, after a cleaning. To clear B, mixing, splitting and rework would need times as well.
-- **Is equipment clean before its first recorded use?** It's taken to be.
-- **Should a chain cross equipment in one step?** It takes a step for each use, so it may name lots that were there in between, and those steps count toward which suspect is nearest. One step would keep chains short on equipment that's seldom cleaned, but wouldn't show those lots.
-- **Can the names of lots be trusted?** They're taken to be the factory's own. Names that were crafted to share a hash get the right answers, but in quadratic time. A secret hash would stop that, and callers would have to supply its key.
+None.
 
 ## Rules that must always hold
 1. If a recorded chain leads from a suspect to my batch, the batch is flagged for that suspect, and otherwise it isn't.
 2. Each use of equipment passes suspicion on until a recorded cleaning, never past one, and never to a batch that had left before that use began.
 3. A missing source record is reported, and nothing that it leads to is ever called clear.
 4. Every flagged batch has a chain from a suspect, and I can find each step of it in the records.
-5. An ingredient is listed for exactly the failures that it leads to.
+5. An ingredient is listed for exactly the failures that it leads to. If I choose which grades count, it's listed for exactly those that would have such a grade with it as the only suspect.
 6. I get the same answers on any number of threads.
+7. Every flagged batch has exactly one grade, no other batch has any, and grading changes no verdict.
+8. My batch is graded material exactly when a chain of material leads to it from a suspect, and out of order exactly when it's flagged and no chain to it is possible in order of time.
 
 ## Other rules
+- A cleaning only counts if it's strictly after one use ends and strictly before the next starts.
+- Equipment is clean before its first recorded use.
+- For verdicts, a lot is suspect for its whole life. If A leaves the mixer, B follows it, and A later meets a suspect, B is flagged too.
+- A verdict's chain takes a step for each use of equipment, and those steps count toward which suspect is nearest.
+- Names of lots are trusted. Names that were crafted to share a hash get the right answers, but in quadratic time.
 - Names are compared exactly, so `Lot-1`, `lot-1` and `lot-1 ` are three lots. The same goes for equipment.
 - A source record is a receipt, a mix, a split or a `rework_as`. If a lot has several, they all count, and losing just one of them can't be noticed.
 - A lot is a gap if it has no source record, or a mix with no inputs, or if it's on a circle of lots that could only have been made from each other. A loop that has a source record from outside isn't such a circle, even if that source is a gap. Only where 16 or more circles lie on one loop may the lots between them be reported too.
@@ -28,4 +29,7 @@ Where the spec is silent, the package takes the reading that can't release a bad
 - A suspect is itself flagged, with a chain of no steps. Any lot can be a suspect, and one that's given twice counts once, as does a failure.
 - Of several equally short chains, a lot gets the one from the suspect that was given first. After that, material comes before equipment, and an earlier record of material before a later one.
 - A common ingredient is a received lot or a gap. Intermediates that have their records aren't listed.
-- Lists of lots are in the order that the records first mention them. Common ingredients are first ranked by how many failures they lead to.
+- Lists of lots are in the order that the records first mention them. Common ingredients are first ranked by how many failures count for them.
+- For grades, a suspect is exposed before any recorded time, and mixing, splitting and rework pass on the time of exposure unchanged, even around a loop.
+- A step through equipment is possible in order of time only if the giver was exposed no later than the end of each of the two uses. The receiver is then exposed from the latest of the giver's exposure and the two starts. Every pair of uses counts, whatever other uses lie between them.
+- Of several chains that would show a grade of material or carryover, a lot gets the first that's found by following material downstream, and then the uses in order of their starts. That depends only on the records and the suspects. It needn't be the shortest, or name the lots that used the equipment in between.
