@@ -2,6 +2,7 @@
 
 part proofs/gaps, proofs/history
 
+import ./archive { Archive }
 import ./bits { Bits }
 import ./chains { Step, Via, chain_along, via_for }
 import ./diary { Depth, Diary, Route }
@@ -30,6 +31,7 @@ pub type History {
   internal readonly outputs: Outputs,
   internal readonly inputs: Inputs,
   internal readonly levels: Levels,
+  internal readonly archive: Archive,
   internal readonly gap_lots: List<(u32, GapReason)>,
   internal readonly from_gaps: Routes,
   internal readonly diary: ProofOnly<Diary>,
@@ -84,7 +86,8 @@ pub fn History.of(take records: Records) -> History {
   Filed { received, finished, transfers, logbook } = take filed
   var mentions = numbered, ingredients = received
   lot_count = mentions.name_count()
-  residues = (take logbook).residues(equipment.size)
+  residues = logbook.residues(equipment.size)
+  packed = Archive.of(take logbook)
 
   (((lots, origins), outputs), (inputs, levels)) = threads.both(
     lot_count,
@@ -125,6 +128,7 @@ pub fn History.of(take records: Records) -> History {
     outputs,
     inputs,
     levels,
+    archive: packed,
     gap_lots: origins.gaps,
     from_gaps,
     diary,

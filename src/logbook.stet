@@ -35,7 +35,10 @@ pub spec fn may_carry(cleanings: [Cleaning], first: Stay, second: Stay) -> Bool 
     }
 }
 
-pub type Logbook { stays: Runs<Stay> = Runs.new(), cleanings: Runs<Cleaning> = Runs.new() }
+pub type Logbook {
+  pub readonly stays: Runs<Stay> = Runs.new(),
+  pub readonly cleanings: Runs<Cleaning> = Runs.new(),
+}
 
 pub spec fn Logbook.all_stays(self) -> [Stay] { @stays.added }
 

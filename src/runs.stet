@@ -46,6 +46,9 @@ pub fn Runs.new() -> Runs<T> {
 
 pub fn Runs.count(self) -> Size { @items.size }
 
+// Every item, a run at a time.
+pub fn Runs.all(self) -> [T] { @items }
+
 pub fn Runs.batch_count(self) -> Size { @bounds.size / group_count }
 
 // Its items are in the order that they were added.
