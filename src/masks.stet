@@ -7,6 +7,7 @@ import ./bits { Placed, count_bits, each_bit, is_set, nth_set, rank, set_bit }
 import ./leading { Link, leads, stays_inside }
 import ./reach { Reach }
 import ./rows { Rows, connects, connects_through }
+import ./threads
 
 // A thread gets at least this much of a level, since a smaller share costs more to hand over than
 // to work out.
@@ -59,6 +60,13 @@ pub fn Masks.spread(take rows: Rows, reach: Reach) -> Masks {
   masks = Masks { row_of: take rows.row_of, width, words }
   proof masks_are_right(masks, seeds, layout, reach)
   masks
+}
+
+// Each of `count` places gets a row of its own, and column n has word n of them all.
+pub fn Masks.of_columns(columns: [List<u64>], count: Size) -> Masks {
+  width = columns.size
+  words = threads.filled_by(count * width, count * width, at => columns[at % width][at / width])
+  Masks { row_of: List.filled_by(count, place => u32(place)), width, words }
 }
 
 fn seeded(rows: Rows, starts: [u32], width: Size) -> List<u64> {
