@@ -7,6 +7,7 @@ pub module
 
 import ./src/ancestry
 import ./src/chains
+import ./src/grades
 import ./src/history
 import ./src/origins
 import ./src/records
@@ -22,6 +23,9 @@ pub type GapReason = origins.GapReason
 
 pub type Trace = tracing.Trace
 pub type Verdict = tracing.Verdict
+
+pub type Grades = grades.Grades
+pub type Grade = grades.Grade
 
 pub type Chains = chains.Chains
 pub type Step = chains.Step

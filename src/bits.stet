@@ -85,6 +85,12 @@ pub fn Bits.union(self, other: Bits) -> Bits {
   Bits { words: List.filled_by(@words.size, at => @words[at] | other.words[at]) }
 }
 
+pub fn Bits.intersection(self, other: Bits) -> Bits {
+  require other.words.size == @words.size
+
+  Bits { words: List.filled_by(@words.size, at => @words[at] & other.words[at]) }
+}
+
 pub fn Bits.has_all(self, other: Bits) -> Bool { @union(other) == self }
 
 pub fn Bits.make_room_for(edit self, count: Size) {

@@ -22,10 +22,11 @@ pub type Verdict = flagged | unverified | clear
 
 // It borrows its history. Bit n of the masks stands for `suspects[n]`.
 pub type Trace {
-  history: read History,
-  suspects: List<Str>,
-  masks: Masks,
-  routes: Routes,
+  internal readonly history: read History,
+  internal readonly suspects: List<Str>,
+  internal readonly starts: List<u32>,  // The suspects' places.
+  internal readonly masks: Masks,
+  internal readonly routes: Routes,
   labels: Labels,
 }
   claim @routes.links == @history.outputs.links()
@@ -62,7 +63,14 @@ pub fn Trace.of(history: History, suspects: [Str]) -> Trace fails UnknownLots {
     () => Masks.spread(Rows.of(reach, routes.lot_in, history.levels, :forward), reach),
   )
 
-  Trace { history, suspects: lots.map(lot => history.lots.name(lot)), masks, routes, labels }
+  Trace {
+    history,
+    suspects: lots.map(lot => history.lots.name(lot)),
+    starts: reach.starts,
+    masks,
+    routes,
+    labels,
+  }
 }
 
 pub fn Trace.verdict(self, lot: Str) -> Verdict {
@@ -198,7 +206,7 @@ pub fn Trace.last_step_to(self, lot: Str) -> Step? {
   steps.pop()
 }
 
-inline fn Trace.place_of(self, lot: Str) -> u32? {
+internal inline fn Trace.place_of(self, lot: Str) -> u32? {
   claim (result is not none) == (@right_verdict(lot) is :flagged)
   claim if result is some(place) { is_place_of(@history, @routes, place, lot) }
 

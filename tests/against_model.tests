@@ -1,4 +1,4 @@
-import lottrace { Ancestry, Chains, History, Records, Step, Trace, Verdict }
+import lottrace { Ancestry, Chains, Grade, Grades, History, Records, Step, Trace, Verdict }
 import random
 import ../src/twins { twins }
 import ./model { Entry, Link, Model, Stay }
@@ -88,6 +88,22 @@ fn expect_same_trace(model: Model, history: History, suspects: [Text]) {
   }
 }
 
+fn expect_same_grades(model: Model, history: History, suspects: [Text]) {
+  found = Trace.of(history, suspects)
+  (grades, expected) = (Grades.of(found), model.grades(suspects))
+  for lot in model.lots {
+    expect (grades.grade(lot) is not none) == (found.verdict(lot) is :flagged)
+    expect grades.grade(lot).map(grade => "{grade}") == expected.get(lot)?.grade
+    expect grades.exposed_from(lot).map(time => time.seconds()) == expected.get(lot)?.time
+  }
+
+  for grade in Grade.all {
+    lots = model.lots.keys().filter(lot => grades.grade(lot) == grade)
+    expect owned(grades.lots(grade)) == lots
+    expect owned(grades.finished_batches(grade)) == lots.filter(lot => model.finished.has(lot))
+  }
+}
+
 fn expect_same_ancestry(model: Model, history: History, failures: [Text]) {
   gaps = model.gaps().map(((lot, _)) => lot)
   var failures_of = Map<Text, List<Text>>()
@@ -143,6 +159,7 @@ fn expect_same_answers(entries: [Entry], picks: [u8]) {
   }
 
   expect_same_trace(model, history, picked)
+  expect_same_grades(model, history, picked)
   expect_same_ancestry(model, history, picked)
   expect_same_choices(Plain.of(entries), history, lots, picked)
 }
@@ -176,6 +193,23 @@ test "small tangled histories agree with the model" (seed: u32, count: EntryCoun
   entries = List.filled_by(count, _ => random_entry(edit rng, lot_count))
   expect_same_answers(entries, picks)
   expect_same_answers(entries.filter(entry => entry is not :use(_)), picks)
+}
+
+// Here the grades turn on ties, overlaps and uses that go on through several cleanings.
+test "busy equipment agrees with the model" (seed: u32, picks: [u8; 3]) {
+  var rng = random.new(seed)
+  longest = rng.between(1, 15)
+  entries = List<Entry>.filled_by(36, _ => {
+    (lot, equipment) = ("lot{rng.below(16)}", "press{rng.below(3)}")
+    start = rng.between(-15, 15)
+    match rng.below(10) {
+      0 => :mix(["lot{rng.below(16)}"], lot)
+      1..=3 => :clean(equipment, start)
+      else => :use(Stay { equipment, lot, start, end: start + rng.below(longest) })
+    }
+  })
+
+  expect_same_answers(entries, picks)
 }
 
 test "a history with more than a word of suspects agrees with the model" {

@@ -21,6 +21,7 @@ pub data Model {
   finished: Set<Text> = Set(),
   recipes: List<(List<Text>, Text)> = [],
   links: List<Link> = [],
+  pairs: List<(Stay, Stay)> = [],  // The two uses of each step through equipment.
 }
 
 pub fn Model.of(entries: [Entry]) -> Model {
@@ -43,6 +44,7 @@ pub fn Model.of(entries: [Entry]) -> Model {
         for other in entries {
           if other is :use(later) and leaves_residue(entries, stay, later) {
             model.links.push(Link { source: stay.lot, target: later.lot, via: stay.equipment })
+            model.pairs.push((stay, later))
           }
         }
       }
@@ -89,6 +91,54 @@ pub fn Model.distances(self, starts: [Text]) -> Map<Text, Int> {
     if found.size == before { return found }
     steps += 1
   }
+}
+
+// The lots that a chain of only mixing, splitting and rework leads to.
+fn Model.made_from(self, suspects: [Text]) -> Map<Text, Int> {
+  Model { links: @links.filter(link => link.is_material()) }.distances(suspects)
+}
+
+pub fn Link.is_material(self) -> Bool { @via is "mixing" | "splitting" | "rework" }
+
+pub const before_any_record = Int.min_value()
+
+// When the receiver is exposed from, if the step is possible for a giver that's exposed at `time`.
+fn time_after(giver: Stay, receiver: Stay, time: Int) -> Int? {
+  if time > giver.end or time > receiver.end { return none }
+  max(time, max(giver.start, receiver.start))
+}
+
+// Each lot that a possible chain leads to, with every time that one exposes it from.
+fn Model.exposures(self, suspects: [Text]) -> List<(Text, Int)> {
+  var found = suspects.map(suspect => (suspect, before_any_record)), next = 0
+  while next < found.size {
+    (lot, time) = copy found[next]
+    for link in @links {
+      if link.source == lot and link.is_material() { found.push_unique((link.target, time)) }
+    }
+
+    for (giver, receiver) in @pairs {
+      if giver.lot == lot and time_after(giver, receiver, time) is some(later) {
+        found.push_unique((receiver.lot, later))
+      }
+    }
+
+    next += 1
+  }
+
+  found
+}
+
+// `time` is only there for a carryover.
+pub data Graded { grade: Text, time: Int? = none }
+
+pub fn Model.grades(self, suspects: [Text]) -> Map<Text, Graded> {
+  (made, exposures) = (@made_from(suspects), @exposures(suspects))
+  Map.of(@distances(suspects).keys(), lot => {
+    if made.has(lot) { return (lot, Graded { grade: "material" }) }
+    time = exposures.filter(each => each.0 == lot).map(each => each.1).min()
+    (lot, Graded { grade: if time is none { "out_of_order" } else { "carryover" }, time })
+  })
 }
 
 // Each lot whose source is missing, with the name of the reason.

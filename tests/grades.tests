@@ -1,0 +1,84 @@
+import lottrace { Grade, Grades, History, Records, Trace }
+
+fn at(time: Int) -> Moment { Moment.from_seconds(time) }
+
+fn received(lots: Str) -> Records {
+  var records = Records.new()
+  for lot in lots.words() { records.receive(lot) }
+  records
+}
+
+fn run(edit records: Records, equipment: Str, uses: [(Str, Int, Int)]) {
+  for (lot, start, end) in uses { records.use_equipment(equipment, lot, at(start), at(end)) }
+}
+
+// Every graded lot, worst first.
+fn summary(history: History) -> Text {
+  found = Trace.of(history, ["S"])
+  grades = Grades.of(found)
+  lists = Grade.all.map(grade => grades.lots(grade).map(lot => {
+    if grades.exposed_from(lot) is some(time) { "{lot}@{time.seconds()}" } else { "{lot}" }
+  }))
+
+  lists.map(lots => lots.join(" ")).join("/")
+}
+
+test "a batch that left before the suspect came is flagged, and out of order" {
+  var records = received("S A B C")
+  records.mix(["S"], "M")
+  run(edit records, "mixer", [("A", 0, 10), ("B", 20, 30)])
+  run(edit records, "dryer", [("M", 40, 50), ("A", 60, 70), ("C", 80, 90)])
+  records.clean("dryer", at(75))
+  for batch in ["M", "A", "B", "C"] { records.finish(batch) }
+  history = History.of(records)
+  expect summary(history) == "S M/A@60/B"
+
+  found = Trace.of(history, ["S"])
+  grades = Grades.of(found)
+  expect found.verdict("B") == :flagged and grades.grade("B") == :out_of_order
+  expect found.verdict("C") == :clear and grades.grade("C") is none
+  expect Grade.all.map(grade => grades.finished_batches(grade).join(" ")) == ["M", "A", "B"]
+}
+
+test "a giver has to be exposed by the end of its use, and a tie counts" {
+  (end, expected) = each((60, "S/A@60 B@80/"), (59, "S/A@60/B"))
+  var records = received("S A B")
+  run(edit records, "dryer", [("S", 40, 50), ("A", 60, 70)])
+  run(edit records, "mixer", [("A", 0, end), ("B", 80, 90)])
+  expect summary(History.of(records)) == expected
+}
+
+test "a long use carries nothing back to a lot that had left" {
+  var records = received("S A B C")
+  run(edit records, "oven", [("A", 0, 100), ("B", 10, 20), ("C", 30, 60), ("S", 50, 70)])
+  expect summary(History.of(records)) == "S/A@50 C@50/B"
+}
+
+test "a split passes on the time of exposure" {
+  var records = received("S A X Y")
+  records.split("A", ["P", "Q"])
+  run(edit records, "dryer", [("S", 40, 50), ("A", 60, 70)])
+  run(edit records, "press", [("P", 0, 10), ("X", 80, 90)])
+  run(edit records, "coater", [("Q", 80, 90), ("Y", 100, 110)])
+  expect summary(History.of(records)) == "S/A@60 Y@100 P@60 Q@60/X"
+}
+
+test "lots that are unverified or unknown have no grade, and nor has any without suspects" {
+  var records = received("S")
+  records.mix(["gap"], "A")
+  history = History.of(records)
+  found = Trace.of(history, ["S"].first_items(each(0, 1)))
+  grades = Grades.of(found)
+  for lot in ["gap", "A", "unknown"] {
+    expect grades.grade(lot) is none and grades.exposed_from(lot) is none
+  }
+}
+
+test "the first and last moments are times like any other" {
+  time = Moment.checked_from_micros(each(-(1 << 59), 1 << 59)) else panic("both are in range")
+  var records = received("S A")
+  for lot in ["A", "S"] { records.use_equipment("press", lot, time, time) }
+  history = History.of(records)
+  found = Trace.of(history, ["S"])
+  expect Grades.of(found).exposed_from("A") == time
+}
