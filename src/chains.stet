@@ -11,7 +11,8 @@ import ./routes { Routes }
 pub type Via = mixing | splitting | rework | equipment(Text)
 
 // One step of a chain, in which something of `source` went into `target`. A chain crosses equipment
-// a use at a time, so it also names lots that were there in between.
+// a use at a time, so it also names lots that were there in between. One that shows a carryover may
+// leave those out.
 pub data Step { source: Text, target: Text, via: Via }
 
 Step is Shown {
@@ -86,7 +87,7 @@ internal inline fn steps_along(
   })
 }
 
-inline fn via_of(history: History, cause: Cause) -> Via {
+internal inline fn via_of(history: History, cause: Cause) -> Via {
   claim via_for(history.equipment, cause) == result
 
   match cause {

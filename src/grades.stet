@@ -2,16 +2,19 @@
 
 import ./archive { moment_at }
 import ./bits { Bits }
+import ./chains { Step, via_of }
 import ./network { Network, after_all, before_all }
-import ./sweep { Entry, earliest_entries }
+import ./routes { Hop }
+import ./sweep { Entry, earliest_entries, no_gate }
 import ./tracing { Trace }
 
 // Worst first. A chain of only mixing, splitting and rework leads to a lot that's `material`. Some
 // chain to a `carryover` is possible in order of time, and none to one that's `out_of_order` is.
 pub type Grade = material | carryover | out_of_order
 
-// The earliest time that a chain exposes a lot, which is `after_all` if none is possible.
-data Exposure { time: Int }
+// The earliest time that a chain exposes a lot, which is `after_all` if none is possible. `hop` is
+// that chain's last step, if it has any.
+data Exposure { time: Int, hop: Hop? }
 
 fn Exposure.grade(self) -> Grade {
   if @time == before_all {
@@ -37,7 +40,16 @@ pub fn Grades.of(found: Trace) -> Grades {
 
 fn exposures_in(gates: Network, starts: [u32], count: Size) -> List<Exposure> {
   entries = earliest_entries(gates, starts)
-  List.filled_by(count, place => Exposure { time: entries[place].time })
+  List.filled_by(count, place => exposure_at(gates, entries, count, place))
+}
+
+// A step through equipment goes through two gates, into a campaign and out again.
+fn exposure_at(gates: Network, entries: [Entry], lot_count: Size, place: Size) -> Exposure {
+  entry = entries[place]
+  if entry.gate == no_gate { return Exposure { time: entry.time, hop: none } }
+  last = gates.gate(entry.gate)
+  first = if last.source < lot_count { last } else { gates.gate(entries[last.source].gate) }
+  Exposure { time: entry.time, hop: Hop { source: first.source, cause: first.cause } }
 }
 
 // A flagged lot's worst grade for any suspect. Other lots have none, whether they're clear or not.
@@ -66,4 +78,31 @@ fn Grades.lots_with(self, grade: Grade) -> Bits {
   }
 
   lots
+}
+
+// A chain from a suspect that shows a lot's grade, or none if it has no grade. For `material`, it
+// has no step through equipment. For `carryover`, it's possible in order of time, and gives the
+// time that `exposed_from` does. For `out_of_order`, it's the trace's own chain.
+pub fn Grades.chain_to(self, lot: Str) -> List<Step>? {
+  place = try @found.place_of(lot)
+  if @exposures[place].grade() is :out_of_order { @found.chain_to(lot) } else { @steps_to(place) }
+}
+
+fn Grades.steps_to(self, place: u32) -> List<Step> {
+  var steps = List<Step>(), target = place
+  while @exposures[target].hop is some(hop) {
+    steps.push(@step_to(target, hop))
+    target = hop.source
+  }
+
+  steps.reverse()
+  steps
+}
+
+fn Grades.step_to(self, target: u32, hop: Hop) -> Step {
+  Step {
+    source: @found.name_at(hop.source),
+    target: @found.name_at(target),
+    via: via_of(@found.history, hop.cause),
+  }
 }

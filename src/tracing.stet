@@ -222,7 +222,7 @@ fn Trace.steps_along(self, path: [u32]) -> List<Step> {
   steps_along(@history, @routes, path, place => @name_at(place))
 }
 
-inline fn Trace.name_at(self, place: u32) -> Text {
+internal inline fn Trace.name_at(self, place: u32) -> Text {
   claim is_place_of(@history, @routes, place, result)
 
   @labels.text(place) else copy @history.lots.name(@routes.lot_in[place])

@@ -32,18 +32,20 @@ fn link_of(step: Step) -> Link {
   Link { source: step.source, target: step.target, via }
 }
 
-// There's a chain exactly if the model reaches the lot. It has to begin at one of the starts, and
-// follow the records.
 fn expect_chain(model: Model, distances: Map<Text, Int>, lot: Str, chain: List<Step>?) {
-  expect (chain is not none) == distances.has(lot)
+  expect_any_chain(model, distances, lot, chain)
   steps = chain else return
 
   // The model crosses a whole campaign on some equipment in one step, where a chain takes a step
   // for each use. Without equipment, they have to be equally short.
-  if model.links.all(link => link.via is "mixing" | "splitting" | "rework") {
-    expect steps.size == distances[lot]
-  }
+  if model.links.all(link => link.is_material()) { expect steps.size == distances[lot] }
+}
 
+// There's a chain exactly if the model reaches the lot. It has to begin at one of the starts, and
+// follow the records.
+fn expect_any_chain(model: Model, distances: Map<Text, Int>, lot: Str, chain: List<Step>?) {
+  expect (chain is not none) == distances.has(lot)
+  steps = chain else return
   var at: Text = lot
   for step in reverse steps {
     expect step.target == at and model.links.has(link_of(step))
@@ -91,10 +93,19 @@ fn expect_same_trace(model: Model, history: History, suspects: [Text]) {
 fn expect_same_grades(model: Model, history: History, suspects: [Text]) {
   found = Trace.of(history, suspects)
   (grades, expected) = (Grades.of(found), model.grades(suspects))
+  from_suspects = model.distances(suspects)
   for lot in model.lots {
     expect (grades.grade(lot) is not none) == (found.verdict(lot) is :flagged)
     expect grades.grade(lot).map(grade => "{grade}") == expected.get(lot)?.grade
     expect grades.exposed_from(lot).map(time => time.seconds()) == expected.get(lot)?.time
+
+    expect_any_chain(model, from_suspects, lot, grades.chain_to(lot))
+    chain = (grades.chain_to(lot) else continue).map(link_of)
+    match expected[lot].grade {
+      "material" => expect chain.all(link => link.is_material())
+      "carryover" => expect model.time_along(chain) == expected[lot].time
+      else => expect grades.chain_to(lot) == found.chain_to(lot)
+    }
   }
 
   for grade in Grade.all {

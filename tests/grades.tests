@@ -1,4 +1,4 @@
-import lottrace { Grade, Grades, History, Records, Trace }
+import lottrace { Grade, Grades, History, Records, Step, Trace }
 
 fn at(time: Int) -> Moment { Moment.from_seconds(time) }
 
@@ -63,6 +63,39 @@ test "a split passes on the time of exposure" {
   expect summary(History.of(records)) == "S/A@60 Y@100 P@60 Q@60/X"
 }
 
+fn story(chain: List<Step>?) -> Text { (chain else []).map(step => "{step}").join(", ") }
+
+test "a carryover's chain is the one that exposes it first, even around a loop" {
+  var records = received("S A B")
+  run(edit records, "mixer", [("S", 0, 10), ("B", 100, 110)])
+  run(edit records, "dryer", [("S", 20, 30), ("A", 40, 50)])
+  records.rework_into("A", "B")
+  records.rework_into("B", "A")
+  history = History.of(records)
+  expect summary(history) == "S/A@40 B@40/"
+
+  found = Trace.of(history, ["S"])
+  expect story(Grades.of(found).chain_to("B")) == "S shared dryer with A, A was reworked into B"
+  expect story(found.chain_to("B")) == "S shared mixer with B"
+}
+
+test "of two chains that expose a lot at once, the one whose use started first is shown" {
+  var records = received("S T A B")
+  run(edit records, "press", [("S", 20, 30), ("T", 0, 10), ("A", 40, 50), ("B", 60, 70)])
+  history = History.of(records)
+  found = Trace.of(history, ["S", "T"])
+  expect story(Grades.of(found).chain_to("B")) == "T shared press with B"
+}
+
+test "a chain only gets past a cleaning by a use that goes on through it" {
+  var records = received("S A B")
+  run(edit records, "oven", [("S", 0, 10), ("A", 15, 20), ("B", 30, 40)])
+  records.clean("oven", at(each(15, 17, 20)))
+  history = History.of(records)
+  found = Trace.of(history, ["S"])
+  expect story(Grades.of(found).chain_to("B")) == "S shared oven with A, A shared oven with B"
+}
+
 test "lots that are unverified or unknown have no grade, and nor has any without suspects" {
   var records = received("S")
   records.mix(["gap"], "A")
@@ -71,6 +104,7 @@ test "lots that are unverified or unknown have no grade, and nor has any without
   grades = Grades.of(found)
   for lot in ["gap", "A", "unknown"] {
     expect grades.grade(lot) is none and grades.exposed_from(lot) is none
+    expect grades.chain_to(lot) is none
   }
 }
 

@@ -100,7 +100,7 @@ fn Model.made_from(self, suspects: [Text]) -> Map<Text, Int> {
 
 pub fn Link.is_material(self) -> Bool { @via is "mixing" | "splitting" | "rework" }
 
-pub const before_any_record = Int.min_value()
+const before_any_record = Int.min_value()
 
 // When the receiver is exposed from, if the step is possible for a giver that's exposed at `time`.
 fn time_after(giver: Stay, receiver: Stay, time: Int) -> Int? {
@@ -127,6 +127,21 @@ fn Model.exposures(self, suspects: [Text]) -> List<(Text, Int)> {
   }
 
   found
+}
+
+// The earliest time that a chain exposes its last lot, or none if it isn't possible. Two lots may
+// have several pairs of uses on the same equipment.
+pub fn Model.time_along(self, chain: [Link]) -> Int? {
+  var time = before_any_record
+  for link in chain.filter(link => not link.is_material()) {
+    pairs = @pairs.filter(((giver, receiver)) => {
+      link == Link { source: giver.lot, target: receiver.lot, via: giver.equipment }
+    })
+
+    time = try pairs.filter_map(((giver, receiver)) => time_after(giver, receiver, time)).min()
+  }
+
+  time
 }
 
 // `time` is only there for a carryover.
