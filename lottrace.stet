@@ -26,6 +26,7 @@ pub type Verdict = tracing.Verdict
 
 pub type Grades = grades.Grades
 pub type Grade = grades.Grade
+pub type SuspectGrade = grades.SuspectGrade
 
 pub type Chains = chains.Chains
 pub type Step = chains.Step

@@ -3,14 +3,18 @@
 import ./archive { moment_at }
 import ./bits { Bits }
 import ./chains { Step, via_of }
+import ./masks { Masks }
 import ./network { Network, after_all, before_all }
 import ./routes { Hop }
-import ./sweep { Entry, earliest_entries, no_gate }
+import ./sweep { Entry, earliest_entries, masks_by, no_gate }
 import ./tracing { Trace }
 
 // Worst first. A chain of only mixing, splitting and rework leads to a lot that's `material`. Some
 // chain to a `carryover` is possible in order of time, and none to one that's `out_of_order` is.
 pub type Grade = material | carryover | out_of_order
+
+// The grade that a lot would have if this were the only suspect.
+pub data SuspectGrade { suspect: Str, grade: Grade }
 
 // The earliest time that a chain exposes a lot, which is `after_all` if none is possible. `hop` is
 // that chain's last step, if it has any.
@@ -26,8 +30,13 @@ fn Exposure.grade(self) -> Grade {
   }
 }
 
-// It borrows its trace, and has the lots in the same places.
-pub type Grades { found: read Trace, exposures: List<Exposure> }
+// It borrows its trace, and has the same places for lots and the same bits for suspects.
+pub type Grades {
+  found: read Trace,
+  exposures: List<Exposure>,
+  by_material: Masks,
+  in_time: Masks,  // By any chain that's possible in order of time, including those of material.
+}
 
 pub fn Grades.of(found: Trace) -> Grades {
   from found
@@ -35,7 +44,12 @@ pub fn Grades.of(found: Trace) -> Grades {
   (lots, starts) = (found.routes.lots, found.starts)
   var gates = Network.of(found.history, lots)
   gates.sort(starts)
-  Grades { found, exposures: exposures_in(gates, starts, lots.count) }
+  Grades {
+    found,
+    exposures: exposures_in(gates, starts, lots.count),
+    by_material: masks_by(before_all, gates, starts, lots.count),
+    in_time: masks_by(after_all, gates, starts, lots.count),
+  }
 }
 
 fn exposures_in(gates: Network, starts: [u32], count: Size) -> List<Exposure> {
@@ -54,6 +68,20 @@ fn exposure_at(gates: Network, entries: [Entry], lot_count: Size, place: Size) -
 
 // A flagged lot's worst grade for any suspect. Other lots have none, whether they're clear or not.
 pub fn Grades.grade(self, lot: Str) -> Grade? { @exposures[try @found.place_of(lot)].grade() }
+
+// A lot's grade for each suspect that leads to it, in the order that those were given.
+pub fn Grades.by_suspect(self, lot: Str) -> List<SuspectGrade> {
+  from self
+
+  place = @found.place_of(lot) else return []
+  @found.masks.starts_at(place)
+    .map(bit => SuspectGrade { suspect: @found.suspects[bit], grade: @grade_for(place, bit) })
+}
+
+fn Grades.grade_for(self, place: u32, bit: Size) -> Grade {
+  if @by_material.has_start(place, bit) { return :material }
+  if @in_time.has_start(place, bit) { :carryover } else { :out_of_order }
+}
 
 // The earliest time that a possible chain exposes a lot, or none if its grade isn't `carryover`.
 pub fn Grades.exposed_from(self, lot: Str) -> Moment? {

@@ -188,3 +188,15 @@ pub fn Masks.pick(self, place: u32, names: [Str]) -> List<Str> {
 
   picked
 }
+
+// The numbers of those starts.
+pub fn Masks.starts_at(self, place: u32) -> List<Int> {
+  var starts = List<Int>()
+  mask = @mask(place)
+  each_bit(mask, 0, mask.size, (_count, bit) => starts.push(bit))
+  starts
+}
+
+pub fn Masks.has_start(self, place: u32, start: Size) -> Bool {
+  (@mask(place)[start / 64] & (u64(1) << (start % 64))) != 0
+}

@@ -108,6 +108,12 @@ fn expect_same_grades(model: Model, history: History, suspects: [Text]) {
     }
   }
 
+  from_each = Map.of(suspects, suspect => (suspect, model.grades([suspect])))
+  for lot in model.lots {
+    expect grades.by_suspect(lot).map(each => "{each.suspect} {each.grade}")
+      == from_each.filter_map((suspect, graded) => "{suspect} {(try graded.get(lot)).grade}")
+  }
+
   for grade in Grade.all {
     lots = model.lots.keys().filter(lot => grades.grade(lot) == grade)
     expect owned(grades.lots(grade)) == lots

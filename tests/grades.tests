@@ -65,6 +65,24 @@ test "a split passes on the time of exposure" {
 
 fn story(chain: List<Step>?) -> Text { (chain else []).map(step => "{step}").join(", ") }
 
+test "a lot has a grade for each suspect, and its own is the worst" {
+  var records = received("U T S A")
+  records.mix(["S"], "M")
+  records.mix(["M"], "N")
+  records.mix(["N"], "B")
+  run(edit records, "mixer", [("T", 0, 10), ("B", 20, 30)])
+  run(edit records, "press", [("A", 0, 10), ("B", 40, 50)])
+  run(edit records, "dryer", [("U", 60, 70), ("A", 80, 90)])
+  history = History.of(records)
+  found = Trace.of(history, ["U", "T", "S"])
+  grades = Grades.of(found)
+  expect grades.by_suspect("B").map(each => "{each.suspect} {each.grade}")
+    == ["U out_of_order", "T carryover", "S material"]
+  expect grades.grade("B") == :material and grades.exposed_from("B") is none
+  expect story(grades.chain_to("B")) == "S was mixed into M, M was mixed into N, N was mixed into B"
+  expect story(found.chain_to("B")) == "T shared mixer with B"
+}
+
 test "a carryover's chain is the one that exposes it first, even around a loop" {
   var records = received("S A B")
   run(edit records, "mixer", [("S", 0, 10), ("B", 100, 110)])
@@ -104,7 +122,7 @@ test "lots that are unverified or unknown have no grade, and nor has any without
   grades = Grades.of(found)
   for lot in ["gap", "A", "unknown"] {
     expect grades.grade(lot) is none and grades.exposed_from(lot) is none
-    expect grades.chain_to(lot) is none
+    expect grades.chain_to(lot) is none and grades.by_suspect(lot).is_empty()
   }
 }
 
