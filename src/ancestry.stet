@@ -3,12 +3,15 @@
 part proofs/ancestry
 
 import ./bits { Placed }
+import ./grades { Grade }
 import ./history { Gap, History, UnknownLots, leads_by_name, levels_only_join_loops }
 import ./leading { any_leads, leads, leads_back }
 import ./masks { Masks, picks_by_rule }
 import ./names { are_distinct, are_ids, number_in }
+import ./network { Network, after_all, before_all }
 import ./reach { Reach }
 import ./rows { Rows }
+import ./sweep { masks_by }
 
 // It borrows its history. Bit n of the masks stands for `failures[n]`.
 pub type Ancestry {
@@ -24,7 +27,7 @@ pub type Ancestry {
   }
   claim @masks.are_for(@lots, @history.inputs.links(), @starts)
 
-// An ingredient lot, and the failures that it leads to, in the order that they were given.
+// An ingredient lot, and the failures that count for it, in the order that they were given.
 pub data Ingredient { lot: Str, failures: List<Str> }
 
 // The failures that a recorded chain leads to from a lot.
@@ -34,7 +37,10 @@ spec fn Ancestry.led_to(self, lot: [u8]) -> [Str] {
   @failures.filter(failure => @history.diary.leads(lot, failure))
 }
 
-pub fn Ancestry.of(history: History, failures: [Str]) -> Ancestry fails UnknownLots {
+// A failure counts for a lot if it would have the grade `down_to`, or a worse one, with that lot as
+// the only suspect. By default, that's every failure that the lot leads to.
+pub fn Ancestry.of(history: History, failures: [Str], down_to: Grade = :out_of_order) -> Ancestry
+    fails UnknownLots {
   from history
   claim fails == any failure in failures { not history.diary.mentions(failure) }
   claim if succeeds {
@@ -47,18 +53,35 @@ pub fn Ancestry.of(history: History, failures: [Str]) -> Ancestry fails UnknownL
 
   lots = history.find_all(failures)
   reach = Reach.search(history.inputs, lots)
-  proof levels_only_join_loops(history)
-  rows = Rows.of(reach, reach.lots.bits.list(), history.levels, :backward)
+  masks = match down_to {
+    :material => masks_back_by(before_all, history, reach)
+    :carryover => masks_back_by(after_all, history, reach)
+    :out_of_order => masks_back(history, reach)
+  }
+
   Ancestry {
     history,
     failures: lots.map(lot => history.lots.name(lot)),
-    masks: Masks.spread(rows, reach),
+    masks,
     lots: reach.lots,
     starts: proof_only(lots),
   }
 }
 
-// The ingredients that lead to at least this many of the failures. Those that lead to the most come
+fn masks_back(history: History, reach: Reach) -> Masks {
+  proof levels_only_join_loops(history)
+  Masks.spread(Rows.of(reach, reach.lots.bits.list(), history.levels, :backward), reach)
+}
+
+// Sweeps back in time from the failures. Only material gets anywhere by `before_all`.
+fn masks_back_by(deadline: Int, history: History, reach: Reach) -> Masks {
+  var gates = Network.of(history, reach.lots)
+  gates.reverse()
+  gates.sort(reach.starts)
+  masks_by(deadline, gates, reach.starts, reach.lots.count)
+}
+
+// The ingredients that at least this many of the failures count for. Those that have the most come
 // first, and ties are in the order that they were first mentioned.
 //
 // An ingredient is a lot that was received, or one whose source record is missing, since that
@@ -77,7 +100,7 @@ pub fn Ancestry.common_ingredients(self, at_least: Size = 2) -> List<Ingredient>
   ingredients
 }
 
-// The missing source records that lead to any failure. Each may hide a common ingredient.
+// The missing source records that any failure counts for. Each may hide a common ingredient.
 pub fn Ancestry.gaps(self) -> List<Gap> {
   claim every lot: Text {
     (any gap in result { gap.lot == lot })
@@ -91,7 +114,7 @@ pub fn Ancestry.gaps(self) -> List<Gap> {
     failures_by_name(self, gap.0)
   }
 
-  @history.name_gaps(@history.gap_lots.filter(gap => @lots.bits.has(gap.0)))
+  @history.name_gaps(@history.gap_lots.filter(gap => @failure_count(gap.0) > 0))
 }
 
 fn Ancestry.common_lots(self, at_least: Size) -> List<u32> {

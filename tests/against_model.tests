@@ -121,16 +121,22 @@ fn expect_same_grades(model: Model, history: History, suspects: [Text]) {
   }
 }
 
-fn expect_same_ancestry(model: Model, history: History, failures: [Text]) {
+fn counted_for(model: Model, ingredient: Text, down_to: Grade) -> List<Text> {
+  if down_to is :out_of_order { return model.distances([ingredient]).keys() }
+  graded = model.grades([ingredient])
+  graded.keys().filter(lot => graded[lot].grade == "material" or graded[lot].grade == down_to.name)
+}
+
+fn expect_same_ancestry(model: Model, history: History, failures: [Text], down_to: Grade) {
   gaps = model.gaps().map(((lot, _)) => lot)
   var failures_of = Map<Text, List<Text>>()
   for lot in model.lots {
     if not model.received.has(lot) and not gaps.has(lot) { continue }
-    reached = model.distances([lot])
+    reached = counted_for(model, lot, down_to)
     failures_of[lot] = Set.of(failures).keys().filter(failure => reached.has(failure))
   }
 
-  ancestry = Ancestry.of(history, failures)
+  ancestry = Ancestry.of(history, failures, down_to)
   expect ancestry.gaps().map(gap => (gap.lot, "{gap.reason}"))
     == model.gaps().filter(((lot, _)) => failures_of[lot].size > 0)
 
@@ -177,7 +183,7 @@ fn expect_same_answers(entries: [Entry], picks: [u8]) {
 
   expect_same_trace(model, history, picked)
   expect_same_grades(model, history, picked)
-  expect_same_ancestry(model, history, picked)
+  for down_to in Grade.all { expect_same_ancestry(model, history, picked, down_to) }
   expect_same_choices(Plain.of(entries), history, lots, picked)
 }
 

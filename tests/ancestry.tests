@@ -1,4 +1,4 @@
-import lottrace { Ancestry, Gap, History, Ingredient, Records, UnknownLots }
+import lottrace { Ancestry, Gap, Grade, History, Ingredient, Records, UnknownLots }
 
 fn three_batches() -> History {
   var records = Records.new()
@@ -35,4 +35,45 @@ test "a gap behind even one failure is reported" {
 test "a failure that no record mentions is refused" {
   history = three_batches()
   expect Ancestry.of(history, ["a", "z"]) fails UnknownLots { names: ["z"] }
+}
+
+fn shared_machines() -> History {
+  var records = Records.new()
+  for lot in ["I", "J", "K", "L"] { records.receive(lot) }
+  records.mix(["I", "J"], "F")
+  records.mix(["I", "K"], "G")
+  records.mix(["L"], "H")
+  for (equipment, lot, start, end) in [
+    ("mixer", "W", 0, 5),
+    ("mixer", "F", 10, 15),
+    ("mixer", "G", 20, 30),
+    ("dryer", "H", 40, 50),
+    ("dryer", "F", 60, 70),
+  ] {
+    records.use_equipment(equipment, lot, Moment.from_seconds(start), Moment.from_seconds(end))
+  }
+
+  History.of(records)
+}
+
+test "every chain counts for a caller who makes no choice" {
+  history = shared_machines()
+  ancestry = Ancestry.of(history, ["F", "G"])
+  expect summary(ancestry.common_ingredients(1)) == "I in F G, J in F G, L in F G, W in F G, K in G"
+  expect ancestry.gaps() == [Gap { lot: "W", reason: :no_record }]
+}
+
+test "a caller can leave out the chains that are out of order" {
+  history = shared_machines()
+  ancestry = Ancestry.of(history, ["F", "G"], down_to: :carryover)
+  expect summary(ancestry.common_ingredients(1)) == "I in F G, J in F G, W in F G, K in G, L in F"
+  expect ancestry.gaps() == [Gap { lot: "W", reason: :no_record }]
+}
+
+test "a caller can count material only" {
+  history = shared_machines()
+  ancestry = Ancestry.of(history, ["F", "G"], down_to: :material)
+  expect summary(ancestry.common_ingredients(1)) == "I in F G, J in F, K in G"
+  expect summary(ancestry.common_ingredients(2)) == "I in F G"
+  expect ancestry.gaps().is_empty()
 }
