@@ -77,7 +77,7 @@ fn masks_back(history: History, reach: Reach) -> Masks {
 fn masks_back_by(deadline: Int, history: History, reach: Reach) -> Masks {
   var gates = Network.of(history, reach.lots)
   gates.reverse()
-  gates.sort(reach.starts)
+  gates.sort()
   masks_by(deadline, gates, reach.starts, reach.lots.count)
 }
 

@@ -43,7 +43,7 @@ pub fn Grades.of(found: Trace) -> Grades {
 
   (lots, starts) = (found.routes.lots, found.starts)
   var gates = Network.of(found.history, lots)
-  gates.sort(starts)
+  gates.sort()
   Grades {
     found,
     exposures: exposures_in(gates, starts, lots.count),

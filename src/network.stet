@@ -25,9 +25,6 @@ fn Gate.always_open(link: Arrival) -> Gate {
 
 fn Gate.flipped(self) -> Gate { Gate { ..self, source: @target, target: @source } }
 
-// The gate as it would be if time ran backward.
-fn Gate.reversed(self) -> Gate { Gate { ..@flipped(), opens: -@closes, closes: -@opens } }
-
 // Each link of material is a gate that's always open. Each visit is a gate from its lot to its
 // campaign, and also stands for the one that goes back.
 pub data Network { node_count: Size, material: List<Arrival>, visits: List<Gate> }
@@ -84,21 +81,23 @@ fn gate_for(visit: Visit, lots: Placed, visited: Placed) -> Gate {
 // Afterward, one node can get to another in time exactly if the other could get to it before.
 pub fn Network.reverse(edit self) {
   for edit link in @material { (link.source, link.target) = (link.target, link.source) }
-  for edit gate in @visits { gate = gate.reversed() }
+  for edit gate in @visits { (gate.opens, gate.closes) = (-gate.closes, -gate.opens) }
 }
 
-// Puts the gates in the order that they open. Those of material all tie, and go downstream from the
-// starts, so that a lot has all its bits before it passes any on, unless it's on a loop.
-pub fn Network.sort(edit self, starts: [u32]) {
-  rank = @ranks_from(starts)
+// Puts the gates in the order that they open. Those of material all tie, and go downstream, so that
+// a lot has all its bits before it passes any on, unless it's on a loop.
+pub fn Network.sort(edit self) {
+  rank = @ranks()
   parallel.sort_by_int(edit @material, link => rank[link.source])
   parallel.sort_by_int(edit @visits, gate => gate.opens)
 }
 
-fn Network.ranks_from(self, starts: [u32]) -> List<u32> {
+fn Network.ranks(self) -> List<u32> {
   edges = @material.map(link => (Int(link.source), Int(link.target)))
   outputs = Graph.from_edges(@node_count, edges) else panic(too_large)
-  upstream = outputs.postorder(starts.reversed().map(start => Int(start)))
+
+  // allow(slow-guard): It checks each start once.
+  upstream = outputs.postorder(edges.map(edge => edge.0).reversed())
   var rank = List<u32>.filled(@node_count, 0)
   for at, node in upstream { rank[node] = u32(upstream.size - at) }
   rank

@@ -25,13 +25,13 @@ fn Network.summary(self) -> Text {
 
 test "material opens first, going downstream, and then the visits in order of time" {
   var network = three_lots()
-  network.sort([2])
+  network.sort()
   expect network.summary() == "2>1, 1>0, 2>3 10..15, 3>2 10..15, 0>3 50..55, 3>0 50..55"
 }
 
 test "a reversed network goes upstream, and back in time" {
   var network = three_lots()
   network.reverse()
-  network.sort([0])
-  expect network.summary() == "0>1, 1>2, 3>0 -55..-50, 0>3 -55..-50, 3>2 -15..-10, 2>3 -15..-10"
+  network.sort()
+  expect network.summary() == "0>1, 1>2, 0>3 -55..-50, 3>0 -55..-50, 2>3 -15..-10, 3>2 -15..-10"
 }

@@ -1,6 +1,6 @@
 // Passes bits through a network in order of time.
 //
-// The gates are opened one by one, and after each the bits spread through all that are open. So a
+// Each time that gates open, the bits spread through all that are open then. So a
 // node gets each bit at the earliest time that any chain could bring it.
 
 import ./masks { Masks }
@@ -67,18 +67,29 @@ fn Sweep.seed(edit self, start: u32, bit: Size) {
 }
 
 fn Sweep.run(edit self, network: Network, deadline: Int) {
-  while @older.size < network.gate_count() and network.gate(@older.size).opens <= deadline {
+  while @older.size < network.gate_count() {
+    time = network.gate(@older.size).opens
+    if time > deadline { break }
+    if time > @now {
+      @settle(network)
+      @now = time
+    }
+
     @open_next(network)
-    while @pending.pop() is some(node) { @leave(network, node) }
   }
+
+  @settle(network)
 }
 
 inline fn Sweep.open_next(edit self, network: Network) {
   number = GateNumber(@older.size)
-  gate = network.gate(number)
-  @now = gate.opens
-  @older.push(replace(edit @newest[gate.source], number))
+  @older.push(replace(edit @newest[network.gate(number).source], number))
   @pass(network, number)
+}
+
+// This waits for all the gates that open at one time, so that bits go around a loop together.
+fn Sweep.settle(edit self, network: Network) {
+  while @pending.pop() is some(node) { @leave(network, node) }
 }
 
 // Passes a node's bits through its open gates, and drops those that have closed from its list.
@@ -86,10 +97,25 @@ inline fn Sweep.leave(edit self, network: Network, node: u32) {
   var number = @first_open(network, @newest[node])
   @newest[node] = number
   while number != no_gate {
+    @prefetch(network, number)
     @pass(network, number)
     next = @first_open(network, @older[number])
     @older[number] = next
     number = next
+  }
+}
+
+const lookahead = 32
+
+// Bits mostly go on through later gates of material, or earlier visits to the same campaign. Their
+// lots may be anywhere, if the records were shuffled.
+inline fn Sweep.prefetch(self, network: Network, number: Int) {
+  if network.material.get(number + lookahead) is some(link) {
+    @words.prefetch(link.target)
+    @newest.prefetch(link.target)
+  } else if network.visits.get((number - network.material.size) / 2 - lookahead) is some(visit) {
+    @words.prefetch(visit.source)
+    @newest.prefetch(visit.source)
   }
 }
 
