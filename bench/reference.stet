@@ -11,6 +11,16 @@ data Stay { lot: Int, start: Moment, end: Moment }
 
 data Recipe { inputs: List<Int>, lot: Int }
 
+pub const before_any_record = Int.min_value()
+
+// A lot that's exposed by `latest` exposes the link's target, though not before `earliest`. Times
+// are in seconds.
+data Passage { link: Link, earliest: Int = before_any_record, latest: Int = Int.max_value() }
+
+fn Passage.time_after(self, time: Int) -> Int? {
+  if time <= @latest { max(time, @earliest) } else { none }
+}
+
 // A lot's number is its position in `lots`.
 pub type Reference {
   pub readonly lots: Set<Text> = Set(),
@@ -18,6 +28,7 @@ pub type Reference {
   pub readonly finished: Set<Int> = Set(),
   pub readonly links: Set<Link> = Set(),
   recipes: List<Recipe> = [],
+  passages_from: List<List<Passage>> = [],
 }
 
 pub fn Reference.of(entries: [Entry]) -> Reference {
@@ -47,6 +58,7 @@ pub fn Reference.of(entries: [Entry]) -> Reference {
 
 fn Reference.number(edit self, name: Str) -> Int {
   @lots.add(name)
+  @passages_from.grow_to(@lots.size, [])
   @lots.position(name) else panic("it was just added")
 }
 
@@ -61,7 +73,7 @@ fn Reference.transfer(
   for name in targets {
     target = @number(name)
     if is_origin { @recipes.push(Recipe { inputs, lot: target }) }
-    for source in inputs { @links.add(Link { source, target, via }) }
+    for source in inputs { @add(Passage { link: Link { source, target, via } }) }
   }
 }
 
@@ -72,9 +84,44 @@ fn Reference.share(edit self, machine: Str, stays: [Stay], cleanings: [Moment]) 
         continue
       }
 
-      @links.add(Link { source: first.lot, target: second.lot, via: machine })
+      @add(Passage {
+        link: Link { source: first.lot, target: second.lot, via: machine },
+        earliest: max(first.start, second.start).seconds(),
+        latest: min(first.end, second.end).seconds(),
+      })
     }
   }
+}
+
+fn Reference.add(edit self, take passage: Passage) {
+  @links.add(passage.link)
+  @passages_from[passage.link.source].push(passage)
+}
+
+// Each lot that a possible chain leads to, with the earliest time that one exposes it.
+pub fn Reference.exposures(self, suspects: [Int]) -> Map<Int, Int> {
+  var times = Map.of(suspects, suspect => (suspect, before_any_record)), due = copy suspects
+  while due.pop() is some(lot) {
+    for passage in @passages_from[lot] {
+      time = passage.time_after(times[lot]) else continue
+      if times.get(passage.link.target) is some(known) and known <= time { continue }
+      times[passage.link.target] = time
+      due.push(passage.link.target)
+    }
+  }
+
+  times
+}
+
+// The earliest time that a chain exposes its last lot, or none if it isn't possible.
+pub fn Reference.time_along(self, chain: [Link]) -> Int? {
+  var time = before_any_record
+  for link in chain {
+    passages = @passages_from[link.source].filter(passage => passage.link == link)
+    time = try passages.filter_map(passage => passage.time_after(time)).min()
+  }
+
+  time
 }
 
 // Has an edge from each lot to each one that it fed.

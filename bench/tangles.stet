@@ -5,12 +5,12 @@
 // The argument is a seed.
 
 import graph { Graph }
-import lottrace { Ancestry, History, Records, Step, Trace, Verdict }
+import lottrace { Ancestry, Grade, Grades, History, Records, Step, SuspectGrade, Trace, Verdict }
 import random
 import xxh { Xxh64 }
 import ../src/spelling { hash_of }
 import ./plant { Entry }
-import ./reference { Link, Reference }
+import ./reference { Link, Reference, before_any_record }
 
 const lot_count = 100_000
 const machine_count = 1500
@@ -45,6 +45,8 @@ fn main() -> u8 {
   lots = List.filled_by(expected.names.size, lot => lot)
   expected.check_trace(history, rng.sample(lots, pick_count), edit digest)
   expected.check_ancestry(history, rng.sample(lots, pick_count))
+  expected.check_grades(history, rng.sample(lots, pick_count), edit digest)
+  expected.check_graded_ancestry(history, rng.sample(lots, pick_count), rng.sample(lots, 1500))
   Console.print("digest {digest.digest().hex(16)}")
   0
 }
@@ -170,16 +172,20 @@ fn Expected.check_trace(self, history: History, suspects: [Int], edit digest: Xx
 fn Expected.is_chain(self, steps: [Step], starts: [Int], lot: Int) -> Bool {
   var target = lot
   for step in reverse steps {
-    source = @reference.lots.position(step.source) else return false
-    via = if step.via is :equipment(name) { copy name } else { "{step.via}" }
-    if step.target != @names[target] or not @reference.links.has(Link { source, target, via }) {
-      return false
-    }
-
-    target = source
+    link = @link_of(step)
+    if link.target != target or not @reference.links.has(link) { return false }
+    target = link.source
   }
 
   starts.has(target)
+}
+
+fn Expected.link_of(self, step: Step) -> Link {
+  Link {
+    source: @reference.lots.position(step.source) else panic("a step is from a known lot"),
+    target: @reference.lots.position(step.target) else panic("a step is to a known lot"),
+    via: if step.via is :equipment(name) { copy name } else { "{step.via}" },
+  }
 }
 
 fn Expected.check_ancestry(self, history: History, failures: [Int]) {
@@ -196,5 +202,62 @@ fn Expected.check_ancestry(self, history: History, failures: [Int]) {
   check(ingredients.map(each => each.lot) == @named(common), "ingredients")
   for at, lot in common {
     check(ingredients[at].failures == @named(failures_of[lot]), "failures", @names[lot])
+  }
+}
+
+fn grade_at(exposure: Int?) -> Grade {
+  time = exposure else return :out_of_order
+  if time == before_any_record { :material } else { :carryover }
+}
+
+fn Expected.check_grades(self, history: History, suspects: [Int], edit digest: Xxh64) {
+  found = Trace.of(history, @named(suspects))
+  grades = Grades.of(found)
+  suspects_of = starts_of_each(@outputs, suspects)
+  from_any = @reference.exposures(suspects)
+  from_each = Map.of(suspects, suspect => (suspect, @reference.exposures([suspect])))
+  for lot, name in @names {
+    expected = suspects_of[lot].map(suspect => {
+      SuspectGrade { suspect: @names[suspect], grade: grade_at(from_each[suspect].get(lot)) }
+    })
+
+    check(grades.by_suspect(name) == expected, "grades by suspect", name)
+    worst = Grade.all.first_where(grade => expected.any(each => each.grade == grade))
+    check(grades.grade(name) == worst, "grade", name)
+
+    time = grades.exposed_from(name).map(moment => moment.seconds())
+    check(time == if worst == :carryover { from_any.get(lot) } else { none }, "exposure", name)
+    if worst is none { continue }
+
+    steps = grades.chain_to(name) else fail WrongAnswer { question: "has a chain", subject: name }
+    check(@is_chain(steps, suspects, lot), "graded chain", name)
+    links = steps.map(step => @link_of(step))
+    check(@reference.time_along(links) == from_any.get(lot), "chain's time", name)
+    digest.add("{steps}")
+  }
+
+  for grade in Grade.all {
+    lots = grades.lots(grade)
+    check(lots.size > 100, "a history with every grade", grade.name)
+    check(
+      lots == found.lots(:flagged).filter(lot => grades.grade(lot) == grade),
+      "lots",
+      grade.name,
+    )
+  }
+}
+
+// Following every ingredient forward would take too long, so this checks those among `sample`.
+fn Expected.check_graded_ancestry(self, history: History, failures: [Int], sample: [Int]) {
+  ingredients = sample.filter(lot => @reference.received.has(lot) or @gaps.has(lot))
+  for down_to in [Grade.material, Grade.carryover] {
+    ancestry = Ancestry.of(history, @named(failures), down_to)
+    listed = ancestry.common_ingredients(at_least: 1)
+    for lot in ingredients {
+      times = @reference.exposures([lot])
+      counted = failures.filter(failure => Int(grade_at(times.get(failure))) <= Int(down_to))
+      found = listed.first_where(each => each.lot == @names[lot])?.failures else []
+      check(found == @named(counted), "failures down to {down_to}", @names[lot])
+    }
   }
 }

@@ -1,7 +1,7 @@
 // Traces large histories of awkward shapes. Recursion would overflow the stack on these, and
 // quadratic work would never finish.
 
-import lottrace { Ancestry, History, Records, Trace, UnknownLots }
+import lottrace { Ancestry, Grade, Grades, History, Records, Trace, UnknownLots }
 import parallel
 
 const size = 500_000
@@ -11,26 +11,36 @@ data WrongAnswer { shape: Text, question: Text }
 fn lot(n: Int) -> Text { "lot-{n}" }
 
 fn main() {
-  check("deep, and recorded backward", (edit records) => {
+  check("deep, and recorded backward", :material, (edit records) => {
     for n in reverse 0..size { records.rework_as(lot(n), lot(n + 1)) }
   })
 
-  check("one loop", (edit records) => {
+  check("one loop", :material, (edit records) => {
     for n in 0..size { records.rework_as(lot(n), lot(n + 1)) }
     records.rework_into(lot(size), lot(1))
   })
 
-  check("one split and one mix", (edit records) => {
+  check("one split and one mix", :material, (edit records) => {
     portions = List.filled_by(size - 1, n => lot(n + 1))
     records.split(lot(0), portions)
     records.mix(portions, lot(size))
   })
 
-  check("a press that's never cleaned", (edit records) => share_equipment(edit records, 30s))
+  check(
+    "a press that's never cleaned",
+    :carryover,
+    (edit records) => share_equipment(edit records, 30s),
+  )
   check(
     "a store where all lots overlap",
+    :carryover,
     (edit records) => share_equipment(edit records, 1m * size),
   )
+
+  check("a store that's cleaned around its lots", :carryover, (edit records) => {
+    share_equipment(edit records, 1m * (size / 2))
+    for n in 0..size { records.clean("shared", Moment.epoch() + 1m * n) }
+  })
 
   check_nested_circles()
 }
@@ -62,8 +72,8 @@ fn share_equipment(edit records: Records, stay: Duration) {
   }
 }
 
-// In every shape, lot 0 leads to all of the lots from 1 to `size`.
-fn check<E>(shape: Str, add_records: fn(edit Records) fails E) {
+// In every shape, lot 0 leads to all of the lots from 1 to `size`, and they all have this grade.
+fn check<E>(shape: Str, grade: Grade, add_records: fn(edit Records) fails E) {
   var records = Records.new()
   records.receive("bystander")
   records.receive(lot(0))
@@ -93,5 +103,26 @@ fn check<E>(shape: Str, add_records: fn(edit Records) fails E) {
 
   if Ancestry.of(history, [second, last]).common_ingredients()[0].lot != first {
     fail WrongAnswer { shape, question: "ingredients" }
+  }
+
+  check_grades(shape, grade, history, found)
+}
+
+fn check_grades(shape: Str, grade: Grade, history: History, found: Trace) {
+  (first, second, last) = (lot(0), lot(1), lot(size))
+  at_once = parallel.filled_by(3, _ => {
+    grades = Grades.of(found)
+    grades.lots(grade).count(name => name != first) == size
+      and grades.by_suspect(last).map(each => each.grade) == [grade]
+      and grades.chain_to(last) is some(chain)
+      and chain[0].source == first
+  })
+
+  if at_once.has(false) {
+    fail WrongAnswer { shape, question: "several gradings at once" }
+  }
+
+  if Ancestry.of(history, [second, last], down_to: grade).common_ingredients()[0].lot != first {
+    fail WrongAnswer { shape, question: "graded ingredients" }
   }
 }
