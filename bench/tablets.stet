@@ -63,6 +63,8 @@ fn main() -> u8 {
     add_sample(edit digest, grades, batches)
 
     started = Clock.monotonic()
+
+    // allow(repeated-copy): It's a short list, and there are only three grades.
     ancestry = Ancestry.of(history, failures, down_to: grade)
     Log.line("ancestry down to {grade}: {(Clock.monotonic() - started).ms()} ms")
     digest.add("{ancestry.common_ingredients(at_least: failure_count - 5)}")

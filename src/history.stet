@@ -18,7 +18,7 @@ import ./mentions { Mentions }
 import ./names { Name, Names, are_distinct, number_in }
 import ./origins { GapReason, Origins, are_stuck, can_make, find_gaps, is_empty_mix, makes }
 import ./reach { Reach }
-import ./records { Filed, Records, are_mentioned, are_transfers, is_set_of }
+import ./records { Filed, Records, are_mentioned, are_stays, are_transfers, is_set_of }
 import ./routes { Routes }
 import ./threads
 import ./transfers { Transfers }
@@ -45,6 +45,7 @@ pub type History {
   claim are_mirrored(@outputs.links(), @inputs.links())
     and are_mirrored(@inputs.links(), @outputs.links())
   claim @levels.are_for(@inputs)
+  claim is_its_archive(@diary, @lots.all(), @equipment, @archive)
   claim every lot: Int {
     @ingredients.holds(lot)
       == ((any gap in @gap_lots { gap.0 == lot })
@@ -118,6 +119,7 @@ pub fn History.of(take records: Records) -> History {
 
   proof links_are_right(diary, lots.all(), equipment, whole, residues, outputs.links())
   proof inputs_mirror_outputs(transfers, residues, inputs, outputs.links())
+  proof archive_is_right(diary, lots.all(), equipment, whole, packed)
   proof gaps_are_right(diary, lots.all(), whole, origins)
   proof rest_are_accounted_for(diary, lots.all(), whole, residues, origins, from_gaps)
   History {

@@ -63,6 +63,7 @@ pub type Records {
     picked(@lots.batch(), @unfiled.is_moved),
     @moved,
   )
+  claim every use in @diary.uses { use.start <= use.end }
   claim @unfiled.covers(@lots.batch().size)
   claim are_mentioned(@diary, @lots.numbered()) and are_mentioned(@diary, @lots.batch())
 

@@ -19,6 +19,7 @@ pub type Runs<T: Plain + Equal + Grouped> {
       item.group() == run % group_count and @added.has(item)
     }
   }
+  claim every item in @items { @added.has(item) }
   claim every item in @added {
     any batch in 0..@bounds.size / group_count {
       run_in(@items, @bounds, batch * group_count + item.group()).has(item)
@@ -47,7 +48,12 @@ pub fn Runs.new() -> Runs<T> {
 pub fn Runs.count(self) -> Size { @items.size }
 
 // Every item, a run at a time.
-pub fn Runs.all(self) -> [T] { @items }
+pub fn Runs.all(self) -> [T] {
+  claim every item in result { @added.has(item) }
+  claim every item in @added { result.has(item) }
+
+  @items
+}
 
 pub fn Runs.batch_count(self) -> Size { @bounds.size / group_count }
 
@@ -145,6 +151,8 @@ inline fn group_starts<T: Plain + Grouped>(batch: [T]) -> List<Int> {
 
 inline fn distribute<T: Plain + Equal + Grouped>(batch: [T], starts: [Int], edit out: [T]) {
   proved require are_starts(batch, starts) and out.size == batch.size
+  proved require every item in out { batch.has(item) }
+  claim every item in out { batch.has(item) }
   claim every item in batch { run_in(out, starts, item.group()).has(item) }
   claim every group in 0..group_count {
     every item in run_in(out, starts, group) { item.group() == group and batch.has(item) }
@@ -153,6 +161,7 @@ inline fn distribute<T: Plain + Equal + Grouped>(batch: [T], starts: [Int], edit
   var next = copy starts
   for done, item in batch {
     invariant next.size == starts.size
+    invariant every other in out { batch.has(other) }
     invariant every group in 0..group_count {
       next[group] == starts[group] + size_of(batch, done, group)
     }

@@ -50,6 +50,39 @@ proof fn carries_by_number(diary: Diary, lots: [Name], equipment: [Text], filed:
   }
 }
 
+internal spec fn is_its_archive(
+  diary: Diary,
+  lots: [Name],
+  equipment: [Text],
+  kept: Archive,
+) -> Bool {
+  opaque
+
+  are_stays(equipment, lots, kept.stays, diary.uses)
+    and (every stay in kept.stays { stay.start <= stay.end })
+    and every first in 0..kept.stays.size {
+      every second in 0..kept.stays.size {
+        may_carry(kept.cleanings, kept.stays[first], kept.stays[second])
+          == diary.carries(diary.uses[first], diary.uses[second])
+      }
+    }
+}
+
+proof fn archive_is_right(
+  diary: Diary,
+  lots: [Name],
+  equipment: [Text],
+  filed: Filed,
+  kept: Archive,
+) {
+  require is_numbered(diary, lots, equipment, filed),
+    every use in diary.uses { use.start <= use.end }
+  require kept.stays == filed.logbook.all_stays(), kept.cleanings == filed.logbook.all_cleanings()
+  claim is_its_archive(diary, lots, equipment, kept)
+
+  carries_by_number(diary, lots, equipment, filed)
+}
+
 spec fn are_links_of(filed: Filed, equipment_count: Int, residues: [Residue], all: [Link]) -> Bool {
   (every link: Link {
     all.has(link) == is_recorded(filed.transfers, residues, link)
