@@ -64,9 +64,19 @@ pub fn Masks.spread(take rows: Rows, reach: Reach) -> Masks {
 
 // Each of `count` places gets a row of its own, and column n has word n of them all.
 pub fn Masks.of_columns(columns: [List<u64>], count: Size) -> Masks {
+  proved require every column in columns { count <= column.size }
+  claim every place: u32, bit: Int {
+    if place < count {
+      is_set(result.mask_at(place), bit)
+        == (0 <= bit < 64 * columns.size and has_bit(columns[bit / 64][place], bit % 64))
+    }
+  }
+
   width = columns.size
   words = threads.filled_by(count * width, count * width, at => columns[at % width][at / width])
-  Masks { row_of: List.filled_by(count, place => u32(place)), width, words }
+  masks = Masks { row_of: List.filled_by(count, place => u32(place)), width, words }
+  proof rows_have_columns(masks, columns, count)
+  masks
 }
 
 fn seeded(rows: Rows, starts: [u32], width: Size) -> List<u64> {
@@ -191,12 +201,22 @@ pub fn Masks.pick(self, place: u32, names: [Str]) -> List<Str> {
 
 // The numbers of those starts.
 pub fn Masks.starts_at(self, place: u32) -> List<Int> {
+  claim result.size == rank(@mask_at(place), 64 * @mask_at(place).size)
+  claim every at, start in result { start == nth_set(@mask_at(place), at) }
+
   var starts = List<Int>()
   mask = @mask(place)
-  each_bit(mask, 0, mask.size, (_count, bit) => starts.push(bit))
+  each_bit(mask, 0, mask.size, (_count, bit) => {
+    invariant starts.size == _count and every at, start in starts { start == nth_set(mask, at) }
+
+    starts.push(bit)
+  })
+
   starts
 }
 
 pub fn Masks.has_start(self, place: u32, start: Size) -> Bool {
+  claim result == is_set(@mask_at(place), start)
+
   (@mask(place)[start / 64] & (u64(1) << (start % 64))) != 0
 }

@@ -29,6 +29,35 @@ fn Gate.flipped(self) -> Gate { Gate { ..self, source: @target, target: @source 
 // campaign, and also stands for the one that goes back.
 pub data Network { node_count: Size, material: List<Arrival>, visits: List<Gate> }
 
+pub spec fn Network.gates(self) -> [Gate] {
+  opaque
+
+  claim result.size == @material.size + 2 * @visits.size
+
+  @material.map(link => Gate.always_open(link)) + range_list(0, 2 * @visits.size).map(at => {
+    if at % 2 == 0 { @visits[at / 2] } else { @visits[at / 2].flipped() }
+  })
+}
+
+pub spec fn Gate.is_valid(self, node_count: Int) -> Bool {
+  @source < node_count
+    and @target < node_count
+    and if @opens == before_all {
+      @closes == after_all
+    } else {
+      before_all < @opens <= @closes < after_all
+    }
+}
+
+pub spec fn Network.is_sorted(self) -> Bool {
+  opaque
+
+  every later, gate in @gates() {
+    gate.is_valid(@node_count)
+      and every earlier in 0..later { @gates()[earlier].opens <= gate.opens }
+  }
+}
+
 pub fn Network.of(history: History, lots: Placed) -> Network {
   (material, (campaigns, stays)) = threads.both(
     history.lot_count(),
@@ -106,6 +135,8 @@ fn Network.ranks(self) -> List<u32> {
 pub fn Network.gate_count(self) -> Size { @material.size + 2 * @visits.size }
 
 pub inline fn Network.gate(self, number: Size) -> Gate {
+  claim number < @gates().size and result == @gates()[number]
+
   if number < @material.size { return Gate.always_open(@material[number]) }
   at = number - @material.size
   if at % 2 == 0 { @visits[at / 2] } else { @visits[at / 2].flipped() }
