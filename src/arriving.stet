@@ -23,3 +23,21 @@ pub spec fn arrives(gates: [Gate], source: Int, target: Int, time: Int) -> Bool 
 
   any depth: Depth { arrives_within(gates, source, target, time, depth.steps) }
 }
+
+pub spec fn are_same_gates(gates: [Gate], others: [Gate]) -> Bool {
+  (every gate in gates { others.has(gate) }) and every other in others { gates.has(other) }
+}
+
+// Whether each of `gates` has one in `others` that goes the opposite way, as time runs backward.
+pub spec fn are_reversed(gates: [Gate], others: [Gate]) -> Bool {
+  every gate in gates {
+    any other in others { is_reversed(gate, other) }
+  }
+}
+
+pub spec fn is_reversed(gate: Gate, other: Gate) -> Bool {
+  other.source == gate.target
+    and other.target == gate.source
+    and other.opens == -gate.closes
+    and other.closes == -gate.opens
+}

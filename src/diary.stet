@@ -1,8 +1,11 @@
 // What a caller has recorded, in the caller's own names, and what the spec makes of that. The
 // package's claims use these words, and none of it runs.
 
+part proofs/diary
+
 import ./chains { Step, Via }
 import ./names { Name }
+import ./network { after_all, before_all }
 import ./transfers { TransferKind }
 
 pub spec data TransferEntry { kind: TransferKind, inputs: List<Name>, outputs: List<Name> }
@@ -141,4 +144,53 @@ pub spec fn Diary.accounts_for(self, lot: [u8]) -> Bool {
   opaque
 
   any depth: Depth { @accounts_within(lot, depth.steps) }
+}
+
+// A step that's possible if its giver is exposed by `latest`. The receiver is then exposed from the
+// same time, or from `earliest` if that's later.
+pub spec data Passage { source: Name, target: Name, via: Via, earliest: Int, latest: Int }
+
+pub spec fn Diary.allows(self, step: Passage) -> Bool {
+  opaque
+
+  if step.via is :equipment(name) {
+    any first in @uses {
+      any second in @uses {
+        first.lot == step.source
+          and second.lot == step.target
+          and first.equipment == name.bytes
+          and @carries(first, second)
+          and step.earliest == max(first.start.micros(), second.start.micros())
+          and step.latest == min(first.end.micros(), second.end.micros())
+      }
+    }
+  } else {
+    @shows(step.source, step.target, step.via)
+      and step.earliest == before_all
+      and step.latest == after_all
+  }
+}
+
+pub spec data Passages { steps: List<Passage> }
+
+pub spec fn Diary.exposes_along(
+  self,
+  suspect: [u8],
+  lot: [u8],
+  time: Int,
+  steps: [Passage],
+) -> Bool {
+  last = steps.last() else return suspect == lot and before_all <= time
+  @allows(last)
+    and last.target == lot
+    and last.earliest <= time
+    and @exposes_along(suspect, last.source, min(time, last.latest), steps[..steps.size - 1])
+}
+
+// Whether a chain that's possible in order of time exposes the lot by this time. Every use starts
+// after `before_all`, so by then it takes a chain of only mixing, splitting and rework.
+pub spec fn Diary.exposes(self, suspect: [u8], lot: [u8], time: Int) -> Bool {
+  opaque
+
+  any chain: Passages { @exposes_along(suspect, lot, time, chain.steps) }
 }

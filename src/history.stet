@@ -5,14 +5,14 @@ part proofs/gaps, proofs/history
 import ./archive { Archive }
 import ./bits { Bits }
 import ./chains { Step, Via, chain_along, via_for }
-import ./diary { Depth, Diary, Route }
+import ./diary { Depth, Diary, Passage, Route, allowed_is_shown }
 import ./inputs { Inputs, is_moved }
 import ./leading {
   Link, any_leads_on, are_mirrored, leads, leads_back, leads_through, leads_to_itself, link_leads,
   stays_inside, still_leads,
 }
 import ./levels { Levels, level_chain_loops }
-import ./links { Outputs, by_mixing, cause_of, is_recorded, link_of }
+import ./links { Outputs, by_equipment, by_mixing, cause_of, is_recorded, link_of }
 import ./logbook { Residue, may_carry }
 import ./mentions { Mentions }
 import ./names { Name, Names, are_distinct, number_in }
@@ -45,6 +45,7 @@ pub type History {
   claim are_mirrored(@outputs.links(), @inputs.links())
     and are_mirrored(@inputs.links(), @outputs.links())
   claim @levels.are_for(@inputs)
+  claim has_all_material(@diary, @lots.all(), @outputs.links())
   claim is_its_archive(@diary, @lots.all(), @equipment, @archive)
   claim every lot: Int {
     @ingredients.holds(lot)
@@ -118,6 +119,7 @@ pub fn History.of(take records: Records) -> History {
   }
 
   proof links_are_right(diary, lots.all(), equipment, whole, residues, outputs.links())
+  proof material_is_linked(diary, lots.all(), equipment, whole, residues, outputs.links())
   proof inputs_mirror_outputs(transfers, residues, inputs, outputs.links())
   proof archive_is_right(diary, lots.all(), equipment, whole, packed)
   proof gaps_are_right(diary, lots.all(), whole, origins)

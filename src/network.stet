@@ -2,12 +2,24 @@
 //
 // The first nodes are the places of the lots, and the rest are the campaigns that those visit.
 
+part proofs/network
+
 import graph { Graph }
 import parallel
-import ./bits { Bits, Placed }
-import ./campaigns { Campaigns, Visit }
-import ./history { History }
+import ./arriving {
+  are_reversed, are_same_gates, arrives, arrives_at_once, arrives_on, holds_on_arrival, is_reversed,
+}
+import ./bits { Bits, Placed, nth_of_rank }
+import ./campaigns { Campaigns, Visit, are_visits, relays, visits_are_right }
+import ./chains { via_for }
+import ./diary { Passage, Passages, allowed_is_shown, chain_exposes, exposes_on }
+import ./history {
+  History, has_all_material, is_its_archive, is_shown, exposure_leads, leads_by_name,
+}
+import ./leading { Link, any_leads, leads, leads_back, leads_through, stays_inside }
 import ./links { Cause, Outputs, by_equipment, too_large }
+import ./logbook { Stay, may_carry }
+import ./names { number_in }
 import ./reach { Arrival }
 import ./threads
 
@@ -39,14 +51,20 @@ pub spec fn Network.gates(self) -> [Gate] {
   })
 }
 
-pub spec fn Gate.is_valid(self, node_count: Int) -> Bool {
-  @source < node_count
-    and @target < node_count
-    and if @opens == before_all {
-      @closes == after_all
-    } else {
-      before_all < @opens <= @closes < after_all
-    }
+pub spec fn Gate.has_valid_times(self) -> Bool {
+  if @opens == before_all {
+    @closes == after_all
+  } else {
+    before_all < @opens <= @closes < after_all
+  }
+}
+
+spec fn Gate.is_valid(self, node_count: Int) -> Bool {
+  @source < node_count and @target < node_count and @has_valid_times()
+}
+
+pub spec fn Network.is_valid(self) -> Bool {
+  every gate in @gates() { gate.is_valid(@node_count) }
 }
 
 pub spec fn Network.is_sorted(self) -> Bool {
@@ -59,6 +77,9 @@ pub spec fn Network.is_sorted(self) -> Bool {
 }
 
 pub fn Network.of(history: History, lots: Placed) -> Network {
+  claim result.is_valid() and lots.count <= result.node_count
+  claim are_allowed(history, lots, result.gates()) and miss_no_step(history, lots, result.gates())
+
   (material, (campaigns, stays)) = threads.both(
     history.lot_count(),
     () => material_among(lots, history.outputs),
@@ -70,34 +91,72 @@ pub fn Network.of(history: History, lots: Placed) -> Network {
   )
 
   visits = campaigns.visits(stays)
+  proof visits_are_right(campaigns, history.archive.cleanings, stays, visits)
   visited = Placed.of(campaigns_of(visits, campaigns.count()))
   gates = threads.filled_by(visits.size, visits.size, at => gate_for(visits[at], lots, visited))
-  Network { node_count: lots.count + visited.count, material, visits: gates }
+  network = Network { node_count: lots.count + visited.count, material, visits: gates }
+  proof network_is_right(history, lots, stays, visits, visited, network)
+  network
 }
 
 fn material_among(lots: Placed, outputs: Outputs) -> List<Arrival> {
+  claim are_material(lots, outputs.links(), result)
+  claim every link in outputs.links() { has_material(lots, result, link) }
+
   var material = List<Arrival>()
-  for lot in lots.bits.list() { add_material(edit material, lots, outputs, lot) }
+  members = lots.bits.list()
+  for at, lot in members {
+    invariant are_material(lots, outputs.links(), material)
+    invariant every link in outputs.links() {
+      if any done in 0..at { members[done] == link.source } { has_material(lots, material, link) }
+    }
+
+    add_material(edit material, lots, outputs, lot)
+  }
+
   material
 }
 
 inline fn add_material(edit material: List<Arrival>, lots: Placed, outputs: Outputs, lot: u32) {
+  proved require lots.holds(lot) and are_material(lots, outputs.links(), material)
+  claim are_material(lots, outputs.links(), material) and (old material).is_prefix_of(material)
+  claim every link in outputs.links() {
+    if link.source == lot { has_material(lots, material, link) }
+  }
+
   source = lots.place_of(lot)
   var cursor = outputs.cursor_at(lot)
   while outputs.next_link(edit cursor) is some((output, cause)) {
+    invariant are_material(lots, outputs.links(), material)
+      and (old material).is_prefix_of(material)
+    invariant cursor.source == lot and every link: Link {
+      if outputs.links_ahead(cursor).has(link) { outputs.links().has(link) }
+    }
+
+    invariant every link in outputs.links() {
+      if link.source == lot {
+        outputs.links_ahead(cursor).has(link) or has_material(lots, material, link)
+      }
+    }
+
     if cause < by_equipment and lots.find(output) is some(target) {
+      prove outputs.links().has(Link { source: lot, target: output, cause })
       material.push(Arrival { source, target, cause })
     }
   }
 }
 
 fn campaigns_of(visits: [Visit], count: Size) -> Bits {
+  claim every visit in visits { result.holds(visit.campaign) }
+
   var visited = Bits.with_room_for(count)
   for visit in visits { visited.add(visit.campaign) }
   visited
 }
 
 fn gate_for(visit: Visit, lots: Placed, visited: Placed) -> Gate {
+  claim is_gate_for(visit, lots, visited, result)
+
   Gate {
     source: lots.place_of(visit.stay.lot),
     target: u32(lots.count + visited.place_of(visit.campaign)),
@@ -109,16 +168,27 @@ fn gate_for(visit: Visit, lots: Placed, visited: Placed) -> Gate {
 
 // Afterward, one node can get to another in time exactly if the other could get to it before.
 pub fn Network.reverse(edit self) {
+  proved require @is_valid()
+  claim @is_valid() and @node_count == old @node_count
+  claim are_reversed((old self).gates(), @gates()) and are_reversed(@gates(), (old self).gates())
+
   for edit link in @material { (link.source, link.target) = (link.target, link.source) }
   for edit gate in @visits { (gate.opens, gate.closes) = (-gate.closes, -gate.opens) }
+  proof gates_are_reversed(old self, self)
+  proof gates_are_reversed(self, old self)
 }
 
 // Puts the gates in the order that they open. Those of material all tie, and go downstream, so that
 // a lot has all its bits before it passes any on, unless it's on a loop.
 pub fn Network.sort(edit self) {
+  proved require @is_valid()
+  claim @is_sorted() and @is_valid() and @node_count == old @node_count
+  claim are_same_gates(@gates(), (old self).gates())
+
   rank = @ranks()
   parallel.sort_by_int(edit @material, link => rank[link.source])
   parallel.sort_by_int(edit @visits, gate => gate.opens)
+  proof gates_are_sorted(old self, self)
 }
 
 fn Network.ranks(self) -> List<u32> {

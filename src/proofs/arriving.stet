@@ -129,3 +129,79 @@ pub proof fn arrives_later(gates: [Gate], source: Int, target: Int, time: Int, l
 
   unfold arrives(gates, source, target, time)
 }
+
+pub proof fn still_arrives(gates: [Gate], others: [Gate], source: Int, target: Int, deadline: Int) {
+  require deadline <= after_all, every gate in gates { others.has(gate) }
+  claim if arrives(gates, source, target, deadline) { arrives(others, source, target, deadline) }
+
+  prove every time in before_all..=after_all { arrives(others, source, source, time) } by {
+    arrives_at_once(others, source, time)
+  }
+
+  prove every time in before_all..=after_all {
+    every gate in gates {
+      if gate.opens <= time and arrives(others, source, gate.source, min(time, gate.closes)) {
+        arrives(others, source, gate.target, time)
+      }
+    }
+  } by {
+    arrives_on(others, source, gate, time)
+  }
+
+  holds_on_arrival(
+    gates,
+    (node, time) => arrives(others, source, node, time),
+    source,
+    target,
+    deadline,
+  )
+}
+
+// Whether going back from `target` to a node, by the time that it's reached, goes on to `source`.
+spec fn goes_on_back(
+  others: [Gate],
+  source: Int,
+  target: Int,
+  deadline: Int,
+  node: Int,
+  time: Int,
+) -> Bool {
+  deadline < time
+    or not arrives(others, target, node, min(deadline, -time))
+    or arrives(others, target, source, deadline)
+}
+
+pub proof fn arrives_back(gates: [Gate], others: [Gate], source: Int, target: Int, deadline: Int) {
+  require deadline == before_all or deadline == after_all
+  require are_reversed(gates, others), every gate in gates { gate.has_valid_times() }
+  claim if arrives(gates, source, target, deadline) { arrives(others, target, source, deadline) }
+
+  prove every time in before_all..=after_all {
+    goes_on_back(others, source, target, deadline, source, time)
+  } by {
+    arrives_later(others, target, source, min(deadline, -time), deadline)
+  }
+
+  prove every time in before_all..=deadline {
+    every gate in gates {
+      if gate.opens <= time and arrives(others, target, gate.target, min(deadline, -time)) {
+        arrives(others, target, gate.source, min(deadline, -min(time, gate.closes)))
+      }
+    }
+  } by {
+    back = min(deadline, -min(time, gate.closes))
+    if others.first_where(other => is_reversed(gate, other)) is some(opposite) {
+      arrives_later(others, target, gate.target, min(deadline, -time), min(back, opposite.closes))
+      arrives_on(others, target, opposite, back)
+    }
+  }
+
+  arrives_at_once(others, target, before_all)
+  holds_on_arrival(
+    gates,
+    (node, time) => goes_on_back(others, source, target, deadline, node, time),
+    source,
+    target,
+    deadline,
+  )
+}

@@ -156,6 +156,46 @@ proof fn links_are_right(
   }
 }
 
+internal spec fn has_all_material(diary: Diary, lots: [Name], all: [Link]) -> Bool {
+  opaque
+
+  every source, from in lots {
+    every target, to in lots {
+      every entry in diary.transfers {
+        if entry.inputs.has(from) and entry.outputs.has(to) {
+          all.has(Link { source, target, cause: cause_of(entry.kind) })
+        }
+      }
+    }
+  }
+}
+
+proof fn material_is_linked(
+  diary: Diary,
+  lots: [Name],
+  equipment: [Text],
+  filed: Filed,
+  residues: [Residue],
+  all: [Link],
+) {
+  require is_numbered(diary, lots, equipment, filed),
+    are_links_of(filed, equipment.size, residues, all)
+  claim has_all_material(diary, lots, all)
+
+  prove every source, from in lots {
+    every target, to in lots {
+      every number, entry in diary.transfers {
+        if entry.inputs.has(from) and entry.outputs.has(to) {
+          all.has(Link { source, target, cause: cause_of(entry.kind) })
+        }
+      }
+    }
+  } by {
+    prove any input in filed.transfers.inputs_of(number) { input == source }
+    prove any output in filed.transfers.outputs_of(number) { output == target }
+  }
+}
+
 proof fn route_leads(diary: Diary, route: Route, source: [u8], target: [u8]) {
   require diary.is_route(route.lots, source, target)
   claim diary.leads(source, target)
@@ -177,6 +217,25 @@ proof fn route_goes_on(diary: Diary, source: [u8], middle: [u8], target: [u8], v
   }
 
   unfold diary.leads(source, middle)
+}
+
+// A chain that's possible in order of time is a chain.
+internal proof fn exposure_leads(
+  diary: Diary,
+  suspect: [u8],
+  lot: [u8],
+  time: Int,
+  steps: [Passage],
+) {
+  require diary.exposes_along(suspect, lot, time, steps)
+  claim diary.leads(suspect, lot)
+
+  route_leads(diary, Route { lots: [suspect] }, suspect, suspect)
+  if steps.last() is some(last) {
+    exposure_leads(diary, suspect, last.source, min(time, last.latest), steps[..steps.size - 1])
+    allowed_is_shown(diary, last)
+    route_goes_on(diary, suspect, last.source, last.target, last.via)
+  }
 }
 
 proof fn route_is_linked(history: History, route: [Name], source: Int, target: [u8]) {
