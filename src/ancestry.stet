@@ -2,16 +2,25 @@
 
 part proofs/ancestry
 
-import ./bits { Placed }
+import ./arriving { are_reversed, arrives, arrives_back }
+import ./bits { Placed, is_set, nth_of_rank }
+import ./diary { Diary }
 import ./grades { Grade }
-import ./history { Gap, History, UnknownLots, leads_by_name, levels_only_join_loops }
+import ./history {
+  Gap, History, UnknownLots, exposed_is_led_to, leads_by_name, levels_only_join_loops,
+}
 import ./leading { any_leads, leads, leads_back }
 import ./masks { Masks, picks_by_rule }
 import ./names { are_distinct, are_ids, number_in }
-import ./network { Network, after_all, before_all }
+import ./network {
+  Network, after_all, are_allowed, arrives_by_name, before_all, has_no_detours, miss_no_step,
+  reach_has_no_detours,
+}
+import ./origins { GapReason }
 import ./reach { Reach }
 import ./rows { Rows }
 import ./sweep { masks_by }
+import ./origins
 
 // It borrows its history. Bit n of the masks stands for `failures[n]`.
 pub type Ancestry {
@@ -20,21 +29,31 @@ pub type Ancestry {
   lots: Placed,
   masks: Masks,
   starts: ProofOnly<List<u32>>,
+  down_to: ProofOnly<Grade>,
 }
   claim are_ids(@history.lots.all(), @failures, @starts)
   claim every lot: Int {
     @lots.holds(lot) == any_leads(@history.inputs.links(), @starts, lot)
   }
-  claim @masks.are_for(@lots, @history.inputs.links(), @starts)
+  claim are_counted(@history, @lots, @starts, @down_to, @masks)
 
 // An ingredient lot, and the failures that count for it, in the order that they were given.
 pub data Ingredient { lot: Str, failures: List<Str> }
 
-// The failures that a recorded chain leads to from a lot.
+// Whether a failure would have this grade or a worse one, if the lot were the only suspect.
+spec fn counts_for(diary: Diary, lot: [u8], failure: [u8], down_to: Grade) -> Bool {
+  match down_to {
+    :material => diary.exposes(lot, failure, before_all)
+    :carryover => diary.exposes(lot, failure, after_all)
+    :out_of_order => diary.leads(lot, failure)
+  }
+}
+
+// The failures that a lot leads to, by the chains that count.
 spec fn Ancestry.led_to(self, lot: [u8]) -> [Str] {
   opaque
 
-  @failures.filter(failure => @history.diary.leads(lot, failure))
+  @failures.filter(failure => counts_for(@history.diary, lot, failure, @down_to))
 }
 
 // A failure counts for a lot if it would have the grade `down_to`, or a worse one, with that lot as
@@ -44,7 +63,9 @@ pub fn Ancestry.of(history: History, failures: [Str], down_to: Grade = :out_of_o
   from history
   claim fails == any failure in failures { not history.diary.mentions(failure) }
   claim if succeeds {
-    identical(result.history, history) and are_distinct(result.failures)
+    identical(result.history, history)
+      and are_distinct(result.failures)
+      and result.down_to == down_to
   }
 
   claim if succeeds {
@@ -53,10 +74,10 @@ pub fn Ancestry.of(history: History, failures: [Str], down_to: Grade = :out_of_o
 
   lots = history.find_all(failures)
   reach = Reach.search(history.inputs, lots)
-  masks = match down_to {
-    :material => masks_back_by(before_all, history, reach)
-    :carryover => masks_back_by(after_all, history, reach)
-    :out_of_order => masks_back(history, reach)
+  masks = if down_to is :out_of_order {
+    masks_by_level(history, reach)
+  } else {
+    masks_by_time(history, reach, down_to)
   }
 
   Ancestry {
@@ -65,19 +86,31 @@ pub fn Ancestry.of(history: History, failures: [Str], down_to: Grade = :out_of_o
     masks,
     lots: reach.lots,
     starts: proof_only(lots),
+    down_to: proof_only(down_to),
   }
 }
 
-fn masks_back(history: History, reach: Reach) -> Masks {
+fn masks_by_level(history: History, reach: Reach) -> Masks {
+  proved require goes_back(history, reach)
+  claim are_counted(history, reach.lots, reach.start_lots, :out_of_order, result)
+
   proof levels_only_join_loops(history)
-  Masks.spread(Rows.of(reach, reach.lots.bits.list(), history.levels, :backward), reach)
+  masks = Masks.spread(Rows.of(reach, reach.lots.bits.list(), history.levels, :backward), reach)
+  proof all_are_counted(history, reach, masks)
+  masks
 }
 
 // Sweeps back in time from the failures. Only material gets anywhere by `before_all`.
-fn masks_back_by(deadline: Int, history: History, reach: Reach) -> Masks {
+fn masks_by_time(history: History, reach: Reach, down_to: Grade) -> Masks {
+  proved require goes_back(history, reach) and down_to is not :out_of_order
+  claim are_counted(history, reach.lots, reach.start_lots, down_to, result)
+
   var gates = Network.of(history, reach.lots)
+  spec forward = gates
   gates.reverse()
   gates.sort()
+  deadline = if down_to is :material { before_all } else { after_all }
+  proof arrives_back_by_name(history, reach, forward, gates, deadline)
   masks_by(deadline, gates, reach.starts, reach.lots.count)
 }
 
@@ -108,13 +141,20 @@ pub fn Ancestry.gaps(self) -> List<Gap> {
         and any gap in @history.gap_lots { @history.name_of(gap.0) == lot.bytes })
   }
 
-  prove every gap in @history.gap_lots {
-    @lots.holds(gap.0) == not @led_to(@history.name_of(gap.0)).is_empty()
-  } by {
-    failures_by_name(self, gap.0)
+  @history.name_gaps(@counted_gaps())
+}
+
+fn Ancestry.counted_gaps(self) -> List<(u32, GapReason)> {
+  claim result == @history.gap_lots.filter(gap => @has_failure(gap.0))
+
+  var gaps = List<(u32, GapReason)>()
+  for at, gap in @history.gap_lots {
+    invariant gaps == @history.gap_lots[..at].filter(other => @has_failure(other.0))
+
+    if @failure_count(gap.0) > 0 { gaps.push(gap) }
   }
 
-  @history.name_gaps(@history.gap_lots.filter(gap => @failure_count(gap.0) > 0))
+  gaps
 }
 
 fn Ancestry.common_lots(self, at_least: Size) -> List<u32> {
@@ -162,7 +202,7 @@ fn Ancestry.failure_count(self, lot: u32) -> Int {
   proof picks_by_rule(
     @masks.mask_at(place),
     @failures,
-    failure => @history.diary.leads(name, failure),
+    failure => counts_for(@history.diary, name, failure, @down_to),
     [],
   )
   @masks.count(place)
@@ -179,7 +219,7 @@ fn Ancestry.failures_of(self, lot: u32) -> List<Str> {
   proof picks_by_rule(
     @masks.mask_at(place),
     @failures,
-    failure => @history.diary.leads(name, failure),
+    failure => counts_for(@history.diary, name, failure, @down_to),
     picked,
   )
   picked

@@ -87,6 +87,9 @@ pub fn Bits.union(self, other: Bits) -> Bits {
 
 pub fn Bits.intersection(self, other: Bits) -> Bits {
   require other.words.size == @words.size
+  claim every number: Int {
+    result.holds(number) == (@holds(number) and other.holds(number))
+  }
 
   Bits { words: List.filled_by(@words.size, at => @words[at] & other.words[at]) }
 }

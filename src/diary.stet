@@ -4,6 +4,7 @@
 part proofs/diary
 
 import ./chains { Step, Via }
+import ./grades { Grade }
 import ./names { Name }
 import ./network { after_all, before_all }
 import ./transfers { TransferKind }
@@ -193,4 +194,37 @@ pub spec fn Diary.exposes(self, suspect: [u8], lot: [u8], time: Int) -> Bool {
   opaque
 
   any chain: Passages { @exposes_along(suspect, lot, time, chain.steps) }
+}
+
+// A lot's grade for a suspect that leads to it.
+pub spec fn Diary.grade(self, suspect: [u8], lot: [u8]) -> Grade {
+  if @exposes(suspect, lot, before_all) { return :material }
+  if @exposes(suspect, lot, after_all) { :carryover } else { :out_of_order }
+}
+
+// Whether a step exposes its receiver by `later`, if its giver is exposed by `time`.
+pub spec fn Diary.passes(self, step: Step, time: Int, later: Int) -> Bool {
+  any passage: Passage {
+    @allows(passage)
+      and passage.source == step.source.bytes
+      and passage.target == step.target.bytes
+      and passage.via == step.via
+      and time <= passage.latest
+      and max(time, passage.earliest) <= later
+  }
+}
+
+pub spec data Timetable { times: List<Int> }
+
+pub spec fn Diary.keeps_to(self, steps: [Step], times: [Int]) -> Bool {
+  times.size == steps.size + 1
+    and times[0] == before_all
+    and every at, step in steps { @passes(step, times[at], times[at + 1]) }
+}
+
+// Whether a chain is possible in order of time, and exposes its last lot by this time.
+pub spec fn Diary.is_in_time(self, steps: [Step], time: Int) -> Bool {
+  opaque
+
+  any plan: Timetable { @keeps_to(steps, plan.times) and plan.times.last() == time }
 }

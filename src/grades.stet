@@ -1,13 +1,22 @@
 // Grades the lots that a trace has flagged, by how they were exposed.
 
+part proofs/grades
+
 import ./archive { moment_at }
-import ./bits { Bits }
-import ./chains { Step, via_of }
-import ./masks { Masks }
-import ./network { Network, after_all, before_all }
+import ./arriving { arrives, arrives_at_once }
+import ./bits { Bits, is_set, nth_of_rank }
+import ./chains { Step, is_place_of, via_for, via_of }
+import ./diary { Passage, Timetable, allowed_is_shown, kept_is_in_time }
+import ./history { exposed_is_led_to }
+import ./masks { Masks, picks_by_rule }
+import ./names { number_in }
+import ./network {
+  Gate, Network, after_all, are_allowed, are_true_to, before_all, is_allowed, name_in, passage_for,
+  reach_has_no_detours, sorted_are_true,
+}
 import ./routes { Hop }
-import ./sweep { Entry, earliest_entries, masks_by, no_gate }
-import ./tracing { Trace }
+import ./sweep { Entry, are_earliest, earliest_entries, is_way_in, masks_by, no_gate }
+import ./tracing { Trace, lists_members, mask_by_name, verdict_by_number }
 
 // Worst first. A chain of only mixing, splitting and rework leads to a lot that's `material`. Some
 // chain to a `carryover` is possible in order of time, and none to one that's `out_of_order` is.
@@ -37,28 +46,69 @@ pub type Grades {
   by_material: Masks,
   in_time: Masks,  // By any chain that's possible in order of time, including those of material.
 }
+  claim @exposures.size == @found.routes.lots.count
+  claim every place in 0..@exposures.size { is_exposure(@found, @exposures, place) }
+  claim are_exposed_by(before_all, @found, @by_material)
+  claim are_exposed_by(after_all, @found, @in_time)
+
+// Whether a chain from any suspect exposes the lot by this time.
+spec fn is_exposed(found: Trace, lot: [u8], time: Int) -> Bool {
+  any suspect in found.suspects { found.history.diary.exposes(suspect, lot, time) }
+}
+
+spec fn is_earliest(found: Trace, lot: [u8], earliest: Int) -> Bool {
+  every time in before_all..=after_all { is_exposed(found, lot, time) == (earliest <= time) }
+}
+
+// The rule for grades.
+spec fn Grades.right_grade(self, lot: [u8]) -> Grade? {
+  opaque
+
+  if is_exposed(@found, lot, before_all) { return :material }
+  if is_exposed(@found, lot, after_all) { return :carryover }
+  if @found.right_verdict(lot) is :flagged { :out_of_order } else { none }
+}
 
 pub fn Grades.of(found: Trace) -> Grades {
   from found
+  claim identical(result.found, found)
 
   (lots, starts) = (found.routes.lots, found.starts)
   var gates = Network.of(found.history, lots)
+  spec unsorted = gates.gates()
   gates.sort()
-  Grades {
-    found,
-    exposures: exposures_in(gates, starts, lots.count),
-    by_material: masks_by(before_all, gates, starts, lots.count),
-    in_time: masks_by(after_all, gates, starts, lots.count),
-  }
+  proof reach_has_no_detours(found.history, lots, found.routes.links, found.routes.starts)
+  proof sorted_are_true(found.history, lots, unsorted, gates.gates())
+  exposures = exposures_in(found, gates)
+  by_material = masks_by(before_all, gates, starts, lots.count)
+  in_time = masks_by(after_all, gates, starts, lots.count)
+  proof masks_by_name(before_all, found, gates.gates(), by_material)
+  proof masks_by_name(after_all, found, gates.gates(), in_time)
+  Grades { found, exposures, by_material, in_time }
 }
 
-fn exposures_in(gates: Network, starts: [u32], count: Size) -> List<Exposure> {
-  entries = earliest_entries(gates, starts)
-  List.filled_by(count, place => exposure_at(gates, entries, count, place))
+fn exposures_in(found: Trace, gates: Network) -> List<Exposure> {
+  spec lots = found.routes.lots
+  proved require gates.is_sorted() and lots.count <= gates.node_count
+  proved require are_allowed(found.history, lots, gates.gates())
+  proved require are_true_to(found.history, lots, gates.gates())
+  claim result.size == lots.count
+    and every place in 0..result.size { is_exposure(found, result, place) }
+
+  count = found.routes.lots.count
+  entries = earliest_entries(gates, found.starts)
+  exposures = List.filled_by(count, place => exposure_at(gates, entries, count, place))
+  prove every place in 0..count { is_exposure(found, exposures, place) } by {
+    exposure_is_right(found, gates.gates(), entries, exposures, place)
+  }
+
+  exposures
 }
 
 // A step through equipment goes through two gates, into a campaign and out again.
 fn exposure_at(gates: Network, entries: [Entry], lot_count: Size, place: Size) -> Exposure {
+  claim is_read_from(gates.gates(), entries, lot_count, place, result)
+
   entry = entries[place]
   if entry.gate == no_gate { return Exposure { time: entry.time, hop: none } }
   last = gates.gate(entry.gate)
@@ -67,41 +117,107 @@ fn exposure_at(gates: Network, entries: [Entry], lot_count: Size, place: Size) -
 }
 
 // A flagged lot's worst grade for any suspect. Other lots have none, whether they're clear or not.
-pub fn Grades.grade(self, lot: Str) -> Grade? { @exposures[try @found.place_of(lot)].grade() }
+pub fn Grades.grade(self, lot: Str) -> Grade? {
+  claim result == @right_grade(lot)
+
+  // Grading never loses a flagged lot, or holds up another.
+  claim (result is not none) == (@found.right_verdict(lot) is :flagged)
+
+  proof grade_by_number(self, lot)
+  @exposures[try @found.place_of(lot)].grade()
+}
 
 // A lot's grade for each suspect that leads to it, in the order that those were given.
 pub fn Grades.by_suspect(self, lot: Str) -> List<SuspectGrade> {
   from self
+  spec diary = @found.history.diary
+  claim result.map(each => each.suspect)
+    == @found.suspects.filter(suspect => diary.leads(suspect, lot))
+  claim every each in result { each.grade == diary.grade(each.suspect, lot) }
 
   place = @found.place_of(lot) else return []
-  @found.masks.starts_at(place)
-    .map(bit => SuspectGrade { suspect: @found.suspects[bit], grade: @grade_for(place, bit) })
+  bits = @found.masks.starts_at(place)
+  graded =
+    bits.map(bit => SuspectGrade { suspect: @found.suspects[bit], grade: @grade_for(place, bit) })
+  proof mask_by_name(@found, place, lot)
+  proof picks_by_rule(
+    @found.masks.mask_at(place),
+    @found.suspects,
+    suspect => diary.leads(suspect, lot),
+    graded.map(each => each.suspect),
+  )
+  graded
 }
 
 fn Grades.grade_for(self, place: u32, bit: Size) -> Grade {
+  claim if place < @exposures.size and bit < @found.suspects.size {
+    result == @found.history.diary.grade(@found.suspects[bit], name_at(@found, place))
+  }
+
   if @by_material.has_start(place, bit) { return :material }
   if @in_time.has_start(place, bit) { :carryover } else { :out_of_order }
 }
 
 // The earliest time that a possible chain exposes a lot, or none if its grade isn't `carryover`.
 pub fn Grades.exposed_from(self, lot: Str) -> Moment? {
+  claim (result is not none) == (@right_grade(lot) == :carryover)
+  claim if result is some(earliest) { is_earliest(@found, lot, earliest.micros()) }
+
+  proof grade_by_number(self, lot)
   exposure = @exposures[try @found.place_of(lot)]
   if exposure.grade() is :carryover { moment_at(exposure.time) } else { none }
 }
 
 // The finished batches that have this grade, in the order that they were first mentioned.
 pub fn Grades.finished_batches(self, grade: Grade) -> List<Str> {
-  @found.history.lots.of_members(@lots_with(grade).intersection(@found.history.finished))
+  claim every batch: Str {
+    result.has(batch) == (@found.history.diary.finishes.has(batch) and @right_grade(batch) == grade)
+  }
+
+  @names_among(@found.history.finished, grade)
 }
 
 // Like `finished_batches`, but with ingredients and intermediates too.
 pub fn Grades.lots(self, grade: Grade) -> List<Str> {
-  @found.history.lots.of_members(@lots_with(grade))
+  claim every lot: Str { result.has(lot) == (@right_grade(lot) == grade) } by {
+    grade_by_number(self, lot)
+  }
+
+  @names_among(@found.routes.lots.bits, grade)
+}
+
+fn Grades.names_among(self, lots: Bits, grade: Grade) -> List<Str> {
+  from self
+  spec all = @found.history.lots.all()
+  claim every name: Str {
+    result.has(name) == (lots.holds(number_in(all, name)) and @right_grade(name) == grade)
+  }
+
+  chosen = @lots_with(grade).intersection(lots)
+  names = @found.history.lots.of_members(chosen)
+  prove every name: Str {
+    names.has(name) == (lots.holds(number_in(all, name)) and @right_grade(name) == grade)
+  } by {
+    grade_by_number(self, name)
+    lists_members(@found.history, chosen, names, name)
+  }
+
+  names
 }
 
 fn Grades.lots_with(self, grade: Grade) -> Bits {
+  claim every lot: Int { result.holds(lot) == (@found_grade(lot) == grade) } by {
+    nth_of_rank(@found.routes.lots.bits.words, lot)
+  }
+
   var lots = Bits.with_room_for(@found.history.lot_count())
   for place, lot in @found.routes.lot_in {
+    invariant every other: Int {
+      lots.holds(other) == any done in 0..place {
+        @found.routes.lot_in[done] == other and @exposures[done].grade() == grade
+      }
+    }
+
     if @exposures[place].grade() == grade { lots.add(lot) }
   }
 
@@ -112,22 +228,51 @@ fn Grades.lots_with(self, grade: Grade) -> Bits {
 // has no step through equipment. For `carryover`, it's possible in order of time, and gives the
 // time that `exposed_from` does. For `out_of_order`, it's the trace's own chain.
 pub fn Grades.chain_to(self, lot: Str) -> List<Step>? {
-  place = try @found.place_of(lot)
-  if @exposures[place].grade() is :out_of_order { @found.chain_to(lot) } else { @steps_to(place) }
-}
-
-fn Grades.steps_to(self, place: u32) -> List<Step> {
-  var steps = List<Step>(), target = place
-  while @exposures[target].hop is some(hop) {
-    steps.push(@step_to(target, hop))
-    target = hop.source
+  spec diary = @found.history.diary
+  claim (result is not none) == (@right_grade(lot) is not none)
+  claim if result is some(steps) {
+    any suspect in @found.suspects { diary.is_chain(steps, suspect, lot) }
   }
 
-  steps.reverse()
+  claim if result is some(steps) and @right_grade(lot) == :material {
+    every step in steps { step.via is not :equipment(_) }
+  }
+
+  // No chain from any suspect exposes the lot sooner than this one does.
+  claim if result is some(steps) and @right_grade(lot) == :carryover {
+    any time: Int {
+      diary.is_in_time(steps, time) and is_earliest(@found, lot, time)
+    }
+  }
+
+  proof grade_by_number(self, lot)
+  place = try @found.place_of(lot)
+  if @exposures[place].grade() is :out_of_order { return @found.chain_to(lot) }
+
+  path = @path_back_from(place)
+  steps = List.filled_by(path.size - 1, number => @step_to(path[path.size - 2 - number]))
+  proof steps_show_exposure(self, path, steps)
   steps
 }
 
-fn Grades.step_to(self, target: u32, hop: Hop) -> Step {
+// The places on the chain that exposes a lot first, beginning with the last.
+fn Grades.path_back_from(self, place: u32) -> List<u32> {
+  claim result.first() == place and @goes_back(result) and @hop_at(result[result.size - 1]) is none
+
+  var path: List<u32> = [place]
+  while @exposures[path[path.size - 1]].hop is some(hop) {
+    invariant path.first() == place and @goes_back(path)
+
+    path.push(hop.source)
+  }
+
+  path
+}
+
+fn Grades.step_to(self, target: u32) -> Step {
+  claim @is_step_to(target, result)
+
+  hop = @exposures[target].hop else panic("only a path's first lot is a suspect")
   Step {
     source: @found.name_at(hop.source),
     target: @found.name_at(target),

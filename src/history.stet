@@ -5,7 +5,7 @@ part proofs/gaps, proofs/history
 import ./archive { Archive }
 import ./bits { Bits }
 import ./chains { Step, Via, chain_along, via_for }
-import ./diary { Depth, Diary, Passage, Route, allowed_is_shown }
+import ./diary { Depth, Diary, Passage, Passages, Route, allowed_is_shown }
 import ./inputs { Inputs, is_moved }
 import ./leading {
   Link, any_leads_on, are_mirrored, leads, leads_back, leads_through, leads_to_itself, link_leads,

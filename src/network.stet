@@ -8,6 +8,7 @@ import graph { Graph }
 import parallel
 import ./arriving {
   are_reversed, are_same_gates, arrives, arrives_at_once, arrives_on, holds_on_arrival, is_reversed,
+  still_arrives,
 }
 import ./bits { Bits, Placed, nth_of_rank }
 import ./campaigns { Campaigns, Visit, are_visits, relays, visits_are_right }

@@ -11,7 +11,7 @@ import ./history {
 import ./labels { Labels }
 import ./masks { Masks, picks_by_rule }
 import ./names { are_distinct, are_ids, number_in }
-import ./reach { Reach }
+import ./reach { Reach, are_placed }
 import ./routes { Routes }
 import ./rows { Rows }
 import ./threads
@@ -31,11 +31,12 @@ pub type Trace {
 }
   claim @routes.links == @history.outputs.links()
   claim are_ids(@history.lots.all(), @suspects, @routes.starts)
+  claim are_placed(@routes.lots, @routes.starts, @starts)
   claim @labels.are_for(@history.lots.all(), @routes.lot_in)
   claim @masks.are_for(@routes.lots, @routes.links, @routes.starts)
 
 // The spec's rule.
-spec fn Trace.right_verdict(self, lot: [u8]) -> Verdict {
+internal spec fn Trace.right_verdict(self, lot: [u8]) -> Verdict {
   opaque
 
   if any suspect in @suspects { @history.diary.leads(suspect, lot) } { return :flagged }

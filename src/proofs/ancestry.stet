@@ -4,20 +4,122 @@ spec fn Ancestry.is_common(self, lot: u32, at_least: Int) -> Bool {
   @history.ingredients.holds(lot) and @led_to(@history.name_of(lot)).size >= at_least
 }
 
+spec fn Ancestry.has_failure(self, lot: u32) -> Bool {
+  not @led_to(@history.name_of(lot)).is_empty()
+}
+
+// Whether each lot's mask has the bits of exactly the failures that count for it.
+spec fn are_counted(
+  history: History,
+  lots: Placed,
+  starts: [u32],
+  down_to: Grade,
+  masks: Masks,
+) -> Bool {
+  opaque
+
+  every place: u32, bit: Int {
+    if place < lots.count {
+      is_set(masks.mask_at(place), bit)
+        == (0 <= bit < starts.size
+          and counts_for(
+            history.diary,
+            history.name_of(lots.bits.member(place)),
+            history.name_of(starts[bit]),
+            down_to,
+          ))
+    }
+  }
+}
+
+spec fn goes_back(history: History, reach: Reach) -> Bool {
+  reach.links == history.inputs.links()
+    and every start in reach.start_lots { start < history.lots.all().size }
+}
+
+proof fn leads_back_by_name(history: History, lot: Int, failure: Int) {
+  require 0 <= lot < history.lots.all().size, 0 <= failure < history.lots.all().size
+
+  spec (forward, backward) = (history.outputs.links(), history.inputs.links())
+  claim history.diary.leads(history.name_of(lot), history.name_of(failure))
+    == leads(backward, failure, lot)
+
+  leads_by_name(history, lot, history.name_of(failure))
+  leads_back(backward, forward, failure, lot)
+  leads_back(forward, backward, lot, failure)
+}
+
+proof fn all_are_counted(history: History, reach: Reach, masks: Masks) {
+  require goes_back(history, reach), masks.are_for(reach.lots, reach.links, reach.start_lots)
+  claim are_counted(history, reach.lots, reach.start_lots, :out_of_order, masks)
+
+  reach_has_no_detours(history, reach.lots, reach.links, reach.start_lots)
+  prove every lot: Int {
+    every start in reach.start_lots {
+      if reach.lots.holds(lot) {
+        history.diary.leads(history.name_of(lot), history.name_of(start))
+          == leads(reach.links, start, lot)
+      }
+    }
+  } by {
+    leads_back_by_name(history, lot, start)
+  }
+}
+
+proof fn arrives_back_by_name(
+  history: History,
+  reach: Reach,
+  forward: Network,
+  backward: Network,
+  deadline: Int,
+) {
+  spec (lots, gates, others) = (reach.lots, forward.gates(), backward.gates())
+
+  require goes_back(history, reach), deadline == before_all or deadline == after_all
+  require are_allowed(history, lots, gates), miss_no_step(history, lots, gates)
+  require forward.is_valid(),
+    backward.is_valid(),
+    are_reversed(gates, others),
+    are_reversed(others, gates)
+
+  claim every place: u32 {
+    every bit, start in reach.starts {
+      if place < lots.count {
+        arrives(others, start, place, deadline) == history.diary.exposes(
+          history.name_of(lots.bits.member(place)),
+          history.name_of(reach.start_lots[bit]),
+          deadline,
+        )
+      }
+    }
+  } by {
+    reach_has_no_detours(history, lots, reach.links, reach.start_lots)
+    arrives_by_name(history, lots, gates, place, start, deadline)
+    arrives_back(gates, others, place, start, deadline)
+    arrives_back(others, gates, start, place, deadline)
+  }
+}
+
 proof fn failures_by_name(found: Ancestry, lot: u32) {
-  spec name = found.history.name_of(lot)
-  spec backward = found.history.inputs.links()
+  spec (diary, name) = (found.history.diary, found.history.name_of(lot))
 
   require lot < found.history.lots.all().size
 
   claim every at, failure in found.failures {
-    found.history.diary.leads(name, failure) == leads(backward, found.starts[at], lot)
+    if counts_for(diary, name, failure, found.down_to) { found.lots.holds(lot) }
   } by {
-    leads_by_name(found.history, lot, failure)
-    leads_back(backward, found.history.outputs.links(), found.starts[at], lot)
+    exposed_is_led_to(diary, name, failure, before_all)
+    exposed_is_led_to(diary, name, failure, after_all)
+    leads_back_by_name(found.history, lot, found.starts[at])
   }
 
-  claim found.lots.holds(lot) == not found.led_to(name).is_empty()
+  claim not found.lots.holds(lot) or every bit: Int {
+    is_set(found.masks.mask_at(u32(found.lots.place(lot))), bit)
+      == (0 <= bit < found.failures.size
+        and counts_for(diary, name, found.failures[bit], found.down_to))
+  }
+
+  nth_of_rank(found.lots.bits.words, lot)
 }
 
 proof fn ingredients_by_name(

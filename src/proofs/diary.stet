@@ -27,3 +27,8 @@ pub proof fn allowed_is_shown(diary: Diary, step: Passage) {
   require diary.allows(step)
   claim diary.shows(step.source, step.target, step.via) and diary.feeds(step.source, step.target)
 }
+
+pub proof fn kept_is_in_time(diary: Diary, steps: [Step], plan: Timetable, time: Int) {
+  require diary.keeps_to(steps, plan.times), plan.times.last() == time
+  claim diary.is_in_time(steps, time)
+}

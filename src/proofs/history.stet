@@ -238,6 +238,16 @@ internal proof fn exposure_leads(
   }
 }
 
+internal proof fn exposed_is_led_to(diary: Diary, suspect: [u8], lot: [u8], time: Int) {
+  claim if diary.exposes(suspect, lot, time) { diary.leads(suspect, lot) }
+
+  prove every chain: Passages {
+    if diary.exposes_along(suspect, lot, time, chain.steps) { diary.leads(suspect, lot) }
+  } by {
+    exposure_leads(diary, suspect, lot, time, chain.steps)
+  }
+}
+
 proof fn route_is_linked(history: History, route: [Name], source: Int, target: [u8]) {
   spec lots = history.lots.all()
 

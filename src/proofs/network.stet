@@ -617,3 +617,37 @@ pub proof fn arrives_by_name(
     exposure_arrives(history, lots, gates, u32(first), lot, time, chain.steps)
   }
 }
+
+pub spec fn are_true_to(history: History, lots: Placed, gates: [Gate]) -> Bool {
+  opaque
+
+  every source: u32, target: u32, time: Int {
+    if source < lots.count and target < lots.count and time <= after_all {
+      arrives(gates, source, target, time) == history.diary.exposes(
+        name_in(history, lots, source),
+        name_in(history, lots, target),
+        time,
+      )
+    }
+  }
+}
+
+pub proof fn sorted_are_true(history: History, lots: Placed, gates: [Gate], sorted: [Gate]) {
+  require are_allowed(history, lots, gates), miss_no_step(history, lots, gates)
+  require has_no_detours(history, lots), are_same_gates(sorted, gates)
+  claim are_allowed(history, lots, sorted) and are_true_to(history, lots, sorted)
+
+  prove every source: u32, target: u32, time: Int {
+    if source < lots.count and target < lots.count and time <= after_all {
+      arrives(sorted, source, target, time) == history.diary.exposes(
+        name_in(history, lots, source),
+        name_in(history, lots, target),
+        time,
+      )
+    }
+  } by {
+    arrives_by_name(history, lots, gates, source, target, time)
+    still_arrives(gates, sorted, source, target, time)
+    still_arrives(sorted, gates, source, target, time)
+  }
+}

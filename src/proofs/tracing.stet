@@ -5,7 +5,7 @@ spec fn Trace.found_verdict(self, lot: Int) -> Verdict {
   if lot < 0 or @history.from_gaps.lots.holds(lot) { :unverified } else { :clear }
 }
 
-proof fn verdict_by_number(found: Trace, name: [u8]) {
+internal proof fn verdict_by_number(found: Trace, name: [u8]) {
   claim found.right_verdict(name) == found.found_verdict(number_in(found.history.lots.all(), name))
 
   reaches_by_name(found.history, found.routes, name)
@@ -13,7 +13,7 @@ proof fn verdict_by_number(found: Trace, name: [u8]) {
   unfold found.right_verdict(name)
 }
 
-proof fn lists_members(history: History, lots: Bits, names: [Str], name: Str) {
+internal proof fn lists_members(history: History, lots: Bits, names: [Str], name: Str) {
   require names.size == lots.count()
   require every place, other in names { history.lots.all().get(lots.member(place)) == other }
   claim names.has(name) == lots.holds(number_in(history.lots.all(), name))
@@ -21,7 +21,7 @@ proof fn lists_members(history: History, lots: Bits, names: [Str], name: Str) {
   nth_of_rank(lots.words, number_in(history.lots.all(), name))
 }
 
-proof fn placed_is_flagged(found: Trace, place: u32, name: [u8]) {
+internal proof fn placed_is_flagged(found: Trace, place: u32, name: [u8]) {
   require is_place_of(found.history, found.routes, place, name)
   claim found.right_verdict(name) is :flagged
   claim number_in(found.history.lots.all(), name) == found.routes.lot_in[place]
@@ -29,7 +29,7 @@ proof fn placed_is_flagged(found: Trace, place: u32, name: [u8]) {
   verdict_by_number(found, name)
 }
 
-proof fn mask_by_name(found: Trace, place: u32, name: [u8]) {
+internal proof fn mask_by_name(found: Trace, place: u32, name: [u8]) {
   require is_place_of(found.history, found.routes, place, name)
   claim every bit: Int {
     is_set(found.masks.mask_at(place), bit)
