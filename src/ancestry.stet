@@ -148,9 +148,7 @@ fn Ancestry.counted_gaps(self) -> List<(u32, GapReason)> {
   claim result == @history.gap_lots.filter(gap => @has_failure(gap.0))
 
   var gaps = List<(u32, GapReason)>()
-  for at, gap in @history.gap_lots {
-    invariant gaps == @history.gap_lots[..at].filter(other => @has_failure(other.0))
-
+  for gap in @history.gap_lots {
     if @failure_count(gap.0) > 0 { gaps.push(gap) }
   }
 

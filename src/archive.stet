@@ -144,14 +144,7 @@ pub fn Archive.stays_of(self, lots: Bits) -> List<Stay> {
   }
 
   var stays = List<Stay>()
-  for number, page in @stay_pages {
-    invariant every stay: Stay {
-      stays.has(stay)
-        == (lots.holds(stay.lot) and any done in 0..number { @stay_pages[done].stays.has(stay) })
-    }
-
-    page.add_to(edit stays, lots)
-  }
+  for page in @stay_pages { page.add_to(edit stays, lots) }
 
   stays
 }
@@ -162,11 +155,6 @@ fn StayPage.add_to(self, edit stays: List<Stay>, lots: Bits) {
   }
 
   for position in 0..@count {
-    invariant every stay: Stay {
-      stays.has(stay)
-        == ((old stays).has(stay) or @stays[..position].has(stay) and lots.holds(stay.lot))
-    }
-
     if lots.has(u32(@lots.at(position))) { stays.push(@at(position)) }
   }
 }
@@ -198,10 +186,6 @@ fn CleaningPage.add_to(self, edit times: [List<Moment>]) {
   }
 
   for position in 0..@count {
-    invariant every other: Cleaning {
-      has_time(times, other) == (has_time(old times, other) or @cleanings[..position].has(other))
-    }
-
     cleaning = @at(position)
     times[cleaning.equipment].push(cleaning.time)
   }

@@ -108,7 +108,6 @@ pub fn Campaigns.visits(self, stays: [Stay]) -> List<Visit> {
   // For each campaign, the number of the stay that goes on from it to the next.
   var last_out = List<u32?>.filled(@count(), none)
   for number, visit in visits {
-    invariant last_out.size == @bounds[@cleanings.size] and @are_last_out(stays, last_out)
     invariant every done in 0..number {
       @is_offered(stays, last_out, stays[done], visits[done].campaign)
     }
@@ -116,7 +115,6 @@ pub fn Campaigns.visits(self, stays: [Stay]) -> List<Visit> {
     @offer(edit last_out, visit.campaign, stays, u32(number))
   }
 
-  spec firsts = visits
   for campaign in 1..last_out.size {
     invariant last_out.size == @bounds[@cleanings.size] and @are_last_out(stays, last_out)
     invariant every stay in stays {
@@ -131,7 +129,6 @@ pub fn Campaigns.visits(self, stays: [Stay]) -> List<Visit> {
       if @spans(stay, campaign - 1) { @is_offered(stays, last_out, stay, campaign - 1) }
     }
 
-    invariant firsts.is_prefix_of(visits)
     invariant every visit in visits { stays.has(visit.stay) and @spans(visit.stay, visit.campaign) }
     invariant every done in 1..campaign {
       every stay in stays { @is_bridged(visits, stay, done) }

@@ -30,13 +30,8 @@ pub data SuspectGrade { suspect: Str, grade: Grade }
 data Exposure { time: Int, hop: Hop? }
 
 fn Exposure.grade(self) -> Grade {
-  if @time == before_all {
-    :material
-  } else if @time < after_all {
-    :carryover
-  } else {
-    :out_of_order
-  }
+  if @time == before_all { return :material }
+  if @time < after_all { :carryover } else { :out_of_order }
 }
 
 // It borrows its trace, and has the same places for lots and the same bits for suspects.
@@ -82,8 +77,13 @@ pub fn Grades.of(found: Trace) -> Grades {
   exposures = exposures_in(found, gates)
   by_material = masks_by(before_all, gates, starts, lots.count)
   in_time = masks_by(after_all, gates, starts, lots.count)
-  proof masks_by_name(before_all, found, gates.gates(), by_material)
-  proof masks_by_name(after_all, found, gates.gates(), in_time)
+
+  // What holds for the network's nodes holds for the lots that they stand for.
+  proof {
+    masks_by_name(before_all, found, gates.gates(), by_material)
+    masks_by_name(after_all, found, gates.gates(), in_time)
+  }
+
   Grades { found, exposures, by_material, in_time }
 }
 
@@ -260,11 +260,7 @@ fn Grades.path_back_from(self, place: u32) -> List<u32> {
   claim result.first() == place and @goes_back(result) and @hop_at(result[result.size - 1]) is none
 
   var path: List<u32> = [place]
-  while @exposures[path[path.size - 1]].hop is some(hop) {
-    invariant path.first() == place and @goes_back(path)
-
-    path.push(hop.source)
-  }
+  while @exposures[path[path.size - 1]].hop is some(hop) { path.push(hop.source) }
 
   path
 }

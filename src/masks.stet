@@ -74,9 +74,7 @@ pub fn Masks.of_columns(columns: [List<u64>], count: Size) -> Masks {
 
   width = columns.size
   words = threads.filled_by(count * width, count * width, at => columns[at % width][at / width])
-  masks = Masks { row_of: List.filled_by(count, place => u32(place)), width, words }
-  proof rows_have_columns(masks, columns, count)
-  masks
+  Masks { row_of: List.filled_by(count, place => u32(place)), width, words }
 }
 
 fn seeded(rows: Rows, starts: [u32], width: Size) -> List<u64> {

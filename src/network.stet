@@ -107,7 +107,6 @@ fn material_among(lots: Placed, outputs: Outputs) -> List<Arrival> {
   var material = List<Arrival>()
   members = lots.bits.list()
   for at, lot in members {
-    invariant are_material(lots, outputs.links(), material)
     invariant every link in outputs.links() {
       if any done in 0..at { members[done] == link.source } { has_material(lots, material, link) }
     }
@@ -176,7 +175,6 @@ pub fn Network.reverse(edit self) {
   for edit link in @material { (link.source, link.target) = (link.target, link.source) }
   for edit gate in @visits { (gate.opens, gate.closes) = (-gate.closes, -gate.opens) }
   proof gates_are_reversed(old self, self)
-  proof gates_are_reversed(self, old self)
 }
 
 // Puts the gates in the order that they open. Those of material all tie, and go downstream, so that

@@ -48,11 +48,7 @@ pub inline fn Packed.at(self, position: Size) -> Int {
   claim result == @number(position)
 
   var count = 0
-  for done, plane in @planes {
-    invariant count == count_in(@planes[..done], position)
-
-    count = count * 256 + plane[position]
-  }
+  for plane in @planes { count = count * 256 + plane[position] }
 
   @least + count * @unit
 }

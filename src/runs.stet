@@ -160,8 +160,6 @@ inline fn distribute<T: Plain + Equal + Grouped>(batch: [T], starts: [Int], edit
 
   var next = copy starts
   for done, item in batch {
-    invariant next.size == starts.size
-    invariant every other in out { batch.has(other) }
     invariant every group in 0..group_count {
       next[group] == starts[group] + size_of(batch, done, group)
     }

@@ -56,11 +56,6 @@ pub fn earliest_entries(network: Network, starts: [u32]) -> List<Entry> {
   var sweep = Sweep.new(network)
   for at, start in starts {
     invariant sweep.is_fresh(network) and every done in 0..at { starts[done] < network.node_count }
-    invariant every node, seed in sweep.words {
-      every bit in 0..64 {
-        has_bit(seed, bit) == (bit == 0 and any done in 0..at { starts[done] == node })
-      }
-    }
 
     sweep.seed(start, 0)
   }
@@ -162,8 +157,8 @@ fn Sweep.run(edit self, network: Network, deadline: Int) {
 
   proof fresh_is_right(self, network)
   while @older.size < network.gate_count() {
+    // Each node has every bit that can get there before now, and none that can't by now.
     invariant @is_right(network) and @sees_to_all(network.gates())
-    invariant @now <= deadline and @seeds == old @words
 
     time = network.gate(@older.size).opens
     if time > deadline { break }
@@ -187,7 +182,6 @@ inline fn Sweep.open_next(edit self, network: Network) {
 
   number = GateNumber(@older.size)
   @older.push(replace(edit @newest[network.gate(number).source], number))
-  prove are_listed(network.gates(), @newest, @older, @now)
   @pass(network, number)
 }
 
@@ -197,13 +191,7 @@ fn Sweep.settle(edit self, network: Network) {
   claim @is_right(network) and @sees_to_all(network.gates())
   claim @pending.is_empty() and @older.size == old @older.size
 
-  while not @pending.is_empty() {
-    invariant @is_right(network)
-      and @sees_to_all(network.gates())
-      and @older.size == old @older.size
-
-    @leave(network, @pending.remove(@pending.size - 1))
-  }
+  while not @pending.is_empty() { @leave(network, @pending.remove(@pending.size - 1)) }
 }
 
 // Passes a node's bits through its open gates, and drops those that have closed from its list.
@@ -218,7 +206,6 @@ inline fn Sweep.leave(edit self, network: Network, node: u32) {
   var number = @first_open(network, @newest[node])
   @newest[node] = number
   while number != no_gate {
-    invariant @is_right(network) and @older.size == old @older.size
     invariant number == no_gate
       or 0 <= number < @older.size and gates[number].source == node and @now <= gates[number].closes
     invariant every other in 0..@older.size {
@@ -256,11 +243,7 @@ inline fn Sweep.first_open(self, network: Network, first: GateNumber) -> GateNum
     and (result == no_gate or @now <= gates[result].closes)
 
   var number = first
-  while number != no_gate and network.gate(number).closes < @now {
-    invariant skips_closed(gates, first, number, @now)
-
-    number = @older[number]
-  }
+  while number != no_gate and network.gate(number).closes < @now { number = @older[number] }
 
   number
 }
@@ -278,7 +261,6 @@ inline fn Sweep.pass(edit self, network: Network, number: GateNumber) {
   gate = network.gate(number)
   had = @words[gate.target]
   has = had | @words[gate.source]
-  proof bits_of_union(had, @words[gate.source])
   if has == had { return }
   if had == 0 { @entries[gate.target] = Entry { time: @now, gate: number } }
   @words[gate.target] = has

@@ -46,7 +46,6 @@ proof fn leads_back_by_name(history: History, lot: Int, failure: Int) {
 
   leads_by_name(history, lot, history.name_of(failure))
   leads_back(backward, forward, failure, lot)
-  leads_back(forward, backward, lot, failure)
 }
 
 proof fn all_are_counted(history: History, reach: Reach, masks: Masks) {
@@ -109,7 +108,6 @@ proof fn failures_by_name(found: Ancestry, lot: u32) {
     if counts_for(diary, name, failure, found.down_to) { found.lots.holds(lot) }
   } by {
     exposed_is_led_to(diary, name, failure, before_all)
-    exposed_is_led_to(diary, name, failure, after_all)
     leads_back_by_name(found.history, lot, found.starts[at])
   }
 
@@ -118,8 +116,6 @@ proof fn failures_by_name(found: Ancestry, lot: u32) {
       == (0 <= bit < found.failures.size
         and counts_for(diary, name, found.failures[bit], found.down_to))
   }
-
-  nth_of_rank(found.lots.bits.words, lot)
 }
 
 proof fn ingredients_by_name(

@@ -8,8 +8,6 @@ pub proof fn arrives_at_depth(gates: [Gate], source: Int, target: Int, time: Int
 
 pub proof fn arrives_at_once(gates: [Gate], node: Int, time: Int) {
   claim if before_all <= time { arrives(gates, node, node, time) }
-
-  arrives_at_depth(gates, node, node, time, Depth { steps: 0 })
 }
 
 pub proof fn arrives_on(gates: [Gate], source: Int, gate: Gate, time: Int) {
@@ -124,19 +122,12 @@ pub proof fn arrives_later(gates: [Gate], source: Int, target: Int, time: Int, l
     }
   } by {
     later_within(gates, source, target, time, later, depth.steps)
-    arrives_at_depth(gates, source, target, later, depth)
   }
-
-  unfold arrives(gates, source, target, time)
 }
 
 pub proof fn still_arrives(gates: [Gate], others: [Gate], source: Int, target: Int, deadline: Int) {
   require deadline <= after_all, every gate in gates { others.has(gate) }
   claim if arrives(gates, source, target, deadline) { arrives(others, source, target, deadline) }
-
-  prove every time in before_all..=after_all { arrives(others, source, source, time) } by {
-    arrives_at_once(others, source, time)
-  }
 
   prove every time in before_all..=after_all {
     every gate in gates {
@@ -176,12 +167,6 @@ pub proof fn arrives_back(gates: [Gate], others: [Gate], source: Int, target: In
   require are_reversed(gates, others), every gate in gates { gate.has_valid_times() }
   claim if arrives(gates, source, target, deadline) { arrives(others, target, source, deadline) }
 
-  prove every time in before_all..=after_all {
-    goes_on_back(others, source, target, deadline, source, time)
-  } by {
-    arrives_later(others, target, source, min(deadline, -time), deadline)
-  }
-
   prove every time in before_all..=deadline {
     every gate in gates {
       if gate.opens <= time and arrives(others, target, gate.target, min(deadline, -time)) {
@@ -196,7 +181,6 @@ pub proof fn arrives_back(gates: [Gate], others: [Gate], source: Int, target: In
     }
   }
 
-  arrives_at_once(others, target, before_all)
   holds_on_arrival(
     gates,
     (node, time) => goes_on_back(others, source, target, deadline, node, time),

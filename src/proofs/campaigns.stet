@@ -79,8 +79,6 @@ proof fn later_ends_go_on(all: Campaigns, stays: [Stay], last: Stay, campaign: I
     if all.spans(stay, campaign) and all.spans(stay, campaign + 1) and stay.end <= last.end {
       all.spans(last, campaign + 1)
     }
-  } by {
-    spanned_together(all, stay, last, campaign)
   }
 }
 
@@ -103,7 +101,6 @@ proof fn spanners_relay(
   (is_first_old, is_second_old) = (all.spans(first, campaign - 1), all.spans(second, campaign - 1))
   prove is_first_old or any visit in visits { visit.stay == first and visit.campaign == campaign }
   prove is_second_old or any visit in visits { visit.stay == second and visit.campaign == campaign }
-  prove all.is_bridged(visits, first, campaign) and all.is_bridged(visits, second, campaign)
   if is_first_old and is_second_old {
     spanned_together(all, first, second, campaign - 1)
     spanners_relay(all, stays, visits, first, second, campaign - 1)
@@ -118,7 +115,6 @@ proof fn spanners_relay(
     } by {
       spanned_together(all, middle.stay, middle.stay, campaign - 1)
       spanned_together(all, middle.stay, first, campaign)
-      spanned_together(all, middle.stay, second, campaign)
       if is_first_old {
         spanners_relay(all, stays, visits, first, middle.stay, campaign - 1)
       }
@@ -126,9 +122,6 @@ proof fn spanners_relay(
       if is_second_old {
         spanners_relay(all, stays, visits, middle.stay, second, campaign - 1)
       }
-
-      prove relays(visits, first, middle.stay, campaign)
-      prove relays(visits, middle.stay, second, campaign)
     }
   }
 }
@@ -160,7 +153,6 @@ proof fn carriers_meet(all: Campaigns, cleanings: [Cleaning], first: Visit, seco
   claim all.spans(first.stay, second.campaign) or all.spans(second.stay, first.campaign)
 
   equipment = first.stay.equipment
-  prove equipment < all.cleanings.size
   prove every time in all.cleanings[equipment] {
     not (first.stay.end < time < second.stay.start)
   } by {

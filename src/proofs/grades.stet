@@ -120,15 +120,9 @@ proof fn exposure_is_right(
   arrives_at_once(gates, place, before_all)
   prove is_read_from(gates, entries, lots.count, place, exposures[place])
   if entry.gate != no_gate {
-    prove is_way_in(gates, entries, place)
     last = gates[entry.gate]
-    prove last.source < lots.count or is_way_in(gates, entries, last.source)
     first = if last.source < lots.count { last } else { gates[entries[last.source].gate] }
     prove is_allowed(history, lots, first, last)
-    prove exposures[first.source].time == entries[first.source].time
-    if passage_for(history, lots, first, last) is some(step) {
-      prove is_passage(found, Hop { source: first.source, cause: first.cause }, place, step)
-    }
   }
 }
 
@@ -221,15 +215,8 @@ proof fn steps_show_exposure(graded: Grades, path: [u32], steps: [Step]) {
   prove every step in steps {
     diary.shows(step.source, step.target, step.via)
       and (time != before_all or step.via is not :equipment(_))
-  } by {
-    prove every passage: Passage {
-      if diary.allows(passage) { diary.shows(passage.source, passage.target, passage.via) }
-    } by {
-      allowed_is_shown(diary, passage)
-    }
   }
 
-  prove is_exposure(found, graded.exposures, path[steps.size])
   kept_is_in_time(diary, steps, Timetable { times }, time)
   prove diary.is_chain(steps, name_at(found, path[steps.size]), lot)
 }

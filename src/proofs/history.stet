@@ -79,8 +79,6 @@ proof fn archive_is_right(
     every use in diary.uses { use.start <= use.end }
   require kept.stays == filed.logbook.all_stays(), kept.cleanings == filed.logbook.all_cleanings()
   claim is_its_archive(diary, lots, equipment, kept)
-
-  carries_by_number(diary, lots, equipment, filed)
 }
 
 spec fn are_links_of(filed: Filed, equipment_count: Int, residues: [Residue], all: [Link]) -> Bool {
@@ -181,19 +179,6 @@ proof fn material_is_linked(
   require is_numbered(diary, lots, equipment, filed),
     are_links_of(filed, equipment.size, residues, all)
   claim has_all_material(diary, lots, all)
-
-  prove every source, from in lots {
-    every target, to in lots {
-      every number, entry in diary.transfers {
-        if entry.inputs.has(from) and entry.outputs.has(to) {
-          all.has(Link { source, target, cause: cause_of(entry.kind) })
-        }
-      }
-    }
-  } by {
-    prove any input in filed.transfers.inputs_of(number) { input == source }
-    prove any output in filed.transfers.outputs_of(number) { output == target }
-  }
 }
 
 proof fn route_leads(diary: Diary, route: Route, source: [u8], target: [u8]) {

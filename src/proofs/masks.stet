@@ -222,29 +222,3 @@ pub proof fn picks_by_rule(mask: [u64], names: [Str], is_wanted: fn(Str) -> Bool
 
   filter_has_ranks(mask, names, is_wanted)
 }
-
-proof fn word_of_row(width: Int, count: Int, row: Int, at: Int) {
-  require 0 <= at < width, 0 <= row < count
-  claim (row * width + at) / width == row and (row * width + at) % width == at
-  claim 0 <= row * width and row * width + width <= count * width
-}
-
-proof fn rows_have_columns(masks: Masks, columns: [List<u64>], count: Int) {
-  spec width = columns.size
-
-  require masks.width == width, masks.words.size == count * width, masks.row_of.size == count
-  require every column in columns { count <= column.size }
-  require every place, row in masks.row_of { row == place }
-  require every at, word in masks.words { columns[at % width].get(at / width) == word }
-
-  claim every place: u32 {
-    if place < count {
-      masks.mask_at(place).size == width
-        and every at, column in columns { masks.mask_at(place)[at] == column[place] }
-    }
-  } by {
-    prove every at, column in columns { masks.mask_at(place).get(at) == column[place] } by {
-      word_of_row(width, count, place, at)
-    }
-  }
-}

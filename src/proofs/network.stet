@@ -128,7 +128,6 @@ proof fn gates_are_reversed(network: Network, other: Network) {
   require every at, gate in network.visits { is_reversed(gate.flipped(), other.visits[at]) }
   claim are_reversed(network.gates(), other.gates())
 
-  gates_by_kind(network)
   gates_by_kind(other)
 }
 
@@ -169,15 +168,6 @@ spec fn is_built(
     }
 }
 
-proof fn material_is_allowed(history: History, lots: Placed, link: Link, placed: Arrival) {
-  require history.outputs.links().has(link), is_material(lots, link), is_placed(lots, link, placed)
-  claim is_allowed(history, lots, Gate.always_open(placed), Gate.always_open(placed))
-
-  nth_of_rank(lots.bits.words, link.source)
-  nth_of_rank(lots.bits.words, link.target)
-  prove is_shown(history.diary, history.lots.all(), history.equipment, link)
-}
-
 proof fn pair_is_allowed(
   history: History,
   lots: Placed,
@@ -198,8 +188,6 @@ proof fn pair_is_allowed(
 
   claim is_allowed(history, lots, first, last.flipped())
 
-  nth_of_rank(lots.bits.words, giving.stay.lot)
-  nth_of_rank(lots.bits.words, taking.stay.lot)
   unfold is_its_archive(history.diary, history.lots.all(), history.equipment, history.archive)
   if all.find(giving.stay) is some(giver) and all.find(taking.stay) is some(taker) {
     prove history.diary.carries(history.diary.uses[giver], history.diary.uses[taker])
@@ -371,17 +359,10 @@ proof fn network_is_right(
     gate.source < lots.count <= gate.target and gate.is_valid(network.node_count)
   } by {
     nth_of_rank(lots.bits.words, visits[at].stay.lot)
-    nth_of_rank(visited.bits.words, visits[at].campaign)
   }
 
   prove every placed in network.material {
     is_allowed(history, lots, Gate.always_open(placed), Gate.always_open(placed))
-  } by {
-    if history.outputs.links()
-          .first_where(link => is_material(lots, link) and is_placed(lots, link, placed))
-        is some(found) {
-      material_is_allowed(history, lots, found, placed)
-    }
   }
 
   prove every giver, first in network.visits {
@@ -391,12 +372,10 @@ proof fn network_is_right(
       }
     }
   } by {
-    prove visits[giver].campaign == visits[taker].campaign
     pair_is_allowed(history, lots, visited, visits[giver], visits[taker], first, last)
   }
 
   prove network.is_valid() and are_allowed(history, lots, gates) by { gates_by_kind(network) }
-  prove have_gates(visits, lots, visited, gates) by { gates_by_kind(network) }
   prove every step: Passage, origin: u32, time: Int {
     is_followed(history, lots, gates, step, origin, time)
   } by {
@@ -516,13 +495,10 @@ pub proof fn reach_has_no_detours(history: History, lots: Placed, all: [Link], s
 
   count = history.lots.all().size
   prove every link in forward { link.source < count and link.target < count }
-  prove every link in all { link.target < count }
   prove every lot: Int {
     every start in starts {
       if leads(all, start, lot) { lot < count }
     }
-  } by {
-    stays_inside(all, other => other < count, start, lot)
   }
 
   prove every source: u32, middle: u32, target: u32 {
@@ -562,15 +538,12 @@ proof fn exposure_arrives(
   claim before_all <= time
     and arrives(gates, lots.place(source), place_in(history, lots, lot), time)
 
-  all = history.lots.all()
-  prove source < all.size and number_in(all, suspect) == source
   arrives_at_once(gates, lots.place(source), time)
   if steps.last() is some(last) {
     (earlier, rest) = (min(time, last.latest), steps[..steps.size - 1])
     exposure_leads(history.diary, suspect, last.source, earlier, rest)
     giver_is_among(history, lots, source, last)
     exposure_arrives(history, lots, gates, source, last.source, earlier, rest)
-    prove is_followed(history, lots, gates, last, u32(lots.place(source)), time)
   }
 }
 
@@ -582,7 +555,6 @@ proof fn giver_is_among(history: History, lots: Placed, source: u32, step: Passa
   (diary, all, forward) = (history.diary, history.lots.all(), history.outputs.links())
   (middle, target) = (number_in(all, step.source), number_in(all, step.target))
   leads_by_name(history, source, step.source)
-  stays_inside(forward, lot => lot >= 0, source, middle)
   allowed_is_shown(diary, step)
   prove leads(forward, u32(middle), u32(target))
 }
@@ -608,7 +580,6 @@ pub proof fn arrives_by_name(
   (first, last) = (lots.bits.member(source), lots.bits.member(target))
   prove lots.holds(first) and lots.holds(last)
   prove first < history.lots.all().size and last < history.lots.all().size
-  prove number_in(history.lots.all(), lot) == last
   prove every chain: Passages {
     if history.diary.exposes_along(suspect, lot, time, chain.steps) {
       arrives(gates, source, target, time)
@@ -647,7 +618,6 @@ pub proof fn sorted_are_true(history: History, lots: Placed, gates: [Gate], sort
     }
   } by {
     arrives_by_name(history, lots, gates, source, target, time)
-    still_arrives(gates, sorted, source, target, time)
     still_arrives(sorted, gates, source, target, time)
   }
 }

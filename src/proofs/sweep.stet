@@ -131,14 +131,6 @@ spec fn are_exact(gates: [Gate], seeds: [u64], words: [u64], time: Int) -> Bool 
 
 proof fn some_bit(word: u64) {
   claim (word != 0) == any bit in 0..64 { has_bit(word, bit) }
-
-  prove has_bit(word, word.trailing_zeros()) == (word != 0)
-}
-
-proof fn bits_of_union(word: u64, other: u64) {
-  claim every bit in 0..64 {
-    has_bit(word | other, bit) == (has_bit(word, bit) or has_bit(other, bit))
-  }
 }
 
 proof fn brings_later(gates: [Gate], seeds: [u64], bit: Int, node: Int, time: Int, later: Int) {
@@ -168,11 +160,6 @@ proof fn fresh_is_right(sweep: Sweep, network: Network) {
     }
   } by {
     brings_later(gates, seeds, bit, node, before_all - 1, before_all)
-    arrives_at_once(gates, node, before_all)
-  }
-
-  prove every node, word in seeds { word == 0 or is_first(gates, seeds, node, before_all) } by {
-    some_bit(word)
   }
 }
 
@@ -202,7 +189,6 @@ proof fn passing_is_right(before: Sweep, after: Sweep, network: Network, number:
   claim are_entered(gates, before.seeds, after.words, after.entries, before.now)
 
   (seeds, now) = (before.seeds, before.now)
-  bits_of_union(had, before.words[gate.source])
   prove every source in 0..seeds.size {
     if arrives(gates, source, gate.source, now) { arrives(gates, source, gate.target, now) }
   } by {
@@ -211,13 +197,6 @@ proof fn passing_is_right(before: Sweep, after: Sweep, network: Network, number:
 
   prove every bit in 0..64 {
     if brings(gates, seeds, bit, gate.source, now) { brings(gates, seeds, bit, gate.target, now) }
-  }
-
-  prove are_timely(gates, seeds, after.words, now)
-  prove has != 0 and before.words[gate.source] != 0
-  prove if had == 0 { is_first(gates, seeds, gate.target, now) } by {
-    some_bit(has)
-    some_bit(had)
   }
 }
 
@@ -262,9 +241,6 @@ proof fn none_is_missed(
 
   (words, now) = (sweep.words, sweep.now)
   prove has_bit(word_at(words, source), bit)
-  prove every time in before_all..=after_all { arrives(gates, source, source, time) } by {
-    arrives_at_once(gates, source, time)
-  }
 
   prove every time in before_all..=until {
     every number, gate in gates {
@@ -280,7 +256,6 @@ proof fn none_is_missed(
     if gate.closes < now {
       arrives_later(gates, source, gate.source, min(time, gate.closes), gate.closes)
       arrives_on(gates, source, gate, now - 1)
-      prove brings(gates, sweep.seeds, bit, gate.target, now - 1)
     }
   }
 
@@ -304,13 +279,6 @@ proof fn waiting_is_right(before: Sweep, network: Network, time: Int) {
   claim Sweep { ..before, now: time }.is_right(network)
 
   settled_is_exact(before, network, time - 1)
-  prove every node, word in before.words {
-    every bit in 0..64 {
-      if has_bit(word, bit) { brings(gates, before.seeds, bit, node, time) }
-    }
-  } by {
-    brings_later(gates, before.seeds, bit, node, time - 1, time)
-  }
 }
 
 proof fn entries_are_earliest(sweep: Sweep, network: Network, starts: [u32]) {
@@ -327,7 +295,6 @@ proof fn entries_are_earliest(sweep: Sweep, network: Network, starts: [u32]) {
   claim are_earliest(gates, starts, sweep.entries) and sweep.entries.size == network.node_count
 
   seeds = sweep.seeds
-  prove sweep.entries.size == network.node_count and seeds.size == network.node_count
   prove every node, entry in sweep.entries {
     every time in before_all..=after_all {
       (any start in starts { arrives(gates, start, node, time) })
@@ -339,16 +306,6 @@ proof fn entries_are_earliest(sweep: Sweep, network: Network, starts: [u32]) {
     prove every bit in 1..64 { not brings(gates, seeds, bit, node, entry.time) }
     some_bit(sweep.words[node])
     brings_later(gates, seeds, 0, node, time, after_all)
-    if entry.time <= time {
-      brings_later(gates, seeds, 0, node, entry.time, time)
-    } else {
-      brings_later(gates, seeds, 0, node, time, entry.time - 1)
-    }
-  }
-
-  prove every node, seed in seeds {
-    seed == 0 or any start in starts { start == node }
-  } by {
-    some_bit(seed)
+    if entry.time <= time {} else { brings_later(gates, seeds, 0, node, time, entry.time - 1) }
   }
 }
