@@ -63,36 +63,73 @@ One History serves any number of them. `Trace.of`, `Chains.of` and `Ancestry.of`
 | `history.gaps()`, `history.chain_from_gap(lot)` | The missing source records, and the steps from the nearest one. |
 | `Ancestry.of(history, failures)` | Its `common_ingredients(at_least: 2)` are those that lead to several failures, and its `gaps()` may hide more. |
 
+### Grades
+Verdicts ignore the order of time, so on shared equipment one suspect can flag most of a plant. Grades sort the flagged lots by how they were exposed. They change no verdict.
+
+```stet
+grades = Grades.of(found)  // Import Grades along with Trace.
+for batch in grades.finished_batches(:carryover) {
+  since = grades.exposed_from(batch) else panic("a carryover has a time")
+  Console.print("{batch} may have been exposed from {since}")
+}
+```
+
+demo/grades.stet is a whole example. Run it with `stet build demo/grades.stet -o tmp/grades && tmp/grades`.
+
+For each suspect that leads to a lot, the lot has the first of these that fits. Its own grade is the worst of them. NOTES.md says when a chain is possible.
+
+| Grade, worst first | Meaning |
+|-|-|
+| `material` | A chain of only mixing, splitting and rework leads to it, or it's the suspect. |
+| `carryover` | Some chain to it is possible in order of time. |
+| `out_of_order` | Chains lead to it, but none is possible in order of time. |
+
+| Call | Answer |
+|-|-|
+| `grades.grade(lot)` | A flagged lot's own grade. Any other lot has none, so that doesn't mean it's clear. |
+| `grades.by_suspect(lot)` | Each `suspect` that leads to the lot, with the `grade` for it. |
+| `grades.exposed_from(lot)` | For a `carryover`, the earliest time that any possible chain exposes it. |
+| `grades.finished_batches(grade)`, `grades.lots(grade)` | The finished batches, or all lots, with that grade. |
+| `grades.chain_to(lot)` | A chain that shows its grade: one with no equipment, one that gives the earliest time, or for `out_of_order` the trace's own. |
+| `Ancestry.of(history, failures, down_to: :carryover)` | The same questions as before, but a failure only counts for an ingredient that would grade it `material` or `carryover`. `down_to: :material` counts material only. |
+
 ## Speed
-`stet build bench/recalls.stet -o tmp/recalls && tmp/recalls 10000000` makes up 10 million records about 5 million lots, and runs five recalls of 500 suspects, which flag 40,000 to 280,000 finished batches each. On four cores, it takes 360 MB and about:
+`stet build bench/recalls.stet -o tmp/recalls && tmp/recalls 10000000` makes up 10 million records about 5 million lots, and runs five recalls of 500 suspects, which flag 40,000 to 280,000 finished batches each. On four cores, it takes 390 MB and about:
 
 | Stage | Milliseconds |
 |-|-:|
 | Adding the records | 510 |
-| Arranging them, and listing the gaps | 110 |
+| Arranging them, and listing the gaps | 130 |
 | Five traces | 50 |
 | Listing their finished batches under each verdict | 30 |
 | The suspects and chain of each flagged batch, with 7 million steps in all | 190 |
 | Finding the ingredients common to 300 failures, five times | 15 |
 
-That's 0.9 seconds, or 1.5 on one core. With 40 million records it's 3.4 seconds, in 1.3 GB. bench/main.stet times a deeper history, with longer chains.
+That's 0.9 seconds, or 1.5 on one core. With 40 million records it's 3.4 seconds, in 1.4 GB. bench/main.stet times a deeper history, with longer chains.
+
+`stet build bench/tablets.stet -o tmp/tablets && tmp/tablets 1700000 5` makes up 10 million records of a plant whose 500 suspects flag nearly all of its 1.7 million batches. Grading them takes 1.1 seconds, or 1.6 if nothing is ever cleaned, and counting 300 failures down to a grade takes about one. The run takes 1.4 GB.
 
 - Threads look up names, arrange the history, pass the masks and fill the lists. `STET_CORES` sets how many there are.
 - Records are filed about 70,000 at a time, so now and then a call that adds one takes a few milliseconds, or longer if the table of names has to grow.
-- A question only visits the lots that it reaches, apart from a bit for each lot in the history. A trace takes about 50 bytes for each, and a bit for each suspect at every suspect and wherever several links meet. So 100,000 suspects, or as many failures, take 1.2 GB.
-- A chain has a step for each use of equipment that it crosses. If 20,000 batches follow a suspect with no cleaning, their `chain_to` calls return 200 million steps, in 6 seconds. `last_step_to` gives the same chains in 20,000.
+- A question without grades only visits the lots that it reaches, apart from a bit for each lot in the history. A trace takes about 50 bytes for each, and a bit for each suspect at every suspect and wherever several links meet. So 100,000 suspects, or as many failures, take 1.2 GB.
+- A history keeps the times of all uses and cleanings, packed to about a third of their size. Each `Grades.of` reads through them, as does an Ancestry that's down to `material` or `carryover`. Grades keep two bits for each suspect at every flagged lot, so they suit hundreds or a few thousand suspects.
+- At worst, grading follows each link once for each suspect. With 500 suspects, a million lots that all overlap or all feed each other take up to about 6 seconds. The slowest shape that was found takes 12 to 17: one random tangle of rework, which each suspect enters through equipment at a different time.
+- A trace's chain has a step for each use of equipment that it crosses. If 20,000 batches follow a suspect with no cleaning, their `chain_to` calls return 200 million steps, in 6 seconds. `last_step_to` gives the same chains in 20,000.
 - Names of up to 23 bytes are quickest, as is asking about flagged batches in the order that they're listed.
-- A history with over 2^30 lots or links panics.
+- A history with over 2^30 lots or links panics, and grading may if it reaches over 2^28 uses and cleanings.
 
 ## What's proved, and what's tested
-The claims start from the calls that you make on `Records`, with your own names, and end at the answers that you get. src/diary.stet says what they mean by a recorded chain and a source record, and `stet prove --list-claims` lists them.
+The claims start from the calls that you make on `Records`, with your own names, and end at the answers that you get. src/diary.stet says what they mean by a recorded chain, a source record and a chain that's possible in order of time, and `stet prove --list-claims` lists them.
 
 **Proved,** for any records:
 - A lot is `flagged` exactly when a recorded chain leads to it from a suspect, and `suspects_in` gives exactly those suspects. A step through equipment never crosses a cleaning, or goes to a lot that had already left.
 - A lot is `clear` exactly when a record mentions it, and no chain leads to it from a suspect or a reported gap. The lists have exactly the lots, or the finished batches, that have each verdict.
 - A lot is reported as `no_record` exactly when it has no source record, and as `no_inputs` exactly when it has a mix with no inputs. A lot that goes back to receipts is never reported as `circular`.
 - Every flagged lot has an unbroken chain from a suspect, and each of its steps is in the records. The same goes for the chains from a gap, and from a lot of your choice.
-- The common ingredients are exactly the received lots and gaps that lead to enough failures, and each is listed with exactly the failures that it leads to. An Ancestry lists exactly the gaps that lead to a failure.
+- A lot has a grade exactly when it's flagged. It's `material` exactly when a chain of material leads to it from a suspect, and `out_of_order` exactly when it's flagged and no chain to it is possible in order of time. `by_suspect` gives exactly the suspects that lead to it, each with the grade for that suspect alone. The lists have exactly the lots, or the finished batches, that have each grade.
+- Exactly the `carryover` lots have a time, and it's the earliest that any possible chain gives.
+- Every graded lot has an unbroken chain from a suspect, with each step in the records. For `material` it has no step through equipment, and for `carryover` it's possible and gives that earliest time.
+- The common ingredients are exactly the received lots and gaps that lead to enough failures, and each is listed with exactly the failures that it leads to. An Ancestry lists exactly the gaps that lead to a failure. With `down_to`, all of that holds for exactly the failures that count.
 - Two lots, or two pieces of equipment, are taken for one exactly when their names are the same, whatever their hashes.
 - Each of a lot's inputs is in an earlier level, or else in the same level and on the same loop.
 - A question is refused exactly when it names a lot that no record mentions, and a use exactly when it ends before it starts.
@@ -108,6 +145,7 @@ The claims start from the calls that you make on `Records`, with your own names,
 - Which lots are reported as `circular`, among those that don't go back to receipts. None of them can be `clear` either way, but a slip would change the gaps and the common ingredients.
 - The order of each list, and that lists of lots, gaps and ingredients have no repeats.
 - That a chain is from the nearest suspect or gap, which of several is chosen, and that `last_step_to` gives the end of that same one.
+- That an `out_of_order` lot's chain is the same one as the trace's, and which of several chains shows another grade.
 - The counts of lots and of levels, the reasons on an Ancestry's gaps, and the names in a refusal.
 
 The tests check the proved rules too:
@@ -116,4 +154,5 @@ The tests check the proved rules too:
 - Two histories of 100,000 lots, which are shuffled, tangled and oddly named, are compared with a reference on 1, 2, 3 and 8 threads.
 - On 10 million records, a digest of the answers has to match that of the package's first version.
 - On 3 million records, every verdict is compared with what the generator put in that lot, and the answers have to match on 1, 2, 3 and 8 threads.
-- Very deep, wide and looping histories are traced with half a million lots each, also by several threads at once.
+- A tablet plant's 3 million records are graded on 1, 3 and 8 threads, and the counts and a sample of the answers have to match.
+- Very deep, wide and looping histories are traced and graded with half a million lots each, also by several threads at once.

@@ -1,7 +1,7 @@
 // Traces hundreds of suspect ingredient lots through a factory's batch history at once.
 //
 // Fill a Records, arrange it with `History.of`, and then ask about it with `Trace.of`,
-// `Chains.of` or `Ancestry.of`.
+// `Chains.of` or `Ancestry.of`. `Grades.of` sorts a trace's flagged lots by how they were exposed.
 
 pub module
 
