@@ -1,17 +1,20 @@
 # Notes
 
 ## Open questions
-None.
+- Should an out-of-order batch be put forward for release if a gap also leads to it? It's held back for now. The team signs off that list as if it were clear, so rule 3 applies, and otherwise naming a suspect could release a batch that's unverified without it. So the list can be shorter than the clear and out-of-order lists joined.
+- Should a gap hold a batch back even if no chain from that gap is possible in order of time? It does for now, just as it makes a batch unverified. The decision that out of order is no reason to hold a batch was about flags.
 
 ## Rules that must always hold
 1. If a recorded chain leads from a suspect to my batch, the batch is flagged for that suspect, and otherwise it isn't.
 2. Each use of equipment passes suspicion on until a recorded cleaning, never past one, and never to a batch that had left before that use began.
-3. A missing source record is reported, and nothing that it leads to is ever called clear.
+3. A missing source record is reported, and nothing that it leads to is ever called clear or put forward for release.
 4. Every flagged batch has a chain from a suspect, and I can find each step of it in the records.
 5. An ingredient is listed for exactly the failures that it leads to. If I choose which grades count, it's listed for exactly those that would have such a grade with it as the only suspect.
 6. I get the same answers on any number of threads.
 7. Every flagged batch has exactly one grade, no other batch has any, and grading changes no verdict.
 8. My batch is graded material exactly when a chain of material leads to it from a suspect, and out of order exactly when it's flagged and no chain to it is possible in order of time.
+9. No batch that's graded material or carryover is ever put forward for release. Every clear finished batch is, and so is every out-of-order one that no gap leads to.
+10. When I ask whether one batch is put forward, the answer always agrees with the list.
 
 ## Other rules
 - A cleaning only counts if it's strictly after one use ends and strictly before the next starts.
