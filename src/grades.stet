@@ -1,4 +1,5 @@
-// Grades the lots that a trace has flagged, by how they were exposed.
+// Grades the lots that a trace has flagged, by how they were exposed, and says which finished
+// batches to put forward for release.
 
 part proofs/grades
 
@@ -274,4 +275,15 @@ fn Grades.step_to(self, target: u32) -> Step {
     target: @found.name_at(target),
     via: via_of(@found.history, hop.cause),
   }
+}
+
+// The finished batches to put forward for release, in the order that they were first mentioned:
+// those that are clear, and those that are `out_of_order` and that no gap leads to.
+pub fn Grades.batches_put_forward(self) -> List<Str> {
+  history = @found.history
+
+  // A flagged lot's verdict doesn't say whether a gap leads to it too.
+  doubted = history.from_gaps.lots.bits
+  held = doubted.union(@lots_with(:material)).union(@lots_with(:carryover))
+  history.lots.of_members(history.finished.intersection(held.complement(history.lot_count())))
 }

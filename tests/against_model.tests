@@ -121,6 +121,12 @@ fn expect_same_grades(model: Model, history: History, suspects: [Text]) {
   }
 }
 
+fn expect_same_release(model: Model, history: History, suspects: [Text]) {
+  found = Trace.of(history, suspects)
+  (grades, expected) = (Grades.of(found), model.put_forward(suspects))
+  expect owned(grades.batches_put_forward()) == expected
+}
+
 fn counted_for(model: Model, ingredient: Text, down_to: Grade) -> List<Text> {
   if down_to is :out_of_order { return model.distances([ingredient]).keys() }
   graded = model.grades([ingredient])
@@ -183,6 +189,7 @@ fn expect_same_answers(entries: [Entry], picks: [u8]) {
 
   expect_same_trace(model, history, picked)
   expect_same_grades(model, history, picked)
+  expect_same_release(model, history, picked)
   for down_to in Grade.all { expect_same_ancestry(model, history, picked, down_to) }
   expect_same_choices(Plain.of(entries), history, lots, picked)
 }
@@ -218,21 +225,40 @@ test "small tangled histories agree with the model" (seed: u32, count: EntryCoun
   expect_same_answers(entries.filter(entry => entry is not :use(_)), picks)
 }
 
+const busy_lot_count = 16
+
 // Here the grades turn on ties, overlaps and uses that go on through several cleanings.
-test "busy equipment agrees with the model" (seed: u32, picks: [u8; 3]) {
-  var rng = random.new(seed)
+fn busy_entries(edit rng: random.Rng) -> List<Entry> {
   longest = rng.between(1, 15)
-  entries = List<Entry>.filled_by(36, _ => {
-    (lot, equipment) = ("lot{rng.below(16)}", "press{rng.below(3)}")
+  List<Entry>.filled_by(36, _ => {
+    (lot, equipment) = ("lot{rng.below(busy_lot_count)}", "press{rng.below(3)}")
     start = rng.between(-15, 15)
     match rng.below(10) {
-      0 => :mix(["lot{rng.below(16)}"], lot)
+      0 => :mix(["lot{rng.below(busy_lot_count)}"], lot)
       1..=3 => :clean(equipment, start)
       else => :use(Stay { equipment, lot, start, end: start + rng.below(longest) })
     }
   })
+}
 
-  expect_same_answers(entries, picks)
+test "busy equipment agrees with the model" (seed: u32, picks: [u8; 3]) {
+  var rng = random.new(seed)
+  expect_same_answers(busy_entries(edit rng), picks)
+}
+
+// In the other histories, few lots are finished and a gap leads to most.
+test "a busy plant with few gaps puts forward the same batches as the model" (seed: u32) {
+  var rng = random.new(seed)
+  var entries = busy_entries(edit rng)
+  for lot in 0..busy_lot_count {
+    if rng.chance(0.9) { entries.push(:receive("lot{lot}")) }
+    if rng.chance(0.8) { entries.push(:finish("lot{lot}")) }
+  }
+
+  (model, history) = (Model.of(entries), history_of(entries))
+  for count in 0..=3 {
+    expect_same_release(model, history, rng.sample(model.lots.keys(), count))
+  }
 }
 
 test "a history with more than a word of suspects agrees with the model" {

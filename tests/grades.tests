@@ -1,16 +1,5 @@
 import lottrace { Grade, Grades, History, Records, Step, Trace }
-
-fn at(time: Int) -> Moment { Moment.from_seconds(time) }
-
-fn received(lots: Str) -> Records {
-  var records = Records.new()
-  for lot in lots.words() { records.receive(lot) }
-  records
-}
-
-fn run(edit records: Records, equipment: Str, uses: [(Str, Int, Int)]) {
-  for (lot, start, end) in uses { records.use_equipment(equipment, lot, at(start), at(end)) }
-}
+import ./shorthand { at, received, run }
 
 // Every graded lot, worst first.
 fn summary(history: History) -> Text {

@@ -156,6 +156,16 @@ pub fn Model.grades(self, suspects: [Text]) -> Map<Text, Graded> {
   })
 }
 
+// A flag that's only out of order is no reason to hold a batch back, but a gap still is.
+pub fn Model.put_forward(self, suspects: [Text]) -> List<Text> {
+  (graded, from_gaps) = (@grades(suspects), @distances(@gaps().map(((lot, _)) => lot)))
+  @lots.keys().filter(lot => {
+    @finished.has(lot)
+      and not from_gaps.has(lot)
+      and (not graded.has(lot) or graded[lot].grade == "out_of_order")
+  })
+}
+
 // Each lot whose source is missing, with the name of the reason.
 pub fn Model.gaps(self) -> List<(Text, Text)> {
   var exists = @lots.filter(lot => @received.has(lot) or not @has_recipe(lot))
