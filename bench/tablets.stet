@@ -58,7 +58,9 @@ fn main() -> u8 {
   grades = Grades.of(found)
   Log.line("grading: {(Clock.monotonic() - started).ms()} ms")
   for grade in Grade.all {
+    started = Clock.monotonic()
     batches = grades.finished_batches(grade)
+    Log.line("listing {grade}: {(Clock.monotonic() - started).ms()} ms")
     Console.print("{batches.size} {grade}")
     add_sample(edit digest, grades, batches)
 
@@ -70,6 +72,7 @@ fn main() -> u8 {
     digest.add("{ancestry.common_ingredients(at_least: failure_count - 5)}")
   }
 
+  time_release(edit digest, grades, batch_count)
   Console.print("digest {digest.digest().hex(16)}")
   0
 }
@@ -80,4 +83,21 @@ fn add_sample(edit digest: Xxh64, grades: Grades, batches: [Str]) {
     digest.add("{grades.by_suspect(batch)} {grades.chain_to(batch) else []}")
     if grades.exposed_from(batch) is some(time) { digest.add("{time}") }
   }
+}
+
+fn time_release(edit digest: Xxh64, grades: Grades, batch_count: Size) {
+  var started = Clock.monotonic()
+  listed = grades.batches_put_forward()
+  Log.line("listing those put forward: {(Clock.monotonic() - started).ms()} ms")
+  for batch in listed { digest.add(batch) }
+
+  batches = List.filled_by(batch_count, batch_name)
+  started = Clock.monotonic()
+  graded = batches.count(batch => grades.grade(batch) is not none)
+  Log.line("asking for each grade: {(Clock.monotonic() - started).ms()} ms")
+
+  started = Clock.monotonic()
+  passed = batches.count(batch => grades.is_put_forward(batch))
+  Log.line("asking whether each is put forward: {(Clock.monotonic() - started).ms()} ms")
+  Console.print("{graded} graded, {listed.size} put forward, {passed} when asked one at a time")
 }

@@ -287,3 +287,12 @@ pub fn Grades.batches_put_forward(self) -> List<Str> {
   held = doubted.union(@lots_with(:material)).union(@lots_with(:carryover))
   history.lots.of_members(history.finished.intersection(held.complement(history.lot_count())))
 }
+
+// Whether `batches_put_forward` lists this batch.
+pub fn Grades.is_put_forward(self, batch: Str) -> Bool {
+  history = @found.history
+  lot = @found.number_of(batch) else return false
+  if not history.finished.has(lot) or history.from_gaps.reaches(lot) { return false }
+  place = @found.routes.lots.find(lot) else return true
+  @exposures[place].grade() is :out_of_order
+}

@@ -217,6 +217,12 @@ internal inline fn Trace.place_of(self, lot: Str) -> u32? {
   place
 }
 
+// A lot's number in the history. For a flagged batch, this is quicker than asking the history.
+internal inline fn Trace.number_of(self, lot: Str) -> u32? {
+  place = @labels.find(lot, @history.lots) else return @history.lots.find(lot)
+  @routes.lot_in[place]
+}
+
 fn Trace.steps_along(self, path: [u32]) -> List<Step> {
   claim are_steps_along(@history, @routes, path, result)
 

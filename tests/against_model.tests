@@ -125,6 +125,8 @@ fn expect_same_release(model: Model, history: History, suspects: [Text]) {
   found = Trace.of(history, suspects)
   (grades, expected) = (Grades.of(found), model.put_forward(suspects))
   expect owned(grades.batches_put_forward()) == expected
+  for lot in model.lots { expect grades.is_put_forward(lot) == expected.has(lot) }
+  for lot in twins { expect grades.is_put_forward(lot) == expected.has(lot) }
 }
 
 fn counted_for(model: Model, ingredient: Text, down_to: Grade) -> List<Text> {

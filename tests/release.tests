@@ -12,11 +12,17 @@ fn plant(receipts: Str = "S A B C", finished: Str = "M A B C") -> Records {
   records
 }
 
+// Gives the list, and checks that the answer for each lot agrees. No record ever mentions Z.
 fn put_forward(take records: Records, suspects: [Str] = ["S"]) -> Text {
   history = History.of(records)
   found = Trace.of(history, suspects)
   grades = Grades.of(found)
-  grades.batches_put_forward().join(" ")
+  batches = grades.batches_put_forward()
+  for lot in "S T M A B C P Q Z gap".words() {
+    expect grades.is_put_forward(lot) == batches.has(lot)
+  }
+
+  batches.join(" ")
 }
 
 test "clear and out-of-order batches are put forward, and keep their verdicts and grades" {
