@@ -47,6 +47,11 @@ fn main() -> u8 {
   expected.check_ancestry(history, rng.sample(lots, pick_count))
   expected.check_grades(history, rng.sample(lots, pick_count), edit digest)
   expected.check_graded_ancestry(history, rng.sample(lots, pick_count), rng.sample(lots, 1500))
+
+  // Gaps may lead to all that a random pick leaves out of order, so more are picked away from them.
+  is_doubted = expected.doubts()
+  undoubted = rng.sample(lots.filter(lot => not is_doubted[lot]), 5 * pick_count)
+  expected.check_release(history, rng.sample(lots, pick_count) + undoubted)
   Console.print("digest {digest.digest().hex(16)}")
   0
 }
@@ -115,6 +120,11 @@ fn Expected.named(self, lots: [Int]) -> List<Str> {
   lots.map(lot => @names[lot][..])
 }
 
+// For each lot, whether a gap leads to it.
+fn Expected.doubts(self) -> List<Bool> {
+  @outputs.descendants(List.filled_by(@names.size, lot => @gaps.has(lot)))
+}
+
 // For each lot, the starts that lead to it.
 fn starts_of_each(links: Graph, starts: [Int]) -> List<List<Int>> {
   var starts_of = List.filled(links.node_count, List<Int>())
@@ -133,7 +143,7 @@ fn Expected.check_trace(self, history: History, suspects: [Int], edit digest: Xx
   found = Trace.of(history, @named(suspects))
   gap_lots = @gaps.keys()
   suspects_of = starts_of_each(@outputs, suspects)
-  is_doubted = @outputs.descendants(List.filled_by(@names.size, lot => @gaps.has(lot)))
+  is_doubted = @doubts()
   var lots_with = Map.of(Verdict.all, verdict => (verdict, List<Int>()))
   for lot, name in @names {
     is_flagged = not suspects_of[lot].is_empty()
@@ -260,4 +270,21 @@ fn Expected.check_graded_ancestry(self, history: History, failures: [Int], sampl
       check(found == @named(counted), "failures down to {down_to}", @names[lot])
     }
   }
+}
+
+fn Expected.check_release(self, history: History, suspects: [Int]) {
+  found = Trace.of(history, @named(suspects))
+  grades = Grades.of(found)
+  (exposed, is_doubted) = (@reference.exposures(suspects), @doubts())
+  var batches = List<Int>()
+  for lot, name in @names {
+    is_listed = @reference.finished.has(lot) and not exposed.has(lot) and not is_doubted[lot]
+    check(grades.is_put_forward(name) == is_listed, "is put forward", name)
+    if is_listed { batches.push(lot) }
+  }
+
+  check(grades.batches_put_forward() == @named(batches), "batches put forward")
+
+  answers = grades.finished_batches(:out_of_order).map(batch => grades.is_put_forward(batch))
+  check(answers.has(true) and answers.has(false), "out-of-order batches with and without a gap")
 }
