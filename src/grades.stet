@@ -8,9 +8,9 @@ import ./arriving { arrives, arrives_at_once }
 import ./bits { Bits, is_set, nth_of_rank }
 import ./chains { Step, is_place_of, via_for, via_of }
 import ./diary { Passage, Timetable, allowed_is_shown, kept_is_in_time }
-import ./history { exposed_is_led_to }
+import ./history { clear_is_accounted_for, exposed_is_led_to, reaches_by_name }
 import ./masks { Masks, picks_by_rule }
-import ./names { number_in }
+import ./names { are_distinct, number_in }
 import ./network {
   Gate, Network, after_all, are_allowed, are_true_to, before_all, is_allowed, name_in, passage_for,
   reach_has_no_detours, sorted_are_true,
@@ -277,19 +277,55 @@ fn Grades.step_to(self, target: u32) -> Step {
   }
 }
 
+// The rule for release.
+spec fn Grades.should_put_forward(self, batch: [u8]) -> Bool {
+  @found.history.diary.finishes.has(batch)
+    and (@found.right_verdict(batch) is :clear
+      or @right_grade(batch) == :out_of_order and not @found.history.doubts(batch))
+}
+
 // The finished batches to put forward for release, in the order that they were first mentioned:
 // those that are clear, and those that are `out_of_order` and that no gap leads to.
 pub fn Grades.batches_put_forward(self) -> List<Str> {
+  claim every batch: Str { result.has(batch) == @should_put_forward(batch) }
+  claim are_distinct(result)
+
   history = @found.history
 
   // A flagged lot's verdict doesn't say whether a gap leads to it too.
   doubted = history.from_gaps.lots.bits
   held = doubted.union(@lots_with(:material)).union(@lots_with(:carryover))
-  history.lots.of_members(history.finished.intersection(held.complement(history.lot_count())))
+  chosen = history.finished.intersection(held.complement(history.lot_count()))
+  names = history.lots.of_members(chosen)
+  prove every name: Str { names.has(name) == @should_put_forward(name) } by {
+    release_by_number(self, name)
+    lists_members(history, chosen, names, name)
+  }
+
+  names
 }
 
 // Whether `batches_put_forward` lists this batch.
 pub fn Grades.is_put_forward(self, batch: Str) -> Bool {
+  spec diary = @found.history.diary
+  claim result == @should_put_forward(batch)
+
+  // Nobody signs off a batch that a suspect could have got into, or that follows a gap.
+  claim if result {
+    not is_exposed(@found, batch, before_all)
+      and not is_exposed(@found, batch, after_all)
+      and not @found.history.doubts(batch)
+  }
+
+  // Whatever counts as a gap, nothing of unknown origin is in it, just as if it were clear.
+  claim if result {
+    diary.accounts_for(batch) and every source: Str {
+      if diary.mentions(source) and diary.leads(source, batch) { diary.accounts_for(source) }
+    }
+  }
+
+  proof release_by_number(self, batch)
+  proof clear_is_accounted_for(@found.history, batch)
   history = @found.history
   lot = @found.number_of(batch) else return false
   if not history.finished.has(lot) or history.from_gaps.reaches(lot) { return false }

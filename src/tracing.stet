@@ -219,7 +219,11 @@ internal inline fn Trace.place_of(self, lot: Str) -> u32? {
 
 // A lot's number in the history. For a flagged batch, this is quicker than asking the history.
 internal inline fn Trace.number_of(self, lot: Str) -> u32? {
+  claim (result is not none) == @history.lots.all().has(lot)
+  claim if result is some(number) { number == number_in(@history.lots.all(), lot) }
+
   place = @labels.find(lot, @history.lots) else return @history.lots.find(lot)
+  proof placed_is_flagged(self, place, lot)
   @routes.lot_in[place]
 }
 

@@ -220,3 +220,19 @@ proof fn steps_show_exposure(graded: Grades, path: [u32], steps: [Step]) {
   kept_is_in_time(diary, steps, Timetable { times }, time)
   prove diary.is_chain(steps, name_at(found, path[steps.size]), lot)
 }
+
+proof fn release_by_number(graded: Grades, name: [u8]) {
+  spec history = graded.found.history
+  spec lot = number_in(history.lots.all(), name)
+
+  claim history.doubts(name) == history.from_gaps.lots.holds(lot)
+  claim graded.should_put_forward(name)
+    == (history.finished.holds(lot)
+      and not history.from_gaps.lots.holds(lot)
+      and graded.found_grade(lot) != :material
+      and graded.found_grade(lot) != :carryover)
+
+  reaches_by_name(history, history.from_gaps, name)
+  verdict_by_number(graded.found, name)
+  grade_by_number(graded, name)
+}
