@@ -233,6 +233,5 @@ proof fn release_by_number(graded: Grades, name: [u8]) {
       and graded.found_grade(lot) != :carryover)
 
   reaches_by_name(history, history.from_gaps, name)
-  verdict_by_number(graded.found, name)
   grade_by_number(graded, name)
 }
