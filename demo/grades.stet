@@ -1,4 +1,4 @@
-// A recall flags three batches. How was each of them exposed?
+// A recall flags four batches of five. How was each exposed, and which can go forward for release?
 
 import lottrace { Ancestry, Grade, Grades, History, Records, Trace }
 import time
@@ -9,7 +9,7 @@ fn at(time_of_day: Str) -> Moment {
 
 fn tuesdays_records() -> Records {
   var records = Records.new()
-  for letter in "ABC".chars {
+  for letter in "ABCD".chars {
     records.receive("starch-{letter}")
     records.mix(["starch-{letter}"], "tablets-{letter}")
     records.finish("tablets-{letter}")
@@ -20,6 +20,9 @@ fn tuesdays_records() -> Records {
   records.use_equipment("mixer", "tablets-C", at("09:15"), at("10:00"))
   records.use_equipment("dryer", "tablets-A", at("11:00"), at("12:00"))
   records.use_equipment("dryer", "tablets-B", at("13:00"), at("14:00"))
+
+  records.mix(["tablets-C", "coating-9"], "tablets-E")  // Nobody recorded coating-9's arrival.
+  records.finish("tablets-E")
   records
 }
 
@@ -36,6 +39,10 @@ fn main() {
       for step in chain { Console.print("  {step}") }
     }
   }
+
+  // C and E are both out of order, but the gap holds E back.
+  Console.print("Put forward for release: {grades.batches_put_forward().join(", ")}")
+  if not grades.is_put_forward("tablets-E") { Console.print("tablets-E stays at the dock") }
 
   // Now suppose that B and C had failed their tests. What could have got to both in time?
   ancestry = Ancestry.of(history, ["tablets-B", "tablets-C"], down_to: :carryover)

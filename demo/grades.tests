@@ -1,6 +1,6 @@
 import system { FakeLog, FakeStdout }
 
-test "each of the three batches has a different grade" {
+test "the batches have all three grades, and two are put forward" {
   var stdout = FakeStdout.new()
   code = with Console = edit stdout, Log = FakeLog.new() { main() }
   expect code == 0
@@ -15,6 +15,13 @@ test "each of the three batches has a different grade" {
       starch-A was mixed into tablets-A
       tablets-A shared dryer with tablets-B
       tablets-B shared mixer with tablets-C
+    tablets-E is graded out_of_order
+      starch-A was mixed into tablets-A
+      tablets-A shared dryer with tablets-B
+      tablets-B shared mixer with tablets-C
+      tablets-C was mixed into tablets-E
+    Put forward for release: tablets-C, tablets-D
+    tablets-E stays at the dock
     starch-B is common to tablets-B and tablets-C
     """
 }
