@@ -25,7 +25,7 @@ fn main() {
 }
 ```
 
-Release a batch only if it's `clear`:
+Release a batch only if it's `clear`, or if you've graded the trace and it's [put forward](#what-to-release). These are the verdicts:
 
 | Verdict | Meaning |
 |-|-|
@@ -93,6 +93,16 @@ For each suspect that leads to a lot, the lot has the first of these that fits. 
 | `grades.chain_to(lot)` | A chain that shows its grade: one with no equipment, one that gives the earliest time, or for `out_of_order` the trace's own. |
 | `Ancestry.of(history, failures, down_to: :carryover)` | The same questions as before, but a failure only counts for an ingredient that would grade it `material` or `carryover`. `down_to: :material` counts material only. |
 
+### What to release
+A flag that's only out of order is no reason to hold a batch back. So a finished batch is put forward for release if it's `clear`, or if its own grade is `out_of_order` and no gap leads to it.
+
+| Call | Answer |
+|-|-|
+| `grades.batches_put_forward()` | The batches to sign off, each once, in the order that the records first mention them. |
+| `grades.is_put_forward(batch)` | Whether it's on that list. It's false for a lot that isn't finished, or that no record mentions. |
+
+Don't join the `clear` and `out_of_order` lists yourself. A flagged batch may follow a missing source record too, and neither its verdict nor its grade shows that. If an `out_of_order` finished batch is held back, `history.chain_from_gap(batch)` says why.
+
 ## Speed
 `stet build bench/recalls.stet -o tmp/recalls && tmp/recalls 10000000` makes up 10 million records about 5 million lots, and runs five recalls of 500 suspects, which flag 40,000 to 280,000 finished batches each. On four cores, it takes 390 MB and about:
 
@@ -107,7 +117,7 @@ For each suspect that leads to a lot, the lot has the first of these that fits. 
 
 That's 0.9 seconds, or 1.5 on one core. With 40 million records it's 3.4 seconds, in 1.4 GB. bench/main.stet times a deeper history, with longer chains.
 
-`stet build bench/tablets.stet -o tmp/tablets && tmp/tablets 1700000 5` makes up 10 million records of a plant whose 500 suspects flag nearly all of its 1.7 million batches. Grading them takes 1.1 seconds, or 1.6 if nothing is ever cleaned, and counting 300 failures down to a grade takes about one. The run takes 1.4 GB.
+`stet build bench/tablets.stet -o tmp/tablets && tmp/tablets 1700000 5` makes up 10 million records of a plant whose 500 suspects flag nearly all of its 1.7 million batches. Grading them takes 1.1 seconds, or 1.6 if nothing is ever cleaned, and counting 300 failures down to a grade takes about one. Listing the batches to put forward takes about 15 milliseconds, and asking about all of them one at a time about 100, much as for grades. The run takes 1.4 GB.
 
 - Threads look up names, arrange the history, pass the masks and fill the lists. `STET_CORES` sets how many there are.
 - Records are filed about 70,000 at a time, so now and then a call that adds one takes a few milliseconds, or longer if the table of names has to grow.
@@ -129,6 +139,7 @@ The claims start from the calls that you make on `Records`, with your own names,
 - A lot has a grade exactly when it's flagged. It's `material` exactly when a chain of material leads to it from a suspect, and `out_of_order` exactly when it's flagged and no chain to it is possible in order of time. `by_suspect` gives exactly the suspects that lead to it, each with the grade for that suspect alone. The lists have exactly the lots, or the finished batches, that have each grade.
 - Exactly the `carryover` lots have a time, and it's the earliest that any possible chain gives.
 - Every graded lot has an unbroken chain from a suspect, with each step in the records. For `material` it has no step through equipment, and for `carryover` it's possible and gives that earliest time.
+- A batch is put forward exactly when it's finished, and is either `clear`, or `out_of_order` with no chain to it from a reported gap. So none is `material` or `carryover` for any suspect. The list has no repeats, and the answer for one batch always agrees with it.
 - The common ingredients are exactly the received lots and gaps that lead to enough failures, and each is listed with exactly the failures that it leads to. An Ancestry lists exactly the gaps that lead to a failure. With `down_to`, all of that holds for exactly the failures that count.
 - Two lots, or two pieces of equipment, are taken for one exactly when their names are the same, whatever their hashes.
 - Each of a lot's inputs is in an earlier level, or else in the same level and on the same loop.
@@ -137,13 +148,13 @@ The claims start from the calls that you make on `Records`, with your own names,
 **Where the proofs stop.** They're about calls that return, so they don't rule out a panic or an endless loop. They take it from Stet that work on threads gives a plain loop's result, and rely on the claims of its libraries.
 
 **Checked at run time,** with a panic if it's false:
-- The search for circles of lots that were only made from each other isn't proved. So every `History.of` checks that each lot that it found no way to make follows a reported gap. Given that check, it's proved that a `clear` lot goes back to receipts through source records, and so does every lot that leads to it.
+- The search for circles of lots that were only made from each other isn't proved. So every `History.of` checks that each lot that it found no way to make follows a reported gap. Given that check, it's proved that a lot that's `clear` or put forward goes back to receipts through source records, and so does every lot that leads to it.
 - A mask only reads the masks of levels that are finished.
 - Indexes and arithmetic are in range, wherever the compiler can't prove that.
 
 **Only tested:**
-- Which lots are reported as `circular`, among those that don't go back to receipts. None of them can be `clear` either way, but a slip would change the gaps and the common ingredients.
-- The order of each list, and that lists of lots, gaps and ingredients have no repeats.
+- Which lots are reported as `circular`, among those that don't go back to receipts. None of them can be `clear` or put forward either way, but a slip would change the gaps and the common ingredients.
+- The order of each list, and that the other lists of lots, gaps and ingredients have no repeats.
 - That a chain is from the nearest suspect or gap, which of several is chosen, and that `last_step_to` gives the end of that same one.
 - That an `out_of_order` lot's chain is the same one as the trace's, and which of several chains shows another grade.
 - The counts of lots and of levels, the reasons on an Ancestry's gaps, and the names in a refusal.
@@ -154,5 +165,5 @@ The tests check the proved rules too:
 - Two histories of 100,000 lots, which are shuffled, tangled and oddly named, are compared with a reference on 1, 2, 3 and 8 threads.
 - On 10 million records, a digest of the answers has to match that of the package's first version.
 - On 3 million records, every verdict is compared with what the generator put in that lot, and the answers have to match on 1, 2, 3 and 8 threads.
-- A tablet plant's 3 million records are graded on 1, 3 and 8 threads, and the counts and a sample of the answers have to match.
+- A tablet plant's 3 million records are graded on 1, 3 and 8 threads, and the counts, the batches put forward and a sample of the answers have to match.
 - Very deep, wide and looping histories are traced and graded with half a million lots each, also by several threads at once.

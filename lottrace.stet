@@ -1,7 +1,8 @@
 // Traces hundreds of suspect ingredient lots through a factory's batch history at once.
 //
 // Fill a Records, arrange it with `History.of`, and then ask about it with `Trace.of`,
-// `Chains.of` or `Ancestry.of`. `Grades.of` sorts a trace's flagged lots by how they were exposed.
+// `Chains.of` or `Ancestry.of`. `Grades.of` sorts a trace's flagged lots by how they were exposed,
+// and its `batches_put_forward` are the ones to release.
 
 pub module
 
