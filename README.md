@@ -132,29 +132,35 @@ That's 0.9 seconds, or 1.5 on one core. With 40 million records it's 3.4 seconds
 The claims start from the calls that you make on `Records`, with your own names, and end at the answers that you get. src/diary.stet says what they mean by a recorded chain, a source record and a chain that's possible in order of time, and `stet prove --list-claims` lists them.
 
 **Proved,** for any records:
-- A lot is `flagged` exactly when a recorded chain leads to it from a suspect, and `suspects_in` gives exactly those suspects. A step through equipment never crosses a cleaning, or goes to a lot that had already left.
+- A lot is `flagged` exactly when a recorded chain leads to it from a suspect, and `suspects_in` gives exactly those suspects.
+- Equipment passes suspicion from lot A to lot B, unless B had left before A entered, or it was cleaned after A left and before B entered. A cleaning at the very moment that A left or B entered doesn't count.
 - A lot is `clear` exactly when a record mentions it, and no chain leads to it from a suspect or a reported gap. The lists have exactly the lots, or the finished batches, that have each verdict.
-- A lot is reported as `no_record` exactly when it has no source record, and as `no_inputs` exactly when it has a mix with no inputs. A lot that goes back to receipts is never reported as `circular`.
+- A lot in the records is reported as a `no_record` gap exactly when it has no source record: no receipt, and no mix, split or `rework_as` that made it. It's a `no_inputs` gap exactly when it has a mix with no inputs. A lot whose source records go back to receipts is never reported as `circular`.
 - Every flagged lot has an unbroken chain from a suspect, and each of its steps is in the records. The same goes for the chains from a gap, and from a lot of your choice.
-- A lot has a grade exactly when it's flagged. It's `material` exactly when a chain of material leads to it from a suspect, and `out_of_order` exactly when it's flagged and no chain to it is possible in order of time. `by_suspect` gives exactly the suspects that lead to it, each with the grade for that suspect alone. The lists have exactly the lots, or the finished batches, that have each grade.
-- Exactly the `carryover` lots have a time, and it's the earliest that any possible chain gives.
+- A lot has a grade exactly when it's flagged. It's `material` exactly when a chain of material leads to it from a suspect, and `out_of_order` exactly when it's flagged and no chain to it is possible in order of time. The lists have exactly the lots, or the finished batches, that have each grade.
+- `by_suspect` gives exactly the suspects that lead to a lot, each with the grade for that suspect alone.
+- `exposed_from` gives a time for every `carryover` lot and no other, and it's the earliest that any possible chain exposes that lot.
 - Every graded lot has an unbroken chain from a suspect, with each step in the records. For `material` it has no step through equipment, and for `carryover` it's possible and gives that earliest time.
 - A batch is put forward exactly when it's finished, and is either `clear`, or `out_of_order` with no chain to it from a reported gap. So none is `material` or `carryover` for any suspect. The list has no repeats, and the answer for one batch always agrees with it.
-- The common ingredients are exactly the received lots and gaps that lead to enough failures, and each is listed with exactly the failures that it leads to. An Ancestry lists exactly the gaps that lead to a failure. With `down_to`, all of that holds for exactly the failures that count.
-- Two lots, or two pieces of equipment, are taken for one exactly when their names are the same, whatever their hashes.
+- The common ingredients are exactly the received lots and gaps that lead to at least as many failures as you ask for, and each is listed with exactly the failures that it leads to. An Ancestry lists exactly the gaps that lead to a failure. With `down_to`, a failure only counts if that ingredient or gap, as the only suspect, would give it that grade or a worse one.
+- Two lots, or two pieces of equipment, are taken for one exactly when their names are the same, byte for byte.
 - Each of a lot's inputs is in an earlier level, or else in the same level and on the same loop.
-- A question is refused exactly when it names a lot that no record mentions, and a use exactly when it ends before it starts.
+- `Trace.of`, `Chains.of` and `Ancestry.of` fail exactly when you name a lot that no record mentions. The other questions accept such a name: it's `unverified`, has no suspects, chain or grade, and isn't put forward.
+- A use of equipment is refused exactly when it ends before it starts.
 
-**Where the proofs stop.** They're about calls that return, so they don't rule out a panic or an endless loop. They take it from Stet that work on threads gives a plain loop's result, and rely on the claims of its libraries.
+**Where the proofs stop:**
+- They only know the records that you gave. A batch can be wrongly `clear` if a name is misspelled, or if a use of equipment, a `rework_into` or one of a lot's several source records was lost.
+- They're about calls that return, so they don't rule out a panic, a slow call or an endless loop.
+- They rely on Stet for threads to give the same result as a plain loop, and on the claims of its libraries.
 
 **Checked at run time,** with a panic if it's false:
-- The search for circles of lots that were only made from each other isn't proved. So every `History.of` checks that each lot that it found no way to make follows a reported gap. Given that check, it's proved that a lot that's `clear` or put forward goes back to receipts through source records, and so does every lot that leads to it.
+- A reported gap leads to every lot that the records give no way to make. Each `History.of` checks this, because the search for circles of lots that were only made from each other isn't proved. Given that check, it's proved that a lot that's `clear` or put forward goes back to receipts through source records, and so does every lot that leads to it.
 - A mask only reads the masks of levels that are finished.
 - Indexes and arithmetic are in range, wherever the compiler can't prove that.
 
 **Only tested:**
 - Which lots are reported as `circular`, among those that don't go back to receipts. None of them can be `clear` or put forward either way, but a slip would change the gaps and the common ingredients.
-- The order of each list, and that the other lists of lots, gaps and ingredients have no repeats.
+- The order of each list, and that the lists of lots by verdict or grade, of gaps and of ingredients have no repeats.
 - That a chain is from the nearest suspect or gap, which of several is chosen, and that `last_step_to` gives the end of that same one.
 - That an `out_of_order` lot's chain is the same one as the trace's, and which of several chains shows another grade.
 - The counts of lots and of levels, the reasons on an Ancestry's gaps, and the names in a refusal.
