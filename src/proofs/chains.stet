@@ -37,5 +37,8 @@ internal spec fn via_for(equipment: [Text], cause: Int) -> Via? {
   if cause == by_mixing { return :mixing }
   if cause == by_splitting { return :splitting }
   if cause == by_rework { return :rework }
-  :equipment(try equipment.get(cause - by_equipment))
+  name = try equipment.get(cause - by_equipment)
+
+  // A lemma's names may be any size, but those in a real Via can't.
+  if name.size <= Size.max_items() { :equipment(name) } else { none }
 }

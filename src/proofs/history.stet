@@ -32,6 +32,7 @@ spec fn are_its_links(diary: Diary, lots: [Name], equipment: [Text], all: [Link]
 spec fn is_numbered(diary: Diary, lots: [Name], equipment: [Text], filed: Filed) -> Bool {
   filed.matches(lots, equipment, diary)
     and are_distinct(lots)
+    and (every name in equipment { name.size <= Size.max_items() })
     and every later in 0..equipment.size {
       every earlier in 0..later { equipment[earlier] != equipment[later] }
     }

@@ -112,6 +112,7 @@ proof fn carryovers_lead(
 }
 
 spec fn uses_reached(uses: [Use], residues: [Residue], lot: u32) -> SpecSet<Int> {
+  require uses.size <= Size.max_items()
   claim every at: Int {
     result.has(at)
       == (0 <= at < uses.size
