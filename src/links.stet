@@ -154,7 +154,7 @@ inline fn count_transfer(edit counts: [u32], transfers: Transfers, number: Int) 
 }
 
 // Turns counts into running totals, and returns the last.
-fn add_up(edit counts: [u32]) -> Int {
+pub fn add_up(edit counts: [u32]) -> Int {
   claim every at in 1..counts.size { counts[at] == counts[at - 1] + (old counts)[at] }
 
   var total: u32 = 0
