@@ -101,7 +101,7 @@ spec fn is_gate_for(visit: Visit, lots: Placed, visited: Placed, gate: Gate) -> 
     and gate.closes == visit.stay.end.micros()
 }
 
-proof fn gates_by_kind(network: Network) {
+pub proof fn gates_by_kind(network: Network) {
   spec gates = network.gates()
 
   claim every number, link in network.material { gates.has(Gate.always_open(link)) } by {
