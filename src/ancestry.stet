@@ -5,6 +5,7 @@ part proofs/ancestry
 import ./arriving { are_reversed, arrives, arrives_back }
 import ./bits { Placed, is_set, nth_of_rank }
 import ./diary { Diary }
+import ./flood { masks_by }
 import ./grades { Grade }
 import ./history {
   Gap, History, UnknownLots, exposed_is_led_to, leads_by_name, levels_only_join_loops,
@@ -19,7 +20,7 @@ import ./network {
 import ./origins { GapReason }
 import ./reach { Reach }
 import ./rows { Rows }
-import ./sweep { masks_by }
+import ./schedule { Schedule }
 import ./origins
 
 // It borrows its history. Bit n of the masks stands for `failures[n]`.
@@ -111,7 +112,7 @@ fn masks_by_time(history: History, reach: Reach, down_to: Grade) -> Masks {
   gates.sort()
   deadline = if down_to is :material { before_all } else { after_all }
   proof arrives_back_by_name(history, reach, forward, gates, deadline)
-  masks_by(deadline, gates, reach.starts, reach.lots.count)
+  masks_by(deadline, Schedule.of(gates), reach.starts, reach.lots.count)
 }
 
 // The ingredients that at least this many of the failures count for. Those that have the most come

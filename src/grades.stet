@@ -8,6 +8,7 @@ import ./arriving { arrives, arrives_at_once }
 import ./bits { Bits, is_set, nth_of_rank }
 import ./chains { Step, is_place_of, via_for, via_of }
 import ./diary { Passage, Timetable, allowed_is_shown, kept_is_in_time }
+import ./flood { masks_by }
 import ./history { clear_is_accounted_for, exposed_is_led_to, reaches_by_name }
 import ./masks { Masks, picks_by_rule }
 import ./names { are_distinct, number_in }
@@ -16,7 +17,8 @@ import ./network {
   reach_has_no_detours, sorted_are_true,
 }
 import ./routes { Hop }
-import ./sweep { Entry, are_earliest, earliest_entries, is_way_in, masks_by, no_gate }
+import ./schedule { Schedule }
+import ./sweep { Entry, are_earliest, earliest_entries, is_way_in, no_gate }
 import ./tracing { Trace, lists_members, mask_by_name, verdict_by_number }
 
 // Worst first. A chain of only mixing, splitting and rework leads to a lot that's `material`. Some
@@ -76,8 +78,9 @@ pub fn Grades.of(found: Trace) -> Grades {
   proof reach_has_no_detours(found.history, lots, found.routes.links, found.routes.starts)
   proof sorted_are_true(found.history, lots, unsorted, gates.gates())
   exposures = exposures_in(found, gates)
-  by_material = masks_by(before_all, gates, starts, lots.count)
-  in_time = masks_by(after_all, gates, starts, lots.count)
+  schedule = Schedule.of(gates)
+  by_material = masks_by(before_all, schedule, starts, lots.count)
+  in_time = masks_by(after_all, schedule, starts, lots.count)
 
   // What holds for the network's nodes holds for the lots that they stand for.
   proof {

@@ -9,7 +9,6 @@ import ./arriving { arrives, arrives_at_once, arrives_later, arrives_on, holds_o
 import ./bits { is_set }
 import ./masks { Masks }
 import ./network { Gate, Network, after_all, before_all }
-import ./threads
 
 type GateNumber = i32
 
@@ -63,53 +62,6 @@ pub fn earliest_entries(network: Network, starts: [u32]) -> List<Entry> {
   sweep.run(network, after_all)
   proof entries_are_earliest(sweep, network, starts)
   take sweep.entries
-}
-
-// Gives bit n to each of the first `count` nodes that start n gets to by the deadline. Each word of
-// bits has a sweep of its own, so the threads share nothing that they write.
-pub fn masks_by(deadline: Int, network: Network, starts: [u32], count: Size) -> Masks {
-  proved require network.is_sorted() and before_all <= deadline <= after_all
-  proved require count <= network.node_count
-  claim every place: u32, bit: Int {
-    if place < count {
-      is_set(result.mask_at(place), bit)
-        == (0 <= bit < starts.size and arrives(network.gates(), starts[bit], place, deadline))
-    }
-  }
-
-  columns = threads.filled_by(network.node_count, starts.size.ceil_div(64), word => {
-    words_by(deadline, network, starts, 64 * word)
-  })
-
-  Masks.of_columns(columns, count)
-}
-
-// Has the bits of 64 starts, from `first` on.
-fn words_by(deadline: Int, network: Network, starts: [u32], first: Size) -> List<u64> {
-  proved require network.is_sorted() and before_all <= deadline <= after_all
-  claim result.size == network.node_count and every node, word in result {
-    every bit in 0..64 {
-      has_bit(word, bit)
-        == (first + bit < starts.size
-          and arrives(network.gates(), starts[first + bit], node, deadline))
-    }
-  }
-
-  var sweep = Sweep.new(network)
-  for next in 0..min(64, starts.size - first) {
-    invariant sweep.is_fresh(network)
-      and every bit in 0..next { starts[first + bit] < network.node_count }
-    invariant every node, seed in sweep.words {
-      every bit in 0..64 {
-        has_bit(seed, bit) == (bit < next and starts[first + bit] == node)
-      }
-    }
-
-    sweep.seed(starts[first + next], next)
-  }
-
-  sweep.run(network, deadline)
-  take sweep.words
 }
 
 // The gates that have opened out of a node are in a list, which begins at its `newest` and goes on

@@ -19,12 +19,3 @@ test "bits only go through the gates that are open" {
   expect earliest_entries(oven(), [3]).map(entry => entry.time)
     == [50, after_all, 50, before_all, 50, 50]
 }
-
-test "each start has its own bit, which stops at the deadline" {
-  starts = List<u32>.filled(64, 4) + [1, 3]
-  names = List<Str>.filled(64, "other") + ["early", "late"]
-  expect masks_by(29, oven(), starts, 5).pick(2, names).is_empty()
-  expect masks_by(30, oven(), starts, 5).pick(2, names) == ["early"]
-  expect masks_by(after_all, oven(), starts, 5).pick(2, names) == ["early", "late"]
-  expect masks_by(after_all, oven(), starts, 5).pick(1, names) == ["early"]
-}
