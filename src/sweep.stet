@@ -1,13 +1,11 @@
-// Passes bits through a network in order of time.
+// Finds when each node of a network is first reached, and how.
 //
-// Each time that gates open, the bits spread through all that are open then. So a
-// node gets each bit at the earliest time that any chain could bring it.
+// Each time that gates open, the search spreads through all that are open then. So it gets to each
+// node at the earliest time that any chain could.
 
 part proofs/sweep
 
 import ./arriving { arrives, arrives_at_once, arrives_later, arrives_on, holds_on_arrival }
-import ./bits { is_set }
-import ./masks { Masks }
 import ./network { Gate, Network, after_all, before_all }
 
 type GateNumber = i32
@@ -52,79 +50,50 @@ pub fn earliest_entries(network: Network, starts: [u32]) -> List<Entry> {
   proved require network.is_sorted()
   claim result.size == network.node_count and are_earliest(network.gates(), starts, result)
 
-  var sweep = Sweep.new(network)
-  for at, start in starts {
-    invariant sweep.is_fresh(network) and every done in 0..at { starts[done] < network.node_count }
+  var sweep = Sweep.new(network, starts)
+  while sweep.older.size < network.gate_count() {
+    // It has reached each node that can be reached before now, and none that can't by now.
+    invariant sweep.is_right(network) and sweep.sees_to_all(network.gates())
 
-    sweep.seed(start, 0)
+    time = network.gate(sweep.older.size).opens
+    if time > sweep.now {
+      sweep.settle(network)
+      proof waiting_is_right(sweep, network, time)
+      sweep.now = time
+    }
+
+    sweep.open_next(network)
   }
 
-  sweep.run(network, after_all)
-  proof entries_are_earliest(sweep, network, starts)
+  sweep.settle(network)
+  proof entries_are_earliest(sweep, network)
   take sweep.entries
 }
 
 // The gates that have opened out of a node are in a list, which begins at its `newest` and goes on
-// through each one's `older`. `pending` has the nodes that have bits to pass on.
+// through each one's `older`. `pending` has the nodes that have been reached, but not yet left.
 type Sweep {
-  words: List<u64>,
   entries: List<Entry>,
   newest: List<GateNumber>,
   older: List<GateNumber> = [],
   pending: List<u32> = [],
   now: Int = before_all,
-  seeds: ProofOnly<List<u64>>,  // The words as they were before any gate opened.
+  starts: ProofOnly<List<u32>>,
 }
 
-fn Sweep.new(network: Network) -> Sweep {
-  claim result.is_fresh(network) and every word in result.words { word == 0 }
+fn Sweep.new(network: Network, starts: [u32]) -> Sweep {
+  proved require network.is_sorted()
+  claim result.is_right(network) and result.older.is_empty() and result.starts == starts
 
-  words = List<u64>.filled(network.node_count, 0)
-  Sweep {
-    seeds: proof_only(words),
-    words,
-    entries: List.filled(network.node_count, unreached),
-    newest: List.filled(network.node_count, no_gate),
-  }
-}
+  var entries = List.filled(network.node_count, unreached)
+  for at, start in starts {
+    invariant are_started(entries, starts, at)
 
-fn Sweep.seed(edit self, start: u32, bit: Size) {
-  @words[start] = with_bit(@words[start], bit)
-  @entries[start] = at_start
-  @seeds = proof_only(@words)
-}
-
-fn with_bit(word: u64, bit: Size) -> u64 {
-  claim result != 0 and every other in 0..64 {
-    has_bit(result, other) == (other == bit or has_bit(word, other))
+    entries[start] = at_start
   }
 
-  word | u64(1) << bit
-}
-
-fn Sweep.run(edit self, network: Network, deadline: Int) {
-  proved require @is_fresh(network) and network.is_sorted() and before_all <= deadline <= after_all
-  claim @is_right(network) and @seeds == old @words
-  claim are_exact(network.gates(), @seeds, @words, deadline)
-
-  proof fresh_is_right(self, network)
-  while @older.size < network.gate_count() {
-    // Each node has every bit that can get there before now, and none that can't by now.
-    invariant @is_right(network) and @sees_to_all(network.gates())
-
-    time = network.gate(@older.size).opens
-    if time > deadline { break }
-    if time > @now {
-      @settle(network)
-      proof waiting_is_right(self, network, time)
-      @now = time
-    }
-
-    @open_next(network)
-  }
-
-  @settle(network)
-  proof settled_is_exact(self, network, deadline)
+  proof starts_are_timely(network.gates(), starts, entries)
+  Sweep { entries, newest: List.filled(network.node_count, no_gate), starts: proof_only(starts) }
 }
 
 inline fn Sweep.open_next(edit self, network: Network) {
@@ -137,7 +106,6 @@ inline fn Sweep.open_next(edit self, network: Network) {
   @pass(network, number)
 }
 
-// This waits for all the gates that open at one time, so that bits go around a loop together.
 fn Sweep.settle(edit self, network: Network) {
   proved require @is_right(network) and @sees_to_all(network.gates())
   claim @is_right(network) and @sees_to_all(network.gates())
@@ -146,76 +114,41 @@ fn Sweep.settle(edit self, network: Network) {
   while not @pending.is_empty() { @leave(network, @pending.remove(@pending.size - 1)) }
 }
 
-// Passes a node's bits through its open gates, and drops those that have closed from its list.
+// Goes through each of a node's open gates.
 inline fn Sweep.leave(edit self, network: Network, node: u32) {
   spec gates = network.gates()
   proved require @is_right(network) and every other in 0..@older.size {
-    gates[other].source == node or is_seen_to(gates[other], @words, @pending, @now)
+    gates[other].source == node or is_seen_to(gates[other], @entries, @pending, @now)
   }
 
   claim @is_right(network) and @sees_to_all(gates) and @older.size == old @older.size
 
-  var number = @first_open(network, @newest[node])
-  @newest[node] = number
+  var number = @newest[node]
   while number != no_gate {
-    invariant number == no_gate
-      or 0 <= number < @older.size and gates[number].source == node and @now <= gates[number].closes
+    invariant number == no_gate or 0 <= number < @older.size and gates[number].source == node
     invariant every other in 0..@older.size {
       gates[other].source == node and other <= number
-        or is_seen_to(gates[other], @words, @pending, @now)
+        or is_seen_to(gates[other], @entries, @pending, @now)
     }
 
-    @prefetch(network, number)
-    @pass(network, number)
-    next = @first_open(network, @older[number])
-    @older[number] = next
-    number = next
+    if @now <= network.gate(number).closes { @pass(network, number) }
+    number = @older[number]
   }
-}
-
-const lookahead = 32
-
-// Bits mostly go on through later gates of material, or earlier visits to the same campaign. Their
-// lots may be anywhere, if the records were shuffled.
-inline fn Sweep.prefetch(self, network: Network, number: Int) {
-  if network.material.get(number + lookahead) is some(link) {
-    @words.prefetch(link.target)
-    @newest.prefetch(link.target)
-  } else if network.visits.get((number - network.material.size) / 2 - lookahead) is some(visit) {
-    @words.prefetch(visit.source)
-    @newest.prefetch(visit.source)
-  }
-}
-
-inline fn Sweep.first_open(self, network: Network, first: GateNumber) -> GateNumber {
-  spec gates = network.gates()
-  proved require are_listed(gates, @newest, @older, @now)
-    and no_gate <= first < @older.size <= gates.size
-  claim skips_closed(gates, first, result, @now)
-    and (result == no_gate or @now <= gates[result].closes)
-
-  var number = first
-  while number != no_gate and network.gate(number).closes < @now { number = @older[number] }
-
-  number
 }
 
 inline fn Sweep.pass(edit self, network: Network, number: GateNumber) {
   spec gates = network.gates()
   proved require @is_right(network) and 0 <= number < @older.size and @now <= gates[number].closes
-  claim @is_right(network) and is_seen_to(gates[number], @words, @pending, @now)
+  claim @is_right(network) and is_seen_to(gates[number], @entries, @pending, @now)
   claim every other in gates {
-    if is_seen_to(other, old @words, old @pending, @now) {
-      is_seen_to(other, @words, @pending, @now)
+    if is_seen_to(other, old @entries, old @pending, @now) {
+      is_seen_to(other, @entries, @pending, @now)
     }
   }
 
   gate = network.gate(number)
-  had = @words[gate.target]
-  has = had | @words[gate.source]
-  if has == had { return }
-  if had == 0 { @entries[gate.target] = Entry { time: @now, gate: number } }
-  @words[gate.target] = has
+  if @entries[gate.source].time == after_all or @entries[gate.target].time < after_all { return }
+  @entries[gate.target] = Entry { time: @now, gate: number }
   @pending.push(gate.target)
-  proof passing_is_right(old self, self, network, number)
+  proof passing_is_timely(old self, network, number)
 }
