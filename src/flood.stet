@@ -80,7 +80,7 @@ fn spread_by(deadline: Int, schedule: Schedule, take seeds: List<u64>) -> List<u
     invariant flood.is_right(schedule)
       and flood.sees_to_all(schedule)
       and flood.loses_none(schedule)
-    invariant flood.seeds == first_seeds and flood.now <= deadline
+    invariant flood.seeds == first_seeds and flood.now <= deadline and flood.held.is_empty()
 
     proof waiting_is_right(flood, schedule, passed, time)
     flood.now = time
@@ -100,12 +100,15 @@ fn spread_by(deadline: Int, schedule: Schedule, take seeds: List<u64>) -> List<u
 }
 
 // A node that `is_waiting` will be left later, so it can gather more bits until then. Either it
-// hasn't fallen due yet, or it's in `pending`.
+// hasn't fallen due yet, or it's `pending` in this round, or it's `held` for the next.
 type Flood {
   words: List<u64>,
   is_waiting: List<Bool>,
   first_exit: List<u32>,  // A node's earlier exits have all closed.
-  pending: Deque<u32> = Deque(),
+  last_round: List<u8>,
+  round: u8 = 0,
+  pending: List<u32> = [],
+  held: List<u32> = [],
   nodes_due: Size = 0,
   visits_opened: Size = 0,
   now: Int = before_all,
@@ -116,18 +119,21 @@ fn Flood.new(schedule: Schedule, take seeds: List<u64>) -> Flood {
   proved require seeds.size == schedule.network.node_count
   claim result.is_right(schedule) and result.sees_to_all(schedule) and result.loses_none(schedule)
   claim result.seeds == seeds and result.now == before_all and result.is_past(schedule, 0)
+  claim result.held.is_empty()
 
   proof seeds_are_timely(schedule.network, seeds)
   Flood {
     seeds: proof_only(seeds),
     is_waiting: List.filled(seeds.size, true),
     first_exit: schedule.exits.bounds,
+    last_round: List.filled(seeds.size, 0),
     words: seeds,
   }
 }
 
 // Gives each node that's due by then all the bits that can get to it by now.
 inline fn Flood.settle(edit self, schedule: Schedule, due_by: Int) {
+  proved require @held.is_empty()
   proved require @is_right(schedule) and @sees_to_all(schedule) and @loses_none(schedule)
   claim @is_right(schedule) and @sees_to_all(schedule) and @loses_none(schedule)
   claim @is_settled(schedule, due_by)
@@ -145,11 +151,33 @@ inline fn Flood.settle(edit self, schedule: Schedule, due_by: Int) {
     @open(schedule, visit)
   }
 
-  while @pending.pop_front() is some(node) {
+  while not @pending.is_empty() {
+    invariant @is_right(schedule) and @sees_to_all(schedule) and @loses_none(schedule)
+    invariant @held.is_empty()
+
+    @go_round(schedule)
+  }
+}
+
+// Going depth first, bits gather along a long line, where they'd otherwise chase each other down
+// it. Leaving each node at most once keeps them from crossing a tangle one at a time.
+inline fn Flood.go_round(edit self, schedule: Schedule) {
+  proved require @is_right(schedule) and @sees_to_all(schedule) and @loses_none(schedule)
+  claim @is_right(schedule) and @sees_to_all(schedule) and @loses_none(schedule)
+  claim @held.is_empty()
+
+  @round = @round +% 1  // If a node's number comes up again, it just waits an extra round.
+  while @pending.pop() is some(node) {
     invariant @is_right(schedule) and @sees_to_all(schedule) and @loses_none(schedule)
 
-    @leave(schedule, node)
+    if replace(edit @last_round[node], @round) == @round {
+      @held.push(node)
+    } else {
+      @leave(schedule, node)
+    }
   }
+
+  swap(edit @pending, edit @held)
 }
 
 inline fn Flood.open(edit self, schedule: Schedule, visit: Gate) {
@@ -248,5 +276,5 @@ inline fn Flood.pass(edit self, schedule: Schedule, source: u32, target: u32) {
   if has == had { return }
   proof passing_is_timely(schedule.network.gates(), @seeds, @words, @now, source, target)
   @words[target] = has
-  if not replace(edit @is_waiting[target], true) { @pending.push_back(target) }
+  if not replace(edit @is_waiting[target], true) { @pending.push(target) }
 }

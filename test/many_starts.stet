@@ -1,6 +1,6 @@
 // A word of suspects shares its work, so grading 64 should take little longer than grading one,
 // even if each comes at a time of its own. So should counting 64 failures. This draws plants of
-// mixes or of shared rooms, and compares the two times.
+// mixes, shared rooms or rework, and compares the two times.
 
 import lottrace { Ancestry, Grades, History, Records, Trace }
 import random { Rng }
@@ -17,15 +17,23 @@ data Plant { history: History, starts: List<Text> }
 data TooSlow { seed: Int, question: Question, one: Duration, all: Duration }
 
 fn main() {
-  for seed in 0..12 {
+  for seed in 0..16 {
     for question in Question.all {
       var rng = random.new(seed)
-      plant = if seed % 3 == 2 { rooms(edit rng) } else { mixes(edit rng, question) }
+      plant = match seed % 4 {
+        2 => rooms(edit rng)
+        3 => line(edit rng)
+        else => mixes(edit rng, question)
+      }
+
+      // Now and then, nothing is made from an ingredient, so it would take no time by itself.
+      first = plant.starts[..4].find_max_by(start => time_of(question, plant.history, [start]))
+        else panic("there are four")
 
       // Other scripts are running too, so this takes the best of several tries.
       var one = 1h, all = 1h
       for _ in 0..5 {
-        one = min(one, time_of(question, plant.history, plant.starts[..1]))
+        one = min(one, time_of(question, plant.history, [plant.starts[first]]))
         all = min(all, time_of(question, plant.history, plant.starts))
       }
 
@@ -69,6 +77,23 @@ fn rooms(edit rng: Rng) -> Plant {
     (n, if is_same_order { lot_count + n } else { 2 * lot_count - n })
   })
 
+  with_even_starts(records)
+}
+
+// Each lot is reworked into the next, and into one a little way back.
+fn line(edit rng: Rng) -> Plant {
+  var records = Records.new()
+  way_back = rng.between(1, 3)
+  for n in 0..lot_count {
+    records.receive(lot(n))
+    if n + 1 < lot_count { records.rework_into(lot(n), lot(n + 1)) }
+    if n >= way_back { records.rework_into(lot(n), lot(n - way_back)) }
+  }
+
+  with_even_starts(records)
+}
+
+fn with_even_starts(take records: Records) -> Plant {
   starts = List.filled_by(start_count, n => lot(n * lot_count / start_count))
   Plant { history: History.of(records), starts }
 }

@@ -109,7 +109,8 @@ spec fn Flood.sees_to_all(self, schedule: Schedule) -> Bool {
 
 spec fn Flood.will_leave(self, schedule: Schedule, node: Int) -> Bool {
   @is_waiting.get(node) != true
-    or (any other in @pending.items() { other == node })
+    or (any other in @pending { other == node })
+    or (any other in @held { other == node })
     or any at in @nodes_due..schedule.order.size { schedule.order[at] == node }
 }
 
@@ -119,7 +120,8 @@ spec fn Flood.loses_none(self, schedule: Schedule) -> Bool {
 }
 
 spec fn Flood.is_settled(self, schedule: Schedule, due_by: Int) -> Bool {
-  @pending.items().is_empty()
+  @pending.is_empty()
+    and @held.is_empty()
     and (schedule.order.size <= @nodes_due
       or schedule.due.get(schedule.order[@nodes_due]) is some(time) and due_by < time)
     and (schedule.network.visits.size <= @visits_opened
