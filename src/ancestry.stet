@@ -101,7 +101,7 @@ fn masks_by_level(history: History, reach: Reach) -> Masks {
   masks
 }
 
-// Sweeps back in time from the failures. Only material gets anywhere by `before_all`.
+// Goes back in time from the failures. Only material gets anywhere by `before_all`.
 fn masks_by_time(history: History, reach: Reach, down_to: Grade) -> Masks {
   proved require goes_back(history, reach) and down_to is not :out_of_order
   claim are_counted(history, reach.lots, reach.start_lots, down_to, result)
@@ -112,6 +112,7 @@ fn masks_by_time(history: History, reach: Reach, down_to: Grade) -> Masks {
   gates.sort()
   deadline = if down_to is :material { before_all } else { after_all }
   proof arrives_back_by_name(history, reach, forward, gates, deadline)
+  gates.stop_at(deadline)
   masks_by(deadline, Schedule.of(gates), reach.starts, reach.lots.count)
 }
 

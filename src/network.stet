@@ -190,6 +190,19 @@ pub fn Network.sort(edit self) {
   proof gates_are_sorted(old self, self)
 }
 
+// Drops the visits that open after the deadline, which makes no difference until then.
+pub fn Network.stop_at(edit self, deadline: Int) {
+  proved require @is_sorted() and deadline <= after_all
+  claim @is_sorted() and @node_count == old @node_count
+  claim every source: u32, target: u32 {
+    arrives(@gates(), source, target, deadline)
+      == arrives((old self).gates(), source, target, deadline)
+  }
+
+  @visits.truncate(@visits.find_where(visit => visit.opens > deadline) else @visits.size)
+  proof late_gates_are_dropped(old self, self, deadline)
+}
+
 fn Network.ranks(self) -> List<u32> {
   edges = @material.map(link => (Int(link.source), Int(link.target)))
   outputs = Graph.from_edges(@node_count, edges) else panic(too_large)

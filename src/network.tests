@@ -35,3 +35,12 @@ test "a reversed network goes upstream, and back in time" {
   network.sort()
   expect network.summary() == "0>1, 1>2, 0>3 -55..-50, 3>0 -55..-50, 2>3 -15..-10, 3>2 -15..-10"
 }
+
+test "a network that stops at a deadline keeps the visits that open by then" {
+  var network = three_lots()
+  network.sort()
+  network.stop_at(10)
+  expect network.summary() == "2>1, 1>0, 2>3 10..15, 3>2 10..15"
+  network.stop_at(before_all)
+  expect network.summary() == "2>1, 1>0"
+}

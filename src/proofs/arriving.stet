@@ -126,10 +126,10 @@ pub proof fn arrives_later(gates: [Gate], source: Int, target: Int, time: Int, l
 }
 
 pub proof fn still_arrives(gates: [Gate], others: [Gate], source: Int, target: Int, deadline: Int) {
-  require deadline <= after_all, every gate in gates { others.has(gate) }
+  require deadline <= after_all, every gate in gates { deadline < gate.opens or others.has(gate) }
   claim if arrives(gates, source, target, deadline) { arrives(others, source, target, deadline) }
 
-  prove every time in before_all..=after_all {
+  prove every time in before_all..=deadline {
     every gate in gates {
       if gate.opens <= time and arrives(others, source, gate.source, min(time, gate.closes)) {
         arrives(others, source, gate.target, time)
@@ -141,7 +141,7 @@ pub proof fn still_arrives(gates: [Gate], others: [Gate], source: Int, target: I
 
   holds_on_arrival(
     gates,
-    (node, time) => arrives(others, source, node, time),
+    (node, time) => deadline < time or arrives(others, source, node, time),
     source,
     target,
     deadline,

@@ -147,6 +147,27 @@ proof fn gates_are_sorted(before: Network, after: Network) {
   claim after.is_valid() and after.is_sorted()
 }
 
+proof fn late_gates_are_dropped(before: Network, after: Network, deadline: Int) {
+  spec (gates, kept) = (before.gates(), after.gates())
+
+  require before.is_sorted(), deadline <= after_all, after.node_count == before.node_count
+  require after.material == before.material, after.visits.is_prefix_of(before.visits)
+  require after.visits.size == before.visits.size
+    or deadline < before.visits[after.visits.size].opens
+
+  claim after.is_sorted()
+  claim every source: u32, target: u32 {
+    arrives(kept, source, target, deadline) == arrives(gates, source, target, deadline)
+  } by {
+    still_arrives(gates, kept, source, target, deadline)
+    still_arrives(kept, gates, source, target, deadline)
+  }
+
+  prove every number, gate in kept { gate == gates[number] }
+  if kept.size < gates.size { prove gates[kept.size] == before.visits[after.visits.size] }
+  prove every number, gate in gates { deadline < gate.opens or kept.get(number) == gate }
+}
+
 spec fn is_built(
   history: History,
   lots: Placed,
