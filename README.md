@@ -117,13 +117,22 @@ Don't join the `clear` and `out_of_order` lists yourself. A flagged batch may fo
 
 That's 0.9 seconds, or 1.5 on one core. With 40 million records it's 3.4 seconds, in 1.4 GB. bench/main.stet times a deeper history, with longer chains.
 
-`stet build bench/tablets.stet -o tmp/tablets && tmp/tablets 1700000 5` makes up 10 million records of a plant whose 500 suspects flag nearly all of its 1.7 million batches. Grading them takes 1.1 seconds, or 1.6 if nothing is ever cleaned, and counting 300 failures down to a grade takes about one. Listing the batches to put forward takes about 15 milliseconds, and asking about all of them one at a time about 100, much as for grades. The run takes 1.4 GB.
+`stet build bench/tablets.stet -o tmp/tablets && tmp/tablets 1700000 5` makes up 10 million records of a plant whose 500 suspects flag nearly all of its 1.7 million batches. Grading them takes 1.2 seconds, or 1.3 if nothing is ever cleaned, and counting 300 failures down to a grade takes about one. Listing the batches to put forward takes about 15 milliseconds, and asking about all of them one at a time about 100, much as for grades. The run takes 1.3 GB.
+
+bench/crowds.stet makes up plants where each of 500 suspects gets to nearly every lot, at a time of its own. Its `_back` shapes count 300 failures down to `carryover` instead.
+
+| Arguments | Plant | Seconds |
+|-|-|-:|
+| `mixes 5000000`, `mixes_back 5000000` | Each batch is mixed from 2 to 8 recent lots. | 3, 4 |
+| `rooms 2000000`, `rooms_back 1000000` | The lots all stay together in 60 rooms. | 2, 1 |
+| `tangle 5000000` | Each batch is mixed from 2 to 8 of all the lots, earlier or later. One is pressed before the suspects come. | 195 |
+
+**That tangle of 10 million records is the slowest shape known, at over three minutes.** Suspects that come at different times wait for each other until some use of equipment ends, and then only go as far as the lots that have been in equipment, or whose material has. Where that's most of the plant, grading follows each link once for each suspect, so more links would take longer still. It doesn't need loops. Those mixes take about 50 seconds if the last batch was in equipment before the suspects came, and mixes of any earlier lots take 170 if every batch was. The rooms take 12 if each stay lasts a year, and 31 if each lot also goes through a press.
 
 - Threads look up names, arrange the history, pass the masks and fill the lists. `STET_CORES` sets how many there are.
 - Records are filed about 70,000 at a time, so now and then a call that adds one takes a few milliseconds, or longer if the table of names has to grow.
 - A question without grades only visits the lots that it reaches, apart from a bit for each lot in the history. A trace takes about 50 bytes for each, and a bit for each suspect at every suspect and wherever several links meet. So 100,000 suspects, or as many failures, take 1.2 GB.
 - A history keeps the times of all uses and cleanings, packed to about a third of their size. Each `Grades.of` reads through them, as does an Ancestry that's down to `material` or `carryover`. Grades keep two bits for each suspect at every flagged lot, so they suit hundreds or a few thousand suspects.
-- At worst, grading follows each link once for each suspect. With 500 suspects, a million lots that all overlap or all feed each other take up to about 6 seconds. The slowest shape that was found takes 12 to 17: one random tangle of rework, which each suspect enters through equipment at a different time.
 - A trace's chain has a step for each use of equipment that it crosses. If 20,000 batches follow a suspect with no cleaning, their `chain_to` calls return 200 million steps, in 6 seconds. `last_step_to` gives the same chains in 20,000.
 - Names of up to 23 bytes are quickest, as is asking about flagged batches in the order that they're listed.
 - A history with over 2^30 lots or links panics, and grading may if it reaches over 2^28 uses and cleanings.
@@ -172,4 +181,6 @@ The tests check the proved rules too:
 - On 10 million records, a digest of the answers has to match that of the package's first version.
 - On 3 million records, every verdict is compared with what the generator put in that lot, and the answers have to match on 1, 2, 3 and 8 threads.
 - A tablet plant's 3 million records are graded on 1, 3 and 8 threads, and the counts, the batches put forward and a sample of the answers have to match.
+- The crowded mixes and rooms are run at full size, with a limit on their time. On smaller plants that are drawn at random, 64 suspects or failures may take at most three times as long as one.
+- The first example above is released from a project of its own. slow/every_question.sh does the same for a program that asks every question, but has to be run by hand.
 - Very deep, wide and looping histories are traced and graded with half a million lots each, also by several threads at once.

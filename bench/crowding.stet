@@ -14,9 +14,20 @@ pub fn minute(n: Int) -> Moment { Moment.epoch() + 1m * n }
 
 // Each batch is mixed from 2 to 8 of the `window` lots before it.
 pub fn add_mixes(edit records: Records, edit rng: Rng, lot_count: Int, window: Int) {
+  add_mixes_of(edit records, edit rng, lot_count, n => (n, min(n, window)))
+}
+
+// Each batch is mixed from 2 to 8 of all the lots, so nearly all of them are on one loop.
+pub fn add_tangle(edit records: Records, edit rng: Rng, lot_count: Int) {
+  add_mixes_of(edit records, edit rng, lot_count, _ => (lot_count, lot_count))
+}
+
+// A batch's inputs are among the `count` lots before `end`, which `choices` gives.
+fn add_mixes_of(edit records: Records, edit rng: Rng, lot_count: Int, choices: fn(Int) -> (Int, Int)) {
   for n in 0..ingredient_count { records.receive(lot(n)) }
   for n in ingredient_count..lot_count {
-    inputs = List.filled_by(rng.between(2, 8), _ => lot(n - 1 - rng.below(min(n, window))))
+    (end, count) = choices(n)
+    inputs = List.filled_by(rng.between(2, 8), _ => lot(end - 1 - rng.below(count)))
     records.mix(inputs, lot(n))
     records.finish(lot(n))
   }

@@ -5,14 +5,14 @@
 
 import lottrace { Ancestry, Grade, Grades, History, Records, Trace }
 import random
-import ./crowding { add_booth, add_mixes, add_rooms, lot, minute, visitor }
+import ./crowding { add_booth, add_mixes, add_rooms, add_tangle, lot, minute, visitor }
 
 const suspect_count = 500
 const failure_count = 300
 const window = 10_000
 const rooms_per_stage = 20
 
-type Shape = mixes | rooms | mixes_back | rooms_back
+type Shape = mixes | rooms | mixes_back | rooms_back | tangle
 
 fn main() -> u8 {
   lot_count = Env.args().get(1)?.to_int() else 0
@@ -45,6 +45,13 @@ fn run(shape: Shape, lot_count: Int) {
     :rooms_back => {
       add_rooms(edit records, edit rng, lot_count, rooms_per_stage, n => (0, n))
       find_common(History.of(records), spread_evenly(failure_count, lot_count))
+    }
+    :tangle => {
+      // This is the slowest shape known. The early use keeps any suspect from waiting for another.
+      add_tangle(edit records, edit rng, lot_count)
+      records.use_equipment("press", lot(lot_count - 1), minute(-20), minute(-10))
+      add_booth(edit records, minute(0), suspect_count, n => (visitor(n), lot(n)))
+      grade(History.of(records), List.filled_by(suspect_count, visitor))
     }
   }
 }
