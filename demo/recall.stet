@@ -1,0 +1,19 @@
+// A supplier's recall list may spell a lot differently, or name lots that never came here.
+
+import lottrace { Grades, History, Records, Trace }
+
+fn report_recall(history: History, recalled: [Str]) {
+  found = Trace.of(history, recalled.filter(lot => history.has(lot)))
+  grades = Grades.of(found)
+  Console.print("put forward: {grades.batches_put_forward()}")
+}
+
+fn plant() -> History {
+  var records = Records.new()
+  for lot in ["S", "T"] { records.receive(lot) }
+  records.mix(["S"], "B")
+  records.finish("B")
+  History.of(records)
+}
+
+fn main() { report_recall(plant(), ["s", "T"]) }
