@@ -50,7 +50,7 @@ They may come in any order. NOTES.md has the finer rules, such as for times that
 | `finish(batch)` | The batch is a finished product. |
 
 ### Questions
-One History serves any number of them. `Trace.of`, `Chains.of` and `Ancestry.of` fail with `UnknownLots` if you name a lot that no record mentions, so filter a supplier's whole recall list with `history.has(lot)`.
+One History serves any number of them. `Trace.of`, `Chains.of` and `Ancestry.of` fail with `UnknownLots` if you name a lot that no record mentions, and its `names` has them all.
 
 | Call | Answer |
 |-|-|
@@ -62,6 +62,26 @@ One History serves any number of them. `Trace.of`, `Chains.of` and `Ancestry.of`
 | `Chains.of(history, source).to(lot)` | The steps from a lot of your choice. |
 | `history.gaps()`, `history.chain_from_gap(lot)` | The missing source records, and the steps from the nearest one. |
 | `Ancestry.of(history, failures)` | Its `common_ingredients(at_least: 2)` are those that lead to several failures, and its `gaps()` may hide more. |
+
+### Recall lists
+A name on a supplier's list that no record mentions may be one of your lots, spelled differently. If you drop it, the batches made from that lot can be put forward. So show every unmatched name, as demo/recall.stet does:
+
+```stet
+fn report_recall(history: History, recalled: [Str]) {
+  unmatched = recalled.filter(lot => not history.has(lot))
+  if not unmatched.is_empty() {
+    Console.print("unmatched: {unmatched}")
+    Console.print("Check these before any sign-off.")
+    return
+  }
+
+  found = Trace.of(history, recalled)
+  grades = Grades.of(found)
+  Console.print("put forward: {grades.batches_put_forward()}")
+}
+```
+
+Have someone check each one. Correct its spelling, or take it off the list once they know that you never had that lot, and run it again.
 
 ### Grades
 Verdicts ignore the order of time, so on shared equipment one suspect can flag most of a plant. Grades sort the flagged lots by how they were exposed. They change no verdict.

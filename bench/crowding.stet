@@ -23,7 +23,12 @@ pub fn add_tangle(edit records: Records, edit rng: Rng, lot_count: Int) {
 }
 
 // A batch's inputs are among the `count` lots before `end`, which `choices` gives.
-fn add_mixes_of(edit records: Records, edit rng: Rng, lot_count: Int, choices: fn(Int) -> (Int, Int)) {
+fn add_mixes_of(
+  edit records: Records,
+  edit rng: Rng,
+  lot_count: Int,
+  choices: fn(Int) -> (Int, Int),
+) {
   for n in 0..ingredient_count { records.receive(lot(n)) }
   for n in ingredient_count..lot_count {
     (end, count) = choices(n)

@@ -3,7 +3,14 @@
 import lottrace { Grades, History, Records, Trace }
 
 fn report_recall(history: History, recalled: [Str]) {
-  found = Trace.of(history, recalled.filter(lot => history.has(lot)))
+  unmatched = recalled.filter(lot => not history.has(lot))
+  if not unmatched.is_empty() {
+    Console.print("unmatched: {unmatched}")
+    Console.print("Check these before any sign-off.")
+    return
+  }
+
+  found = Trace.of(history, recalled)
   grades = Grades.of(found)
   Console.print("put forward: {grades.batches_put_forward()}")
 }
