@@ -1,8 +1,7 @@
 # Notes
 
 ## Open questions
-- Should an out-of-order batch be put forward for release if a gap also leads to it? It's held back for now. The team signs off that list as if it were clear, so rule 3 applies, and otherwise naming a suspect could release a batch that's unverified without it. So the list can be shorter than the clear and out-of-order lists joined.
-- Should a gap hold a batch back even if no chain from that gap is possible in order of time? It does for now, just as it makes a batch unverified. The decision that out of order is no reason to hold a batch was about flags.
+None.
 
 ## Rules that must always hold
 1. If a recorded chain leads from a suspect to my batch, the batch is flagged for that suspect, and otherwise it isn't.
@@ -25,6 +24,8 @@
 - Names are compared exactly, so `Lot-1`, `lot-1` and `lot-1 ` are three lots. The same goes for equipment.
 - A source record is a receipt, a mix, a split or a `rework_as`. If a lot has several, they all count, and losing just one of them can't be noticed.
 - A lot is a gap if it has no source record, or a mix with no inputs, or if it's on a circle of lots that could only have been made from each other. A loop that has a source record from outside isn't such a circle, even if that source is a gap. Only where 16 or more circles lie on one loop may the lots between them be reported too.
+- A split with no portions is no gap. A portion that turns up without a source record is one.
+- A gap holds back every batch that it leads to, even if no chain from that gap is possible in order of time. The remedy is to find the record.
 - Lots may feed each other in a loop, and what reaches one of them reaches them all.
 - Lots whose times in the same equipment overlap or touch reach each other, in both directions.
 - A cleaning during a use doesn't clear that use's residue.

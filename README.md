@@ -123,6 +123,13 @@ A flag that's only out of order is no reason to hold a batch back. So a finished
 
 Don't join the `clear` and `out_of_order` lists yourself. A flagged batch may follow a missing source record too, and neither its verdict nor its grade shows that. If an `out_of_order` finished batch is held back, `history.chain_from_gap(batch)` says why.
 
+The records can't settle these, and each can put forward a bad batch:
+- **A lot or a machine is spelled in two ways.** Look at everything in `history.gaps()` before you sign, even a gap that's flagged, since it may be another spelling of a batch on the list. A misspelled machine leaves no gap, so take machines' names from one fixed list.
+- **A use is refused.** It isn't recorded, so correct it and enter it again.
+- **One clock is slow.** That can turn `carryover` into `out_of_order`, so the machines' clocks must agree.
+- **A portion fails.** Suspicion doesn't go back through a split, so name its blend as a suspect too.
+- **One of a lot's several source records is lost.** That can't be noticed, so check against the originals that they were all entered.
+
 ## Speed
 `stet build bench/recalls.stet -o tmp/recalls && tmp/recalls 10000000` makes up 10 million records about 5 million lots, and runs five recalls of 500 suspects, which flag 40,000 to 280,000 finished batches each. On four cores, it takes 390 MB and about:
 

@@ -71,3 +71,10 @@ test "a rework loop that has its source record isn't a gap for being made from a
   expect Ancestry.of(history, ["a", "b"]).common_ingredients().map(each => each.lot) == ["starch"]
   expect Trace.of(history, []).lots(:clear).is_empty()
 }
+
+test "a split with no portions is no gap" {
+  var records = Records.new()
+  records.receive("S")
+  records.split("S", [])
+  expect History.of(records).gaps().is_empty()
+}

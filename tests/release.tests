@@ -92,3 +92,17 @@ test "a gap holds a batch back even by a chain that's out of order" {
   suspects = ["S"].first_items(each(0, 1))
   expect put_forward(plant(receipts: "A B C"), suspects) == "C"
 }
+
+test "a failed portion only holds back the others if its blend is a suspect too" {
+  var records = received("A")
+  records.mix(["A"], "C")
+  records.split("C", ["B", "F"])
+  records.finish("B")
+  expect put_forward(records, ["F"]) == "B"
+  expect put_forward(records, ["F", "C"]) == ""
+
+  history = History.of(records)
+  expect Trace.of(history, ["F"]).verdict("B") == :clear
+  found = Trace.of(history, ["F", "C"])
+  expect Grades.of(found).grade("B") == :material
+}
