@@ -19,7 +19,8 @@ None.
 - A cleaning only counts if it's strictly after one use ends and strictly before the next starts.
 - Equipment is clean before its first recorded use.
 - For verdicts, a lot is suspect for its whole life. If A leaves the mixer, B follows it, and A later meets a suspect, B is flagged too.
-- A verdict's chain takes a step for each use of equipment, and those steps count toward which suspect is nearest.
+- A trace's chain has the fewest steps from any suspect, as the next rule counts them. So does a chain from a gap, or from a lot of your choice. It may go through a lot that wasn't in between, and so needn't be from the suspect with the most direct contact.
+- A mix, a split or a rework is one step. For each piece of equipment, put the uses in order of their starts, and those that tie in the order that they were recorded. Pair each use with just one of those before it: the one that ends last, or the first of those that tie. There's a step from that earlier use's lot to the later one's, unless a cleaning comes between them, and a step back if they overlap or touch. No other two uses make a step, even if they overlap. So with L 0-100, S 10-20 and B 15-25, both S and B are paired with L, and the chain from S to B is S to L, and then L to B.
 - Names of lots are trusted. Names that were crafted to share a hash get the right answers, but in quadratic time.
 - Names are compared exactly, so `Lot-1`, `lot-1` and `lot-1 ` are three lots. The same goes for equipment.
 - A source record is a receipt, a mix, a split or a `rework_as`. If a lot has several, they all count, and losing just one of them can't be noticed.

@@ -57,10 +57,10 @@ One History serves any number of them. `Trace.of`, `Chains.of` and `Ancestry.of`
 | `found.verdict(lot)` | One lot's verdict. |
 | `found.finished_batches(verdict)`, `found.lots(verdict)` | The finished batches, or all lots, with that verdict. |
 | `found.suspects_in(lot)` | Every suspect that leads to the lot. |
-| `found.chain_to(lot)` | The steps from the nearest suspect. |
+| `found.chain_to(lot)` | The steps from a suspect. NOTES.md says which, and how steps are counted where uses overlap. |
 | `found.last_step_to(lot)` | Just the last of those, for exporting many long chains. |
 | `Chains.of(history, source).to(lot)` | The steps from a lot of your choice. |
-| `history.gaps()`, `history.chain_from_gap(lot)` | The missing source records, and the steps from the nearest one. |
+| `history.gaps()`, `history.chain_from_gap(lot)` | The missing source records, and the steps from one of them. |
 | `Ancestry.of(history, failures)` | Its `common_ingredients(at_least: 2)` are those that lead to several failures, and its `gaps()` may hide more. |
 
 ### Recall lists
@@ -160,7 +160,7 @@ bench/crowds.stet makes up plants where each of 500 suspects gets to nearly ever
 - Records are filed about 70,000 at a time, so now and then a call that adds one takes a few milliseconds, or longer if the table of names has to grow.
 - A question without grades only visits the lots that it reaches, apart from a bit for each lot in the history. A trace takes about 50 bytes for each, and a bit for each suspect at every suspect and wherever several links meet. So 100,000 suspects, or as many failures, take 1.2 GB.
 - A history keeps the times of all uses and cleanings, packed to about a third of their size. Each `Grades.of` reads through them, as does an Ancestry that's down to `material` or `carryover`. Grades keep two bits for each suspect at every flagged lot, so they suit hundreds or a few thousand suspects.
-- A trace's chain has a step for each use of equipment that it crosses. If 20,000 batches follow a suspect with no cleaning, their `chain_to` calls return 200 million steps, in 6 seconds. `last_step_to` gives the same chains in 20,000.
+- A trace's chain crosses equipment a use at a time. If 20,000 batches follow a suspect with no cleaning, their `chain_to` calls return 200 million steps, in 6 seconds. `last_step_to` gives the same chains in 20,000.
 - Names of up to 23 bytes are quickest, as is asking about flagged batches in the order that they're listed.
 - A history with over 2^30 lots or links panics, and grading may if it reaches over 2^28 uses and cleanings.
 
@@ -197,7 +197,7 @@ The claims start from the calls that you make on `Records`, with your own names,
 **Only tested:**
 - Which lots are reported as `circular`, among those that don't go back to receipts. None of them can be `clear` or put forward either way, but a slip would change the gaps and the common ingredients.
 - The order of each list, and that the lists of lots by verdict or grade, of gaps and of ingredients have no repeats.
-- That a chain is from the nearest suspect or gap, which of several is chosen, and that `last_step_to` gives the end of that same one.
+- That a chain has the fewest steps, as NOTES.md counts them, which of several is chosen, and that `last_step_to` gives the end of that same one.
 - That an `out_of_order` lot's chain is the same one as the trace's, and which of several chains shows another grade.
 - The counts of lots and of levels, the reasons on an Ancestry's gaps, and the names in a refusal.
 

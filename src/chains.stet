@@ -11,8 +11,8 @@ import ./routes { Routes }
 pub type Via = mixing | splitting | rework | equipment(Text)
 
 // One step of a chain, in which something of `source` went into `target`. A chain crosses equipment
-// a use at a time, so it also names lots that were there in between. One that shows a carryover may
-// leave those out.
+// a use at a time, so it may also name lots that were there in between, or all along. One that
+// shows a carryover may leave those out.
 pub data Step { source: Text, target: Text, via: Via }
 
 Step is Shown {

@@ -180,7 +180,7 @@ internal fn History.name_gaps(self, gaps: [(u32, GapReason)]) -> List<Gap> {
   gaps.map(((lot, reason)) => Gap { lot: @lots.name(lot), reason })
 }
 
-// A chain to a lot from the nearest gap, or none if there isn't one. A gap's own has no steps.
+// A chain to a lot from a gap, or none if there isn't one. A gap's own has no steps.
 pub fn History.chain_from_gap(self, lot: Str) -> List<Step>? {
   claim (result is not none) == @doubts(lot)
   claim if result is some(steps) {

@@ -175,8 +175,8 @@ pub fn Trace.suspects_in(self, lot: Str) -> List<Str> {
   picked
 }
 
-// A chain to a lot from the nearest suspect, or none if the lot isn't flagged. A suspect's own
-// chain has no steps. For the chain from a suspect of your choice, use Chains.
+// A chain to a lot from a suspect, or none if the lot isn't flagged. It has the fewest steps, as
+// NOTES.md counts them, and a suspect's own has none. To choose the suspect, use Chains.
 pub fn Trace.chain_to(self, lot: Str) -> List<Step>? {
   claim (result is not none) == (@right_verdict(lot) is :flagged)
   claim if result is some(steps) {

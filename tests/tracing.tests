@@ -1,4 +1,5 @@
-import lottrace { Chains, EndsBeforeStart, History, Records, Step, Trace, UnknownLots }
+import lottrace { Chains, EndsBeforeStart, Grades, History, Records, Step, Trace, UnknownLots }
+import ./shorthand { at, received, run }
 
 fn hour(n: Int) -> Moment { Moment.epoch() + 1h * n }
 
@@ -107,6 +108,30 @@ test "a trace's chain is from the nearest suspect, and Chains has the others" {
   chain = try Chains.of(history, "starch").to("coated")
   expect chain.map(step => step.source) == ["starch", "blend", "left"]
   expect Chains.of(history, "nothing") fails UnknownLots { names: ["nothing"] }
+}
+
+test "a chain between overlapping uses goes through the earlier use that ends last" {
+  var records = received("S L B T")
+  run(edit records, "oven", [("L", 0, 100), ("S", 10, 20), ("B", 15, 25)])
+  records.mix(["T"], "M")
+  records.rework_into("M", "B")
+  history = History.of(records)
+  found = Trace.of(history, ["S"])
+  expect sentences(try found.chain_to("B")) == ["S shared oven with L", "L shared oven with B"]
+  grades = Grades.of(found)
+  expect grades.grade("B") == :carryover and grades.exposed_from("B") == at(15)
+
+  // That counts as two steps, so it ties with the chain from T.
+  expect (try Trace.of(history, ["T", "S"]).chain_to("B")).map(step => step.source) == ["T", "M"]
+}
+
+test "uses with the same times are all paired with the one that was recorded first" {
+  (order, expected) = each(("L S B", "S L"), ("S L B", "S"), ("B L S", "S"))
+  var records = received("S L B")
+  run(edit records, "oven", order.words().map(lot => (lot, 0, 10)))
+  history = History.of(records)
+  chain = try Trace.of(history, ["S"]).chain_to("B")
+  expect chain.map(step => step.source).join(" ") == expected
 }
 
 test "each finished batch is flagged, unverified or clear" {
