@@ -46,6 +46,7 @@ pub inline fn ByNode.of(
   var next = copy bounds
   spec var numbers = range_list(first, end).map(_ => first)
   for number in first..end {
+    // Each node has its gates so far, from its bound up to its `next`.
     invariant are_dealt(nodes, first, number, bounds, next, numbers) and next.size == bounds.size
     invariant items.size == numbers.size and every at, other in numbers {
       other < end and identical(items[at], item_of(other, gates[other]))

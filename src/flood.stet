@@ -5,7 +5,7 @@
 
 part proofs/flood
 
-import ./arriving { arrives, arrives_at_once, arrives_later, arrives_on, holds_on_arrival }
+import ./arriving { arrives, arrives_later, arrives_on, holds_on_arrival }
 import ./bits { is_set }
 import ./masks { Masks }
 import ./network { Gate, Network, after_all, before_all }
@@ -77,10 +77,6 @@ fn spread_by(deadline: Int, schedule: Schedule, take seeds: List<u64>) -> List<u
   while schedule.closings.get(passed) is some(time) and time < deadline {
     // Each gate that has closed has passed on all the bits that could get to it in time.
     invariant flood.is_past(schedule, passed)
-    invariant flood.is_right(schedule)
-      and flood.sees_to_all(schedule)
-      and flood.loses_none(schedule)
-    invariant flood.seeds == first_seeds and flood.now <= deadline and flood.held.is_empty()
 
     proof waiting_is_right(flood, schedule, passed, time)
     flood.now = time
@@ -146,17 +142,10 @@ inline fn Flood.settle(edit self, schedule: Schedule, due_by: Int) {
   }
 
   while schedule.network.visits.get(@visits_opened) is some(visit) and visit.opens <= @now {
-    invariant @is_right(schedule) and @sees_to_all(schedule) and @loses_none(schedule)
-
     @open(schedule, visit)
   }
 
-  while not @pending.is_empty() {
-    invariant @is_right(schedule) and @sees_to_all(schedule) and @loses_none(schedule)
-    invariant @held.is_empty()
-
-    @go_round(schedule)
-  }
+  while not @pending.is_empty() { @go_round(schedule) }
 }
 
 // Going depth first, bits gather along a long line, where they'd otherwise chase each other down
@@ -168,8 +157,6 @@ inline fn Flood.go_round(edit self, schedule: Schedule) {
 
   @round = @round +% 1  // If a node's number comes up again, it just waits an extra round.
   while @pending.pop() is some(node) {
-    invariant @is_right(schedule) and @sees_to_all(schedule) and @loses_none(schedule)
-
     if replace(edit @last_round[node], @round) == @round {
       @held.push(node)
     } else {
@@ -220,7 +207,6 @@ inline fn Flood.pass_to_outputs(edit self, schedule: Schedule, node: u32) {
   outputs = schedule.outputs.at(node)
   prove outputs == listed_at(schedule.outputs, node)
   for at, output in outputs {
-    invariant @is_right(schedule) and @loses_none(schedule) and @continues(old self)
     invariant every done in 0..at { @sees_to(node, outputs[done]) }
 
     @pass(schedule, node, output)

@@ -6,7 +6,7 @@
 part proofs/schedule
 
 import parallel
-import ./by_node { ByNode, are_grouped, is_group }
+import ./by_node { ByNode }
 import ./network { Gate, Network, after_all, before_all, gates_by_kind }
 import ./reach { Arrival }
 import ./threads
@@ -77,7 +77,7 @@ fn exits_in(network: Network) -> ByNode<Exit> {
     first,
     end,
     gate => gate.source,
-    (number, gate) => { Exit { number, target: gate.target, closes: gate.closes } },
+    (number, gate) => Exit { number, target: gate.target, closes: gate.closes },
   )
 }
 
@@ -86,7 +86,6 @@ fn closings_in(network: Network) -> List<Int> {
   claim are_closings(network.gates(), result)
 
   proof gates_by_kind(network)
-  proof links_are_valid(network)
   var closings = network.visits.map(visit => visit.closes)
   parallel.sort_by_int(edit closings, time => time)
   closings
@@ -109,14 +108,10 @@ fn nodes_downstream(network: Network) -> List<u32> {
 
   var order = List<u32>(), is_listed = List.filled(network.node_count, false)
   for link in network.material {
-    invariant every node in order { node < network.node_count }
-    invariant every node in 0..network.node_count { not is_listed[node] or has_node(order, node) }
-
     if not replace(edit is_listed[link.source], true) { order.push(link.source) }
   }
 
   for next in 0..network.node_count {
-    invariant every node in order { node < network.node_count }
     invariant every node in 0..network.node_count {
       if is_listed[node] or node < next { has_node(order, node) }
     }
@@ -134,11 +129,7 @@ fn due_times(network: Network) -> List<Int> {
 
   inputs = inputs_in(network)
   var search = Upstream { due: List.filled(network.node_count, after_all) }
-  proof links_are_valid(network)
   for at, visit in network.visits {
-    invariant search.pending.is_empty() and search.due.size == network.node_count
-    invariant every time in search.due { time <= after_all }
-    invariant every link in network.material { search.sees_to(link) }
     invariant every done in 0..at { search.is_ready_for(network.visits[done]) }
 
     search.hasten(visit.source, visit.opens)
@@ -146,7 +137,6 @@ fn due_times(network: Network) -> List<Int> {
     search.finish(inputs, proof_only(network.material))
   }
 
-  proof gates_by_kind(network)
   take search.due
 }
 
@@ -162,12 +152,9 @@ inline fn Upstream.finish(edit self, inputs: ByNode<u32>, material: ProofOnly<Li
   claim every link in material { @sees_to(link) }
 
   while not @pending.is_empty() {
-    invariant are_no_later(@due, old @due) and every link in material { @sees_to(link) }
-
     node = @pending.remove(@pending.size - 1)
     time = @due[node]
     sources = inputs.at(node)
-    prove sources == listed_at(inputs, node)
     for at, input in sources {
       invariant are_no_later(@due, old @due) and (@due[node] == time or @pending.has(node))
       invariant every link in material { link.target == node or @sees_to(link) }

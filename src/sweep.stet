@@ -5,7 +5,7 @@
 
 part proofs/sweep
 
-import ./arriving { arrives, arrives_at_once, arrives_later, arrives_on, holds_on_arrival }
+import ./arriving { arrives, arrives_later, arrives_on, holds_on_arrival }
 import ./network { Gate, Network, after_all, before_all }
 
 type GateNumber = i32
@@ -92,7 +92,6 @@ fn Sweep.new(network: Network, starts: [u32]) -> Sweep {
     entries[start] = at_start
   }
 
-  proof starts_are_timely(network.gates(), starts, entries)
   Sweep { entries, newest: List.filled(network.node_count, no_gate), starts: proof_only(starts) }
 }
 

@@ -41,16 +41,6 @@ spec fn tally(nodes: [u32], first: Int, end: Int, node: Int) -> Int {
   }
 }
 
-proof fn tally_grows(nodes: [u32], first: Int, middle: Int, end: Int, node: Int) {
-  require middle <= end
-
-  decreases max(end - middle, 0)
-
-  claim tally(nodes, first, middle, node) <= tally(nodes, first, end, node)
-
-  if middle < end { tally_grows(nodes, first, middle, end - 1, node) }
-}
-
 spec fn are_dealt(
   nodes: [u32],
   first: Int,
@@ -91,23 +81,16 @@ proof fn one_more_is_dealt(
   spec after = numbers.with_item_at(before[node], number)
   claim are_dealt(nodes, first, number + 1, bounds, next, after)
 
-  unfold are_dealt(nodes, first, number, bounds, before, numbers)
   prove every other in 0..bounds.size - 1 {
     next[other] == bounds[other] + tally(nodes, first, number + 1, other)
       and next[other] <= bounds[other + 1]
-  } by {
-    tally_grows(nodes, first, number + 1, end, other)
   }
 
   prove every other in 0..bounds.size - 1 {
     is_group(nodes, first, number + 1, other, after, bounds[other], next[other])
   } by {
-    prove is_group(nodes, first, number, other, numbers, bounds[other], before[other])
-    if other == node {
-      prove after.get(before[node]) == number
-    } else {
+    if other != node {
       prove next[other] <= before[node] or before[node] < bounds[other]
-      prove every at in bounds[other]..next[other] { after.get(at) == numbers.get(at) }
     }
   }
 }

@@ -160,13 +160,10 @@ proof fn seeds_are_timely(network: Network, seeds: [u64]) {
   claim are_timely(gates, seeds, seeds, before_all, before_all)
   claim are_opened(gates, network.material.size, before_all, before_all)
 
-  prove every gate in gates { before_all < gate.closes }
   prove every node, word in seeds {
     every bit in 0..64 {
       not has_bit(word, bit) or brings(gates, seeds, bit, node, before_all)
     }
-  } by {
-    arrives_at_once(gates, node, before_all)
   }
 }
 
@@ -213,11 +210,6 @@ proof fn settled_is_exact(flood: Flood, schedule: Schedule, due_by: Int, node: I
 
   claim is_exact(gates, flood.seeds, node, word_at(flood.words, node), flood.now)
 
-  prove every other in 0..flood.is_waiting.size {
-    if is_due(schedule, other, due_by) { not flood.is_waiting[other] }
-  }
-
-  all_have_opened(flood, schedule, due_by)
   word = word_at(flood.words, node)
   prove every bit in 0..64 {
     has_bit(word, bit) == brings(gates, flood.seeds, bit, node, flood.now)
@@ -241,10 +233,6 @@ proof fn all_have_opened(flood: Flood, schedule: Schedule, due_by: Int) {
 
   claim every number in flood.gates_opened(schedule)..gates.size {
     flood.now < gates[number].opens <= gates[number].closes
-  }
-
-  if schedule.network.visits.get(flood.visits_opened) is some(visit) {
-    prove gates[flood.gates_opened(schedule)] == visit
   }
 }
 
@@ -275,7 +263,6 @@ proof fn none_is_missed(
   claim if arrives(gates, source, node, flood.now) { has_bit(word_at(flood.words, node), bit) }
 
   (seeds, words, now) = (flood.seeds, flood.words, flood.now)
-  prove is_owed(gates, seeds, bit, source, now - 1)
   prove has_bit(word_at(words, source), bit)
 
   prove every time in before_all..=now {
@@ -294,11 +281,7 @@ proof fn none_is_missed(
     prove number < flood.gates_opened(schedule) and gate.target < words.size
     if gate.closes < now {
       arrives_later(gates, source, gate.source, min(time, gate.closes), gate.closes)
-      prove brings(gates, seeds, bit, gate.source, gate.closes)
       prove is_owed(gates, seeds, bit, gate.target, now - 1)
-    } else {
-      prove flood.sees_to(gate.source, gate.target)
-      prove if is_due(schedule, gate.target, due_by) { is_due(schedule, gate.source, due_by) }
     }
   }
 
@@ -330,7 +313,6 @@ proof fn settled_is_past(flood: Flood, schedule: Schedule, at: Int) {
       }
     }
   } by {
-    prove is_due(schedule, gate.source, now) and flood.sees_to(gate.source, gate.target)
     prove flood.is_waiting.get(gate.source) != true
     settled_is_exact(flood, schedule, now, gate.source)
   }
@@ -346,7 +328,6 @@ proof fn waiting_is_right(flood: Flood, schedule: Schedule, count: Size, time: I
 
   (gates, seeds, now) = (schedule.network.gates(), flood.seeds, flood.now)
   unfold flood.is_past(schedule, count)
-  prove every gate in gates { gate.closes <= now or time <= gate.closes }
   prove every node, word in flood.words {
     every bit in 0..64 {
       if has_bit(word, bit) {
@@ -357,6 +338,5 @@ proof fn waiting_is_right(flood: Flood, schedule: Schedule, count: Size, time: I
     }
   } by {
     brings_later(gates, seeds, bit, node, now, time)
-    prove if is_owed(gates, seeds, bit, node, time - 1) { is_owed(gates, seeds, bit, node, now) }
   }
 }

@@ -160,12 +160,9 @@ proof fn late_gates_are_dropped(before: Network, after: Network, deadline: Int) 
     arrives(kept, source, target, deadline) == arrives(gates, source, target, deadline)
   } by {
     still_arrives(gates, kept, source, target, deadline)
-    still_arrives(kept, gates, source, target, deadline)
   }
 
-  prove every number, gate in kept { gate == gates[number] }
   if kept.size < gates.size { prove gates[kept.size] == before.visits[after.visits.size] }
-  prove every number, gate in gates { deadline < gate.opens or kept.get(number) == gate }
 }
 
 spec fn is_built(

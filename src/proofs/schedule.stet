@@ -89,17 +89,6 @@ spec fn are_no_later(times: [Int], others: [Int]) -> Bool {
   times.size == others.size and every node, time in times { time <= others[node] }
 }
 
-proof fn links_are_valid(network: Network) {
-  require network.is_sorted()
-  claim every link in network.material {
-    link.source < network.node_count and link.target < network.node_count
-  }
-
-  claim every visit in network.visits { visit.has_valid_times() }
-
-  gates_by_kind(network)
-}
-
 spec fn has_node(order: [u32], node: Int) -> Bool {
   any other in order { other == node }
 }

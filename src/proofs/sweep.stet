@@ -102,19 +102,6 @@ proof fn any_arrives_later(gates: [Gate], starts: [u32], node: Int, time: Int, l
   }
 }
 
-proof fn starts_are_timely(gates: [Gate], starts: [u32], entries: [Entry]) {
-  require are_started(entries, starts, starts.size)
-  claim are_timely(gates, starts, entries, before_all)
-
-  prove every node, entry in entries {
-    not any_arrives(gates, starts, node, before_all - 1)
-      and (entry == unreached or any_arrives(gates, starts, node, before_all))
-  } by {
-    arrives_at_once(gates, node, before_all)
-    any_arrives_later(gates, starts, node, before_all - 1, before_all)
-  }
-}
-
 proof fn passing_is_timely(sweep: Sweep, network: Network, number: GateNumber) {
   spec gates = network.gates()
 
@@ -137,7 +124,6 @@ proof fn passing_is_timely(sweep: Sweep, network: Network, number: GateNumber) {
   }
 
   any_arrives_later(gates, sweep.starts, gate.source, sweep.entries[gate.source].time, sweep.now)
-  prove any_arrives(gates, sweep.starts, gate.target, sweep.now)
 }
 
 // Once no node is pending, no more can be reached until the next gate opens.
@@ -169,7 +155,6 @@ proof fn none_is_missed(sweep: Sweep, network: Network, until: Int, start: u32, 
   claim if arrives(gates, start, node, until) { is_reached(sweep.entries, node) }
 
   (entries, now) = (sweep.entries, sweep.now)
-  prove is_reached(entries, start)
 
   prove every time in before_all..=until {
     every number, gate in gates {
@@ -180,12 +165,10 @@ proof fn none_is_missed(sweep: Sweep, network: Network, until: Int, start: u32, 
       }
     }
   } by {
-    arrives_on(gates, start, gate, time)
     prove number < sweep.older.size and gate.opens <= gate.closes and gate.target < entries.size
     if gate.closes < now {
       arrives_later(gates, start, gate.source, min(time, gate.closes), gate.closes)
       arrives_on(gates, start, gate, now - 1)
-      prove any_arrives(gates, sweep.starts, gate.target, now - 1)
     }
   }
 
@@ -228,11 +211,6 @@ proof fn entries_are_earliest(sweep: Sweep, network: Network) {
   } by {
     prove (any start in starts { arrives(gates, start, node, time) })
       == any_arrives(gates, starts, node, time)
-    any_arrives_later(gates, starts, node, time, after_all)
-    if entry.time <= time {
-      any_arrives_later(gates, starts, node, entry.time, time)
-    } else {
-      any_arrives_later(gates, starts, node, time, entry.time - 1)
-    }
+    if time < entry.time { any_arrives_later(gates, starts, node, time, entry.time - 1) }
   }
 }
