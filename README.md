@@ -152,9 +152,9 @@ bench/crowds.stet makes up plants where each of 500 suspects gets to nearly ever
 |-|-|-:|
 | `mixes 5000000`, `mixes_back 5000000` | Each batch is mixed from 2 to 8 recent lots. | 3, 4 |
 | `rooms 2000000`, `rooms_back 1000000` | The lots all stay together in 60 rooms. | 2, 1 |
-| `tangle 5000000` | Each batch is mixed from 2 to 8 of all the lots, earlier or later. One is pressed before the suspects come. | 195 |
+| `tangle 5000000` | Each batch is mixed from 2 to 8 of all the lots, earlier or later. One is pressed before the suspects come. | 210 |
 
-**That tangle of 10 million records is the slowest shape known, at over three minutes.** Suspects that come at different times wait for each other until some use of equipment ends, and then only go as far as the lots that have been in equipment, or whose material has. Where that's most of the plant, grading follows each link once for each suspect, so more links would take longer still. It doesn't need loops. Those mixes take about 50 seconds if the last batch was in equipment before the suspects came, and mixes of any earlier lots take 170 if every batch was. The rooms take 12 if each stay lasts a year, and 31 if each lot also goes through a press.
+**That tangle of 10 million records is the slowest shape known, at three and a half minutes.** Suspects that come at different times wait for each other until some use of equipment ends, and then only go as far as the lots that have been in equipment, or whose material has. Where that's most of the plant, grading follows each link once for each suspect, so more links would take longer still. It doesn't need loops. Those mixes take about 50 seconds if the last batch was in equipment before the suspects came, and mixes of any earlier lots take 170 if every batch was. The rooms take 12 if each stay lasts a year, and 31 if each lot also goes through a press.
 
 - Threads look up names, arrange the history, pass the masks and fill the lists. `STET_CORES` sets how many there are.
 - Records are filed about 70,000 at a time, so now and then a call that adds one takes a few milliseconds, or longer if the table of names has to grow.
