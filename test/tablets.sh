@@ -14,3 +14,8 @@ for uses in 5 1000000; do
     diff "$work/1.txt" "$work/$threads.txt"
   done
 done
+
+"$work/tablets" 1700000 5 > "$work/full.txt"
+for line in '2500 material' '40482 carryover' '1640968 out_of_order' 'digest f689f863ced5ae15'; do
+  grep -qx "$line" "$work/full.txt"
+done

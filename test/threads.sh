@@ -11,3 +11,5 @@ for threads in 1 2 3 8; do
   grep -q '^digest ' "$work/$threads.txt"
   diff "$work/1.txt" "$work/$threads.txt"
 done
+
+"$work/bench" 5000000 | grep -qx 'digest f87c8dc72da00ed6'

@@ -1,4 +1,5 @@
 import lottrace { Ancestry, Gap, Grade, History, Ingredient, Records, UnknownLots }
+import ./shorthand { received }
 
 fn three_batches() -> History {
   var records = Records.new()
@@ -35,6 +36,15 @@ test "a gap behind even one failure is reported" {
 test "a failure that no record mentions is refused" {
   history = three_batches()
   expect Ancestry.of(history, ["a", "z"]) fails UnknownLots { names: ["z"] }
+}
+
+test "an ingredient can be a failure itself, and at least 0 lists those that are in none" {
+  var records = received("I J U")
+  records.mix(["I", "J"], "F")
+  history = History.of(records)
+  ancestry = Ancestry.of(history, ["F", "I"], down_to: each(Grade.all))
+  expect summary(ancestry.common_ingredients(at_least: 0)) == "I in F I, J in F, U in "
+  expect summary(ancestry.common_ingredients(at_least: 2)) == "I in F I"
 }
 
 fn shared_machines() -> History {

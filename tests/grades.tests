@@ -103,6 +103,30 @@ test "a chain only gets past a cleaning by a use that goes on through it" {
   expect story(Grades.of(found).chain_to("B")) == "S shared oven with A, A shared oven with B"
 }
 
+test "a cleaning while two lots are both inside doesn't come between them" {
+  var records = received("S B")
+  records.finish("B")
+  run(edit records, "oven", [("B", 0, 30), ("S", 20, 40)])
+  records.clean("oven", at(25))
+  history = History.of(records)
+  expect summary(history) == "S/B@20/"
+
+  found = Trace.of(history, ["S"])
+  expect story(found.chain_to("B")) == "S shared oven with B"
+  expect story(Grades.of(found).chain_to("B")) == "S shared oven with B"
+}
+
+test "the order of the suspects picks a trace's chain, but not a grade's" {
+  suspects = each(["S", "T"], ["T", "S"])
+  var records = received("S T")
+  records.mix(["T", "S"], "B")
+  records.finish("B")
+  history = History.of(records)
+  found = Trace.of(history, suspects)
+  expect story(found.chain_to("B")) == "{suspects[0]} was mixed into B"
+  expect story(Grades.of(found).chain_to("B")) == "S was mixed into B"
+}
+
 test "lots that are unverified or unknown have no grade, and nor has any without suspects" {
   var records = received("S")
   records.mix(["gap"], "A")

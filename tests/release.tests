@@ -1,4 +1,4 @@
-import lottrace { Grades, History, Records, Trace }
+import lottrace { EndsBeforeStart, Gap, Grades, History, Records, Trace }
 import ./shorthand { at, received, run }
 
 // For the suspect S, M is material, A is carryover, B is out of order and C is clear.
@@ -105,4 +105,60 @@ test "a failed portion only holds back the others if its blend is a suspect too"
   expect Trace.of(history, ["F"]).verdict("B") == :clear
   found = Trace.of(history, ["F", "C"])
   expect Grades.of(found).grade("B") == :material
+}
+
+// S and B are received, and B is finished.
+fn two_lots() -> Records {
+  var records = received("S B")
+  records.finish("B")
+  records
+}
+
+// What B is for the suspect S: its verdict, or its grade and any time if it's flagged.
+fn standing(take records: Records) -> Text {
+  history = History.of(records)
+  found = Trace.of(history, ["S"])
+  grades = Grades.of(found)
+  grade = grades.grade("B") else return "{found.verdict("B")}"
+  if grades.exposed_from("B") is some(time) { "{grade} from {time.seconds()}" } else { "{grade}" }
+}
+
+test "a machine that's spelled in two ways carries nothing, and leaves no gap" {
+  (spelling, expected, listed) = each(("Mixer", "clear", "B"), ("mixer", "carryover from 20", ""))
+  var records = two_lots()
+  run(edit records, spelling, [("S", 0, 10)])
+  run(edit records, "mixer", [("B", 20, 30)])
+  expect standing(records) == expected and put_forward(records) == listed
+  expect History.of(records).gaps().is_empty()
+}
+
+test "a batch's other spelling is a flagged gap, which doesn't hold the batch back" {
+  var records = two_lots()
+  records.rework_into("S", "b")
+  expect standing(records) == "clear" and put_forward(records) == "B"
+
+  history = History.of(records)
+  found = Trace.of(history, ["S"])
+  expect found.verdict("b") == :flagged and Grades.of(found).grade("b") == :material
+  expect history.gaps() == [Gap { lot: "b", reason: :no_record }]
+}
+
+test "a refused use holds nothing back until it's entered again" {
+  var records = two_lots()
+  expect run(edit records, "mixer", [("S", 23, 1)]) fails EndsBeforeStart { .. }
+  run(edit records, "mixer", [("B", 26, 30)])
+  expect standing(records) == "clear" and put_forward(records) == "B"
+
+  run(edit records, "mixer", [("S", 23, 25)])
+  expect standing(records) == "carryover from 26" and put_forward(records) == ""
+}
+
+test "a slow clock can turn a carryover into a batch that's put forward" {
+  (lag, expected, listed) = each((0, "carryover from 100", ""), (60, "out_of_order", "B"))
+  var records = two_lots()
+  records.receive("A")
+  records.split("A", ["P"])
+  run(edit records, "dryer", [("S", 40, 50), ("A", 60, 70)])
+  run(edit records, "press", [("P", 80 - lag, 90 - lag), ("B", 100 - lag, 110 - lag)])
+  expect standing(records) == expected and put_forward(records) == listed
 }
