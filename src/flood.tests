@@ -1,20 +1,7 @@
 import random
-import ./links { by_equipment, by_mixing }
-import ./reach { Arrival }
+import ./links { by_equipment }
+import ./sample_networks { link, oven }
 import ./sweep { earliest_entries }
-
-fn visit(lot: u32, opens: Int, closes: Int) -> Gate {
-  Gate { source: lot, target: 5, cause: by_equipment, opens, closes }
-}
-
-// Lots 0 to 3 visit the campaign 5, and lot 4 is mixed from lot 0.
-fn oven() -> Network {
-  Network {
-    node_count: 6,
-    material: [Arrival { source: 0, target: 4, cause: by_mixing }],
-    visits: [visit(0, 0, 100), visit(1, 10, 20), visit(2, 30, 50), visit(3, 50, 70)],
-  }
-}
 
 test "each start has its own bit, which stops at the deadline" {
   network = oven()
@@ -32,11 +19,7 @@ const campaign_count = 3
 
 fn drawn_network(edit rng: random.Rng) -> Network {
   material = List.filled_by(rng.below(16), _ => {
-    Arrival {
-      source: u32(rng.below(lot_count)),
-      target: u32(rng.below(lot_count)),
-      cause: by_mixing,
-    }
+    link(u32(rng.below(lot_count)), u32(rng.below(lot_count)))
   })
 
   visits = List.filled_by(rng.below(16), _ => {

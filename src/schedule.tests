@@ -1,10 +1,4 @@
-import ./links { by_equipment, by_mixing }
-
-fn link(source: u32, target: u32) -> Arrival { Arrival { source, target, cause: by_mixing } }
-
-fn visit(lot: u32, opens: Int, closes: Int) -> Gate {
-  Gate { source: lot, target: 5, cause: by_equipment, opens, closes }
-}
+import ./sample_networks { link, visit }
 
 // Lot 4 feeds a loop of 3 and 2, which feeds 1 and then 0. Lots 3 and 1 visit the campaign 5.
 fn line() -> Network {

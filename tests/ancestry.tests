@@ -1,9 +1,8 @@
-import lottrace { Ancestry, Gap, Grade, History, Ingredient, Records, UnknownLots }
-import ./shorthand { received }
+import lottrace { Ancestry, Gap, Grade, History, Ingredient, UnknownLots }
+import ./shorthand { received, run }
 
 fn three_batches() -> History {
-  var records = Records.new()
-  for lot in ["dye", "starch", "drug", "unused"] { records.receive(lot) }
+  var records = received("dye starch drug unused")
   records.split("drug", ["left", "right"])
   records.mix(["left", "right", "dye", "mystery"], "a")
   records.mix(["left", "starch", "mystery"], "b")
@@ -48,21 +47,12 @@ test "an ingredient can be a failure itself, and at least 0 lists those that are
 }
 
 fn shared_machines() -> History {
-  var records = Records.new()
-  for lot in ["I", "J", "K", "L"] { records.receive(lot) }
+  var records = received("I J K L")
   records.mix(["I", "J"], "F")
   records.mix(["I", "K"], "G")
   records.mix(["L"], "H")
-  for (equipment, lot, start, end) in [
-    ("mixer", "W", 0, 5),
-    ("mixer", "F", 10, 15),
-    ("mixer", "G", 20, 30),
-    ("dryer", "H", 40, 50),
-    ("dryer", "F", 60, 70),
-  ] {
-    records.use_equipment(equipment, lot, Moment.from_seconds(start), Moment.from_seconds(end))
-  }
-
+  run(edit records, "mixer", [("W", 0, 5), ("F", 10, 15), ("G", 20, 30)])
+  run(edit records, "dryer", [("H", 40, 50), ("F", 60, 70)])
   History.of(records)
 }
 

@@ -1,11 +1,8 @@
 import lottrace { Chains, EndsBeforeStart, Grades, History, Records, Step, Trace, UnknownLots }
 import ./shorthand { at, received, run }
 
-fn hour(n: Int) -> Moment { Moment.epoch() + 1h * n }
-
 fn tablets() -> Records {
-  var records = Records.new()
-  for lot in ["starch", "drug", "dye"] { records.receive(lot) }
+  var records = received("starch drug dye")
   records.mix(["starch", "drug"], "blend")
   records.split("blend", ["left", "right"])
   records.mix(["left", "dye"], "coated")
@@ -33,26 +30,21 @@ test "rework can carry a suspect around a loop" {
 
 test "equipment carries a suspect forward until it's cleaned" {
   var records = Records.new()
-  for n, lot in ["before", "bad", "next", "later", "after"] {
-    records.use_equipment("press", lot, hour(3 * n), hour(3 * n + 1))
-  }
-
-  records.clean("press", hour(11))
-  records.clean("dryer", hour(5))
+  run(edit records, "press", [("before", 0, 1), ("bad", 3, 4), ("next", 6, 7), ("later", 9, 10)])
+  run(edit records, "press", [("after", 12, 13)])
+  records.clean("press", at(11))
+  records.clean("dryer", at(5))
   history = History.of(records)
   found = Trace.of(history, ["bad"])
   for lot in ["next", "later"] { expect found.suspects_in(lot) == ["bad"] }
   for lot in ["before", "after"] { expect found.suspects_in(lot).is_empty() }
 }
 
-// This is an open question in NOTES.md.
 test "a lot that meets a suspect later also flags what followed it earlier" {
   var records = Records.new()
-  for n, lot in ["returning", "early", "bad", "returning"] {
-    records.use_equipment("press", lot, hour(3 * n), hour(3 * n + 1))
-  }
-
-  records.clean("press", hour(5))
+  run(edit records, "press", [("returning", 0, 1), ("early", 3, 4)])
+  run(edit records, "press", [("bad", 6, 7), ("returning", 9, 10)])
+  records.clean("press", at(5))
   history = History.of(records)
   chain = try Trace.of(history, ["bad"]).chain_to("early")
   expect chain.map(step => step.source) == ["bad", "returning"]
@@ -60,7 +52,7 @@ test "a lot that meets a suspect later also flags what followed it earlier" {
 
 test "a use that ends before it starts is refused, and records nothing" {
   var records = Records.new()
-  expect records.use_equipment("press", "a", hour(2), hour(1)) fails EndsBeforeStart {
+  expect records.use_equipment("press", "a", at(2), at(1)) fails EndsBeforeStart {
     equipment: "press",
     lot: "a",
   }
@@ -85,9 +77,8 @@ fn sentences(chain: [Step]) -> List<Text> { chain.map(step => "{step}") }
 
 test "a chain names the record behind each step" {
   var records = tablets()
-  records.use_equipment("dryer", "drug", hour(1), hour(2))
-  records.use_equipment("press", "recoated", hour(1), hour(2))
-  records.use_equipment("press", "other", hour(3), hour(4))
+  run(edit records, "dryer", [("drug", 1, 2)])
+  run(edit records, "press", [("recoated", 1, 2), ("other", 3, 4)])
   history = History.of(records)
   expect sentences(try Trace.of(history, ["starch"]).chain_to("other")) == [
     "starch was mixed into blend",
@@ -150,11 +141,8 @@ test "each finished batch is flagged, unverified or clear" {
 
 test "doubt passes through equipment until a cleaning, even with no suspects" {
   var records = tablets()
-  for n, lot in ["mystery", "right", "left"] {
-    records.use_equipment("press", lot, hour(3 * n), hour(3 * n + 1))
-  }
-
-  records.clean("press", hour(5))
+  run(edit records, "press", [("mystery", 0, 1), ("right", 3, 4), ("left", 6, 7)])
+  records.clean("press", at(5))
   history = History.of(records)
   expect Trace.of(history, []).lots(:unverified) == ["right", "mystery"]
 }
