@@ -5,7 +5,7 @@
 
 import lottrace { Ancestry, Grade, Grades, History, Records, Trace }
 import random
-import ./crowding { add_booth, add_mixes, add_rooms, add_tangle, lot, minute, visitor }
+import ../plants/crowded { add_booth, add_mixes, add_rooms, add_tangle, lot, minute, visitor }
 
 const suspect_count = 500
 const failure_count = 300

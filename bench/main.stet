@@ -5,7 +5,7 @@
 
 import lottrace { Ancestry, History, Trace }
 import xxh { Xxh64 }
-import ./factory { Contents, Factory, lot_name, suspect_count, watched }
+import ../plants/factory { Contents, Factory, lot_name, suspect_count, watched }
 
 // Each batch takes about five records, in each of 50 rounds.
 const records_per_batch_in_round = 250

@@ -7,7 +7,7 @@
 import lottrace { Ancestry, History, Records, Trace, Verdict }
 import random
 import xxh { Xxh64 }
-import ./plant { Plant, lot_name }
+import ../plants/plant { Plant, lot_name }
 
 const recall_count = 5
 const suspect_count = 500

@@ -4,7 +4,7 @@
 
 import lottrace { Ancestry, Grades, History, Records, Trace }
 import random { Rng }
-import ../bench/crowding { add_booth, add_mixes, add_rooms, lot, minute, visitor }
+import ../plants/crowded { add_booth, add_mixes, add_rooms, lot, minute, visitor }
 
 const lot_count = 100_000
 const start_count = 64

@@ -5,11 +5,11 @@ set -e
 
 work=$(mktemp -d)
 trap 'rm -r "$work"' EXIT
-stet build bench/tangles.stet -o "$work/tangles"
+stet build test/helpers/against_reference.stet -o "$work/check"
 
 for seed in 1 2; do
   for threads in 1 2 3 8; do
-    STET_CORES=$threads "$work/tangles" $seed > "$work/$threads.txt"
+    STET_CORES=$threads "$work/check" $seed > "$work/$threads.txt"
     grep -q '^digest ' "$work/$threads.txt"
     diff "$work/1.txt" "$work/$threads.txt"
   done

@@ -8,8 +8,8 @@ import graph { Graph }
 import lottrace { Ancestry, Grade, Grades, History, Records, Step, SuspectGrade, Trace, Verdict }
 import random
 import xxh { Xxh64 }
-import ../src/spelling { hash_of }
-import ./plant { Entry }
+import ../../src/spelling { hash_of }
+import ../../plants/plant { Entry }
 import ./reference { Link, Reference, before_any_record }
 
 const lot_count = 100_000
@@ -26,7 +26,7 @@ fn check(is_right: Bool, question: Str, subject: Str = "") {
 
 fn main() -> u8 {
   seed = Env.args().first()?.to_u64() else {
-    Log.line("usage: tangles SEED")
+    Log.line("usage: against_reference SEED")
     return 2
   }
 
