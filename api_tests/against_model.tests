@@ -1,27 +1,14 @@
 import lottrace { Ancestry, Chains, Grade, Grades, History, Records, Step, Trace, Verdict }
 import random
+import ../plants/entry { Entry, Use }
 import ../src/twins { twins }
-import ./model { Entry, Link, Model, Stay }
+import ./model { Link, Model }
 import ./plain { Plain }
+import ./shorthand { at }
 
 fn history_of(entries: [Entry]) -> History {
   var records = Records.new()
-  for entry in entries {
-    match entry {
-      :receive(lot) => records.receive(lot)
-      :mix(inputs, batch) => records.mix(inputs, batch)
-      :split(source, portions) => records.split(source, portions)
-      :rework_as(source, lot) => records.rework_as(source, lot)
-      :rework_into(source, batch) => records.rework_into(source, batch)
-      :use(stay) => {
-        (start, end) = (Moment.from_seconds(stay.start), Moment.from_seconds(stay.end))
-        records.use_equipment(stay.equipment, stay.lot, start, end)
-      }
-      :clean(equipment, time) => records.clean(equipment, Moment.from_seconds(time))
-      :finish(batch) => records.finish(batch)
-    }
-  }
-
+  for entry in entries { entry.add_to(edit records) }
   History.of(records)
 }
 
@@ -46,13 +33,13 @@ fn expect_chain(model: Model, distances: Map<Text, Int>, lot: Str, chain: List<S
 fn expect_any_chain(model: Model, distances: Map<Text, Int>, lot: Str, chain: List<Step>?) {
   expect (chain is not none) == distances.has(lot)
   steps = chain else return
-  var at: Text = lot
+  var reached: Text = lot
   for step in reverse steps {
-    expect step.target == at and model.links.has(link_of(step))
-    at = step.source
+    expect step.target == reached and model.links.has(link_of(step))
+    reached = step.source
   }
 
-  expect distances.get(at) == 0
+  expect distances.get(reached) == 0
 }
 
 fn expect_same_trace(model: Model, history: History, suspects: [Text]) {
@@ -203,14 +190,14 @@ fn random_entry(edit rng: random.Rng, lot_count: Int) -> Entry {
 fn entry_among(edit rng: random.Rng, names: [Text], machines: [Text]) -> Entry {
   lots = List.filled_by(2 + rng.below(4), _ => names[rng.below(names.size)])
   equipment = machines[rng.below(machines.size)]
-  time = rng.below(2 * names.size)
+  time = at(rng.below(2 * names.size))
   match rng.below(14) {
     0..=2 => :receive(lots[0])
     3..=4 => :mix(lots[2..], lots[0])
     5 => :split(lots[0], lots[2..])
     6 => :rework_as(lots[0], lots[1])
     7 => :rework_into(lots[0], lots[1])
-    8..=10 => :use(Stay { equipment, lot: lots[0], start: time, end: time + rng.below(4) })
+    8..=10 => :use(Use { equipment, lot: lots[0], start: time, end: time + 1s * rng.below(4) })
     11..=12 => :clean(equipment, time)
     else => :finish(lots[0])
   }
@@ -234,11 +221,11 @@ fn busy_entries(edit rng: random.Rng) -> List<Entry> {
   longest = rng.between(1, 15)
   List<Entry>.filled_by(36, _ => {
     (lot, equipment) = ("lot{rng.below(busy_lot_count)}", "press{rng.below(3)}")
-    start = rng.between(-15, 15)
+    start = at(rng.between(-15, 15))
     match rng.below(10) {
       0 => :mix(["lot{rng.below(busy_lot_count)}"], lot)
       1..=3 => :clean(equipment, start)
-      else => :use(Stay { equipment, lot, start, end: start + rng.below(longest) })
+      else => :use(Use { equipment, lot, start, end: start + 1s * rng.below(longest) })
     }
   })
 }

@@ -1,16 +1,6 @@
 // A slow, plain reading of the spec, which calls nothing of the package's.
 
-pub type Entry =
-  | receive(Text)
-  | mix(List<Text>, Text)
-  | split(Text, List<Text>)
-  | rework_as(Text, Text)
-  | rework_into(Text, Text)
-  | use(Stay)
-  | clean(Text, Int)
-  | finish(Text)
-
-pub data Stay { equipment: Text, lot: Text, start: Int, end: Int }
+import ../plants/entry { Entry, Use }
 
 // `via` is "mixing", "splitting", "rework" or the name of some equipment.
 pub data Link { source: Text, target: Text, via: Text }
@@ -21,7 +11,7 @@ pub data Model {
   finished: Set<Text> = Set(),
   recipes: List<(List<Text>, Text)> = [],
   links: List<Link> = [],
-  pairs: List<(Stay, Stay)> = [],  // The two uses of each step through equipment.
+  pairs: List<(Use, Use)> = [],  // The two uses of each step through equipment.
 }
 
 pub fn Model.of(entries: [Entry]) -> Model {
@@ -39,12 +29,12 @@ pub fn Model.of(entries: [Entry]) -> Model {
         model.lots.extend([source, target])
         model.links.push(Link { source, target, via: "rework" })
       }
-      :use(stay) => {
-        model.lots.add(stay.lot)
+      :use(use) => {
+        model.lots.add(use.lot)
         for other in entries {
-          if other is :use(later) and leaves_residue(entries, stay, later) {
-            model.links.push(Link { source: stay.lot, target: later.lot, via: stay.equipment })
-            model.pairs.push((stay, later))
+          if other is :use(later) and leaves_residue(entries, use, later) {
+            model.links.push(Link { source: use.lot, target: later.lot, via: use.equipment })
+            model.pairs.push((use, later))
           }
         }
       }
@@ -68,7 +58,7 @@ fn Model.make(edit self, inputs: [Text], outputs: [Text], via: Str) {
   }
 }
 
-fn leaves_residue(entries: [Entry], first: Stay, second: Stay) -> Bool {
+fn leaves_residue(entries: [Entry], first: Use, second: Use) -> Bool {
   if first.equipment != second.equipment or second.end < first.start { return false }
   not entries.any(entry => {
     entry is :clean(equipment, time)
@@ -103,9 +93,10 @@ pub fn Link.is_material(self) -> Bool { @via is "mixing" | "splitting" | "rework
 const before_any_record = Int.min_value()
 
 // When the receiver is exposed from, if the step is possible for a giver that's exposed at `time`.
-fn time_after(giver: Stay, receiver: Stay, time: Int) -> Int? {
-  if time > giver.end or time > receiver.end { return none }
-  max(time, max(giver.start, receiver.start))
+// Times of exposure are in seconds.
+fn time_after(giver: Use, receiver: Use, time: Int) -> Int? {
+  if time > giver.end.seconds() or time > receiver.end.seconds() { return none }
+  max(time, max(giver.start, receiver.start).seconds())
 }
 
 // Each lot that a possible chain leads to, with every time that one exposes it from.

@@ -2,32 +2,33 @@
 // judge: which chain a lot gets when several are equally short, and how many levels there are.
 
 import graph { Graph }
-import ./model { Entry, Link, Model, Stay }
+import ../plants/entry { Entry, Use }
+import ./model { Link, Model }
 
 // The links are in order of preference: those of material as they were recorded, and then those of
 // each piece of equipment, in the order that the equipment was first mentioned.
 pub type Plain { lots: Set<Text>, links: List<Link> }
 
 pub fn Plain.of(entries: [Entry]) -> Plain {
-  var stays = Map<Text, List<Stay>>()
+  var logs = Map<Text, List<Use>>()
   for entry in entries {
-    if entry is :use(stay) { stays.get_or_insert(stay.equipment, []).push(stay) }
-    if entry is :clean(equipment, _) and not stays.has(equipment) { stays[equipment] = [] }
+    if entry is :use(use) { logs.get_or_insert(use.equipment, []).push(use) }
+    if entry is :clean(equipment, _) and not logs.has(equipment) { logs[equipment] = [] }
   }
 
   var links = Model.of(entries.filter(entry => entry is not :use(_))).links
-  for _, uses in stays {
-    links.append(carryovers(entries, uses.sorted_by(use => use.start)))
+  for _, uses in logs {
+    links.append(residues(entries, uses.sorted_by(use => use.start)))
   }
 
   Plain { lots: Model.of(entries).lots, links }
 }
 
 // Each use is linked with the earlier one that ended last.
-fn carryovers(entries: [Entry], uses: [Stay]) -> List<Link> {
+fn residues(entries: [Entry], uses: [Use]) -> List<Link> {
   var links = List<Link>()
   for at, use in uses {
-    earlier = uses[..at].min_by(other => -other.end) else continue
+    earlier = uses[..at].min_by(other => -other.end.seconds()) else continue
     via = use.equipment
     is_cleaned = entries.any(entry => {
       entry is :clean(equipment, time) and equipment == via and earlier.end < time < use.start

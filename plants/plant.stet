@@ -1,31 +1,8 @@
 // Makes up the history of a large plant, a page of records at a time, as a caller would read them
 // from a file. Each batch takes about eight records, and adds about four lots.
 
-import lottrace { Records }
 import random
-
-pub type Entry =
-  | receive(Text)
-  | mix(List<Text>, Text)
-  | split(Text, List<Text>)
-  | rework_as(Text, Text)
-  | rework_into(Text, Text)
-  | use(Text, Text, Moment, Moment)
-  | clean(Text, Moment)
-  | finish(Text)
-
-pub fn Entry.add_to(self, edit records: Records) {
-  match self {
-    :receive(lot) => records.receive(lot)
-    :mix(inputs, batch) => records.mix(inputs, batch)
-    :split(source, portions) => records.split(source, portions)
-    :rework_as(source, lot) => records.rework_as(source, lot)
-    :rework_into(source, batch) => records.rework_into(source, batch)
-    :use(machine, lot, start, end) => records.use_equipment(machine, lot, start, end)
-    :clean(machine, time) => records.clean(machine, time)
-    :finish(batch) => records.finish(batch)
-  }
-}
+import ./entry { Entry, Use }
 
 const machine_count = 1000
 const batches_per_page = 500
@@ -139,7 +116,7 @@ fn Plant.run_machines(edit self, batch: Int) {
     start = max(time, @free_at[machine])
     time = start + 1m * @rng.between(10, 60)
     @free_at[machine] = time + 10m
-    @page.push(:use(name, lot_name(batch), start, time))
+    @page.push(:use(Use { equipment: name, lot: lot_name(batch), start, end: time }))
     if @rng.chance(0.9) { @page.push(:clean(name, time + 5m)) }
   }
 }

@@ -9,7 +9,7 @@ import lottrace { Ancestry, Grade, Grades, History, Records, Step, SuspectGrade,
 import random
 import xxh { Xxh64 }
 import ../../src/spelling { hash_of }
-import ../../plants/plant { Entry }
+import ../../plants/entry { Entry, Use }
 import ./reference { Link, Reference, before_any_record }
 
 const lot_count = 100_000
@@ -102,7 +102,7 @@ fn tangled_entries(edit rng: random.Rng) -> List<Entry> {
     // The times are coarse, so many of them tie.
     (machine, start) = (odd_name(rng.below(machine_count)), Moment.from_seconds(at / 2000))
     if rng.chance(0.2) {
-      entries.push(:use(machine, lot, start, start + 1s * rng.below(2)))
+      entries.push(:use(Use { equipment: machine, lot, start, end: start + 1s * rng.below(2) }))
     }
 
     if rng.chance(0.3) { entries.push(:clean(machine, start + 1s * rng.below(3))) }

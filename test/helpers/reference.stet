@@ -2,12 +2,12 @@
 // package's.
 
 import graph { Graph }
-import ../../plants/plant { Entry }
+import ../../plants/entry { Entry }
 
 // `via` is "mixing", "splitting", "rework" or the name of some equipment.
 pub data Link { source: Int, target: Int, via: Text }
 
-data Stay { lot: Int, start: Moment, end: Moment }
+data NumberedUse { lot: Int, start: Moment, end: Moment }
 
 data Recipe { inputs: List<Int>, lot: Int }
 
@@ -33,7 +33,7 @@ pub type Reference {
 
 pub fn Reference.of(entries: [Entry]) -> Reference {
   var reference = Reference {}
-  var stays = Map<Text, List<Stay>>(), cleanings = Map<Text, List<Moment>>()
+  var uses = Map<Text, List<NumberedUse>>(), cleanings = Map<Text, List<Moment>>()
   for entry in entries {
     match entry {
       :receive(lot) => reference.received.add(reference.number(lot))
@@ -42,14 +42,15 @@ pub fn Reference.of(entries: [Entry]) -> Reference {
       :split(source, portions) => reference.transfer([source], portions, "splitting")
       :rework_as(source, lot) => reference.transfer([source], [lot], "rework")
       :rework_into(source, lot) => reference.transfer([source], [lot], "rework", is_origin: false)
-      :use(machine, lot, start, end) => {
-        stays.get_or_insert(machine, []).push(Stay { lot: reference.number(lot), start, end })
+      :use(use) => {
+        numbered = NumberedUse { lot: reference.number(use.lot), start: use.start, end: use.end }
+        uses.get_or_insert(use.equipment, []).push(numbered)
       }
       :clean(machine, time) => cleanings.get_or_insert(machine, []).push(time)
     }
   }
 
-  for machine, log in stays {
+  for machine, log in uses {
     reference.share(machine, log, cleanings.get_or_insert(machine, []))
   }
 
@@ -77,9 +78,9 @@ fn Reference.transfer(
   }
 }
 
-fn Reference.share(edit self, machine: Str, stays: [Stay], cleanings: [Moment]) {
-  for first in stays {
-    for second in stays {
+fn Reference.share(edit self, machine: Str, uses: [NumberedUse], cleanings: [Moment]) {
+  for first in uses {
+    for second in uses {
       if second.end < first.start or cleanings.any(time => first.end < time < second.start) {
         continue
       }
