@@ -11,7 +11,7 @@ done
 printed=$(mktemp)
 trap 'rm "$printed"' EXIT
 sed 's|^import lottrace|import factory/lottrace|' $caller |
-  test/helpers/release_caller.sh > "$printed"
+  test_helpers/release_caller.sh > "$printed"
 diff - "$printed" <<'END'
 true 7 3
 [gap has no record of being received or made] [gap was reworked into C]

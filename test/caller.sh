@@ -5,7 +5,7 @@ set -e
 printed=$(mktemp)
 trap 'rm "$printed"' EXIT
 sed -n '/^```stet$/,$p' README.md | sed '1d; /^```$/,$d' |
-  test/helpers/release_caller.sh > "$printed"
+  test_helpers/release_caller.sh > "$printed"
 diff - "$printed" <<'END'
 ["tablets-A"]
 ["tablets-B"]

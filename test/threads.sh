@@ -1,15 +1,11 @@
 #!/bin/sh
-# Ordinary tests run parallel loops in order, so only a built program shows that threads agree.
+# Traces a deep history on several numbers of threads. Each run checks every verdict.
 set -e
+. test_helpers/programs.sh
+build bench/main.stet
 
-work=$(mktemp -d)
-trap 'rm -r "$work"' EXIT
-stet build bench/main.stet -o "$work/bench"
+same_on_any_threads 3000000
+printed 'digest .*'
 
-for threads in 1 2 3 8; do
-  STET_CORES=$threads "$work/bench" 3000000 > "$work/$threads.txt"
-  grep -q '^digest ' "$work/$threads.txt"
-  diff "$work/1.txt" "$work/$threads.txt"
-done
-
-"$work/bench" 5000000 | grep -qx 'digest f87c8dc72da00ed6'
+run 5000000
+printed 'digest f87c8dc72da00ed6'

@@ -2,7 +2,7 @@
 // package's.
 
 import graph { Graph }
-import ../../plants/entry { Entry }
+import ../plants/entry { Entry }
 
 // `via` is "mixing", "splitting", "rework" or the name of some equipment.
 pub data Link { source: Int, target: Int, via: Text }

@@ -8,8 +8,8 @@ import graph { Graph }
 import lottrace { Ancestry, Grade, Grades, History, Records, Step, SuspectGrade, Trace, Verdict }
 import random
 import xxh { Xxh64 }
-import ../../src/spelling { hash_of }
-import ../../plants/entry { Entry, Use }
+import ../src/spelling { hash_of }
+import ../plants/entry { Entry, Use }
 import ./reference { Link, Reference, before_any_record }
 
 const lot_count = 100_000
