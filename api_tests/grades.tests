@@ -1,4 +1,4 @@
-import lottrace { Grade, Grades, History, Records, Step, Trace }
+import lottrace { Grade, Grades, History, Step, Trace }
 import ./shorthand { at, received, run }
 
 // Every graded lot, worst first.

@@ -3,7 +3,7 @@
 part proofs/ancestry
 
 import ./arriving { are_reversed, arrives, arrives_back }
-import ./bits { Placed, is_set, nth_of_rank }
+import ./bits { Placed, is_set }
 import ./diary { Diary }
 import ./flood { masks_by }
 import ./grades { Grade }
@@ -14,8 +14,7 @@ import ./leading { any_leads, leads, leads_back }
 import ./masks { Masks, picks_by_rule }
 import ./names { are_distinct, are_ids, number_in }
 import ./network {
-  Network, after_all, are_allowed, arrives_by_name, before_all, has_no_detours, miss_no_step,
-  reach_has_no_detours,
+  Network, after_all, are_allowed, arrives_by_name, before_all, miss_no_step, reach_has_no_detours,
 }
 import ./origins { GapReason }
 import ./reach { Reach }

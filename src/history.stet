@@ -12,7 +12,7 @@ import ./leading {
   stays_inside, still_leads,
 }
 import ./levels { Levels, level_chain_loops }
-import ./links { Outputs, by_equipment, by_mixing, cause_of, is_recorded, link_of }
+import ./links { Outputs, by_mixing, cause_of, is_recorded, link_of }
 import ./logbook { Residue, may_carry }
 import ./mentions { Mentions }
 import ./names { Name, Names, are_distinct, number_in }

@@ -14,10 +14,8 @@ import ./bits { Bits, Placed, nth_of_rank }
 import ./campaigns { Campaigns, Visit, are_visits, relays, visits_are_right }
 import ./chains { via_for }
 import ./diary { Passage, Passages, allowed_is_shown, chain_exposes, exposes_on }
-import ./history {
-  History, has_all_material, is_its_archive, is_shown, exposure_leads, leads_by_name,
-}
-import ./leading { Link, any_leads, leads, leads_back, leads_through, stays_inside }
+import ./history { History, has_all_material, is_its_archive, exposure_leads, leads_by_name }
+import ./leading { Link, any_leads, leads, leads_back, leads_through }
 import ./links { Cause, Outputs, by_equipment, too_large }
 import ./logbook { Stay, may_carry }
 import ./names { number_in }
