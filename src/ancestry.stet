@@ -13,14 +13,13 @@ import ./history {
 import ./leading { any_leads, leads, leads_back }
 import ./masks { Masks, picks_by_rule }
 import ./names { are_distinct, are_ids, number_in }
-import ./network {
-  Network, after_all, are_allowed, arrives_by_name, before_all, miss_no_step, reach_has_no_detours,
-}
+import ./network { Network, are_allowed, arrives_by_name, miss_no_step, reach_has_no_detours }
 import ./origins { GapReason }
 import ./reach { Reach }
 import ./rows { Rows }
 import ./schedule { Schedule }
 import ./origins
+import ./times { after_all, before_all }
 
 // It borrows its history. Bit n of the masks stands for `failures[n]`.
 pub type Ancestry {

@@ -5,6 +5,7 @@ import ./bits { Bits }
 import ./logbook { Cleaning, Logbook, Stay }
 import ./packed { Packed }
 import ./threads
+import ./times { moment_at }
 
 const page_size = 2048
 
@@ -129,12 +130,6 @@ fn CleaningPage.at(self, position: Size) -> Cleaning {
   claim if position < @count { result == @cleanings[position] }
 
   Cleaning { equipment: u32(@equipment.at(position)), time: moment_at(@times.at(position)) }
-}
-
-pub fn moment_at(micros: Int) -> Moment {
-  claim result.micros() == micros
-
-  Moment.checked_from_micros(micros) else panic("it's the time of a record")
 }
 
 // The stays of just these lots.

@@ -4,7 +4,8 @@
 part proofs/arriving
 
 import ./diary { Depth }
-import ./network { Gate, after_all, before_all }
+import ./network { Gate }
+import ./times { after_all, before_all }
 
 pub spec fn arrives_within(gates: [Gate], source: Int, target: Int, time: Int, steps: Int) -> Bool {
   decreases max(steps, 0)

@@ -2,8 +2,8 @@
 
 part proofs/by_node
 
-import ./links { add_up }
 import ./network { Gate, Network }
+import ./totals { add_up }
 
 // Node n's items are `items[bounds[n]..bounds[n + 1]]`, in the order of their gates. `numbers` says
 // which gate each came from.

@@ -6,7 +6,7 @@ part proofs/diary
 import ./chains { Step, Via }
 import ./grades { Grade }
 import ./names { Name }
-import ./network { after_all, before_all }
+import ./times { after_all, before_all }
 import ./transfers { TransferKind }
 
 pub spec data TransferEntry { kind: TransferKind, inputs: List<Name>, outputs: List<Name> }

@@ -8,9 +8,10 @@ part proofs/flood
 import ./arriving { arrives, arrives_later, arrives_on, holds_on_arrival }
 import ./bits { is_set }
 import ./masks { Masks }
-import ./network { Gate, Network, after_all, before_all }
+import ./network { Gate, Network }
 import ./schedule { Schedule, are_exits_of, listed_at }
 import ./threads
+import ./times { after_all, before_all }
 
 // Gives bit n to each of the first `count` nodes that start n gets to by the deadline. Each word of
 // bits has a flood of its own, so the threads share nothing that they write.

@@ -3,7 +3,6 @@
 
 part proofs/grades
 
-import ./archive { moment_at }
 import ./arriving { arrives, arrives_at_once }
 import ./bits { Bits, is_set, nth_of_rank }
 import ./chains { Step, is_place_of, via_for, via_of }
@@ -13,12 +12,13 @@ import ./history { clear_is_accounted_for, exposed_is_led_to, reaches_by_name }
 import ./masks { Masks, picks_by_rule }
 import ./names { are_distinct, number_in }
 import ./network {
-  Gate, Network, after_all, are_allowed, are_true_to, before_all, is_allowed, name_in,
-  reach_has_no_detours, sorted_are_true,
+  Gate, Network, are_allowed, are_true_to, is_allowed, name_in, reach_has_no_detours,
+  sorted_are_true,
 }
 import ./routes { Hop }
 import ./schedule { Schedule }
 import ./sweep { Entry, are_earliest, earliest_entries, no_gate }
+import ./times { after_all, before_all, moment_at }
 import ./tracing { Trace, lists_members, mask_by_name, verdict_by_number }
 
 // Worst first. A chain of only mixing, splitting and rework leads to a lot that's `material`. Some

@@ -5,9 +5,10 @@
 
 part proofs/levels
 
+import ./capacity { most_lots }
 import ./inputs { Inputs, is_last, lists }
 import ./leading { Link, leads, leads_through, leads_to_itself, link_leads, stays_inside }
-import ./links { by_mixing, most_lots }
+import ./links { by_mixing }
 import ./threads
 
 // Levels count from 1. Few histories are deep enough to need the `wide` list, and the other is then

@@ -2,15 +2,11 @@
 
 part proofs/links
 
+import ./capacity { lot_bits, most_lots, too_large }
 import ./leading { Link, gathered }
 import ./logbook { Residue }
+import ./totals { add_up }
 import ./transfers { Transfer, TransferKind, Transfers }
-
-// A link's word has two bits for its kind, and the rest for a lot.
-const lot_bits = 30
-pub const most_lots = 1 << lot_bits
-
-internal const too_large = "a history has over 2^30 lots or links"
 
 // Why one lot leads to another: by mixing, splitting or rework, or else through the equipment whose
 // number is this much more than `by_equipment`.
@@ -151,19 +147,6 @@ inline fn count_transfer(edit counts: [u32], transfers: Transfers, number: Int) 
     counts[input + 2] += u32(transfer.outputs.size)
     proof size_of_fan(so_far, input, transfer.outputs, transfer.outputs.size, cause)
   }
-}
-
-// Turns counts into running totals, and returns the last.
-pub fn add_up(edit counts: [u32]) -> Int {
-  claim every at in 1..counts.size { counts[at] == counts[at - 1] + (old counts)[at] }
-
-  var total: u32 = 0
-  for at in 0..counts.size {
-    total += counts[at]
-    counts[at] = total
-  }
-
-  total
 }
 
 // `starts` is `next` as it was at first, and `done` has the links that have been put in.

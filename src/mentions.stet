@@ -6,8 +6,8 @@
 
 part proofs/mentions
 
+import ./capacity { most_lots, too_large }
 import ./index { is_passed, still_has }
-import ./links { most_lots, too_large }
 import ./names { Known, Name, Names, are_distinct, are_ids, ends_with_buffer, names_in }
 import ./offsets { Offsets }
 import ./pieces { Piece, are_valid, lookahead, names_of, piece_size }

@@ -2,8 +2,8 @@
 
 import parallel
 import ./bits { Bits }
+import ./capacity { most_lots }
 import ./index { Index }
-import ./links { most_lots }
 import ./offsets { Offsets }
 import ./spelling { hash_for, hash_of, is_same_name }
 import ./threads

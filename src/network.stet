@@ -12,19 +12,17 @@ import ./arriving {
 }
 import ./bits { Bits, Placed, nth_of_rank }
 import ./campaigns { Campaigns, Visit, are_visits, relays, visits_are_right }
+import ./capacity { too_large }
 import ./chains { via_for }
 import ./diary { Passage, Passages, allowed_is_shown, chain_exposes, exposes_on }
 import ./history { History, has_all_material, is_its_archive, exposure_leads, leads_by_name }
 import ./leading { Link, any_leads, leads, leads_back, leads_through }
-import ./links { Cause, Outputs, by_equipment, too_large }
+import ./links { Cause, Outputs, by_equipment }
 import ./logbook { Stay, may_carry }
 import ./names { number_in }
 import ./reach { Arrival }
 import ./threads
-
-// Times are a Moment's microseconds, or else one of these.
-pub const before_all = -(1 << 60)
-pub const after_all = 1 << 60
+import ./times { after_all, before_all }
 
 // Whatever is at `source` by the time that the gate closes gets to `target`, once it has opened.
 pub data Gate { source: u32, target: u32, cause: Cause, opens: Int, closes: Int }

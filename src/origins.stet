@@ -4,8 +4,8 @@ part proofs/origins
 
 import graph { Graph }
 import ./bits { Bits, Placed }
+import ./capacity { too_large }
 import ./diary { Depth }
-import ./links { too_large }
 import ./transfers { Transfers }
 
 pub table GapReason | description: Str {

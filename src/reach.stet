@@ -4,8 +4,9 @@
 part proofs/reach
 
 import ./bits { Bits, Placed }
+import ./capacity { most_lots }
 import ./leading { Link, any_leads, any_leads_on, leads, stays_inside }
-import ./links { Cause, Linked, most_lots }
+import ./links { Cause, Linked }
 
 pub data Arrival { source: u32, target: u32, cause: Cause }
 

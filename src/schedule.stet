@@ -7,9 +7,10 @@ part proofs/schedule
 
 import parallel
 import ./by_node { ByNode }
-import ./network { Gate, Network, after_all, before_all, gates_by_kind }
+import ./network { Gate, Network, gates_by_kind }
 import ./reach { Arrival }
 import ./threads
+import ./times { after_all, before_all }
 
 // A visit's gate, as its source sees it.
 pub data Exit { number: u32, target: u32, closes: Int }

@@ -6,7 +6,8 @@
 part proofs/sweep
 
 import ./arriving { arrives, arrives_later, arrives_on, holds_on_arrival }
-import ./network { Gate, Network, after_all, before_all }
+import ./network { Gate, Network }
+import ./times { after_all, before_all }
 
 type GateNumber = i32
 
