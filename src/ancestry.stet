@@ -18,7 +18,6 @@ import ./origins { GapReason }
 import ./reach { Reach }
 import ./rows { Rows }
 import ./schedule { Schedule }
-import ./origins
 import ./times { after_all, before_all }
 
 // It borrows its history. Bit n of the masks stands for `failures[n]`.
