@@ -11,7 +11,7 @@ import ./transfers { Transfer, Transfers }
 // portions of a split share one list. A lot with no inputs has 0 in `first`.
 pub type Inputs { pub readonly first: List<u32>, pub readonly words: List<u32> }
 
-pub const is_last: u32 = 1 << 31
+const is_last: u32 = 1 << 31
 
 pub spec fn Inputs.has(self, lot: Int, input: Int) -> Bool {
   lists(@words, @first.get(lot) else 0, input)
@@ -25,6 +25,15 @@ pub spec fn lists(words: [u32], at: Int, input: Int) -> Bool {
   0 < at < words.size
     and ((words[at] & ~is_last) == input or words[at] < is_last and lists(words, at + 1, input))
 }
+
+// Reads one input of a list. Also returns where the list goes on, which is 0 if it doesn't.
+pub inline fn Inputs.read_at(self, at: Size) -> (u32, Size) {
+  word = @words[at]
+  (word & ~is_last, if word >= is_last { 0 } else { at + 1 })
+}
+
+// The words further on are mostly the inputs of the lots that come next, so this is one to fetch.
+pub inline fn Inputs.well_after(self, at: Size) -> u32? { (try @words.get(at + 48)) & ~is_last }
 
 // Nearly every lot gets all its inputs from one record, so one pass finds them. A lot that has more
 // gets a longer list afterward.
@@ -195,9 +204,9 @@ pub Inputs is Linked {
   // The causes aren't kept, since no chain is followed backward.
   inline fn next_link(self, edit cursor: Cursor) -> (u32, Cause)? {
     if cursor.at == 0 { return none }
-    word = @words[cursor.at]
-    cursor.at = if word >= is_last { 0 } else { cursor.at + 1 }
-    (word & ~is_last, by_mixing)
+    (input, next) = @read_at(cursor.at)
+    cursor.at = next
+    (input, by_mixing)
   }
 }
 

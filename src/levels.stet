@@ -6,7 +6,7 @@
 part proofs/levels
 
 import ./capacity { most_lots }
-import ./inputs { Inputs, is_last, lists }
+import ./inputs { Inputs, lists }
 import ./leading { Link, leads, leads_through, leads_to_itself, link_leads, stays_inside }
 import ./links { by_mixing }
 import ./threads
@@ -105,14 +105,13 @@ inline fn highest_input(inputs: Inputs, lot: Int, level_of: [u32]) -> u32? {
       }
     }
 
-    // The words further on are mostly those of the lots that come next.
-    if inputs.words.get(at + 48) is some(later) { level_of.prefetch(later & ~is_last) }
-    word = inputs.words[at]
-    level = level_of[word & ~is_last]
+    if inputs.well_after(at) is some(later) { level_of.prefetch(later) }
+    (next_input, rest) = inputs.read_at(at)
+    level = level_of[next_input]
     if level == unseen { return none }
     highest = max(highest, level)
-    if word >= is_last { return highest }
-    at += 1
+    if rest == 0 { return highest }
+    at = rest
   }
 }
 
@@ -143,8 +142,7 @@ fn Search.run(edit self, inputs: Inputs, start: u32, edit level_of: [u32]) {
       continue
     }
 
-    word = inputs.words[frame.next]
-    input = word & ~is_last
+    (input, rest) = inputs.read_at(frame.next)
     state = level_of[input]
     proof all_lead_to(self, inputs, level_of, input)
     if state == unseen {
@@ -155,7 +153,7 @@ fn Search.run(edit self, inputs: Inputs, start: u32, edit level_of: [u32]) {
     if state < is_open { @raise(state) } else { @join_back_to(input, proof_only(inputs), level_of) }
 
     spec joined = self
-    @path[@path.size - 1].next = if word >= is_last { 0 } else { frame.next + 1 }
+    @path[@path.size - 1].next = u32(rest)
     proof passing_is_right(joined, self, inputs, level_of, input)
   }
 }
