@@ -91,22 +91,13 @@ pub fn History.of(take records: Records) -> History {
   residues = logbook.residues(equipment.size)
   packed = Archive.of(take logbook)
 
-  (((lots, origins), outputs), (inputs, levels)) = threads.both(
+  // None of these jobs needs another's result.
+  (lots, origins, outputs, (inputs, levels)) = threads.all_four(
     lot_count,
-    () => threads.both(
-      lot_count,
-      () => threads.both(
-        lot_count,
-        () => replace(edit mentions, Mentions.new()).into_names(),
-        () => find_gaps(lot_count, ingredients, transfers),
-      ),
-      () => Outputs.of(lot_count, transfers, residues),
-    ),
-    () => {
-      links = Inputs.of(lot_count, transfers, residues)
-      found = Levels.of(links)
-      (links, found)
-    },
+    () => replace(edit mentions, Mentions.new()).into_names(),
+    () => find_gaps(lot_count, ingredients, transfers),
+    () => Outputs.of(lot_count, transfers, residues),
+    () => with_levels(Inputs.of(lot_count, transfers, residues)),
   )
 
   gap_lots = origins.gaps.map(gap => gap.0)
@@ -137,6 +128,11 @@ pub fn History.of(take records: Records) -> History {
     from_gaps,
     diary,
   }
+}
+
+inline fn with_levels(take inputs: Inputs) -> (Inputs, Levels) {
+  levels = Levels.of(inputs)
+  (inputs, levels)
 }
 
 // Whether any record mentions this lot.

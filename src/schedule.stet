@@ -35,11 +35,12 @@ pub fn Schedule.of(network: Network) -> Schedule {
   proved require network.is_sorted()
   claim identical(result.network, network)
 
-  size = network.gate_count()
-  (((due, order), outputs), (exits, closings)) = threads.both(
-    size,
-    () => threads.both(size, () => due_in_order(network), () => outputs_in(network)),
-    () => threads.both(size, () => exits_in(network), () => closings_in(network)),
+  ((due, order), outputs, exits, closings) = threads.all_four(
+    network.gate_count(),
+    () => due_in_order(network),
+    () => outputs_in(network),
+    () => exits_in(network),
+    () => closings_in(network),
   )
 
   Schedule { network, outputs, exits, due, order, closings }

@@ -13,7 +13,19 @@ pub inline fn both<A: Owned, B: Owned>(
   if size < least_for_threads { (first(), second()) } else { parallel.both_complete(first, second) }
 }
 
-// The same, where the second job edits `part`.
+// The same for four jobs. Their results are in the same order.
+pub inline fn all_four<A: Owned, B: Owned, C: Owned, D: Owned>(
+  size: Int,
+  first: nonblocking fn() -> A,
+  second: pure fn() -> B,
+  third: pure fn() -> C,
+  fourth: pure fn() -> D,
+) -> (A, B, C, D) {
+  ((a, b), (c, d)) = both(size, () => both(size, first, second), () => both(size, third, fourth))
+  (a, b, c, d)
+}
+
+// Like `both`, where the second job edits `part`.
 pub inline fn both_editing<Part>(
   size: Int,
   first: nonblocking fn(),
