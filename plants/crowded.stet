@@ -50,16 +50,16 @@ pub fn add_booth(edit records: Records, opens: Moment, hours: Int, pair: fn(Int)
   }
 }
 
-// Each lot is in one room of each stage, between the two minutes that `stay` gives.
+// Each lot is in one room of each stage, between the two minutes that `span` gives.
 pub fn add_rooms(
   edit records: Records,
   edit rng: Rng,
   lot_count: Int,
   rooms_per_stage: Int,
-  stay: fn(Int) -> (Int, Int),
+  span: fn(Int) -> (Int, Int),
 ) {
   for n in 0..lot_count {
-    (start, end) = stay(n)
+    (start, end) = span(n)
     records.receive(lot(n))
     records.finish(lot(n))
     for stage in 0..stage_count {

@@ -2,26 +2,27 @@
 // their times, and a history has to keep them whether it will be graded or not.
 
 import ./bits { Bits }
-import ./logbook { Cleaning, Logbook, Stay }
+import ./equipment { Use }
+import ./logbook { Cleaning, Logbook }
 import ./packed { Packed }
 import ./threads
 import ./times { moment_at }
 
 const page_size = 2048
 
-type StayPage {
+type UsePage {
   count: Size,
   equipment: Packed,
   lots: Packed,
   starts: Packed,
   lengths: Packed,
-  stays: ProofOnly<List<Stay>>,
+  uses: ProofOnly<List<Use>>,
 }
-  claim @count == @stays.size and every at, stay in @stays {
-    @equipment.number(at) == stay.equipment
-      and @lots.number(at) == stay.lot
-      and @starts.number(at) == stay.start.micros()
-      and @lengths.number(at) == stay.end.micros() - stay.start.micros()
+  claim @count == @uses.size and every at, use in @uses {
+    @equipment.number(at) == use.equipment
+      and @lots.number(at) == use.lot
+      and @starts.number(at) == use.start.micros()
+      and @lengths.number(at) == use.end.micros() - use.start.micros()
   }
 
 type CleaningPage {
@@ -35,36 +36,36 @@ type CleaningPage {
   }
 
 pub type Archive {
-  stay_pages: List<StayPage>,
+  use_pages: List<UsePage>,
   cleaning_pages: List<CleaningPage>,
-  pub readonly stays: ProofOnly<List<Stay>>,
+  pub readonly uses: ProofOnly<List<Use>>,
   pub readonly cleanings: ProofOnly<List<Cleaning>>,
 }
-  claim every stay: Stay {
-    @stays.has(stay) == any page in @stay_pages { page.stays.has(stay) }
+  claim every use: Use {
+    @uses.has(use) == any page in @use_pages { page.uses.has(use) }
   }
   claim every cleaning: Cleaning {
     @cleanings.has(cleaning) == any page in @cleaning_pages { page.cleanings.has(cleaning) }
   }
 
 pub fn Archive.of(take logbook: Logbook) -> Archive {
-  claim result.stays == logbook.all_stays() and result.cleanings == logbook.all_cleanings()
+  claim result.uses == logbook.all_uses() and result.cleanings == logbook.all_cleanings()
 
-  (stays, cleanings) = (logbook.stays.all(), logbook.cleanings.all())
-  stay_pages = threads.filled_by(stays.size, stays.size.ceil_div(page_size), number => {
-    StayPage.of(page_in(stays, number))
+  (uses, cleanings) = (logbook.uses.all(), logbook.cleanings.all())
+  use_pages = threads.filled_by(uses.size, uses.size.ceil_div(page_size), number => {
+    UsePage.of(page_in(uses, number))
   })
 
   cleaning_pages = threads.filled_by(cleanings.size, cleanings.size.ceil_div(page_size), number => {
     CleaningPage.of(page_in(cleanings, number))
   })
 
-  proof pages_have_all(stays, stay_pages.map(page => page.stays))
+  proof pages_have_all(uses, use_pages.map(page => page.uses))
   proof pages_have_all(cleanings, cleaning_pages.map(page => page.cleanings))
   Archive {
-    stay_pages,
+    use_pages,
     cleaning_pages,
-    stays: proof_only(logbook.all_stays()),
+    uses: proof_only(logbook.all_uses()),
     cleanings: proof_only(logbook.all_cleanings()),
   }
 }
@@ -90,24 +91,24 @@ proof fn pages_have_all<T: Exact + Equal>(items: [T], pages: [List<T>]) {
   }
 }
 
-fn StayPage.of(stays: [Stay]) -> StayPage {
-  claim result.stays == stays
+fn UsePage.of(uses: [Use]) -> UsePage {
+  claim result.uses == uses
 
-  StayPage {
-    count: stays.size,
-    equipment: Packed.of(stays.map(stay => Int(stay.equipment))),
-    lots: Packed.of(stays.map(stay => Int(stay.lot))),
-    starts: Packed.of(stays.map(stay => stay.start.micros())),
-    lengths: Packed.of(stays.map(stay => stay.end.micros() - stay.start.micros())),
-    stays: proof_only(stays),
+  UsePage {
+    count: uses.size,
+    equipment: Packed.of(uses.map(use => Int(use.equipment))),
+    lots: Packed.of(uses.map(use => Int(use.lot))),
+    starts: Packed.of(uses.map(use => use.start.micros())),
+    lengths: Packed.of(uses.map(use => use.end.micros() - use.start.micros())),
+    uses: proof_only(uses),
   }
 }
 
-fn StayPage.at(self, position: Size) -> Stay {
-  claim if position < @count { result == @stays[position] }
+fn UsePage.at(self, position: Size) -> Use {
+  claim if position < @count { result == @uses[position] }
 
   start = @starts.at(position)
-  Stay {
+  Use {
     equipment: u32(@equipment.at(position)),
     lot: u32(@lots.at(position)),
     start: moment_at(start),
@@ -132,25 +133,23 @@ fn CleaningPage.at(self, position: Size) -> Cleaning {
   Cleaning { equipment: u32(@equipment.at(position)), time: moment_at(@times.at(position)) }
 }
 
-// The stays of just these lots.
-pub fn Archive.stays_of(self, lots: Bits) -> List<Stay> {
-  claim every stay: Stay {
-    result.has(stay) == (@stays.has(stay) and lots.holds(stay.lot))
-  }
+// The uses of just these lots.
+pub fn Archive.uses_of(self, lots: Bits) -> List<Use> {
+  claim every use: Use { result.has(use) == (@uses.has(use) and lots.holds(use.lot)) }
 
-  var stays = List<Stay>()
-  for page in @stay_pages { page.add_to(edit stays, lots) }
+  var uses = List<Use>()
+  for page in @use_pages { page.add_to(edit uses, lots) }
 
-  stays
+  uses
 }
 
-fn StayPage.add_to(self, edit stays: List<Stay>, lots: Bits) {
-  claim every stay: Stay {
-    stays.has(stay) == ((old stays).has(stay) or @stays.has(stay) and lots.holds(stay.lot))
+fn UsePage.add_to(self, edit uses: List<Use>, lots: Bits) {
+  claim every use: Use {
+    uses.has(use) == ((old uses).has(use) or @uses.has(use) and lots.holds(use.lot))
   }
 
   for position in 0..@count {
-    if lots.has(u32(@lots.at(position))) { stays.push(@at(position)) }
+    if lots.has(u32(@lots.at(position))) { uses.push(@at(position)) }
   }
 }
 

@@ -1,7 +1,13 @@
 // Works out what one piece of equipment may have carried from lot to lot.
 
+import ./runs { Group, Grouped, group_count }
+
 // A lot was in the equipment from `start` to `end`, including both.
-pub data Use { lot: u32, start: Moment, end: Moment } where start <= end
+pub data Use { equipment: u32, lot: u32, start: Moment, end: Moment } where start <= end
+
+pub Use is Grouped {
+  inline fn group(self) -> Group { @equipment % group_count }
+}
 
 // Residue may have passed between the uses at these two positions in a log.
 pub data Carryover { source: Size, target: Size }

@@ -4,6 +4,7 @@ fn log_of(spans: [(Int, Int)], cleanings: [Int]) -> EquipmentLog {
   var log = EquipmentLog { cleanings: cleanings.map(time => Moment.from_seconds(time)) }
   for lot, (start, end) in spans {
     log.uses.push(Use {
+      equipment: 0,
       lot: u32(lot),
       start: Moment.from_seconds(start),
       end: Moment.from_seconds(end),

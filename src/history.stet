@@ -18,7 +18,7 @@ import ./mentions { Mentions }
 import ./names { Name, Names, are_distinct, number_in }
 import ./origins { GapReason, Origins, are_stuck, can_make, find_gaps, is_empty_mix, makes }
 import ./reach { Reach }
-import ./records { Filed, Records, are_mentioned, are_stays, are_transfers, is_set_of }
+import ./records { Filed, Records, are_mentioned, are_uses, are_transfers, is_set_of }
 import ./routes { Routes }
 import ./threads
 import ./transfers { Transfers }

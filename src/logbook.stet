@@ -11,13 +11,7 @@ import ./links { link_of }
 import ./runs { Group, Grouped, Runs, group_count }
 import ./threads
 
-pub data Stay { equipment: u32, lot: u32, start: Moment, end: Moment }
-
 pub data Cleaning { equipment: u32, time: Moment }
-
-Stay is Grouped {
-  inline fn group(self) -> Group { @equipment % group_count }
-}
 
 Cleaning is Grouped {
   inline fn group(self) -> Group { @equipment % group_count }
@@ -27,7 +21,7 @@ Cleaning is Grouped {
 pub data Residue { equipment: u32, source: u32, target: u32 }
 
 // Equipment carries nothing past a cleaning, or to a lot that had already left.
-pub spec fn may_carry(cleanings: [Cleaning], first: Stay, second: Stay) -> Bool {
+pub spec fn may_carry(cleanings: [Cleaning], first: Use, second: Use) -> Bool {
   first.equipment == second.equipment
     and first.start <= second.end
     and every cleaning in cleanings {
@@ -36,18 +30,18 @@ pub spec fn may_carry(cleanings: [Cleaning], first: Stay, second: Stay) -> Bool 
 }
 
 pub type Logbook {
-  pub readonly stays: Runs<Stay> = Runs.new(),
+  pub readonly uses: Runs<Use> = Runs.new(),
   pub readonly cleanings: Runs<Cleaning> = Runs.new(),
 }
 
-pub spec fn Logbook.all_stays(self) -> [Stay] { @stays.added }
+pub spec fn Logbook.all_uses(self) -> [Use] { @uses.added }
 
 pub spec fn Logbook.all_cleanings(self) -> [Cleaning] { @cleanings.added }
 
-// Whether two stays account for a residue.
+// Whether two uses account for a residue.
 pub spec fn Logbook.explains(self, residue: Residue) -> Bool {
-  any first in @all_stays() {
-    any second in @all_stays() {
+  any first in @all_uses() {
+    any second in @all_uses() {
       may_carry(@all_cleanings(), first, second)
         and residue == Residue { equipment: first.equipment, source: first.lot, target: second.lot }
     }
@@ -56,8 +50,8 @@ pub spec fn Logbook.explains(self, residue: Residue) -> Bool {
 
 // Whether the residues lead wherever this equipment may have carried something.
 pub spec fn Logbook.is_covered(self, equipment: Int, residues: [Residue]) -> Bool {
-  every first in @all_stays() {
-    every second in @all_stays() {
+  every first in @all_uses() {
+    every second in @all_uses() {
       if first.equipment == equipment and may_carry(@all_cleanings(), first, second) {
         leads(residues.map(residue => link_of(residue)), first.lot, second.lot)
       }
@@ -66,16 +60,16 @@ pub spec fn Logbook.is_covered(self, equipment: Int, residues: [Residue]) -> Boo
 }
 
 pub fn Logbook.new() -> Logbook {
-  claim result.all_stays().is_empty() and result.all_cleanings().is_empty()
+  claim result.all_uses().is_empty() and result.all_cleanings().is_empty()
 
   Logbook {}
 }
 
-pub fn Logbook.add(edit self, stays: [Stay], cleanings: [Cleaning]) {
-  claim @all_stays() == (old self).all_stays() + stays
+pub fn Logbook.add(edit self, uses: [Use], cleanings: [Cleaning]) {
+  claim @all_uses() == (old self).all_uses() + uses
   claim @all_cleanings() == (old self).all_cleanings() + cleanings
 
-  @stays.add(stays)
+  @uses.add(uses)
   @cleanings.add(cleanings)
 }
 
@@ -84,7 +78,7 @@ pub fn Logbook.residues(self, equipment_count: Size) -> List<Residue> {
   claim every residue in result { @explains(residue) }
   claim every equipment in 0..equipment_count { @is_covered(equipment, result) }
 
-  groups = threads.filled_by(@stays.count(), min(group_count, equipment_count), group => {
+  groups = threads.filled_by(@uses.count(), min(group_count, equipment_count), group => {
     @residues_of_group(group, (equipment_count - group).ceil_div(group_count))
   })
 
@@ -103,7 +97,7 @@ fn Logbook.residues_of_group(self, group: Group, count: Size) -> List<List<Resid
   claim @are_residues_of_group(group, result)
 
   var logs = List.filled(count, EquipmentLog {}), lists = List<List<Residue>>()
-  gather_uses(@stays, group, edit logs)
+  gather_uses(@uses, group, edit logs)
   gather_cleanings(@cleanings, group, edit logs)
   for at in 0..count {
     invariant lists.size == at and @are_residues_of_group(group, lists) and logs.size == count
@@ -118,31 +112,30 @@ fn Logbook.residues_of_group(self, group: Group, count: Size) -> List<List<Resid
   lists
 }
 
-fn gather_uses(stays: Runs<Stay>, group: Group, edit logs: [EquipmentLog]) {
+fn gather_uses(uses: Runs<Use>, group: Group, edit logs: [EquipmentLog]) {
   proved require every log in logs { log.uses.is_empty() }
   claim every at, log in logs { log.cleanings == (old logs)[at].cleanings }
-  claim every at, log in logs { has_uses(stays.added, at * group_count + group, log) }
+  claim every at, log in logs { has_uses(uses.added, at * group_count + group, log) }
 
-  for batch in 0..stays.batch_count() {
+  for batch in 0..uses.batch_count() {
     invariant every at, log in logs { log.cleanings == (old logs)[at].cleanings }
-    invariant every at, log in logs { has_only_uses(stays.added, at * group_count + group, log) }
-    invariant every stay in stays.added {
-      if stays.is_before(stay, group, batch) { has_stay(logs, stay) }
+    invariant every at, log in logs { has_only_uses(uses.added, at * group_count + group, log) }
+    invariant every use in uses.added {
+      if uses.is_before(use, group, batch) { has_use(logs, use) }
     }
 
-    run = stays.run(batch, group)
-    for next, stay in run {
+    run = uses.run(batch, group)
+    for next, use in run {
       invariant every at, log in logs { log.cleanings == (old logs)[at].cleanings }
-      invariant every at, log in logs { has_only_uses(stays.added, at * group_count + group, log) }
-      invariant every other in stays.added {
-        if stays.is_before(other, group, batch) { has_stay(logs, other) }
+      invariant every at, log in logs { has_only_uses(uses.added, at * group_count + group, log) }
+      invariant every other in uses.added {
+        if uses.is_before(other, group, batch) { has_use(logs, other) }
       }
 
-      invariant every done in 0..next { has_stay(logs, run[done]) }
+      invariant every done in 0..next { has_use(logs, run[done]) }
 
-      stays.prefetch(batch + 1, group, next)
-      use = Use { lot: stay.lot, start: stay.start, end: stay.end }
-      logs[stay.equipment / group_count].add_use(use)
+      uses.prefetch(batch + 1, group, next)
+      logs[use.equipment / group_count].add_use(use)
     }
   }
 }

@@ -5,10 +5,10 @@ test "each piece of equipment gets its own records, in order, from every batch" 
   equipment_count = each(1, group_count, 2 * group_count + 1)
   var logs = List.filled(equipment_count, EquipmentLog {})
   for batch in 0..4 {
-    stays = List.filled_by(rng.below(3) * 50, lot => {
+    uses = List.filled_by(rng.below(3) * 50, lot => {
       start = Moment.from_seconds(rng.below(40))
       equipment = u32(rng.below(equipment_count))
-      Stay { equipment, lot: u32(batch * 100 + lot), start, end: start + 1s * rng.below(3) }
+      Use { equipment, lot: u32(batch * 100 + lot), start, end: start + 1s * rng.below(3) }
     })
 
     cleanings = List.filled_by(rng.below(3) * 20, _ => Cleaning {
@@ -16,11 +16,8 @@ test "each piece of equipment gets its own records, in order, from every batch" 
       time: Moment.from_seconds(rng.below(40)),
     })
 
-    logbook.add(stays, cleanings)
-    for stay in stays {
-      logs[stay.equipment].uses.push(Use { lot: stay.lot, start: stay.start, end: stay.end })
-    }
-
+    logbook.add(uses, cleanings)
+    for use in uses { logs[use.equipment].uses.push(use) }
     for cleaning in cleanings { logs[cleaning.equipment].cleanings.push(cleaning.time) }
   }
 

@@ -15,10 +15,11 @@ import ./campaigns { Campaigns, Visit, are_visits, relays, visits_are_right }
 import ./capacity { too_large }
 import ./chains { via_for }
 import ./diary { Passage, Passages, allowed_is_shown, chain_exposes, exposes_on }
+import ./equipment { Use }
 import ./history { History, has_all_material, is_its_archive, exposure_leads, leads_by_name }
 import ./leading { Link, any_leads, leads, leads_back, leads_through }
 import ./links { Cause, Outputs, by_equipment }
-import ./logbook { Stay, may_carry }
+import ./logbook { may_carry }
 import ./names { number_in }
 import ./reach { Arrival }
 import ./threads
@@ -77,22 +78,22 @@ pub fn Network.of(history: History, lots: Placed) -> Network {
   claim result.is_valid() and lots.count <= result.node_count
   claim are_allowed(history, lots, result.gates()) and miss_no_step(history, lots, result.gates())
 
-  (material, (campaigns, stays)) = threads.both(
+  (material, (campaigns, uses)) = threads.both(
     history.lot_count(),
     () => material_among(lots, history.outputs),
     () => threads.both(
       history.lot_count(),
       () => Campaigns.of(history.archive.cleaning_times(history.equipment.size)),
-      () => history.archive.stays_of(lots.bits),
+      () => history.archive.uses_of(lots.bits),
     ),
   )
 
-  visits = campaigns.visits(stays)
-  proof visits_are_right(campaigns, history.archive.cleanings, stays, visits)
+  visits = campaigns.visits(uses)
+  proof visits_are_right(campaigns, history.archive.cleanings, uses, visits)
   visited = Placed.of(campaigns_of(visits, campaigns.count()))
   gates = threads.filled_by(visits.size, visits.size, at => gate_for(visits[at], lots, visited))
   network = Network { node_count: lots.count + visited.count, material, visits: gates }
-  proof network_is_right(history, lots, stays, visits, visited, network)
+  proof network_is_right(history, lots, uses, visits, visited, network)
   network
 }
 
@@ -154,11 +155,11 @@ fn gate_for(visit: Visit, lots: Placed, visited: Placed) -> Gate {
   claim is_gate_for(visit, lots, visited, result)
 
   Gate {
-    source: lots.place_of(visit.stay.lot),
+    source: lots.place_of(visit.use.lot),
     target: u32(lots.count + visited.place_of(visit.campaign)),
-    cause: by_equipment + visit.stay.equipment,
-    opens: visit.stay.start.micros(),
-    closes: visit.stay.end.micros(),
+    cause: by_equipment + visit.use.equipment,
+    opens: visit.use.start.micros(),
+    closes: visit.use.end.micros(),
   }
 }
 

@@ -4,7 +4,8 @@ part proofs/records
 
 import ./bits { Bits }
 import ./diary { CleaningEntry, Diary, TransferEntry, UseEntry }
-import ./logbook { Cleaning, Logbook, Stay }
+import ./equipment { Use }
+import ./logbook { Cleaning, Logbook }
 import ./mentions { Mentions }
 import ./names { Name, are_ids, as_names }
 import ./roster { Roster }
@@ -16,7 +17,7 @@ import ./transfers { TransferKind, Transfers }
 type Unfiled {
   receipts: List<u32> = [],
   finishes: List<u32> = [],
-  stays: List<Stay> = [],
+  uses: List<Use> = [],
   cleanings: List<Cleaning> = [],
   is_moved: ProofOnly<List<Bool>> = proof_only([]),  // Whether each mention is a transfer's.
 }
@@ -43,12 +44,12 @@ pub type Records {
     @unfiled.finishes,
     @diary.finishes,
   )
-  claim are_uses(
+  claim are_uses_so_far(
     @equipment.all(),
     @lots.numbered(),
-    @filed.logbook.all_stays(),
+    @filed.logbook.all_uses(),
     @lots.batch(),
-    @unfiled.stays,
+    @unfiled.uses,
     @diary.uses,
   )
   claim are_cleanings(
@@ -80,7 +81,7 @@ pub spec fn Filed.matches(self, lots: [Name], equipment: [Text], diary: Diary) -
   is_set_of(lots, @received, diary.receipts)
     and is_set_of(lots, @finished, diary.finishes)
     and are_transfers(lots, @transfers, diary.transfers)
-    and are_stays(equipment, lots, @logbook.all_stays(), diary.uses)
+    and are_uses(equipment, lots, @logbook.all_uses(), diary.uses)
     and are_cleanings(equipment, @logbook.all_cleanings(), diary.cleanings)
     and are_mentioned(diary, lots)
 }
@@ -146,7 +147,7 @@ pub fn Records.use_equipment(edit self, equipment: Str, lot: Str, start: Moment,
     == if fails { old @diary } else { Diary { ..old @diary, uses: old @diary.uses + [use] } }
 
   if end < start { fail EndsBeforeStart { equipment, lot } }
-  @unfiled.stays.push(Stay {
+  @unfiled.uses.push(Use {
     equipment: @equipment.number_of(equipment),
     lot: @lots.add(lot),
     start,
@@ -219,7 +220,7 @@ inline fn Records.file_if_due(edit self) {
 internal fn Records.file(edit self) {
   claim @diary == old @diary and @lots.batch().is_empty()
   claim @unfiled.receipts.is_empty() and @unfiled.finishes.is_empty()
-  claim @unfiled.stays.is_empty() and @unfiled.cleanings.is_empty()
+  claim @unfiled.uses.is_empty() and @unfiled.cleanings.is_empty()
 
   spec var ids: List<u32> = []
   edit filed = @filed
@@ -253,16 +254,16 @@ fn Filed.take_in(edit self, edit unfiled: Unfiled, edit lot_of: [u32], lot_count
   proved require unfiled.covers(lot_of.size) and not lot_of.has(not_moved)
   claim @has_taken_in(old self, old unfiled, old lot_of)
   claim unfiled.receipts.is_empty() and unfiled.finishes.is_empty() and unfiled.is_moved.is_empty()
-  claim unfiled.stays.is_empty() and unfiled.cleanings.is_empty()
+  claim unfiled.uses.is_empty() and unfiled.cleanings.is_empty()
 
   mark(edit @received, unfiled.receipts, lot_of, lot_count)
   mark(edit @finished, unfiled.finishes, lot_of, lot_count)
-  stays = unfiled.stays.map(stay => Stay { ..stay, lot: lot_of[stay.lot] })
+  uses = unfiled.uses.map(use => Use { ..use, lot: lot_of[use.lot] })
   unfiled.strike_out(edit lot_of)
   edit logbook = @logbook
   threads.both_editing(
     lot_of.size,
-    () => logbook.add(stays, unfiled.cleanings),
+    () => logbook.add(uses, unfiled.cleanings),
     edit @transfers.lots,
     (edit lots) => append_moved(edit lots, lot_of),
   )
@@ -270,7 +271,7 @@ fn Filed.take_in(edit self, edit unfiled: Unfiled, edit lot_of: [u32], lot_count
   proof rest_are_picked(old lot_of, unfiled.is_moved, lot_of)
   unfiled.receipts.clear()
   unfiled.finishes.clear()
-  unfiled.stays.clear()
+  unfiled.uses.clear()
   unfiled.cleanings.clear()
   unfiled.is_moved = proof_only([])
 }
@@ -289,7 +290,7 @@ inline fn Unfiled.strike_out(self, edit lot_of: [u32]) {
 
   strike_out(edit lot_of, @receipts, mention => mention)
   strike_out(edit lot_of, @finishes, mention => mention)
-  strike_out(edit lot_of, @stays, stay => stay.lot)
+  strike_out(edit lot_of, @uses, use => use.lot)
 }
 
 inline fn strike_out<T>(edit lot_of: [u32], items: [T], mention_of: pure fn(T) -> u32) {

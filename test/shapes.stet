@@ -64,11 +64,11 @@ fn check_nested_circles() {
   }
 }
 
-fn share_equipment(edit records: Records, stay: Duration) {
+fn share_equipment(edit records: Records, length: Duration) {
   for n in 0..=size {
     start = Moment.epoch() + 1m * n
     records.receive(lot(n))
-    records.use_equipment("shared", lot(n), start, start + stay)
+    records.use_equipment("shared", lot(n), start, start + length)
   }
 }
 

@@ -39,13 +39,13 @@ spec fn is_numbered(diary: Diary, lots: [Name], equipment: [Text], filed: Filed)
 }
 
 proof fn carries_by_number(diary: Diary, lots: [Name], equipment: [Text], filed: Filed) {
-  spec stays = filed.logbook.all_stays()
+  spec uses = filed.logbook.all_uses()
 
   require is_numbered(diary, lots, equipment, filed)
 
-  claim every first in 0..stays.size {
-    every second in 0..stays.size {
-      may_carry(filed.logbook.all_cleanings(), stays[first], stays[second])
+  claim every first in 0..uses.size {
+    every second in 0..uses.size {
+      may_carry(filed.logbook.all_cleanings(), uses[first], uses[second])
         == diary.carries(diary.uses[first], diary.uses[second])
     }
   }
@@ -59,11 +59,11 @@ internal spec fn is_its_archive(
 ) -> Bool {
   opaque
 
-  are_stays(equipment, lots, kept.stays, diary.uses)
-    and (every stay in kept.stays { stay.start <= stay.end })
-    and every first in 0..kept.stays.size {
-      every second in 0..kept.stays.size {
-        may_carry(kept.cleanings, kept.stays[first], kept.stays[second])
+  are_uses(equipment, lots, kept.uses, diary.uses)
+    and (every use in kept.uses { use.start <= use.end })
+    and every first in 0..kept.uses.size {
+      every second in 0..kept.uses.size {
+        may_carry(kept.cleanings, kept.uses[first], kept.uses[second])
           == diary.carries(diary.uses[first], diary.uses[second])
       }
     }
@@ -78,7 +78,7 @@ proof fn archive_is_right(
 ) {
   require is_numbered(diary, lots, equipment, filed),
     every use in diary.uses { use.start <= use.end }
-  require kept.stays == filed.logbook.all_stays(), kept.cleanings == filed.logbook.all_cleanings()
+  require kept.uses == filed.logbook.all_uses(), kept.cleanings == filed.logbook.all_cleanings()
   claim is_its_archive(diary, lots, equipment, kept)
 }
 
@@ -127,9 +127,9 @@ proof fn step_is_linked(
     }
   } by {
     carries_by_number(diary, lots, equipment, filed)
-    stays = filed.logbook.all_stays()
-    prove stays[first].lot == source and stays[second].lot == target
-    prove filed.logbook.is_covered(stays[first].equipment, residues)
+    uses = filed.logbook.all_uses()
+    prove uses[first].lot == source and uses[second].lot == target
+    prove filed.logbook.is_covered(uses[first].equipment, residues)
   }
 }
 

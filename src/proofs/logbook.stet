@@ -1,27 +1,16 @@
 part of logbook
 
-spec fn is_use_of(stay: Stay, equipment: Int, use: Use) -> Bool {
-  stay.equipment == equipment
-    and stay.lot == use.lot
-    and stay.start == use.start
-    and stay.end == use.end
+spec fn has_only_uses(uses: [Use], equipment: Int, log: EquipmentLog) -> Bool {
+  every use in log.uses { use.equipment == equipment and uses.has(use) }
 }
 
-spec fn has_only_uses(stays: [Stay], equipment: Int, log: EquipmentLog) -> Bool {
-  every use in log.uses {
-    any stay in stays { is_use_of(stay, equipment, use) }
-  }
+spec fn has_use(logs: [EquipmentLog], use: Use) -> Bool {
+  logs.get(use.equipment / group_count) is some(log) and log.uses.has(use)
 }
 
-spec fn has_stay(logs: [EquipmentLog], stay: Stay) -> Bool {
-  logs.get(stay.equipment / group_count) is some(log)
-    and any use in log.uses { is_use_of(stay, stay.equipment, use) }
-}
-
-spec fn has_uses(stays: [Stay], equipment: Int, log: EquipmentLog) -> Bool {
-  has_only_uses(stays, equipment, log) and every stay in stays {
-    stay.equipment != equipment or any use in log.uses { is_use_of(stay, equipment, use) }
-  }
+spec fn has_uses(uses: [Use], equipment: Int, log: EquipmentLog) -> Bool {
+  has_only_uses(uses, equipment, log)
+    and every use in uses { use.equipment != equipment or log.uses.has(use) }
 }
 
 spec fn has_only_cleanings(cleanings: [Cleaning], equipment: Int, log: EquipmentLog) -> Bool {
@@ -44,7 +33,7 @@ spec fn has_cleanings(cleanings: [Cleaning], equipment: Int, log: EquipmentLog) 
 spec fn Logbook.has_log(self, equipment: Int, log: EquipmentLog) -> Bool {
   opaque
 
-  has_uses(@all_stays(), equipment, log) and has_cleanings(@all_cleanings(), equipment, log)
+  has_uses(@all_uses(), equipment, log) and has_cleanings(@all_cleanings(), equipment, log)
 }
 
 spec fn Logbook.are_residues_of(self, equipment: Int, residues: [Residue]) -> Bool {
@@ -136,13 +125,13 @@ proof fn residues_are_right(
   require is_permutation(log.uses, unsorted.uses), is_permutation(log.cleanings, unsorted.cleanings)
   claim book.are_residues_of(equipment, residues)
 
-  prove has_uses(book.all_stays(), equipment, log)
+  prove has_uses(book.all_uses(), equipment, log)
     and has_cleanings(book.all_cleanings(), equipment, log)
 
   prove every residue in residues { book.explains(residue) }
 }
 
-proof fn stays_covered(book: Logbook, equipment: Int, fewer: [Residue], more: [Residue]) {
+proof fn is_still_covered(book: Logbook, equipment: Int, fewer: [Residue], more: [Residue]) {
   require book.is_covered(equipment, fewer), every residue in fewer { more.has(residue) }
   claim book.is_covered(equipment, more)
 
@@ -161,6 +150,6 @@ proof fn join_residues(book: Logbook, equipment: Int, all: [Residue], more: [Res
   claim every done in 0..equipment + 1 { book.is_covered(done, all + more) }
 
   prove every done in 0..equipment + 1 { book.is_covered(done, all + more) } by {
-    stays_covered(book, done, if done == equipment { more } else { all }, all + more)
+    is_still_covered(book, done, if done == equipment { more } else { all }, all + more)
   }
 }

@@ -94,11 +94,11 @@ spec fn has_material(lots: Placed, material: [Arrival], link: Link) -> Bool {
 }
 
 spec fn is_gate_for(visit: Visit, lots: Placed, visited: Placed, gate: Gate) -> Bool {
-  gate.source == lots.place(visit.stay.lot)
+  gate.source == lots.place(visit.use.lot)
     and gate.target == lots.count + visited.place(visit.campaign)
-    and gate.cause == by_equipment + visit.stay.equipment
-    and gate.opens == visit.stay.start.micros()
-    and gate.closes == visit.stay.end.micros()
+    and gate.cause == by_equipment + visit.use.equipment
+    and gate.opens == visit.use.start.micros()
+    and gate.closes == visit.use.end.micros()
 }
 
 pub proof fn gates_by_kind(network: Network) {
@@ -168,15 +168,15 @@ proof fn late_gates_are_dropped(before: Network, after: Network, deadline: Int) 
 spec fn is_built(
   history: History,
   lots: Placed,
-  stays: [Stay],
+  uses: [Use],
   visits: [Visit],
   visited: Placed,
   network: Network,
 ) -> Bool {
-  (every stay: Stay {
-    stays.has(stay) == (history.archive.stays.has(stay) and lots.holds(stay.lot))
+  (every use: Use {
+    uses.has(use) == (history.archive.uses.has(use) and lots.holds(use.lot))
   })
-    and are_visits(history.archive.cleanings, stays, visits)
+    and are_visits(history.archive.cleanings, uses, visits)
     and are_material(lots, history.outputs.links(), network.material)
     and (every link in history.outputs.links() { has_material(lots, network.material, link) })
     and network.node_count == lots.count + visited.count
@@ -195,26 +195,26 @@ proof fn pair_is_allowed(
   first: Gate,
   last: Gate,
 ) {
-  spec all = history.archive.stays
+  spec all = history.archive.uses
 
-  require all.has(giving.stay),
-    all.has(taking.stay),
-    lots.holds(giving.stay.lot),
-    lots.holds(taking.stay.lot)
-  require may_carry(history.archive.cleanings, giving.stay, taking.stay)
+  require all.has(giving.use),
+    all.has(taking.use),
+    lots.holds(giving.use.lot),
+    lots.holds(taking.use.lot)
+  require may_carry(history.archive.cleanings, giving.use, taking.use)
   require is_gate_for(giving, lots, visited, first), is_gate_for(taking, lots, visited, last)
 
   claim is_allowed(history, lots, first, last.flipped())
 
   unfold is_its_archive(history.diary, history.lots.all(), history.equipment, history.archive)
-  if all.find(giving.stay) is some(giver) and all.find(taking.stay) is some(taker) {
+  if all.find(giving.use) is some(giver) and all.find(taking.use) is some(taker) {
     prove history.diary.carries(history.diary.uses[giver], history.diary.uses[taker])
   }
 }
 
 spec fn have_gates(visits: [Visit], lots: Placed, visited: Placed, gates: [Gate]) -> Bool {
   every visit in visits {
-    visit.stay.start <= visit.stay.end and any gate in gates {
+    visit.use.start <= visit.use.end and any gate in gates {
       is_gate_for(visit, lots, visited, gate) and gates.has(gate.flipped())
     }
   }
@@ -226,8 +226,8 @@ proof fn relay_arrives(
   visited: Placed,
   gates: [Gate],
   origin: Int,
-  first: Stay,
-  second: Stay,
+  first: Use,
+  second: Use,
   time: Int,
   depth: Int,
 ) {
@@ -248,7 +248,7 @@ proof fn relay_arrives(
 
   prove every giving in visits {
     every taking in visits {
-      if giving.stay == first and taking.stay == second and giving.campaign == taking.campaign {
+      if giving.use == first and taking.use == second and giving.campaign == taking.campaign {
         is_done
       }
     }
@@ -268,23 +268,23 @@ proof fn relay_arrives(
 
   prove every visit in visits {
     if depth > 0
-        and visit.stay.start <= max(first.start, second.start)
-        and min(first.end, second.end) <= visit.stay.end
-        and relays(visits, first, visit.stay, depth - 1)
-        and relays(visits, visit.stay, second, depth - 1) {
+        and visit.use.start <= max(first.start, second.start)
+        and min(first.end, second.end) <= visit.use.end
+        and relays(visits, first, visit.use, depth - 1)
+        and relays(visits, visit.use, second, depth - 1) {
       is_done
     }
   } by {
-    handed_on = min(time, min(visit.stay.end, second.end).micros())
-    relay_arrives(visits, lots, visited, gates, origin, first, visit.stay, handed_on, depth - 1)
-    relay_arrives(visits, lots, visited, gates, origin, visit.stay, second, time, depth - 1)
+    handed_on = min(time, min(visit.use.end, second.end).micros())
+    relay_arrives(visits, lots, visited, gates, origin, first, visit.use, handed_on, depth - 1)
+    relay_arrives(visits, lots, visited, gates, origin, visit.use, second, time, depth - 1)
   }
 }
 
 proof fn step_is_followed(
   history: History,
   lots: Placed,
-  stays: [Stay],
+  uses: [Use],
   visits: [Visit],
   visited: Placed,
   network: Network,
@@ -296,7 +296,7 @@ proof fn step_is_followed(
   spec source = number_in(history.lots.all(), step.source)
   spec target = number_in(history.lots.all(), step.target)
 
-  require is_built(history, lots, stays, visits, visited, network),
+  require is_built(history, lots, uses, visits, visited, network),
     have_gates(visits, lots, visited, gates)
   require history.diary.allows(step), lots.holds(source), lots.holds(target), step.earliest <= time
   require arrives(gates, origin, lots.place(source), min(time, step.latest))
@@ -304,7 +304,7 @@ proof fn step_is_followed(
   spec is_done = arrives(gates, origin, lots.place(target), time)
   claim is_done
 
-  (diary, all) = (history.diary, history.archive.stays)
+  (diary, all) = (history.diary, history.archive.uses)
   prove history.lots.all().get(source) == step.source
     and history.lots.all().get(target) == step.target
   if step.via is :equipment(_) {
@@ -321,7 +321,7 @@ proof fn step_is_followed(
     } by {
       unfold is_its_archive(diary, history.lots.all(), history.equipment, history.archive)
       prove all[giver].lot == source and all[taker].lot == target
-      prove stays.has(all[giver]) and stays.has(all[taker])
+      prove uses.has(all[giver]) and uses.has(all[taker])
       prove may_carry(history.archive.cleanings, all[giver], all[taker])
       prove any depth: Int { relays(visits, all[giver], all[taker], depth) }
       prove every depth: Int {
@@ -354,29 +354,29 @@ proof fn step_is_followed(
 proof fn network_is_right(
   history: History,
   lots: Placed,
-  stays: [Stay],
+  uses: [Use],
   visits: [Visit],
   visited: Placed,
   network: Network,
 ) {
   spec gates = network.gates()
 
-  require is_built(history, lots, stays, visits, visited, network)
+  require is_built(history, lots, uses, visits, visited, network)
 
   claim network.is_valid()
     and are_allowed(history, lots, gates)
     and miss_no_step(history, lots, gates)
 
   prove every visit in visits {
-    history.archive.stays.has(visit.stay)
-      and lots.holds(visit.stay.lot)
-      and visit.stay.start <= visit.stay.end
+    history.archive.uses.has(visit.use)
+      and lots.holds(visit.use.lot)
+      and visit.use.start <= visit.use.end
   }
 
   prove every at, gate in network.visits {
     gate.source < lots.count <= gate.target and gate.is_valid(network.node_count)
   } by {
-    nth_of_rank(lots.bits.words, visits[at].stay.lot)
+    nth_of_rank(lots.bits.words, visits[at].use.lot)
   }
 
   prove every placed in network.material {
@@ -398,7 +398,7 @@ proof fn network_is_right(
     is_followed(history, lots, gates, step, origin, time)
   } by {
     if not is_followed(history, lots, gates, step, origin, time) {
-      step_is_followed(history, lots, stays, visits, visited, network, step, origin, time)
+      step_is_followed(history, lots, uses, visits, visited, network, step, origin, time)
     }
   }
 }

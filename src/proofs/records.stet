@@ -22,29 +22,30 @@ spec fn is_marked(lots: [Name], set: Bits, batch: [Name], mentions: [u32], names
     }
 }
 
-pub spec fn is_stay(equipment: [Text], lots: [Name], stay: Stay, use: UseEntry) -> Bool {
-  equipment.get(stay.equipment) is some(name)
-    and name.bytes == use.equipment
-    and lots.get(stay.lot) == use.lot
-    and stay.start == use.start
-    and stay.end == use.end
+pub spec fn is_use(equipment: [Text], lots: [Name], use: Use, entry: UseEntry) -> Bool {
+  equipment.get(use.equipment) is some(name)
+    and name.bytes == entry.equipment
+    and lots.get(use.lot) == entry.lot
+    and use.start == entry.start
+    and use.end == entry.end
 }
 
-pub spec fn are_stays(equipment: [Text], lots: [Name], stays: [Stay], uses: [UseEntry]) -> Bool {
-  stays.size == uses.size and every at, use in uses { is_stay(equipment, lots, stays[at], use) }
+pub spec fn are_uses(equipment: [Text], lots: [Name], uses: [Use], entries: [UseEntry]) -> Bool {
+  uses.size == entries.size
+    and every at, entry in entries { is_use(equipment, lots, uses[at], entry) }
 }
 
-spec fn are_uses(
+spec fn are_uses_so_far(
   equipment: [Text],
   lots: [Name],
-  filed: [Stay],
+  filed: [Use],
   batch: [Name],
-  unfiled: [Stay],
-  uses: [UseEntry],
+  unfiled: [Use],
+  entries: [UseEntry],
 ) -> Bool {
-  uses.size == filed.size + unfiled.size
-    and (every at, stay in filed { is_stay(equipment, lots, stay, uses[at]) })
-    and every at, stay in unfiled { is_stay(equipment, batch, stay, uses[filed.size + at]) }
+  entries.size == filed.size + unfiled.size
+    and (every at, use in filed { is_use(equipment, lots, use, entries[at]) })
+    and every at, use in unfiled { is_use(equipment, batch, use, entries[filed.size + at]) }
 }
 
 pub spec fn are_cleanings(
@@ -108,7 +109,7 @@ spec fn picked<T: Exact>(items: [T], is_picked: [Bool]) -> [T] {
 spec fn Unfiled.has(self, at: Int) -> Bool {
   (any mention in @receipts { mention == at })
     or (any mention in @finishes { mention == at })
-    or any stay in @stays { stay.lot == at }
+    or any use in @uses { use.lot == at }
 }
 
 spec fn Unfiled.covers(self, count: Int) -> Bool {
@@ -123,18 +124,18 @@ spec fn has_marked(before: Bits, after: Bits, mentions: [u32], lot_of: [u32]) ->
   }
 }
 
-spec fn are_added(before: [Stay], after: [Stay], unfiled: [Stay], lot_of: [u32]) -> Bool {
+spec fn are_added(before: [Use], after: [Use], unfiled: [Use], lot_of: [u32]) -> Bool {
   after.size == before.size + unfiled.size
     and before.is_prefix_of(after)
-    and every at, stay in unfiled {
-      lot_of.get(stay.lot) is some(lot) and after[before.size + at] == Stay { ..stay, lot }
+    and every at, use in unfiled {
+      lot_of.get(use.lot) is some(lot) and after[before.size + at] == Use { ..use, lot }
     }
 }
 
 spec fn Filed.has_taken_in(self, before: Filed, unfiled: Unfiled, lot_of: [u32]) -> Bool {
   has_marked(before.received, @received, unfiled.receipts, lot_of)
     and has_marked(before.finished, @finished, unfiled.finishes, lot_of)
-    and are_added(before.logbook.all_stays(), @logbook.all_stays(), unfiled.stays, lot_of)
+    and are_added(before.logbook.all_uses(), @logbook.all_uses(), unfiled.uses, lot_of)
     and @logbook.all_cleanings() == before.logbook.all_cleanings() + unfiled.cleanings
     and @transfers.kinds == before.transfers.kinds
     and @transfers.bounds == before.transfers.bounds
@@ -189,7 +190,7 @@ proof fn batch_is_filed(records: Records, lots: [Name], ids: [u32], filed: Filed
 
   claim is_marked(lots, filed.received, [], [], diary.receipts)
   claim is_marked(lots, filed.finished, [], [], diary.finishes)
-  claim are_uses(records.equipment.all(), lots, filed.logbook.all_stays(), [], [], diary.uses)
+  claim are_uses_so_far(records.equipment.all(), lots, filed.logbook.all_uses(), [], [], diary.uses)
   claim are_moved(lots, filed.transfers.lots, [], records.moved)
 
   (before, unfiled) = (records.filed, records.unfiled)
@@ -210,7 +211,7 @@ proof fn transfers_are_filed(
 proof fn all_is_filed(records: Records) {
   require records.lots.batch().is_empty()
   require records.unfiled.receipts.is_empty(), records.unfiled.finishes.is_empty()
-  require records.unfiled.stays.is_empty(), records.unfiled.cleanings.is_empty()
+  require records.unfiled.uses.is_empty(), records.unfiled.cleanings.is_empty()
   claim records.filed.matches(records.lots.numbered(), records.equipment.all(), records.diary)
 
   transfers_are_filed(
