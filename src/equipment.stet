@@ -9,21 +9,21 @@ pub Use is Grouped {
   inline fn group(self) -> Group { @equipment % group_count }
 }
 
-// Residue may have passed between the uses at these two positions in a log.
-pub data Carryover { source: Size, target: Size }
+// The positions in a log of two uses, between which a residue may have passed.
+pub data UsePair { source: Size, target: Size }
 
 pub data EquipmentLog { uses: List<Use> = [], cleanings: List<Moment> = [] }
 
-// Records come roughly in order of time, so moving each back a few places usually leaves nothing
+// Records come roughly in order of time, so moving each back a little usually leaves nothing
 // to sort. An item never passes one with the same time.
-const most_places_moved = 16
+const furthest_move = 16
 
 inline fn push_nearly_in_order<T: Plain>(edit items: List<T>, item: T, time_of: fn(T) -> Moment) {
   claim is_permutation(items, old items + [item])
 
   var at = items.size
   items.push(item)
-  while at > 0 and time_of(items[at - 1]) > time_of(item) and items.size - at <= most_places_moved {
+  while at > 0 and time_of(items[at - 1]) > time_of(item) and items.size - at <= furthest_move {
     items.swap(at - 1, at)
     at -= 1
   }
@@ -64,10 +64,10 @@ pub spec fn EquipmentLog.may_carry(self, source: Int, target: Int) -> Bool {
     and every time in @cleanings { not (@uses[source].end < time < @uses[target].start) }
 }
 
-// Whether suspicion has already spread along every one of these links.
-pub spec fn has_spread(suspects: SpecSet<Int>, links: [Carryover]) -> Bool {
-  every link in links {
-    if suspects.has(link.source) { suspects.has(link.target) }
+// Whether suspicion has already spread along every one of these pairs.
+pub spec fn has_spread(suspects: SpecSet<Int>, pairs: [UsePair]) -> Bool {
+  every pair in pairs {
+    if suspects.has(pair.source) { suspects.has(pair.target) }
   }
 }
 
@@ -80,18 +80,18 @@ pub spec fn EquipmentLog.misses_none(self, suspects: SpecSet<Int>, count: Int) -
   }
 }
 
-// Links each use to just one earlier use, the one that ended last. The others since the last
-// cleaning reach it through that one, so a long campaign doesn't need a link for every pair.
-pub fn EquipmentLog.carryovers(self) -> List<Carryover> {
+// Pairs each use with just one earlier use, the one that ended last. The others since the last
+// cleaning reach it through that one, so a long campaign doesn't need to list every pair.
+pub fn EquipmentLog.pairs(self) -> List<UsePair> {
   require @is_sorted()
-  claim every link in result { @may_carry(link.source, link.target) }
+  claim every pair in result { @may_carry(pair.source, pair.target) }
 
-  // Following just these links finds every use that a suspect one may have carried to.
+  // Following just these pairs finds every use that a suspect one may have carried to.
   claim every suspects: SpecSet<Int> {
     if has_spread(suspects, result) { @misses_none(suspects, @uses.size) }
   }
 
-  var links = List<Carryover>(), last_out: Size = 0, passed: Size = 0
+  var pairs = List<UsePair>(), last_out: Size = 0, passed: Size = 0
   for next in 1..@uses.size {
     invariant last_out < next
     invariant every at in 0..min(next, @uses.size) { @uses[at].end <= @uses[last_out].end }
@@ -103,14 +103,14 @@ pub fn EquipmentLog.carryovers(self) -> List<Carryover> {
     while passed < @cleanings.size and @cleanings[passed] <= earlier.end { passed += 1 }
 
     if not is_cleaned_between(@cleanings, passed, earlier.end, use.start) {
-      links.push(Carryover { source: last_out, target: next })
+      pairs.push(UsePair { source: last_out, target: next })
     }
 
-    if use.start <= earlier.end { links.push(Carryover { source: next, target: last_out }) }
+    if use.start <= earlier.end { pairs.push(UsePair { source: next, target: last_out }) }
     if use.end > earlier.end { last_out = next }
   }
 
-  links
+  pairs
 }
 
 // A cleaning with the same time as either use doesn't count, since it may have been on the other

@@ -18,7 +18,7 @@ fn log_of(spans: [(Int, Int)], cleanings: [Int]) -> EquipmentLog {
 // Each use has its own lot, numbered from 0.
 fn links(spans: [(Int, Int)], cleanings: [Int]) -> Text {
   log = log_of(spans, cleanings)
-  log.carryovers().map(link => "{log.uses[link.source].lot}>{log.uses[link.target].lot}").join(" ")
+  log.pairs().map(link => "{log.uses[link.source].lot}>{log.uses[link.target].lot}").join(" ")
 }
 
 test links {
@@ -49,7 +49,7 @@ test "the links reach as far as a link for every pair would" (spans: Spans, clea
     }
   })
 
-  edges = log.carryovers().map(link => (Int(link.source), Int(link.target)))
+  edges = log.pairs().map(link => (Int(link.source), Int(link.target)))
   linked = try Graph.from_edges(spans.size, edges)
   for use in 0..spans.size { expect linked.reached([use]) == every_pair.reached([use]) }
 }

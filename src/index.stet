@@ -101,7 +101,7 @@ inline fn slot_for(hash: u32, number: u32, number_mask: u32) -> u32 {
   (hash & ~number_mask) | (number + 1)
 }
 
-inline fn number_in(slot: u32, number_mask: u32) -> u32 { (slot & number_mask) -% 1 }
+inline fn slot_number(slot: u32, number_mask: u32) -> u32 { (slot & number_mask) -% 1 }
 
 pub inline fn Index.find(self, hash: u32, is_wanted: pure fn(u32) -> Bool) -> u32? {
   claim if result is some(number) { is_wanted(number) }
@@ -137,11 +137,11 @@ inline fn Index.find_in(self, at: Int, hash: u32, is_wanted: pure fn(u32) -> Boo
   while lanes != 0 {
     invariant every lane, slot in @buckets[at] {
       if is_like(slot, hash, @number_mask) and not has_bit32(lanes, lane) {
-        not is_wanted(number_in(slot, @number_mask))
+        not is_wanted(slot_number(slot, @number_mask))
       }
     }
 
-    number = number_in(@buckets[at][lanes.trailing_zeros()], @number_mask)
+    number = slot_number(@buckets[at][lanes.trailing_zeros()], @number_mask)
     if is_wanted(number) { return number }
     proof lowest_lane(lanes)
     lanes &= lanes - 1
@@ -162,7 +162,7 @@ pub inline fn Index.guess(self, hash: u32) -> Guess {
   proof goes_on(self, hash, at)
   lanes = lanes_like(@buckets[at], hash, @number_mask)
   lane = (lanes | 1 << (bucket_size - 1)).trailing_zeros()
-  number = number_in(@buckets[at][lane], @number_mask)
+  number = slot_number(@buckets[at][lane], @number_mask)
   Guess { has_match: lanes != 0, number, is_full: is_full(@buckets[at]) }
 }
 

@@ -5,7 +5,7 @@
 
 part proofs/logbook
 
-import ./equipment { Carryover, EquipmentLog, Use, has_spread }
+import ./equipment { EquipmentLog, Use, UsePair, has_spread }
 import ./leading { leads, leads_on, leads_to_itself, still_leads }
 import ./links { link_of }
 import ./runs { Group, Grouped, Runs, group_count }
@@ -169,13 +169,13 @@ fn residues_in(edit log: EquipmentLog, equipment: u32) -> List<Residue> {
   claim are_residues_in(log, equipment, result)
 
   log.sort()
-  carryovers = log.carryovers()
-  residues = carryovers.map(link => Residue {
+  pairs = log.pairs()
+  residues = pairs.map(pair => Residue {
     equipment,
-    source: log.uses[link.source].lot,
-    target: log.uses[link.target].lot,
+    source: log.uses[pair.source].lot,
+    target: log.uses[pair.target].lot,
   })
 
-  proof carryovers_lead(log, equipment, carryovers, residues)
+  proof pairs_lead(log, equipment, pairs, residues)
   residues
 }

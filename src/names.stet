@@ -91,13 +91,13 @@ pub simd fn Names.find(self, name: Str) -> u32? {
 
   found = @index.find(
     hash_of(name),
-    id => name_in(@text, @offsets, id) is some(other) and is_same_name(name, other),
+    id => stored_name(@text, @offsets, id) is some(other) and is_same_name(name, other),
   )
   found
 }
 
 // A proof about a search has to ask it of any number, so it mustn't panic.
-inline fn name_in(bytes: [u8], offsets: Offsets, id: u32) -> [u8]? {
+inline fn stored_name(bytes: [u8], offsets: Offsets, id: u32) -> [u8]? {
   from bytes
   claim if result is some(name) { names_in(bytes, offsets).get(id) == name }
   claim if ends_with_buffer(offsets, bytes.size) and id < offsets.span_count() {
@@ -137,7 +137,7 @@ pub fn Known.count(self) -> Size {
   @offsets.span_count()
 }
 
-pub inline fn Known.name(self, id: u32) -> [u8]? { name_in(@bytes, @offsets, id) }
+pub inline fn Known.name(self, id: u32) -> [u8]? { stored_name(@bytes, @offsets, id) }
 
 // A slot has too little of its hash to be moved to a larger table, so the names are hashed again.
 pub fn Known.make_room_for(edit self, count: Size) {

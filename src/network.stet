@@ -21,15 +21,17 @@ import ./leading { Link, any_leads, leads, leads_back, leads_through }
 import ./links { Cause, Outputs, by_equipment }
 import ./logbook { may_carry }
 import ./names { number_in }
-import ./reach { Arrival }
 import ./threads
 import ./times { after_all, before_all }
+
+// A mix, a split or a rework, between the lots in two places.
+pub data MaterialLink { source: u32, target: u32, cause: Cause }
 
 // Whatever is at `source` by the time that the gate closes gets to `target`, once it has opened.
 pub data Gate { source: u32, target: u32, cause: Cause, opens: Int, closes: Int }
 
-fn Gate.always_open(link: Arrival) -> Gate {
-  Arrival { source, target, cause } = link
+fn Gate.always_open(link: MaterialLink) -> Gate {
+  MaterialLink { source, target, cause } = link
   Gate { source, target, cause, opens: before_all, closes: after_all }
 }
 
@@ -37,7 +39,7 @@ fn Gate.flipped(self) -> Gate { Gate { ..self, source: @target, target: @source 
 
 // Each link of material is a gate that's always open. Each visit is a gate from its lot to its
 // campaign, and also stands for the one that goes back.
-pub data Network { node_count: Size, material: List<Arrival>, visits: List<Gate> }
+pub data Network { node_count: Size, material: List<MaterialLink>, visits: List<Gate> }
 
 pub spec fn Network.gates(self) -> [Gate] {
   opaque
@@ -97,11 +99,11 @@ pub fn Network.of(history: History, lots: Placed) -> Network {
   network
 }
 
-fn material_among(lots: Placed, outputs: Outputs) -> List<Arrival> {
+fn material_among(lots: Placed, outputs: Outputs) -> List<MaterialLink> {
   claim are_material(lots, outputs.links(), result)
   claim every link in outputs.links() { has_material(lots, result, link) }
 
-  var material = List<Arrival>()
+  var material = List<MaterialLink>()
   members = lots.bits.list()
   for at, lot in members {
     invariant every link in outputs.links() {
@@ -114,7 +116,12 @@ fn material_among(lots: Placed, outputs: Outputs) -> List<Arrival> {
   material
 }
 
-inline fn add_material(edit material: List<Arrival>, lots: Placed, outputs: Outputs, lot: u32) {
+inline fn add_material(
+  edit material: List<MaterialLink>,
+  lots: Placed,
+  outputs: Outputs,
+  lot: u32,
+) {
   proved require lots.holds(lot) and are_material(lots, outputs.links(), material)
   claim are_material(lots, outputs.links(), material) and (old material).is_prefix_of(material)
   claim every link in outputs.links() {
@@ -138,7 +145,7 @@ inline fn add_material(edit material: List<Arrival>, lots: Placed, outputs: Outp
 
     if cause < by_equipment and lots.find(output) is some(target) {
       prove outputs.links().has(Link { source: lot, target: output, cause })
-      material.push(Arrival { source, target, cause })
+      material.push(MaterialLink { source, target, cause })
     }
   }
 }

@@ -8,12 +8,14 @@ import ./capacity { most_lots }
 import ./leading { Link, any_leads, any_leads_on, leads, stays_inside }
 import ./links { Cause, Linked }
 
+// The first link to reach its target.
 pub data Arrival { source: u32, target: u32, cause: Cause }
 
+// A link to a lot that had already been reached.
 pub data Meeting { source: u32, target: u32 }
 
-// Every link out of a reached lot is either an arrival, which was the first to reach its target, or
-// a meeting. A lot's arrival comes before those that leave it, and `turns` says where each is.
+// Every link out of a reached lot is either an arrival or a meeting. A lot's arrival comes before
+// those that leave it, and `turns` says where each is.
 pub type Reach {
   pub readonly lots: Placed,
   pub readonly starts: List<u32>,

@@ -1,10 +1,11 @@
 // Makes small networks by hand, for tests. Nodes 0 to 4 are lots, and node 5 is a campaign.
 
 import ./links { by_equipment, by_mixing }
-import ./network { Gate, Network }
-import ./reach { Arrival }
+import ./network { Gate, MaterialLink, Network }
 
-pub fn link(source: u32, target: u32) -> Arrival { Arrival { source, target, cause: by_mixing } }
+pub fn link(source: u32, target: u32) -> MaterialLink {
+  MaterialLink { source, target, cause: by_mixing }
+}
 
 pub fn visit(lot: u32, opens: Int, closes: Int) -> Gate {
   Gate { source: lot, target: 5, cause: by_equipment, opens, closes }

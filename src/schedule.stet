@@ -7,8 +7,7 @@ part proofs/schedule
 
 import parallel
 import ./by_node { ByNode }
-import ./network { Gate, Network, gates_by_kind }
-import ./reach { Arrival }
+import ./network { Gate, MaterialLink, Network, gates_by_kind }
 import ./threads
 import ./times { after_all, before_all }
 
@@ -145,7 +144,7 @@ fn due_times(network: Network) -> List<Int> {
 // The inputs of the `pending` nodes may still be due later than those nodes are.
 type Upstream { due: List<Int>, pending: List<u32> = [] }
 
-inline fn Upstream.finish(edit self, inputs: ByNode<u32>, material: ProofOnly<List<Arrival>>) {
+inline fn Upstream.finish(edit self, inputs: ByNode<u32>, material: ProofOnly<List<MaterialLink>>) {
   proved require every link in material {
     @sees_to(link) and listed_at(inputs, link.target).has(link.source)
   }

@@ -57,14 +57,14 @@ pub inline fn Transfers.at(self, number: Int) -> Transfer {
 
 const transfers_per_block = 32
 
-// Calls `visit` with the numbers of a few transfers at a time, and the lots of the few after those,
-// so that it can fetch what it will need for them.
-pub inline fn Transfers.each_block(self, visit: fn(Int, Int, [u32])) {
+// Calls `handle` with the numbers of a few transfers at a time, and the lots of the few after
+// those, so that it can fetch what it will need for them.
+pub inline fn Transfers.each_block(self, handle: fn(Int, Int, [u32])) {
   count = @count()
   var start = 0
   while start < count {
     end = min(start + transfers_per_block, count)
-    visit(start, end, @lots[@bounds[end]..@bounds[min(end + transfers_per_block, count)]])
+    handle(start, end, @lots[@bounds[end]..@bounds[min(end + transfers_per_block, count)]])
     start = end
   }
 }

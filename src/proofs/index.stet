@@ -61,7 +61,7 @@ proof fn lowest_lane(lanes: u32) {
 
 spec fn Index.is_at(self, hash: u32, number: u32, at: Int) -> Bool {
   0 <= at < @buckets.size and any slot in @buckets[at] {
-    is_like(slot, hash, @number_mask) and number_in(slot, @number_mask) == number
+    is_like(slot, hash, @number_mask) and slot_number(slot, @number_mask) == number
   }
 }
 
@@ -77,7 +77,7 @@ spec fn Index.is_ahead(self, hash: u32, number: u32, at: Int) -> Bool {
 proof fn slot_reads_back(hash: u32, number: u32, mask: u32) {
   require is_mask(mask), number < mask
   claim is_like(slot_for(hash, number, mask), hash, mask)
-  claim number_in(slot_for(hash, number, mask), mask) == number
+  claim slot_number(slot_for(hash, number, mask), mask) == number
 }
 
 proof fn goes_on(index: Index, hash: u32, at: Int) {

@@ -66,20 +66,15 @@ spec fn are_residues_in(log: EquipmentLog, equipment: u32, residues: [Residue]) 
     }
 }
 
-proof fn carryovers_lead(
-  log: EquipmentLog,
-  equipment: u32,
-  carryovers: [Carryover],
-  residues: [Residue],
-) {
-  require every link in carryovers { log.may_carry(link.source, link.target) }
+proof fn pairs_lead(log: EquipmentLog, equipment: u32, pairs: [UsePair], residues: [Residue]) {
+  require every pair in pairs { log.may_carry(pair.source, pair.target) }
   require every suspects: SpecSet<Int> {
-    if has_spread(suspects, carryovers) { log.misses_none(suspects, log.uses.size) }
+    if has_spread(suspects, pairs) { log.misses_none(suspects, log.uses.size) }
   }
 
-  require residues.size == carryovers.size and every at, link in carryovers {
+  require residues.size == pairs.size and every at, pair in pairs {
     residues[at]
-      == Residue { equipment, source: log.uses[link.source].lot, target: log.uses[link.target].lot }
+      == Residue { equipment, source: log.uses[pair.source].lot, target: log.uses[pair.target].lot }
   }
 
   claim are_residues_in(log, equipment, residues)
@@ -92,8 +87,8 @@ proof fn carryovers_lead(
   } by {
     suspects = uses_reached(log.uses, residues, first.lot)
     leads_to_itself(all, first.lot)
-    prove every at, link in carryovers {
-      if suspects.has(link.source) { suspects.has(link.target) }
+    prove every at, pair in pairs {
+      if suspects.has(pair.source) { suspects.has(pair.target) }
     } by {
       leads_on(all, first.lot, all[at])
     }

@@ -73,7 +73,7 @@ pub spec fn miss_no_step(history: History, lots: Placed, gates: [Gate]) -> Bool 
   }
 }
 
-spec fn is_placed(lots: Placed, link: Link, placed: Arrival) -> Bool {
+spec fn is_placed(lots: Placed, link: Link, placed: MaterialLink) -> Bool {
   placed.source == lots.place(link.source)
     and placed.target == lots.place(link.target)
     and placed.cause == link.cause
@@ -83,13 +83,13 @@ spec fn is_material(lots: Placed, link: Link) -> Bool {
   link.cause < by_equipment and lots.holds(link.source) and lots.holds(link.target)
 }
 
-spec fn are_material(lots: Placed, all: [Link], material: [Arrival]) -> Bool {
+spec fn are_material(lots: Placed, all: [Link], material: [MaterialLink]) -> Bool {
   every placed in material {
     any link in all { is_material(lots, link) and is_placed(lots, link, placed) }
   }
 }
 
-spec fn has_material(lots: Placed, material: [Arrival], link: Link) -> Bool {
+spec fn has_material(lots: Placed, material: [MaterialLink], link: Link) -> Bool {
   not is_material(lots, link) or any placed in material { is_placed(lots, link, placed) }
 }
 
@@ -404,7 +404,7 @@ proof fn network_is_right(
 }
 
 // Whether a lot is exposed by this time, or a campaign has had a visit from one that was.
-spec fn is_exposed(
+spec fn is_node_exposed(
   history: History,
   lots: Placed,
   gates: [Gate],
@@ -454,8 +454,8 @@ proof fn arrival_exposes(
   prove every time in before_all..=after_all {
     every last in gates {
       if last.opens <= time
-          and is_exposed(history, lots, gates, suspect, last.source, min(time, last.closes)) {
-        is_exposed(history, lots, gates, suspect, last.target, time)
+          and is_node_exposed(history, lots, gates, suspect, last.source, min(time, last.closes)) {
+        is_node_exposed(history, lots, gates, suspect, last.target, time)
       }
     }
   } by {
@@ -478,7 +478,7 @@ proof fn arrival_exposes(
 
   holds_on_arrival(
     gates,
-    (node, time) => is_exposed(history, lots, gates, suspect, node, time),
+    (node, time) => is_node_exposed(history, lots, gates, suspect, node, time),
     source,
     target,
     deadline,

@@ -72,7 +72,7 @@ pub spec fn are_soon_enough(network: Network, due: [Int]) -> Bool {
     and every gate in network.gates() { is_soon_enough(gate, due) }
 }
 
-spec fn Upstream.sees_to(self, link: Arrival) -> Bool {
+spec fn Upstream.sees_to(self, link: MaterialLink) -> Bool {
   link.source < @due.size
     and link.target < @due.size
     and (@pending.has(link.target) or @due[link.source] <= @due[link.target])
