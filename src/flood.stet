@@ -249,7 +249,7 @@ inline fn Flood.pass_through_exits(edit self, schedule: Schedule, node: u32) {
 }
 
 inline fn Flood.gates_opened(self, schedule: Schedule) -> Int {
-  schedule.network.material.size + 2 * @visits_opened
+  schedule.network.first_gate_of(@visits_opened)
 }
 
 inline fn Flood.pass(edit self, schedule: Schedule, source: u32, target: u32) {

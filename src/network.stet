@@ -218,7 +218,11 @@ fn Network.ranks(self) -> List<u32> {
   rank
 }
 
-pub fn Network.gate_count(self) -> Size { @material.size + 2 * @visits.size }
+// The gates are numbered with those of material first, and then two for each visit. So this is also
+// how many come before that visit's.
+pub inline fn Network.first_gate_of(self, visit: Size) -> Int { @material.size + 2 * visit }
+
+pub fn Network.gate_count(self) -> Size { @first_gate_of(@visits.size) }
 
 pub inline fn Network.gate(self, number: Size) -> Gate {
   claim number < @gates().size and result == @gates()[number]

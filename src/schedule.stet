@@ -16,6 +16,9 @@ pub data Exit { number: u32, target: u32, closes: Int }
 
 // A node is due when the first visit opens there, or anywhere that its material goes. Until then,
 // no bit that waits there can miss a gate.
+//
+// Every flood reads a node's ways out each time that it leaves it, so they're laid out side by
+// side, with no more in each than a flood needs.
 pub type Schedule {
   pub readonly network: read Network,
   pub readonly outputs: ByNode<u32>,
@@ -51,7 +54,7 @@ fn outputs_in(network: Network) -> ByNode<u32> {
   ByNode<u32>.of(
     network,
     0,
-    u32(network.material.size),
+    u32(network.first_gate_of(0)),
     gate => gate.source,
     (_, gate) => gate.target,
   )
@@ -63,7 +66,7 @@ fn inputs_in(network: Network) -> ByNode<u32> {
   ByNode<u32>.of(
     network,
     0,
-    u32(network.material.size),
+    u32(network.first_gate_of(0)),
     gate => gate.target,
     (_, gate) => gate.source,
   )
@@ -72,7 +75,7 @@ fn inputs_in(network: Network) -> ByNode<u32> {
 fn exits_in(network: Network) -> ByNode<Exit> {
   claim are_exits(network, result)
 
-  (first, end) = (u32(network.material.size), u32(network.gate_count()))
+  (first, end) = (u32(network.first_gate_of(0)), u32(network.gate_count()))
   ByNode<Exit>.of(
     network,
     first,

@@ -52,11 +52,11 @@ pub fn earliest_entries(network: Network, starts: [u32]) -> List<Entry> {
   claim result.size == network.node_count and are_earliest(network.gates(), starts, result)
 
   var sweep = Sweep.new(network, starts)
-  while sweep.older.size < network.gate_count() {
+  while sweep.opened < network.gate_count() {
     // It has reached each node that can be reached before now, and none that can't by now.
     invariant sweep.is_right(network) and sweep.sees_to_all(network.gates())
 
-    time = network.gate(sweep.older.size).opens
+    time = network.gate(sweep.opened).opens
     if time > sweep.now {
       sweep.settle(network)
       proof waiting_is_right(sweep, network, time)
@@ -71,12 +71,18 @@ pub fn earliest_entries(network: Network, starts: [u32]) -> List<Entry> {
   take sweep.entries
 }
 
-// The gates that have opened out of a node are in a list, which begins at its `newest` and goes on
-// through each one's `older`. `pending` has the nodes that have been reached, but not yet left.
+// The first `opened` gates have opened. Those out of a node are in a list, which begins at its
+// `newest` and goes on through each one's `older`. `pending` has the nodes that have been reached,
+// but not yet left.
+//
+// A Schedule's lists wouldn't do here, since they drop the numbers of the gates of material, which
+// a chain needs. They also take two passes to lay out, and a sweep leaves each node only once.
+// Following the newest gate first is part of what picks a grade's chain.
 type Sweep {
   entries: List<Entry>,
   newest: List<GateNumber>,
-  older: List<GateNumber> = [],
+  older: List<GateNumber>,
+  opened: Size = 0,
   pending: List<u32> = [],
   now: Int = before_all,
   starts: ProofOnly<List<u32>>,
@@ -84,7 +90,7 @@ type Sweep {
 
 fn Sweep.new(network: Network, starts: [u32]) -> Sweep {
   proved require network.is_sorted()
-  claim result.is_right(network) and result.older.is_empty() and result.starts == starts
+  claim result.is_right(network) and result.opened == 0 and result.starts == starts
 
   var entries = List.filled(network.node_count, unreached)
   for at, start in starts {
@@ -93,23 +99,29 @@ fn Sweep.new(network: Network, starts: [u32]) -> Sweep {
     entries[start] = at_start
   }
 
-  Sweep { entries, newest: List.filled(network.node_count, no_gate), starts: proof_only(starts) }
+  Sweep {
+    entries,
+    newest: List.filled(network.node_count, no_gate),
+    older: List.filled(network.gate_count(), no_gate),
+    starts: proof_only(starts),
+  }
 }
 
 inline fn Sweep.open_next(edit self, network: Network) {
   proved require @is_right(network) and @sees_to_all(network.gates())
-  proved require @older.size < network.gates().size and network.gates()[@older.size].opens == @now
+  proved require @opened < network.gates().size and network.gates()[@opened].opens == @now
   claim @is_right(network) and @sees_to_all(network.gates())
 
-  number = GateNumber(@older.size)
-  @older.push(replace(edit @newest[network.gate(number).source], number))
+  number = GateNumber(@opened)
+  @older[number] = replace(edit @newest[network.gate(number).source], number)
+  @opened += 1
   @pass(network, number)
 }
 
 fn Sweep.settle(edit self, network: Network) {
   proved require @is_right(network) and @sees_to_all(network.gates())
   claim @is_right(network) and @sees_to_all(network.gates())
-  claim @pending.is_empty() and @older.size == old @older.size
+  claim @pending.is_empty() and @opened == old @opened
 
   while not @pending.is_empty() { @leave(network, @pending.remove(@pending.size - 1)) }
 }
@@ -117,16 +129,16 @@ fn Sweep.settle(edit self, network: Network) {
 // Goes through each of a node's open gates.
 inline fn Sweep.leave(edit self, network: Network, node: u32) {
   spec gates = network.gates()
-  proved require @is_right(network) and every other in 0..@older.size {
+  proved require @is_right(network) and every other in 0..@opened {
     gates[other].source == node or is_seen_to(gates[other], @entries, @pending, @now)
   }
 
-  claim @is_right(network) and @sees_to_all(gates) and @older.size == old @older.size
+  claim @is_right(network) and @sees_to_all(gates) and @opened == old @opened
 
   var number = @newest[node]
   while number != no_gate {
-    invariant number == no_gate or 0 <= number < @older.size and gates[number].source == node
-    invariant every other in 0..@older.size {
+    invariant number == no_gate or 0 <= number < @opened and gates[number].source == node
+    invariant every other in 0..@opened {
       gates[other].source == node and other <= number
         or is_seen_to(gates[other], @entries, @pending, @now)
     }
@@ -138,7 +150,7 @@ inline fn Sweep.leave(edit self, network: Network, node: u32) {
 
 inline fn Sweep.pass(edit self, network: Network, number: GateNumber) {
   spec gates = network.gates()
-  proved require @is_right(network) and 0 <= number < @older.size and @now <= gates[number].closes
+  proved require @is_right(network) and 0 <= number < @opened and @now <= gates[number].closes
   claim @is_right(network) and is_seen_to(gates[number], @entries, @pending, @now)
   claim every other in gates {
     if is_seen_to(other, old @entries, old @pending, @now) {

@@ -11,20 +11,21 @@ spec fn is_reached(entries: [Entry], node: Int) -> Bool {
 }
 
 // Whether each node's list has exactly its gates that have opened.
-spec fn are_listed(gates: [Gate], newest: [GateNumber], older: [GateNumber]) -> Bool {
+spec fn are_listed(gates: [Gate], newest: [GateNumber], older: [GateNumber], opened: Int) -> Bool {
   opaque
 
-  older.size <= gates.size
+  opened <= gates.size
+    and older.size == gates.size
     and (every node, first in newest {
-      first == no_gate or 0 <= first < older.size and gates[first].source == node
+      first == no_gate or 0 <= first < opened and gates[first].source == node
     })
     and (every number, next in older {
       next == no_gate or 0 <= next < number and gates[next].source == gates[number].source
     })
-    and every number in 0..older.size {
+    and every number in 0..opened {
       gates[number].source < newest.size
         and number <= newest[gates[number].source]
-        and every later in number + 1..older.size {
+        and every later in number + 1..opened {
           if gates[later].source == gates[number].source { number <= older[later] }
         }
     }
@@ -55,12 +56,12 @@ spec fn Sweep.is_right(self, network: Network) -> Bool {
   network.is_sorted()
     and @entries.size == network.node_count
     and @newest.size == network.node_count
-    and @older.size <= gates.size
+    and @opened <= gates.size
     and before_all <= @now < after_all
     and (every number, gate in gates {
-      if number < @older.size { gate.opens <= @now } else { @now <= gate.opens }
+      if number < @opened { gate.opens <= @now } else { @now <= gate.opens }
     })
-    and are_listed(gates, @newest, @older)
+    and are_listed(gates, @newest, @older, @opened)
     and are_timely(gates, @starts, @entries, @now)
 }
 
@@ -74,7 +75,7 @@ spec fn is_seen_to(gate: Gate, entries: [Entry], pending: [u32], now: Int) -> Bo
 
 spec fn Sweep.sees_to_all(self, gates: [Gate]) -> Bool {
   every number, gate in gates {
-    if number < @older.size { is_seen_to(gate, @entries, @pending, @now) }
+    if number < @opened { is_seen_to(gate, @entries, @pending, @now) }
   }
 }
 
@@ -105,7 +106,7 @@ proof fn any_arrives_later(gates: [Gate], starts: [u32], node: Int, time: Int, l
 proof fn passing_is_timely(sweep: Sweep, network: Network, number: GateNumber) {
   spec gates = network.gates()
 
-  require sweep.is_right(network), 0 <= number < sweep.older.size
+  require sweep.is_right(network), 0 <= number < sweep.opened
 
   spec gate = gates[number]
 
@@ -131,8 +132,7 @@ proof fn settled_misses_none(sweep: Sweep, network: Network, until: Int) {
   spec gates = network.gates()
 
   require sweep.is_right(network), sweep.sees_to_all(gates), sweep.pending.is_empty()
-  require until <= after_all,
-    sweep.older.size == gates.size or until < gates[sweep.older.size].opens
+  require until <= after_all, sweep.opened == gates.size or until < gates[sweep.opened].opens
 
   claim every node in 0..sweep.entries.size {
     if any_arrives(gates, sweep.starts, node, until) { is_reached(sweep.entries, node) }
@@ -149,7 +149,7 @@ proof fn none_is_missed(sweep: Sweep, network: Network, until: Int, start: u32, 
   spec gates = network.gates()
 
   require sweep.is_right(network), sweep.sees_to_all(gates), sweep.pending.is_empty()
-  require sweep.older.size == gates.size or until < gates[sweep.older.size].opens
+  require sweep.opened == gates.size or until < gates[sweep.opened].opens
   require until <= after_all, sweep.starts.has(start)
 
   claim if arrives(gates, start, node, until) { is_reached(sweep.entries, node) }
@@ -165,7 +165,7 @@ proof fn none_is_missed(sweep: Sweep, network: Network, until: Int, start: u32, 
       }
     }
   } by {
-    prove number < sweep.older.size and gate.opens <= gate.closes and gate.target < entries.size
+    prove number < sweep.opened and gate.opens <= gate.closes and gate.target < entries.size
     if gate.closes < now {
       arrives_later(gates, start, gate.source, min(time, gate.closes), gate.closes)
       arrives_on(gates, start, gate, now - 1)
@@ -186,7 +186,7 @@ proof fn waiting_is_right(before: Sweep, network: Network, time: Int) {
   spec gates = network.gates()
 
   require before.is_right(network), before.sees_to_all(gates), before.pending.is_empty()
-  require before.older.size < gates.size, before.now < time, time == gates[before.older.size].opens
+  require before.opened < gates.size, before.now < time, time == gates[before.opened].opens
 
   claim Sweep { ..before, now: time }.is_right(network)
 
@@ -197,7 +197,7 @@ proof fn entries_are_earliest(sweep: Sweep, network: Network) {
   spec gates = network.gates()
 
   require sweep.is_right(network), sweep.sees_to_all(gates)
-  require sweep.pending.is_empty(), sweep.older.size == gates.size
+  require sweep.pending.is_empty(), sweep.opened == gates.size
 
   claim are_earliest(gates, sweep.starts, sweep.entries)
 
