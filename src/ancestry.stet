@@ -2,7 +2,6 @@
 
 part proofs/ancestry
 
-import ./arriving { are_reversed, arrives, arrives_back }
 import ./bits { Placed, is_set }
 import ./diary { Diary }
 import ./flood { masks_by }
@@ -13,7 +12,7 @@ import ./history {
 import ./leading { any_leads, leads, leads_back }
 import ./masks { Masks, picks_by_rule }
 import ./names { are_distinct, are_ids, number_in }
-import ./network { Network, are_allowed, arrives_by_name, miss_no_step, reach_has_no_detours }
+import ./network { Network, reach_has_no_detours }
 import ./origins { GapReason }
 import ./reach { Reach }
 import ./rows { Rows }
@@ -103,14 +102,10 @@ fn masks_by_time(history: History, reach: Reach, down_to: Grade) -> Masks {
   proved require goes_back(history, reach) and down_to is not :out_of_order
   claim are_counted(history, reach.lots, reach.start_lots, down_to, result)
 
-  var gates = Network.of(history, reach.lots)
-  spec forward = gates
-  gates.reverse()
-  gates.sort()
   deadline = if down_to is :material { before_all } else { after_all }
-  proof arrives_back_by_name(history, reach, forward, gates, deadline)
-  gates.stop_at(deadline)
-  masks_by(deadline, Schedule.of(gates), reach.starts, reach.lots.count)
+  proof reach_has_no_detours(history, reach.lots, reach.links, reach.start_lots)
+  network = Network.backward(history, reach.lots, deadline)
+  masks_by(deadline, Schedule.of(network), reach.starts, reach.lots.count)
 }
 
 // The ingredients that at least this many of the failures count for. Those that have the most come

@@ -13,7 +13,6 @@ import ./masks { Masks, picks_by_rule }
 import ./names { are_distinct, number_in }
 import ./network {
   Gate, Network, are_allowed, are_true_to, is_allowed, name_in, reach_has_no_detours,
-  sorted_are_true,
 }
 import ./routes { Hop }
 import ./schedule { Schedule }
@@ -72,51 +71,48 @@ pub fn Grades.of(found: Trace) -> Grades {
   claim identical(result.found, found)
 
   (lots, starts) = (found.routes.lots, found.starts)
-  var gates = Network.of(found.history, lots)
-  spec unsorted = gates.gates()
-  gates.sort()
   proof reach_has_no_detours(found.history, lots, found.routes.links, found.routes.starts)
-  proof sorted_are_true(found.history, lots, unsorted, gates.gates())
-  exposures = exposures_in(found, gates)
-  schedule = Schedule.of(gates)
+  network = Network.forward(found.history, lots)
+  exposures = exposures_in(found, network)
+  schedule = Schedule.of(network)
   by_material = masks_by(before_all, schedule, starts, lots.count)
   in_time = masks_by(after_all, schedule, starts, lots.count)
 
   // What holds for the network's nodes holds for the lots that they stand for.
   proof {
-    masks_by_name(before_all, found, gates.gates(), by_material)
-    masks_by_name(after_all, found, gates.gates(), in_time)
+    masks_by_name(before_all, found, network.gates(), by_material)
+    masks_by_name(after_all, found, network.gates(), in_time)
   }
 
   Grades { found, exposures, by_material, in_time }
 }
 
-fn exposures_in(found: Trace, gates: Network) -> List<Exposure> {
+fn exposures_in(found: Trace, network: Network) -> List<Exposure> {
   spec lots = found.routes.lots
-  proved require gates.is_sorted() and lots.count <= gates.node_count
-  proved require are_allowed(found.history, lots, gates.gates())
-  proved require are_true_to(found.history, lots, gates.gates())
+  proved require network.is_sorted() and lots.count <= network.node_count
+  proved require are_allowed(found.history, lots, network.gates())
+  proved require are_true_to(found.history, lots, network.gates())
   claim result.size == lots.count
     and every place in 0..result.size { is_exposure(found, result, place) }
 
   count = found.routes.lots.count
-  entries = earliest_entries(gates, found.starts)
-  exposures = List.filled_by(count, place => exposure_at(gates, entries, count, place))
+  entries = earliest_entries(network, found.starts)
+  exposures = List.filled_by(count, place => exposure_at(network, entries, count, place))
   prove every place in 0..count { is_exposure(found, exposures, place) } by {
-    exposure_is_right(found, gates.gates(), entries, exposures, place)
+    exposure_is_right(found, network.gates(), entries, exposures, place)
   }
 
   exposures
 }
 
 // A step through equipment goes through two gates, into a campaign and out again.
-fn exposure_at(gates: Network, entries: [Entry], lot_count: Size, place: Size) -> Exposure {
-  claim is_read_from(gates.gates(), entries, lot_count, place, result)
+fn exposure_at(network: Network, entries: [Entry], lot_count: Size, place: Size) -> Exposure {
+  claim is_read_from(network.gates(), entries, lot_count, place, result)
 
   entry = entries[place]
   if entry.gate == no_gate { return Exposure { time: entry.time, hop: none } }
-  last = gates.gate(entry.gate)
-  first = if last.source < lot_count { last } else { gates.gate(entries[last.source].gate) }
+  last = network.gate(entry.gate)
+  first = if last.source < lot_count { last } else { network.gate(entries[last.source].gate) }
   Exposure { time: entry.time, hop: Hop { source: first.source, cause: first.cause } }
 }
 

@@ -7,8 +7,8 @@ part proofs/network
 import graph { Graph }
 import parallel
 import ./arriving {
-  are_reversed, are_same_gates, arrives, arrives_at_once, arrives_on, holds_on_arrival, is_reversed,
-  still_arrives,
+  are_reversed, are_same_gates, arrives, arrives_at_once, arrives_back, arrives_on,
+  holds_on_arrival, is_reversed, still_arrives,
 }
 import ./bits { Bits, Placed, nth_of_rank }
 import ./campaigns { Campaigns, Visit, are_visits, relays, visits_are_right }
@@ -76,7 +76,35 @@ pub spec fn Network.is_sorted(self) -> Bool {
   }
 }
 
-pub fn Network.of(history: History, lots: Placed) -> Network {
+// The network among these lots, ready to search from suspects.
+pub fn Network.forward(history: History, lots: Placed) -> Network {
+  proved require has_no_detours(history, lots)
+  claim result.is_sorted() and lots.count <= result.node_count
+  claim are_allowed(history, lots, result.gates()) and are_true_to(history, lots, result.gates())
+
+  var network = Network.of(history, lots)
+  spec unsorted = network.gates()
+  network.sort()
+  proof sorted_are_true(history, lots, unsorted, network.gates())
+  network
+}
+
+// The same with time running backward, ready to search from failures as far as the deadline.
+pub fn Network.backward(history: History, lots: Placed, deadline: Int) -> Network {
+  proved require has_no_detours(history, lots), deadline == before_all or deadline == after_all
+  claim result.is_sorted() and lots.count <= result.node_count
+  claim are_true_in_reverse(history, lots, result.gates(), deadline)
+
+  var network = Network.of(history, lots)
+  spec unreversed = network
+  network.reverse()
+  network.sort()
+  proof reversed_are_true(history, lots, unreversed, network, deadline)
+  network.stop_at(deadline)
+  network
+}
+
+fn Network.of(history: History, lots: Placed) -> Network {
   claim result.is_valid() and lots.count <= result.node_count
   claim are_allowed(history, lots, result.gates()) and miss_no_step(history, lots, result.gates())
 
@@ -171,7 +199,7 @@ fn gate_for(visit: Visit, lots: Placed, visited: Placed) -> Gate {
 }
 
 // Afterward, one node can get to another in time exactly if the other could get to it before.
-pub fn Network.reverse(edit self) {
+fn Network.reverse(edit self) {
   proved require @is_valid()
   claim @is_valid() and @node_count == old @node_count
   claim are_reversed((old self).gates(), @gates()) and are_reversed(@gates(), (old self).gates())
@@ -183,6 +211,9 @@ pub fn Network.reverse(edit self) {
 
 // Puts the gates in the order that they open. Those of material all tie, and go downstream, so that
 // a lot has all its bits before it passes any on, unless it's on a loop.
+//
+// A sweep takes the gates in this order too, so it decides which chain shows a grade. Callers see
+// that, and NOTES.md has the rule, so a change to how any gates tie changes their answers.
 pub fn Network.sort(edit self) {
   proved require @is_valid()
   claim @is_sorted() and @is_valid() and @node_count == old @node_count
@@ -195,7 +226,7 @@ pub fn Network.sort(edit self) {
 }
 
 // Drops the visits that open after the deadline, which makes no difference until then.
-pub fn Network.stop_at(edit self, deadline: Int) {
+fn Network.stop_at(edit self, deadline: Int) {
   proved require @is_sorted() and deadline <= after_all
   claim @is_sorted() and @node_count == old @node_count
   claim every source: u32, target: u32 {

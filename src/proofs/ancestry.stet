@@ -65,40 +65,6 @@ proof fn all_are_counted(history: History, reach: Reach, masks: Masks) {
   }
 }
 
-proof fn arrives_back_by_name(
-  history: History,
-  reach: Reach,
-  forward: Network,
-  backward: Network,
-  deadline: Int,
-) {
-  spec (lots, gates, others) = (reach.lots, forward.gates(), backward.gates())
-
-  require goes_back(history, reach), deadline == before_all or deadline == after_all
-  require are_allowed(history, lots, gates), miss_no_step(history, lots, gates)
-  require forward.is_valid(),
-    backward.is_valid(),
-    are_reversed(gates, others),
-    are_reversed(others, gates)
-
-  claim every place: u32 {
-    every bit, start in reach.starts {
-      if place < lots.count {
-        arrives(others, start, place, deadline) == history.diary.exposes(
-          history.name_of(lots.bits.member(place)),
-          history.name_of(reach.start_lots[bit]),
-          deadline,
-        )
-      }
-    }
-  } by {
-    reach_has_no_detours(history, lots, reach.links, reach.start_lots)
-    arrives_by_name(history, lots, gates, place, start, deadline)
-    arrives_back(gates, others, place, start, deadline)
-    arrives_back(others, gates, start, place, deadline)
-  }
-}
-
 proof fn failures_by_name(found: Ancestry, lot: u32) {
   spec (diary, name) = (found.history.diary, found.history.name_of(lot))
 

@@ -65,7 +65,7 @@ spec fn is_followed(
 }
 
 // Whether each step that the records allow between these lots can be made through the gates.
-pub spec fn miss_no_step(history: History, lots: Placed, gates: [Gate]) -> Bool {
+spec fn miss_no_step(history: History, lots: Placed, gates: [Gate]) -> Bool {
   opaque
 
   every step: Passage, origin: u32, time: Int {
@@ -578,7 +578,7 @@ proof fn giver_is_among(history: History, lots: Placed, source: u32, step: Passa
 }
 
 // The gates lead exactly where the records do, and just as soon.
-pub proof fn arrives_by_name(
+proof fn arrives_by_name(
   history: History,
   lots: Placed,
   gates: [Gate],
@@ -621,7 +621,7 @@ pub spec fn are_true_to(history: History, lots: Placed, gates: [Gate]) -> Bool {
   }
 }
 
-pub proof fn sorted_are_true(history: History, lots: Placed, gates: [Gate], sorted: [Gate]) {
+proof fn sorted_are_true(history: History, lots: Placed, gates: [Gate], sorted: [Gate]) {
   require are_allowed(history, lots, gates), miss_no_step(history, lots, gates)
   require has_no_detours(history, lots), are_same_gates(sorted, gates)
   claim are_allowed(history, lots, sorted) and are_true_to(history, lots, sorted)
@@ -637,5 +637,54 @@ pub proof fn sorted_are_true(history: History, lots: Placed, gates: [Gate], sort
   } by {
     arrives_by_name(history, lots, gates, source, target, time)
     still_arrives(sorted, gates, source, target, time)
+  }
+}
+
+// Whether the gates lead back from one lot to another exactly if the other exposes it.
+pub spec fn are_true_in_reverse(
+  history: History,
+  lots: Placed,
+  gates: [Gate],
+  deadline: Int,
+) -> Bool {
+  every source: u32, target: u32 {
+    if source < lots.count and target < lots.count {
+      arrives(gates, target, source, deadline) == history.diary.exposes(
+        name_in(history, lots, source),
+        name_in(history, lots, target),
+        deadline,
+      )
+    }
+  }
+}
+
+proof fn reversed_are_true(
+  history: History,
+  lots: Placed,
+  forward: Network,
+  backward: Network,
+  deadline: Int,
+) {
+  spec (gates, others) = (forward.gates(), backward.gates())
+
+  require has_no_detours(history, lots), deadline == before_all or deadline == after_all
+  require are_allowed(history, lots, gates), miss_no_step(history, lots, gates)
+  require forward.is_valid(), backward.is_valid()
+  require are_reversed(gates, others), are_reversed(others, gates)
+
+  claim are_true_in_reverse(history, lots, others, deadline)
+
+  prove every source: u32, target: u32 {
+    if source < lots.count and target < lots.count {
+      arrives(others, target, source, deadline) == history.diary.exposes(
+        name_in(history, lots, source),
+        name_in(history, lots, target),
+        deadline,
+      )
+    }
+  } by {
+    arrives_by_name(history, lots, gates, source, target, deadline)
+    arrives_back(gates, others, source, target, deadline)
+    arrives_back(others, gates, target, source, deadline)
   }
 }
