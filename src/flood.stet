@@ -2,6 +2,8 @@
 //
 // If each went on as soon as it could, starts that get in at different times would each cross the
 // whole network alone.
+//
+// network.stet explains the words, and how this fits with the rest of the search.
 
 part proofs/flood
 

@@ -1,6 +1,26 @@
 // The part of a history that a question reaches, with the times when each link can be followed.
+// Grades come from searching it in order of time, as do ingredients that are counted down to a
+// grade.
 //
-// The first nodes are the places of the lots, and the rest are the campaigns that those visit.
+// These words are used throughout:
+// - A *place* is a lot's position among just the lots that a question reaches. Its *number* is its
+//   position in the whole history.
+// - A *campaign* is one piece of equipment, from one cleaning to the next.
+// - A *node* is a lot or a campaign. The first nodes are the lots' places, and the rest are the
+//   campaigns that those visit.
+// - A *visit* is a use's part in a campaign. A use that goes on through a cleaning may have
+//   several.
+// - A *gate* is a way from one node to another, which is open for a span of time. A link of
+//   material is a gate that's always open. A visit is two, into the campaign and out, for as long
+//   as its use.
+//
+// The search takes four files:
+// - This one builds a network, and sorts its gates by when they open.
+// - sweep.stet goes through it once, from all the suspects together. That gives each lot's earliest
+//   time and the gate that it came by, and so its own grade and the chain that shows it.
+// - flood.stet goes through it with a bit for each suspect or failure, to find which of them get to
+//   each lot. It keeps no times or chains, so that 64 of them can share the work.
+// - schedule.stet works out, once for all the floods, how long bits can wait for each other.
 
 part proofs/network
 
@@ -37,8 +57,8 @@ fn Gate.always_open(link: MaterialLink) -> Gate {
 
 fn Gate.flipped(self) -> Gate { Gate { ..self, source: @target, target: @source } }
 
-// Each link of material is a gate that's always open. Each visit is a gate from its lot to its
-// campaign, and also stands for the one that goes back.
+// Each of `visits` is the gate from its lot to its campaign, and also stands for the one that goes
+// back.
 pub data Network { node_count: Size, material: List<MaterialLink>, visits: List<Gate> }
 
 pub spec fn Network.gates(self) -> [Gate] {

@@ -2,6 +2,8 @@
 //
 // Bits that wait go on together, as one word. They only have to get through each gate before it
 // closes, and those of material never do.
+//
+// network.stet explains the words, and how this fits with the rest of the search.
 
 part proofs/schedule
 

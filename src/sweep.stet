@@ -2,6 +2,8 @@
 //
 // Each time that gates open, the search spreads through all that are open then. So it gets to each
 // node at the earliest time that any chain could.
+//
+// network.stet explains the words, and how this fits with the rest of the search.
 
 part proofs/sweep
 
