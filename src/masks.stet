@@ -180,21 +180,29 @@ pub fn Masks.count(self, place: u32) -> Int {
   count_bits(@mask(place))
 }
 
-// The names of the starts that lead to a place, in order. `names` has one for each start.
+// An item for each start that leads to a place, in order. `item_of` is given the start's bit.
+inline fn Masks.map_starts<T>(self, place: u32, item_of: pure fn(Int) -> T) -> List<T> {
+  claim result.size == rank(@mask_at(place), 64 * @mask_at(place).size)
+  claim every at, item in result { identical(item, item_of(nth_set(@mask_at(place), at))) }
+
+  var items = List<T>()
+  mask = @mask(place)
+  each_bit(mask, 0, mask.size, (_count, bit) => {
+    invariant items.size == _count
+      and every at, item in items { identical(item, item_of(nth_set(mask, at))) }
+
+    items.push(item_of(bit))
+  })
+
+  items
+}
+
+// The names of those starts. `names` has one for each start.
 pub fn Masks.pick(self, place: u32, names: [Str]) -> List<Str> {
   from names
   claim are_picked(@mask_at(place), names, result)
 
-  var picked = List<Str>()
-  mask = @mask(place)
-  each_bit(mask, 0, mask.size, (_count, bit) => {
-    invariant picked.size == _count
-      and every at, name in picked { names.get(nth_set(mask, at)) == name }
-
-    picked.push(names[bit])
-  })
-
-  picked
+  @map_starts(place, bit => names[bit])
 }
 
 // The numbers of those starts.
@@ -202,15 +210,7 @@ pub fn Masks.starts_at(self, place: u32) -> List<Int> {
   claim result.size == rank(@mask_at(place), 64 * @mask_at(place).size)
   claim every at, start in result { start == nth_set(@mask_at(place), at) }
 
-  var starts = List<Int>()
-  mask = @mask(place)
-  each_bit(mask, 0, mask.size, (_count, bit) => {
-    invariant starts.size == _count and every at, start in starts { start == nth_set(mask, at) }
-
-    starts.push(bit)
-  })
-
-  starts
+  @map_starts(place, bit => bit)
 }
 
 pub fn Masks.has_start(self, place: u32, start: Size) -> Bool {
