@@ -18,7 +18,7 @@ import ./routes { Hop }
 import ./schedule { Schedule }
 import ./sweep { Entry, are_earliest, earliest_entries, no_gate }
 import ./times { after_all, before_all, moment_at }
-import ./tracing { Trace, lists_members, mask_by_name, verdict_by_number }
+import ./tracing { Trace, mask_by_name, verdict_by_number }
 
 // Worst first. A chain of only mixing, splitting and rework leads to a lot that's `material`. Some
 // chain to a `carryover` is possible in order of time, and none to one that's `out_of_order` is.
@@ -172,9 +172,11 @@ pub fn Grades.exposed_from(self, lot: Str) -> Moment? {
 pub fn Grades.finished_batches(self, grade: Grade) -> List<Str> {
   claim every batch: Str {
     result.has(batch) == (@found.history.diary.finishes.has(batch) and @right_grade(batch) == grade)
+  } by {
+    grade_by_number(self, batch)
   }
 
-  @names_among(@found.history.finished, grade)
+  @found.history.names_of(@lots_with(grade).intersection(@found.history.finished))
 }
 
 // Like `finished_batches`, but with ingredients and intermediates too.
@@ -183,26 +185,7 @@ pub fn Grades.lots(self, grade: Grade) -> List<Str> {
     grade_by_number(self, lot)
   }
 
-  @names_among(@found.routes.lots.bits, grade)
-}
-
-fn Grades.names_among(self, lots: Bits, grade: Grade) -> List<Str> {
-  from self
-  spec all = @found.history.lots.all()
-  claim every name: Str {
-    result.has(name) == (lots.holds(number_in(all, name)) and @right_grade(name) == grade)
-  }
-
-  chosen = @lots_with(grade).intersection(lots)
-  names = @found.history.lots.of_members(chosen)
-  prove every name: Str {
-    names.has(name) == (lots.holds(number_in(all, name)) and @right_grade(name) == grade)
-  } by {
-    grade_by_number(self, name)
-    lists_members(@found.history, chosen, names, name)
-  }
-
-  names
+  @found.history.names_of(@lots_with(grade))
 }
 
 fn Grades.lots_with(self, grade: Grade) -> Bits {
@@ -286,7 +269,10 @@ spec fn Grades.should_put_forward(self, batch: [u8]) -> Bool {
 // The finished batches to put forward for release, in the order that they were first mentioned:
 // those that are clear, and those that are `out_of_order` and that no gap leads to.
 pub fn Grades.batches_put_forward(self) -> List<Str> {
-  claim every batch: Str { result.has(batch) == @should_put_forward(batch) }
+  claim every batch: Str { result.has(batch) == @should_put_forward(batch) } by {
+    release_by_number(self, batch)
+  }
+
   claim are_distinct(result)
 
   history = @found.history
@@ -294,14 +280,7 @@ pub fn Grades.batches_put_forward(self) -> List<Str> {
   // A flagged lot's verdict doesn't say whether a gap leads to it too.
   doubted = history.from_gaps.lots.bits
   held = doubted.union(@lots_with(:material)).union(@lots_with(:carryover))
-  chosen = history.finished.intersection(held.complement(history.lot_count()))
-  names = history.lots.of_members(chosen)
-  prove every name: Str { names.has(name) == @should_put_forward(name) } by {
-    release_by_number(self, name)
-    lists_members(history, chosen, names, name)
-  }
-
-  names
+  history.names_of(history.finished.intersection(held.complement(history.lot_count())))
 }
 
 // Whether `batches_put_forward` lists this batch.

@@ -3,7 +3,7 @@
 part proofs/gaps, proofs/history
 
 import ./archive { Archive }
-import ./bits { Bits }
+import ./bits { Bits, nth_of_rank }
 import ./chains { Step, Via, chain_along, via_for }
 import ./diary { Depth, Diary, Passage, Passages, Route, allowed_is_shown }
 import ./inputs { Inputs, is_moved }
@@ -184,6 +184,17 @@ pub fn History.chain_from_gap(self, lot: Str) -> List<Step>? {
   }
 
   chain_along(self, @from_gaps, lot)
+}
+
+// The names of a set of lots, in the order that they were first mentioned.
+internal fn History.names_of(self, lots: Bits) -> List<Str> {
+  from self
+  claim are_distinct(result)
+  claim every name: Str { result.has(name) == lots.holds(number_in(@lots.all(), name)) } by {
+    nth_of_rank(lots.words, number_in(@lots.all(), name))
+  }
+
+  @lots.of_members(lots)
 }
 
 // The numbers of these lots, in the order given and with no repeats.

@@ -2,7 +2,7 @@
 
 part proofs/tracing
 
-import ./bits { Bits, is_set, nth_of_rank }
+import ./bits { Bits, is_set }
 import ./chains { Step, are_steps_along, is_place_of, place_of, steps_along, steps_are_a_chain }
 import ./history {
   History, UnknownLots, clear_is_accounted_for, leads_by_name, levels_only_join_loops,
@@ -97,39 +97,23 @@ pub fn Trace.verdict(self, lot: Str) -> Verdict {
 pub fn Trace.finished_batches(self, verdict: Verdict) -> List<Str> {
   claim every batch: Str {
     result.has(batch) == (@history.diary.finishes.has(batch) and @right_verdict(batch) == verdict)
+  } by {
+    verdict_by_number(self, batch)
   }
 
-  @names_among(@history.finished, verdict)
+  @history.names_of(@lots_among(@history.finished, verdict))
 }
 
 // Like `finished_batches`, but with ingredients and intermediates too.
 pub fn Trace.lots(self, verdict: Verdict) -> List<Str> {
   claim every lot: Str {
     result.has(lot) == (@history.diary.mentions(lot) and @right_verdict(lot) == verdict)
+  } by {
+    verdict_by_number(self, lot)
   }
 
   count = @history.lot_count()
-  @names_among(Bits.with_room_for(count).complement(count), verdict)
-}
-
-fn Trace.names_among(self, lots: Bits, verdict: Verdict) -> List<Str> {
-  from self
-  claim every name: Str {
-    result.has(name)
-      == (lots.holds(number_in(@history.lots.all(), name)) and @right_verdict(name) == verdict)
-  }
-
-  chosen = @lots_among(lots, verdict)
-  names = @history.lots.of_members(chosen)
-  prove every name: Str {
-    names.has(name)
-      == (lots.holds(number_in(@history.lots.all(), name)) and @right_verdict(name) == verdict)
-  } by {
-    verdict_by_number(self, name)
-    lists_members(@history, chosen, names, name)
-  }
-
-  names
+  @history.names_of(@lots_among(Bits.with_room_for(count).complement(count), verdict))
 }
 
 fn Trace.lots_among(self, lots: Bits, verdict: Verdict) -> Bits {

@@ -13,14 +13,6 @@ internal proof fn verdict_by_number(found: Trace, name: [u8]) {
   unfold found.right_verdict(name)
 }
 
-internal proof fn lists_members(history: History, lots: Bits, names: [Str], name: Str) {
-  require names.size == lots.count()
-  require every place, other in names { history.lots.all().get(lots.member(place)) == other }
-  claim names.has(name) == lots.holds(number_in(history.lots.all(), name))
-
-  nth_of_rank(lots.words, number_in(history.lots.all(), name))
-}
-
 internal proof fn placed_is_flagged(found: Trace, place: u32, name: [u8]) {
   require is_place_of(found.history, found.routes, place, name)
   claim found.right_verdict(name) is :flagged
