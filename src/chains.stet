@@ -3,6 +3,7 @@
 part proofs/chains
 
 import ./history { History, UnknownLots, reaches_by_name }
+import ./hops { Hops }
 import ./links { Cause, by_equipment, by_mixing, by_rework, by_splitting }
 import ./names { Name, number_in }
 import ./reach { Reach }
@@ -61,7 +62,7 @@ internal fn chain_along(history: History, routes: Routes, lot: Str) -> List<Step
 
   proof reaches_by_name(history, routes, lot)
   path = routes.path_back_from(try place_of(history, routes, lot))
-  steps = steps_along(history, routes, path, place => history.lots.name(routes.lot_in[place]))
+  steps = steps_along(history, routes.hops, path, place => history.lots.name(routes.lot_in[place]))
   proof steps_are_a_chain(history, routes, path, steps)
   steps
 }
@@ -76,13 +77,13 @@ internal inline fn place_of(history: History, routes: Routes, lot: Str) -> u32? 
 // `path` has the places of a chain's lots, beginning with the last.
 internal inline fn steps_along(
   history: History,
-  routes: Routes,
+  hops: Hops,
   path: [u32],
   name_of: fn(u32) -> Text,
 ) -> List<Step> {
   List.filled_by(path.size - 1, number => {
     target = path[path.size - 2 - number]
-    hop = routes.hop_to(target) else panic("only a path's first lot is a start")
+    hop = hops.to(target) else panic("only a path's first lot is a start")
     Step { source: name_of(hop.source), target: name_of(target), via: via_of(history, hop.cause) }
   })
 }

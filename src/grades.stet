@@ -9,12 +9,12 @@ import ./chains { Step, is_place_of, via_for, via_of }
 import ./diary { Passage, Timetable, kept_is_in_time }
 import ./flood { masks_by }
 import ./history { clear_is_accounted_for, exposed_is_led_to, reaches_by_name }
+import ./hops { Hop }
 import ./masks { Masks, picks_by_rule }
 import ./names { are_distinct, number_in }
 import ./network {
   Gate, Network, are_allowed, are_true_to, is_allowed, name_in, reach_has_no_detours,
 }
-import ./routes { Hop }
 import ./schedule { Schedule }
 import ./sweep { Entry, are_earliest, earliest_entries, no_gate }
 import ./times { after_all, before_all, moment_at }

@@ -8,6 +8,7 @@ import ./history {
   History, UnknownLots, clear_is_accounted_for, leads_by_name, levels_only_join_loops,
   reaches_by_name,
 }
+import ./hops { Hops }
 import ./labels { Labels }
 import ./masks { Masks, picks_by_rule }
 import ./names { are_distinct, are_ids, number_in }
@@ -169,7 +170,7 @@ pub fn Trace.chain_to(self, lot: Str) -> List<Step>? {
 
   path = @routes.path_back_from(try @place_of(lot))
   for place in path { @labels.prefetch(place) }
-  steps = @steps_along(path)
+  steps = @steps_along(@routes.hops, path)
   proof steps_are_a_chain(@history, @routes, path, steps)
   steps
 }
@@ -186,7 +187,7 @@ pub fn Trace.last_step_to(self, lot: Str) -> Step? {
 
   place = try @place_of(lot)
   path = [place, (try @routes.hop_to(place)).source]
-  var steps = @steps_along(path)
+  var steps = @steps_along(@routes.hops, path)
   proof placed_is_flagged(self, path[1], steps[0].source)
   steps.pop()
 }
@@ -211,10 +212,10 @@ internal inline fn Trace.number_of(self, lot: Str) -> u32? {
   @routes.lot_in[place]
 }
 
-fn Trace.steps_along(self, path: [u32]) -> List<Step> {
-  claim are_steps_along(@history, @routes, path, result)
+internal fn Trace.steps_along(self, hops: Hops, path: [u32]) -> List<Step> {
+  claim are_steps_along(@history, @routes, hops, path, result)
 
-  steps_along(@history, @routes, path, place => @name_at(place))
+  steps_along(@history, hops, path, place => @name_at(place))
 }
 
 internal inline fn Trace.name_at(self, place: u32) -> Text {
