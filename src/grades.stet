@@ -3,20 +3,16 @@
 
 part proofs/grades
 
-import ./arriving { arrives, arrives_at_once }
+import ./arriving { arrives }
 import ./bits { Bits, is_set, nth_of_rank }
-import ./chains { Step, is_place_of, via_for, via_of }
-import ./diary { Passage, Timetable, kept_is_in_time }
+import ./chains { Step, is_place_of }
+import ./exposures { Exposures, is_earliest, is_exposed, is_exposure, name_at, starts_are_suspects }
 import ./flood { masks_by }
 import ./history { clear_is_accounted_for, exposed_is_led_to, reaches_by_name }
-import ./hops { Hop }
 import ./masks { Masks, picks_by_rule }
 import ./names { are_distinct, number_in }
-import ./network {
-  Gate, Network, are_allowed, are_true_to, is_allowed, name_in, reach_has_no_detours,
-}
+import ./network { Gate, Network, are_true_to, reach_has_no_detours }
 import ./schedule { Schedule }
-import ./sweep { Entry, are_earliest, earliest_entries, no_gate }
 import ./times { after_all, before_all, moment_at }
 import ./tracing { Trace, mask_by_name, verdict_by_number }
 
@@ -27,35 +23,22 @@ pub type Grade = material | carryover | out_of_order
 // The grade that a lot would have if this were the only suspect.
 pub data SuspectGrade { suspect: Str, grade: Grade }
 
-// The earliest time that a chain exposes a lot, which is `after_all` if none is possible. `hop` is
-// that chain's last step, if it has any.
-data Exposure { time: Int, hop: Hop? }
-
-fn Exposure.grade(self) -> Grade {
-  if @time == before_all { return :material }
-  if @time < after_all { :carryover } else { :out_of_order }
+// The grade of a flagged lot that's first exposed at this time.
+fn grade_at(time: Int) -> Grade {
+  if time == before_all { return :material }
+  if time < after_all { :carryover } else { :out_of_order }
 }
 
 // It borrows its trace, and has the same places for lots and the same bits for suspects.
 pub type Grades {
   found: read Trace,
-  exposures: List<Exposure>,
+  exposures: Exposures,
   by_material: Masks,
   in_time: Masks,  // By any chain that's possible in order of time, including those of material.
 }
-  claim @exposures.size == @found.routes.lots.count
-  claim every place in 0..@exposures.size { is_exposure(@found, @exposures, place) }
+  claim @exposures.are_for(@found)
   claim are_exposed_by(before_all, @found, @by_material)
   claim are_exposed_by(after_all, @found, @in_time)
-
-// Whether a chain from any suspect exposes the lot by this time.
-spec fn is_exposed(found: Trace, lot: [u8], time: Int) -> Bool {
-  any suspect in found.suspects { found.history.diary.exposes(suspect, lot, time) }
-}
-
-spec fn is_earliest(found: Trace, lot: [u8], earliest: Int) -> Bool {
-  every time in before_all..=after_all { is_exposed(found, lot, time) == (earliest <= time) }
-}
 
 // The rule for grades.
 spec fn Grades.right_grade(self, lot: [u8]) -> Grade? {
@@ -73,7 +56,7 @@ pub fn Grades.of(found: Trace) -> Grades {
   (lots, starts) = (found.routes.lots, found.starts)
   proof reach_has_no_detours(found.history, lots, found.routes.links, found.routes.starts)
   network = Network.forward(found.history, lots)
-  exposures = exposures_in(found, network)
+  exposures = Exposures.of(found, network)
   schedule = Schedule.of(network)
   by_material = masks_by(before_all, schedule, starts, lots.count)
   in_time = masks_by(after_all, schedule, starts, lots.count)
@@ -87,35 +70,6 @@ pub fn Grades.of(found: Trace) -> Grades {
   Grades { found, exposures, by_material, in_time }
 }
 
-fn exposures_in(found: Trace, network: Network) -> List<Exposure> {
-  spec lots = found.routes.lots
-  proved require network.is_sorted() and lots.count <= network.node_count
-  proved require are_allowed(found.history, lots, network.gates())
-  proved require are_true_to(found.history, lots, network.gates())
-  claim result.size == lots.count
-    and every place in 0..result.size { is_exposure(found, result, place) }
-
-  count = found.routes.lots.count
-  entries = earliest_entries(network, found.starts)
-  exposures = List.filled_by(count, place => exposure_at(network, entries, count, place))
-  prove every place in 0..count { is_exposure(found, exposures, place) } by {
-    exposure_is_right(found, network.gates(), entries, exposures, place)
-  }
-
-  exposures
-}
-
-// A step through equipment goes through two gates, into a campaign and out again.
-fn exposure_at(network: Network, entries: [Entry], lot_count: Size, place: Size) -> Exposure {
-  claim is_read_from(network.gates(), entries, lot_count, place, result)
-
-  entry = entries[place]
-  if entry.gate == no_gate { return Exposure { time: entry.time, hop: none } }
-  last = network.gate(entry.gate)
-  first = if last.source < lot_count { last } else { network.gate(entries[last.source].gate) }
-  Exposure { time: entry.time, hop: Hop { source: first.source, cause: first.cause } }
-}
-
 // A flagged lot's worst grade for any suspect. Other lots have none, whether they're clear or not.
 pub fn Grades.grade(self, lot: Str) -> Grade? {
   claim result == @right_grade(lot)
@@ -124,7 +78,7 @@ pub fn Grades.grade(self, lot: Str) -> Grade? {
   claim (result is not none) == (@found.right_verdict(lot) is :flagged)
 
   proof grade_by_number(self, lot)
-  @exposures[try @found.place_of(lot)].grade()
+  grade_at(@exposures.times[try @found.place_of(lot)])
 }
 
 // A lot's grade for each suspect that leads to it, in the order that those were given.
@@ -150,7 +104,7 @@ pub fn Grades.by_suspect(self, lot: Str) -> List<SuspectGrade> {
 }
 
 fn Grades.grade_for(self, place: u32, bit: Size) -> Grade {
-  claim if place < @exposures.size and bit < @found.suspects.size {
+  claim if place < @exposures.times.size and bit < @found.suspects.size {
     result == @found.history.diary.grade(@found.suspects[bit], name_at(@found, place))
   }
 
@@ -164,8 +118,8 @@ pub fn Grades.exposed_from(self, lot: Str) -> Moment? {
   claim if result is some(earliest) { is_earliest(@found, lot, earliest.micros()) }
 
   proof grade_by_number(self, lot)
-  exposure = @exposures[try @found.place_of(lot)]
-  if exposure.grade() is :carryover { moment_at(exposure.time) } else { none }
+  time = @exposures.times[try @found.place_of(lot)]
+  if grade_at(time) is :carryover { moment_at(time) } else { none }
 }
 
 // The finished batches that have this grade, in the order that they were first mentioned.
@@ -197,11 +151,11 @@ fn Grades.lots_with(self, grade: Grade) -> Bits {
   for place, lot in @found.routes.lot_in {
     invariant every other: Int {
       lots.holds(other) == any done in 0..place {
-        @found.routes.lot_in[done] == other and @exposures[done].grade() == grade
+        @found.routes.lot_in[done] == other and grade_at(@exposures.times[done]) == grade
       }
     }
 
-    if @exposures[place].grade() == grade { lots.add(lot) }
+    if grade_at(@exposures.times[place]) == grade { lots.add(lot) }
   }
 
   lots
@@ -230,33 +184,8 @@ pub fn Grades.chain_to(self, lot: Str) -> List<Step>? {
 
   proof grade_by_number(self, lot)
   place = try @found.place_of(lot)
-  if @exposures[place].grade() is :out_of_order { return @found.chain_to(lot) }
-
-  path = @path_back_from(place)
-  steps = List.filled_by(path.size - 1, number => @step_to(path[path.size - 2 - number]))
-  proof steps_show_exposure(self, path, steps)
-  steps
-}
-
-// The places on the chain that exposes a lot first, beginning with the last.
-fn Grades.path_back_from(self, place: u32) -> List<u32> {
-  claim result.first() == place and @goes_back(result) and @hop_at(result[result.size - 1]) is none
-
-  var path: List<u32> = [place]
-  while @exposures[path[path.size - 1]].hop is some(hop) { path.push(hop.source) }
-
-  path
-}
-
-fn Grades.step_to(self, target: u32) -> Step {
-  claim @is_step_to(target, result)
-
-  hop = @exposures[target].hop else panic("only a path's first lot is a suspect")
-  Step {
-    source: @found.name_at(hop.source),
-    target: @found.name_at(target),
-    via: via_of(@found.history, hop.cause),
-  }
+  if grade_at(@exposures.times[place]) is :out_of_order { return @found.chain_to(lot) }
+  @exposures.chain_to(@found, place)
 }
 
 // The rule for release.
@@ -308,5 +237,5 @@ pub fn Grades.is_put_forward(self, batch: Str) -> Bool {
   lot = @found.number_of(batch) else return false
   if not history.finished.has(lot) or history.from_gaps.reaches(lot) { return false }
   place = @found.routes.lots.find(lot) else return true
-  @exposures[place].grade() is :out_of_order
+  grade_at(@exposures.times[place]) is :out_of_order
 }

@@ -12,8 +12,10 @@ pub data Hop { source: u32, cause: Cause }
 // hop, and it takes less room than an optional would.
 pub const no_hop = Hop { source: 0xffff_ffff, cause: 0 }
 
-pub type Hops { pub readonly last: List<Hop>, turns: ProofOnly<List<Int>> }
-  claim go_in_turn(@last, @turns)
+pub spec data Turns { by_place: List<Int> }
+
+pub type Hops { pub readonly last: List<Hop>, turns: ProofOnly<Turns> }
+  claim go_in_turn(@last, @turns.by_place)
 
 // Whether each hop is from a place with an earlier turn, so that no chain goes round in a circle.
 pub spec fn go_in_turn(last: [Hop], turns: [Int]) -> Bool {
@@ -32,8 +34,8 @@ pub spec fn Hops.goes_back(self, path: [u32]) -> Bool {
   every at in 1..path.size { @at(path[at - 1]) is some(hop) and hop.source == path[at] }
 }
 
-pub fn Hops.of(take last: List<Hop>, turns: ProofOnly<List<Int>>) -> Hops {
-  proved require go_in_turn(last, turns)
+pub fn Hops.of(take last: List<Hop>, turns: ProofOnly<Turns>) -> Hops {
+  proved require go_in_turn(last, turns.by_place)
   claim result.last == last
 
   Hops { last, turns }
@@ -56,7 +58,7 @@ pub inline fn Hops.path_back_from(self, place: u32) -> List<u32> {
   var path = List<u32>(), at = place
   path.reserve(32)
   loop {
-    spec turn = @turns.get(at) else 0
+    spec turn = @turns.by_place.get(at) else 0
 
     decreases max(turn + 1, 0)
 

@@ -1,7 +1,8 @@
 // Shortest paths from a set of starts to every lot that they reach.
 
 import ./bits { Placed }
-import ./hops { Hop, Hops, no_hop }
+import ./capacity { most_lots }
+import ./hops { Hop, Hops, Turns, no_hop }
 import ./leading { Link, any_leads }
 import ./reach { Reach }
 
@@ -12,7 +13,7 @@ pub type Routes {
   pub readonly links: ProofOnly<List<Link>>,
   pub readonly starts: ProofOnly<List<u32>>,
 }
-  claim @hops.last.size == @lots.count
+  claim @hops.last.size == @lots.count and @lots.count <= most_lots
   claim every place, hop in @hops.last { is_hop(@lots, @links, @starts, place, hop) }
   claim every lot: Int { @lots.holds(lot) == any_leads(@links, @starts, lot) }
   claim @lot_in.size == @lots.count
@@ -57,7 +58,7 @@ pub fn Routes.of(reach: Reach) -> Routes {
   Routes {
     lots: reach.lots,
     lot_in: reach.lots.bits.list(),
-    hops: Hops.of(last_hop, reach.turns),
+    hops: Hops.of(last_hop, proof_only(Turns { by_place: reach.turns })),
     links: reach.links,
     starts: reach.start_lots,
   }

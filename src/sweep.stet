@@ -8,6 +8,7 @@
 part proofs/sweep
 
 import ./arriving { arrives, arrives_later, arrives_on, holds_on_arrival }
+import ./diary { Depth }
 import ./network { Gate, Network }
 import ./times { after_all, before_all }
 
@@ -15,8 +16,12 @@ type GateNumber = i32
 
 pub const no_gate: GateNumber = -1
 
-// When a node was first reached, and through which gate.
-pub data Entry { time: Int, gate: GateNumber }
+// When a node was first reached, and through which gate. `depth` counts the gates from a start.
+pub data Entry {
+  time: Int,
+  gate: GateNumber,
+  depth: ProofOnly<Depth> = proof_only(Depth { steps: 0 }),
+}
 
 const at_start = Entry { time: before_all, gate: no_gate }
 const unreached = Entry { time: after_all, gate: no_gate }
@@ -29,6 +34,7 @@ pub spec fn is_way_in(gates: [Gate], entries: [Entry], node: Int) -> Bool {
     and gate.opens <= entry.time <= gate.closes
     and gate.source < entries.size
     and entries[gate.source].time <= entry.time
+    and 0 <= entries[gate.source].depth.steps < entry.depth.steps
 }
 
 pub spec fn are_earliest(gates: [Gate], starts: [u32], entries: [Entry]) -> Bool {
@@ -162,7 +168,12 @@ inline fn Sweep.pass(edit self, network: Network, number: GateNumber) {
 
   gate = network.gate(number)
   if @entries[gate.source].time == after_all or @entries[gate.target].time < after_all { return }
-  @entries[gate.target] = Entry { time: @now, gate: number }
+  @entries[gate.target] = Entry {
+    time: @now,
+    gate: number,
+    depth: proof_only(Depth { steps: @entries[gate.source].depth.steps + 1 }),
+  }
+
   @pending.push(gate.target)
-  proof passing_is_timely(old self, network, number)
+  proof passing_is_timely(old self, network, number, @entries[gate.target])
 }

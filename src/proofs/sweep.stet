@@ -40,6 +40,7 @@ spec fn are_timely(gates: [Gate], starts: [u32], entries: [Entry], now: Int) -> 
       entry.gate == no_gate and not any_arrives(gates, starts, node, now - 1)
     } else {
       before_all <= entry.time <= now
+        and 0 <= entry.depth.steps
         and any_arrives(gates, starts, node, entry.time)
         and not any_arrives(gates, starts, node, entry.time - 1)
         and if entry.gate == no_gate {
@@ -103,7 +104,7 @@ proof fn any_arrives_later(gates: [Gate], starts: [u32], node: Int, time: Int, l
   }
 }
 
-proof fn passing_is_timely(sweep: Sweep, network: Network, number: GateNumber) {
+proof fn passing_is_timely(sweep: Sweep, network: Network, number: GateNumber, entry: Entry) {
   spec gates = network.gates()
 
   require sweep.is_right(network), 0 <= number < sweep.opened
@@ -113,7 +114,11 @@ proof fn passing_is_timely(sweep: Sweep, network: Network, number: GateNumber) {
   require sweep.now <= gate.closes, gate.target < sweep.entries.size
   require is_reached(sweep.entries, gate.source), not is_reached(sweep.entries, gate.target)
 
-  spec entries = sweep.entries.with_item_at(gate.target, Entry { time: sweep.now, gate: number })
+  require entry.time == sweep.now,
+    entry.gate == number,
+    sweep.entries[gate.source].depth.steps < entry.depth.steps
+
+  spec entries = sweep.entries.with_item_at(gate.target, entry)
   claim are_timely(gates, sweep.starts, entries, sweep.now)
 
   prove every start in sweep.starts {
