@@ -91,31 +91,58 @@ proof fn spanners_relay(
 
   spanned_together(all, first, second, campaign)
   (is_first_old, is_second_old) = (all.spans(first, campaign - 1), all.spans(second, campaign - 1))
-  prove is_first_old or any visit in visits { visit.use == first and visit.campaign == campaign }
-  prove is_second_old or any visit in visits { visit.use == second and visit.campaign == campaign }
+  prove is_first_old or is_visiting(visits, first, campaign)
+  prove is_second_old or is_visiting(visits, second, campaign)
+
+  // Each case is spelled out, since a caller's release gives up sooner than a proof here does.
   if is_first_old and is_second_old {
     spanned_together(all, first, second, campaign - 1)
     spanners_relay(all, uses, visits, first, second, campaign - 1)
     relays_deeper(visits, first, second, campaign)
+  } else if not is_first_old and not is_second_old {
+    visitors_relay(visits, first, second, campaign, campaign + 1)
   } else {
+    older = if is_first_old { first } else { second }
+    spanned_together(all, older, older, campaign - 1)
+    prove all.is_bridged(visits, older, campaign)
     prove every middle in visits {
       if middle.campaign == campaign
           and all.spans(middle.use, campaign - 1)
-          and min(first.end, second.end) <= middle.use.end {
+          and older.end <= middle.use.end {
         relays(visits, first, second, campaign + 1)
       }
     } by {
-      spanned_together(all, middle.use, middle.use, campaign - 1)
-      spanned_together(all, middle.use, first, campaign)
+      prove uses.has(middle.use) and all.spans(middle.use, campaign)
       if is_first_old {
+        spanned_together(all, middle.use, second, campaign)
         spanners_relay(all, uses, visits, first, middle.use, campaign - 1)
-      }
-
-      if is_second_old {
+        visitors_relay(visits, middle.use, second, campaign, campaign)
+      } else {
+        spanned_together(all, middle.use, first, campaign)
+        visitors_relay(visits, first, middle.use, campaign, campaign)
         spanners_relay(all, uses, visits, middle.use, second, campaign - 1)
       }
+
+      relays_through(visits, first, middle, second, campaign)
     }
   }
+}
+
+spec fn is_visiting(visits: [Visit], use: Use, campaign: Int) -> Bool {
+  any visit in visits { visit.use == use and visit.campaign == campaign }
+}
+
+proof fn visitors_relay(visits: [Visit], first: Use, second: Use, campaign: Int, depth: Int) {
+  require is_visiting(visits, first, campaign), is_visiting(visits, second, campaign)
+  claim relays(visits, first, second, depth)
+}
+
+proof fn relays_through(visits: [Visit], first: Use, middle: Visit, second: Use, depth: Int) {
+  require visits.has(middle), depth >= 0
+  require middle.use.start <= max(first.start, second.start)
+  require min(first.end, second.end) <= middle.use.end
+  require relays(visits, first, middle.use, depth), relays(visits, middle.use, second, depth)
+  claim relays(visits, first, second, depth + 1)
 }
 
 proof fn relays_deeper(visits: [Visit], first: Use, second: Use, depth: Int) {
