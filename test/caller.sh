@@ -1,14 +1,14 @@
 #!/bin/sh
-# Releases README.md's first example, as a caller would. slow/every_question.sh covers the rest.
+# Releases README.md's example as a caller would, and checks that it prints what README.md shows.
+# slow/every_question.sh covers the questions that it doesn't ask.
 set -e
+. test_helpers/programs.sh
 
-printed=$(mktemp)
-trap 'rm "$printed"' EXIT
-sed -n '/^```stet$/,$p' README.md | sed '1d; /^```$/,$d' |
-  test_helpers/release_caller.sh > "$printed"
-diff - "$printed" <<'END'
-["tablets-A"]
-["tablets-B"]
-[]
-starch-2 has no record of being received or made
-END
+shown() { sed -n "/^\`\`\`$1\$/,/^\`\`\`\$/p" README.md | sed '1d; $d'; }
+
+# It has to be the program that demo/recall.tests checks, apart from how it names the package.
+sed -n 's|^import lottrace|import factory/lottrace|; /^import/,$p' demo/recall.stet > "$work/demo"
+shown stet | diff - "$work/demo"
+
+shown stet | test_helpers/release_caller.sh > "$work/printed"
+shown text | diff - "$work/printed"
