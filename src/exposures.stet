@@ -5,7 +5,7 @@ part proofs/exposures
 import ./arriving { arrives, arrives_at_once }
 import ./chains { Step, are_steps_along, via_for }
 import ./diary { Passage, Timetable, kept_is_in_time }
-import ./hops { Hop, Hops, Turns, go_in_turn, no_hop }
+import ./hops { Hop, Hops, Turns, no_hop }
 import ./network { Gate, Network, are_allowed, are_true_to, is_allowed, name_in }
 import ./sweep { Entry, are_earliest, earliest_entries, no_gate }
 import ./times { after_all, before_all }
@@ -40,7 +40,6 @@ pub fn Exposures.of(found: Trace, network: Network) -> Exposures {
   entries = earliest_entries(network, found.starts)
   last_hops = List.filled_by(count, place => last_hop_to(network, entries, count, place))
   spec turns = entries[..count].map(entry => entry.depth.steps)
-  proof hops_go_in_turn(found, gates, entries, last_hops, turns)
   exposures = Exposures {
     times: entries[..count].map(entry => entry.time),
     hops: Hops.of(last_hops, proof_only(Turns { by_place: turns })),

@@ -91,6 +91,8 @@ proof fn spanners_relay(
 
   spanned_together(all, first, second, campaign)
   (is_first_old, is_second_old) = (all.spans(first, campaign - 1), all.spans(second, campaign - 1))
+
+  // A use that wasn't in the campaign before starts in this one, and so visits it.
   prove is_first_old or is_visiting(visits, first, campaign)
   prove is_second_old or is_visiting(visits, second, campaign)
 

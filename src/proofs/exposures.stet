@@ -58,19 +58,6 @@ pub proof fn starts_are_suspects(found: Trace) {
   }
 }
 
-proof fn hops_go_in_turn(found: Trace, gates: [Gate], entries: [Entry], last: [Hop], turns: [Int]) {
-  spec (history, lots) = (found.history, found.routes.lots)
-
-  require are_allowed(history, lots, gates), are_earliest(gates, found.starts, entries)
-  require last.size == lots.count <= entries.size, turns.size == last.size
-  require every place, hop in last {
-    is_read_from(gates, entries, lots.count, place, hop)
-      and turns[place] == entries[place].depth.steps
-  }
-
-  claim go_in_turn(last, turns)
-}
-
 proof fn exposure_is_right(
   found: Trace,
   gates: [Gate],
